@@ -1,0 +1,86 @@
+// Programs as the agency states them, and what their terms come to for one household.
+import ./money { Amount, Money, Rate, max_figure }
+import ./rule { Band, Rule }
+
+// `other_income` is whatever doesn't change with the earnings, such as a partner's wage or a
+// pension.
+pub data Household { adults: Size = 1, children: Size = 0, other_income: Amount = 0 }
+
+// An amount, a limit or a threshold, which may depend on who is in the household.
+pub type Figure =
+  | flat(Amount)
+  | per_person(PerPerson)
+  | by_size(Table)      // The first figure is for one person.
+  | by_children(Table)  // The first figure is for no children.
+
+pub data PerPerson { base: Amount = 0, adult: Amount = 0, child: Amount = 0 }
+
+// The last figure also stands for every larger household.
+pub type Table = List<Amount> where it.size >= 1
+
+// The rate applies to the income between `above` and the next withdrawal's `above`.
+pub data Withdrawal { above: Figure, rate: Rate }
+
+pub data Program {
+  name: Text,
+  // What it pays before any withdrawal.
+  amount: Figure,
+  // The highest income at which it pays anything.
+  income_limit: Figure? = none,
+  // These go from the lowest threshold to the highest.
+  withdrawals: List<Withdrawal> = [],
+  // The names of the programs whose payments it counts as income.
+  counts: List<Text> = [],
+}
+
+pub type HouseholdError = nobody | figure_too_large(Text) | withdrawals_out_of_order(Text)
+
+HouseholdError is Shown {
+  fn text(self) -> Text {
+    match self {
+      :nobody => "the household has nobody in it"
+      :figure_too_large(name) => {
+        "a figure of {name} is over {max_figure.with_commas()} for this household"
+      }
+      :withdrawals_out_of_order(name) => {
+        "the withdrawals of {name} aren't in rising order for this household"
+      }
+    }
+  }
+}
+
+pub fn rule_for(program: Program, household: Household) -> Rule fails HouseholdError {
+  var rule = Rule { amount: amount_for(program.amount, household, program.name) }
+  if program.income_limit is some(limit) { rule.limit = amount_for(limit, household, program.name) }
+
+  for withdrawal in program.withdrawals {
+    start = amount_for(withdrawal.above, household, program.name)
+    if edit rule.bands.last() is some(previous) {
+      // Sorting them would hide a slip in the agency's tables.
+      if start < previous.start { fail :withdrawals_out_of_order(program.name) }
+      previous.end = start
+    }
+
+    rule.bands.push(Band { start, end: none, rate: withdrawal.rate })
+  }
+
+  rule
+}
+
+fn amount_for(figure: Figure, household: Household, program: Str) -> Amount fails HouseholdError {
+  size = household.adults + household.children
+  if size == 0 { fail :nobody }
+
+  match figure {
+    :flat(amount) => amount
+    :by_size(table) => table[min(size, table.size) - 1]
+    :by_children(table) => table[min(household.children, table.size - 1)]
+    :per_person(shares) => shares.total(household) else fail :figure_too_large(program)
+  }
+}
+
+fn PerPerson.total(self, household: Household) -> Amount? {
+  cents =
+    i128(@adult.units) * household.adults + i128(@child.units) * household.children + @base.units
+  Amount.of(Money.units(try Int.of(cents)))
+}
