@@ -6,6 +6,8 @@ import ./rule { Band, Rule }
 // pension.
 pub data Household { adults: Size = 1, children: Size = 0, other_income: Amount = 0 }
 
+pub fn Household.size(self) -> Int { @adults + @children }
+
 // An amount, a limit or a threshold, which may depend on who is in the household.
 pub type Figure =
   | flat(Amount)
@@ -50,6 +52,8 @@ HouseholdError is Shown {
 }
 
 pub fn rule_for(program: Program, household: Household) -> Rule fails HouseholdError {
+  require household.size() > 0
+
   var rule = Rule { amount: amount_for(program.amount, household, program.name) }
   if program.income_limit is some(limit) { rule.limit = amount_for(limit, household, program.name) }
 
@@ -68,12 +72,11 @@ pub fn rule_for(program: Program, household: Household) -> Rule fails HouseholdE
 }
 
 fn amount_for(figure: Figure, household: Household, program: Str) -> Amount fails HouseholdError {
-  size = household.adults + household.children
-  if size == 0 { fail :nobody }
+  require household.size() > 0
 
   match figure {
     :flat(amount) => amount
-    :by_size(table) => table[min(size, table.size) - 1]
+    :by_size(table) => table[min(household.size(), table.size) - 1]
     :by_children(table) => table[min(household.children, table.size - 1)]
     :per_person(shares) => shares.total(household) else fail :figure_too_large(program)
   }

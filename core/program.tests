@@ -15,8 +15,6 @@ test "a table's last figure stands for larger households" {
   expect paid_to(each(:by_size([10, 20, 30]), :by_children([0, 20, 30])), 1, each(2, 3, 40)) == 30
 }
 
-test "an empty household is refused" { expect paid_to(:flat(1), 0, 0) fails :nobody }
-
 test "a figure that grows past the largest amount is refused" {
   figure = Figure.per_person(PerPerson { child: 1000 })
   expect paid_to(figure, 1, 1_000_000) == 1_000_000_000

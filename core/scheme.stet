@@ -103,6 +103,8 @@ fn dependencies(programs: [Program]) -> graph.Graph fails SchemeError {
 pub fn Scheme.order(self) -> List<Text> { @placed.map(each => each.program.name) }
 
 pub fn plan_for(scheme: Scheme, household: Household) -> Plan fails HouseholdError {
+  if household.size() == 0 { fail :nobody }
+
   var entries = List<Entry>()
   for each in scheme.placed {
     rule = rule_for(each.program, household)

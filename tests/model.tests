@@ -1,0 +1,49 @@
+// A slow version of the rules, written from their wording. It calls nothing of the package's, and
+// needs no order, since it works a counted benefit out again wherever it's counted. It's in cents.
+import cliffs { Figure, Household, Program }
+
+pub data Model { programs: List<Program>, household: Household }
+
+pub fn Model.take_home(self, earnings: Int) -> Int {
+  earnings * 100 + @household.other_income.units + @programs.sum(p => @payment(p.name, earnings))
+}
+
+pub fn Model.payment(self, name: Str, earnings: Int) -> Int {
+  if @is_over_limit(name, earnings) { return 0 }
+  program = @program(name)
+
+  // Peel the income off from the top, a band at a time.
+  var income = @income(name, earnings), withdrawn = 0
+  for withdrawal in reverse program.withdrawals {
+    threshold = @cents(withdrawal.above)
+    if income > threshold {
+      withdrawn += (income - threshold) * withdrawal.rate.units
+      income = threshold
+    }
+  }
+
+  max(0, (@cents(program.amount) * 10_000 - withdrawn).ceil_div(10_000))
+}
+
+pub fn Model.is_over_limit(self, name: Str, earnings: Int) -> Bool {
+  @program(name).income_limit is some(limit) and @income(name, earnings) > @cents(limit)
+}
+
+fn Model.income(self, name: Str, earnings: Int) -> Int {
+  benefits = @program(name).counts.sum(other => @payment(other, earnings))
+  earnings * 100 + @household.other_income.units + benefits
+}
+
+fn Model.program(self, name: Str) -> read Program {
+  @programs.first_where(p => p.name == name) else panic("the program exists")
+}
+
+fn Model.cents(self, figure: Figure) -> Int {
+  (adults, children) = (@household.adults, @household.children)
+  match figure {
+    :flat(amount) => amount.units
+    :per_person(p) => p.base.units + adults * p.adult.units + children * p.child.units
+    :by_size(table) => (table.get(adults + children - 1) else table[table.size - 1]).units
+    :by_children(table) => (table.get(children) else table[table.size - 1]).units
+  }
+}

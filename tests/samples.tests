@@ -1,0 +1,53 @@
+// Draws small schemes in which much happens between the earnings of 0 and a few hundred.
+import cliffs { Amount, Figure, Household, Money, PerPerson, Program, Rate, Withdrawal }
+import sim
+import ./model { Model }
+
+pub fn any_model(program_count: Size) -> Model {
+  var programs = List<Program>()
+  for n in 0..program_count {
+    program = any_program("p{n}", programs.map(p => p.name).filter(_ => Sim.below(3) == 0))
+    programs.insert(Sim.below(n + 1), program)
+  }
+
+  household = Household {
+    adults: 1 + Sim.below(2),
+    children: Sim.below(4),
+    other_income: if Sim.below(2) == 0 { 0 } else { any_amount(20) },
+  }
+
+  Model { programs, household }
+}
+
+fn any_program(name: Str, counts: List<Text>) -> Program {
+  var withdrawals = List<Withdrawal>(), above: Amount = 0
+  for _ in 0..Sim.below(4) {
+    above += any_amount(40)
+    withdrawals.push(Withdrawal { above: :flat(above), rate: any_rate() })
+  }
+
+  income_limit = if Sim.below(3) == 0 { none } else { some(any_figure(150)) }
+  Program { name, amount: any_figure(80), income_limit, withdrawals, counts }
+}
+
+fn any_figure(most: Int) -> Figure {
+  match Sim.below(5) {
+    0 => :by_size(List.filled_by(1 + Sim.below(4), _ => any_amount(most)))
+    1 => :by_children(List.filled_by(1 + Sim.below(4), _ => any_amount(most)))
+    2 => :per_person(PerPerson {
+      base: any_amount(most),
+      adult: any_amount(9),
+      child: any_amount(9),
+    })
+    else => :flat(any_amount(most))
+  }
+}
+
+// Half are whole, so that incomes often land exactly on a limit.
+fn any_amount(most: Int) -> Amount {
+  Money.units(Sim.below(most) * 100 + if Sim.below(2) == 0 { 0 } else { Sim.below(100) })
+}
+
+fn any_rate() -> Rate {
+  Rate.units(sim.one_of([0, 3333, 5000, 6667, 10_000, 25_000, Sim.below(100), Sim.below(10_000)]))
+}
