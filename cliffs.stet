@@ -9,6 +9,7 @@ pub module
 import ./core/money
 import ./core/program as programs
 import ./core/scheme as schemes
+import ./core/vector
 
 pub type Table = programs.Table
 
@@ -30,13 +31,14 @@ pub type Link = schemes.Link
 // The highest earnings that can be asked about.
 pub const max_earnings = money.max_figure
 
-pub type EarningsError = out_of_range(Int)
+pub type EarningsError = out_of_range(Int) | backwards
 
 EarningsError is Shown {
   fn text(self) -> Text {
     match self {
       :out_of_range(earnings) =>
         "earnings of {earnings} aren't from 0 to {max_earnings.with_commas()}"
+      :backwards => "the lowest earnings are above the highest"
     }
   }
 }
@@ -60,6 +62,25 @@ pub fn assess(scheme: Scheme, household: Household, earnings: Int) -> Assessment
       amount: paid[at],
     }),
   }
+}
+
+pub data Survey {
+  lowest: Int,
+  // `take_home[n]` is the household's total at earnings of `lowest + n`.
+  take_home: List<Money>,
+}
+
+// Works out what a household gets at every whole income from `lowest` to `highest`, inclusive.
+pub fn survey(scheme: Scheme, household: Household, lowest: Int, highest: Int) -> Survey
+    fails HouseholdError | EarningsError {
+  check_earnings(lowest)
+  check_earnings(highest)
+  if lowest > highest { fail EarningsError.backwards }
+  plan = schemes.plan_for(scheme, household)
+
+  var take_home = List.filled(highest - lowest + 1, Money(0))
+  vector.fill_curve(plan, lowest, edit take_home)
+  Survey { lowest, take_home }
 }
 
 fn check_earnings(earnings: Int) fails EarningsError {

@@ -9,7 +9,8 @@ pub type Earnings = Int where 0 <= it <= 3_000_000_000
 // `counts` has the positions in the plan of the benefits that this program counts as income.
 pub data Entry { name: Text, counts: List<Size>, rule: Rule }
 
-// A household's programs, each after those that it counts.
+// A household's programs, each after those that it counts. The vector code and `Earnings` rely on
+// their full amounts adding up to at most `max_figure`, which `plan_for` checks.
 pub data Plan { other_income: Amount, entries: List<Entry> }
   where every at, entry in entries {
     every counted in entry.counts { counted < at }

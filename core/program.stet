@@ -35,7 +35,11 @@ pub data Program {
   counts: List<Text> = [],
 }
 
-pub type HouseholdError = nobody | figure_too_large(Text) | withdrawals_out_of_order(Text)
+pub type HouseholdError =
+  | nobody
+  | figure_too_large(Text)
+  | benefits_too_large
+  | withdrawals_out_of_order(Text)
 
 HouseholdError is Shown {
   fn text(self) -> Text {
@@ -44,6 +48,7 @@ HouseholdError is Shown {
       :figure_too_large(name) => {
         "a figure of {name} is over {max_figure.with_commas()} for this household"
       }
+      :benefits_too_large => "the full amounts add up to over {max_figure.with_commas()}"
       :withdrawals_out_of_order(name) => {
         "the withdrawals of {name} aren't in rising order for this household"
       }

@@ -2,7 +2,7 @@
 import ./money { Amount, Money, Rate, rate_scale }
 
 // A stretch of income that's withdrawn at one rate. If `end` is none, it goes on forever.
-pub data Band { start: Amount, end: Amount?, rate: Rate }
+pub data Band { start: Amount, end: Amount?, rate: Rate } where start <= (end else start)
 
 // A program's terms, with its figures worked out for a household.
 pub data Rule { amount: Amount, limit: Amount? = none, bands: List<Band> = [] }

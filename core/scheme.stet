@@ -1,5 +1,6 @@
 // An agency's programs, checked and put in order once, for use with any household.
 import graph
+import ./money { Amount }
 import ./plan { Entry, Plan }
 import ./program { Household, HouseholdError, Program, rule_for }
 
@@ -105,9 +106,10 @@ pub fn Scheme.order(self) -> List<Text> { @placed.map(each => each.program.name)
 pub fn plan_for(scheme: Scheme, household: Household) -> Plan fails HouseholdError {
   if household.size() == 0 { fail :nobody }
 
-  var entries = List<Entry>()
+  var entries = List<Entry>(), all_benefits: Amount = 0
   for each in scheme.placed {
     rule = rule_for(each.program, household)
+    all_benefits = Amount.of(all_benefits + rule.amount) else fail :benefits_too_large
     entries.push(Entry { name: each.program.name, counts: each.counts, rule })
   }
 

@@ -1,0 +1,121 @@
+// Works out take-home at 32 incomes at once, one in each lane.
+//
+// The lanes are floats, since AVX2 can't multiply or divide 64-bit integers, and 32-bit ones would
+// stop at a few million. Every amount is a whole number of cents far below 2^53, so sums and
+// comparisons are exact. The only rounding is in `whole_cents`.
+import ./money { Money }
+import ./plan { Earnings, Entry, Plan }
+
+// A program's steps each wait for the last, so it takes several vectors to keep the processor busy.
+// This was faster than 8, 16 or 128.
+const lanes = 32
+
+type Row = [F64; lanes]
+
+// A missing end or limit is infinity. The rate is in ten-thousandths.
+type FloatBand { start: F64, width: F64, rate: F64 }
+type FloatEntry { amount: F64, limit: F64, counts: List<Size>, bands: List<FloatBand> }
+
+// Sets `totals[n]` to the take-home at earnings of `lowest + n`.
+pub fn fill_curve(plan: Plan, lowest: Earnings, edit totals: [Money]) {
+  require lowest + totals.size <= 3_000_000_000
+  tested claim same as plain_fill_curve
+
+  own_income = F64(lowest * 100 + plan.other_income.units)
+  fill_rows(plan.entries.map(to_floats), own_income, edit totals)
+}
+
+fn plain_fill_curve(plan: Plan, lowest: Earnings, edit totals: [Money]) {
+  require lowest + totals.size <= 3_000_000_000
+
+  for n in 0..totals.size {
+    totals[n] = plan.take_home(lowest + n, plan.payments(lowest + n))
+  }
+}
+
+fn to_floats(entry: Entry) -> FloatEntry {
+  FloatEntry {
+    amount: F64(entry.rule.amount.units),
+    limit: if entry.rule.limit is some(limit) { F64(limit.units) } else { F64.infinity() },
+    counts: entry.counts,
+    bands: entry.rule.bands.map(band => FloatBand {
+      start: F64(band.start.units),
+      width: if band.end is some(end) { F64((end - band.start).units) } else { F64.infinity() },
+      rate: F64(band.rate.units),
+    }),
+  }
+}
+
+simd fn fill_rows(entries: [FloatEntry], first_income: F64, edit totals: [Money]) {
+  var paid = List.filled(entries.size, [0.0; lanes]), at: Size = 0
+  while at < totals.size {
+    row = evaluate_row(entries, first_income + F64(at) * 100.0, edit paid)
+    if at + lanes <= totals.size {
+      for k in 0..lanes { totals[at + k] = to_money(row[k]) }
+    } else {
+      for k in 0..totals.size - at { totals[at + k] = to_money(row[k]) }
+    }
+
+    at += lanes
+  }
+}
+
+// Returns take-home where the household's own income is `first_income` cents and the 31 whole
+// incomes after it, and leaves each entry's payments in `paid`.
+inline fn evaluate_row(entries: [FloatEntry], first_income: F64, edit paid: [Row]) -> Row {
+  require paid.size == entries.size
+
+  var total = incomes_from(first_income)
+  for at, entry in entries {
+    var income = incomes_from(first_income)
+    for counted in entry.counts {
+      for k in 0..lanes { income[k] += paid[counted][k] }
+    }
+
+    payment = payments(entry, income)
+    for k in 0..lanes { total[k] += payment[k] }
+    paid[at] = payment
+  }
+
+  total
+}
+
+inline fn incomes_from(first: F64) -> Row {
+  var incomes = [0.0; lanes]
+  for k in 0..lanes { incomes[k] = first + F64(k * 100) }
+  incomes
+}
+
+inline fn payments(entry: FloatEntry, income: Row) -> Row {
+  var withdrawn = [0.0; lanes]
+  for band in entry.bands {
+    for k in 0..lanes {
+      excess = at_least_zero(income[k] - band.start)
+      inside = if excess < band.width { excess } else { band.width }
+      withdrawn[k] = inside.mul_add(band.rate, withdrawn[k])
+    }
+  }
+
+  var payment = [0.0; lanes]
+  for k in 0..lanes {
+    left = at_least_zero(entry.amount - whole_cents(withdrawn[k]))
+    payment[k] = if income[k] <= entry.limit { left } else { 0.0 }
+  }
+
+  payment
+}
+
+// Divides by 10,000 and rounds down. The true quotient is a multiple of 0.0001, so with 0.00005
+// added it's at least that far from a whole number. Up to the largest amount, 10^11 cents, the two
+// roundings here move it by under 0.00003. Past that, `parts` itself may be inexact, but the whole
+// amount is withdrawn anyway.
+inline fn whole_cents(parts: F64) -> F64 { parts.mul_add(0.0001, 0.00005).floor() }
+
+inline fn at_least_zero(x: F64) -> F64 {
+  if x > 0.0 { x } else { 0.0 }
+}
+
+// AVX2 can't convert to 64-bit integers. Adding 2^52 leaves a whole number in the low 52 bits.
+inline fn to_money(cents: F64) -> Money {
+  Money.units(Int((cents + 4_503_599_627_370_496.0).bits() & 0xf_ffff_ffff_ffff))
+}

@@ -1,0 +1,82 @@
+import sim
+import ./money { Amount, Rate }
+import ./rule { Band, Rule }
+
+// Compares each program's payment, since two slips could cancel out in a total.
+fn expect_same_payments(plan: Plan, lowest: Earnings) {
+  var paid = List.filled(plan.entries.size, [0.0; lanes])
+  own_income = F64(lowest * 100 + plan.other_income.units)
+  totals = evaluate_row(plan.entries.map(to_floats), own_income, edit paid)
+  for k in 0..lanes {
+    plain = plan.payments(lowest + k)
+    expect paid.map(row => row[k]) == plain.map(amount => F64(amount.units))
+    expect to_money(totals[k]) == plan.take_home(lowest + k, plain)
+  }
+}
+
+fn one_program(amount: Amount, start: Amount, rate: Rate) -> Plan {
+  rule = Rule { amount, bands: [Band { start, end: none, rate }] }
+  Plan { other_income: 0, entries: [Entry { name: "aid", counts: [], rule }] }
+}
+
+// A number up to `most`, with each count of digits about as likely as the others.
+fn any_up_to(most: Int) -> Int { Sim.below(min(most, 10.pow(Sim.below(13))) + 1) }
+
+// The thresholds are put close to the income that each program sees, however large that is.
+fn any_plan_around(earnings: Earnings, size: Size) -> Plan {
+  var plan = Plan { other_income: Money.units(any_up_to(10_000_000_000)), entries: [] }
+  for at in 0..size {
+    var entry = Entry {
+      name: "p{at}",
+      counts: List.filled_by(at, n => Size(n)).filter(_ => Sim.below(2) == 0),
+      rule: Rule { amount: Money.units(any_up_to(10_000_000_000)) },
+    }
+
+    income = plan.counted_income(entry, earnings, plan.payments(earnings)).units
+    if Sim.below(2) == 0 {
+      entry.rule.limit = Amount.of(Money.units(income + Sim.below(3200)))
+    }
+
+    for _ in 0..Sim.below(4) {
+      start = Amount.of(Money.units(income + 1600 - any_up_to(income))) else continue
+      end = Amount.of(start + Money.units(any_up_to(100_000_000_000)))
+      entry.rule.bands.push(Band { start, end, rate: Rate.units(any_up_to(30_000)) })
+    }
+
+    plan.entries.push(entry)
+  }
+
+  plan
+}
+
+test "every lane matches the plain calculation, at every scale" (size: u8) {
+  earnings = any_up_to(1_000_000_000)
+  expect_same_payments(any_plan_around(earnings, size % 8), earnings)
+}
+
+test "the largest withdrawals are exact" (steepness: u16, cents: u8) {
+  // The 32 lanes straddle the income at which a billion is all withdrawn.
+  rate = Rate.units(5000 + steepness)
+  plan = one_program(1_000_000_000, Money.units(cents), rate)
+  expect_same_payments(plan, 10_000_000_000_000 / rate.units - 16)
+}
+
+test "rounding down is exact on both sides of a whole cent, up to the largest amount" {
+  for step in 0..20_000 {
+    for cents in [step, 100_000_000_000 - step, step * 4_999_999] {
+      expect whole_cents(F64(cents * 10_000)) == F64(cents)
+      expect whole_cents(F64(cents * 10_000 + 9999)) == F64(cents)
+    }
+  }
+}
+
+test "a rate too steep for a float to hold still withdraws everything" {
+  plan = one_program(1_000_000_000, 6.99, Rate.units(Int.max_value()))
+  expect_same_payments(plan, each(0, 2_999_999_000))
+}
+
+test "a curve can have any length" {
+  var totals = List.filled(each(0, 1, 31, 32, 33, 64, 95), Money(0))
+  fill_curve(one_program(100, 0, 0.5), 7, edit totals)
+  for n, total in totals { expect total == Money.units(10_000 + 50 * (7 + n)) }
+}
