@@ -6,6 +6,8 @@
 
 pub module
 
+import ./core/changes
+import ./core/drops { find_drops, reports_every_fall }
 import ./core/money
 import ./core/program as programs
 import ./core/scheme as schemes
@@ -27,6 +29,10 @@ pub type HouseholdError = programs.HouseholdError
 pub type Scheme = schemes.Scheme
 pub type SchemeError = schemes.SchemeError
 pub type Link = schemes.Link
+
+pub type Drop = drops.Drop
+pub type Change = changes.Change
+pub type Reason = changes.Reason
 
 // The highest earnings that can be asked about.
 pub const max_earnings = money.max_figure
@@ -68,11 +74,22 @@ pub data Survey {
   lowest: Int,
   // `take_home[n]` is the household's total at earnings of `lowest + n`.
   take_home: List<Money>,
+  // Every step of the curve that lowers the total, sudden or not, from the lowest earnings up.
+  drops: List<Drop>,
 }
+
+// The drops at which an income limit was crossed.
+pub fn Survey.sudden_drops(self) -> List<Drop> { @drops.filter(drop => drop.is_sudden()) }
 
 // Works out what a household gets at every whole income from `lowest` to `highest`, inclusive.
 pub fn survey(scheme: Scheme, household: Household, lowest: Int, highest: Int) -> Survey
     fails HouseholdError | EarningsError {
+  claim if succeeds {
+    result.lowest == lowest
+      and result.take_home.size == highest - lowest + 1
+      and reports_every_fall(result.drops, lowest, result.take_home)
+  }
+
   check_earnings(lowest)
   check_earnings(highest)
   if lowest > highest { fail EarningsError.backwards }
@@ -80,7 +97,8 @@ pub fn survey(scheme: Scheme, household: Household, lowest: Int, highest: Int) -
 
   var take_home = List.filled(highest - lowest + 1, Money(0))
   vector.fill_curve(plan, lowest, edit take_home)
-  Survey { lowest, take_home }
+  found = find_drops(plan, lowest, take_home)
+  Survey { lowest, take_home, drops: found }
 }
 
 fn check_earnings(earnings: Int) fails EarningsError {

@@ -1,0 +1,93 @@
+import cliffs { Amount, Change, Drop, Household, Money, Program, Rate, Scheme, Withdrawal }
+import ./model { Model }
+import ./samples
+
+fn limited(name: Str, amount: Amount, limit: Amount) -> Program {
+  Program { name, amount: :flat(amount), income_limit: :flat(limit) }
+}
+
+fn withdrawn(name: Str, amount: Amount, rate: Rate) -> Program {
+  Program { name, amount: :flat(amount), withdrawals: [Withdrawal { above: :flat(100), rate }] }
+}
+
+fn drops_of(programs: [Program], lowest: Int = 0, highest: Int = 1000) -> List<Drop> {
+  cliffs.survey(Scheme.new(programs), Household {}, lowest, highest).drops
+}
+
+test "an income limit makes a sudden drop" {
+  [drop] = drops_of([limited("care", 300, 500)]) else panic("there's one drop")
+  expect drop.earnings == 500 and drop.loss == 299 and drop.is_sudden()
+  expect drop.causes == [Change { program: "care", before: 300, after: 0, reason: :income_limit }]
+  expect drop.offsets.is_empty()
+}
+
+test "a loss that the raise covers isn't a drop, and a cent more is" {
+  expect drops_of([limited("care", 1, 500)]).is_empty()
+  expect drops_of([withdrawn("cash", 300, 1)]).is_empty()
+  expect drops_of([limited("care", 1.01, 500)]).map(drop => drop.loss) == [0.01]
+}
+
+test "a step counts only if both of its ends are in the range" {
+  programs = [limited("care", 300, 500)]
+  expect drops_of(programs, 500, 501).size == 1
+  expect drops_of(programs, 0, 500).is_empty() and drops_of(programs, 501, 600).is_empty()
+}
+
+test "withdrawals that add up to over 100% lower every step, but not suddenly" {
+  scheme =
+    Scheme.new([withdrawn("rent", 65, 0.65), withdrawn("cash", 550, 0.55), limited("care", 9, 150)])
+  survey = cliffs.survey(scheme, Household {}, 0, 1000)
+  expect survey.drops.map(drop => drop.earnings) == List.filled_by(100, n => 100 + n)
+  expect survey.drops[0].loss == 0.2
+  expect survey.drops[0].causes.map(cause => cause.program) == ["rent", "cash"]
+  expect survey.sudden_drops().map(drop => drop.earnings) == [150]
+}
+
+test "a drop is sudden even if the limit that was crossed started a payment" {
+  // As cash is withdrawn, the income that topup counts falls under its limit.
+  programs = [
+    withdrawn("cash", 500, 2),
+    Program { ..limited("topup", 100, 550), counts: ["cash"] },
+    Program { ..withdrawn("food", 300, 0.7), counts: ["topup"] },
+    Program { ..withdrawn("rent", 300, 0.7), counts: ["topup"] },
+  ]
+
+  [drop] = drops_of(programs, 149, 150) else panic("there's one drop")
+  expect drop.is_sudden() and drop.causes.all(cause => cause.reason == :withdrawal)
+  expect drop.offsets == [Change { program: "topup", before: 0, after: 100, reason: :income_limit }]
+}
+
+// The programs whose payment moves in the direction of `sign`.
+fn model_changes(model: Model, earnings: Int, sign: Int) -> List<Change> {
+  changes = model.programs.map(p => {
+    is_crossed = model.is_over_limit(p.name, earnings) != model.is_over_limit(p.name, earnings + 1)
+    Change {
+      program: p.name,
+      before: Money.units(model.payment(p.name, earnings)),
+      after: Money.units(model.payment(p.name, earnings + 1)),
+      reason: if is_crossed { :income_limit } else { :withdrawal },
+    }
+  })
+
+  changes
+    .filter(c => (c.after - c.before).units * sign > 0)
+    .sorted_by(c => ((c.before - c.after).units * sign, c.program[..]))
+}
+
+test "the drops agree with the model" (size: u8, lowest: u8, steps: u8) {
+  model = samples.any_model(size % 7)
+  (from, to) = (Int(lowest / 4), Int(lowest / 4) + steps)
+  var expected = List<Drop>()
+  for earnings in from..to {
+    loss = model.take_home(earnings) - model.take_home(earnings + 1)
+    if loss <= 0 { continue }
+    expected.push(Drop {
+      earnings,
+      loss: Money.units(loss),
+      causes: model_changes(model, earnings, -1),
+      offsets: model_changes(model, earnings, 1),
+    })
+  }
+
+  expect cliffs.survey(Scheme.new(model.programs), model.household, from, to).drops == expected
+}
