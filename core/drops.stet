@@ -2,6 +2,7 @@
 import ./changes { Change, changes_after }
 import ./money { Money }
 import ./plan { Earnings, Plan }
+import ./recovery { recoveries }
 
 // A step from `earnings` to `earnings + 1` that lowers the household's total.
 pub data Drop {
@@ -12,6 +13,8 @@ pub data Drop {
   causes: List<Change>,
   // The programs that pay more, since a benefit that they count has fallen.
   offsets: List<Change>,
+  // The lowest earnings past the drop at which the total is at least what it was before.
+  recovers_at: Int,
 }
 
 // Whether an income limit was crossed. If not, withdrawals alone took more than the raise.
@@ -26,6 +29,7 @@ pub fn find_drops(plan: Plan, lowest: Earnings, totals: [Money]) -> List<Drop> {
   claim reports_every_fall(result, lowest, totals)
 
   positions = falls(totals)
+  recovered = recoveries(plan, lowest, totals, positions)
   var drops = List<Drop>()
   for done, at in positions {
     invariant drops.size == done
@@ -40,6 +44,7 @@ pub fn find_drops(plan: Plan, lowest: Earnings, totals: [Money]) -> List<Drop> {
       loss: totals[at] - totals[at + 1],
       causes: changes.falls,
       offsets: changes.rises,
+      recovers_at: recovered[done],
     })
   }
 

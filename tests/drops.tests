@@ -57,6 +57,28 @@ test "a drop is sudden even if the limit that was crossed started a payment" {
   expect drop.offsets == [Change { program: "topup", before: 0, after: 100, reason: :income_limit }]
 }
 
+test "a drop is recovered where the total first matches what it was" {
+  expect drops_of([limited("care", 300, 500)])[0].recovers_at == 800
+  expect drops_of([limited("care", 300.01, 500)])[0].recovers_at == 801
+}
+
+test "a recovery is the same wherever the range ends, even with another cliff on the way" {
+  programs = [limited("care", 3000, 500), limited("food", 200, 600)]
+  drops = drops_of(programs, 0, each(501, 600, 601, 2675, 2676, 3699, 3700, 3701))
+  expect drops[0].recovers_at == 3700
+  expect drops[1..].all(drop => drop.recovers_at == 800)
+}
+
+test "a drop that's recovered stays so, even if a later cliff goes below it again" {
+  drops = drops_of([limited("care", 50, 500), limited("food", 200, 550)])
+  expect drops.map(drop => drop.recovers_at) == [550, 750]
+}
+
+test "a recovery can be above the highest earnings that can be asked about" {
+  drops = drops_of([limited("care", 5000, 999_999_999)], 999_999_990, 1_000_000_000)
+  expect drops.map(drop => drop.recovers_at) == [1_000_004_999]
+}
+
 // The programs whose payment moves in the direction of `sign`.
 fn model_changes(model: Model, earnings: Int, sign: Int) -> List<Change> {
   changes = model.programs.map(p => {
@@ -86,6 +108,7 @@ test "the drops agree with the model" (size: u8, lowest: u8, steps: u8) {
       loss: Money.units(loss),
       causes: model_changes(model, earnings, -1),
       offsets: model_changes(model, earnings, 1),
+      recovers_at: model.recovery(earnings),
     })
   }
 

@@ -8,6 +8,13 @@ pub fn Model.take_home(self, earnings: Int) -> Int {
   earnings * 100 + @household.other_income.units + @programs.sum(p => @payment(p.name, earnings))
 }
 
+pub fn Model.recovery(self, earnings: Int) -> Int {
+  level = @take_home(earnings)
+  var more = earnings + 1
+  while @take_home(more) < level { more += 1 }
+  more
+}
+
 pub fn Model.payment(self, name: Str, earnings: Int) -> Int {
   if @is_over_limit(name, earnings) { return 0 }
   program = @program(name)
