@@ -1,0 +1,55 @@
+// Tells a parent of two where earning more would leave them worse off.
+import cliffs { Drop, Household, Money, Scheme }
+import ./programs
+
+fn dollars(money: Money) -> Text { "${money.text().with_commas()}" }
+
+fn print_sudden(drop: Drop) {
+  Console.print("Earning over ${drop.earnings.with_commas()} costs you {dollars(drop.loss)}.")
+  for cause in drop.causes {
+    why = match cause.reason {
+      :income_limit => "you pass its limit"
+      :withdrawal => "it's being withdrawn"
+    }
+
+    Console.print("  {cause.program} falls by {dollars(cause.size())}, as {why}.")
+  }
+
+  Console.print("  You're back to where you were at ${drop.recovers_at.with_commas()}.")
+}
+
+// Steep withdrawals make a drop of every step, so a run of those is told as one.
+fn print_gradual(run: [Drop]) {
+  (first, last) = (run[0], run[run.size - 1])
+  span = "${first.earnings.with_commas()} to ${(last.earnings + 1).with_commas()}"
+  Console.print(
+    "From {span}, every extra dollar costs you, {dollars(run.sum(d => d.loss))} in all."
+  )
+  Console.print("  These are being withdrawn: {names(first).join(", ")}.")
+  Console.print("  You're back to where you were at ${first.recovers_at.with_commas()}.")
+}
+
+fn names(drop: Drop) -> List<Text> { drop.causes.map(cause => cause.program) }
+
+fn is_same_run(a: Drop, b: Drop) -> Bool {
+  not a.is_sudden() and not b.is_sudden() and b.earnings == a.earnings + 1 and names(a) == names(b)
+}
+
+fn main() {
+  scheme = Scheme.new(programs.all())
+  survey = cliffs.survey(scheme, Household { adults: 1, children: 2 }, 0, 80_000)
+
+  Console.print("Earnings   Take-home")
+  for earnings in 0..=80_000 by 10_000 {
+    total = dollars(survey.take_home[earnings])
+    Console.print("{"${earnings.with_commas()}".pad_start(8)}{total.pad_start(12)}")
+  }
+
+  var start: Size = 0
+  for at, drop in survey.drops {
+    if survey.drops.get(at + 1) is some(next) and is_same_run(drop, next) { continue }
+    Console.print("")
+    if drop.is_sudden() { print_sudden(drop) } else { print_gradual(survey.drops[start..=at]) }
+    start = at + 1
+  }
+}
