@@ -47,7 +47,7 @@ pub fn Plan.take_home(self, earnings: Earnings, paid: [Amount]) -> Money {
   @own_income(earnings) + paid.sum(amount => Money(amount))
 }
 
-fn Plan.own_income(self, earnings: Earnings) -> Money {
+pub fn Plan.own_income(self, earnings: Earnings) -> Money {
   Money.units(earnings * 100) + @other_income
 }
 

@@ -10,6 +10,9 @@ import ./plan { Earnings, Entry, Plan }
 // This was faster than 8, 16 or 128.
 const lanes = 32
 
+// How many incomes are worked out between looks for programs that have run out.
+const stretch = 4096
+
 type Row = [F64; lanes]
 
 // A missing end or limit is infinity. The rate is in ten-thousandths.
@@ -21,8 +24,24 @@ pub fn fill_curve(plan: Plan, lowest: Earnings, edit totals: [Money]) {
   require lowest + totals.size <= 3_000_000_000
   tested claim same as plain_fill_curve
 
-  own_income = F64(lowest * 100 + plan.other_income.units)
-  fill_rows(plan.entries.map(to_floats), own_income, edit totals)
+  entries = plan.entries.map(to_floats)
+  for start in 0..totals.size by stretch {
+    income = plan.own_income(lowest + start)
+    end = min(start + stretch, totals.size)
+    fill_rows(entries, still_paying(plan, income), F64(income.units), edit totals[start..end])
+  }
+}
+
+// The positions of the entries that may pay something at this income of the household's own, or at
+// a higher one. The rest can be skipped, since counted benefits only add to income, and more income
+// never pays more.
+fn still_paying(plan: Plan, own_income: Money) -> List<Size> {
+  var live = List<Size>()
+  for at, entry in plan.entries {
+    if entry.rule.payment(own_income) > 0 { live.push(at) }
+  }
+
+  live
 }
 
 fn plain_fill_curve(plan: Plan, lowest: Earnings, edit totals: [Money]) {
@@ -46,10 +65,10 @@ fn to_floats(entry: Entry) -> FloatEntry {
   }
 }
 
-simd fn fill_rows(entries: [FloatEntry], first_income: F64, edit totals: [Money]) {
+simd fn fill_rows(entries: [FloatEntry], live: [Size], first_income: F64, edit totals: [Money]) {
   var paid = List.filled(entries.size, [0.0; lanes]), at: Size = 0
   while at < totals.size {
-    row = evaluate_row(entries, first_income + F64(at) * 100.0, edit paid)
+    row = evaluate_row(entries, live, first_income + F64(at) * 100.0, edit paid)
     if at + lanes <= totals.size {
       for k in 0..lanes { totals[at + k] = to_money(row[k]) }
     } else {
@@ -61,12 +80,19 @@ simd fn fill_rows(entries: [FloatEntry], first_income: F64, edit totals: [Money]
 }
 
 // Returns take-home where the household's own income is `first_income` cents and the 31 whole
-// incomes after it, and leaves each entry's payments in `paid`.
-inline fn evaluate_row(entries: [FloatEntry], first_income: F64, edit paid: [Row]) -> Row {
+// incomes after it, and leaves each live entry's payments in `paid`. The other rows have to be
+// zero.
+inline fn evaluate_row(
+  entries: [FloatEntry],
+  live: [Size],
+  first_income: F64,
+  edit paid: [Row],
+) -> Row {
   require paid.size == entries.size
 
   var total = incomes_from(first_income)
-  for at, entry in entries {
+  for at in live {
+    entry = entries[at]
     var income = incomes_from(first_income)
     for counted in entry.counts {
       for k in 0..lanes { income[k] += paid[counted][k] }

@@ -5,8 +5,9 @@ import ./rule { Band, Rule }
 // Compares each program's payment, since two slips could cancel out in a total.
 fn expect_same_payments(plan: Plan, lowest: Earnings) {
   var paid = List.filled(plan.entries.size, [0.0; lanes])
-  own_income = F64(lowest * 100 + plan.other_income.units)
-  totals = evaluate_row(plan.entries.map(to_floats), own_income, edit paid)
+  income = plan.own_income(lowest)
+  live = still_paying(plan, income)
+  totals = evaluate_row(plan.entries.map(to_floats), live, F64(income.units), edit paid)
   for k in 0..lanes {
     plain = plan.payments(lowest + k)
     expect paid.map(row => row[k]) == plain.map(amount => F64(amount.units))
@@ -79,4 +80,22 @@ test "a curve can have any length" {
   var totals = List.filled(each(0, 1, 31, 32, 33, 64, 95), Money(0))
   fill_curve(one_program(100, 0, 0.5), 7, edit totals)
   for n, total in totals { expect total == Money.units(10_000 + 50 * (7 + n)) }
+}
+
+test "a program is skipped only once it can never pay again" {
+  // Cash ends near the edge of a stretch. Until then it keeps topup, which counts it, at nothing.
+  limit = Amount(Money.units(100 * (stretch + each(-1, 0, 1))))
+  plan = Plan {
+    other_income: 0,
+    entries: [
+      Entry { name: "cash", counts: [], rule: Rule { amount: 9000, limit } },
+      Entry { name: "topup", counts: [0], rule: Rule { amount: 70, limit: 8192 } },
+    ],
+  }
+
+  var totals = List.filled(3 * stretch + 5, Money(0)), plain = copy totals
+  fill_curve(plan, 0, edit totals)
+  plain_fill_curve(plan, 0, edit plain)
+  expect totals == plain
+  expect still_paying(plan, 5000) == [1] and still_paying(plan, 9000).is_empty()
 }
