@@ -7,7 +7,7 @@
 pub module
 
 import ./core/changes
-import ./core/drops { find_drops, reports_every_fall }
+import ./core/drops { find_drops, has_first_recoveries, reports_every_fall }
 import ./core/money
 import ./core/program as programs
 import ./core/scheme as schemes
@@ -88,6 +88,7 @@ pub fn survey(scheme: Scheme, household: Household, lowest: Int, highest: Int) -
     result.lowest == lowest
       and result.take_home.size == highest - lowest + 1
       and reports_every_fall(result.drops, lowest, result.take_home)
+      and has_first_recoveries(result.drops, lowest, result.take_home)
   }
 
   check_earnings(lowest)

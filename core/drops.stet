@@ -2,7 +2,7 @@
 import ./changes { Change, changes_after }
 import ./money { Money }
 import ./plan { Earnings, Plan }
-import ./recovery { recoveries }
+import ./recovery { are_in_order, is_recovery, recoveries }
 
 // A step from `earnings` to `earnings + 1` that lowers the household's total.
 pub data Drop {
@@ -27,12 +27,16 @@ pub fn Drop.is_sudden(self) -> Bool {
 pub fn find_drops(plan: Plan, lowest: Earnings, totals: [Money]) -> List<Drop> {
   require lowest + totals.size <= 3_000_000_000
   claim reports_every_fall(result, lowest, totals)
+  claim has_first_recoveries(result, lowest, totals)
+  claim every drop in result { drop.causes == changes_after(plan, drop.earnings).falls }
 
   positions = falls(totals)
   recovered = recoveries(plan, lowest, totals, positions)
   var drops = List<Drop>()
   for done, at in positions {
     invariant drops.size == done
+    invariant every i, drop in drops { drop.recovers_at == recovered[i] }
+    invariant every drop in drops { drop.causes == changes_after(plan, drop.earnings).falls }
     invariant every i, drop in drops {
       drop.earnings == lowest + positions[i]
         and drop.loss.units == totals[positions[i]].units - totals[positions[i] + 1].units
@@ -67,6 +71,12 @@ pub spec fn reports_every_fall(drops: [Drop], lowest: Int, totals: [Money]) -> B
     and every i in 1..drops.size { drops[i - 1].earnings < drops[i].earnings }
 }
 
+pub spec fn has_first_recoveries(drops: [Drop], lowest: Int, totals: [Money]) -> Bool {
+  every drop in drops {
+    is_recovery(totals, drop.earnings - lowest, drop.recovers_at - lowest)
+  }
+}
+
 // The position of each total that's higher than the next.
 fn falls(totals: [Money]) -> List<Size> {
   claim every at in result { at + 1 < totals.size and totals[at + 1] < totals[at] }
@@ -74,7 +84,7 @@ fn falls(totals: [Money]) -> List<Size> {
     if totals[at + 1] < totals[at] { result.has(at) }
   }
 
-  claim every i in 1..result.size { result[i - 1] < result[i] }
+  claim are_in_order(totals, result)
 
   var found = List<Size>(), from: Size = 0
   while next_fall(totals, from) is some(at) {
@@ -86,7 +96,7 @@ fn falls(totals: [Money]) -> List<Size> {
       if totals[n + 1] < totals[n] { found.has(n) }
     }
 
-    invariant every i in 1..found.size { found[i - 1] < found[i] }
+    invariant are_in_order(totals, found)
     decreases totals.size - from
 
     found.push(at)
