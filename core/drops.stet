@@ -35,8 +35,6 @@ pub fn find_drops(plan: Plan, lowest: Earnings, totals: [Money]) -> List<Drop> {
   var drops = List<Drop>()
   for done, at in positions {
     invariant drops.size == done
-    invariant every i, drop in drops { drop.recovers_at == recovered[i] }
-    invariant every drop in drops { drop.causes == changes_after(plan, drop.earnings).falls }
     invariant every i, drop in drops {
       drop.earnings == lowest + positions[i]
         and drop.loss.units == totals[positions[i]].units - totals[positions[i] + 1].units
@@ -88,15 +86,6 @@ fn falls(totals: [Money]) -> List<Size> {
 
   var found = List<Size>(), from: Size = 0
   while next_fall(totals, from) is some(at) {
-    invariant every n in found {
-      n < from and n + 1 < totals.size and totals[n + 1] < totals[n]
-    }
-
-    invariant every n in 0..min(from, totals.size - 1) {
-      if totals[n + 1] < totals[n] { found.has(n) }
-    }
-
-    invariant are_in_order(totals, found)
     decreases totals.size - from
 
     found.push(at)

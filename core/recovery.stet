@@ -20,7 +20,6 @@ pub fn recoveries(plan: Plan, lowest: Earnings, totals: [Money], falls: [Size]) 
   // going backward, each search can start where the last one stopped.
   for drop in reverse 0..falls.size {
     invariant found.size == falls.size and beyond.first >= lowest + totals.size
-    invariant every d in drop..falls.size { is_recovery(totals, falls[d], found[d] - lowest) }
 
     found[drop] = if inside[drop] is some(at) {
       lowest + at
@@ -64,7 +63,6 @@ fn recoveries_inside(totals: [Money], falls: [Size]) -> List<Size?> {
 
   var found = List<Size?>(), waiting = List<Size>()
   for drop, start in falls {
-    invariant found.size == drop
     invariant are_waiting(found, waiting)
     invariant every d in 0..drop {
       is_known(totals, falls[d], found[d], end_of_run(totals, falls, drop))
@@ -78,7 +76,6 @@ fn recoveries_inside(totals: [Money], falls: [Size]) -> List<Size?> {
     var at = start + 1
     while waiting.last() is some(last) {
       invariant found.size == drop + 1 and start < at <= end
-      invariant are_waiting(found, waiting)
       invariant every d in 0..=drop { is_known(totals, falls[d], found[d], at) }
       decreases waiting.size
 

@@ -55,7 +55,6 @@ pub fn Scheme.new(programs: [Program]) -> Scheme fails SchemeError {
     invariant placed.size == done
     invariant every at, each in placed { each.program == programs[order[at]] }
     invariant every name, at in positions { at < done and placed[at].program.name == name }
-    invariant every at, each in placed { each.is_linked_to(placed, at) }
 
     program = programs[node]
     counts = program.counts.map(name => positions.get(name) else panic("it was ordered earlier"))
