@@ -18,3 +18,13 @@
 5. A benefit that counts as income is worked out before the programs that count it, and programs that
    count each other in a circle are rejected.
 6. No program charges me, pays me more than its full amount, or pays me when I'm over its limit.
+
+## Other rules
+- A recovery is the first income that gets back to the old total. A later cliff may go below it again,
+  and is then a drop of its own.
+- A step is reported only if both of its ends are in the range.
+- A rate may be over 100%.
+- Two withdrawals may have the same threshold, and the later one's rate applies.
+- Names are compared exactly, including their case. A program that counts another twice is rejected.
+- If there are several circles, one is reported.
+- Causes of the same size are listed by name.
