@@ -1,0 +1,20 @@
+import cliffs { EarningsError, HouseholdError, Link, SchemeError }
+
+test "a refusal says what's wrong, and with which program" {
+  link = Link { program: "food", counts: "cash" }
+  expect "{SchemeError.duplicate_name("food")}" == "two programs are named food"
+  expect "{SchemeError.unknown_program(link)}" == "food counts cash, which isn't a program"
+  expect "{SchemeError.counted_twice(link)}" == "food counts cash twice"
+  expect "{SchemeError.circle(["food", "cash"])}"
+    == "these programs count each other in a circle: food, cash"
+
+  expect "{HouseholdError.nobody}" == "the household has nobody in it"
+  expect "{HouseholdError.benefits_too_large}" == "the full amounts add up to over 1,000,000,000"
+  expect "{HouseholdError.figure_too_large("food")}"
+    == "a figure of food is over 1,000,000,000 for this household"
+  expect "{HouseholdError.withdrawals_out_of_order("food")}"
+    == "the withdrawals of food aren't in rising order for this household"
+
+  expect "{EarningsError.out_of_range(-1)}" == "earnings of -1 aren't from 0 to 1,000,000,000"
+  expect "{EarningsError.backwards}" == "the lowest earnings are above the highest"
+}
