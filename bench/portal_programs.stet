@@ -1,0 +1,91 @@
+// A dozen yearly programs. Half of them count other benefits, up to three deep.
+import cliffs { Amount, Figure, PerPerson, Program, Rate, Withdrawal }
+
+fn per_person(base: Amount, adult: Amount, child: Amount) -> Figure {
+  :per_person(PerPerson { base, adult, child })
+}
+
+fn above(threshold: Amount, rate: Rate) -> Withdrawal {
+  Withdrawal { above: :flat(threshold), rate }
+}
+
+pub fn all() -> List<Program> {
+  [
+    Program {
+      name: "Cash support",
+      amount: per_person(2400, 1500, 900),
+      income_limit: per_person(11_000, 3000, 2500),
+      withdrawals: [above(2400, 0.25), above(8000, 0.4)],
+    },
+    Program {
+      name: "Child benefit",
+      amount: per_person(0, 0, 1450.8),
+      withdrawals: [above(60_000, 0.05), above(90_000, 0.125)],
+    },
+    Program {
+      name: "Work credit",
+      amount: :by_children([600, 3995, 6604, 7430]),
+      income_limit: :by_children([17_640, 46_560, 52_918, 56_838]),
+      withdrawals: [
+        Withdrawal { above: :by_children([9800, 21_560]), rate: 0.1598 },
+        above(32_000, 0.2106),
+      ],
+    },
+    Program {
+      name: "Health cover",
+      amount: per_person(0, 3100, 0),
+      income_limit: per_person(13_000, 7100, 7100),
+    },
+    Program {
+      name: "Children's health cover",
+      amount: per_person(0, 0, 1800),
+      income_limit: per_person(24_000, 13_000, 13_000),
+    },
+    Program {
+      name: "Premium credit",
+      amount: :by_size([3600, 6200, 7400, 8600]),
+      income_limit: per_person(38_000, 20_500, 15_000),
+      withdrawals: [above(25_000, 0.04), above(45_000, 0.06), above(70_000, 0.085)],
+    },
+    Program {
+      name: "Food support",
+      amount: :by_size([3490, 6420, 9190, 11_670, 13_860, 16_630]),
+      income_limit: per_person(12_300, 6700, 6700),
+      withdrawals: [above(7000, 0.24)],
+      counts: ["Cash support"],
+    },
+    Program {
+      name: "Housing aid",
+      amount: :by_size([5200, 6400, 7900, 9200, 10_400]),
+      income_limit: :by_size([33_000, 38_000, 43_000, 47_500, 51_000]),
+      withdrawals: [above(9000, 0.2), above(18_000, 0.3)],
+      counts: ["Cash support", "Food support"],
+    },
+    Program {
+      name: "Childcare",
+      amount: :by_children([0, 4800, 8100, 9900]),
+      income_limit: per_person(30_000, 9000, 9000),
+      withdrawals: [above(24_000, 0.07), above(41_000, 0.25), above(45_000, 0.12)],
+      counts: ["Child benefit"],
+    },
+    Program {
+      name: "Heating grant",
+      amount: :by_size([520, 610, 700, 790]),
+      income_limit: per_person(16_000, 7700, 7700),
+      counts: ["Cash support", "Housing aid"],
+    },
+    Program {
+      name: "Local tax relief",
+      amount: per_person(1100, 250, 120),
+      withdrawals: [Withdrawal { above: per_person(19_000, 4000, 3500), rate: 0.2 }],
+      counts: ["Work credit", "Housing aid"],
+    },
+    Program {
+      name: "School meals",
+      amount: per_person(0, 0, 880),
+      income_limit: per_person(17_500, 9500, 9500),
+      withdrawals: [Withdrawal { above: per_person(12_300, 6700, 6700), rate: 0.03 }],
+      counts: ["Cash support", "Child benefit"],
+    },
+  ]
+}
