@@ -1,6 +1,6 @@
-import sim
 import ./money { Amount, Rate }
 import ./rule { Band, Rule }
+import ./samples { any_plan_around, any_up_to }
 
 // Compares each program's payment, since two slips could cancel out in a total.
 fn expect_same_payments(plan: Plan, lowest: Earnings) {
@@ -18,36 +18,6 @@ fn expect_same_payments(plan: Plan, lowest: Earnings) {
 fn one_program(amount: Amount, start: Amount, rate: Rate) -> Plan {
   rule = Rule { amount, bands: [Band { start, end: none, rate }] }
   Plan { other_income: 0, entries: [Entry { name: "aid", counts: [], rule }] }
-}
-
-// A number up to `most`, with each count of digits about as likely as the others.
-fn any_up_to(most: Int) -> Int { Sim.below(min(most, 10.pow(Sim.below(13))) + 1) }
-
-// The thresholds are put close to the income that each program sees, however large that is.
-fn any_plan_around(earnings: Earnings, size: Size) -> Plan {
-  var plan = Plan { other_income: Money.units(any_up_to(10_000_000_000)), entries: [] }
-  for at in 0..size {
-    var entry = Entry {
-      name: "p{at}",
-      counts: List.filled_by(at, n => Size(n)).filter(_ => Sim.below(2) == 0),
-      rule: Rule { amount: Money.units(any_up_to(10_000_000_000)) },
-    }
-
-    income = plan.counted_income(entry, earnings, plan.payments(earnings)).units
-    if Sim.below(2) == 0 {
-      entry.rule.limit = Amount.of(Money.units(income + Sim.below(3200)))
-    }
-
-    for _ in 0..Sim.below(4) {
-      start = Amount.of(Money.units(income + 1600 - any_up_to(income))) else continue
-      end = Amount.of(start + Money.units(any_up_to(100_000_000_000)))
-      entry.rule.bands.push(Band { start, end, rate: Rate.units(any_up_to(30_000)) })
-    }
-
-    plan.entries.push(entry)
-  }
-
-  plan
 }
 
 test "every lane matches the plain calculation, at every scale" (size: u8) {
