@@ -1,0 +1,80 @@
+import ./money { Amount, Rate }
+import ./plan { Entry }
+import ./rule { Band, Rule }
+import ./samples
+
+fn withdrawn(amount: Amount, rate: Rate, counts: List<Size> = []) -> Entry {
+  Entry { name: "aid", counts, rule: Rule { amount, bands: [Band { start: 0, end: none, rate }] } }
+}
+
+fn stretch_at(plan: Plan, earnings: Earnings, most: Size) -> Stretch {
+  var walker = Walker.new(plan)
+  walker.move_to(plan, earnings, most)
+  walker.stretch
+}
+
+// Each program's payment at `n` units into the stretch, by the words of its types.
+fn payments_by(stretch: Stretch, first_paid: [Amount], n: Int) -> List<Int> {
+  var paid = first_paid.map(amount => amount.units), lost = List<Int>()
+  for ramp in stretch.ramps { paid[ramp.entry] = ramp.paid + n * ramp.step }
+  for term in stretch.terms {
+    counted = stretch.links[term.links_from..term.links_to].sum(link => lost[link])
+    lost.push(((n * term.income_step - counted) * term.rate + term.part).floor_div(10_000))
+    paid[term.entry] = term.paid - lost[lost.size - 1]
+  }
+
+  paid
+}
+
+test "a withdrawal of whole cents is a ramp, and one of part cents is a term" {
+  plan = Plan { other_income: 0, entries: [withdrawn(400, 0.4), withdrawn(900, 0.24, [0])] }
+  stretch = stretch_at(plan, 1, 5000)
+  expect stretch.size == 1000 and stretch.step == 60 and not stretch.may_fall
+  expect stretch.ramps == [Ramp { entry: 0, paid: 39_960, step: -40 }]
+  expect stretch.terms.map(term => (term.entry, term.income_step, term.part)) == [(1, 60, 4000)]
+}
+
+test "a stretch ends at the last income that's under a limit" {
+  care = Entry { name: "care", counts: [], rule: Rule { amount: 300, limit: 500.99 } }
+  plan = Plan { other_income: 0, entries: [care] }
+  expect stretch_at(plan, 0, 5000).size == 501
+  expect stretch_at(plan, 501, 5000).size == 5000
+}
+
+test "a program is dropped only once it can never pay again" {
+  // Until cash ends, it keeps topup, which counts it, at nothing.
+  cash = Entry { name: "cash", counts: [], rule: Rule { amount: 9000, limit: 4000 } }
+  topup = Entry { name: "topup", counts: [0], rule: Rule { amount: 70, limit: 8000 } }
+  plan = Plan { other_income: 0, entries: [cash, topup] }
+  var walker = Walker.new(plan), live = List<List<Size>>()
+  for earnings in [0, 4001, 8001] {
+    walker.move_to(plan, earnings, 5000)
+    live.push(walker.live)
+  }
+
+  expect live == [[0, 1], [1], []]
+}
+
+test "every program follows its stretch to the end, at every scale" (size: u8) {
+  var earnings = samples.any_up_to(1_000_000_000)
+  plan = samples.any_plan_around(earnings, size % 8)
+  var walker = Walker.new(plan)
+  for _ in 0..20 {
+    walker.move_to(plan, earnings, 100_000_000)
+    stretch = walker.stretch
+    first_paid = plan.payments(earnings)
+    expect stretch.total == plan.take_home(earnings, first_paid).units
+
+    last = stretch.size - 1
+    for n in [min(1, last), samples.any_up_to(last), last] {
+      paid = plan.payments(earnings + n)
+      expect payments_by(stretch, first_paid, n) == paid.map(amount => amount.units)
+      if n > 0 and not stretch.may_fall {
+        before = plan.take_home(earnings + n - 1, plan.payments(earnings + n - 1))
+        expect before <= plan.take_home(earnings + n, paid)
+      }
+    }
+
+    earnings += stretch.size
+  }
+}
