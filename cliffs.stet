@@ -7,11 +7,11 @@
 pub module
 
 import ./core/changes
+import ./core/curve { curve_of }
 import ./core/drops { find_drops, has_first_recoveries, reports_every_fall }
 import ./core/money
 import ./core/program as programs
 import ./core/scheme as schemes
-import ./core/vector
 
 pub type Table = programs.Table
 
@@ -96,8 +96,7 @@ pub fn survey(scheme: Scheme, household: Household, lowest: Int, highest: Int) -
   if lowest > highest { fail EarningsError.backwards }
   plan = schemes.plan_for(scheme, household)
 
-  var take_home = List.filled(highest - lowest + 1, Money(0))
-  vector.fill_curve(plan, lowest, edit take_home)
+  take_home = curve_of(plan, lowest, highest - lowest + 1)
   found = find_drops(plan, lowest, take_home)
   Survey { lowest, take_home, drops: found }
 }

@@ -16,6 +16,8 @@ pub data Plan { other_income: Amount, entries: List<Entry> }
     every counted in entry.counts { counted < at }
   }
 
+pub fn Plan.full_amounts(self) -> Money { @entries.sum(entry => Money(entry.rule.amount)) }
+
 // What each entry pays, in the plan's order.
 pub fn Plan.payments(self, earnings: Earnings) -> List<Amount> {
   // Every program sees the final amounts of the benefits that it counts.

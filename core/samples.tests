@@ -33,3 +33,7 @@ pub fn any_plan_around(earnings: Earnings, size: Size) -> Plan {
 
   plan
 }
+
+pub fn withdrawn(amount: Amount, rate: Rate, counts: List<Size> = []) -> Entry {
+  Entry { name: "aid", counts, rule: Rule { amount, bands: [Band { start: 0, end: none, rate }] } }
+}

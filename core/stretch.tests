@@ -1,11 +1,7 @@
-import ./money { Amount, Rate }
+import ./money { Amount }
 import ./plan { Entry }
-import ./rule { Band, Rule }
-import ./samples
-
-fn withdrawn(amount: Amount, rate: Rate, counts: List<Size> = []) -> Entry {
-  Entry { name: "aid", counts, rule: Rule { amount, bands: [Band { start: 0, end: none, rate }] } }
-}
+import ./rule { Rule }
+import ./samples { withdrawn }
 
 fn stretch_at(plan: Plan, earnings: Earnings, most: Size) -> Stretch {
   var walker = Walker.new(plan)

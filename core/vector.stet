@@ -8,12 +8,12 @@ import ./plan { Earnings, Entry, Plan }
 
 // A program's steps each wait for the last, so it takes several vectors to keep the processor busy.
 // This was faster than 8, 16 or 128.
-const lanes = 32
+pub const lanes = 32
 
 // How many incomes are worked out between looks for programs that have run out.
 const stretch = 4096
 
-type Row = [F64; lanes]
+pub type Row = [F64; lanes]
 
 // A missing end or limit is infinity. The rate is in ten-thousandths.
 type FloatBand { start: F64, width: F64, rate: F64 }
@@ -142,6 +142,6 @@ inline fn at_least_zero(x: F64) -> F64 {
 }
 
 // AVX2 can't convert to 64-bit integers. Adding 2^52 leaves a whole number in the low 52 bits.
-inline fn to_money(cents: F64) -> Money {
+pub inline fn to_money(cents: F64) -> Money {
   Money.units(Int((cents + 4_503_599_627_370_496.0).bits() & 0xf_ffff_ffff_ffff))
 }

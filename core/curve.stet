@@ -1,0 +1,50 @@
+// Works out the take-home curve, a stretch at a time.
+import ./lanes { Scratch, push_stretch }
+import ./money { Money }
+import ./plan { Earnings, Plan }
+import ./stretch { Walker }
+import ./vector
+
+// Finding a stretch takes about as long as working out all of the programs at this many incomes.
+const short_stretch = 64
+
+// Stretches stay short where an income hovers at a limit, or rounding is magnified by a long chain.
+// After this many in a row, all of the programs are worked out for a block of incomes.
+const patience = 8
+const smallest_block = 512
+const largest_block = 16_384
+
+// Returns the take-home at `size` whole incomes, from `lowest` up.
+pub fn curve_of(plan: Plan, lowest: Earnings, size: Size) -> List<Money> {
+  require lowest + size <= 3_000_000_000, plan.full_amounts() <= 1_000_000_000
+  tested claim same as plain_curve_of
+
+  var totals = List<Money>(), walker = Walker.new(plan), scratch = Scratch {}
+  var short_ones = 0, block: Size = smallest_block
+  totals.reserve_exact(size + vector.lanes)  // A last row may be pushed whole, and then cut.
+  while totals.size < size {
+    start = totals.size
+    walker.move_to(plan, lowest + start, size - start)
+    if walker.stretch.size >= short_stretch {
+      (short_ones, block) = (0, smallest_block)
+    } else {
+      short_ones += 1
+    }
+
+    if short_ones <= patience {
+      push_stretch(walker.stretch, edit scratch, edit totals)
+    } else {
+      totals.grow_by(min(block, size - start), 0)
+      vector.fill_curve(plan, lowest + start, edit totals[start..])
+      block = min(2 * block, largest_block)
+    }
+  }
+
+  totals
+}
+
+fn plain_curve_of(plan: Plan, lowest: Earnings, size: Size) -> List<Money> {
+  require lowest + size <= 3_000_000_000, plan.full_amounts() <= 1_000_000_000
+
+  List.filled_by(size, n => plan.take_home(lowest + n, plan.payments(lowest + n)))
+}

@@ -1,0 +1,31 @@
+import ./money { Amount, Rate }
+import ./plan { Entry }
+import ./rule { Rule }
+import ./samples { withdrawn }
+
+fn expect_plain_curve(plan: Plan, lowest: Earnings, size: Size) {
+  expect curve_of(plan, lowest, size) == plain_curve_of(plan, lowest, size)
+}
+
+test "the curve matches the plain calculation, at every scale" (programs: u8, size: u8) {
+  earnings = samples.any_up_to(1_000_000_000)
+  expect_plain_curve(samples.any_plan_around(earnings, programs % 8), earnings, Int(size) * 3)
+}
+
+test "a stretch can have any length" {
+  plan = Plan { other_income: 0.07, entries: [withdrawn(900, each(0.5, 0.1234))] }
+  expect_plain_curve(plan, 7, each(0, 1, 31, 32, 33, 64, 95))
+}
+
+test "the steepest rate takes everything in one step" {
+  steepest = withdrawn(1_000_000_000, Rate.units(Int.max_value()))
+  plan = Plan { other_income: 0, entries: [steepest, withdrawn(0, 0.3, [0])] }
+  expect_plain_curve(plan, each(0, 2_999_999_900), 100)
+}
+
+test "an income may hover at a limit for thousands of steps" {
+  // The two withdrawals add up to 100%, so only their rounding moves the income that edge counts.
+  edge = Entry { name: "edge", counts: [0, 1], rule: Rule { amount: 5, limit: 3000 } }
+  entries = [withdrawn(1000, 0.3333), withdrawn(2000, 0.6667), edge]
+  expect_plain_curve(Plan { other_income: 0, entries }, 0, 5000)
+}

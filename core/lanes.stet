@@ -1,0 +1,86 @@
+// Works out take-home at every income of a stretch, with one income in each lane.
+import cpu/simd512
+import ./money { Money }
+import ./stretch { Stretch }
+import ./vector { Row, lanes, to_money }
+
+// Holds any total, and any difference between two, which are at most 5 * 10^11 cents.
+type Cents = Int where -(1 << 40) <= it <= 1 << 40
+
+// A term as floats, with `share` and `part` in cents. A quotient by 10,000 is a multiple of 0.0001,
+// so with 0.00005 added to `part`, it's at least that far from a whole number. A term loses at most
+// 10^11 cents, and there the floats' roundings move it by under 0.00003. So its floor is exact.
+type FloatTerm { income_step: F64, share: F64, part: F64, links_from: Size, links_to: Size }
+
+// Lists that are kept from one stretch to the next.
+pub data Scratch { terms: List<FloatTerm> = [], lost: List<Row> = [] }
+
+pub fn push_stretch(stretch: Stretch, edit scratch: Scratch, edit totals: List<Money>) {
+  if stretch.terms.is_empty() {
+    push_line(stretch.total, stretch.step, stretch.size, edit totals)
+    return
+  }
+
+  scratch.terms.clear()
+  scratch.lost.grow_to(stretch.terms.size, [0.0; lanes])
+  for term in stretch.terms {
+    scratch.terms.push(FloatTerm {
+      income_step: F64(term.income_step),
+      share: F64(term.rate) / 10_000.0,
+      part: (F64(term.part) + 0.5) / 10_000.0,
+      links_from: term.links_from,
+      links_to: term.links_to,
+    })
+  }
+
+  push_rounded(stretch, scratch.terms, stretch.size, edit scratch.lost, edit totals)
+}
+
+simd fn push_line(first: Int, step: Cents, count: Size, edit totals: List<Money>) {
+  simd512.enable()
+
+  // Going a block at a time shows that the inner loop can't overflow.
+  for at in 0..count by 1 << 20 {
+    base: Cents = first + at * step
+    for n in 0..min(count - at, 1 << 20) { totals.push(Money.units(base + n * step)) }
+  }
+}
+
+// Pushes the first `count` totals of the stretch.
+simd fn push_rounded(
+  stretch: Stretch,
+  terms: [FloatTerm],
+  count: Size,
+  edit lost: [Row],
+  edit totals: List<Money>,
+) {
+  require terms.size <= lost.size
+
+  (first, step, links) = (F64(stretch.total), F64(stretch.step), stretch.links[..])
+  end = totals.size + count
+  var units = [0.0; lanes]
+  for k in 0..lanes { units[k] = F64(k) }
+  for _ in 0..count by lanes {
+    var total = [0.0; lanes]
+    for k in 0..lanes { total[k] = units[k].mul_add(step, first) }
+    for position, term in terms {
+      var rise = [0.0; lanes]
+      for k in 0..lanes { rise[k] = units[k] * term.income_step }
+      for link in links[term.links_from..term.links_to] {
+        counted = lost[link]
+        for k in 0..lanes { rise[k] -= counted[k] }
+      }
+
+      for k in 0..lanes { rise[k] = rise[k].mul_add(term.share, term.part).floor() }
+      for k in 0..lanes { total[k] -= rise[k] }
+      lost[position] = rise
+    }
+
+    var row = [Money(0); lanes]
+    for k in 0..lanes { row[k] = to_money(total[k]) }
+    totals.extend(row)
+    for k in 0..lanes { units[k] += F64(lanes) }
+  }
+
+  totals.truncate(end)
+}
