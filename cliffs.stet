@@ -84,7 +84,7 @@ pub fn Survey.sudden_drops(self) -> List<Drop> { @drops.filter(drop => drop.is_s
 // Works out what a household gets at every whole income from `lowest` to `highest`, inclusive.
 pub fn survey(scheme: Scheme, household: Household, lowest: Int, highest: Int) -> Survey
     fails HouseholdError | EarningsError {
-  claim if succeeds {
+  tested claim if succeeds {
     result.lowest == lowest
       and result.take_home.size == highest - lowest + 1
       and reports_every_fall(result.drops, lowest, result.take_home)
@@ -96,9 +96,9 @@ pub fn survey(scheme: Scheme, household: Household, lowest: Int, highest: Int) -
   if lowest > highest { fail EarningsError.backwards }
   plan = schemes.plan_for(scheme, household)
 
-  take_home = curve_of(plan, lowest, highest - lowest + 1)
-  found = find_drops(plan, lowest, take_home)
-  Survey { lowest, take_home, drops: found }
+  curve = curve_of(plan, lowest, highest - lowest + 1)
+  found = find_drops(plan, lowest, curve)
+  Survey { lowest, take_home: curve.totals, drops: found }
 }
 
 fn check_earnings(earnings: Int) fails EarningsError {

@@ -1,4 +1,5 @@
-// Works out the take-home curve, a stretch at a time.
+// Works out the take-home curve, a stretch at a time, and notes where it falls.
+import masks
 import ./lanes { Scratch, push_stretch }
 import ./money { Money }
 import ./plan { Earnings, Plan }
@@ -14,12 +15,16 @@ const patience = 8
 const smallest_block = 512
 const largest_block = 16_384
 
-// Returns the take-home at `size` whole incomes, from `lowest` up.
-pub fn curve_of(plan: Plan, lowest: Earnings, size: Size) -> List<Money> {
+// `falls` has the position of each total that's higher than the next, in order.
+pub data Curve { totals: List<Money>, falls: List<Size> }
+
+// Works out the take-home at `size` whole incomes, from `lowest` up.
+pub fn curve_of(plan: Plan, lowest: Earnings, size: Size) -> Curve {
   require lowest + size <= 3_000_000_000, plan.full_amounts() <= 1_000_000_000
   tested claim same as plain_curve_of
 
-  var totals = List<Money>(), walker = Walker.new(plan), scratch = Scratch {}
+  var totals = List<Money>(), falls = List<Size>()
+  var walker = Walker.new(plan), scratch = Scratch {}
   var short_ones = 0, block: Size = smallest_block
   totals.reserve_exact(size + vector.lanes)  // A last row may be pushed whole, and then cut.
   while totals.size < size {
@@ -31,20 +36,49 @@ pub fn curve_of(plan: Plan, lowest: Earnings, size: Size) -> List<Money> {
       short_ones += 1
     }
 
+    // The step into a stretch may always fall.
+    var unsure_end = start + 1
     if short_ones <= patience {
       push_stretch(walker.stretch, edit scratch, edit totals)
+      if walker.stretch.may_fall { unsure_end = totals.size }
     } else {
       totals.grow_by(min(block, size - start), 0)
       vector.fill_curve(plan, lowest + start, edit totals[start..])
       block = min(2 * block, largest_block)
+      unsure_end = totals.size
     }
+
+    push_falls(totals[..unsure_end], max(start - 1, 0), edit falls)
   }
 
-  totals
+  Curve { totals, falls }
 }
 
-fn plain_curve_of(plan: Plan, lowest: Earnings, size: Size) -> List<Money> {
+simd fn push_falls(totals: [Money], from: Size, edit falls: List<Size>) {
+  var at = from
+  while at + 32 < totals.size {
+    var fallen = u64(masks.bitmask_x32(k => totals[at + k + 1] < totals[at + k]))
+    while fallen != 0 {
+      falls.push(at + masks.first_set_bit(fallen))
+      fallen = masks.clear_first_set_bit(fallen)
+    }
+
+    at += 32
+  }
+
+  for last in at..totals.size - 1 {
+    if totals[last + 1] < totals[last] { falls.push(last) }
+  }
+}
+
+fn plain_curve_of(plan: Plan, lowest: Earnings, size: Size) -> Curve {
   require lowest + size <= 3_000_000_000, plan.full_amounts() <= 1_000_000_000
 
-  List.filled_by(size, n => plan.take_home(lowest + n, plan.payments(lowest + n)))
+  totals = List.filled_by(size, n => plan.take_home(lowest + n, plan.payments(lowest + n)))
+  var falls = List<Size>()
+  for at in 0..size - 1 {
+    if totals[at + 1] < totals[at] { falls.push(at) }
+  }
+
+  Curve { totals, falls }
 }

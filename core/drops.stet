@@ -1,8 +1,9 @@
-// Finds the steps at which a take-home curve falls.
+// Describes the steps at which a take-home curve falls.
 import ./changes { Change, changes_after }
+import ./curve { Curve }
 import ./money { Money }
 import ./plan { Earnings, Plan }
-import ./recovery { are_in_order, is_recovery, recoveries }
+import ./recovery { is_recovery, recoveries }
 
 // A step from `earnings` to `earnings + 1` that lowers the household's total.
 pub data Drop {
@@ -23,23 +24,16 @@ pub fn Drop.is_sudden(self) -> Bool {
     or @offsets.any(change => change.reason == :income_limit)
 }
 
-// `totals[n]` is the take-home at earnings of `lowest + n`.
-pub fn find_drops(plan: Plan, lowest: Earnings, totals: [Money]) -> List<Drop> {
-  require lowest + totals.size <= 3_000_000_000
-  claim reports_every_fall(result, lowest, totals)
-  claim has_first_recoveries(result, lowest, totals)
+// The curve is the plan's, and begins at earnings of `lowest`.
+pub fn find_drops(plan: Plan, lowest: Earnings, curve: Curve) -> List<Drop> {
+  require lowest + curve.totals.size <= 3_000_000_000
   claim every drop in result { drop.causes == changes_after(plan, drop.earnings).falls }
 
-  positions = falls(totals)
-  recovered = recoveries(plan, lowest, totals, positions)
+  totals = curve.totals
+  recovered = recoveries(plan, lowest, totals, curve.falls)
   var drops = List<Drop>()
-  for done, at in positions {
-    invariant drops.size == done
-    invariant every i, drop in drops {
-      drop.earnings == lowest + positions[i]
-        and drop.loss.units == totals[positions[i]].units - totals[positions[i] + 1].units
-    }
-
+  drops.reserve_exact(curve.falls.size)
+  for done, at in curve.falls {
     changes = changes_after(plan, lowest + at)
     drops.push(Drop {
       earnings: lowest + at,
@@ -73,35 +67,4 @@ pub spec fn has_first_recoveries(drops: [Drop], lowest: Int, totals: [Money]) ->
   every drop in drops {
     is_recovery(totals, drop.earnings - lowest, drop.recovers_at - lowest)
   }
-}
-
-// The position of each total that's higher than the next.
-fn falls(totals: [Money]) -> List<Size> {
-  claim every at in result { at + 1 < totals.size and totals[at + 1] < totals[at] }
-  claim every at in 0..totals.size - 1 {
-    if totals[at + 1] < totals[at] { result.has(at) }
-  }
-
-  claim are_in_order(totals, result)
-
-  var found = List<Size>(), from: Size = 0
-  while next_fall(totals, from) is some(at) {
-    decreases totals.size - from
-
-    found.push(at)
-    from = at + 1
-  }
-
-  found
-}
-
-simd fn next_fall(totals: [Money], from: Size) -> Size? {
-  claim if result is some(at) { from <= at < totals.size - 1 and totals[at + 1] < totals[at] }
-  claim every at in from..(result else totals.size - 1) { totals[at + 1] >= totals[at] }
-
-  for at in from..totals.size - 1 {
-    if totals[at + 1] < totals[at] { return at }
-  }
-
-  none
 }
