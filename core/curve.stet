@@ -1,8 +1,9 @@
 // Works out the take-home curve, a stretch at a time, and notes where it falls.
 import masks
-import ./lanes { Scratch, push_stretch }
+import ./fill { Scratch, push_stretch }
 import ./money { Money }
 import ./plan { Earnings, Plan }
+import ./slide { Slide, is_worth_a_slide }
 import ./stretch { Walker }
 import ./vector
 
@@ -15,15 +16,17 @@ const patience = 8
 const smallest_block = 512
 const largest_block = 16_384
 
-// `falls` has the position of each total that's higher than the next, in order.
-pub data Curve { totals: List<Money>, falls: List<Size> }
+// `falls` has the position of each total that's higher than the next. Both it and `slides` are in
+// order.
+pub data Curve { totals: List<Money>, falls: List<Size>, slides: List<Slide> }
 
 // Works out the take-home at `size` whole incomes, from `lowest` up.
 pub fn curve_of(plan: Plan, lowest: Earnings, size: Size) -> Curve {
   require lowest + size <= 3_000_000_000, plan.full_amounts() <= 1_000_000_000
-  tested claim same as plain_curve_of
+  tested claim result.totals == plain_totals(plan, lowest, size)
+  tested claim result.falls == plain_falls(result.totals)
 
-  var totals = List<Money>(), falls = List<Size>()
+  var totals = List<Money>(), falls = List<Size>(), slides = List<Slide>()
   var walker = Walker.new(plan), scratch = Scratch {}
   var short_ones = 0, block: Size = smallest_block
   totals.reserve_exact(size + vector.lanes)  // A last row may be pushed whole, and then cut.
@@ -36,22 +39,26 @@ pub fn curve_of(plan: Plan, lowest: Earnings, size: Size) -> Curve {
       short_ones += 1
     }
 
-    // The step into a stretch may always fall.
-    var unsure_end = start + 1
-    if short_ones <= patience {
-      push_stretch(walker.stretch, edit scratch, edit totals)
-      if walker.stretch.may_fall { unsure_end = totals.size }
-    } else {
+    if short_ones > patience {
       totals.grow_by(min(block, size - start), 0)
       vector.fill_curve(plan, lowest + start, edit totals[start..])
+      push_falls(totals, max(start - 1, 0), edit falls)
       block = min(2 * block, largest_block)
-      unsure_end = totals.size
+      continue
     }
 
-    push_falls(totals[..unsure_end], max(start - 1, 0), edit falls)
+    push_stretch(walker.stretch, edit scratch, edit totals)
+    if start > 0 and totals[start] < totals[start - 1] { falls.push(start - 1) }
+    if walker.stretch.may_fall {
+      from = falls.size
+      push_falls(totals, start, edit falls)
+      if is_worth_a_slide(walker.stretch, falls.size - from) {
+        slides.push(Slide { stretch: walker.stretch, start, from, to: falls.size })
+      }
+    }
   }
 
-  Curve { totals, falls }
+  Curve { totals, falls, slides }
 }
 
 simd fn push_falls(totals: [Money], from: Size, edit falls: List<Size>) {
@@ -71,14 +78,15 @@ simd fn push_falls(totals: [Money], from: Size, edit falls: List<Size>) {
   }
 }
 
-fn plain_curve_of(plan: Plan, lowest: Earnings, size: Size) -> Curve {
-  require lowest + size <= 3_000_000_000, plan.full_amounts() <= 1_000_000_000
+fn plain_totals(plan: Plan, lowest: Earnings, size: Size) -> List<Money> {
+  List.filled_by(size, n => plan.take_home(lowest + n, plan.payments(lowest + n)))
+}
 
-  totals = List.filled_by(size, n => plan.take_home(lowest + n, plan.payments(lowest + n)))
+fn plain_falls(totals: [Money]) -> List<Size> {
   var falls = List<Size>()
-  for at in 0..size - 1 {
+  for at in 0..totals.size - 1 {
     if totals[at + 1] < totals[at] { falls.push(at) }
   }
 
-  Curve { totals, falls }
+  falls
 }

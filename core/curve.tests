@@ -4,7 +4,9 @@ import ./rule { Rule }
 import ./samples { withdrawn }
 
 fn expect_plain_curve(plan: Plan, lowest: Earnings, size: Size) {
-  expect curve_of(plan, lowest, size) == plain_curve_of(plan, lowest, size)
+  curve = curve_of(plan, lowest, size)
+  expect curve.totals == plain_totals(plan, lowest, size)
+  expect curve.falls == plain_falls(curve.totals)
 }
 
 test "the curve matches the plain calculation, at every scale" (programs: u8, size: u8) {

@@ -1,5 +1,5 @@
 // Describes the steps at which a take-home curve falls.
-import ./changes { Change, changes_after }
+import ./changes { Change, Changes, changes_after }
 import ./curve { Curve }
 import ./money { Money }
 import ./plan { Earnings, Plan }
@@ -27,24 +27,40 @@ pub fn Drop.is_sudden(self) -> Bool {
 // The curve is the plan's, and begins at earnings of `lowest`.
 pub fn find_drops(plan: Plan, lowest: Earnings, curve: Curve) -> List<Drop> {
   require lowest + curve.totals.size <= 3_000_000_000
-  claim every drop in result { drop.causes == changes_after(plan, drop.earnings).falls }
+  tested claim every drop in result { drop.causes == changes_after(plan, drop.earnings).falls }
 
-  totals = curve.totals
-  recovered = recoveries(plan, lowest, totals, curve.falls)
+  recovered = recoveries(plan, lowest, curve.totals, curve.falls)
   var drops = List<Drop>()
   drops.reserve_exact(curve.falls.size)
-  for done, at in curve.falls {
-    changes = changes_after(plan, lowest + at)
+  explain_falls(plan, lowest, curve, (fall, take changes) => {
+    at = curve.falls[fall]
     drops.push(Drop {
       earnings: lowest + at,
-      loss: totals[at] - totals[at + 1],
+      loss: curve.totals[at] - curve.totals[at + 1],
       causes: changes.falls,
       offsets: changes.rises,
-      recovers_at: recovered[done],
+      recovers_at: recovered[fall],
     })
-  }
+  })
 
   drops
+}
+
+// Calls `report` for each of the curve's falls in turn, with its position among them.
+fn explain_falls(plan: Plan, lowest: Earnings, curve: Curve, report: fn(Size, take Changes)) {
+  var done: Size = 0
+  for slide in curve.slides {
+    for fall in done..slide.from {
+      report(fall, changes_after(plan, lowest + curve.falls[fall]))
+    }
+
+    slide.explain(plan, curve.falls, report)
+    done = slide.to
+  }
+
+  for fall in done..curve.falls.size {
+    report(fall, changes_after(plan, lowest + curve.falls[fall]))
+  }
 }
 
 // There's one drop for each step down, with its size, and they're in order.

@@ -1,7 +1,7 @@
 // Works out take-home at every income of a stretch, with one income in each lane.
 import cpu/simd512
 import ./money { Money }
-import ./stretch { Stretch }
+import ./stretch { Stretch, Term }
 import ./vector { Row, lanes, to_money }
 
 // Holds any total, and any difference between two, which are at most 5 * 10^11 cents.
@@ -10,7 +10,30 @@ type Cents = Int where -(1 << 40) <= it <= 1 << 40
 // A term as floats, with `share` and `part` in cents. A quotient by 10,000 is a multiple of 0.0001,
 // so with 0.00005 added to `part`, it's at least that far from a whole number. A term loses at most
 // 10^11 cents, and there the floats' roundings move it by under 0.00003. So its floor is exact.
-type FloatTerm { income_step: F64, share: F64, part: F64, links_from: Size, links_to: Size }
+pub data FloatTerm { income_step: F64, share: F64, part: F64, links_from: Size, links_to: Size }
+
+pub fn to_floats(term: Term) -> FloatTerm {
+  FloatTerm {
+    income_step: F64(term.income_step),
+    share: F64(term.rate) / 10_000.0,
+    part: (F64(term.part) + 0.5) / 10_000.0,
+    links_from: term.links_from,
+    links_to: term.links_to,
+  }
+}
+
+// What the term has lost at these units into its stretch, given what the earlier terms have.
+pub inline fn FloatTerm.lost_at(self, units: Row, links: [Size], lost: [Row]) -> Row {
+  var rise = [0.0; lanes]
+  for k in 0..lanes { rise[k] = units[k] * @income_step }
+  for link in links[@links_from..@links_to] {
+    counted = lost[link]
+    for k in 0..lanes { rise[k] -= counted[k] }
+  }
+
+  for k in 0..lanes { rise[k] = rise[k].mul_add(@share, @part).floor() }
+  rise
+}
 
 // Lists that are kept from one stretch to the next.
 pub data Scratch { terms: List<FloatTerm> = [], lost: List<Row> = [] }
@@ -23,16 +46,7 @@ pub fn push_stretch(stretch: Stretch, edit scratch: Scratch, edit totals: List<M
 
   scratch.terms.clear()
   scratch.lost.grow_to(stretch.terms.size, [0.0; lanes])
-  for term in stretch.terms {
-    scratch.terms.push(FloatTerm {
-      income_step: F64(term.income_step),
-      share: F64(term.rate) / 10_000.0,
-      part: (F64(term.part) + 0.5) / 10_000.0,
-      links_from: term.links_from,
-      links_to: term.links_to,
-    })
-  }
-
+  for term in stretch.terms { scratch.terms.push(to_floats(term)) }
   push_rounded(stretch, scratch.terms, stretch.size, edit scratch.lost, edit totals)
 }
 
@@ -64,16 +78,9 @@ simd fn push_rounded(
     var total = [0.0; lanes]
     for k in 0..lanes { total[k] = units[k].mul_add(step, first) }
     for position, term in terms {
-      var rise = [0.0; lanes]
-      for k in 0..lanes { rise[k] = units[k] * term.income_step }
-      for link in links[term.links_from..term.links_to] {
-        counted = lost[link]
-        for k in 0..lanes { rise[k] -= counted[k] }
-      }
-
-      for k in 0..lanes { rise[k] = rise[k].mul_add(term.share, term.part).floor() }
-      for k in 0..lanes { total[k] -= rise[k] }
-      lost[position] = rise
+      loss = term.lost_at(units, links, lost)
+      for k in 0..lanes { total[k] -= loss[k] }
+      lost[position] = loss
     }
 
     var row = [Money(0); lanes]

@@ -1,0 +1,56 @@
+import ./changes { changes_after }
+import ./money { Rate }
+import ./plan { Earnings, Entry }
+import ./samples { withdrawn }
+import ./stretch { Walker }
+
+fn stretch_at(plan: Plan, earnings: Earnings) -> Stretch {
+  var walker = Walker.new(plan)
+  walker.move_to(plan, earnings, 1_000_000_000)
+  walker.stretch
+}
+
+// A slide explains any steps that it's given, whether or not the total falls in them.
+fn expect_plain_changes(plan: Plan, earnings: Earnings, steps: [Size]) {
+  slide = Slide { stretch: stretch_at(plan, earnings), start: 0, from: 0, to: steps.size }
+  var found = List<(Size, Changes)>()
+  slide.explain(plan, steps, (at, take changes) => { found.push((at, changes)) })
+  expect found
+    == List.filled_by(steps.size, at => (Size(at), changes_after(plan, earnings + steps[at])))
+}
+
+fn first_steps(count: Size) -> List<Size> { List.filled_by(count, n => Size(n)) }
+
+// Their names are in the opposite order to their entries.
+fn similar_programs(count: Size) -> Plan {
+  entries = List.filled_by(count, n => Entry {
+    ..withdrawn(900, Rate.units(2000 + 37 * (n % 5))),
+    name: "p{999 - n}",
+  })
+
+  Plan { other_income: 0, entries }
+}
+
+test "a slide explains steps as the plain calculation does, at every scale" (size: u8, count: u8) {
+  earnings = samples.any_up_to(1_000_000_000)
+  plan = samples.any_plan_around(earnings, size % 8)
+  incomes = stretch_at(plan, earnings).size
+  if incomes < 2 { return }
+  steps = List.filled_by(count % 70, _ => Size(samples.any_up_to(incomes - 2)))
+  expect_plain_changes(plan, earnings, steps.sorted())
+}
+
+test "changes are listed by size and then by name, in every lane of every row" {
+  expect_plain_changes(similar_programs(6), 0, first_steps(each(1, 31, 32, 33, 70)))
+}
+
+test "a payment that rises is an offset, and one that doesn't change isn't listed" {
+  entries = [withdrawn(9000, 2.5), withdrawn(9000, 0.3333, [0]), withdrawn(5, 0.002)]
+  expect_plain_changes(Plan { other_income: 0, entries }, 10, first_steps(40))
+}
+
+test "a slide has room for 64 programs, and more are left to the plain calculation" {
+  expect_plain_changes(similar_programs(64), 0, first_steps(3))
+  expect is_worth_a_slide(stretch_at(similar_programs(64), 0), 1000)
+  expect not is_worth_a_slide(stretch_at(similar_programs(65), 0), 1000)
+}
