@@ -31,3 +31,11 @@ test "an income may hover at a limit for thousands of steps" {
   entries = [withdrawn(1000, 0.3333), withdrawn(2000, 0.6667), edge]
   expect_plain_curve(Plan { other_income: 0, entries }, 0, 5000)
 }
+
+test "rounding that repeats is reused, and rounding that doesn't is worked out to the end" {
+  // The second program's rounding repeats after 5, 400, 2,000 or 20,000 incomes.
+  (first, second): (Rate, Rate) =
+    each((0.4, 0.24), (0.125, 0.1234), (0.1234, 0.025), (0.1234, 0.0175))
+  entries = [withdrawn(9000, first), withdrawn(9000, second, [0])]
+  expect_plain_curve(Plan { other_income: 0.37, entries }, 3, each(111, 112, 433, 4100))
+}

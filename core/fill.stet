@@ -35,8 +35,17 @@ pub inline fn FloatTerm.lost_at(self, units: Row, links: [Size], lost: [Row]) ->
   rise
 }
 
+// Rates are decimals, so rounding repeats after a number of incomes that divides a power of ten.
+// For rates in whole or half percents, it's nearly always a factor of one of these.
+const periods = [80, 400, 2000]
+
 // Lists that are kept from one stretch to the next.
-pub data Scratch { terms: List<FloatTerm> = [], lost: List<Row> = [] }
+pub data Scratch {
+  terms: List<FloatTerm> = [],
+  lost: List<Row> = [],
+  losses: List<Int> = [],
+  pattern: List<Money> = [],
+}
 
 pub fn push_stretch(stretch: Stretch, edit scratch: Scratch, edit totals: List<Money>) {
   if stretch.terms.is_empty() {
@@ -47,7 +56,28 @@ pub fn push_stretch(stretch: Stretch, edit scratch: Scratch, edit totals: List<M
   scratch.terms.clear()
   scratch.lost.grow_to(stretch.terms.size, [0.0; lanes])
   for term in stretch.terms { scratch.terms.push(to_floats(term)) }
+  for period in periods {
+    if period + lanes > stretch.size { break }
+    gain = stretch.gain_over(period, edit scratch.losses) else continue
+    scratch.pattern.clear()
+    push_rounded(stretch, scratch.terms, period, edit scratch.lost, edit scratch.pattern)
+    push_repeats(scratch.pattern, gain, stretch.size, edit totals)
+    return
+  }
+
   push_rounded(stretch, scratch.terms, stretch.size, edit scratch.lost, edit totals)
+}
+
+// Pushes `count` totals, by going through the pattern again and again, `gain` higher each time.
+simd fn push_repeats(pattern: [Money], gain: Int, count: Size, edit totals: List<Money>) {
+  require not pattern.is_empty()
+
+  simd512.enable()
+  var gained = 0
+  for at in 0..count by pattern.size {
+    for total in pattern.first_items(count - at) { totals.push(total + Money.units(gained)) }
+    gained += gain
+  }
 }
 
 simd fn push_line(first: Int, step: Cents, count: Size, edit totals: List<Money>) {

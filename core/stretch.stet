@@ -35,6 +35,25 @@ pub data Stretch {
   may_fall: Bool = false,
 }
 
+// How much take-home gains in `period` units, if that's the same from every income of the stretch.
+// It is if every term loses a whole number of cents in that time, so that its rounding repeats.
+// `losses` is scratch space.
+pub fn Stretch.gain_over(self, period: Size, edit losses: List<Int>) -> Int? {
+  require period < @size
+
+  var gain = period * @step
+  losses.clear()
+  for term in @terms {
+    rise = period * term.income_step - @links[term.links_from..term.links_to].sum(at => losses[at])
+    if rise * term.rate % rate_scale != 0 { return none }
+    loss = rise * term.rate / rate_scale
+    losses.push(loss)
+    gain -= loss
+  }
+
+  gain
+}
+
 // How an amount moves with the earnings: by exactly `step` for each unit, and by about `drift`
 // more. Over any number of units, rounding takes it less than `wobble` away from that.
 type Motion { step: Int = 0, drift: F64 = 0.0, wobble: F64 = 0.0 }

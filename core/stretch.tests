@@ -74,3 +74,11 @@ test "every program follows its stretch to the end, at every scale" (size: u8) {
     earnings += stretch.size
   }
 }
+
+test "a stretch has a steady gain only over a period in which every term loses whole cents" {
+  plan = Plan { other_income: 0, entries: [withdrawn(9000, 0.125), withdrawn(9000, 0.165, [0])] }
+  stretch = stretch_at(plan, 1, 5000)
+  var losses = List<Int>()
+  expect stretch.gain_over(16, edit losses) == 1600 - 200 - 231
+  expect stretch.gain_over(each(1, 2, 8, 24), edit losses) is none
+}
