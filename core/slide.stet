@@ -2,10 +2,10 @@
 // one drop, and only the programs that move in the stretch are worked out.
 import ./changes { Change, Changes }
 import ./fill { FloatTerm, to_floats }
-import ./money { Money }
+import ./money { Amount }
 import ./plan { Plan }
 import ./stretch { Stretch }
-import ./vector { Row, lanes, to_money }
+import ./vector { Row, lanes, to_money, to_whole }
 
 // The lanes are sorted in a time that goes with the square of the programs that move.
 const most_movers = 64
@@ -19,47 +19,56 @@ pub fn is_worth_a_slide(stretch: Stretch, fall_count: Size) -> Bool {
   fall_count >= 8 and stretch.terms.size + stretch.ramps.size <= most_movers
 }
 
-// A program that moves in the stretch. `rank` is its position among those, by name.
-type Mover { entry: Size, paid: F64, term: FloatTerm, rank: Size = 0 }
+// A program that moves in the stretch, with its payments around each of a row of drops. `rank` is
+// its position among the movers by name.
+type Mover {
+  name: Str,
+  paid: F64,
+  term: FloatTerm,
+  rank: Size = 0,
+  before: [Amount; lanes] = [0; lanes],
+  after: [Amount; lanes] = [0; lanes],
+}
 
-// A row of drops. `before` and `after` have each mover's payments, by its rank. Going down a lane,
-// `listed` has the ranks in the order that the drop lists them, with those that don't change last.
+// A row of drops. Going down a lane, `listed` has the positions of the movers that fall, and then
+// of those that rise, in the order that the drop lists them.
 type Batch {
-  before: List<[Money; lanes]>,
-  after: List<[Money; lanes]>,
-  listed: List<[u8; lanes]>,
-  fall_counts: [u8; lanes] = [0; lanes],
-  rise_counts: [u8; lanes] = [0; lanes],
+  movers: List<Mover>,
+  listed: List<[Position; lanes]>,
+  fall_counts: [Int; lanes] = [0; lanes],
+  rise_counts: [Int; lanes] = [0; lanes],
   // The rest is scratch space.
   lost_before: List<Row>,
   lost_after: List<Row>,
   keys: List<Row>,
 }
 
-// Calls `report` for each of the slide's falls in turn, with its position in `falls`.
-pub fn Slide.explain(self, plan: Plan, falls: [Size], report: fn(Size, take Changes)) {
-  movers = movers_of(plan, @stretch)
-  names = movers.sorted_by(mover => mover.rank).map(mover => plan.entries[mover.entry].name[..])
-  var batch = Batch.new(movers.size)
+type Position = Int where 0 <= it < most_movers
 
+// Calls `report` for each of the slide's falls in turn, with its position in `falls`.
+pub inline fn Slide.explain(self, plan: Plan, falls: [Size], report: fn(Size, take Changes)) {
+  var batch = Batch.new(plan, @stretch)
   for first in @from..@to by lanes {
     count = min(lanes, @to - first)
-
-    // Spare lanes repeat the last drop.
-    var units = [0.0; lanes]
-    for k in 0..lanes { units[k] = F64(falls[first + min(k, count - 1)] - @start) }
-    batch.fill(movers, @stretch.links, units)
-    for k in 0..count { report(first + k, batch.changes(names, k)) }
+    batch.fill(@stretch.links, falls[first..first + count], @start)
+    for k in 0..count { report(first + k, batch.changes(k)) }
   }
 }
 
-// The terms come first, so that the stretch's links still hold.
-fn movers_of(plan: Plan, stretch: Stretch) -> List<Mover> {
-  var movers = stretch.terms.map(term => Mover {
-    entry: term.entry,
-    paid: F64(term.paid),
-    term: to_floats(term),
-  })
+fn Batch.new(plan: Plan, stretch: Stretch) -> Batch {
+  from plan
+
+  // The terms come first, so that the stretch's links still hold.
+  var movers = List<Mover>()
+  count = stretch.terms.size + stretch.ramps.size
+  movers.reserve_exact(count)
+  for term in stretch.terms {
+    movers.push(Mover {
+      name: plan.entries[term.entry].name,
+      paid: F64(term.paid),
+      term: to_floats(term),
+    })
+  }
 
   for ramp in stretch.ramps {
     term = FloatTerm {
@@ -70,43 +79,52 @@ fn movers_of(plan: Plan, stretch: Stretch) -> List<Mover> {
       links_to: 0,
     }
 
-    movers.push(Mover { entry: ramp.entry, paid: F64(ramp.paid), term })
+    movers.push(Mover { name: plan.entries[ramp.entry].name, paid: F64(ramp.paid), term })
   }
 
-  names = movers.map(mover => plan.entries[mover.entry].name[..])
-  for rank, at in names.sorted_indexes((a, b) => a < b) { movers[at].rank = rank }
-  movers
-}
-
-fn Batch.new(movers: Size) -> Batch {
+  for rank, at in movers.sorted_indexes((a, b) => a.name < b.name) { movers[at].rank = rank }
   Batch {
-    before: List.filled(movers, [Money(0); lanes]),
-    after: List.filled(movers, [Money(0); lanes]),
-    listed: List.filled(movers, [u8(0); lanes]),
-    lost_before: List.filled(movers, [0.0; lanes]),
-    lost_after: List.filled(movers, [0.0; lanes]),
-    keys: List.filled(movers, [0.0; lanes]),
+    movers,
+    listed: List.filled(count, [0; lanes]),
+    lost_before: List.filled(count, [0.0; lanes]),
+    lost_after: List.filled(count, [0.0; lanes]),
+    keys: List.filled(count, [0.0; lanes]),
   }
 }
 
-// Works out the steps that begin at these units into the stretch.
-simd fn Batch.fill(edit self, movers: [Mover], links: [Size], units: Row) {
-  var next = [0.0; lanes], falls = [0.0; lanes], rises = [0.0; lanes]
+// Works out the steps that begin at up to a row of positions, in a stretch that begins at `start`.
+simd fn Batch.fill(edit self, links: [Size], positions: [Size], start: Size) {
+  require 1 <= positions.size <= lanes
+
+  // Spare lanes repeat the last step.
+  var units = [0.0; lanes], next = [0.0; lanes], falls = [0.0; lanes], rises = [0.0; lanes]
+  if positions.size == lanes {
+    for k in 0..lanes { units[k] = F64(positions[k] - start) }
+  } else {
+    for k in 0..lanes {
+      units[k] = F64(positions[min(k, positions.size - 1)] - start)
+    }
+  }
+
   for k in 0..lanes { next[k] = units[k] + 1.0 }
 
-  for at, mover in movers {
+  for at, edit mover in @movers {
     before = mover.term.lost_at(units, links, @lost_before)
     after = mover.term.lost_at(next, links, @lost_after)
-    (@lost_before[at], @lost_after[at]) = (before, after)
-    @before[mover.rank] = payments(mover.paid, before)
-    @after[mover.rank] = payments(mover.paid, after)
+    @lost_before[at] = before
+    @lost_after[at] = after
+    mover.before = payments(mover.paid, before)
+    mover.after = payments(mover.paid, after)
 
-    // A larger change has a higher key, and so does an earlier name.
+    // From its top, a key has whether the payment falls, by how much it changes, how early its name
+    // is, and its position. That's under 2^52, so it's exact.
     var key = [0.0; lanes]
-    precedence = F64(most_movers - 1 - mover.rank)
+    tag = F64((most_movers - 1 - mover.rank) * most_movers + at)
     for k in 0..lanes {
-      key[k] = (after[k] - before[k]).abs().mul_add(F64(most_movers), precedence)
-      falls[k] += if after[k] > before[k] { 1.0 } else { 0.0 }
+      fall = if after[k] > before[k] { 1.0 } else { 0.0 }
+      size = (after[k] - before[k]).abs()
+      key[k] = fall.mul_add(F64(1 << 50), size.mul_add(F64(most_movers * most_movers), tag))
+      falls[k] += fall
       rises[k] += if after[k] < before[k] { 1.0 } else { 0.0 }
     }
 
@@ -114,20 +132,17 @@ simd fn Batch.fill(edit self, movers: [Mover], links: [Size], units: Row) {
   }
 
   for at, key in @keys {
-    var ranks = [u8(0); lanes]
-    for k in 0..lanes {
-      ranks[k] = u8(most_movers - 1 - (to_money(key[k]).units & (most_movers - 1)))
-    }
-
-    @listed[at] = ranks
+    var row: [Position; lanes] = [0; lanes]
+    for k in 0..lanes { row[k] = to_whole(key[k]) & (most_movers - 1) }
+    @listed[at] = row
   }
 
-  for k in 0..lanes { @fall_counts[k] = u8(to_money(falls[k]).units & 255) }
-  for k in 0..lanes { @rise_counts[k] = u8(to_money(rises[k]).units & 255) }
+  for k in 0..lanes { @fall_counts[k] = to_whole(falls[k]) }
+  for k in 0..lanes { @rise_counts[k] = to_whole(rises[k]) }
 }
 
-inline fn payments(paid: F64, lost: Row) -> [Money; lanes] {
-  var row = [Money(0); lanes]
+inline fn payments(paid: F64, lost: Row) -> [Amount; lanes] {
+  var row: [Amount; lanes] = [0; lanes]
   for k in 0..lanes { row[k] = to_money(paid - lost[k]) }
   row
 }
@@ -146,20 +161,17 @@ inline fn insert(key: Row, edit keys: [Row]) {
   keys[keys.size - 1] = lowest
 }
 
-inline fn Batch.changes(self, names: [Str], lane: Size) -> Changes {
+inline fn Batch.changes(self, lane: Size) -> Changes {
   require lane < lanes
 
-  var falls = List<Change>(), rises = List<Change>()
-  falls.reserve_exact(@fall_counts[lane])
-  rises.reserve_exact(@rise_counts[lane])
-  for ranks in @listed[..Int(@fall_counts[lane]) + @rise_counts[lane]] {
-    rank = ranks[lane]
-    (before, after) = (@before[rank][lane], @after[rank][lane])
-
-    // No program crosses its limit inside a stretch.
-    change = Change { program: names[rank], before, after, reason: :withdrawal }
-    if after < before { falls.push(change) } else { rises.push(change) }
+  (falls, rises) = (@fall_counts[lane], @rise_counts[lane])
+  Changes {
+    falls: @listed[..falls].map(row => @movers[row[lane]].change(lane)),
+    rises: @listed[falls..][..rises].map(row => @movers[row[lane]].change(lane)),
   }
+}
 
-  Changes { falls, rises }
+// No program crosses its limit inside a stretch.
+inline fn Mover.change(self, lane: Size) -> Change {
+  Change { program: @name, before: @before[lane], after: @after[lane], reason: :withdrawal }
 }

@@ -141,7 +141,9 @@ inline fn at_least_zero(x: F64) -> F64 {
   if x > 0.0 { x } else { 0.0 }
 }
 
+pub inline fn to_money(cents: F64) -> Money { Money.units(to_whole(cents)) }
+
 // AVX2 can't convert to 64-bit integers. Adding 2^52 leaves a whole number in the low 52 bits.
-pub inline fn to_money(cents: F64) -> Money {
-  Money.units(Int((cents + 4_503_599_627_370_496.0).bits() & 0xf_ffff_ffff_ffff))
+pub inline fn to_whole(x: F64) -> Int {
+  Int((x + 4_503_599_627_370_496.0).bits() & 0xf_ffff_ffff_ffff)
 }
