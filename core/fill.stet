@@ -4,9 +4,6 @@ import ./money { Money }
 import ./stretch { Stretch, Term }
 import ./vector { Row, lanes, to_money }
 
-// Holds any total, and any difference between two, which are at most 5 * 10^11 cents.
-type Cents = Int where -(1 << 40) <= it <= 1 << 40
-
 // A term as floats, with `share` and `part` in cents. A quotient by 10,000 is a multiple of 0.0001,
 // so with 0.00005 added to `part`, it's at least that far from a whole number. A term loses at most
 // 10^11 cents, and there the floats' roundings move it by under 0.00003. So its floor is exact.
@@ -37,7 +34,13 @@ pub inline fn FloatTerm.lost_at(self, units: Row, links: [Size], lost: [Row]) ->
 
 // Rates are decimals, so rounding repeats after a number of incomes that divides a power of ten.
 // For rates in whole or half percents, it's nearly always a factor of one of these.
-const periods = [80, 400, 2000]
+const periods = [block, 5 * block, 25 * block]
+const block = 80
+
+// How many totals a cache line holds, and how far ahead of the last one the next lines are asked
+// for.
+const cache_line = 8
+const lead = 1024
 
 // Lists that are kept from one stretch to the next.
 pub data Scratch {
@@ -48,11 +51,6 @@ pub data Scratch {
 }
 
 pub fn push_stretch(stretch: Stretch, edit scratch: Scratch, edit totals: List<Money>) {
-  if stretch.terms.is_empty() {
-    push_line(stretch.total, stretch.step, stretch.size, edit totals)
-    return
-  }
-
   scratch.terms.clear()
   scratch.lost.grow_to(stretch.terms.size, [0.0; lanes])
   for term in stretch.terms { scratch.terms.push(to_floats(term)) }
@@ -60,8 +58,12 @@ pub fn push_stretch(stretch: Stretch, edit scratch: Scratch, edit totals: List<M
     if period + lanes > stretch.size { break }
     gain = stretch.gain_over(period, edit scratch.losses) else continue
     scratch.pattern.clear()
-    push_rounded(stretch, scratch.terms, period, edit scratch.lost, edit scratch.pattern)
-    push_repeats(scratch.pattern, gain, stretch.size, edit totals)
+
+    // Vectors are stored faster from the start of a cache line.
+    head = (-totals.size).floor_mod(cache_line)
+    push_rounded(stretch, scratch.terms, head + period, edit scratch.lost, edit scratch.pattern)
+    totals.extend(scratch.pattern[..head])
+    push_repeats(scratch.pattern[head..], Money.units(gain), stretch.size - head, edit totals)
     return
   }
 
@@ -69,25 +71,19 @@ pub fn push_stretch(stretch: Stretch, edit scratch: Scratch, edit totals: List<M
 }
 
 // Pushes `count` totals, by going through the pattern again and again, `gain` higher each time.
-simd fn push_repeats(pattern: [Money], gain: Int, count: Size, edit totals: List<Money>) {
-  require not pattern.is_empty()
+simd fn push_repeats(pattern: [Money], gain: Money, count: Size, edit totals: List<Money>) {
+  require pattern.size >= block, pattern.size % block == 0
 
   simd512.enable()
-  var gained = 0
-  for at in 0..count by pattern.size {
-    for total in pattern.first_items(count - at) { totals.push(total + Money.units(gained)) }
-    gained += gain
+  var gained = Money(0), at: Size = 0
+  for _ in 0..count / block {
+    for line in 0..block / cache_line { totals.prefetch(totals.size + lead + line * cache_line) }
+    for total in pattern[at..at + block] { totals.push(total + gained) }
+    at += block
+    if at == pattern.size { (at, gained) = (0, gained + gain) }
   }
-}
 
-simd fn push_line(first: Int, step: Cents, count: Size, edit totals: List<Money>) {
-  simd512.enable()
-
-  // Going a block at a time shows that the inner loop can't overflow.
-  for at in 0..count by 1 << 20 {
-    base: Cents = first + at * step
-    for n in 0..min(count - at, 1 << 20) { totals.push(Money.units(base + n * step)) }
-  }
+  for total in pattern[at..at + count % block] { totals.push(total + gained) }
 }
 
 // Pushes the first `count` totals of the stretch.
