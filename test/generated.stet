@@ -1,0 +1,114 @@
+// Compares long surveys with the plain calculation, at every income and every drop. Only a built
+// program is fast enough for stretches of thousands of incomes. The argument is how many schemes to
+// generate.
+import cliffs { Amount, Change, Household, Money, Payment, Program, Rate, Scheme, Withdrawal }
+import random { Rng }
+import ../bench/portal_programs
+
+fn check(holds: Bool, what: Str, earnings: Int) {
+  if not holds { panic("{what} is wrong at {earnings}") }
+}
+
+// The programs whose payment moves in the direction of `sign`, as a drop lists them.
+fn moves(before: [Payment], after: [Payment], sign: Int) -> List<(Text, Amount, Amount)> {
+  List
+    .filled_by(before.size, at => (before[at].program, before[at].amount, after[at].amount))
+    .filter(((_, was, now)) => (now - was).units * sign > 0)
+    .sorted_by(((name, was, now)) => ((was - now).units * sign, copy name))
+}
+
+fn amounts(changes: [Change]) -> List<(Text, Amount, Amount)> {
+  changes.map(change => (change.program, change.before, change.after))
+}
+
+// Returns the number of drops.
+fn compare(scheme: Scheme, household: Household, lowest: Int, highest: Int) -> Int {
+  survey = cliffs.survey(scheme, household, lowest, highest)
+  totals = survey.take_home
+  check(totals.size == highest - lowest + 1, "the size", lowest)
+
+  var seen: Size = 0, before = cliffs.assess(scheme, household, lowest)
+  check(totals[0] == before.take_home, "the curve", lowest)
+  for earnings in lowest..highest {
+    after = cliffs.assess(scheme, household, earnings + 1)
+    check(totals[earnings + 1 - lowest] == after.take_home, "the curve", earnings + 1)
+    if after.take_home < before.take_home {
+      drop = survey.drops[seen]
+      check(drop.earnings == earnings, "the list of drops", earnings)
+      check(drop.loss == before.take_home - after.take_home, "a loss", earnings)
+      check(amounts(drop.causes) == moves(before.payments, after.payments, -1), "a cause", earnings)
+      check(
+        amounts(drop.offsets) == moves(before.payments, after.payments, 1),
+        "an offset",
+        earnings,
+      )
+      back = totals[earnings + 1 - lowest..].find_where(total => total >= before.take_home)
+      is_right = if back is some(steps) {
+        drop.recovers_at == earnings + 1 + steps
+      } else {
+        drop.recovers_at > highest
+      }
+
+      check(is_right, "a recovery", earnings)
+      seen += 1
+    }
+
+    before = after
+  }
+
+  check(seen == survey.drops.size, "the count of drops", highest)
+  seen
+}
+
+fn any_rate(edit rng: Rng) -> Rate {
+  Rate.units(match rng.below(8) {
+    0 | 1 | 2 => 100 * rng.below(70)
+    3 => 25 * rng.below(400)
+    4 => 10_000 + 100 * rng.below(200)
+    5 => rng.below(10.pow(rng.below(10)))
+    else => rng.below(7000)
+  })
+}
+
+// Its thresholds and limits are within 30,000 of `lowest`.
+fn any_programs(edit rng: Rng, lowest: Int) -> List<Program> {
+  var programs = List<Program>()
+  for n in 0..1 + rng.below(10) {
+    // Letters keep the names' order from following the programs'.
+    var program = Program {
+      name: "{Char(u8(97 + rng.below(26)))}{n}",
+      amount: :flat(Money.units(rng.below(10.pow(3 + rng.below(4))))),
+      counts: programs.map(other => other.name).filter(_ => rng.below(3) == 0),
+    }
+
+    var above = Money(lowest)
+    for _ in 0..rng.below(4) {
+      above += Money.units(rng.below(10.pow(1 + rng.below(6))))
+      program.withdrawals.push(Withdrawal { above: :flat(above), rate: any_rate(edit rng) })
+    }
+
+    if rng.below(2) == 0 {
+      program.income_limit = :flat(Money(lowest) + Money.units(rng.below(3_000_000)))
+    }
+
+    programs.push(program)
+  }
+
+  programs
+}
+
+fn main() {
+  portal = Scheme.new(portal_programs.all())
+  steep = compare(portal, Household { adults: 2, children: 4, other_income: 1234.56 }, 0, 150_000)
+  if steep < 1000 { panic("this household should meet a long run of drops") }
+
+  var rng = random.new(1), drops = 0
+  for _ in 0..(Env.args().first()?.to_int() else 200) {
+    lowest = rng.below(9 * 10.pow(rng.below(9)))
+    scheme = Scheme.new(any_programs(edit rng, lowest))
+    household = Household { other_income: Money.units(rng.below(10.pow(rng.below(6)))) }
+    drops += compare(scheme, household, lowest, lowest + rng.below(12_000))
+  }
+
+  Console.print("{drops} generated drops agree")
+}
