@@ -7,8 +7,7 @@
 pub module
 
 import ./core/changes
-import ./core/curve { curve_of }
-import ./core/drops { find_drops, has_first_recoveries, reports_every_fall }
+import ./core/drops { has_first_recoveries, reports_every_fall, totals_and_drops }
 import ./core/money
 import ./core/program as programs
 import ./core/scheme as schemes
@@ -96,9 +95,8 @@ pub fn survey(scheme: Scheme, household: Household, lowest: Int, highest: Int) -
   if lowest > highest { fail EarningsError.backwards }
   plan = schemes.plan_for(scheme, household)
 
-  curve = curve_of(plan, lowest, highest - lowest + 1)
-  found = find_drops(plan, lowest, curve)
-  Survey { lowest, take_home: curve.totals, drops: found }
+  (take_home, found) = totals_and_drops(plan, lowest, highest - lowest + 1)
+  Survey { lowest, take_home, drops: found }
 }
 
 fn check_earnings(earnings: Int) fails EarningsError {

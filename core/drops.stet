@@ -1,6 +1,6 @@
 // Describes the steps at which a take-home curve falls.
 import ./changes { Change, Changes, changes_after }
-import ./curve { Curve }
+import ./curve { Curve, curve_of }
 import ./money { Money }
 import ./plan { Earnings, Plan }
 import ./recovery { is_recovery, recoveries }
@@ -24,11 +24,14 @@ pub fn Drop.is_sudden(self) -> Bool {
     or @offsets.any(change => change.reason == :income_limit)
 }
 
-// The curve is the plan's, and begins at earnings of `lowest`.
-pub fn find_drops(plan: Plan, lowest: Earnings, curve: Curve) -> List<Drop> {
-  require lowest + curve.totals.size <= 3_000_000_000
-  tested claim every drop in result { drop.causes == changes_after(plan, drop.earnings).falls }
+// Returns the take-home at `size` whole incomes from `lowest` up, and the drops between them.
+pub fn totals_and_drops(plan: Plan, lowest: Earnings, size: Size) -> (List<Money>, List<Drop>) {
+  require lowest + size <= 3_000_000_000, plan.full_amounts() <= 1_000_000_000
+  tested claim every drop in result.1 {
+    Changes { falls: drop.causes, rises: drop.offsets } == changes_after(plan, drop.earnings)
+  }
 
+  curve = curve_of(plan, lowest, size)
   recovered = recoveries(plan, lowest, curve.totals, curve.falls)
   var drops = List<Drop>()
   drops.reserve_exact(curve.falls.size)
@@ -43,7 +46,7 @@ pub fn find_drops(plan: Plan, lowest: Earnings, curve: Curve) -> List<Drop> {
     })
   })
 
-  drops
+  (curve.totals, drops)
 }
 
 // Calls `report` for each of the curve's falls in turn, with its position among them.

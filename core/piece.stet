@@ -19,7 +19,7 @@ pub fn Piece.has_run_out(self) -> Bool { @left == 0 }
 
 pub fn piece_at(rule: Rule, income: Int) -> Piece {
   require 0 <= income <= endless
-  tested claim result.holds(income)
+  claim result.holds(income)
   tested claim result.left_at(income) / rate_scale == rule.payment(Money.units(income)).units
 
   if rule.amount == 0 { return Piece { from: -endless, to: endless } }
