@@ -96,16 +96,9 @@ fn Batch.new(plan: Plan, stretch: Stretch) -> Batch {
 simd fn Batch.fill(edit self, links: [Size], positions: [Size], start: Size) {
   require 1 <= positions.size <= lanes
 
-  // Spare lanes repeat the last step.
+  // Spare lanes take the stretch's first step.
   var units = [0.0; lanes], next = [0.0; lanes], falls = [0.0; lanes], rises = [0.0; lanes]
-  if positions.size == lanes {
-    for k in 0..lanes { units[k] = F64(positions[k] - start) }
-  } else {
-    for k in 0..lanes {
-      units[k] = F64(positions[min(k, positions.size - 1)] - start)
-    }
-  }
-
+  for k, position in positions { units[k] = F64(position - start) }
   for k in 0..lanes { next[k] = units[k] + 1.0 }
 
   for at, edit mover in @movers {

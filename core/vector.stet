@@ -1,4 +1,5 @@
-// Works out take-home at 32 incomes at once, one in each lane.
+// Works out every program at 32 incomes at once, one in each lane. This needs no stretches, so it's
+// used where they're too short to pay, and for the search past the end of a curve.
 //
 // The lanes are floats, since AVX2 can't multiply or divide 64-bit integers, and 32-bit ones would
 // stop at a few million. Every amount is a whole number of cents far below 2^53, so sums and
@@ -11,7 +12,7 @@ import ./plan { Earnings, Entry, Plan }
 pub const lanes = 32
 
 // How many incomes are worked out between looks for programs that have run out.
-const stretch = 4096
+const block = 4096
 
 pub type Row = [F64; lanes]
 
@@ -25,9 +26,9 @@ pub fn fill_curve(plan: Plan, lowest: Earnings, edit totals: [Money]) {
   tested claim same as plain_fill_curve
 
   entries = plan.entries.map(to_floats)
-  for start in 0..totals.size by stretch {
+  for start in 0..totals.size by block {
     income = plan.own_income(lowest + start)
-    end = min(start + stretch, totals.size)
+    end = min(start + block, totals.size)
     fill_rows(entries, still_paying(plan, income), F64(income.units), edit totals[start..end])
   }
 }

@@ -53,8 +53,8 @@ test "a curve can have any length" {
 }
 
 test "a program is skipped only once it can never pay again" {
-  // Cash ends near the edge of a stretch. Until then it keeps topup, which counts it, at nothing.
-  limit = Amount(Money.units(100 * (stretch + each(-1, 0, 1))))
+  // Cash ends near the edge of a block. Until then it keeps topup, which counts it, at nothing.
+  limit = Amount(Money.units(100 * (block + each(-1, 0, 1))))
   plan = Plan {
     other_income: 0,
     entries: [
@@ -63,7 +63,7 @@ test "a program is skipped only once it can never pay again" {
     ],
   }
 
-  var totals = List.filled(3 * stretch + 5, Money(0)), plain = copy totals
+  var totals = List.filled(3 * block + 5, Money(0)), plain = copy totals
   fill_curve(plan, 0, edit totals)
   plain_fill_curve(plan, 0, edit plain)
   expect totals == plain
