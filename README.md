@@ -71,38 +71,48 @@ household's full amounts can each be up to 1,000,000,000, which keeps the vector
 aren't in order.
 
 ## Speed
-The curve is worked out 32 incomes at a time. These are the times of bench/, for the demo's programs
-on one core of an AMD EPYC:
+A survey cuts its range into stretches, in each of which every program stays on one straight piece of
+its rule. Payments that are fixed there, or move by whole cents, add up to a line. Vector code works
+out the rest, reusing their rounding where it repeats, and writes the total at every income. It also
+explains a run of drops, 32 at a time.
 
-| Incomes | Drops | Plain curve alone | `survey`, AVX2 | `survey`, AVX-512 |
-|-|-:|-:|-:|-:|
-| 0 to 15,000 | 0 | 0.38 ms | 0.06 ms | 0.03 ms |
-| 0 to 200,000 | 5,802 | 4.5 ms | 1.0 ms | 0.8 ms |
+These times are for one core of an Intel Xeon with AVX-512. With AVX2 they're up to a quarter longer.
 
-Explaining a drop takes about 0.1 µs and a few hundred bytes, and is most of the second row. The curve
-takes 8 bytes an income, so the widest range takes 8 GB and about 7 s. Don't let a visitor choose
-the range freely.
+| Load | Drops | `survey` |
+|-|-:|-:|
+| bench/portal.stet: 12 programs and varied households, 0 to 150,000 | 1,082 on average | 0.18 ms |
+| bench/main.stet: the demo's programs, 0 to 15,000 | 0 | 0.004 ms |
+| The same, 0 to 200,000 | 5,802 | 0.54 ms |
+
+The plain calculation takes 0.6 ms and 7.6 ms for the last two curves alone. bench/unusual.stet times
+tiny ranges and awkward schemes.
+
+Most of the time goes on the answer's own memory. A drop takes about 0.1 µs and a few hundred bytes,
+since each of its causes has a copy of a program's name. The curve takes 8 bytes an income, so the
+widest range takes 8 GB. Don't let a visitor choose the range freely.
 
 ## What's proved
 These hold for every call that returns.
-- A survey has one drop for each step at which its curve goes down, with the right loss, in order,
-  and has no others.
-- No earnings on the curve between a drop and its `recovers_at` get back to the total before the
-  drop. If `recovers_at` is on the curve, it does get back.
-- A drop's causes are exactly the programs that pay less after it in the plain calculation, with
-  their amounts. If the plain total falls, there's at least one.
 - Given a program's figures and bands of withdrawal, the plain calculation pays what "Programs" says,
   using the final amounts of the benefits that it counts. It never pays below zero, above the full
   amount or over the limit, and never pays more because the income that it counts has risen.
+- The plain explanation of a step names exactly the programs that pay less after it, with their
+  amounts. If the plain total falls, there's at least one. That a survey's drops have this explanation
+  is only tested.
 - An accepted scheme has every program, each after those that it counts, so it has no circle. The
   proof leans on a lookup that checks that order on every call.
 
 ## What's only tested
 - **The SIMD amounts match the plain ones to the cent.** They're compared program by program, from
   small figures to the largest, and at the edges of rounding.
-- Recoveries past the end of the curve, and a drop's reasons, offsets and order of causes.
+- **A survey has one drop for each step at which its curve goes down,** with the right loss, in order,
+  and has no others.
+- A drop's causes, offsets and reasons, and their order.
+- A drop's `recovers_at` is the first income that gets back to the total before it, whether that's on
+  the curve or past its end.
 - Working out a program's figures and bands for a household.
 - Which schemes are refused, and that the circle named is a real one.
 
-tests/ compares whole surveys of generated schemes with a slow, separate model. test/large.stet
-surveys 20 million incomes.
+tests/ compares whole surveys of generated schemes with a slow, separate model. test/generated.stet
+compares longer ones with the plain calculation at every income, and test/large.stet surveys 20
+million incomes.
