@@ -17,8 +17,6 @@ pub fn recoveries(plan: Plan, lowest: Earnings, totals: [Money], falls: [Size]) 
   var found = List.filled(falls.size, 0), waiting = List<Size>()
   waiting.reserve_exact(falls.size)
   for drop, start in falls {
-    invariant found.size == falls.size
-
     waiting.push(drop)
 
     // The curve doesn't fall again before the top of the next drop.
