@@ -10,15 +10,12 @@ fn withdrawn_at(rate: Rate) -> Rule {
 // Losing cash raises food, which counts it, and that puts heating, which counts food, over its
 // limit.
 test "a cliff is followed through the programs that count each other" {
-  plan = Plan {
-    other_income: 0,
-    entries: [
-      entry("cash", [], Rule { amount: 400, limit: 200 }),
-      entry("food", [0], withdrawn_at(0.5)),
-      entry("heating", [1], Rule { amount: 450, limit: 950 }),
-      entry("school", [], Rule { amount: 70 }),
-    ],
-  }
+  plan = Plan.new(0, [
+    entry("cash", [], Rule { amount: 400, limit: 200 }),
+    entry("food", [0], withdrawn_at(0.5)),
+    entry("heating", [1], Rule { amount: 450, limit: 950 }),
+    entry("school", [], Rule { amount: 70 }),
+  ])
 
   expect changes_after(plan, 200) == Changes {
     falls: [
@@ -31,6 +28,6 @@ test "a cliff is followed through the programs that count each other" {
 
 test "equal changes are listed by name" {
   entries = [entry("b", [], withdrawn_at(0.6)), entry("a", [], withdrawn_at(0.6))]
-  falls = changes_after(Plan { other_income: 0, entries }, 0).falls
+  falls = changes_after(Plan.new(0, entries), 0).falls
   expect falls.map(fall => fall.program) == ["a", "b"]
 }

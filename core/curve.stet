@@ -22,7 +22,7 @@ pub data Curve { totals: List<Money>, falls: List<Size>, slides: List<Slide> }
 
 // Works out the take-home at `size` whole incomes, from `lowest` up.
 pub fn curve_of(plan: Plan, lowest: Earnings, size: Size) -> Curve {
-  require lowest + size <= 3_000_000_000, plan.full_amounts() <= 1_000_000_000
+  require lowest + size <= 3_000_000_000
   tested claim result.totals == plain_totals(plan, lowest, size)
   tested claim result.falls == plain_falls(result.totals)
 

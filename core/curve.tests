@@ -15,13 +15,13 @@ test "the curve matches the plain calculation, at every scale" (programs: u8, si
 }
 
 test "a stretch can have any length" {
-  plan = Plan { other_income: 0.07, entries: [withdrawn(900, each(0.5, 0.1234))] }
+  plan = Plan.new(0.07, [withdrawn(900, each(0.5, 0.1234))])
   expect_plain_curve(plan, 7, each(0, 1, 31, 32, 33, 64, 95))
 }
 
 test "the steepest rate takes everything in one step" {
   steepest = withdrawn(1_000_000_000, Rate.units(Int.max_value()))
-  plan = Plan { other_income: 0, entries: [steepest, withdrawn(0, 0.3, [0])] }
+  plan = Plan.new(0, [steepest, withdrawn(0, 0.3, [0])])
   expect_plain_curve(plan, each(0, 2_999_999_900), 100)
 }
 
@@ -29,7 +29,7 @@ test "an income may hover at a limit for thousands of steps" {
   // The two withdrawals add up to 100%, so only their rounding moves the income that edge counts.
   edge = Entry { name: "edge", counts: [0, 1], rule: Rule { amount: 5, limit: 3000 } }
   entries = [withdrawn(1000, 0.3333), withdrawn(2000, 0.6667), edge]
-  expect_plain_curve(Plan { other_income: 0, entries }, 0, 5000)
+  expect_plain_curve(Plan.new(0, entries), 0, 5000)
 }
 
 test "rounding that repeats is reused, and rounding that doesn't is worked out to the end" {
@@ -37,5 +37,5 @@ test "rounding that repeats is reused, and rounding that doesn't is worked out t
   (first, second): (Rate, Rate) =
     each((0.4, 0.24), (0.125, 0.1234), (0.1234, 0.025), (0.1234, 0.0175))
   entries = [withdrawn(9000, first), withdrawn(9000, second, [0])]
-  expect_plain_curve(Plan { other_income: 0.37, entries }, 3, each(111, 112, 433, 4100))
+  expect_plain_curve(Plan.new(0.37, entries), 3, each(111, 112, 433, 4100))
 }

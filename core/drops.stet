@@ -26,7 +26,7 @@ pub fn Drop.is_sudden(self) -> Bool {
 
 // Returns the take-home at `size` whole incomes from `lowest` up, and the drops between them.
 pub fn totals_and_drops(plan: Plan, lowest: Earnings, size: Size) -> (List<Money>, List<Drop>) {
-  require lowest + size <= 3_000_000_000, plan.full_amounts() <= 1_000_000_000
+  require lowest + size <= 3_000_000_000
   tested claim every drop in result.1 {
     Changes { falls: drop.causes, rises: drop.offsets } == changes_after(plan, drop.earnings)
   }

@@ -5,6 +5,7 @@ pub type Money = Decimal(2)
 // The most that any figure can be, in whole units of the currency. It's the largest power of ten at
 // which a vector of 64-bit floats still finds every withdrawal to the cent.
 pub const max_figure = 1_000_000_000
+pub const max_cents = 100 * max_figure
 
 pub type Amount = Money where 0 <= it <= 1_000_000_000
 

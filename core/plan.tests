@@ -3,14 +3,11 @@ import ./rule { Band }
 // Food support counts the cash benefit, and childcare doesn't.
 fn sample_plan(other_income: Amount) -> Plan {
   half = [Band { start: 0, end: none, rate: 0.5 }]
-  Plan {
-    other_income,
-    entries: [
-      Entry { name: "cash", counts: [], rule: Rule { amount: 400, limit: 200 } },
-      Entry { name: "food", counts: [0], rule: Rule { amount: 350, bands: half } },
-      Entry { name: "childcare", counts: [], rule: Rule { amount: 90, limit: 300 } },
-    ],
-  }
+  Plan.new(other_income, [
+    Entry { name: "cash", counts: [], rule: Rule { amount: 400, limit: 200 } },
+    Entry { name: "food", counts: [0], rule: Rule { amount: 350, bands: half } },
+    Entry { name: "childcare", counts: [], rule: Rule { amount: 90, limit: 300 } },
+  ])
 }
 
 test "a benefit is income only to the programs that count it" {

@@ -40,15 +40,19 @@ pub fn Rule.payment(self, income: Money) -> Amount {
 // The claims are written in terms of these definitions, which count in cents.
 
 pub spec fn Rule.cents_due(self, income: Int) -> Int {
+  claim 0 <= result <= @amount.units
+
   if @limit is some(limit) and income > limit.units { return 0 }
   max(@amount.units - taken(@bands, income) / 10_000, 0)
 }
 
-spec fn taken(bands: [Band], income: Int) -> Int {
+pub spec fn taken(bands: [Band], income: Int) -> Int {
+  claim result >= 0
+
   bands.sum(band => band.cents_inside(income) * band.rate.units)
 }
 
-spec fn Band.cents_inside(self, income: Int) -> Int {
+pub spec fn Band.cents_inside(self, income: Int) -> Int {
   max(min(income, @end?.units else income) - @start.units, 0)
 }
 

@@ -9,7 +9,7 @@ pub fn any_up_to(most: Int) -> Int { Sim.below(min(most, 10.pow(Sim.below(13))) 
 
 // The thresholds are put close to the income that each program sees, however large that is.
 pub fn any_plan_around(earnings: Earnings, size: Size) -> Plan {
-  var plan = Plan { other_income: Money.units(any_up_to(10_000_000_000)), entries: [] }
+  var plan = Plan.new(Money.units(any_up_to(10_000_000_000)), [])
   for at in 0..size {
     var entry = Entry {
       name: "p{at}",
@@ -28,7 +28,7 @@ pub fn any_plan_around(earnings: Earnings, size: Size) -> Plan {
       entry.rule.bands.push(Band { start, end, rate: Rate.units(any_up_to(30_000)) })
     }
 
-    plan.entries.push(entry)
+    plan = Plan.new(plan.other_income, plan.entries + [entry])
   }
 
   plan

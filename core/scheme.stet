@@ -1,12 +1,13 @@
 // An agency's programs, checked and put in order once, for use with any household.
 import graph
 import ./money { Amount }
-import ./plan { Entry, Plan }
+import ./plan { Entry, Plan, counts_earlier_ones }
 import ./program { Household, HouseholdError, Program, rule_for }
 
 pub type Scheme { placed: List<Placed> }
   // Each program comes after those that it counts, so none of them can be on a circle.
   claim every at, each in @placed { each.is_linked_to(@placed, at) }
+  claim every each in @placed { counts_none_twice(each.program) }
 
 // `counts` has the position in the scheme of each name in the program's `counts`.
 type Placed { program: Program, counts: List<Size> }
@@ -18,6 +19,8 @@ spec fn Placed.is_linked_to(self, placed: [Placed], own_position: Int) -> Bool {
       and counted.program.name == @program.counts[k]
   }
 }
+
+spec fn counts_none_twice(program: Program) -> Bool { program.counts.all_distinct(name => name) }
 
 pub data Link { program: Text, counts: Text }
 
@@ -72,6 +75,9 @@ spec fn Scheme.has(self, program: Program) -> Bool {
 // Has an edge from each program to each one that it counts.
 fn dependencies(programs: [Program]) -> graph.Graph fails SchemeError {
   claim if succeeds { result.node_count == programs.size }
+  claim if succeeds {
+    every program in programs { counts_none_twice(program) }
+  }
 
   var nodes = Map<Str, Int>()
   for node, program in programs {
@@ -106,11 +112,15 @@ pub fn plan_for(scheme: Scheme, household: Household) -> Plan fails HouseholdErr
   if household.size() == 0 { fail :nobody }
 
   var entries = List<Entry>(), all_benefits: Amount = 0
-  for each in scheme.placed {
+  for done, each in scheme.placed {
+    invariant entries.size == done
+    invariant every at, entry in entries { entry.counts == scheme.placed[at].counts }
+    invariant all_benefits.units == entries.sum(entry => entry.rule.amount.units)
+
     rule = rule_for(each.program, household)
     all_benefits = Amount.of(all_benefits + rule.amount) else fail :benefits_too_large
     entries.push(Entry { name: each.program.name, counts: each.counts, rule })
   }
 
-  Plan { other_income: household.other_income, entries }
+  Plan.new(household.other_income, entries)
 }

@@ -28,7 +28,7 @@ fn similar_programs(count: Size) -> Plan {
     name: "p{999 - n}",
   })
 
-  Plan { other_income: 0, entries }
+  Plan.new(0, entries)
 }
 
 test "a slide explains steps as the plain calculation does, at every scale" (size: u8, count: u8) {
@@ -46,7 +46,7 @@ test "changes are listed by size and then by name, in every lane of every row" {
 
 test "a payment that rises is an offset, and one that doesn't change isn't listed" {
   entries = [withdrawn(9000, 2.5), withdrawn(9000, 0.3333, [0]), withdrawn(5, 0.002)]
-  expect_plain_changes(Plan { other_income: 0, entries }, 10, first_steps(40))
+  expect_plain_changes(Plan.new(0, entries), 10, first_steps(40))
 }
 
 test "a slide has room for 64 programs, and more are left to the plain calculation" {

@@ -23,7 +23,7 @@ fn payments_by(stretch: Stretch, first_paid: [Amount], n: Int) -> List<Int> {
 }
 
 test "a withdrawal of whole cents is a ramp, and one of part cents is a term" {
-  plan = Plan { other_income: 0, entries: [withdrawn(400, 0.4), withdrawn(900, 0.24, [0])] }
+  plan = Plan.new(0, [withdrawn(400, 0.4), withdrawn(900, 0.24, [0])])
   stretch = stretch_at(plan, 1, 5000)
   expect stretch.size == 1000 and stretch.step == 60 and not stretch.may_fall
   expect stretch.ramps == [Ramp { entry: 0, paid: 39_960, step: -40 }]
@@ -32,7 +32,7 @@ test "a withdrawal of whole cents is a ramp, and one of part cents is a term" {
 
 test "a stretch ends at the last income that's under a limit" {
   care = Entry { name: "care", counts: [], rule: Rule { amount: 300, limit: 500.99 } }
-  plan = Plan { other_income: 0, entries: [care] }
+  plan = Plan.new(0, [care])
   expect stretch_at(plan, 0, 5000).size == 501
   expect stretch_at(plan, 501, 5000).size == 5000
 }
@@ -41,7 +41,7 @@ test "a program is dropped only once it can never pay again" {
   // Until cash ends, it keeps topup, which counts it, at nothing.
   cash = Entry { name: "cash", counts: [], rule: Rule { amount: 9000, limit: 4000 } }
   topup = Entry { name: "topup", counts: [0], rule: Rule { amount: 70, limit: 8000 } }
-  plan = Plan { other_income: 0, entries: [cash, topup] }
+  plan = Plan.new(0, [cash, topup])
   var walker = Walker.new(plan), live = List<List<Size>>()
   for earnings in [0, 4001, 8001] {
     walker.move_to(plan, earnings, 5000)
@@ -76,7 +76,7 @@ test "every program follows its stretch to the end, at every scale" (size: u8) {
 }
 
 test "a stretch has a steady gain only over a period in which every term loses whole cents" {
-  plan = Plan { other_income: 0, entries: [withdrawn(9000, 0.125), withdrawn(9000, 0.165, [0])] }
+  plan = Plan.new(0, [withdrawn(9000, 0.125), withdrawn(9000, 0.165, [0])])
   stretch = stretch_at(plan, 1, 5000)
   var losses = List<Int>()
   expect stretch.gain_over(16, edit losses) == 1600 - 200 - 231

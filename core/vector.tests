@@ -17,7 +17,7 @@ fn expect_same_payments(plan: Plan, lowest: Earnings) {
 
 fn one_program(amount: Amount, start: Amount, rate: Rate) -> Plan {
   rule = Rule { amount, bands: [Band { start, end: none, rate }] }
-  Plan { other_income: 0, entries: [Entry { name: "aid", counts: [], rule }] }
+  Plan.new(0, [Entry { name: "aid", counts: [], rule }])
 }
 
 test "every lane matches the plain calculation, at every scale" (size: u8) {
@@ -55,13 +55,10 @@ test "a curve can have any length" {
 test "a program is skipped only once it can never pay again" {
   // Cash ends near the edge of a block. Until then it keeps topup, which counts it, at nothing.
   limit = Amount(Money.units(100 * (block + each(-1, 0, 1))))
-  plan = Plan {
-    other_income: 0,
-    entries: [
-      Entry { name: "cash", counts: [], rule: Rule { amount: 9000, limit } },
-      Entry { name: "topup", counts: [0], rule: Rule { amount: 70, limit: 8192 } },
-    ],
-  }
+  plan = Plan.new(0, [
+    Entry { name: "cash", counts: [], rule: Rule { amount: 9000, limit } },
+    Entry { name: "topup", counts: [0], rule: Rule { amount: 70, limit: 8192 } },
+  ])
 
   var totals = List.filled(3 * block + 5, Money(0)), plain = copy totals
   fill_curve(plan, 0, edit totals)

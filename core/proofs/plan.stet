@@ -1,0 +1,71 @@
+part of plan
+
+// A program pays what's due on the income that it's tested on.
+pub proof fn pays_what_is_due(plan: Plan, earnings: Int, at: Int) {
+  require 0 <= at < plan.entries.size
+  claim plan.paid_at(earnings, at) == plan.entries[at].rule.cents_due(plan.income_at(earnings, at))
+
+  unfold plan.paid_at(earnings, at)
+}
+
+pub proof fn counts_what_was_paid(plan: Plan, earnings: Int, at: Int, paid: [Amount]) {
+  require 0 <= at < plan.entries.size, at <= paid.size
+  require every done in 0..at { paid[done].units == plan.paid_at(earnings, done) }
+
+  spec entry = plan.entries[at]
+  claim plan.cents_counted(entry, earnings, paid) == plan.income_at(earnings, at)
+  claim plan.paid_at(earnings, at) == entry.rule.cents_due(plan.income_at(earnings, at))
+
+  pays_what_is_due(plan, earnings, at)
+  prove every count in 0..=entry.counts.size {
+    entry.counts[..count].sum(counted => paid.get(counted)?.units else 0)
+      == plan.counted_before(earnings, at, count)
+  }
+}
+
+// However many programs there are, they pay at most `max_cents` in all.
+pub proof fn benefits_are_bounded(plan: Plan, earnings: Int, count: Int) {
+  require 0 <= count <= plan.entries.size
+  claim 0 <= plan.paid_before(earnings, count) <= max_cents
+
+  pays_at_most_full_amounts(plan, earnings, count)
+  prove plan.entries == plan.entries[..count] + plan.entries[count..]
+  sum_join(plan.entries[..count], plan.entries[count..], entry => entry.rule.amount.units)
+}
+
+proof fn pays_at_most_full_amounts(plan: Plan, earnings: Int, count: Int) {
+  require 0 <= count <= plan.entries.size
+  claim 0
+    <= plan.paid_before(earnings, count)
+    <= plan.entries[..count].sum(entry => entry.rule.amount.units)
+
+  if count > 0 { pays_at_most_full_amounts(plan, earnings, count - 1) }
+}
+
+// So do the first `count` that a program counts, since it counts none twice.
+pub proof fn counted_are_bounded(plan: Plan, earnings: Int, at: Int, count: Int) {
+  require 0 <= at < plan.entries.size, 0 <= count <= plan.entries[at].counts.size
+
+  claim 0 <= plan.counted_before(earnings, at, count) <= max_cents
+
+  counts = plan.entries[at].counts
+  amounts = plan.entries.map(entry => entry.rule.amount.units)
+  some_are_at_most_all(counts[..count], amounts)
+  prove every done in 0..=count {
+    0 <= plan.counted_before(earnings, at, done) <= counts[..done].sum(c => amounts.get(c) else 0)
+  }
+}
+
+proof fn some_are_at_most_all(positions: [Size], values: [Int]) {
+  require positions.all_distinct(at => at), every at in positions { at < values.size }
+  require every value in values { value >= 0 }
+  claim positions.sum(at => values.get(at) else 0) <= values.sum()
+  decreases positions.size
+
+  if positions.last() is some(last) {
+    rest = positions[..positions.size - 1]
+    others = values.with_item_at(last, 0)
+    some_are_at_most_all(rest, others)
+    sum_same(rest, at => values.get(at) else 0, at => others.get(at) else 0)
+  }
+}
