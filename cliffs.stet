@@ -56,6 +56,17 @@ pub data Assessment { take_home: Money, payments: List<Payment> }
 // Works out what a household gets at one income, with no vector code.
 pub fn assess(scheme: Scheme, household: Household, earnings: Int) -> Assessment
     fails HouseholdError | EarningsError {
+  claim succeeds == (0 <= earnings <= max_earnings and scheme.accepts(household))
+  claim if succeeds {
+    plan = schemes.plan_for(scheme, household)
+    result.take_home.units == plan.total_at(earnings)
+      and result.payments.size == plan.entries.size
+      and every at, payment in result.payments {
+        payment.program == plan.entries[at].name
+          and payment.amount.units == plan.paid_at(earnings, at)
+      }
+  }
+
   check_earnings(earnings)
   plan = schemes.plan_for(scheme, household)
   paid = plan.payments(earnings)
@@ -83,6 +94,7 @@ pub fn Survey.sudden_drops(self) -> List<Drop> { @drops.filter(drop => drop.is_s
 // Works out what a household gets at every whole income from `lowest` to `highest`, inclusive.
 pub fn survey(scheme: Scheme, household: Household, lowest: Int, highest: Int) -> Survey
     fails HouseholdError | EarningsError {
+  claim succeeds == (0 <= lowest <= highest <= max_earnings and scheme.accepts(household))
   tested claim if succeeds {
     result.lowest == lowest
       and result.take_home.size == highest - lowest + 1

@@ -1,5 +1,5 @@
 // Programs as the agency states them, and what their terms come to for one household.
-import ./money { Amount, Money, Rate, max_figure }
+import ./money { Amount, Money, Rate, max_cents, max_figure }
 import ./rule { Band, Rule }
 
 // `other_income` is whatever doesn't change with the earnings, such as a partner's wage or a
@@ -58,11 +58,17 @@ HouseholdError is Shown {
 
 pub fn rule_for(program: Program, household: Household) -> Rule fails HouseholdError {
   require household.size() > 0
+  claim succeeds == program.suits(household)
+  claim if succeeds { is_rule_for(result, program, household) }
 
   var rule = Rule { amount: amount_for(program.amount, household, program.name) }
   if program.income_limit is some(limit) { rule.limit = amount_for(limit, household, program.name) }
 
-  for withdrawal in program.withdrawals {
+  for done, withdrawal in program.withdrawals {
+    invariant has_figures_of(rule, program, household)
+    invariant are_bands_of(rule.bands, program.withdrawals[..done], household)
+    invariant are_rising(program.withdrawals[..done], household)
+
     start = amount_for(withdrawal.above, household, program.name)
     if edit rule.bands.last() is some(previous) {
       // Sorting them would hide a slip in the agency's tables.
@@ -78,6 +84,8 @@ pub fn rule_for(program: Program, household: Household) -> Rule fails HouseholdE
 
 fn amount_for(figure: Figure, household: Household, program: Str) -> Amount fails HouseholdError {
   require household.size() > 0
+  claim succeeds == (figure.cents_for(household) <= max_cents)
+  claim if succeeds { result.units == figure.cents_for(household) }
 
   match figure {
     :flat(amount) => amount
@@ -91,4 +99,59 @@ fn PerPerson.total(self, household: Household) -> Amount? {
   cents =
     i128(@adult.units) * household.adults + i128(@child.units) * household.children + @base.units
   Amount.of(Money.units(try Int.of(cents)))
+}
+
+// What a figure comes to, in cents. These follow the table in README.md.
+pub spec fn Figure.cents_for(self, household: Household) -> Int {
+  claim result >= 0
+
+  match self {
+    :flat(amount) => amount.units
+    :per_person(shares) => shares.base.units
+      + household.adults * shares.adult.units
+      + household.children * shares.child.units
+    :by_size(table) => cents_or_last(table, household.adults + household.children - 1)
+    :by_children(table) => cents_or_last(table, household.children)
+  }
+}
+
+spec fn cents_or_last(table: [Amount], at: Int) -> Int {
+  table.get(at)?.units else table.last()?.units else 0
+}
+
+// Whether the program's figures are within the limit for this household, and its thresholds rise.
+pub spec fn Program.suits(self, household: Household) -> Bool {
+  @amount.cents_for(household) <= max_cents
+    and (if @income_limit is some(limit) { limit.cents_for(household) <= max_cents })
+    and are_rising(@withdrawals, household)
+}
+
+spec fn are_rising(withdrawals: [Withdrawal], household: Household) -> Bool {
+  every at, withdrawal in withdrawals {
+    start = withdrawal.above.cents_for(household)
+    start <= max_cents and (at == 0 or withdrawals[at - 1].above.cents_for(household) <= start)
+  }
+}
+
+pub spec fn is_rule_for(rule: Rule, program: Program, household: Household) -> Bool {
+  has_figures_of(rule, program, household)
+    and are_bands_of(rule.bands, program.withdrawals, household)
+}
+
+spec fn has_figures_of(rule: Rule, program: Program, household: Household) -> Bool {
+  rule.amount.units == program.amount.cents_for(household)
+    and if program.income_limit is some(limit) {
+      rule.limit is some(amount) and amount.units == limit.cents_for(household)
+    } else {
+      rule.limit is none
+    }
+}
+
+// Each withdrawal has a band, which ends where the next one starts.
+spec fn are_bands_of(bands: [Band], withdrawals: [Withdrawal], household: Household) -> Bool {
+  bands.size == withdrawals.size and every at, band in bands {
+    band.start.units == withdrawals[at].above.cents_for(household)
+      and band.rate == withdrawals[at].rate
+      and band.end == bands.get(at + 1)?.start
+  }
 }

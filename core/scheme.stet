@@ -1,8 +1,8 @@
 // An agency's programs, checked and put in order once, for use with any household.
 import graph
-import ./money { Amount }
+import ./money { Amount, max_cents }
 import ./plan { Entry, Plan, counts_earlier_ones }
-import ./program { Household, HouseholdError, Program, rule_for }
+import ./program { Household, HouseholdError, Program, is_rule_for, rule_for }
 
 pub type Scheme { placed: List<Placed> }
   // Each program comes after those that it counts, so none of them can be on a circle.
@@ -109,18 +109,52 @@ fn dependencies(programs: [Program]) -> graph.Graph fails SchemeError {
 pub fn Scheme.order(self) -> List<Text> { @placed.map(each => each.program.name) }
 
 pub fn plan_for(scheme: Scheme, household: Household) -> Plan fails HouseholdError {
+  claim succeeds == scheme.accepts(household)
+  claim if succeeds { is_plan_for(result, scheme, household) }
+
   if household.size() == 0 { fail :nobody }
 
   var entries = List<Entry>(), all_benefits: Amount = 0
   for done, each in scheme.placed {
     invariant entries.size == done
-    invariant every at, entry in entries { entry.counts == scheme.placed[at].counts }
+    invariant every at, entry in entries { scheme.placed[at].comes_to(entry, household) }
+    invariant every at in 0..done { scheme.placed[at].program.suits(household) }
+    invariant all_benefits.units == full_amounts(scheme.placed[..done], household)
     invariant all_benefits.units == entries.sum(entry => entry.rule.amount.units)
 
     rule = rule_for(each.program, household)
+    proof full_amounts_only_grow(scheme.placed, done + 1, household)
     all_benefits = Amount.of(all_benefits + rule.amount) else fail :benefits_too_large
     entries.push(Entry { name: each.program.name, counts: each.counts, rule })
   }
 
   Plan.new(household.other_income, entries)
+}
+
+pub spec fn Scheme.accepts(self, household: Household) -> Bool {
+  household.adults + household.children > 0
+    and (every each in @placed { each.program.suits(household) })
+    and full_amounts(@placed, household) <= max_cents
+}
+
+spec fn full_amounts(placed: [Placed], household: Household) -> Int {
+  placed.sum(each => each.program.amount.cents_for(household))
+}
+
+// The plan has the scheme's programs, in its order, with their figures for this household.
+pub spec fn is_plan_for(plan: Plan, scheme: Scheme, household: Household) -> Bool {
+  plan.other_income == household.other_income
+    and plan.entries.size == scheme.placed.size
+    and every at, entry in plan.entries { scheme.placed[at].comes_to(entry, household) }
+}
+
+spec fn Placed.comes_to(self, entry: Entry, household: Household) -> Bool {
+  entry.name == @program.name
+    and entry.counts == @counts
+    and is_rule_for(entry.rule, @program, household)
+}
+
+proof fn full_amounts_only_grow(placed: [Placed], count: Int, household: Household) {
+  require 0 <= count <= placed.size
+  claim full_amounts(placed[..count], household) <= full_amounts(placed, household)
 }
