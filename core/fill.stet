@@ -1,8 +1,9 @@
 // Works out take-home at every income of a stretch, with one income in each lane.
 import cpu/simd512
+import ./exact { to_money }
 import ./money { Money }
 import ./stretch { Stretch, Term }
-import ./vector { Row, lanes, to_money }
+import ./vector { Row, lanes }
 
 // A term as floats, with `share` and `part` in cents. A quotient by 10,000 is a multiple of 0.0001,
 // so with 0.00005 added to `part`, it's at least that far from a whole number. A term loses at most

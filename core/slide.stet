@@ -1,11 +1,12 @@
 // Explains the drops inside a stretch, where withdrawals can make thousands in a row. Each lane has
 // one drop, and only the programs that move in the stretch are worked out.
 import ./changes { Change, Changes }
+import ./exact { to_money, to_whole }
 import ./fill { FloatTerm, to_floats }
 import ./money { Amount }
 import ./plan { Plan }
 import ./stretch { Stretch }
-import ./vector { Row, lanes, to_money, to_whole }
+import ./vector { Row, lanes }
 
 // The lanes are sorted in a time that goes with the square of the programs that move.
 const most_movers = 64

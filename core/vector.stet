@@ -4,6 +4,7 @@
 // The lanes are floats, since AVX2 can't multiply or divide 64-bit integers, and 32-bit ones would
 // stop at a few million. Every amount is a whole number of cents far below 2^53, so sums and
 // comparisons are exact. The only rounding is in `whole_cents`.
+import ./exact { to_money }
 import ./money { Money }
 import ./plan { Earnings, Entry, Plan }
 
@@ -140,11 +141,4 @@ inline fn whole_cents(parts: F64) -> F64 { parts.mul_add(0.0001, 0.00005).floor(
 
 inline fn at_least_zero(x: F64) -> F64 {
   if x > 0.0 { x } else { 0.0 }
-}
-
-pub inline fn to_money(cents: F64) -> Money { Money.units(to_whole(cents)) }
-
-// AVX2 can't convert to 64-bit integers. Adding 2^52 leaves a whole number in the low 52 bits.
-pub inline fn to_whole(x: F64) -> Int {
-  Int((x + 4_503_599_627_370_496.0).bits() & 0xf_ffff_ffff_ffff)
 }
