@@ -126,6 +126,11 @@ pub spec fn Plan.total_at(self, earnings: Int) -> Int {
   @own_at(earnings) + @paid_before(earnings, @entries.size)
 }
 
+// `totals[n]` is take-home at earnings of `lowest + n`.
+pub spec fn Plan.has_totals(self, lowest: Int, totals: [Money]) -> Bool {
+  every n, total in totals { total.units == @total_at(lowest + n) }
+}
+
 pub spec fn Plan.cents_counted(self, entry: Entry, earnings: Int, paid: [Amount]) -> Int {
   earnings * 100
     + @other_income.units

@@ -61,3 +61,8 @@ pub proof fn more_income_never_pays_more(rule: Rule, low: Money, high: Money) {
   require low <= high
   claim rule.payment(high) <= rule.payment(low)
 }
+
+pub proof fn less_is_due_on_more(rule: Rule, low: Int, high: Int) {
+  require low <= high
+  claim rule.cents_due(high) <= rule.cents_due(low)
+}

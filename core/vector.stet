@@ -2,11 +2,16 @@
 // used where they're too short to pay, and for the search past the end of a curve.
 //
 // The lanes are floats, since AVX2 can't multiply or divide 64-bit integers, and 32-bit ones would
-// stop at a few million. Every amount is a whole number of cents far below 2^53, so sums and
-// comparisons are exact. The only rounding is in `whole_cents`.
-import ./exact { to_money }
-import ./money { Money }
-import ./plan { Earnings, Entry, Plan }
+// stop at a few million. Each holds a whole number, and the claims say which.
+part proofs/vector
+
+import ./exact {
+  adds_exactly, compares_exactly, converts_exactly, floors_exactly, is_exactly, subtracts_exactly,
+  to_float, to_money,
+}
+import ./money { Money, max_cents, rate_scale }
+import ./plan { Earnings, Plan, benefits_are_bounded, counted_are_bounded, pays_what_is_due }
+import ./rule { Band, Rule, less_is_due_on_more, taken }
 
 // A program's steps each wait for the last, so it takes several vectors to keep the processor busy.
 // This was faster than 8, 16 or 128.
@@ -15,62 +20,73 @@ pub const lanes = 32
 // How many incomes are worked out between looks for programs that have run out.
 const block = 4096
 
+// Above any income, in cents. It stands for a missing end or limit.
+const endless = 1_000_000_000_000
+
 pub type Row = [F64; lanes]
 
-// A missing end or limit is infinity. The rate is in ten-thousandths.
+// The rate is in ten-thousandths, and `full` is the amount in ten-thousandths of a cent.
 type FloatBand { start: F64, width: F64, rate: F64 }
-type FloatEntry { amount: F64, limit: F64, counts: List<Size>, bands: List<FloatBand> }
+type FloatRule { amount: F64, full: F64, limit: F64, bands: List<FloatBand> }
 
 // Sets `totals[n]` to the take-home at earnings of `lowest + n`.
 pub fn fill_curve(plan: Plan, lowest: Earnings, edit totals: [Money]) {
   require lowest + totals.size <= 3_000_000_000
-  tested claim same as plain_fill_curve
+  claim plan.has_totals(lowest, totals)
 
-  entries = plan.entries.map(to_floats)
+  rules = plan.entries.map(entry => to_floats(entry.rule))
   for start in 0..totals.size by block {
-    income = plan.own_income(lowest + start)
+    invariant plan.has_totals(lowest, totals[..min(start, totals.size)])
+
     end = min(start + block, totals.size)
-    fill_rows(entries, still_paying(plan, income), F64(income.units), edit totals[start..end])
+    fill_rows(plan, rules, lowest + start, edit totals[start..end])
   }
 }
 
-// The positions of the entries that may pay something at this income of the household's own, or at
-// a higher one. The rest can be skipped, since counted benefits only add to income, and more income
-// never pays more.
-fn still_paying(plan: Plan, own_income: Money) -> List<Size> {
-  var live = List<Size>()
-  for at, entry in plan.entries {
-    if entry.rule.payment(own_income) > 0 { live.push(at) }
-  }
+// Whether each entry may pay something at these earnings or higher ones. The rest can be skipped,
+// since counted benefits only add to income, and more income never pays more.
+fn still_paying(plan: Plan, earnings: Earnings) -> List<Bool> {
+  claim skips_only_spent(result, plan, earnings)
 
-  live
+  own_income = plan.own_income(earnings)
+  plan.entries.map(entry => entry.rule.payment(own_income) > 0)
 }
 
-fn plain_fill_curve(plan: Plan, lowest: Earnings, edit totals: [Money]) {
-  require lowest + totals.size <= 3_000_000_000
+fn to_floats(rule: Rule) -> FloatRule {
+  claim result.is_made_from(rule)
 
-  for n in 0..totals.size {
-    totals[n] = plan.take_home(lowest + n, plan.payments(lowest + n))
-  }
-}
-
-fn to_floats(entry: Entry) -> FloatEntry {
-  FloatEntry {
-    amount: F64(entry.rule.amount.units),
-    limit: if entry.rule.limit is some(limit) { F64(limit.units) } else { F64.infinity() },
-    counts: entry.counts,
-    bands: entry.rule.bands.map(band => FloatBand {
-      start: F64(band.start.units),
-      width: if band.end is some(end) { F64((end - band.start).units) } else { F64.infinity() },
+  FloatRule {
+    amount: to_float(rule.amount.units),
+    full: to_float(rule.amount.units * rate_scale),
+    limit: to_float(rule.limit?.units else endless),
+    bands: rule.bands.map(band => FloatBand {
+      start: to_float(band.start.units),
+      width: to_float(width_of(band)),
       rate: F64(band.rate.units),
     }),
   }
 }
 
-simd fn fill_rows(entries: [FloatEntry], live: [Size], first_income: F64, edit totals: [Money]) {
-  var paid = List.filled(entries.size, [0.0; lanes]), at: Size = 0
+fn width_of(band: Band) -> Int { (band.end?.units else endless) - band.start.units }
+
+simd fn fill_rows(plan: Plan, rules: [FloatRule], lowest: Earnings, edit totals: [Money]) {
+  require rules.size == plan.entries.size, lowest + totals.size <= 3_000_000_000
+  proved require every at, rule in rules { rule.is_made_from(plan.entries[at].rule) }
+  claim plan.has_totals(lowest, totals)
+
+  is_paying = still_paying(plan, lowest)
+  var paid = List.filled(rules.size, [0.0; lanes]), at: Size = 0
   while at < totals.size {
-    row = evaluate_row(entries, live, first_income + F64(at) * 100.0, edit paid)
+    invariant paid.size == rules.size
+    invariant every n in 0..min(at, totals.size) { totals[n].units == plan.total_at(lowest + n) }
+
+    proof spent_for_good(is_paying, plan, lowest, lowest + at)
+    row = evaluate_row(plan, rules, is_paying, lowest + at, edit paid)
+    prove every k in 0..lanes { to_money(row[k]).units == plan.total_at(lowest + at + k) } by {
+      benefits_are_bounded(plan, lowest + at + k, rules.size)
+      converts_exactly(row[k], plan.total_at(lowest + at + k))
+    }
+
     if at + lanes <= totals.size {
       for k in 0..lanes { totals[at + k] = to_money(row[k]) }
     } else {
@@ -81,64 +97,189 @@ simd fn fill_rows(entries: [FloatEntry], live: [Size], first_income: F64, edit t
   }
 }
 
-// Returns take-home where the household's own income is `first_income` cents and the 31 whole
-// incomes after it, and leaves each live entry's payments in `paid`. The other rows have to be
-// zero.
+// Returns take-home at earnings of `first` and the 31 after it, and leaves the payments of each
+// entry that's paying in `paid`.
 inline fn evaluate_row(
-  entries: [FloatEntry],
-  live: [Size],
-  first_income: F64,
+  plan: Plan,
+  rules: [FloatRule],
+  is_paying: [Bool],
+  first: Earnings,
   edit paid: [Row],
 ) -> Row {
-  require paid.size == entries.size
+  require rules.size == plan.entries.size, is_paying.size == rules.size, paid.size == rules.size
+  proved require every at, rule in rules { rule.is_made_from(plan.entries[at].rule) }
+  proved require skips_only_spent(is_paying, plan, first)
+  claim every k in 0..lanes { is_exactly(result[k], plan.total_at(first + k)) }
 
-  var total = incomes_from(first_income)
-  for at in live {
-    entry = entries[at]
-    var income = incomes_from(first_income)
-    for counted in entry.counts {
-      for k in 0..lanes { income[k] += paid[counted][k] }
+  own = incomes_from(plan.own_income(first).units)
+  var total = own
+  for at, rule in rules {
+    invariant every done in 0..at {
+      if is_paying[done] { is_paid(paid[done], plan, first, done) }
     }
 
-    payment = payments(entry, income)
-    for k in 0..lanes { total[k] += payment[k] }
+    invariant every k in 0..lanes {
+      is_exactly(total[k], plan.own_at(first + k) + plan.paid_before(first + k, at))
+    }
+
+    if not is_paying[at] {
+      proof pays_nothing(is_paying, plan, first, at)
+      continue
+    }
+
+    income = counted_incomes(plan, at, proof_only(first), own, is_paying, paid)
+    payment = payments(rule, income, proof_only(plan), proof_only(first), proof_only(at))
+    prove every k in 0..lanes {
+      is_exactly(
+        total[k] + payment[k],
+        plan.own_at(first + k) + plan.paid_before(first + k, at + 1),
+      )
+    } by {
+      benefits_are_bounded(plan, first + k, at + 1)
+      so_far = plan.own_at(first + k) + plan.paid_before(first + k, at)
+      adds_exactly(total[k], payment[k], so_far, plan.paid_at(first + k, at))
+    }
+
+    total = sum_of(total, payment)
     paid[at] = payment
   }
 
   total
 }
 
-inline fn incomes_from(first: F64) -> Row {
+inline fn incomes_from(first: Int) -> Row {
+  proved require 0 <= first <= endless
+  claim every k in 0..lanes { is_exactly(result[k], first + 100 * k) }
+
+  start = to_float(first)
+  prove every k in 0..lanes { is_exactly(start + to_float(k * 100), first + 100 * k) } by {
+    adds_exactly(start, to_float(k * 100), first, k * 100)
+  }
+
   var incomes = [0.0; lanes]
-  for k in 0..lanes { incomes[k] = first + F64(k * 100) }
+  for k in 0..lanes { incomes[k] = start + to_float(k * 100) }
   incomes
 }
 
-inline fn payments(entry: FloatEntry, income: Row) -> Row {
-  var withdrawn = [0.0; lanes]
-  for band in entry.bands {
-    for k in 0..lanes {
-      excess = at_least_zero(income[k] - band.start)
-      inside = if excess < band.width { excess } else { band.width }
-      withdrawn[k] = inside.mul_add(band.rate, withdrawn[k])
+// The incomes that the entry at `at` is tested on.
+inline fn counted_incomes(
+  plan: Plan,
+  at: Size,
+  first: ProofOnly<Earnings>,
+  own: Row,
+  is_paying: [Bool],
+  paid: [Row],
+) -> Row {
+  proved require at < plan.entries.size == paid.size, skips_only_spent(is_paying, plan, first)
+  proved require every k in 0..lanes { is_exactly(own[k], plan.own_at(first + k)) }
+  proved require every done in 0..at {
+    if is_paying[done] { is_paid(paid[done], plan, first, done) }
+  }
+
+  claim every k in 0..lanes { is_exactly(result[k], plan.income_at(first + k, at)) }
+
+  var income = own
+  for done, counted in plan.entries[at].counts {
+    invariant every k in 0..lanes {
+      is_exactly(income[k], plan.own_at(first + k) + plan.counted_before(first + k, at, done))
     }
+
+    if not is_paying[counted] {
+      proof pays_nothing(is_paying, plan, first, counted)
+      continue
+    }
+
+    prove every k in 0..lanes {
+      so_far = plan.own_at(first + k) + plan.counted_before(first + k, at, done + 1)
+      is_exactly(income[k] + paid[counted][k], so_far)
+    } by {
+      counted_are_bounded(plan, first + k, at, done + 1)
+      so_far = plan.own_at(first + k) + plan.counted_before(first + k, at, done)
+      adds_exactly(income[k], paid[counted][k], so_far, plan.paid_at(first + k, counted))
+    }
+
+    income = sum_of(income, paid[counted])
+  }
+
+  income
+}
+
+inline fn payments(
+  rule: FloatRule,
+  income: Row,
+  plan: ProofOnly<Plan>,
+  first: ProofOnly<Earnings>,
+  at: ProofOnly<Size>,
+) -> Row {
+  proved require at < plan.entries.size, rule.is_made_from(plan.entries[at].rule)
+  proved require every k in 0..lanes { is_exactly(income[k], plan.income_at(first + k, at)) }
+  claim is_paid(result, plan, first, at)
+
+  spec plain = plan.entries[at].rule
+  prove every k in 0..lanes { 0 <= plan.income_at(first + k, at) <= endless } by {
+    counted_are_bounded(plan, first + k, at, plan.entries[at].counts.size)
+  }
+
+  var withdrawn = [to_float(0); lanes]
+  for done, band in rule.bands {
+    invariant every k in 0..lanes {
+      is_exactly(withdrawn[k], withdrawn_by(plain, done, plan.income_at(first + k, at)))
+    }
+
+    prove every k in 0..lanes {
+      parts = withdrawn_by(plain, done + 1, plan.income_at(first + k, at))
+      is_exactly(band.withdraw(income[k], withdrawn[k], rule.full), parts)
+    } by {
+      withdraws_exactly(rule, plain, done, income[k], plan.income_at(first + k, at), withdrawn[k])
+    }
+
+    var more = [0.0; lanes]
+    for k in 0..lanes { more[k] = band.withdraw(income[k], withdrawn[k], rule.full) }
+    withdrawn = more
+  }
+
+  prove every k in 0..lanes {
+    is_exactly(rule.payment(income[k], withdrawn[k]), plan.paid_at(first + k, at))
+  } by {
+    pays_what_is_due(plan, first + k, at)
+    pays_exactly(rule, plain, income[k], plan.income_at(first + k, at), withdrawn[k])
   }
 
   var payment = [0.0; lanes]
-  for k in 0..lanes {
-    left = at_least_zero(entry.amount - whole_cents(withdrawn[k]))
-    payment[k] = if income[k] <= entry.limit { left } else { 0.0 }
-  }
-
+  for k in 0..lanes { payment[k] = rule.payment(income[k], withdrawn[k]) }
   payment
 }
 
+// Adds the band's share of the income to what's withdrawn, which stops at `full`.
+inline fn FloatBand.withdraw(self, income: F64, withdrawn: F64, full: F64) -> F64 {
+  inside = at_most(at_least_zero(income - @start), @width)
+  at_most(withdrawn + whole_product(inside, @rate), full)
+}
+
+inline fn FloatRule.payment(self, income: F64, withdrawn: F64) -> F64 {
+  left = @amount - whole_cents(withdrawn)
+  if income <= @limit { left } else { 0.0 }
+}
+
+// `a * b` is already whole, but the prover only knows that it's within half of the true product.
+inline fn whole_product(a: F64, b: F64) -> F64 { a.mul_add(b, 0.5).floor() }
+
 // Divides by 10,000 and rounds down. The true quotient is a multiple of 0.0001, so with 0.00005
-// added it's at least that far from a whole number. Up to the largest amount, 10^11 cents, the two
-// roundings here move it by under 0.00003. Past that, `parts` itself may be inexact, but the whole
-// amount is withdrawn anyway.
+// added it's further from a whole number than rounding can move it.
 inline fn whole_cents(parts: F64) -> F64 { parts.mul_add(0.0001, 0.00005).floor() }
 
 inline fn at_least_zero(x: F64) -> F64 {
   if x > 0.0 { x } else { 0.0 }
+}
+
+inline fn at_most(x: F64, most: F64) -> F64 {
+  if x < most { x } else { most }
+}
+
+pub inline fn sum_of(a: Row, b: Row) -> Row {
+  claim every k in 0..lanes { identical(result[k], a[k] + b[k]) }
+
+  var sum = [0.0; lanes]
+  for k in 0..lanes { sum[k] = a[k] + b[k] }
+  sum
 }

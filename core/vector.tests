@@ -1,13 +1,12 @@
 import ./money { Amount, Rate }
-import ./rule { Band, Rule }
+import ./plan { Entry }
 import ./samples { any_plan_around, any_up_to }
 
 // Compares each program's payment, since two slips could cancel out in a total.
 fn expect_same_payments(plan: Plan, lowest: Earnings) {
   var paid = List.filled(plan.entries.size, [0.0; lanes])
-  income = plan.own_income(lowest)
-  live = still_paying(plan, income)
-  totals = evaluate_row(plan.entries.map(to_floats), live, F64(income.units), edit paid)
+  rules = plan.entries.map(entry => to_floats(entry.rule))
+  totals = evaluate_row(plan, rules, still_paying(plan, lowest), lowest, edit paid)
   for k in 0..lanes {
     plain = plan.payments(lowest + k)
     expect paid.map(row => row[k]) == plain.map(amount => F64(amount.units))
@@ -60,9 +59,8 @@ test "a program is skipped only once it can never pay again" {
     Entry { name: "topup", counts: [0], rule: Rule { amount: 70, limit: 8192 } },
   ])
 
-  var totals = List.filled(3 * block + 5, Money(0)), plain = copy totals
+  var totals = List.filled(3 * block + 5, Money(0))
   fill_curve(plan, 0, edit totals)
-  plain_fill_curve(plan, 0, edit plain)
-  expect totals == plain
-  expect still_paying(plan, 5000) == [1] and still_paying(plan, 9000).is_empty()
+  expect totals == List.filled_by(totals.size, n => plan.take_home(n, plan.payments(n)))
+  expect still_paying(plan, 5000) == [false, true] and still_paying(plan, 9000) == [false, false]
 }
