@@ -14,3 +14,7 @@ pub type Rate = Decimal(4) where it >= 0
 
 // A rate's `units` count in these parts of a whole.
 pub const rate_scale = 10_000
+
+// An amount in ten-thousandths of a cent, which is what a rate of some cents comes to.
+pub type Parts = Int where 0 <= it <= most_parts
+pub const most_parts = max_cents * rate_scale

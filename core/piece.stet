@@ -1,56 +1,102 @@
 // Cuts a program's rule into pieces, in each of which it follows one straight line before rounding.
-import ./money { Money, rate_scale }
-import ./rule { Rule }
+part proofs/piece
+
+import ./money { Money, most_parts, rate_scale }
+import ./rule { Band, Rule, less_is_due_on_more, taken }
 
 // Further from zero than any income, in cents.
 pub const endless = 1 << 52
 
+// At this rate or any higher one, a cent of income takes the largest amount.
+const too_steep = most_parts + 1
+
+pub type Income = Int where -endless <= it <= endless
+type PieceRate = Int where 0 <= it <= too_steep
+type Left = Int where 0 <= it < most_parts + rate_scale
+
 // The incomes from `from` to `to`, in cents and with both ends included. `left` is the payment at
 // `from` in ten-thousandths of a cent, with 9,999 added so that a division gives part cents to the
 // household. Each further cent of income takes `rate` off it.
-pub data Piece { from: Int, to: Int, rate: Int = 0, left: Int = 0 }
+pub data Piece { from: Income, to: Income, rate: PieceRate = 0, left: Left = 0 }
 
 pub fn Piece.holds(self, income: Int) -> Bool { @from <= income <= @to }
 
-pub fn Piece.left_at(self, income: Int) -> Int { @left - @rate * (income - @from) }
+pub fn Piece.left_at(self, income: Income) -> Int { @left - @rate * (income - @from) }
 
 // Whether nothing is paid here or at any higher income.
-pub fn Piece.has_run_out(self) -> Bool { @left == 0 }
+pub fn Piece.has_run_out(self) -> Bool { @left == 0 and @to == endless }
 
-pub fn piece_at(rule: Rule, income: Int) -> Piece {
-  require 0 <= income <= endless
-  claim result.holds(income)
-  tested claim result.left_at(income) / rate_scale == rule.payment(Money.units(income)).units
+// The piece pays what the rule does, at every income that it holds. If it slopes, none of them is
+// over the limit.
+pub spec fn Piece.is_part_of(self, rule: Rule) -> Bool {
+  opaque
 
-  if rule.amount == 0 { return Piece { from: -endless, to: endless } }
-  var from = -endless, to = rule.limit?.units else endless, rate = 0
-  if income > to { return Piece { from: to + 1, to: endless } }
+  (@rate == 0 or @to <= (rule.limit?.units else endless))
+    and every income in @from..=@to { @pays_as(rule, income) }
+}
 
-  var withdrawn: i128 = 0
-  for band in rule.bands {
+pub spec fn Piece.pays_as(self, rule: Rule, income: Int) -> Bool {
+  left = @left - @rate * (income - @from)
+  left >= 0 and left / rate_scale == rule.cents_due(income)
+}
+
+pub fn piece_at(rule: Rule, income: Income) -> Piece {
+  claim result.holds(income) and result.is_part_of(rule)
+
+  if rule.amount == 0 { return run_out(proof_only(rule), -endless) }
+  limit = rule.limit?.units else endless
+  if income > limit { return run_out(proof_only(rule), limit + 1) }
+
+  straight = between_thresholds(rule.bands, income)
+  (from, to, rate) = (straight.from, min(straight.to, limit), straight.rate)
+  left = rule.amount.units * rate_scale - rule.withdrawn(Money.units(from))
+  if left == 0 { return run_out(proof_only(rule), from) }
+
+  last_paid = if rate > 0 { from + left / rate } else { endless }
+  if income > last_paid {
+    proof runs_out_after(rule, straight, income, left, last_paid)
+    return run_out(proof_only(rule), last_paid + 1)
+  }
+
+  piece = Piece { from, to: min(to, last_paid), rate, left: left + rate_scale - 1 }
+  proof follows_the_rule(rule, straight, income, left, piece)
+  piece
+}
+
+inline fn run_out(rule: ProofOnly<Rule>, from: Income) -> Piece {
+  proved require rule.cents_due(from) == 0
+  claim result.from == from and result.to == endless and result.is_part_of(rule)
+
+  piece = Piece { from, to: endless }
+  prove every income in from..=endless { piece.pays_as(rule, income) } by {
+    less_is_due_on_more(rule, from, income)
+  }
+
+  piece
+}
+
+// Incomes with no threshold between them. Each cent of them is withdrawn at `rate`.
+type Straight { from: Income, to: Income, rate: PieceRate }
+
+fn between_thresholds(bands: [Band], income: Income) -> Straight {
+  claim result.from <= income <= result.to and result.is_part_of(bands, income)
+
+  var from: Income = -endless, to: Income = endless, rate: PieceRate = 0
+  for done, band in bands {
+    invariant from <= income <= to
+    invariant every at in 0..done { has_no_threshold(bands[at], income, from, to) }
+    invariant rate == min(rate_at(bands[..done], income), too_steep)
+
     (start, end) = (band.start.units, band.end?.units else endless)
     if income < start {
       to = min(to, start)
-    } else if income >= end {
+    } else if band.end is not none and income >= end {
       from = max(from, end)
-      withdrawn += i128(end - start) * band.rate.units
     } else {
       (from, to) = (max(from, start), min(to, end))
-      rate += band.rate.units
-      withdrawn += i128(income - start) * band.rate.units
+      rate = min(rate + min(band.rate.units, too_steep), too_steep)
     }
   }
 
-  full = rule.amount.units * rate_scale
-  withdrawn_before = withdrawn - i128(income - from) * rate
-  if withdrawn_before >= full { return Piece { from, to: endless } }
-
-  left = full - Int(withdrawn_before)
-  if rate > 0 {
-    last_paid = from + left / rate
-    if income > last_paid { return Piece { from: last_paid + 1, to: endless } }
-    to = min(to, last_paid)
-  }
-
-  Piece { from, to, rate, left: left + rate_scale - 1 }
+  Straight { from, to, rate }
 }

@@ -1,5 +1,4 @@
 import ./money { Rate }
-import ./rule { Band }
 import ./samples
 
 test "a piece ends at each threshold, at the limit, and where nothing is left" {

@@ -1,5 +1,5 @@
 // What one program pays one household, at one income.
-import ./money { Amount, Money, Rate, rate_scale }
+import ./money { Amount, Money, Parts, Rate, rate_scale }
 
 // A stretch of income that's withdrawn at one rate. If `end` is none, it goes on forever.
 pub data Band { start: Amount, end: Amount?, rate: Rate } where start <= (end else start)
@@ -21,20 +21,28 @@ pub fn Rule.payment(self, income: Money) -> Amount {
   }
 
   if @is_over_limit(income) { return 0 }
+  @amount - Money.units(@withdrawn(income) / rate_scale)
+}
 
-  // This counts in ten-thousandths of a cent, so that the bands are rounded once, together.
-  var withdrawn: i128 = 0
+// How much of the amount the bands take back. This counts in ten-thousandths of a cent, so that
+// they're rounded once, together.
+pub fn Rule.withdrawn(self, income: Money) -> Parts {
+  claim result == min(taken(@bands, income.units), @amount.units * rate_scale)
+  claim result <= @amount.units * rate_scale
+
+  full = @amount.units * rate_scale
+  var withdrawn: Parts = 0
   for at, band in @bands {
-    invariant withdrawn == taken(@bands[..at], income.units)
+    invariant withdrawn == min(taken(@bands[..at], income.units), full)
+    invariant withdrawn <= full
 
     top = if band.end is some(end) and end < income { end } else { income }
     if top > band.start {
-      withdrawn += i128((top - band.start).units) * band.rate.units
+      withdrawn = Int(min(withdrawn + i128((top - band.start).units) * band.rate.units, full))
     }
   }
 
-  if withdrawn >= @amount.units * rate_scale { return 0 }
-  @amount - Money.units(Int(withdrawn) / rate_scale)
+  withdrawn
 }
 
 // The claims are written in terms of these definitions, which count in cents.

@@ -9,7 +9,7 @@ import ./exact {
   adds_exactly, compares_exactly, converts_exactly, floors_exactly, is_exactly, subtracts_exactly,
   to_float, to_money,
 }
-import ./money { Money, max_cents, rate_scale }
+import ./money { Money, max_cents, most_parts, rate_scale }
 import ./plan { Earnings, Plan, benefits_are_bounded, counted_are_bounded, pays_what_is_due }
 import ./rule { Band, Rule, less_is_due_on_more, taken }
 

@@ -92,8 +92,6 @@ proof fn withdraws_exactly(
   )
 }
 
-const most_parts = max_cents * rate_scale
-
 // A larger product may be inexact, but then the whole amount is withdrawn anyway.
 spec fn is_exact_or_too_much(x: F64, parts: Int) -> Bool {
   if parts <= most_parts { is_exactly(x, parts) } else { 1e15 <= x <= 1e40 }
