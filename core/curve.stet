@@ -4,7 +4,7 @@ import ./fill { Scratch, push_stretch }
 import ./money { Money }
 import ./plan { Earnings, Plan }
 import ./slide { Slide, is_worth_a_slide }
-import ./stretch { Walker }
+import ./stretch { Walker, most_programs }
 import ./vector
 
 // Finding a stretch takes about as long as working out all of the programs at this many incomes.
@@ -27,6 +27,11 @@ pub fn curve_of(plan: Plan, lowest: Earnings, size: Size) -> Curve {
   tested claim result.falls == plain_falls(result.totals)
 
   var totals = List<Money>(), falls = List<Size>(), slides = List<Slide>()
+  if plan.entries.size > most_programs {
+    push_block(plan, lowest, size, edit totals, edit falls)
+    return Curve { totals, falls, slides }
+  }
+
   var walker = Walker.new(plan), scratch = Scratch {}
   var short_ones = 0, block: Size = smallest_block
   totals.reserve_exact(size + vector.lanes)  // A last row may be pushed whole, and then cut.
@@ -40,9 +45,7 @@ pub fn curve_of(plan: Plan, lowest: Earnings, size: Size) -> Curve {
     }
 
     if short_ones > patience {
-      totals.grow_by(min(block, size - start), 0)
-      vector.fill_curve(plan, lowest + start, edit totals[start..])
-      push_falls(totals, max(start - 1, 0), edit falls)
+      push_block(plan, lowest, min(block, size - start), edit totals, edit falls)
       block = min(2 * block, largest_block)
       continue
     }
@@ -59,6 +62,20 @@ pub fn curve_of(plan: Plan, lowest: Earnings, size: Size) -> Curve {
   }
 
   Curve { totals, falls, slides }
+}
+
+// Works out every program at the next `count` incomes, with no stretches.
+fn push_block(
+  plan: Plan,
+  lowest: Earnings,
+  count: Size,
+  edit totals: List<Money>,
+  edit falls: List<Size>,
+) {
+  start = totals.size
+  totals.grow_by(count, 0)
+  vector.fill_curve(plan, lowest + start, edit totals[start..])
+  push_falls(totals, max(start - 1, 0), edit falls)
 }
 
 simd fn push_falls(totals: [Money], from: Size, edit falls: List<Size>) {

@@ -25,6 +25,20 @@ test "the steepest rate takes everything in one step" {
   expect_plain_curve(plan, each(0, 2_999_999_900), 100)
 }
 
+test "the steepest and fastest payments of a stretch are exact to its end" {
+  // The income that the last one counts falls 99 times as fast as the earnings rise, or over 100.
+  var entries = List.filled(each(10, 11), withdrawn(2_000_000, 9.9999))
+  entries.push(withdrawn(500_000_000, 9.9997, List.filled_by(entries.size, n => Size(n))))
+  plan = Plan.new(0.37, entries)
+  totals = curve_of(plan, 1, 100_100).totals
+  for n in [0, 99_900, 100_000] { expect totals[n..n + 100] == plain_totals(plan, 1 + n, 100) }
+}
+
+test "a plan may have too many programs for a stretch" {
+  entries = List.filled(most_programs + each(0, 1), withdrawn(9, 0.0013))
+  expect_plain_curve(Plan.new(0, entries), 5, 3)
+}
+
 test "an income may hover at a limit for thousands of steps" {
   // The two withdrawals add up to 100%, so only their rounding moves the income that edge counts.
   edge = Entry { name: "edge", counts: [0, 1], rule: Rule { amount: 5, limit: 3000 } }

@@ -1,8 +1,19 @@
+import ./motion { steepest }
 import ./samples
 
 // A term whose income moves by a cent at a time, so that `units` is the rise in it.
 fn expect_exact_losses(rate: Int, part: Int, first_rise: Int) {
-  term = Term { entry: 0, paid: 0, income_step: 1, rate, part, links_from: 0, links_to: 0 }
+  term = Term {
+    entry: 0,
+    paid: 0,
+    income_step: 1,
+    rate,
+    part,
+    links_from: 0,
+    links_to: 0,
+    counted: proof_only([]),
+  }
+
   var units = [0.0; lanes]
   for k in 0..lanes { units[k] = F64(first_rise + k) }
   for k, loss in to_floats(term).lost_at(units, [], []) {
@@ -11,7 +22,7 @@ fn expect_exact_losses(rate: Int, part: Int, first_rise: Int) {
 }
 
 test "a term is exact on both sides of a whole cent, up to the largest loss or gain" (_run: u8) {
-  rate = 1 + samples.any_up_to(1_000_000)
+  rate = 1 + samples.any_up_to(steepest - 1)
   furthest = 1_000_000_000_000_000 / rate
   for rise in [furthest - lanes, -furthest, samples.any_up_to(furthest - lanes)] {
     to_whole_cent = (-rise * rate).floor_mod(10_000)

@@ -72,15 +72,11 @@ fn Batch.new(plan: Plan, stretch: Stretch) -> Batch {
   }
 
   for ramp in stretch.ramps {
-    term = FloatTerm {
-      income_step: F64(-ramp.step),
-      share: 1.0,
-      part: 0.0,
-      links_from: 0,
-      links_to: 0,
-    }
-
-    movers.push(Mover { name: plan.entries[ramp.entry].name, paid: F64(ramp.paid), term })
+    movers.push(Mover {
+      name: plan.entries[ramp.entry].name,
+      paid: F64(ramp.paid),
+      term: to_floats(ramp),
+    })
   }
 
   for rank, at in movers.sorted_indexes((a, b) => a.name < b.name) { movers[at].rank = rank }

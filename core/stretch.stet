@@ -1,38 +1,151 @@
 // Cuts a range of earnings into stretches, in each of which every program stays on one piece of its
 // rule. There most programs pay a fixed amount, or one that moves by whole cents, so they add up to
 // a straight line. Only the rest have to be worked out again at each income. All money is in cents.
-import ./money { rate_scale }
-import ./piece { Piece, piece_at }
-import ./plan { Earnings, Plan }
+part proofs/stretch
 
-// A payment that changes by exactly `step` for each unit of earnings.
-pub data Ramp { entry: Size, paid: Int, step: Int }
+import ./money { max_cents, rate_scale }
+import ./motion {
+  GentleRate, GentleStep, Length, Motion, allows_what_is_lost, fastest, furthest, longest,
+}
+import ./piece { Income, Piece, endless, piece_at }
+import ./plan { Earnings, Plan, benefits_are_bounded, counted_are_bounded, pays_what_is_due }
 
-// A payment that has to be rounded. At `n` units into the stretch, the income that it counts has
-// risen by `n * income_step`, less whatever the terms that it counts have lost. It has then lost
+// With more, what they lose might add up to more than a float holds exactly.
+pub const most_programs = 10_000
+
+type Cents = Int where 0 <= it <= max_cents
+
+// A payment that moves. At `n` units into the stretch, the income that it counts has risen by
+// `n * income_step`, less whatever the terms that it counts have lost. It has then lost
 // `(rise * rate + part) / rate_scale` itself, rounded down.
 pub data Term {
   entry: Size,
-  paid: Int,
-  income_step: Int,
-  rate: Int,
-  part: Int,
-  // The range of the stretch's `links` that has the terms that it counts.
+  paid: Cents,
+  income_step: GentleStep,
+  rate: GentleRate,
+  part: Int where 0 <= it < rate_scale,
+  // The range of the stretch's `links` that has the terms that it counts, and their entries.
   links_from: Size,
   links_to: Size,
+  counted: ProofOnly<List<Size>>,
 }
 
 // Take-home at `n` units into the stretch is `total + n * step`, less what the terms have lost.
 pub data Stretch {
-  size: Size = 0,
+  plan: ProofOnly<Plan>,
+  earnings: Earnings = 0,
+  size: Length = 1,
   total: Int = 0,
   step: Int = 0,
-  ramps: List<Ramp> = [],
+  // The payments that move by whole cents, and so are part of `step`.
+  ramps: List<Term> = [],
+  // The payments that have to be rounded.
   terms: List<Term> = [],
   // Positions in `terms`. A term only counts earlier ones.
   links: List<Size> = [],
   // If this is false, no step inside the stretch lowers take-home.
   may_fall: Bool = false,
+}
+
+// All that's said above is true of the plan's plain calculation, at every income of the stretch.
+pub spec fn Stretch.is_true(self) -> Bool {
+  @covers(@plan.entries.size)
+    and if not @may_fall {
+      every n in 1..@size {
+        @plan.total_at(@earnings + n - 1) <= @plan.total_at(@earnings + n)
+      }
+    }
+}
+
+// The same, of just the first `count` programs.
+pub spec fn Stretch.covers(self, count: Int) -> Bool {
+  (plan, earnings) = (@plan, @earnings)
+  0 <= count <= plan.entries.size <= most_programs
+    and @terms.size <= count
+    and -(count + 1) * 10 * fastest <= @step <= (count + 1) * 10 * fastest
+    and @total == subtotal(plan, earnings, count)
+    and (every n in 0..@size {
+      subtotal(plan, earnings + n, count)
+        == @total + n * @step - lost_by_terms(plan, earnings, n, @terms)
+    })
+    and (every at, term in @terms { term.is_linked(@links, @terms, at) })
+    and (every ramp in @ramps { ramp.is_linked(@links, @terms, 0) })
+    and (every term in @terms { term.entry < count and term.follows(plan, earnings, @size) })
+    and (every ramp in @ramps { ramp.entry < count and ramp.follows(plan, earnings, @size) })
+    and are_apart(@terms, @ramps)
+    and every at in 0..count {
+      has_entry(@terms, at) or has_entry(@ramps, at) or stays_fixed(plan, earnings, @size, at)
+    }
+}
+
+pub spec fn subtotal(plan: Plan, earnings: Int, count: Int) -> Int {
+  require count <= plan.entries.size
+
+  plan.own_at(earnings) + plan.paid_before(earnings, count)
+}
+
+// How much less an entry pays at `n` units above `earnings`.
+pub spec fn lost_by(plan: Plan, earnings: Int, n: Int, at: Int) -> Int {
+  claim -max_cents <= result <= max_cents
+
+  if at < 0 or at >= plan.entries.size { return 0 }
+  plan.paid_at(earnings, at) - plan.paid_at(earnings + n, at)
+}
+
+pub spec fn lost_by_entries(plan: Plan, earnings: Int, n: Int, entries: [Size]) -> Int {
+  entries.sum(at => lost_by(plan, earnings, n, at))
+}
+
+pub spec fn lost_by_terms(plan: Plan, earnings: Int, n: Int, terms: [Term]) -> Int {
+  terms.sum(term => lost_by(plan, earnings, n, term.entry))
+}
+
+pub spec fn Term.follows(self, plan: Plan, earnings: Int, size: Int) -> Bool {
+  @entry < plan.entries.size
+    and @paid == plan.paid_at(earnings, @entry)
+    and every n in 0..size { @holds_at(plan, earnings, n) }
+}
+
+pub spec fn Term.holds_at(self, plan: Plan, earnings: Int, n: Int) -> Bool {
+  opaque
+
+  rise = @rise_at(plan, earnings, n)
+  @entry < plan.entries.size
+    and -furthest <= rise <= furthest
+    and 0 <= rise * @rate + @part - lost_by(plan, earnings, n, @entry) * rate_scale < rate_scale
+    and plan.income_at(earnings + n, @entry)
+      <= (plan.entries[@entry].rule.limit?.units else endless)
+}
+
+pub spec fn Term.rise_at(self, plan: Plan, earnings: Int, n: Int) -> Int {
+  n * @income_step - lost_by_entries(plan, earnings, n, @counted)
+}
+
+// Its links lead to the terms that it counts, which are among the first `count`.
+pub spec fn Term.is_linked(self, links: [Size], terms: [Term], count: Int) -> Bool {
+  @links_to <= links.size
+    and @counted.size == @links_to - @links_from
+    and @counted.size <= most_programs
+    and every k, entry in @counted {
+      link = links[@links_from + k]
+      link < count and link < terms.size and terms[link].entry == entry
+    }
+}
+
+pub spec fn are_apart(terms: [Term], ramps: [Term]) -> Bool {
+  terms.all_distinct(term => term.entry)
+    and ramps.all_distinct(ramp => ramp.entry)
+    and every term in terms {
+      every ramp in ramps { term.entry != ramp.entry }
+    }
+}
+
+pub spec fn has_entry(terms: [Term], at: Int) -> Bool {
+  any term in terms { term.entry == at }
+}
+
+pub spec fn stays_fixed(plan: Plan, earnings: Int, size: Int, at: Int) -> Bool {
+  every n in 0..size { lost_by(plan, earnings, n, at) == 0 }
 }
 
 // How much take-home gains in `period` units, if that's the same from every income of the stretch.
@@ -54,117 +167,232 @@ pub fn Stretch.gain_over(self, period: Size, edit losses: List<Int>) -> Int? {
   gain
 }
 
-// How an amount moves with the earnings: by exactly `step` for each unit, and by about `drift`
-// more. Over any number of units, rounding takes it less than `wobble` away from that.
-type Motion { step: Int = 0, drift: F64 = 0.0, wobble: F64 = 0.0 }
+// A program at the start of the latest stretch. If it's one of the terms, `term` is its position.
+type Track { paid: Cents = 0, motion: Motion = Motion {}, term: Size? = none }
 
-inline fn Motion.add(edit self, other: Motion) {
-  @step += other.step
-  @drift += other.drift
-  @wobble += other.wobble
+// The income that a program counts. `terms` has the entries of the terms that are part of it.
+type Counted { cents: Income, motion: Motion, terms: ProofOnly<List<Size>> }
+
+// Finds one plan's stretches. It keeps each program's latest piece, since the next stretch is
+// usually on the same one. `overall` is the motion of take-home.
+pub type Walker {
+  pieces: List<Piece>,
+  tracks: List<Track>,
+  overall: Motion,
+  pub readonly stretch: Stretch,
 }
 
-inline fn Motion.slope(self) -> F64 { F64(@step) + @drift }
-
-// A program at the start of the latest stretch. If it wobbles, `term` is its position in the terms.
-type Track { piece: Piece, paid: Int = 0, motion: Motion = Motion {}, term: Size = 0 }
-
-// Finds one plan's stretches, going up the range. `live` has the entries that may still pay.
-pub type Walker { tracks: List<Track>, live: List<Size>, pub readonly stretch: Stretch }
+pub spec fn Walker.is_for(self, plan: Plan) -> Bool {
+  identical(@stretch.plan, plan)
+    and @pieces.size == plan.entries.size <= most_programs
+    and every at, piece in @pieces { piece.is_part_of(plan.entries[at].rule) }
+}
 
 pub fn Walker.new(plan: Plan) -> Walker {
+  proved require plan.entries.size <= most_programs
+  claim result.is_for(plan)
+
+  var tracks = List<Track>()
+  tracks.reserve_exact(plan.entries.size)
   Walker {
-    tracks: List.filled(plan.entries.size, Track { piece: Piece { from: 0, to: -1 } }),
-    live: List.filled_by(plan.entries.size, at => Size(at)),
-    stretch: Stretch {},
+    pieces: List.filled(plan.entries.size, Piece { from: 0, to: -1 }),
+    tracks,
+    overall: Motion {},
+    stretch: Stretch { plan: proof_only(plan) },
   }
 }
 
-// Finds a stretch of at most `most` incomes that begins at `earnings`. They can't be lower than in
-// the last call.
+// Finds a stretch of at most `most` incomes that begins at `earnings`.
 pub fn Walker.move_to(edit self, plan: Plan, earnings: Earnings, most: Size) {
-  require 1 <= most <= 3_000_000_000 - earnings
+  require most >= 1
+  proved require @is_for(plan)
+  claim @is_for(plan)
+  claim @stretch.is_true() and @stretch.earnings == earnings and @stretch.size <= most
 
-  own_income = plan.own_income(earnings).units
-  var total = own_income, overall = Motion { step: 100 }, steps = F64(most - 1), kept: Size = 0
+  @tracks.clear()
+  @overall = Motion.even(100)
+  @stretch.earnings = earnings
+  @stretch.size = min(most, longest)
+  @stretch.total = plan.own_income(earnings).units
+  @stretch.step = 100
   @stretch.ramps.clear()
   @stretch.terms.clear()
   @stretch.links.clear()
 
-  for position in 0..@live.size {
-    at = @live[position]
-    entry = plan.entries[at]
-    var income = own_income, motion = Motion { step: 100 }
-    for counted in entry.counts {
-      income += @tracks[counted].paid
-      motion.add(@tracks[counted].motion)
-    }
+  for at in 0..plan.entries.size {
+    invariant @is_for(plan) and @has_followed(at)
+    invariant @stretch.earnings == earnings and @stretch.size <= most
 
-    if not @tracks[at].piece.holds(income) { @tracks[at].piece = piece_at(entry.rule, income) }
-    piece = @tracks[at].piece
-    left = piece.left_at(income)
-    paid = left / rate_scale
-    @tracks[at].paid = paid
-    @tracks[at].motion = Motion {}
-    total += paid
-
-    // Counted benefits only add to the household's own income, so this one can never pay again.
-    if piece.has_run_out() and own_income >= piece.from { continue }
-    @live[kept] = at
-    kept += 1
-
-    // With no steps, a payment's motion doesn't matter, and may be too steep to work out.
-    steps = steps_inside(piece, income, motion, steps)
-    if steps < 1.0 or piece.rate == 0 { continue }
-
-    if motion.wobble == 0.0 and motion.step * piece.rate % rate_scale == 0 {
-      step = -(motion.step * piece.rate / rate_scale)
-      @stretch.ramps.push(Ramp { entry: at, paid, step })
-      @tracks[at].motion.step = step
-    } else {
-      links_from = @stretch.links.size
-      for counted in entry.counts {
-        if @tracks[counted].motion.wobble > 0.0 { @stretch.links.push(@tracks[counted].term) }
-      }
-
-      @tracks[at].term = @stretch.terms.size
-      @tracks[at].motion = rounded_motion(motion, piece.rate)
-      @stretch.terms.push(Term {
-        entry: at,
-        paid,
-        income_step: motion.step,
-        rate: piece.rate,
-        part: rate_scale - 1 - left % rate_scale,
-        links_from,
-        links_to: @stretch.links.size,
-      })
-    }
-
-    overall.add(@tracks[at].motion)
+    @follow(plan, at)
   }
 
-  @live.truncate(kept)
-  @stretch.size = 1 + (steps.to_int() else panic("it's at most the size of the range"))
-  @stretch.total = total
-  @stretch.step = overall.step
-  @stretch.may_fall = overall.slope() < overall.wobble
+  // Each end of a step may be off by the wobble.
+  @stretch.may_fall = @overall.slope < 2 * @overall.wobble
+  prove every n in 1..@stretch.size {
+    if not @stretch.may_fall {
+      plan.total_at(earnings + n - 1) <= plan.total_at(earnings + n)
+    }
+  } by {
+    prove @overall.allows(
+      subtotal(plan, earnings + (n - 1), plan.entries.size) - @stretch.total,
+      n - 1,
+    )
+    prove @overall.allows(subtotal(plan, earnings + n, plan.entries.size) - @stretch.total, n)
+  }
 }
 
-// How many units of earnings, up to `most`, surely leave an income on its piece. If the income
-// doesn't wobble, all of the numbers here are whole, and the answer's whole part is exact.
-inline fn steps_inside(piece: Piece, income: Int, motion: Motion, most: F64) -> F64 {
-  above = F64(piece.to - income) - motion.wobble
-  below = F64(income - piece.from) - motion.wobble
-  (ahead, behind) = if motion.slope() >= 0.0 { (above, below) } else { (below, above) }
-  speed = motion.slope().abs()
-  if ahead < speed or behind + speed < 0.0 { return 0.0 }
-  if ahead >= speed * most { most } else { ahead / speed }
+// Adds a program to the stretch, and ends that before the program could leave its piece.
+inline fn Walker.follow(edit self, plan: Plan, at: Size) {
+  proved require @is_for(plan), @has_followed(at), at < plan.entries.size
+  claim @is_for(plan) and @has_followed(at + 1)
+  claim @stretch.earnings == old @stretch.earnings and @stretch.size <= old @stretch.size
+
+  earnings = @stretch.earnings
+  if is_spent(@pieces[at], plan, earnings) {
+    proof pays_nothing(plan, earnings, @stretch.size, at, @pieces[at])
+    @add_fixed(proof_only(at), 0)
+    return
+  }
+
+  links_from = @stretch.links.size
+  income = @count_income(plan, at)
+  if not @pieces[at].holds(income.cents) {
+    @pieces[at] = piece_at(plan.entries[at].rule, income.cents)
+  }
+
+  piece = @pieces[at]
+  @shorten(proof_only(at), income.motion.length_inside(piece, income.cents, @stretch.size))
+  proof stays_on_piece(plan, earnings, @stretch.size, at, piece, income)
+  left = piece.left_at(income.cents)
+  if @stretch.size == 1 or piece.rate == 0 {
+    @add_fixed(proof_only(at), left / rate_scale)
+    return
+  }
+
+  term = Term {
+    entry: at,
+    paid: left / rate_scale,
+    income_step: income.motion.step,
+    rate: piece.rate,
+    part: rate_scale - 1 - left % rate_scale,
+    links_from,
+    links_to: @stretch.links.size,
+    counted: income.terms,
+  }
+
+  proof term_follows(plan, earnings, @stretch.size, piece, income, term)
+  if term.links_to == links_from and term.income_step * term.rate % rate_scale == 0 {
+    @add_ramp(term)
+  } else {
+    @add_term(term, income.motion)
+  }
 }
 
-// The motion of a payment that's withdrawn at `rate` from an income that moves like this. Rounding
-// the payment adds under a cent of wobble. The second cent covers the floats' own errors, which are
-// thousands of times smaller, since no payment moves by more than 10^11 cents in a stretch.
-inline fn rounded_motion(income: Motion, rate: Int) -> Motion {
-  share = F64(rate) * 0.0001
-  Motion { drift: -share * income.slope(), wobble: share * income.wobble + 2.0 }
+// Counted benefits only add to the household's own income, so a program that has run out at that
+// can never pay again.
+inline fn is_spent(piece: Piece, plan: Plan, earnings: Earnings) -> Bool {
+  piece.has_run_out() and plan.own_income(earnings).units >= piece.from
+}
+
+// Also pushes a link to each term that the program counts.
+inline fn Walker.count_income(edit self, plan: Plan, at: Size) -> Counted {
+  proved require @is_for(plan), @has_followed(at), at < plan.entries.size
+  claim @is_for(plan) and @has_followed(at)
+  claim @stretch.earnings == old @stretch.earnings and @stretch.size == old @stretch.size
+  claim result.describes(plan, @stretch.earnings, @stretch.size, at, plan.entries[at].counts.size)
+  claim result.motion.is_within(most_programs + 1) and result.terms.size <= most_programs
+  claim are_links(@stretch.links, old @stretch.links.size, @stretch.terms, result.terms)
+
+  spec (earnings, size, links) = (@stretch.earnings, @stretch.size, @stretch.links)
+  proof pigeonhole_in_range(plan.entries[at].counts, counted => counted, 0, at)
+  var income = Counted {
+    cents: plan.own_income(@stretch.earnings).units,
+    motion: Motion.even(100),
+    terms: proof_only([]),
+  }
+
+  for done, counted in plan.entries[at].counts {
+    invariant income.describes(plan, earnings, size, at, done)
+    invariant income.motion.is_within(done + 1) and income.terms.size <= done
+    invariant are_links(@stretch.links, links.size, @stretch.terms, income.terms)
+    invariant every k in 0..links.size { @stretch.links[k] == links[k] }
+
+    track = @tracks[counted]
+    if track.term is some(term) { @stretch.links.push(term) }
+    proof counted_are_bounded(plan, earnings, at, done + 1)
+    more = Counted {
+      cents: income.cents + track.paid,
+      motion: income.motion.plus(track.motion),
+      terms: proof_only(if track.term is none { income.terms } else { income.terms + [counted] }),
+    }
+
+    proof counts_one_more(plan, earnings, size, at, done, income, track, more)
+    income = more
+  }
+
+  income
+}
+
+inline fn Walker.shorten(edit self, count: ProofOnly<Size>, size: Length) {
+  proved require @has_followed(count), size <= @stretch.size
+  claim @has_followed(count)
+
+  @stretch.size = size
+}
+
+inline fn Walker.add_fixed(edit self, at: ProofOnly<Size>, paid: Cents) {
+  spec plan = old @stretch.plan
+  spec earnings = old @stretch.earnings
+  spec size = old @stretch.size
+  proved require @has_followed(at), at < plan.entries.size
+  proved require paid == plan.paid_at(earnings, at), stays_fixed(plan, earnings, size, at)
+  claim @has_followed(at + 1)
+
+  proof subtotals_grow(plan, earnings, size, at)
+  @tracks.push(Track { paid })
+  @stretch.total += paid
+}
+
+inline fn Walker.add_ramp(edit self, take ramp: Term) {
+  spec plan = old @stretch.plan
+  spec earnings = old @stretch.earnings
+  spec size = old @stretch.size
+  proved require @has_followed(ramp.entry), ramp.follows(plan, earnings, size)
+  proved require ramp.is_linked(@stretch.links, @stretch.terms, 0), ramp.counted.is_empty()
+  proved require ramp.income_step * ramp.rate % rate_scale == 0
+  claim @has_followed(ramp.entry + 1)
+
+  motion = Motion.even(-(ramp.income_step * ramp.rate / rate_scale))
+  proof subtotals_grow(plan, earnings, size, ramp.entry)
+  proof moves_evenly(plan, earnings, size, ramp, motion.step)
+  @tracks.push(Track { paid: ramp.paid, motion })
+  @overall = @overall.plus(motion)
+  @stretch.total += ramp.paid
+  @stretch.step += motion.step
+  @stretch.ramps.push(ramp)
+}
+
+inline fn Walker.add_term(edit self, take term: Term, income: Motion) {
+  spec plan = old @stretch.plan
+  spec earnings = old @stretch.earnings
+  spec size = old @stretch.size
+  proved require @has_followed(term.entry), term.follows(plan, earnings, size)
+  proved require term.is_linked(@stretch.links, @stretch.terms, @stretch.terms.size)
+  proved require income.is_gentle()
+  proved require every n in 0..size { income.allows(term.rise_at(plan, earnings, n), n) }
+  claim @has_followed(term.entry + 1)
+
+  motion = income.withdrawn_at(term.rate)
+  proof subtotals_grow(plan, earnings, size, term.entry)
+  prove every n in 0..size { motion.allows(-lost_by(plan, earnings, n, term.entry), n) } by {
+    prove term.holds_at(plan, earnings, n)
+    unfold term.holds_at(plan, earnings, n)
+    lost = lost_by(plan, earnings, n, term.entry)
+    allows_what_is_lost(income, term.rate, n, term.rise_at(plan, earnings, n), lost)
+  }
+
+  @tracks.push(Track { paid: term.paid, motion, term: @stretch.terms.size })
+  @overall = @overall.plus(motion)
+  @stretch.total += term.paid
+  @stretch.terms.push(term)
 }

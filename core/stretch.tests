@@ -12,7 +12,10 @@ fn stretch_at(plan: Plan, earnings: Earnings, most: Size) -> Stretch {
 // Each program's payment at `n` units into the stretch, by the words of its types.
 fn payments_by(stretch: Stretch, first_paid: [Amount], n: Int) -> List<Int> {
   var paid = first_paid.map(amount => amount.units), lost = List<Int>()
-  for ramp in stretch.ramps { paid[ramp.entry] = ramp.paid + n * ramp.step }
+  for ramp in stretch.ramps {
+    paid[ramp.entry] = ramp.paid - n * (ramp.income_step * ramp.rate / 10_000)
+  }
+
   for term in stretch.terms {
     counted = stretch.links[term.links_from..term.links_to].sum(link => lost[link])
     lost.push(((n * term.income_step - counted) * term.rate + term.part).floor_div(10_000))
@@ -26,7 +29,7 @@ test "a withdrawal of whole cents is a ramp, and one of part cents is a term" {
   plan = Plan.new(0, [withdrawn(400, 0.4), withdrawn(900, 0.24, [0])])
   stretch = stretch_at(plan, 1, 5000)
   expect stretch.size == 1000 and stretch.step == 60 and not stretch.may_fall
-  expect stretch.ramps == [Ramp { entry: 0, paid: 39_960, step: -40 }]
+  expect stretch.ramps.map(ramp => (ramp.entry, ramp.paid, ramp.rate)) == [(0, 39_960, 4000)]
   expect stretch.terms.map(term => (term.entry, term.income_step, term.part)) == [(1, 60, 4000)]
 }
 
@@ -37,15 +40,20 @@ test "a stretch ends at the last income that's under a limit" {
   expect stretch_at(plan, 501, 5000).size == 5000
 }
 
+test "a stretch has a longest length, and is one income where a withdrawal is too steep" {
+  expect stretch_at(Plan.new(0, [withdrawn(1_000_000_000, 10)]), 1, 1_000_000).size == longest
+  expect stretch_at(Plan.new(0, [withdrawn(1_000_000_000, 10.0001)]), 1, 1_000_000).size == 1
+}
+
 test "a program is dropped only once it can never pay again" {
   // Until cash ends, it keeps topup, which counts it, at nothing.
   cash = Entry { name: "cash", counts: [], rule: Rule { amount: 9000, limit: 4000 } }
   topup = Entry { name: "topup", counts: [0], rule: Rule { amount: 70, limit: 8000 } }
   plan = Plan.new(0, [cash, topup])
-  var walker = Walker.new(plan), live = List<List<Size>>()
+  var walker = Walker.new(plan), live = List<List<Int>>()
   for earnings in [0, 4001, 8001] {
     walker.move_to(plan, earnings, 5000)
-    live.push(walker.live)
+    live.push([0, 1].filter(at => not is_spent(walker.pieces[at], plan, earnings)))
   }
 
   expect live == [[0, 1], [1], []]

@@ -1,0 +1,13 @@
+test "an income that doesn't wobble stays to the last cent of its piece, going either way" {
+  piece = Piece { from: 1000, to: 2000 }
+  expect Motion.even(100).length_inside(piece, each(1401, 1500), 99) == 6
+  expect Motion.even(-100).length_inside(piece, each(1500, 1599), 99) == 6
+  expect Motion.even(0).length_inside(piece, each(1000, 2000), 99) == 99
+}
+
+test "an income that wobbles keeps that far from both ends" {
+  piece = Piece { from: 1000, to: 2000 }
+  motion = Motion { slope: fine, wobble: 3 * fine }
+  expect motion.length_inside(piece, 1990, 99) == 8
+  expect motion.length_inside(piece, 1001, 99) == 1
+}

@@ -1,0 +1,191 @@
+part of stretch
+
+// The stretch, the tracks and the overall motion have the first `count` programs.
+spec fn Walker.has_followed(self, count: Int) -> Bool {
+  (plan, earnings, size) = (@stretch.plan, @stretch.earnings, @stretch.size)
+  @stretch.covers(count)
+    and @tracks.size == count
+    and (every at, track in @tracks { track.follows(plan, earnings, size, at) })
+    and (every at, track in @tracks {
+      if track.term is some(term) {
+        term < @stretch.terms.size and @stretch.terms[term].entry == at
+      }
+    })
+    and @overall.is_within(count + 1)
+    and every n in 0..size {
+      @overall.allows(subtotal(plan, earnings + n, count) - @stretch.total, n)
+    }
+}
+
+spec fn Track.follows(self, plan: Plan, earnings: Int, size: Int, at: Int) -> Bool {
+  0 <= at < plan.entries.size
+    and @paid == plan.paid_at(earnings, at)
+    and @motion.is_within(1)
+    and (@term is none or @motion.step == 0)
+    and every n in 0..size {
+      change = -lost_by(plan, earnings, n, at)
+      @motion.allows(change, n) and (@term is not none or change == n * @motion.step)
+    }
+}
+
+// It's the household's own income, and the first `count` benefits that the entry at `at` counts.
+spec fn Counted.describes(self, plan: Plan, earnings: Int, size: Int, at: Int, count: Int) -> Bool {
+  0 <= at < plan.entries.size
+    and 0 <= count <= plan.entries[at].counts.size
+    and @cents == plan.own_at(earnings) + plan.counted_before(earnings, at, count)
+    and every n in 0..size {
+      rise = plan.own_at(earnings + n) + plan.counted_before(earnings + n, at, count) - @cents
+      @motion.allows(rise, n)
+        and rise == n * @motion.step - lost_by_entries(plan, earnings, n, @terms)
+    }
+}
+
+// The links from `from` on lead to the terms of these entries.
+spec fn are_links(links: [Size], from: Int, terms: [Term], entries: [Size]) -> Bool {
+  0 <= from and links.size == from + entries.size and every k, entry in entries {
+    links[from + k] < terms.size and terms[links[from + k]].entry == entry
+  }
+}
+
+proof fn counts_one_more(
+  plan: Plan,
+  earnings: Int,
+  size: Int,
+  at: Int,
+  done: Int,
+  income: Counted,
+  track: Track,
+  more: Counted,
+) {
+  require income.describes(plan, earnings, size, at, done), done < plan.entries[at].counts.size
+
+  spec counted = plan.entries[at].counts[done]
+
+  require track.follows(plan, earnings, size, counted)
+  require more.cents == income.cents + track.paid
+  require more.motion.step == income.motion.step + track.motion.step
+  require more.motion.slope == income.motion.slope + track.motion.slope
+  require more.motion.wobble == income.motion.wobble + track.motion.wobble
+  require more.terms == if track.term is none { income.terms } else { income.terms + [counted] }
+
+  claim more.describes(plan, earnings, size, at, done + 1)
+}
+
+proof fn subtotals_grow(plan: Plan, earnings: Int, size: Int, at: Int) {
+  require 0 <= at < plan.entries.size
+  claim subtotal(plan, earnings, at + 1)
+    == subtotal(plan, earnings, at) + plan.paid_at(earnings, at)
+  claim 0 <= plan.paid_before(earnings, at + 1) <= max_cents
+  claim every n in 0..size {
+    subtotal(plan, earnings + n, at + 1)
+      == subtotal(plan, earnings + n, at)
+        + plan.paid_at(earnings, at)
+        - lost_by(plan, earnings, n, at)
+  }
+
+  benefits_are_bounded(plan, earnings, at + 1)
+}
+
+// What's paid at an income that's on a piece.
+proof fn pays_by_piece(plan: Plan, earnings: Int, at: Int, piece: Piece) {
+  require 0 <= at < plan.entries.size, piece.is_part_of(plan.entries[at].rule)
+
+  spec income = plan.income_at(earnings, at)
+  spec left = piece.left - piece.rate * (income - piece.from)
+
+  require piece.from <= income <= piece.to
+
+  claim left >= 0 and plan.paid_at(earnings, at) == left / rate_scale
+  claim piece.rate == 0 or income <= (plan.entries[at].rule.limit?.units else endless)
+
+  pays_what_is_due(plan, earnings, at)
+  unfold piece.is_part_of(plan.entries[at].rule)
+  prove piece.pays_as(plan.entries[at].rule, income)
+}
+
+proof fn pays_nothing(plan: Plan, earnings: Earnings, size: Length, at: Int, piece: Piece) {
+  require 0 <= at < plan.entries.size, piece.is_part_of(plan.entries[at].rule)
+  require is_spent(piece, plan, earnings)
+  claim plan.paid_at(earnings, at) == 0 and stays_fixed(plan, earnings, size, at)
+
+  prove every n in 0..size { plan.paid_at(earnings + n, at) == 0 } by {
+    counted_are_bounded(plan, earnings + n, at, plan.entries[at].counts.size)
+    pays_by_piece(plan, earnings + n, at, piece)
+    prove piece.rate * (plan.income_at(earnings + n, at) - piece.from) >= 0
+  }
+
+  prove plan.paid_at(earnings + 0, at) == 0
+}
+
+spec fn Counted.is_on(self, piece: Piece, plan: Plan, earnings: Int, size: Int, at: Int) -> Bool {
+  0 <= at < plan.entries.size
+    and piece.is_part_of(plan.entries[at].rule)
+    and @describes(plan, earnings, size, at, plan.entries[at].counts.size)
+    and piece.holds(@cents)
+    and every n in 1..size { @motion.has_room(piece, @cents, n) }
+}
+
+proof fn stays_on_piece(
+  plan: Plan,
+  earnings: Int,
+  size: Int,
+  at: Int,
+  piece: Piece,
+  income: Counted,
+) {
+  require income.is_on(piece, plan, earnings, size, at)
+
+  spec left = piece.left - piece.rate * (income.cents - piece.from)
+  claim left >= 0 and plan.paid_at(earnings, at) == left / rate_scale
+  claim if size == 1 or piece.rate == 0 { stays_fixed(plan, earnings, size, at) }
+
+  pays_by_piece(plan, earnings, at, piece)
+  prove every n in 1..size { piece.rate > 0 or lost_by(plan, earnings, n, at) == 0 } by {
+    prove income.motion.has_room(piece, income.cents, n)
+    prove income.motion.allows(plan.income_at(earnings + n, at) - income.cents, n)
+    pays_by_piece(plan, earnings + n, at, piece)
+  }
+}
+
+proof fn term_follows(
+  plan: Plan,
+  earnings: Int,
+  size: Int,
+  piece: Piece,
+  income: Counted,
+  term: Term,
+) {
+  require income.is_on(piece, plan, earnings, size, term.entry)
+
+  spec left = piece.left - piece.rate * (income.cents - piece.from)
+
+  require term.paid == left / rate_scale, term.part == rate_scale - 1 - left % rate_scale
+  require term.rate == piece.rate > 0, term.income_step == income.motion.step
+  require term.counted == income.terms
+
+  claim term.follows(plan, earnings, size)
+  claim every n in 0..size { income.motion.allows(term.rise_at(plan, earnings, n), n) }
+
+  pays_by_piece(plan, earnings, term.entry, piece)
+  prove every n in 0..size { term.holds_at(plan, earnings, n) } by {
+    rise = plan.income_at(earnings + n, term.entry) - income.cents
+    prove income.motion.allows(rise, n) and rise == term.rise_at(plan, earnings, n)
+    prove n == 0 or income.motion.has_room(piece, income.cents, n)
+    prove -furthest <= rise <= furthest and piece.from <= income.cents + rise <= piece.to
+    pays_by_piece(plan, earnings + n, term.entry, piece)
+    prove left - rise * term.rate >= 0
+    prove plan.paid_at(earnings + n, term.entry) == (left - rise * term.rate) / rate_scale
+    unfold term.holds_at(plan, earnings, n)
+  }
+}
+
+proof fn moves_evenly(plan: Plan, earnings: Int, size: Int, ramp: Term, step: Int) {
+  require ramp.follows(plan, earnings, size), ramp.counted.is_empty()
+  require ramp.income_step * ramp.rate == -step * rate_scale
+  claim every n in 0..size { -lost_by(plan, earnings, n, ramp.entry) == n * step } by {
+    prove ramp.holds_at(plan, earnings, n)
+    unfold ramp.holds_at(plan, earnings, n)
+    prove ramp.rise_at(plan, earnings, n) == n * ramp.income_step
+    prove ramp.rise_at(plan, earnings, n) * ramp.rate == -(n * step) * rate_scale
+  }
+}
