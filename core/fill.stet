@@ -1,36 +1,105 @@
 // Works out take-home at every income of a stretch, with one income in each lane.
+part proofs/fill
+
 import cpu/simd512
-import ./exact { to_money }
-import ./money { Money }
-import ./stretch { Stretch, Term }
-import ./vector { Row, lanes }
+import ./exact {
+  adds_exactly, converts_exactly, floors_exactly, is_exactly, subtracts_exactly, to_float, to_money,
+}
+import ./money { Money, max_cents, rate_scale }
+import ./motion { fastest, furthest, longest, steepest }
+import ./plan { Plan, benefits_are_bounded }
+import ./stretch {
+  Stretch, Term, gains_steadily, has_total, lost_by, lost_by_entries, lost_by_terms, most_programs,
+}
+import ./vector { Row, difference_of, lanes }
 
 // A term as floats, with `share` and `part` in cents. A quotient by 10,000 is a multiple of 0.0001,
-// so with 0.00005 added to `part`, it's at least that far from a whole number. A term loses at most
-// 10^11 cents, and there the floats' roundings move it by under 0.00003. So its floor is exact.
-pub data FloatTerm { income_step: F64, share: F64, part: F64, links_from: Size, links_to: Size }
+// so with 0.00005 added to `part`, it's further from a whole number than rounding can move it.
+pub type FloatTerm {
+  income_step: F64,
+  share: F64,
+  part: F64,
+  links_from: Size,
+  links_to: Size,
+  pub readonly source: ProofOnly<Term>,
+}
+  claim identical(@income_step, F64(@source.income_step))
+  claim identical(@share, share_of(@source.rate)) and identical(@part, part_of(@source.part))
+  claim @links_from == @source.links_from and @links_to == @source.links_to
 
 pub fn to_floats(term: Term) -> FloatTerm {
+  claim result.source == term
+
   FloatTerm {
     income_step: F64(term.income_step),
-    share: F64(term.rate) / 10_000.0,
-    part: (F64(term.part) + 0.5) / 10_000.0,
+    share: share_of(term.rate),
+    part: part_of(term.part),
     links_from: term.links_from,
     links_to: term.links_to,
+    source: proof_only(term),
   }
 }
 
-// What the term has lost at these units into its stretch, given what the earlier terms have.
-pub inline fn FloatTerm.lost_at(self, units: Row, links: [Size], lost: [Row]) -> Row {
-  var rise = [0.0; lanes]
-  for k in 0..lanes { rise[k] = units[k] * @income_step }
-  for link in links[@links_from..@links_to] {
-    counted = lost[link]
-    for k in 0..lanes { rise[k] -= counted[k] }
+inline fn share_of(rate: Int) -> F64 { F64(rate) / 10_000.0 }
+
+inline fn part_of(part: Int) -> F64 { (F64(part) + 0.5) / 10_000.0 }
+
+// Each lane whose `units` are inside the stretch has what the entry at `at` has lost there.
+pub spec fn is_lost(row: Row, units: Row, stretch: Stretch, at: Int) -> Bool {
+  every k in 0..lanes {
+    every n in 0..stretch.size {
+      if is_exactly(units[k], n) {
+        is_exactly(row[k], lost_by(stretch.plan, stretch.earnings, n, at))
+      }
+    }
+  }
+}
+
+// What the term has lost at these units into its stretch, given what the first `count` terms have.
+pub inline fn FloatTerm.lost_at(
+  self,
+  units: Row,
+  stretch: Stretch,
+  lost: [Row],
+  count: ProofOnly<Size>,
+) -> Row {
+  proved require @source.follows(stretch.plan, stretch.earnings, stretch.size)
+  proved require @source.is_linked(stretch.links, stretch.terms, count)
+  proved require count <= lost.size, count <= stretch.terms.size
+  proved require every at in 0..count { is_lost(lost[at], units, stretch, stretch.terms[at].entry) }
+  claim is_lost(result, units, stretch, @source.entry)
+
+  var gained = [to_float(0); lanes]
+  for done, link in stretch.links[@links_from..@links_to] {
+    invariant is_gained(gained, units, stretch, @source.counted[..done])
+
+    prove link < count and stretch.terms[link].entry == @source.counted[done]
+    less = difference_of(gained, lost[link])
+    proof gains_less(gained, lost[link], less, units, stretch, @source.counted, done)
+    gained = less
   }
 
-  for k in 0..lanes { rise[k] = rise[k].mul_add(@share, @part).floor() }
-  rise
+  prove @source.counted[..@source.counted.size] == @source.counted
+  prove every k in 0..lanes {
+    every n in 0..stretch.size {
+      if is_exactly(units[k], n) {
+        is_exactly(
+          @loss(units[k], gained[k]),
+          lost_by(stretch.plan, stretch.earnings, n, @source.entry),
+        )
+      }
+    }
+  } by {
+    loses_exactly(self, stretch, n, units[k], gained[k])
+  }
+
+  var losses = [0.0; lanes]
+  for k in 0..lanes { losses[k] = @loss(units[k], gained[k]) }
+  losses
+}
+
+inline fn FloatTerm.loss(self, units: F64, gained: F64) -> F64 {
+  units.mul_add(@income_step, gained).mul_add(@share, @part).floor()
 }
 
 // Rates are decimals, so rounding repeats after a number of incomes that divides a power of ten.
@@ -51,10 +120,22 @@ pub data Scratch {
   pattern: List<Money> = [],
 }
 
+// Adds the stretch to a curve that ends just before it.
 pub fn push_stretch(stretch: Stretch, edit scratch: Scratch, edit totals: List<Money>) {
+  spec lowest = stretch.earnings - old totals.size
+  require totals.size <= 3_000_000_000
+  proved require stretch.is_true(), stretch.plan.has_totals(lowest, totals)
+  claim totals.size == old totals.size + stretch.size and stretch.plan.has_totals(lowest, totals)
+
   scratch.terms.clear()
   scratch.lost.grow_to(stretch.terms.size, [0.0; lanes])
-  for term in stretch.terms { scratch.terms.push(to_floats(term)) }
+  for done, term in stretch.terms {
+    invariant scratch.terms.size == done
+    invariant every at in 0..done { scratch.terms[at].source == stretch.terms[at] }
+
+    scratch.terms.push(to_floats(term))
+  }
+
   for period in periods {
     if period + lanes > stretch.size { break }
     gain = stretch.gain_over(period, edit scratch.losses) else continue
@@ -64,7 +145,15 @@ pub fn push_stretch(stretch: Stretch, edit scratch: Scratch, edit totals: List<M
     head = (-totals.size).floor_mod(cache_line)
     push_rounded(stretch, scratch.terms, head + period, edit scratch.lost, edit scratch.pattern)
     totals.extend(scratch.pattern[..head])
-    push_repeats(scratch.pattern[head..], Money.units(gain), stretch.size - head, edit totals)
+    proof gains_after_head(stretch.plan, stretch.earnings, stretch.size, period, gain, head)
+    push_repeats(
+      proof_only(stretch.plan),
+      proof_only(stretch.earnings + head),
+      scratch.pattern[head..],
+      Money.units(gain),
+      stretch.size - head,
+      edit totals,
+    )
     return
   }
 
@@ -72,19 +161,74 @@ pub fn push_stretch(stretch: Stretch, edit scratch: Scratch, edit totals: List<M
 }
 
 // Pushes `count` totals, by going through the pattern again and again, `gain` higher each time.
-simd fn push_repeats(pattern: [Money], gain: Money, count: Size, edit totals: List<Money>) {
+// They begin at earnings of `first`.
+simd fn push_repeats(
+  plan: ProofOnly<Plan>,
+  first: ProofOnly<Int>,
+  pattern: [Money],
+  gain: Money,
+  count: Size,
+  edit totals: List<Money>,
+) {
+  spec start = old totals.size
   require pattern.size >= block, pattern.size % block == 0
+  require count <= longest, totals.size <= 4_000_000_000, -max_gain <= gain.units <= max_gain
+  proved require 0 <= first <= 4_000_000_000
+  proved require plan.has_totals(first - start, totals), plan.has_totals(first, pattern)
+  proved require gains_steadily(plan, first, count, pattern.size, gain.units)
+  claim totals.size == start + count and plan.has_totals(first - start, totals)
 
   simd512.enable()
   var gained = Money(0), at: Size = 0
-  for _ in 0..count / block {
+  for done in 0..count / block {
+    invariant at % block == 0 and at + block <= pattern.size and at <= done * block
+    invariant -done * max_gain <= gained.units <= done * max_gain
+    invariant totals.size == start + done * block and plan.has_totals(first - start, totals)
+    invariant is_raised(plan, first, count, pattern, done * block - at, gained.units)
+
     for line in 0..block / cache_line { totals.prefetch(totals.size + lead + line * cache_line) }
-    for total in pattern[at..at + block] { totals.push(total + gained) }
+    push_raised(plan, proof_only(first - start), pattern[at..at + block], gained, edit totals)
     at += block
-    if at == pattern.size { (at, gained) = (0, gained + gain) }
+    if at == pattern.size {
+      proof raised_again(
+        plan,
+        first,
+        count,
+        pattern,
+        (done + 1) * block - at,
+        gained.units,
+        gain.units,
+      )
+      (at, gained) = (0, gained + gain)
+    }
   }
 
-  for total in pattern[at..at + count % block] { totals.push(total + gained) }
+  push_raised(plan, proof_only(first - start), pattern[at..at + count % block], gained, edit totals)
+}
+
+// More than take-home can change by in a period, in cents.
+const max_gain = 1 << 40
+
+inline fn push_raised(
+  plan: ProofOnly<Plan>,
+  lowest: ProofOnly<Int>,
+  part: [Money],
+  gained: Money,
+  edit totals: List<Money>,
+) {
+  spec start = old totals.size
+  proved require plan.has_totals(lowest, totals)
+  proved require every n, total in part {
+    total.units + gained.units == plan.total_at(lowest + start + n)
+  }
+
+  claim totals.size == start + part.size and plan.has_totals(lowest, totals)
+
+  for done, total in part {
+    invariant totals.size == start + done and plan.has_totals(lowest, totals)
+
+    totals.push(total + gained)
+  }
 }
 
 // Pushes the first `count` totals of the stretch.
@@ -95,26 +239,95 @@ simd fn push_rounded(
   edit lost: [Row],
   edit totals: List<Money>,
 ) {
-  require terms.size <= lost.size
+  spec start = old totals.size
+  spec lowest = stretch.earnings - start
+  require terms.size <= lost.size, count <= stretch.size, totals.size <= 3_000_000_000
+  proved require stretch.is_true(), are_floats_of(terms, stretch.terms)
+  proved require stretch.plan.has_totals(lowest, totals)
+  claim totals.size == start + count and stretch.plan.has_totals(lowest, totals)
 
-  (first, step, links) = (F64(stretch.total), F64(stretch.step), stretch.links[..])
   end = totals.size + count
-  var units = [0.0; lanes]
-  for k in 0..lanes { units[k] = F64(k) }
-  for _ in 0..count by lanes {
-    var total = [0.0; lanes]
-    for k in 0..lanes { total[k] = units[k].mul_add(step, first) }
-    for position, term in terms {
-      loss = term.lost_at(units, links, lost)
-      for k in 0..lanes { total[k] -= loss[k] }
-      lost[position] = loss
+  proof benefits_are_bounded(stretch.plan, stretch.earnings, stretch.plan.entries.size)
+  var units = line_of(0, 1), line = line_of(stretch.total, stretch.step)
+  for at in 0..count by lanes {
+    invariant totals.size == start + at
+    invariant every n in 0..min(totals.size, end) {
+      totals[n].units == stretch.plan.total_at(lowest + n)
     }
 
-    var row = [Money(0); lanes]
-    for k in 0..lanes { row[k] = to_money(total[k]) }
-    totals.extend(row)
-    for k in 0..lanes { units[k] += F64(lanes) }
+    invariant is_line(units, 0, 1, at) and is_line(line, stretch.total, stretch.step, at)
+
+    totals.extend(totals_at(stretch, terms, proof_only(at), units, line, edit lost))
+    units = next_row(units, proof_only(0), 1, proof_only(at))
+    line = next_row(line, proof_only(stretch.total), stretch.step, proof_only(at))
   }
 
   totals.truncate(end)
+}
+
+// Take-home at `at` units into the stretch and the 31 after it, as far as the stretch goes.
+inline fn totals_at(
+  stretch: Stretch,
+  terms: [FloatTerm],
+  at: ProofOnly<Size>,
+  units: Row,
+  line: Row,
+  edit lost: [Row],
+) -> [Money; lanes] {
+  proved require stretch.is_true(), are_floats_of(terms, stretch.terms), terms.size <= lost.size
+  proved require is_line(units, 0, 1, at), is_line(line, stretch.total, stretch.step, at)
+  claim every k in 0..min(lanes, stretch.size - at) {
+    result[k].units == stretch.plan.total_at(stretch.earnings + at + k)
+  }
+
+  var total = line
+  for position, term in terms {
+    invariant every done in 0..position {
+      is_lost(lost[done], units, stretch, stretch.terms[done].entry)
+    }
+
+    invariant is_left(total, stretch, at, position)
+
+    loss = term.lost_at(units, stretch, lost, proof_only(position))
+    less = difference_of(total, loss)
+    proof leaves_less(total, loss, less, units, stretch, at, position)
+    total = less
+    lost[position] = loss
+  }
+
+  proof leaves_take_home(total, stretch, at)
+  var row = [Money(0); lanes]
+  for k in 0..lanes { row[k] = to_money(total[k]) }
+  row
+}
+
+// A straight line's first row. Later ones come by adding, which the prover knows to be exact.
+inline fn line_of(first: Int, step: Int) -> Row {
+  proved require is_small_line(first, step)
+  claim is_line(result, first, step, 0)
+
+  var row = [0.0; lanes]
+  for k in 0..lanes {
+    invariant every done in 0..k { is_exactly(row[done], first + done * step) }
+
+    proof stays_small(first, step, k)
+    row[k] = to_float(first + k * step)
+  }
+
+  row
+}
+
+inline fn next_row(row: Row, first: ProofOnly<Int>, step: Int, at: ProofOnly<Size>) -> Row {
+  proved require is_small_line(first, step), is_line(row, first, step, at), at <= longest
+  claim is_line(result, first, step, at + lanes)
+
+  rise = to_float(lanes * step)
+  prove every k in 0..lanes { is_exactly(row[k] + rise, first + (at + lanes + k) * step) } by {
+    stays_small(first, step, at + lanes + k)
+    adds_exactly(row[k], rise, first + (at + k) * step, lanes * step)
+  }
+
+  var next = [0.0; lanes]
+  for k in 0..lanes { next[k] = row[k] + rise }
+  next
 }

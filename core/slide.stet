@@ -51,7 +51,7 @@ pub inline fn Slide.explain(self, plan: Plan, falls: [Size], report: fn(Size, ta
   var batch = Batch.new(plan, @stretch)
   for first in @from..@to by lanes {
     count = min(lanes, @to - first)
-    batch.fill(@stretch.links, falls[first..first + count], @start)
+    batch.fill(@stretch, falls[first..first + count], @start)
     for k in 0..count { report(first + k, batch.changes(k)) }
   }
 }
@@ -90,7 +90,7 @@ fn Batch.new(plan: Plan, stretch: Stretch) -> Batch {
 }
 
 // Works out the steps that begin at up to a row of positions, in a stretch that begins at `start`.
-simd fn Batch.fill(edit self, links: [Size], positions: [Size], start: Size) {
+simd fn Batch.fill(edit self, stretch: Stretch, positions: [Size], start: Size) {
   require 1 <= positions.size <= lanes
 
   // Spare lanes take the stretch's first step.
@@ -99,8 +99,9 @@ simd fn Batch.fill(edit self, links: [Size], positions: [Size], start: Size) {
   for k in 0..lanes { next[k] = units[k] + 1.0 }
 
   for at, edit mover in @movers {
-    before = mover.term.lost_at(units, links, @lost_before)
-    after = mover.term.lost_at(next, links, @lost_after)
+    before =
+      mover.term.lost_at(units, stretch, @lost_before, proof_only(min(at, stretch.terms.size)))
+    after = mover.term.lost_at(next, stretch, @lost_after, proof_only(min(at, stretch.terms.size)))
     @lost_before[at] = before
     @lost_after[at] = after
     mover.before = payments(mover.paid, before)

@@ -153,18 +153,50 @@ pub spec fn stays_fixed(plan: Plan, earnings: Int, size: Int, at: Int) -> Bool {
 // `losses` is scratch space.
 pub fn Stretch.gain_over(self, period: Size, edit losses: List<Int>) -> Int? {
   require period < @size
+  proved require @is_true()
+  claim if result is some(gain) { gains_steadily(@plan, @earnings, @size, period, gain) }
 
+  spec (plan, earnings) = (@plan, @earnings)
   var gain = period * @step
   losses.clear()
-  for term in @terms {
-    rise = period * term.income_step - @links[term.links_from..term.links_to].sum(at => losses[at])
+  for done, term in @terms {
+    invariant losses.size == done
+    invariant every at in 0..done {
+      losses[at] == lost_by(plan, earnings, period, @terms[at].entry)
+    }
+
+    invariant every at in 0..done { repeats(plan, earnings, @size, period, @terms[at].entry) }
+    invariant gain == period * @step - lost_by_terms(plan, earnings, period, @terms[..done])
+    invariant -(1 << 50) - done * max_cents <= gain <= (1 << 50) + done * max_cents
+
+    var counted = 0
+    for k, link in @links[term.links_from..term.links_to] {
+      invariant counted == lost_by_entries(plan, earnings, period, term.counted[..k])
+      invariant -k * max_cents <= counted <= k * max_cents
+
+      prove link < done and @terms[link].entry == term.counted[k]
+      counted += losses[link]
+    }
+
+    rise = period * term.income_step - counted
+    proof term_repeats(self, done, period, rise)
     if rise * term.rate % rate_scale != 0 { return none }
     loss = rise * term.rate / rate_scale
     losses.push(loss)
     gain -= loss
   }
 
+  proof totals_repeat(self, period, gain)
   gain
+}
+
+// Among the `size` incomes from `earnings` up, any two that are `period` apart differ by `gain`.
+pub spec fn gains_steadily(plan: Plan, earnings: Int, size: Int, period: Int, gain: Int) -> Bool {
+  opaque
+
+  every n in 0..size - period {
+    plan.total_at(earnings + n + period) == plan.total_at(earnings + n) + gain
+  }
 }
 
 // A program at the start of the latest stretch. If it's one of the terms, `term` is its position.

@@ -276,10 +276,18 @@ inline fn at_most(x: F64, most: F64) -> F64 {
   if x < most { x } else { most }
 }
 
-pub inline fn sum_of(a: Row, b: Row) -> Row {
+inline fn sum_of(a: Row, b: Row) -> Row {
   claim every k in 0..lanes { identical(result[k], a[k] + b[k]) }
 
   var sum = [0.0; lanes]
   for k in 0..lanes { sum[k] = a[k] + b[k] }
   sum
+}
+
+pub inline fn difference_of(a: Row, b: Row) -> Row {
+  claim every k in 0..lanes { identical(result[k], a[k] - b[k]) }
+
+  var difference = [0.0; lanes]
+  for k in 0..lanes { difference[k] = a[k] - b[k] }
+  difference
 }

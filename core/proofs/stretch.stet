@@ -189,3 +189,97 @@ proof fn moves_evenly(plan: Plan, earnings: Int, size: Int, ramp: Term, step: In
     prove ramp.rise_at(plan, earnings, n) * ramp.rate == -(n * step) * rate_scale
   }
 }
+
+// An entry loses the same in any `period` units of the stretch.
+spec fn repeats(plan: Plan, earnings: Int, size: Int, period: Int, at: Int) -> Bool {
+  every n in 0..size - period {
+    lost_by(plan, earnings, n + period, at)
+      == lost_by(plan, earnings, n, at) + lost_by(plan, earnings, period, at)
+  }
+}
+
+proof fn entries_repeat(
+  plan: Plan,
+  earnings: Int,
+  size: Int,
+  period: Int,
+  entries: [Size],
+  n: Int,
+) {
+  require 0 <= n < size - period, every at in entries { repeats(plan, earnings, size, period, at) }
+  claim lost_by_entries(plan, earnings, n + period, entries)
+    == lost_by_entries(plan, earnings, n, entries)
+      + lost_by_entries(plan, earnings, period, entries)
+}
+
+proof fn term_repeats(stretch: Stretch, at: Int, period: Int, rise: Int) {
+  spec plan = stretch.plan
+  spec earnings = stretch.earnings
+
+  require stretch.is_true(), 0 <= at < stretch.terms.size, 0 <= period < stretch.size
+
+  spec term = stretch.terms[at]
+
+  require rise == term.rise_at(plan, earnings, period)
+  require every done in 0..at {
+    repeats(plan, earnings, stretch.size, period, stretch.terms[done].entry)
+  }
+
+  claim -furthest <= rise <= furthest
+  claim if rise * term.rate % rate_scale == 0 {
+    lost_by(plan, earnings, period, term.entry) == rise * term.rate / rate_scale
+      and repeats(plan, earnings, stretch.size, period, term.entry)
+  }
+
+  prove term.holds_at(plan, earnings, period)
+  unfold term.holds_at(plan, earnings, period)
+  prove every k, entry in term.counted { repeats(plan, earnings, stretch.size, period, entry) } by {
+    prove stretch.terms[stretch.links[term.links_from + k]].entry == entry
+  }
+
+  if rise * term.rate % rate_scale == 0 {
+    prove every n in 0..stretch.size - period {
+      lost_by(plan, earnings, n + period, term.entry)
+        == lost_by(plan, earnings, n, term.entry) + rise * term.rate / rate_scale
+    } by {
+      entries_repeat(plan, earnings, stretch.size, period, term.counted, n)
+      prove term.holds_at(plan, earnings, n) and term.holds_at(plan, earnings, n + period)
+      unfold term.holds_at(plan, earnings, n)
+      unfold term.holds_at(plan, earnings, n + period)
+      prove term.rise_at(plan, earnings, n + period) == term.rise_at(plan, earnings, n) + rise
+      prove term.rise_at(plan, earnings, n + period) * term.rate
+        == term.rise_at(plan, earnings, n) * term.rate + rise * term.rate
+    }
+  }
+}
+
+proof fn totals_repeat(stretch: Stretch, period: Int, gain: Int) {
+  spec plan = stretch.plan
+  spec earnings = stretch.earnings
+
+  require stretch.is_true(), 0 <= period < stretch.size
+  require every term in stretch.terms { repeats(plan, earnings, stretch.size, period, term.entry) }
+  require gain == period * stretch.step - lost_by_terms(plan, earnings, period, stretch.terms)
+
+  claim gains_steadily(plan, earnings, stretch.size, period, gain)
+
+  prove every n in 0..stretch.size - period {
+    plan.total_at(earnings + n + period) == plan.total_at(earnings + n) + gain
+  } by {
+    prove lost_by_terms(plan, earnings, n + period, stretch.terms)
+      == lost_by_terms(plan, earnings, n, stretch.terms)
+        + lost_by_terms(plan, earnings, period, stretch.terms)
+    has_total(stretch, n)
+    has_total(stretch, n + period)
+  }
+}
+
+pub proof fn has_total(stretch: Stretch, n: Int) {
+  require stretch.is_true(), 0 <= n < stretch.size
+
+  spec lost = lost_by_terms(stretch.plan, stretch.earnings, n, stretch.terms)
+  claim stretch.plan.total_at(stretch.earnings + n) == stretch.total + n * stretch.step - lost
+
+  prove subtotal(stretch.plan, stretch.earnings + n, stretch.plan.entries.size)
+    == stretch.total + n * stretch.step - lost
+}

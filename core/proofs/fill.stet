@@ -1,0 +1,204 @@
+part of fill
+
+spec fn are_floats_of(floats: [FloatTerm], terms: [Term]) -> Bool {
+  floats.size == terms.size and every at, term in terms { floats[at].source == term }
+}
+
+// As `is_lost`, but it's minus what all of these entries have lost.
+spec fn is_gained(row: Row, units: Row, stretch: Stretch, entries: [Size]) -> Bool {
+  every k in 0..lanes {
+    every n in 0..stretch.size {
+      if is_exactly(units[k], n) {
+        is_exactly(row[k], -lost_by_entries(stretch.plan, stretch.earnings, n, entries))
+      }
+    }
+  }
+}
+
+proof fn gains_less(
+  gained: Row,
+  lost: Row,
+  less: Row,
+  units: Row,
+  stretch: Stretch,
+  entries: [Size],
+  done: Int,
+) {
+  require 0 <= done < entries.size <= most_programs
+  require is_gained(gained, units, stretch, entries[..done]),
+    is_lost(lost, units, stretch, entries[done])
+  require every k in 0..lanes { identical(less[k], gained[k] - lost[k]) }
+  claim is_gained(less, units, stretch, entries[..done + 1])
+
+  (plan, earnings) = (stretch.plan, stretch.earnings)
+  prove every k in 0..lanes {
+    every n in 0..stretch.size {
+      if is_exactly(units[k], n) {
+        is_exactly(less[k], -lost_by_entries(plan, earnings, n, entries[..done + 1]))
+      }
+    }
+  } by {
+    sum_bounds(entries[..done], at => lost_by(plan, earnings, n, at), -max_cents, max_cents)
+    before = lost_by_entries(plan, earnings, n, entries[..done])
+    loss = lost_by(plan, earnings, n, entries[done])
+    prove lost_by_entries(plan, earnings, n, entries[..done + 1]) == before + loss
+    subtracts_exactly(gained[k], lost[k], -before, loss)
+  }
+}
+
+proof fn loses_exactly(term: FloatTerm, stretch: Stretch, n: Int, units: F64, gained: F64) {
+  spec source = term.source
+  spec counted = lost_by_entries(stretch.plan, stretch.earnings, n, source.counted)
+  spec lost = lost_by(stretch.plan, stretch.earnings, n, source.entry)
+
+  require source.follows(stretch.plan, stretch.earnings, stretch.size), 0 <= n < stretch.size
+  require is_exactly(units, n), is_exactly(gained, -counted)
+
+  claim is_exactly(term.loss(units, gained), lost)
+
+  prove source.holds_at(stretch.plan, stretch.earnings, n)
+  unfold source.holds_at(stretch.plan, stretch.earnings, n)
+  prove -furthest <= n * source.income_step <= furthest
+  rise = n * source.income_step - counted
+  near = units.mul_add(term.income_step, gained)
+  rises_nearly(units, gained, n, source.income_step, -counted, rise)
+  rest = rise * source.rate + source.part - lost * rate_scale
+  stays_inside_its_cent(near, rise, source.rate, source.part, lost, rest)
+  floors_exactly(near.mul_add(term.share, term.part), lost)
+}
+
+proof fn rises_nearly(x: F64, y: F64, n: Int, step: Int, gained: Int, rise: Int) {
+  require is_exactly(x, n), is_exactly(y, gained), rise == n * step + gained
+  require 0 <= n <= longest, -fastest <= step <= fastest, -2 * furthest <= gained <= 2 * furthest
+  claim (x.mul_add(F64(step), y) - F64(rise)).abs() <= 0.000002
+  claim -4e9 <= x.mul_add(F64(step), y) <= 4e9
+
+  prove x == F64(n) and y == F64(gained)
+  prove x.mul_add(F64(step), y) == F64(n).mul_add(F64(step), F64(gained))
+}
+
+proof fn stays_inside_its_cent(near: F64, rise: Int, rate: Int, part: Int, lost: Int, rest: Int) {
+  require -furthest <= rise <= furthest, -4e9 <= near <= 4e9, (near - F64(rise)).abs() <= 0.000002
+  require 0 <= rate <= steepest, 0 <= part < rate_scale, 0 <= rest < rate_scale
+  require rise * rate + part == lost * rate_scale + rest
+  claim F64(lost) < near.mul_add(share_of(rate), part_of(part)) < F64(lost + 1)
+}
+
+// The row has a straight line's values, from `at` units along it.
+spec fn is_line(row: Row, first: Int, step: Int, at: Int) -> Bool {
+  every k in 0..lanes { is_exactly(row[k], first + (at + k) * step) }
+}
+
+spec fn is_small_line(first: Int, step: Int) -> Bool {
+  0 <= first <= 1 << 40 and -(1 << 31) <= step <= 1 << 31
+}
+
+proof fn stays_small(first: Int, step: Int, n: Int) {
+  require is_small_line(first, step), 0 <= n <= longest + 2 * lanes
+  claim -(1 << 49) <= first + n * step <= 1 << 49
+}
+
+// The row has the stretch's line from `at` units on, less what its first `count` terms have lost.
+spec fn is_left(row: Row, stretch: Stretch, at: Int, count: Int) -> Bool {
+  0 <= count <= stretch.terms.size and every k in 0..min(lanes, stretch.size - at) {
+    lost = lost_by_terms(stretch.plan, stretch.earnings, at + k, stretch.terms[..count])
+    is_exactly(row[k], stretch.total + (at + k) * stretch.step - lost)
+  }
+}
+
+proof fn leaves_less(
+  total: Row,
+  lost: Row,
+  less: Row,
+  units: Row,
+  stretch: Stretch,
+  at: Int,
+  done: Int,
+) {
+  require stretch.is_true(), 0 <= at, is_line(units, 0, 1, at), done < stretch.terms.size
+  require is_left(total, stretch, at, done),
+    is_lost(lost, units, stretch, stretch.terms[done].entry)
+  require every k in 0..lanes { identical(less[k], total[k] - lost[k]) }
+  claim is_left(less, stretch, at, done + 1)
+
+  (plan, earnings, terms) = (stretch.plan, stretch.earnings, stretch.terms)
+  benefits_are_bounded(plan, earnings, plan.entries.size)
+  prove every k in 0..min(lanes, stretch.size - at) {
+    all = lost_by_terms(plan, earnings, at + k, terms[..done + 1])
+    is_exactly(less[k], stretch.total + (at + k) * stretch.step - all)
+  } by {
+    n = at + k
+    stays_small(stretch.total, stretch.step, n)
+    sum_bounds(terms[..done], term => lost_by(plan, earnings, n, term.entry), -max_cents, max_cents)
+    before = lost_by_terms(plan, earnings, n, terms[..done])
+    loss = lost_by(plan, earnings, n, terms[done].entry)
+    prove lost_by_terms(plan, earnings, n, terms[..done + 1]) == before + loss
+    prove is_exactly(units[k], n)
+    subtracts_exactly(total[k], lost[k], stretch.total + n * stretch.step - before, loss)
+  }
+}
+
+proof fn leaves_take_home(total: Row, stretch: Stretch, at: Int) {
+  require stretch.is_true(), 0 <= at, is_left(total, stretch, at, stretch.terms.size)
+  claim every k in 0..min(lanes, stretch.size - at) {
+    to_money(total[k]).units == stretch.plan.total_at(stretch.earnings + at + k)
+  } by {
+    prove stretch.terms[..stretch.terms.size] == stretch.terms
+    has_total(stretch, at + k)
+    benefits_are_bounded(stretch.plan, stretch.earnings + at + k, stretch.plan.entries.size)
+    converts_exactly(total[k], stretch.plan.total_at(stretch.earnings + at + k))
+  }
+}
+
+proof fn gains_after_head(plan: Plan, earnings: Int, size: Int, period: Int, gain: Int, head: Int) {
+  require gains_steadily(plan, earnings, size, period, gain),
+    0 <= head,
+    0 <= period < size <= longest
+  claim gains_steadily(plan, earnings + head, size - head, period, gain)
+  claim -max_gain <= gain <= max_gain
+
+  unfold gains_steadily(plan, earnings, size, period, gain)
+  prove every n in 0..size - head - period {
+    plan.total_at(earnings + head + n + period) == plan.total_at(earnings + head + n) + gain
+  } by {
+    prove plan.total_at(earnings + (head + n) + period)
+      == plan.total_at(earnings + (head + n)) + gain
+  }
+
+  prove plan.total_at(earnings + 0 + period) == plan.total_at(earnings + 0) + gain
+  benefits_are_bounded(plan, earnings, plan.entries.size)
+  benefits_are_bounded(plan, earnings + period, plan.entries.size)
+}
+
+// From `from` units on, the first `count` totals are the pattern's, `gained` higher.
+spec fn is_raised(
+  plan: Plan,
+  first: Int,
+  count: Int,
+  pattern: [Money],
+  from: Int,
+  gained: Int,
+) -> Bool {
+  every n, total in pattern {
+    if from + n < count { total.units + gained == plan.total_at(first + from + n) }
+  }
+}
+
+proof fn raised_again(
+  plan: Plan,
+  first: Int,
+  count: Int,
+  pattern: [Money],
+  from: Int,
+  gained: Int,
+  gain: Int,
+) {
+  require 0 <= from, is_raised(plan, first, count, pattern, from, gained)
+  require gains_steadily(plan, first, count, pattern.size, gain)
+  claim is_raised(plan, first, count, pattern, from + pattern.size, gained + gain)
+
+  unfold gains_steadily(plan, first, count, pattern.size, gain)
+  prove every n in 0..min(pattern.size, count - from - pattern.size) {
+    plan.total_at(first + (from + n) + pattern.size) == plan.total_at(first + (from + n)) + gain
+  }
+}
