@@ -1,10 +1,10 @@
 // Works out the take-home curve, a stretch at a time, and notes where it falls.
 import masks
-import ./fill { Scratch, push_stretch }
+import ./fill { Scratch }
 import ./money { Money }
 import ./plan { Earnings, Plan }
 import ./slide { Slide, is_worth_a_slide }
-import ./stretch { Walker, most_programs }
+import ./stretch { Stretch, Walker, most_programs }
 import ./vector
 
 // Finding a stretch takes about as long as working out all of the programs at this many incomes.
@@ -20,23 +20,44 @@ const largest_block = 16_384
 // order.
 pub data Curve { totals: List<Money>, falls: List<Size>, slides: List<Slide> }
 
+pub spec fn Curve.is_true(self, plan: Plan, lowest: Int) -> Bool {
+  plan.has_totals(lowest, @totals)
+    and are_falls(@falls, plan, lowest, @totals.size - 1)
+    and (every slide in @slides { slide.is_true(plan, lowest, @falls) })
+    and every i in 1..@slides.size { @slides[i - 1].to <= @slides[i].from }
+}
+
+// They're just those of the first `steps` steps from `lowest` that lower take-home, in order.
+pub spec fn are_falls(falls: [Size], plan: Plan, lowest: Int, steps: Int) -> Bool {
+  (every at in falls { at < steps and plan.falls_after(lowest + at) })
+    and (every at in 0..steps {
+      if plan.falls_after(lowest + at) { falls.has(at) }
+    })
+    and every j in 0..falls.size {
+      every i in 0..j { falls[i] < falls[j] }
+    }
+}
+
 // Works out the take-home at `size` whole incomes, from `lowest` up.
 pub fn curve_of(plan: Plan, lowest: Earnings, size: Size) -> Curve {
   require lowest + size <= 3_000_000_000
-  tested claim result.totals == plain_totals(plan, lowest, size)
-  tested claim result.falls == plain_falls(result.totals)
+  claim result.totals.size == size and result.is_true(plan, lowest)
 
-  var totals = List<Money>(), falls = List<Size>(), slides = List<Slide>()
+  var curve = Curve { totals: [], falls: [], slides: [] }
   if plan.entries.size > most_programs {
-    push_block(plan, lowest, size, edit totals, edit falls)
-    return Curve { totals, falls, slides }
+    curve.push_block(plan, lowest, size)
+    return curve
   }
 
   var walker = Walker.new(plan), scratch = Scratch {}
-  var short_ones = 0, block: Size = smallest_block
-  totals.reserve_exact(size + vector.lanes)  // A last row may be pushed whole, and then cut.
-  while totals.size < size {
-    start = totals.size
+  var short_ones: Size = 0, block: Size = smallest_block
+  curve.totals.reserve_exact(size + vector.lanes)  // A last row may be pushed whole, and then cut.
+  while curve.totals.size < size {
+    invariant curve.totals.size <= size and curve.is_true(plan, lowest) and walker.is_for(plan)
+    invariant smallest_block <= block <= largest_block and short_ones <= curve.totals.size
+    decreases size - curve.totals.size
+
+    start = curve.totals.size
     walker.move_to(plan, lowest + start, size - start)
     if walker.stretch.size >= short_stretch {
       (short_ones, block) = (0, smallest_block)
@@ -45,65 +66,134 @@ pub fn curve_of(plan: Plan, lowest: Earnings, size: Size) -> Curve {
     }
 
     if short_ones > patience {
-      push_block(plan, lowest, min(block, size - start), edit totals, edit falls)
+      curve.push_block(plan, lowest, min(block, size - start))
       block = min(2 * block, largest_block)
-      continue
-    }
-
-    push_stretch(walker.stretch, edit scratch, edit totals)
-    if start > 0 and totals[start] < totals[start - 1] { falls.push(start - 1) }
-    if walker.stretch.may_fall {
-      from = falls.size
-      push_falls(totals, start, edit falls)
-      if is_worth_a_slide(walker.stretch, falls.size - from) {
-        slides.push(Slide { stretch: walker.stretch, start, from, to: falls.size })
-      }
+    } else {
+      curve.push_stretch(walker.stretch, proof_only(plan), proof_only(lowest), edit scratch)
     }
   }
 
-  Curve { totals, falls, slides }
+  curve
 }
 
 // Works out every program at the next `count` incomes, with no stretches.
-fn push_block(
-  plan: Plan,
-  lowest: Earnings,
-  count: Size,
-  edit totals: List<Money>,
-  edit falls: List<Size>,
-) {
-  start = totals.size
-  totals.grow_by(count, 0)
-  vector.fill_curve(plan, lowest + start, edit totals[start..])
-  push_falls(totals, max(start - 1, 0), edit falls)
+fn Curve.push_block(edit self, plan: Plan, lowest: Earnings, count: Size) {
+  require lowest + @totals.size + count <= 3_000_000_000
+  proved require @is_true(plan, lowest)
+  claim @totals.size == old @totals.size + count and @is_true(plan, lowest)
+
+  start = @totals.size
+  @totals.grow_by(count, 0)
+  vector.fill_curve(plan, lowest + start, edit @totals[start..])
+  push_falls(proof_only(plan), proof_only(lowest), @totals, max(start - 1, 0), edit @falls)
 }
 
-simd fn push_falls(totals: [Money], from: Size, edit falls: List<Size>) {
-  var at = from
-  while at + 32 < totals.size {
-    var fallen = u64(masks.bitmask_x32(k => totals[at + k + 1] < totals[at + k]))
-    while fallen != 0 {
-      falls.push(at + masks.first_set_bit(fallen))
-      fallen = masks.clear_first_set_bit(fallen)
+inline fn Curve.push_stretch(
+  edit self,
+  stretch: Stretch,
+  plan: ProofOnly<Plan>,
+  lowest: ProofOnly<Earnings>,
+  edit scratch: Scratch,
+) {
+  proved require @is_true(plan, lowest), stretch.is_true(), identical(stretch.plan, plan)
+  proved require stretch.earnings == lowest + @totals.size
+  claim @totals.size == old @totals.size + stretch.size and @is_true(plan, lowest)
+
+  start = @totals.size
+  fill.push_stretch(stretch, edit scratch, edit @totals)
+  if start > 0 {
+    push_if_falling(plan, lowest, @totals, start - 1, edit @falls)
+  }
+
+  if not stretch.may_fall {
+    prove every at in start..@totals.size - 1 { not plan.falls_after(lowest + at) } by {
+      n = at + 1 - start
+      prove plan.total_at(stretch.earnings + n - 1) <= plan.total_at(stretch.earnings + n)
     }
 
+    return
+  }
+
+  from = @falls.size
+  push_falls(plan, lowest, @totals, start, edit @falls)
+  if is_worth_a_slide(stretch, @falls.size - from) {
+    @slides.push(Slide { stretch, start, from, to: @falls.size })
+  }
+}
+
+// Adds the falls from position `from` to the end of the totals.
+simd fn push_falls(
+  plan: ProofOnly<Plan>,
+  lowest: ProofOnly<Earnings>,
+  totals: [Money],
+  from: Size,
+  edit falls: List<Size>,
+) {
+  proved require plan.has_totals(lowest, totals), are_falls(falls, plan, lowest, from)
+  proved require from <= max(totals.size - 1, 0)
+  claim are_falls(falls, plan, lowest, totals.size - 1) and has_grown(falls, old falls, from)
+
+  var at = from
+  while at + 32 < totals.size {
+    invariant from <= at <= max(totals.size - 1, 0)
+    invariant are_falls(falls, plan, lowest, at) and has_grown(falls, old falls, from)
+
+    var fallen = u64(masks.bitmask_x32(k => totals[at + k + 1] < totals[at + k]))
+    spec var seen = 0
+    while fallen != 0 {
+      invariant 0 <= seen <= 32
+      invariant are_falls(falls, plan, lowest, at + seen) and has_grown(falls, old falls, from)
+      invariant every k in 0..64 {
+        has_bit(fallen, k) == (seen <= k < 32 and plan.falls_after(lowest + at + k))
+      }
+
+      decreases fallen
+
+      next = masks.first_set_bit(fallen)
+      proof skips_none(falls, plan, lowest, at, seen, next)
+      falls.push(at + next)
+      fallen = masks.clear_first_set_bit(fallen)
+      spec seen = next + 1
+    }
+
+    proof skips_none(falls, plan, lowest, at, seen, 32)
     at += 32
   }
 
   for last in at..totals.size - 1 {
-    if totals[last + 1] < totals[last] { falls.push(last) }
+    invariant are_falls(falls, plan, lowest, last) and has_grown(falls, old falls, from)
+
+    push_if_falling(plan, lowest, totals, last, edit falls)
   }
 }
 
-fn plain_totals(plan: Plan, lowest: Earnings, size: Size) -> List<Money> {
-  List.filled_by(size, n => plan.take_home(lowest + n, plan.payments(lowest + n)))
+inline fn push_if_falling(
+  plan: ProofOnly<Plan>,
+  lowest: ProofOnly<Earnings>,
+  totals: [Money],
+  at: Size,
+  edit falls: List<Size>,
+) {
+  proved require plan.has_totals(lowest, totals), at + 1 < totals.size
+  proved require are_falls(falls, plan, lowest, at)
+  claim are_falls(falls, plan, lowest, at + 1) and has_grown(falls, old falls, at)
+
+  if totals[at + 1] < totals[at] { falls.push(at) }
 }
 
-fn plain_falls(totals: [Money]) -> List<Size> {
-  var falls = List<Size>()
-  for at in 0..totals.size - 1 {
-    if totals[at + 1] < totals[at] { falls.push(at) }
+// It's `before`, and then some positions from `from` on.
+spec fn has_grown(falls: [Size], before: [Size], from: Int) -> Bool {
+  falls.size >= before.size and every i, at in falls {
+    if i < before.size { at == before[i] } else { at >= from }
   }
+}
 
-  falls
+proof fn skips_none(falls: [Size], plan: Plan, lowest: Int, at: Int, from: Int, to: Int) {
+  require from <= to, are_falls(falls, plan, lowest, at + from)
+  require every k in from..to { not plan.falls_after(lowest + at + k) }
+  claim are_falls(falls, plan, lowest, at + to)
+
+  prove every n in at + from..at + to { not plan.falls_after(lowest + n) } by {
+    prove not plan.falls_after(lowest + at + (n - at))
+  }
 }

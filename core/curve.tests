@@ -3,6 +3,19 @@ import ./plan { Entry }
 import ./rule { Rule }
 import ./samples { withdrawn }
 
+fn plain_totals(plan: Plan, lowest: Earnings, size: Size) -> List<Money> {
+  List.filled_by(size, n => plan.take_home(lowest + n, plan.payments(lowest + n)))
+}
+
+fn plain_falls(totals: [Money]) -> List<Size> {
+  var falls = List<Size>()
+  for at in 0..totals.size - 1 {
+    if totals[at + 1] < totals[at] { falls.push(at) }
+  }
+
+  falls
+}
+
 fn expect_plain_curve(plan: Plan, lowest: Earnings, size: Size) {
   curve = curve_of(plan, lowest, size)
   expect curve.totals == plain_totals(plan, lowest, size)

@@ -126,6 +126,11 @@ pub spec fn Plan.total_at(self, earnings: Int) -> Int {
   @own_at(earnings) + @paid_before(earnings, @entries.size)
 }
 
+// Whether earning one more lowers take-home.
+pub spec fn Plan.falls_after(self, earnings: Int) -> Bool {
+  @total_at(earnings + 1) < @total_at(earnings)
+}
+
 // `totals[n]` is take-home at earnings of `lowest + n`.
 pub spec fn Plan.has_totals(self, lowest: Int, totals: [Money]) -> Bool {
   every n, total in totals { total.units == @total_at(lowest + n) }

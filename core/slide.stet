@@ -15,6 +15,15 @@ const most_movers = 64
 // inside.
 pub data Slide { stretch: Stretch, start: Size, from: Size, to: Size }
 
+pub spec fn Slide.is_true(self, plan: Plan, lowest: Int, falls: [Size]) -> Bool {
+  @stretch.is_true()
+    and identical(@stretch.plan, plan)
+    and @stretch.earnings == lowest + @start
+    and @stretch.terms.size + @stretch.ramps.size <= most_movers
+    and @from <= @to <= falls.size
+    and every at in @from..@to { @start <= falls[at] < @start + @stretch.size - 1 }
+}
+
 // Whether the lanes would explain these falls faster than the plain calculation.
 pub fn is_worth_a_slide(stretch: Stretch, fall_count: Size) -> Bool {
   fall_count >= 8 and stretch.terms.size + stretch.ramps.size <= most_movers
