@@ -99,7 +99,7 @@ pub fn survey(scheme: Scheme, household: Household, lowest: Int, highest: Int) -
     result.lowest == lowest
       and result.take_home.size == highest - lowest + 1
       and reports_every_fall(result.drops, lowest, result.take_home)
-      and has_first_recoveries(result.drops, lowest, result.take_home)
+      and has_first_recoveries(result.drops, schemes.plan_for(scheme, household))
   }
 
   check_earnings(lowest)

@@ -1,7 +1,7 @@
 // Describes the steps at which a take-home curve falls.
 import ./changes { Change, Changes, changes_after }
 import ./curve { Curve, curve_of }
-import ./money { Money }
+import ./money { Money, max_figure }
 import ./plan { Earnings, Plan }
 import ./recovery { is_recovery, recoveries }
 
@@ -26,7 +26,7 @@ pub fn Drop.is_sudden(self) -> Bool {
 
 // Returns the take-home at `size` whole incomes from `lowest` up, and the drops between them.
 pub fn totals_and_drops(plan: Plan, lowest: Earnings, size: Size) -> (List<Money>, List<Drop>) {
-  require lowest + size <= 3_000_000_000
+  require lowest + size <= max_figure + 1
   tested claim every drop in result.1 {
     Changes { falls: drop.causes, rises: drop.offsets } == changes_after(plan, drop.earnings)
   }
@@ -82,8 +82,6 @@ pub spec fn reports_every_fall(drops: [Drop], lowest: Int, totals: [Money]) -> B
     and every i in 1..drops.size { drops[i - 1].earnings < drops[i].earnings }
 }
 
-pub spec fn has_first_recoveries(drops: [Drop], lowest: Int, totals: [Money]) -> Bool {
-  every drop in drops {
-    is_recovery(totals, drop.earnings - lowest, drop.recovers_at - lowest)
-  }
+pub spec fn has_first_recoveries(drops: [Drop], plan: Plan) -> Bool {
+  every drop in drops { is_recovery(plan, drop.earnings, drop.recovers_at) }
 }

@@ -1,10 +1,27 @@
 // Finds the earnings at which a household is back to what it had before each drop.
-import ./money { Money }
-import ./plan { Earnings, Plan }
+part proofs/recovery
+
+import ./curve { are_falls }
+import ./money { Money, max_figure }
+import ./plan { Earnings, Plan, benefits_are_bounded }
 import ./vector
 
 // How many incomes are worked out at a time, past the end of the curve.
 const batch_size = 1024
+
+// Every drop is recovered by these earnings, which alone make up for any benefit that was lost.
+const latest = 2 * max_figure
+
+// `back` is the lowest earnings above `earnings` at which take-home is at least what it was there.
+pub spec fn is_recovery(plan: Plan, earnings: Int, back: Int) -> Bool {
+  earnings < back
+    and plan.total_at(back) >= plan.total_at(earnings)
+    and stays_below(plan, earnings + 1, back, plan.total_at(earnings))
+}
+
+spec fn stays_below(plan: Plan, from: Int, to: Int, level: Int) -> Bool {
+  every earnings in from..to { plan.total_at(earnings) < level }
+}
 
 // `totals[n]` is the take-home at earnings of `lowest + n`, and `falls` has every position in it at
 // which a drop begins, in order. A recovery may be past the end of the curve.
@@ -12,38 +29,84 @@ const batch_size = 1024
 // A drop that's still waiting has a higher level than every total since, including the levels of
 // later drops. So the last to wait is the first to recover, and the search only goes forward.
 pub fn recoveries(plan: Plan, lowest: Earnings, totals: [Money], falls: [Size]) -> List<Int> {
+  require lowest + totals.size <= max_figure + 1
+  proved require plan.has_totals(lowest, totals), are_falls(falls, plan, lowest, totals.size - 1)
   claim result.size == falls.size
+  claim every drop, at in falls { is_recovery(plan, lowest + at, result[drop]) }
 
   var found = List.filled(falls.size, 0), waiting = List<Size>()
   waiting.reserve_exact(falls.size)
   for drop, start in falls {
+    invariant found.size == falls.size and are_in_order(waiting, drop)
+    invariant are_found(plan, lowest, falls, found, waiting, drop)
+    invariant are_waiting(
+      plan,
+      lowest,
+      falls,
+      waiting,
+      lowest + 1 + (falls.get(drop) else totals.size - 1),
+    )
+
     waiting.push(drop)
 
     // The curve doesn't fall again before the top of the next drop.
     top = falls.get(drop + 1) else totals.size - 1
-    var at = start + 1
+    proof never_falls_between(plan, lowest, totals, falls, drop, top)
+    var at: Size = start + 1
     while waiting.last() is some(last) and totals[falls[last]] <= totals[top] {
+      invariant found.size == falls.size and are_in_order(waiting, drop + 1) and start < at <= top
+      invariant are_found(plan, lowest, falls, found, waiting, drop + 1)
+      invariant are_waiting(plan, lowest, falls, waiting, lowest + at)
       decreases waiting.size
 
-      at = climb(totals[..=top], at, totals[falls[last]])
+      back = climb(totals[..=top], at, totals[falls[last]])
+      proof all_stay_below(plan, lowest, totals, falls, waiting, at, back)
+      prove is_recovery(plan, lowest + falls[last], lowest + back)
+      at = back
       found[last] = lowest + at
       _ = waiting.pop()
+    }
+
+    proof if not waiting.is_empty() {
+      all_stay_below(plan, lowest, totals, falls, waiting, at, top + 1)
     }
   }
 
   var beyond = Lookahead { first: lowest + totals.size }
-  for drop in reverse waiting { found[drop] = beyond.reach(plan, totals[falls[drop]]) }
+  while waiting.last() is some(last) {
+    invariant found.size == falls.size and are_in_order(waiting, falls.size)
+    invariant are_found(plan, lowest, falls, found, waiting, falls.size)
+    invariant beyond.is_true(plan) and beyond.first + beyond.at >= lowest + totals.size
+    invariant are_waiting(plan, lowest, falls, waiting, beyond.first + beyond.at)
+    decreases waiting.size
+
+    spec from = beyond.first + beyond.at
+    proof benefits_are_bounded(plan, lowest + falls[last], plan.entries.size)
+    back = beyond.reach(plan, totals[falls[last]])
+    proof all_wait_for_the_last(plan, lowest, falls, waiting, from, back)
+    prove is_recovery(plan, lowest + falls[last], back)
+    found[last] = back
+    _ = waiting.pop()
+  }
+
   found
 }
 
-// The first position from `from` on whose total reaches `level`. The totals mustn't fall after
-// `from`, and the last has to reach it.
+// The first position from `from` on whose total reaches `level`.
 inline fn climb(totals: [Money], from: Size, level: Money) -> Size {
+  proved require from < totals.size, totals[totals.size - 1] >= level
+  proved require never_falls(totals, from, totals.size)
+  claim from <= result < totals.size and totals[result] >= level
+  claim every at in from..result { totals[at] < level }
+
   // In a run of drops, each recovery is usually with the last one or just after it.
   var low = from + Int(totals[from] < level), leap: Size = 8
   if totals[low] >= level { return low }
 
   while low + leap < totals.size and totals[low + leap] < level {
+    invariant from <= low < totals.size and totals[low] < level and 8 <= leap <= low + 8
+    decreases totals.size - low
+
     low += leap
     leap *= 2
   }
@@ -52,15 +115,28 @@ inline fn climb(totals: [Money], from: Size, level: Money) -> Size {
 }
 
 // A window on the curve that begins at earnings of `first`, and has been read up to `at`.
-type Lookahead { first: Int, totals: List<Money> = [], at: Size = 0 }
+type Lookahead { first: Earnings, totals: List<Money> = [], at: Size = 0 }
+
+spec fn Lookahead.is_true(self, plan: Plan) -> Bool {
+  plan.has_totals(@first, @totals) and @at <= @totals.size <= batch_size and @first + @at <= latest
+}
 
 // Moves on until take-home is at least `level`, and returns those earnings.
 fn Lookahead.reach(edit self, plan: Plan, level: Money) -> Int {
-  claim result >= @first >= old @first
+  spec from = old @first + old @at
+  proved require @is_true(plan), level.units <= plan.own_at(latest)
+  claim @is_true(plan) and from <= result == @first + @at
+  claim plan.total_at(result) >= level.units and stays_below(plan, from, result, level.units)
 
-  // This ends, since earnings alone will make up for any benefit that was lost.
+  proof benefits_are_bounded(plan, latest, plan.entries.size)
   loop {
-    if first_reaching(@totals, @at, @totals.size, level) is some(at) {
+    invariant @is_true(plan) and from <= @first + @at
+    invariant stays_below(plan, from, @first + @at, level.units)
+    decreases latest + batch_size - @first - @totals.size
+
+    reached = first_reaching(@totals, @at, level)
+    proof reads_totals(plan, @first, @totals, @at, reached else @totals.size, level)
+    if reached is some(at) {
       @at = at
       return @first + at
     }
@@ -72,29 +148,13 @@ fn Lookahead.reach(edit self, plan: Plan, level: Money) -> Int {
   }
 }
 
-simd fn first_reaching(totals: [Money], from: Size, to: Size, level: Money) -> Size? {
-  require to <= totals.size
-  claim if result is some(at) { from <= at < to and totals[at] >= level }
-  claim stays_below(totals, from, result else to, level)
+simd fn first_reaching(totals: [Money], from: Size, level: Money) -> Size? {
+  claim if result is some(at) { from <= at < totals.size and totals[at] >= level }
+  claim every at in from..(result else totals.size) { totals[at] < level }
 
-  for at in from..to {
+  for at in from..totals.size {
     if totals[at] >= level { return at }
   }
 
   none
-}
-
-// Whether `back` is the first position after `at` whose total is as high as the one at `at`. Past
-// the end of the curve, this only says that no position inside it would do.
-pub spec fn is_recovery(totals: [Money], at: Int, back: Int) -> Bool {
-  0 <= at < totals.size
-    and at < back
-    and stays_below(totals, at + 1, back, totals[at])
-    and (back >= totals.size or totals[back] >= totals[at])
-}
-
-spec fn stays_below(totals: [Money], from: Int, to: Int, level: Money) -> Bool {
-  every n in 0..totals.size {
-    if from <= n < to { totals[n] < level }
-  }
 }
