@@ -1,6 +1,6 @@
 // Explains one step of the curve: which programs pay differently after it, and why.
 import ./money { Amount, Money }
-import ./plan { Earnings, Entry, Plan }
+import ./plan { Earnings, Plan, counts_what_was_paid }
 
 // Either the income that a program counts crossed its limit, or more or less of it was withdrawn.
 pub type Reason = income_limit | withdrawal
@@ -12,50 +12,127 @@ pub fn Change.size(self) -> Money { (@after - @before).abs() }
 // Each list has its largest change first, and equal ones by name.
 pub data Changes { falls: List<Change>, rises: List<Change> }
 
+pub spec fn Changes.explains(self, plan: Plan, earnings: Int) -> Bool {
+  are_moves(@falls, :down, plan, earnings) and are_moves(@rises, :up, plan, earnings)
+}
+
+pub spec type Way = down | up
+
+pub spec fn Way.leads(self, before: Int, after: Int) -> Bool {
+  if self is :down { after < before } else { after > before }
+}
+
+// Every program whose payment moves this way after `earnings` is listed, once, and no other.
+pub spec fn are_moves(changes: [Change], way: Way, plan: Plan, earnings: Int) -> Bool {
+  opaque
+
+  (every at in 0..plan.entries.size {
+    if way.leads(plan.paid_at(earnings, at), plan.paid_at(earnings + 1, at)) {
+      any change in changes { describes(change, plan, earnings, at) }
+    }
+  })
+    and (every change in changes {
+      way.leads(change.before.units, change.after.units)
+        and any at in 0..plan.entries.size { describes(change, plan, earnings, at) }
+    })
+    and (if plan.has_distinct_names() { changes.all_distinct(change => change.program) })
+    and every j in 0..changes.size {
+      every i in 0..j { not is_listed_before(changes[j], changes[i]) }
+    }
+}
+
+pub spec fn describes(change: Change, plan: Plan, earnings: Int, at: Int) -> Bool {
+  0 <= at < plan.entries.size
+    and change.program == plan.entries[at].name
+    and change.before.units == plan.paid_at(earnings, at)
+    and change.after.units == plan.paid_at(earnings + 1, at)
+    and (change.reason is :income_limit)
+      == (is_over_limit(plan, earnings, at) != is_over_limit(plan, earnings + 1, at))
+}
+
+pub spec fn is_over_limit(plan: Plan, earnings: Int, at: Int) -> Bool {
+  require 0 <= at < plan.entries.size
+
+  plan.entries[at].rule.limit is some(limit) and plan.income_at(earnings, at) > limit.units
+}
+
 // What changes when earnings go from `earnings` to `earnings + 1`.
 pub fn changes_after(plan: Plan, earnings: Earnings) -> Changes {
   require earnings < 3_000_000_000
-  spec was = plan.payments(earnings)
-  spec now = plan.payments(earnings + 1)
-
-  // Every program that pays less is named, and no other.
-  claim every at, entry in plan.entries {
-    if now[at] < was[at] {
-      any fall in result.falls { fall.describes(entry, was[at], now[at]) }
-    }
-  }
-
-  claim every fall in result.falls {
-    fall.after < fall.before
-      and any at, entry in plan.entries { fall.describes(entry, was[at], now[at]) }
-  }
-
-  // Nobody is left worse off with no program to blame.
-  claim if plan.take_home(earnings + 1, now) < plan.take_home(earnings, was) {
-    not result.falls.is_empty()
-  }
+  claim result.explains(plan, earnings)
 
   before = plan.payments(earnings)
   after = plan.payments(earnings + 1)
   var falls = List<Change>(), rises = List<Change>()
   for at, entry in plan.entries {
+    invariant are_moves_among(falls, :down, plan, earnings, at)
+    invariant are_moves_among(rises, :up, plan, earnings, at)
+
     if before[at] == after[at] { continue }
     was_over = entry.rule.is_over_limit(plan.counted_income(entry, earnings, before))
     is_over = entry.rule.is_over_limit(plan.counted_income(entry, earnings + 1, after))
     reason: Reason = if was_over == is_over { :withdrawal } else { :income_limit }
     change = Change { program: entry.name, before: before[at], after: after[at], reason }
+    prove describes(change, plan, earnings, at) by {
+      counts_what_was_paid(plan, earnings, at, before)
+      counts_what_was_paid(plan, earnings + 1, at, after)
+    }
+
     if after[at] < before[at] { falls.push(change) } else { rises.push(change) }
   }
 
-  falls.sort_with(is_listed_before)
-  rises.sort_with(is_listed_before)
+  sort(edit falls, proof_only(:down), proof_only(plan), proof_only(earnings))
+  sort(edit rises, proof_only(:up), proof_only(plan), proof_only(earnings))
   Changes { falls, rises }
 }
 
-fn is_listed_before(a: Change, b: Change) -> Bool {
+inline fn sort(
+  edit changes: List<Change>,
+  way: ProofOnly<Way>,
+  plan: ProofOnly<Plan>,
+  earnings: ProofOnly<Earnings>,
+) {
+  proved require are_moves_among(changes, way, plan, earnings, plan.entries.size)
+  claim are_moves(changes, way, plan, earnings)
+
+  changes.sort_with(is_listed_before)
+  proof unfold are_moves(changes, way, plan, earnings)
+}
+
+pub fn is_listed_before(a: Change, b: Change) -> Bool {
   a.size() > b.size() or (a.size() == b.size() and a.program < b.program)
 }
 
-spec fn Change.describes(self, entry: Entry, before: Amount, after: Amount) -> Bool {
-  @program == entry.name and @before == before and @after == after
+// As `are_moves`, but in any order, and of just the first `count` programs.
+spec fn are_moves_among(
+  changes: [Change],
+  way: Way,
+  plan: Plan,
+  earnings: Int,
+  count: Int,
+) -> Bool {
+  count <= plan.entries.size
+    and (every at in 0..count {
+      if way.leads(plan.paid_at(earnings, at), plan.paid_at(earnings + 1, at)) {
+        any change in changes { describes(change, plan, earnings, at) }
+      }
+    })
+    and (every change in changes {
+      way.leads(change.before.units, change.after.units)
+        and any at in 0..count { describes(change, plan, earnings, at) }
+    })
+    and if plan.has_distinct_names() { changes.all_distinct(change => change.program) }
+}
+
+// Nobody is left worse off with no program to blame.
+pub proof fn has_a_cause(falls: [Change], plan: Plan, earnings: Int) {
+  require are_moves(falls, :down, plan, earnings), plan.falls_after(earnings)
+  claim not falls.is_empty()
+
+  unfold are_moves(falls, :down, plan, earnings)
+  if falls.is_empty() {
+    prove every count in 0..=plan.entries.size {
+      plan.paid_before(earnings, count) <= plan.paid_before(earnings + 1, count)
+    }
+  }
 }

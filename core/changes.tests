@@ -1,4 +1,5 @@
 import ./money { Rate }
+import ./plan { Entry }
 import ./rule { Band, Rule }
 
 fn entry(name: Str, counts: List<Size>, rule: Rule) -> Entry { Entry { name, counts, rule } }

@@ -126,6 +126,8 @@ pub spec fn Plan.total_at(self, earnings: Int) -> Int {
   @own_at(earnings) + @paid_before(earnings, @entries.size)
 }
 
+pub spec fn Plan.has_distinct_names(self) -> Bool { @entries.all_distinct(entry => entry.name) }
+
 // Whether earning one more lowers take-home.
 pub spec fn Plan.falls_after(self, earnings: Int) -> Bool {
   @total_at(earnings + 1) < @total_at(earnings)
