@@ -7,7 +7,7 @@
 pub module
 
 import ./core/changes
-import ./core/drops { has_first_recoveries, reports_every_fall, totals_and_drops }
+import ./core/drops { are_the_drops, totals_and_drops }
 import ./core/money
 import ./core/program as programs
 import ./core/scheme as schemes
@@ -95,11 +95,12 @@ pub fn Survey.sudden_drops(self) -> List<Drop> { @drops.filter(drop => drop.is_s
 pub fn survey(scheme: Scheme, household: Household, lowest: Int, highest: Int) -> Survey
     fails HouseholdError | EarningsError {
   claim succeeds == (0 <= lowest <= highest <= max_earnings and scheme.accepts(household))
-  tested claim if succeeds {
+  claim if succeeds {
+    plan = schemes.plan_for(scheme, household)
     result.lowest == lowest
       and result.take_home.size == highest - lowest + 1
-      and reports_every_fall(result.drops, lowest, result.take_home)
-      and has_first_recoveries(result.drops, schemes.plan_for(scheme, household))
+      and plan.has_totals(lowest, result.take_home)
+      and are_the_drops(result.drops, plan, lowest, highest)
   }
 
   check_earnings(lowest)
@@ -107,7 +108,7 @@ pub fn survey(scheme: Scheme, household: Household, lowest: Int, highest: Int) -
   if lowest > highest { fail EarningsError.backwards }
   plan = schemes.plan_for(scheme, household)
 
-  (take_home, found) = totals_and_drops(plan, lowest, highest - lowest + 1)
+  (take_home, found) = totals_and_drops(plan, lowest, highest)
   Survey { lowest, take_home, drops: found }
 }
 

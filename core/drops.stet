@@ -1,9 +1,11 @@
 // Describes the steps at which a take-home curve falls.
-import ./changes { Change, Changes, changes_after }
+import ./changes { Change, Changes, are_moves, changes_after }
 import ./curve { Curve, curve_of }
 import ./money { Money, max_figure }
 import ./plan { Earnings, Plan }
 import ./recovery { is_recovery, recoveries }
+import ./slide { Batch, Slide }
+import ./vector { lanes }
 
 // A step from `earnings` to `earnings + 1` that lowers the household's total.
 pub data Drop {
@@ -24,64 +26,122 @@ pub fn Drop.is_sudden(self) -> Bool {
     or @offsets.any(change => change.reason == :income_limit)
 }
 
-// Returns the take-home at `size` whole incomes from `lowest` up, and the drops between them.
-pub fn totals_and_drops(plan: Plan, lowest: Earnings, size: Size) -> (List<Money>, List<Drop>) {
-  require lowest + size <= max_figure + 1
-  tested claim every drop in result.1 {
-    Changes { falls: drop.causes, rises: drop.offsets } == changes_after(plan, drop.earnings)
-  }
-
-  curve = curve_of(plan, lowest, size)
-  recovered = recoveries(plan, lowest, curve.totals, curve.falls)
-  var drops = List<Drop>()
-  drops.reserve_exact(curve.falls.size)
-  explain_falls(plan, lowest, curve, (fall, take changes) => {
-    at = curve.falls[fall]
-    drops.push(Drop {
-      earnings: lowest + at,
-      loss: curve.totals[at] - curve.totals[at + 1],
-      causes: changes.falls,
-      offsets: changes.rises,
-      recovers_at: recovered[fall],
-    })
-  })
-
-  (curve.totals, drops)
-}
-
-// Calls `report` for each of the curve's falls in turn, with its position among them.
-fn explain_falls(plan: Plan, lowest: Earnings, curve: Curve, report: fn(Size, take Changes)) {
-  var done: Size = 0
-  for slide in curve.slides {
-    for fall in done..slide.from {
-      report(fall, changes_after(plan, lowest + curve.falls[fall]))
-    }
-
-    slide.explain(plan, curve.falls, report)
-    done = slide.to
-  }
-
-  for fall in done..curve.falls.size {
-    report(fall, changes_after(plan, lowest + curve.falls[fall]))
-  }
-}
-
-// There's one drop for each step down, with its size, and they're in order.
-pub spec fn reports_every_fall(drops: [Drop], lowest: Int, totals: [Money]) -> Bool {
-  (every at in 0..totals.size - 1 {
-    if totals[at + 1] < totals[at] {
-      any drop in drops { drop.earnings == lowest + at }
+// There's one drop for each step from `lowest` to `highest` that lowers take-home, in order, and
+// there are no others.
+pub spec fn are_the_drops(drops: [Drop], plan: Plan, lowest: Int, highest: Int) -> Bool {
+  (every earnings in lowest..highest {
+    if plan.falls_after(earnings) {
+      any drop in drops { drop.earnings == earnings }
     }
   })
-    and (every drop in drops {
-      at = drop.earnings - lowest
-      0 <= at < totals.size - 1
-        and drop.loss > 0
-        and drop.loss.units == totals[at].units - totals[at + 1].units
-    })
+    and (every drop in drops { lowest <= drop.earnings < highest and is_true(drop, plan) })
     and every i in 1..drops.size { drops[i - 1].earnings < drops[i].earnings }
 }
 
-pub spec fn has_first_recoveries(drops: [Drop], plan: Plan) -> Bool {
-  every drop in drops { is_recovery(plan, drop.earnings, drop.recovers_at) }
+pub spec fn is_true(drop: Drop, plan: Plan) -> Bool {
+  drop.loss > 0
+    and drop.loss.units == plan.total_at(drop.earnings) - plan.total_at(drop.earnings + 1)
+    and are_moves(drop.causes, :down, plan, drop.earnings)
+    and are_moves(drop.offsets, :up, plan, drop.earnings)
+    and is_recovery(plan, drop.earnings, drop.recovers_at)
+}
+
+// Returns the take-home at each whole income from `lowest` to `highest`, and the drops between
+// them.
+pub fn totals_and_drops(
+  plan: Plan,
+  lowest: Earnings,
+  highest: Earnings,
+) -> (List<Money>, List<Drop>) {
+  require lowest <= highest <= max_figure
+  claim result.0.size == highest - lowest + 1 and plan.has_totals(lowest, result.0)
+  claim are_the_drops(result.1, plan, lowest, highest)
+
+  curve = curve_of(plan, lowest, highest - lowest + 1)
+  var report = Report { lowest, recovered: recoveries(plan, lowest, curve.totals, curve.falls) }
+  report.drops.reserve_exact(curve.falls.size)
+  for at, slide in curve.slides {
+    invariant report.is_for(plan, curve) and report.lowest == lowest
+    invariant report.drops.size == if at == 0 { 0 } else { curve.slides[at - 1].to }
+
+    report.add_plainly(plan, curve, slide.from)
+    report.add_slide(plan, curve, slide)
+  }
+
+  report.add_plainly(plan, curve, curve.falls.size)
+  prove every earnings in lowest..highest {
+    if plan.falls_after(earnings) {
+      any drop in report.drops { drop.earnings == earnings }
+    }
+  } by {
+    prove plan.falls_after(lowest + (earnings - lowest)) and curve.falls.has(earnings - lowest)
+    fall = curve.falls.find_where(at => at == earnings - lowest) else never
+    prove report.drops[fall].earnings == earnings
+  }
+
+  (curve.totals, report.drops)
+}
+
+// The drops of a curve's first falls. `recovered` has the recoveries of all of them.
+type Report { lowest: Earnings, recovered: List<Int>, drops: List<Drop> = [] }
+
+spec fn Report.is_for(self, plan: Plan, curve: Curve) -> Bool {
+  curve.is_true(plan, @lowest)
+    and @lowest + curve.totals.size <= max_figure + 1
+    and @drops.size <= @recovered.size == curve.falls.size
+    and (every fall, at in curve.falls { is_recovery(plan, @lowest + at, @recovered[fall]) })
+    and every fall, drop in @drops {
+      drop.earnings == @lowest + curve.falls[fall] and is_true(drop, plan)
+    }
+}
+
+// Explains the falls up to `to` by the plain calculation.
+fn Report.add_plainly(edit self, plan: Plan, curve: Curve, to: Size) {
+  proved require @is_for(plan, curve), @drops.size <= to <= curve.falls.size
+  claim @is_for(plan, curve) and @drops.size == to
+
+  for fall in @drops.size..to {
+    invariant @is_for(plan, curve) and @drops.size == fall
+
+    @add(proof_only(plan), curve, changes_after(plan, @lowest + curve.falls[fall]))
+  }
+}
+
+fn Report.add_slide(edit self, plan: Plan, curve: Curve, slide: Slide) {
+  proved require @is_for(plan, curve), @drops.size == slide.from
+  proved require slide.is_true(plan, @lowest, curve.falls)
+  claim @is_for(plan, curve) and @drops.size == slide.to
+
+  var batch = Batch.new(plan, slide.stretch)
+  while @drops.size < slide.to {
+    invariant @is_for(plan, curve) and slide.from <= @drops.size <= slide.to
+    invariant batch.is_for(slide.stretch)
+    decreases slide.to - @drops.size
+
+    first = @drops.size
+    positions = curve.falls[first..min(first + lanes, slide.to)]
+    batch.fill(slide.stretch, positions, slide.start)
+    for k, position in positions {
+      invariant @is_for(plan, curve) and @drops.size == first + k
+
+      changes = batch.changes(k, proof_only(slide.stretch), proof_only(position - slide.start))
+      @add(proof_only(plan), curve, changes)
+    }
+  }
+}
+
+inline fn Report.add(edit self, plan: ProofOnly<Plan>, curve: Curve, take changes: Changes) {
+  proved require @is_for(plan, curve), @drops.size < curve.falls.size
+  proved require changes.explains(plan, @lowest + curve.falls[@drops.size])
+  claim @is_for(plan, curve) and @drops.size == old @drops.size + 1
+
+  at = curve.falls[@drops.size]
+  recovers_at = @recovered[@drops.size]
+  @drops.push(Drop {
+    earnings: @lowest + at,
+    loss: curve.totals[at] - curve.totals[at + 1],
+    causes: changes.falls,
+    offsets: changes.rises,
+    recovers_at,
+  })
 }

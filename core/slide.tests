@@ -12,11 +12,15 @@ fn stretch_at(plan: Plan, earnings: Earnings) -> Stretch {
 
 // A slide explains any steps that it's given, whether or not the total falls in them.
 fn expect_plain_changes(plan: Plan, earnings: Earnings, steps: [Size]) {
-  slide = Slide { stretch: stretch_at(plan, earnings), start: 0, from: 0, to: steps.size }
-  var found = List<(Size, Changes)>()
-  slide.explain(plan, steps, (at, take changes) => { found.push((at, changes)) })
-  expect found
-    == List.filled_by(steps.size, at => (Size(at), changes_after(plan, earnings + steps[at])))
+  stretch = stretch_at(plan, earnings)
+  var batch = Batch.new(plan, stretch)
+  for row in steps.chunks(lanes) {
+    batch.fill(stretch, row, 0)
+    for k, step in row {
+      found = batch.changes(k, proof_only(stretch), proof_only(step))
+      expect found == changes_after(plan, earnings + step)
+    }
+  }
 }
 
 fn first_steps(count: Size) -> List<Size> { List.filled_by(count, n => Size(n)) }
