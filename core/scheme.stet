@@ -1,6 +1,8 @@
 // An agency's programs, checked and put in order once, for use with any household.
-import graph
+part proofs/scheme
+
 import ./money { Amount, max_cents }
+import ./order { Circle, order_of }
 import ./plan { Entry, Plan, counts_earlier_ones }
 import ./program { Household, HouseholdError, Program, is_rule_for, rule_for }
 
@@ -8,6 +10,7 @@ pub type Scheme { placed: List<Placed> }
   // Each program comes after those that it counts, so none of them can be on a circle.
   claim every at, each in @placed { each.is_linked_to(@placed, at) }
   claim every each in @placed { counts_none_twice(each.program) }
+  claim @placed.all_distinct(each => each.program.name)
 
 // `counts` has the position in the scheme of each name in the program's `counts`.
 type Placed { program: Program, counts: List<Size> }
@@ -44,27 +47,47 @@ SchemeError is Shown {
 }
 
 pub fn Scheme.new(programs: [Program]) -> Scheme fails SchemeError {
+  claim terminates
+
+  // The scheme has just these programs.
   claim if succeeds {
-    every program in programs { result.has(program) }
+    (every program in programs { result.has(program) })
+      and every each in result.placed { programs.has(each.program) }
   }
+
+  // Programs with clear names are accepted if there's any order that they could be worked out in.
+  claim if succeeds { have_clear_names(programs) }
+  claim every ranks: List<Int> {
+    if have_clear_names(programs) and are_ranked(programs, ranks) { succeeds }
+  }
+
+  // What a refusal says is so.
+  claim if fails problem { is_true_of(problem, programs) }
 
   needs = dependencies(programs)
-  order = needs.reverse_toposort() catch cycle {
-    fail :circle(cycle.nodes.map(node => programs[node].name))
+  order = order_of(needs) catch circle {
+    names = circle.nodes.map(node => programs[node].name)
+    proof names_a_circle(programs, needs, circle, names)
+    prove every ranks: List<Int> { not are_ranked(programs, ranks) } by {
+      has_no_ranks(programs, needs, circle, ranks)
+    }
+
+    fail :circle(names)
   }
 
-  var placed = List<Placed>(), positions = Map<Str, Size>()
-  for done, node in order {
+  var placed = List<Placed>()
+  for done, node in order.nodes {
     invariant placed.size == done
-    invariant every at, each in placed { each.program == programs[order[at]] }
-    invariant every name, at in positions { at < done and placed[at].program.name == name }
+    invariant every at, each in placed {
+      each.program == programs[order.nodes[at]]
+        and each.counts == needs[order.nodes[at]].map(target => order.positions[target])
+    }
 
-    program = programs[node]
-    counts = program.counts.map(name => positions.get(name) else panic("it was ordered earlier"))
-    positions[program.name] = placed.size
-    placed.push(Placed { program, counts })
+    counts = needs[node].map(target => order.positions[target])
+    placed.push(Placed { program: programs[node], counts })
   }
 
+  prove every node, program in programs { placed[order.positions[node]].program == program }
   Scheme { placed }
 }
 
@@ -72,23 +95,78 @@ spec fn Scheme.has(self, program: Program) -> Bool {
   any each in @placed { each.program == program }
 }
 
-// Has an edge from each program to each one that it counts.
-fn dependencies(programs: [Program]) -> graph.Graph fails SchemeError {
-  claim if succeeds { result.node_count == programs.size }
-  claim if succeeds {
-    every program in programs { counts_none_twice(program) }
+// No two programs share a name, and each counts only programs that exist, and none twice.
+spec fn have_clear_names(programs: [Program]) -> Bool {
+  programs.all_distinct(program => program.name) and every program in programs {
+    counts_none_twice(program) and every name in program.counts { has_name(programs, name) }
   }
+}
 
-  var nodes = Map<Str, Int>()
+spec fn has_name(programs: [Program], name: Str) -> Bool {
+  any program in programs { program.name == name }
+}
+
+// Each program has a higher rank than those that it counts.
+spec fn are_ranked(programs: [Program], ranks: [Int]) -> Bool {
+  ranks.size == programs.size and every a, program in programs {
+    every b, other in programs {
+      if program.counts.has(other.name) { ranks[b] < ranks[a] }
+    }
+  }
+}
+
+spec fn is_true_of(problem: SchemeError, programs: [Program]) -> Bool {
+  match problem {
+    :duplicate_name(name) => any j in 0..programs.size {
+      programs[j].name == name and has_name(programs[..j], name)
+    }
+    :unknown_program(link) =>
+      is_link(programs, link.program, link.counts) and not has_name(programs, link.counts)
+    :counted_twice(link) => any program in programs {
+      program.name == link.program and any j in 0..program.counts.size {
+        program.counts[j] == link.counts and program.counts[..j].has(link.counts)
+      }
+    }
+    :circle(names) => is_circle(names, programs)
+  }
+}
+
+spec fn is_circle(names: [Text], programs: [Program]) -> Bool {
+  names.size > 0
+    and is_link(programs, names[names.size - 1], names[0])
+    and every at in 1..names.size { is_link(programs, names[at - 1], names[at]) }
+}
+
+spec fn is_link(programs: [Program], name: Str, counted: Str) -> Bool {
+  any program in programs { program.name == name and program.counts.has(counted) }
+}
+
+// For each program, the positions of those that it counts.
+fn dependencies(programs: [Program]) -> List<List<Size>> fails SchemeError {
+  claim succeeds == have_clear_names(programs)
+  claim if succeeds { are_dependencies(result, programs) }
+  claim if fails problem { is_true_of(problem, programs) }
+
+  var nodes = Map<Str, Size>()
   for node, program in programs {
+    invariant are_nodes(nodes, programs[..node])
+
     if nodes.has(program.name) { fail :duplicate_name(program.name) }
     nodes[program.name] = node
   }
 
-  var edges = graph.Graph.new()
-  for program in programs {
-    var seen = Set<Str>()
-    for name in program.counts {
+  var needs = List<List<Size>>()
+  for done, program in programs {
+    invariant needs.size == done
+    invariant every at, targets in needs { are_targets(targets, programs[at].counts, programs) }
+    invariant every at in 0..done { counts_none_twice(programs[at]) }
+
+    var targets = List<Size>(), seen = Set<Str>()
+    for k, name in program.counts {
+      invariant are_targets(targets, program.counts[..k], programs)
+      invariant program.counts[..k].all_distinct(each => each)
+      invariant every each: Text { seen.has(each) == program.counts[..k].has(each) }
+
       target =
         nodes.get(name) else fail :unknown_program(Link { program: program.name, counts: name })
       if seen.has(name) {
@@ -96,13 +174,13 @@ fn dependencies(programs: [Program]) -> graph.Graph fails SchemeError {
       }
 
       seen.add(name)
-      edges.add(target)
+      targets.push(target)
     }
 
-    edges.end_node()
+    needs.push(targets)
   }
 
-  edges
+  needs
 }
 
 // The programs' names in the order that they're worked out.
@@ -110,7 +188,9 @@ pub fn Scheme.order(self) -> List<Text> { @placed.map(each => each.program.name)
 
 pub fn plan_for(scheme: Scheme, household: Household) -> Plan fails HouseholdError {
   claim succeeds == scheme.accepts(household)
-  claim if succeeds { is_plan_for(result, scheme, household) }
+  claim if succeeds {
+    is_plan_for(result, scheme, household) and result.has_distinct_names()
+  }
 
   if household.size() == 0 { fail :nobody }
 
@@ -152,9 +232,4 @@ spec fn Placed.comes_to(self, entry: Entry, household: Household) -> Bool {
   entry.name == @program.name
     and entry.counts == @counts
     and is_rule_for(entry.rule, @program, household)
-}
-
-proof fn full_amounts_only_grow(placed: [Placed], count: Int, household: Household) {
-  require 0 <= count <= placed.size
-  claim full_amounts(placed[..count], household) <= full_amounts(placed, household)
 }
