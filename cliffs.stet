@@ -6,6 +6,8 @@
 
 pub module
 
+must not panic
+
 import ./core/changes
 import ./core/drops { are_the_drops, totals_and_drops }
 import ./core/money
@@ -56,6 +58,7 @@ pub data Assessment { take_home: Money, payments: List<Payment> }
 // Works out what a household gets at one income, with no vector code.
 pub fn assess(scheme: Scheme, household: Household, earnings: Int) -> Assessment
     fails HouseholdError | EarningsError {
+  claim terminates
   claim succeeds == (0 <= earnings <= max_earnings and scheme.accepts(household))
   claim if succeeds {
     plan = schemes.plan_for(scheme, household)
@@ -94,6 +97,7 @@ pub fn Survey.sudden_drops(self) -> List<Drop> { @drops.filter(drop => drop.is_s
 // Works out what a household gets at every whole income from `lowest` to `highest`, inclusive.
 pub fn survey(scheme: Scheme, household: Household, lowest: Int, highest: Int) -> Survey
     fails HouseholdError | EarningsError {
+  claim terminates
   claim succeeds == (0 <= lowest <= highest <= max_earnings and scheme.accepts(household))
   claim if succeeds {
     plan = schemes.plan_for(scheme, household)

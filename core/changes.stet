@@ -69,15 +69,13 @@ pub fn changes_after(plan: Plan, earnings: Earnings) -> Changes {
     invariant are_moves_among(rises, :up, plan, earnings, at)
 
     if before[at] == after[at] { continue }
+    proof counts_what_was_paid(plan, earnings, at, before)
+    proof counts_what_was_paid(plan, earnings + 1, at, after)
     was_over = entry.rule.is_over_limit(plan.counted_income(entry, earnings, before))
     is_over = entry.rule.is_over_limit(plan.counted_income(entry, earnings + 1, after))
     reason: Reason = if was_over == is_over { :withdrawal } else { :income_limit }
     change = Change { program: entry.name, before: before[at], after: after[at], reason }
-    prove describes(change, plan, earnings, at) by {
-      counts_what_was_paid(plan, earnings, at, before)
-      counts_what_was_paid(plan, earnings + 1, at, after)
-    }
-
+    prove describes(change, plan, earnings, at)
     if after[at] < before[at] { falls.push(change) } else { rises.push(change) }
   }
 

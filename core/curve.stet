@@ -50,14 +50,15 @@ pub fn curve_of(plan: Plan, lowest: Earnings, size: Size) -> Curve {
   }
 
   var walker = Walker.new(plan), scratch = Scratch {}
-  var short_ones: Size = 0, block: Size = smallest_block
+  var start: Size = 0, short_ones: Size = 0, block: Size = smallest_block
   curve.totals.reserve_exact(size + vector.lanes)  // A last row may be pushed whole, and then cut.
-  while curve.totals.size < size {
-    invariant curve.totals.size <= size and curve.is_true(plan, lowest) and walker.is_for(plan)
-    invariant smallest_block <= block <= largest_block and short_ones <= curve.totals.size
-    decreases size - curve.totals.size
+  while start < size {
+    invariant curve.totals.size == start <= size
+      and curve.is_true(plan, lowest)
+      and walker.is_for(plan)
+    invariant smallest_block <= block <= largest_block and short_ones <= start
+    decreases size - start
 
-    start = curve.totals.size
     walker.move_to(plan, lowest + start, size - start)
     if walker.stretch.size >= short_stretch {
       (short_ones, block) = (0, smallest_block)
@@ -66,10 +67,13 @@ pub fn curve_of(plan: Plan, lowest: Earnings, size: Size) -> Curve {
     }
 
     if short_ones > patience {
-      curve.push_block(plan, lowest, min(block, size - start))
+      count = min(block, size - start)
+      curve.push_block(plan, lowest, count)
+      start += count
       block = min(2 * block, largest_block)
     } else {
       curve.push_stretch(walker.stretch, proof_only(plan), proof_only(lowest), edit scratch)
+      start += walker.stretch.size
     }
   }
 

@@ -113,12 +113,10 @@ fn Report.add_slide(edit self, plan: Plan, curve: Curve, slide: Slide) {
   claim @is_for(plan, curve) and @drops.size == slide.to
 
   var batch = Batch.new(plan, slide.stretch)
-  while @drops.size < slide.to {
-    invariant @is_for(plan, curve) and slide.from <= @drops.size <= slide.to
+  for first in slide.from..slide.to by lanes {
+    invariant @is_for(plan, curve) and @drops.size == min(first, slide.to)
     invariant batch.is_for(slide.stretch)
-    decreases slide.to - @drops.size
 
-    first = @drops.size
     positions = curve.falls[first..min(first + lanes, slide.to)]
     batch.fill(slide.stretch, positions, slide.start)
     for k, position in positions {

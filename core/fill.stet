@@ -217,7 +217,7 @@ inline fn push_raised(
   edit totals: List<Money>,
 ) {
   spec start = old totals.size
-  proved require plan.has_totals(lowest, totals)
+  proved require plan.has_totals(lowest, totals), 0 <= lowest + start <= 5_000_000_000 - part.size
   proved require every n, total in part {
     total.units + gained.units == plan.total_at(lowest + start + n)
   }
@@ -227,6 +227,7 @@ inline fn push_raised(
   for done, total in part {
     invariant totals.size == start + done and plan.has_totals(lowest, totals)
 
+    proof benefits_are_bounded(plan, lowest + start + done, plan.entries.size)
     totals.push(total + gained)
   }
 }

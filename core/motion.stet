@@ -19,6 +19,7 @@ const widest_wobble = 10_000_000 * fine
 pub type Length = Int where 1 <= it <= longest
 pub type GentleRate = Int where 0 <= it <= steepest
 pub type GentleStep = Int where -fastest <= it <= fastest
+type RampStep = Int where -10 * fastest <= it <= 10 * fastest
 
 // An amount moves by about `slope` for each unit of earnings, and rounding never takes it more than
 // `wobble` away from that. `step` is the part of the slope, in cents, that needs no rounding.
@@ -30,17 +31,17 @@ pub spec fn Motion.allows(self, cents: Int, n: Int) -> Bool {
 }
 
 // Whether it's no larger than the motions of `count` payments can add up to.
-pub fn Motion.is_within(self, count: Size) -> Bool {
-  require count <= 20_000
-
+pub spec fn Motion.is_within(self, count: Int) -> Bool {
   -count * 10 * fastest <= @step <= count * 10 * fastest
     and -count * 10 * fastest * fine <= @slope <= count * 10 * fastest * fine
     and 0 <= @wobble <= count * 11 * widest_wobble
 }
 
-pub inline fn Motion.even(step: Int) -> Motion { Motion { step, slope: step * fine } }
+pub inline fn Motion.even(step: RampStep) -> Motion { Motion { step, slope: step * fine } }
 
 pub inline fn Motion.plus(self, other: Motion) -> Motion {
+  proved require @is_within(20_000), other.is_within(1)
+
   Motion { step: @step + other.step, slope: @slope + other.slope, wobble: @wobble + other.wobble }
 }
 
@@ -78,8 +79,8 @@ pub proof fn allows_what_is_lost(income: Motion, rate: GentleRate, n: Int, rise:
 // How many incomes in a row, up to `most`, surely leave this one on its piece. If it doesn't
 // wobble, the answer is exact.
 pub fn Motion.length_inside(self, piece: Piece, income: Income, most: Length) -> Length {
-  require @is_within(20_000)
   require piece.holds(income)
+  proved require @is_within(20_000)
   claim result <= most
   claim if result > 1 and piece.rate > 0 { piece.rate <= steepest and @is_gentle() }
   claim every n in 1..result { @has_room(piece, income, n) }

@@ -41,28 +41,32 @@ pub fn order_of(needs: [List<Size>]) -> Order fails Circle {
   var marks = List.filled(needs.size, Mark.unseen), nodes = List<Size>(), path = List<Size>()
 
   // How many of each node's needs are known to be placed.
-  var met = List.filled(needs.size, Size(0))
+  var met = List.filled(needs.size, Size(0)), unseen: Size = needs.size
   for root in 0..needs.size {
     invariant path.is_empty()
       and are_marks(marks, needs, nodes, path)
       and are_met(met, needs, marks)
     invariant every node in 0..root { marks[node] is :placed(_) }
+    invariant unseen == marks.count(mark => mark is :unseen)
 
     if marks[root] is not :unseen { continue }
     marks[root] = :open(0)
     path.push(root)
+    unseen -= 1
     while path.last() is some(node) {
       invariant is_path(path, needs)
         and are_marks(marks, needs, nodes, path)
         and are_met(met, needs, marks)
       invariant every earlier in 0..=root { marks[earlier] is not :unseen }
-      decreases (marks.count(mark => mark is :unseen), path.size)
+      invariant unseen == marks.count(mark => mark is :unseen)
+      decreases (unseen, path.size)
 
       met[node] = first_unplaced(needs[node], met[node], marks)
       if needs[node].get(met[node]) is some(target) {
         if marks[target] is :open(depth) { fail Circle { nodes: path[depth..] } }
         marks[target] = :open(path.size)
         path.push(target)
+        unseen -= 1
       } else {
         marks[node] = :placed(nodes.size)
         nodes.push(node)

@@ -21,7 +21,11 @@ pub data Piece { from: Income, to: Income, rate: PieceRate = 0, left: Left = 0 }
 
 pub fn Piece.holds(self, income: Int) -> Bool { @from <= income <= @to }
 
-pub fn Piece.left_at(self, income: Income) -> Int { @left - @rate * (income - @from) }
+pub fn Piece.left_at(self, income: Income) -> Left {
+  proved require 0 <= @rate * (income - @from) <= @left
+
+  @left - @rate * (income - @from)
+}
 
 // Whether nothing is paid here or at any higher income.
 pub fn Piece.has_run_out(self) -> Bool { @left == 0 and @to == endless }

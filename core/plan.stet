@@ -39,7 +39,9 @@ pub fn Plan.payments(self, earnings: Earnings) -> List<Amount> {
 
   claim every at in 0..@entries.size { result[at].units == @paid_at(earnings, at) }
   claim result.sum(amount => amount.units) == @paid_before(earnings, @entries.size)
+  claim result.sum(amount => amount.units) <= max_cents
 
+  proof benefits_are_bounded(self, earnings, @entries.size)
   var paid = List<Amount>()
   paid.reserve(@entries.size)
   for at, entry in @entries {
@@ -62,13 +64,15 @@ pub fn Plan.payments(self, earnings: Earnings) -> List<Amount> {
 
 // The income that an entry is tested on, given the payments of the entries before it.
 pub fn Plan.counted_income(self, entry: Entry, earnings: Earnings, paid: [Amount]) -> Money {
-  require every counted in entry.counts { counted < paid.size }
+  proved require every counted in entry.counts { counted < paid.size }
+  proved require @cents_counted(entry, earnings, paid) <= @own_at(earnings) + max_cents
   claim result.units == @cents_counted(entry, earnings, paid)
 
   @own_income(earnings) + entry.counts.sum(counted => Money(paid[counted]))
 }
 
 pub fn Plan.take_home(self, earnings: Earnings, paid: [Amount]) -> Money {
+  proved require paid.sum(amount => amount.units) <= max_cents
   claim result.units == earnings * 100 + @other_income.units + paid.sum(amount => amount.units)
 
   @own_income(earnings) + paid.sum(amount => Money(amount))

@@ -132,7 +132,7 @@ fn Lookahead.reach(edit self, plan: Plan, level: Money) -> Int {
   loop {
     invariant @is_true(plan) and from <= @first + @at
     invariant stays_below(plan, from, @first + @at, level.units)
-    decreases latest + batch_size - @first - @totals.size
+    decreases 3_000_000_000 - @first - @totals.size
 
     reached = first_reaching(@totals, @at, level)
     proof reads_totals(plan, @first, @totals, @at, reached else @totals.size, level)

@@ -15,8 +15,10 @@ pub proof fn counts_what_was_paid(plan: Plan, earnings: Int, at: Int, paid: [Amo
   spec entry = plan.entries[at]
   claim plan.cents_counted(entry, earnings, paid) == plan.income_at(earnings, at)
   claim plan.paid_at(earnings, at) == entry.rule.cents_due(plan.income_at(earnings, at))
+  claim plan.income_at(earnings, at) <= plan.own_at(earnings) + max_cents
 
   pays_what_is_due(plan, earnings, at)
+  counted_are_bounded(plan, earnings, at, entry.counts.size)
   prove every count in 0..=entry.counts.size {
     entry.counts[..count].sum(counted => paid.get(counted)?.units else 0)
       == plan.counted_before(earnings, at, count)
