@@ -9,7 +9,8 @@ import ./money { Money, max_cents, rate_scale }
 import ./motion { fastest, furthest, longest, steepest }
 import ./plan { Plan, benefits_are_bounded }
 import ./stretch {
-  Stretch, Term, gains_steadily, has_total, lost_by, lost_by_entries, lost_by_terms, most_programs,
+  Stretch, Term, Total, TotalStep, gains_steadily, has_total, lost_by, lost_by_entries,
+  lost_by_terms, most_programs,
 }
 import ./vector { Row, difference_of, lanes }
 
@@ -228,7 +229,9 @@ inline fn push_raised(
     invariant totals.size == start + done and plan.has_totals(lowest, totals)
 
     proof benefits_are_bounded(plan, lowest + start + done, plan.entries.size)
-    totals.push(total + gained)
+
+    // The invariant shows that this never wraps, and a guard here is slow.
+    totals.push(Money.units(total.units +% gained.units))
   }
 }
 
@@ -303,8 +306,7 @@ inline fn totals_at(
 }
 
 // A straight line's first row. Later ones come by adding, which the prover knows to be exact.
-inline fn line_of(first: Int, step: Int) -> Row {
-  proved require is_small_line(first, step)
+inline fn line_of(first: Total, step: TotalStep) -> Row {
   claim is_line(result, first, step, 0)
 
   var row = [0.0; lanes]
@@ -318,7 +320,7 @@ inline fn line_of(first: Int, step: Int) -> Row {
   row
 }
 
-inline fn next_row(row: Row, first: ProofOnly<Int>, step: Int, at: ProofOnly<Size>) -> Row {
+inline fn next_row(row: Row, first: ProofOnly<Int>, step: TotalStep, at: ProofOnly<Size>) -> Row {
   proved require is_small_line(first, step), is_line(row, first, step, at), at <= longest
   claim is_line(result, first, step, at + lanes)
 

@@ -14,6 +14,8 @@ import ./plan { Earnings, Plan, benefits_are_bounded, counted_are_bounded, pays_
 pub const most_programs = 10_000
 
 type Cents = Int where 0 <= it <= max_cents
+pub type Total = Int where 0 <= it <= 1 << 40
+pub type TotalStep = Int where -(1 << 31) <= it <= 1 << 31
 
 // A payment that moves. At `n` units into the stretch, the income that it counts has risen by
 // `n * income_step`, less whatever the terms that it counts have lost. It has then lost
@@ -35,8 +37,8 @@ pub data Stretch {
   plan: ProofOnly<Plan>,
   earnings: Earnings = 0,
   size: Length = 1,
-  total: Int = 0,
-  step: Int = 0,
+  total: Total = 0,
+  step: TotalStep = 0,
   // The payments that move by whole cents, and so are part of `step`.
   ramps: List<Term> = [],
   // The payments that have to be rounded.

@@ -111,8 +111,8 @@ inline fn evaluate_row(
   proved require skips_only_spent(is_paying, plan, first)
   claim every k in 0..lanes { is_exactly(result[k], plan.total_at(first + k)) }
 
-  own = incomes_from(plan.own_income(first).units)
-  var total = own
+  own = to_float(plan.own_income(first).units)
+  var total = incomes_from(own, proof_only(plan.own_at(first)))
   for at, rule in rules {
     invariant every done in 0..at {
       if is_paying[done] { is_paid(paid[done], plan, first, done) }
@@ -147,11 +147,10 @@ inline fn evaluate_row(
   total
 }
 
-inline fn incomes_from(first: Int) -> Row {
-  proved require 0 <= first <= endless
+inline fn incomes_from(start: F64, first: ProofOnly<Int>) -> Row {
+  proved require is_exactly(start, first), 0 <= first <= endless
   claim every k in 0..lanes { is_exactly(result[k], first + 100 * k) }
 
-  start = to_float(first)
   prove every k in 0..lanes { is_exactly(start + to_float(k * 100), first + 100 * k) } by {
     adds_exactly(start, to_float(k * 100), first, k * 100)
   }
@@ -166,19 +165,19 @@ inline fn counted_incomes(
   plan: Plan,
   at: Size,
   first: ProofOnly<Earnings>,
-  own: Row,
+  own: F64,
   is_paying: [Bool],
   paid: [Row],
 ) -> Row {
   proved require at < plan.entries.size == paid.size, skips_only_spent(is_paying, plan, first)
-  proved require every k in 0..lanes { is_exactly(own[k], plan.own_at(first + k)) }
+  proved require is_exactly(own, plan.own_at(first))
   proved require every done in 0..at {
     if is_paying[done] { is_paid(paid[done], plan, first, done) }
   }
 
   claim every k in 0..lanes { is_exactly(result[k], plan.income_at(first + k, at)) }
 
-  var income = own
+  var income = incomes_from(own, proof_only(plan.own_at(first)))
   for done, counted in plan.entries[at].counts {
     invariant every k in 0..lanes {
       is_exactly(income[k], plan.own_at(first + k) + plan.counted_before(first + k, at, done))
