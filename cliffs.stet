@@ -99,6 +99,9 @@ pub fn survey(scheme: Scheme, household: Household, lowest: Int, highest: Int) -
     fails HouseholdError | EarningsError {
   claim terminates
   claim succeeds == (0 <= lowest <= highest <= max_earnings and scheme.accepts(household))
+
+  // The curve and the drops are those of the plain calculation. proved.stet says so in terms of
+  // `assess`.
   claim if succeeds {
     plan = schemes.plan_for(scheme, household)
     result.lowest == lowest

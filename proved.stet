@@ -1,0 +1,118 @@
+// The rules in NOTES.md, in terms of nothing but what `survey` and `assess` return.
+import ./cliffs { Change, Household, Payment, Scheme, assess, max_earnings, survey }
+import ./core/changes { are_moves, describes, has_a_cause }
+import ./core/plan { Plan }
+import ./core/scheme as schemes
+
+// The curve shows what I'd get if my one income were worked out by itself.
+pub proof fn curve_is_plain(scheme: Scheme, household: Household, lowest: Int, highest: Int) {
+  claim if survey(scheme, household, lowest, highest) returns found {
+    every earnings in lowest..=highest {
+      found.take_home[earnings - lowest] == assess(scheme, household, earnings).take_home
+    }
+  }
+}
+
+// If earning one more would leave me with less, I'm told, and I'm never warned of a drop that isn't
+// there.
+pub proof fn drops_are_the_falls(scheme: Scheme, household: Household, lowest: Int, highest: Int) {
+  claim if survey(scheme, household, lowest, highest) returns found {
+    every earnings in lowest..highest {
+      before = assess(scheme, household, earnings).take_home
+      after = assess(scheme, household, earnings + 1).take_home
+      (after < before) == any drop in found.drops { drop.earnings == earnings }
+    }
+  }
+
+  claim if survey(scheme, household, lowest, highest) returns found {
+    every drop in found.drops {
+      lowest <= drop.earnings < highest
+        and drop.loss.units
+          == assess(scheme, household, drop.earnings).take_home.units
+            - assess(scheme, household, drop.earnings + 1).take_home.units
+    }
+  }
+}
+
+// A drop names every program that pays me less after it, and no other. There's always one.
+pub proof fn causes_pay_less(scheme: Scheme, household: Household, lowest: Int, highest: Int) {
+  claim if survey(scheme, household, lowest, highest) returns found {
+    every drop in found.drops {
+      before = assess(scheme, household, drop.earnings).payments
+      after = assess(scheme, household, drop.earnings + 1).payments
+      names_those_that_fall(drop.causes, before, after)
+    }
+  }
+
+  if survey(scheme, household, lowest, highest) returns found {
+    plan = schemes.plan_for(scheme, household)
+    prove every drop in found.drops {
+      before = assess(scheme, household, drop.earnings).payments
+      after = assess(scheme, household, drop.earnings + 1).payments
+      names_those_that_fall(drop.causes, before, after)
+    } by {
+      before = assess(scheme, household, drop.earnings).payments
+      after = assess(scheme, household, drop.earnings + 1).payments
+      moves_are_named(drop.causes, plan, drop.earnings, before, after)
+    }
+  }
+}
+
+spec fn names_those_that_fall(causes: [Change], before: [Payment], after: [Payment]) -> Bool {
+  opaque
+
+  not causes.is_empty()
+    and causes.all_distinct(cause => cause.program)
+    and (every cause in causes {
+      any payment in before { payment.program == cause.program }
+    })
+    and after.size == before.size
+    and every at, payment in before {
+      (after[at].amount < payment.amount)
+        == any cause in causes { cause.program == payment.program }
+    }
+}
+
+proof fn moves_are_named(
+  causes: [Change],
+  plan: Plan,
+  earnings: Int,
+  before: [Payment],
+  after: [Payment],
+) {
+  require are_moves(causes, :down, plan, earnings),
+    plan.falls_after(earnings),
+    plan.has_distinct_names()
+  require are_payments(before, plan, earnings), are_payments(after, plan, earnings + 1)
+  claim names_those_that_fall(causes, before, after)
+
+  has_a_cause(causes, plan, earnings)
+  unfold are_moves(causes, :down, plan, earnings)
+  prove every at, payment in before {
+    every cause in causes {
+      if cause.program == payment.program { describes(cause, plan, earnings, at) }
+    }
+  }
+
+  unfold names_those_that_fall(causes, before, after)
+}
+
+// The earnings that I'm told will recover a drop do, and no lower ones past the drop would. This
+// stops at `max_earnings`, as `assess` does, but the claim on `survey` doesn't.
+pub proof fn recoveries_are_first(scheme: Scheme, household: Household, lowest: Int, highest: Int) {
+  claim if survey(scheme, household, lowest, highest) returns found {
+    every drop in found.drops {
+      level = assess(scheme, household, drop.earnings).take_home
+      drop.earnings < drop.recovers_at
+        and every earnings in drop.earnings + 1..=min(drop.recovers_at, max_earnings) {
+          (assess(scheme, household, earnings).take_home >= level) == (earnings == drop.recovers_at)
+        }
+    }
+  }
+}
+
+spec fn are_payments(payments: [Payment], plan: Plan, earnings: Int) -> Bool {
+  payments.size == plan.entries.size and every at, payment in payments {
+    payment.program == plan.entries[at].name and payment.amount.units == plan.paid_at(earnings, at)
+  }
+}
