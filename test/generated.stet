@@ -21,6 +21,12 @@ fn amounts(changes: [Change]) -> List<(Text, Amount, Amount)> {
   changes.map(change => (change.program, change.before, change.after))
 }
 
+// Whether take-home gets up to `level` in the step that ends at these earnings.
+fn is_crossing(scheme: Scheme, household: Household, earnings: Int, level: Money) -> Bool {
+  below = cliffs.assess(scheme, household, earnings - 1).take_home
+  below < level <= cliffs.assess(scheme, household, earnings).take_home
+}
+
 // Returns the number of drops.
 fn compare(scheme: Scheme, household: Household, lowest: Int, highest: Int) -> Int {
   survey = cliffs.survey(scheme, household, lowest, highest)
@@ -47,6 +53,7 @@ fn compare(scheme: Scheme, household: Household, lowest: Int, highest: Int) -> I
         drop.recovers_at == earnings + 1 + steps
       } else {
         drop.recovers_at > highest
+          and is_crossing(scheme, household, drop.recovers_at, before.take_home)
       }
 
       check(is_right, "a recovery", earnings)
@@ -97,10 +104,26 @@ fn any_programs(edit rng: Rng, lowest: Int) -> List<Program> {
   programs
 }
 
+fn withdrawn(name: Str, amount: Amount, rate: Rate, counts: List<Text> = []) -> Program {
+  withdrawals = [Withdrawal { above: :flat(0), rate }]
+  Program { name, amount: :flat(amount), withdrawals, counts }
+}
+
+// The income that the last one counts falls 10 times as fast as the earnings rise, for each other.
+fn steep_programs(count: Size) -> List<Program> {
+  others = List.filled_by(count, n => withdrawn("p{n}", 2_000_000, 9.9999))
+  others + [withdrawn("last", 900_000_000, 9.9997, others.map(other => other.name))]
+}
+
 fn main() {
   portal = Scheme.new(portal_programs.all())
   steep = compare(portal, Household { adults: 2, children: 4, other_income: 1234.56 }, 0, 150_000)
   if steep < 1000 { panic("this household should meet a long run of drops") }
+
+  // One is just inside the limits of a stretch, and the other is just past them.
+  for count in [10, 11] {
+    _ = compare(Scheme.new(steep_programs(count)), Household { other_income: 0.37 }, 0, 210_000)
+  }
 
   var rng = random.new(1), drops = 0
   for _ in 0..(Env.args().first()?.to_int() else 200) {
