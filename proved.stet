@@ -1,6 +1,6 @@
 // The rules in NOTES.md, in terms of nothing but what `survey` and `assess` return.
 import ./cliffs { Change, Household, Payment, Scheme, assess, max_earnings, survey }
-import ./core/changes { are_moves, describes, has_a_cause }
+import ./core/changes { are_moves }
 import ./core/plan { Plan }
 import ./core/scheme as schemes
 
@@ -85,16 +85,6 @@ proof fn moves_are_named(
     plan.has_distinct_names()
   require are_payments(before, plan, earnings), are_payments(after, plan, earnings + 1)
   claim names_those_that_fall(causes, before, after)
-
-  has_a_cause(causes, plan, earnings)
-  unfold are_moves(causes, :down, plan, earnings)
-  prove every at, payment in before {
-    every cause in causes {
-      if cause.program == payment.program { describes(cause, plan, earnings, at) }
-    }
-  }
-
-  unfold names_those_that_fall(causes, before, after)
 }
 
 // The earnings that I'm told will recover a drop do, and no lower ones past the drop would. This

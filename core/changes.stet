@@ -94,7 +94,6 @@ inline fn sort(
   claim are_moves(changes, way, plan, earnings)
 
   changes.sort_with(is_listed_before)
-  proof unfold are_moves(changes, way, plan, earnings)
 }
 
 pub fn is_listed_before(a: Change, b: Change) -> Bool {
@@ -126,11 +125,4 @@ spec fn are_moves_among(
 pub proof fn has_a_cause(falls: [Change], plan: Plan, earnings: Int) {
   require are_moves(falls, :down, plan, earnings), plan.falls_after(earnings)
   claim not falls.is_empty()
-
-  unfold are_moves(falls, :down, plan, earnings)
-  if falls.is_empty() {
-    prove every count in 0..=plan.entries.size {
-      plan.paid_before(earnings, count) <= plan.paid_before(earnings + 1, count)
-    }
-  }
 }

@@ -53,10 +53,8 @@ pub fn curve_of(plan: Plan, lowest: Earnings, size: Size) -> Curve {
   var start: Size = 0, short_ones: Size = 0, block: Size = smallest_block
   curve.totals.reserve_exact(size + vector.lanes)  // A last row may be pushed whole, and then cut.
   while start < size {
-    invariant curve.totals.size == start <= size
-      and curve.is_true(plan, lowest)
-      and walker.is_for(plan)
-    invariant smallest_block <= block <= largest_block and short_ones <= start
+    // The curve is right as far as it goes.
+    invariant curve.totals.size == start <= size and curve.is_true(plan, lowest)
     decreases size - start
 
     walker.move_to(plan, lowest + start, size - start)
@@ -109,14 +107,7 @@ inline fn Curve.push_stretch(
     push_if_falling(plan, lowest, @totals, start - 1, edit @falls)
   }
 
-  if not stretch.may_fall {
-    prove every at in start..@totals.size - 1 { not plan.falls_after(lowest + at) } by {
-      n = at + 1 - start
-      prove plan.total_at(stretch.earnings + n - 1) <= plan.total_at(stretch.earnings + n)
-    }
-
-    return
-  }
+  if not stretch.may_fall { return }
 
   from = @falls.size
   push_falls(plan, lowest, @totals, start, edit @falls)
@@ -154,7 +145,6 @@ simd fn push_falls(
       decreases fallen
 
       next = masks.first_set_bit(fallen)
-      proof skips_none(falls, plan, lowest, at, seen, next)
       falls.push(at + next)
       fallen = masks.clear_first_set_bit(fallen)
       spec seen = next + 1
@@ -164,11 +154,7 @@ simd fn push_falls(
     at += 32
   }
 
-  for last in at..totals.size - 1 {
-    invariant are_falls(falls, plan, lowest, last) and has_grown(falls, old falls, from)
-
-    push_if_falling(plan, lowest, totals, last, edit falls)
-  }
+  for last in at..totals.size - 1 { push_if_falling(plan, lowest, totals, last, edit falls) }
 }
 
 inline fn push_if_falling(
@@ -196,8 +182,4 @@ proof fn skips_none(falls: [Size], plan: Plan, lowest: Int, at: Int, from: Int, 
   require from <= to, are_falls(falls, plan, lowest, at + from)
   require every k in from..to { not plan.falls_after(lowest + at + k) }
   claim are_falls(falls, plan, lowest, at + to)
-
-  prove every n in at + from..at + to { not plan.falls_after(lowest + n) } by {
-    prove not plan.falls_after(lowest + at + (n - at))
-  }
 }

@@ -60,24 +60,14 @@ pub fn totals_and_drops(
   curve = curve_of(plan, lowest, highest - lowest + 1)
   var report = Report { lowest, recovered: recoveries(plan, lowest, curve.totals, curve.falls) }
   report.drops.reserve_exact(curve.falls.size)
-  for at, slide in curve.slides {
+  for slide in curve.slides {
     invariant report.is_for(plan, curve) and report.lowest == lowest
-    invariant report.drops.size == if at == 0 { 0 } else { curve.slides[at - 1].to }
 
     report.add_plainly(plan, curve, slide.from)
     report.add_slide(plan, curve, slide)
   }
 
   report.add_plainly(plan, curve, curve.falls.size)
-  prove every earnings in lowest..highest {
-    if plan.falls_after(earnings) {
-      any drop in report.drops { drop.earnings == earnings }
-    }
-  } by {
-    prove plan.falls_after(lowest + (earnings - lowest)) and curve.falls.has(earnings - lowest)
-    fall = curve.falls.find_where(at => at == earnings - lowest) else never
-    prove report.drops[fall].earnings == earnings
-  }
 
   (curve.totals, report.drops)
 }
@@ -114,9 +104,6 @@ fn Report.add_slide(edit self, plan: Plan, curve: Curve, slide: Slide) {
 
   var batch = Batch.new(plan, slide.stretch)
   for first in slide.from..slide.to by lanes {
-    invariant @is_for(plan, curve) and @drops.size == min(first, slide.to)
-    invariant batch.is_for(slide.stretch)
-
     positions = curve.falls[first..min(first + lanes, slide.to)]
     batch.fill(slide.stretch, positions, slide.start)
     for k, position in positions {

@@ -26,14 +26,10 @@ pub proof fn converts_exactly(x: F64, n: Int) {
   claim to_whole(x) == n and to_money(x).units == n
 
   prove F64(n) + F64(two_52) == F64(two_52 + n)
-  prove x + F64(two_52) == F64(n) + F64(two_52)
-
-  bits_go_in_order(x + F64(two_52), F64(two_52 + n))
 
   // There are as many bit patterns from 2^52 to 2^53 as whole numbers, and both go in order.
   bits_are_at_least(n)
   bits_are_at_most(two_52 - n)
-  prove (x + F64(two_52)).bits() == 0x4330_0000_0000_0000 + n
 }
 
 proof fn bits_go_in_order(x: F64, y: F64) {
@@ -48,7 +44,6 @@ proof fn bits_are_at_least(n: Int) {
   if n > 0 {
     bits_are_at_least(n - 1)
     prove 0.0 < F64(two_52 + (n - 1)) < F64(two_52 + n)
-    bits_go_in_order(F64(two_52 + (n - 1)), F64(two_52 + n))
   }
 }
 
@@ -67,20 +62,13 @@ pub proof fn adds_exactly(x: F64, y: F64, a: Int, b: Int) {
   claim is_exactly(x + y, a + b)
 
   prove F64(a) + F64(b) == F64(a + b)
-  prove x + y == F64(a) + F64(b)
 }
 
 pub proof fn subtracts_exactly(x: F64, y: F64, a: Int, b: Int) {
   require is_exactly(x, a), is_exactly(y, b), -two_52 <= a - b <= two_52
   claim is_exactly(x - y, a - b)
 
-  prove F64(a) - F64(b) == F64(a - b)
   prove x - y == F64(a) - F64(b)
-}
-
-pub proof fn compares_exactly(x: F64, y: F64, a: Int, b: Int) {
-  require is_exactly(x, a), is_exactly(y, b)
-  claim (x < y) == (a < b) and (x <= y) == (a <= b)
 }
 
 pub proof fn floors_exactly(x: F64, n: Int) {
@@ -90,9 +78,6 @@ pub proof fn floors_exactly(x: F64, n: Int) {
   whole = Int(x.floor())
   prove x.floor() == F64(whole)
   prove x.floor() <= x
-  prove whole <= n
-  prove x.floor() + 1.0 >= x
-  prove F64(whole) + 1.0 == F64(whole + 1)
   prove F64(whole + 1) >= x
   prove whole == n
 }

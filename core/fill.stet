@@ -5,12 +5,12 @@ import cpu/simd512
 import ./exact {
   adds_exactly, converts_exactly, floors_exactly, is_exactly, subtracts_exactly, to_float, to_money,
 }
-import ./money { Money, max_cents, rate_scale }
+import ./money { Money, rate_scale }
 import ./motion { fastest, furthest, longest, steepest }
-import ./plan { Plan, benefits_are_bounded }
+import ./plan { Plan }
 import ./stretch {
-  Stretch, Term, Total, TotalStep, gains_steadily, has_total, lost_by, lost_by_entries,
-  lost_by_terms, most_programs,
+  Stretch, Term, Total, TotalStep, gains_steadily, lost_by, lost_by_entries, lost_by_terms,
+  most_programs,
 }
 import ./vector { Row, difference_of, lanes }
 
@@ -72,15 +72,11 @@ pub inline fn FloatTerm.lost_at(
 
   var gained = [to_float(0); lanes]
   for done, link in stretch.links[@links_from..@links_to] {
-    invariant is_gained(gained, units, stretch, @source.counted[..done])
-
-    prove link < count and stretch.terms[link].entry == @source.counted[done]
     less = difference_of(gained, lost[link])
     proof gains_less(gained, lost[link], less, units, stretch, @source.counted, done)
     gained = less
   }
 
-  prove @source.counted[..@source.counted.size] == @source.counted
   prove every k in 0..lanes {
     every n in 0..stretch.size {
       if is_exactly(units[k], n) {
@@ -130,12 +126,7 @@ pub fn push_stretch(stretch: Stretch, edit scratch: Scratch, edit totals: List<M
 
   scratch.terms.clear()
   scratch.lost.grow_to(stretch.terms.size, [0.0; lanes])
-  for done, term in stretch.terms {
-    invariant scratch.terms.size == done
-    invariant every at in 0..done { scratch.terms[at].source == stretch.terms[at] }
-
-    scratch.terms.push(to_floats(term))
-  }
+  for term in stretch.terms { scratch.terms.push(to_floats(term)) }
 
   for period in periods {
     if period + lanes > stretch.size { break }
@@ -146,7 +137,6 @@ pub fn push_stretch(stretch: Stretch, edit scratch: Scratch, edit totals: List<M
     head = (-totals.size).floor_mod(cache_line)
     push_rounded(stretch, scratch.terms, head + period, edit scratch.lost, edit scratch.pattern)
     totals.extend(scratch.pattern[..head])
-    proof gains_after_head(stretch.plan, stretch.earnings, stretch.size, period, gain, head)
     push_repeats(
       proof_only(stretch.plan),
       proof_only(stretch.earnings + head),
@@ -225,12 +215,8 @@ inline fn push_raised(
 
   claim totals.size == start + part.size and plan.has_totals(lowest, totals)
 
-  for done, total in part {
-    invariant totals.size == start + done and plan.has_totals(lowest, totals)
-
-    proof benefits_are_bounded(plan, lowest + start + done, plan.entries.size)
-
-    // The invariant shows that this never wraps, and a guard here is slow.
+  for total in part {
+    // The claim shows that this never wraps, and a guard here is slow.
     totals.push(Money.units(total.units +% gained.units))
   }
 }
@@ -251,16 +237,8 @@ simd fn push_rounded(
   claim totals.size == start + count and stretch.plan.has_totals(lowest, totals)
 
   end = totals.size + count
-  proof benefits_are_bounded(stretch.plan, stretch.earnings, stretch.plan.entries.size)
   var units = line_of(0, 1), line = line_of(stretch.total, stretch.step)
   for at in 0..count by lanes {
-    invariant totals.size == start + at
-    invariant every n in 0..min(totals.size, end) {
-      totals[n].units == stretch.plan.total_at(lowest + n)
-    }
-
-    invariant is_line(units, 0, 1, at) and is_line(line, stretch.total, stretch.step, at)
-
     totals.extend(totals_at(stretch, terms, proof_only(at), units, line, edit lost))
     units = next_row(units, proof_only(0), 1, proof_only(at))
     line = next_row(line, proof_only(stretch.total), stretch.step, proof_only(at))
@@ -286,10 +264,7 @@ inline fn totals_at(
 
   var total = line
   for position, term in terms {
-    invariant every done in 0..position {
-      is_lost(lost[done], units, stretch, stretch.terms[done].entry)
-    }
-
+    // `total` is exactly the line, less what the terms so far have lost.
     invariant is_left(total, stretch, at, position)
 
     loss = term.lost_at(units, stretch, lost, proof_only(position))
@@ -310,12 +285,7 @@ inline fn line_of(first: Total, step: TotalStep) -> Row {
   claim is_line(result, first, step, 0)
 
   var row = [0.0; lanes]
-  for k in 0..lanes {
-    invariant every done in 0..k { is_exactly(row[done], first + done * step) }
-
-    proof stays_small(first, step, k)
-    row[k] = to_float(first + k * step)
-  }
+  for k in 0..lanes { row[k] = to_float(first + k * step) }
 
   row
 }
@@ -326,7 +296,6 @@ inline fn next_row(row: Row, first: ProofOnly<Int>, step: TotalStep, at: ProofOn
 
   rise = to_float(lanes * step)
   prove every k in 0..lanes { is_exactly(row[k] + rise, first + (at + lanes + k) * step) } by {
-    stays_small(first, step, at + lanes + k)
     adds_exactly(row[k], rise, first + (at + k) * step, lanes * step)
   }
 

@@ -68,12 +68,8 @@ pub proof fn allows_what_is_lost(income: Motion, rate: GentleRate, n: Int, rise:
   require -rate_scale < lost * rate_scale - rise * rate < rate_scale
   claim income.withdrawn_at(rate).allows(-lost, n)
 
-  slope = income.slope * rate / rate_scale
   error = rise * fine - n * income.slope
   prove -income.wobble * rate <= error * rate <= income.wobble * rate
-  rest = income.slope * rate - slope * rate_scale
-  prove -rate_scale * longest <= n * rest <= rate_scale * longest
-  prove rise * rate * fine - n * slope * rate_scale == error * rate + n * rest
 }
 
 // How many incomes in a row, up to `most`, surely leave this one on its piece. If it doesn't
@@ -91,19 +87,11 @@ pub fn Motion.length_inside(self, piece: Piece, income: Income, most: Length) ->
   (ahead, behind) = if @slope >= 0 { (above, below) } else { (below, above) }
   speed = @slope.abs()
   if ahead < speed or behind + speed < 0 { return 1 }
-  length = if speed == 0 { most } else { min(most, 1 + ahead / speed) }
-
-  prove every n in 1..length { speed <= n * speed <= ahead } by { fits(n, speed, ahead) }
-  length
+  if speed == 0 { most } else { min(most, 1 + ahead / speed) }
 }
 
 // Every change that it allows in `n` units leaves the income on its piece, and isn't too far.
 pub spec fn Motion.has_room(self, piece: Piece, income: Int, n: Int) -> Bool {
   n * @slope + @wobble <= min(piece.to - income, furthest) * fine
     and -n * @slope + @wobble <= min(income - piece.from, furthest) * fine
-}
-
-proof fn fits(n: Int, speed: Int, room: Int) {
-  require n >= 1, room >= 0, speed == 0 or (speed > 0 and n <= room / speed)
-  claim speed <= n * speed <= room
 }

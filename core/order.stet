@@ -46,7 +46,6 @@ pub fn order_of(needs: [List<Size>]) -> Order fails Circle {
     invariant path.is_empty()
       and are_marks(marks, needs, nodes, path)
       and are_met(met, needs, marks)
-    invariant every node in 0..root { marks[node] is :placed(_) }
     invariant unseen == marks.count(mark => mark is :unseen)
 
     if marks[root] is not :unseen { continue }

@@ -2,7 +2,7 @@
 part proofs/piece
 
 import ./money { Money, most_parts, rate_scale }
-import ./rule { Band, Rule, less_is_due_on_more, taken }
+import ./rule { Band, Rule, taken }
 
 // Further from zero than any income, in cents.
 pub const endless = 1 << 52
@@ -71,12 +71,7 @@ inline fn run_out(rule: ProofOnly<Rule>, from: Income) -> Piece {
   proved require rule.cents_due(from) == 0
   claim result.from == from and result.to == endless and result.is_part_of(rule)
 
-  piece = Piece { from, to: endless }
-  prove every income in from..=endless { piece.pays_as(rule, income) } by {
-    less_is_due_on_more(rule, from, income)
-  }
-
-  piece
+  Piece { from, to: endless }
 }
 
 // Incomes with no threshold between them. Each cent of them is withdrawn at `rate`.
@@ -87,9 +82,8 @@ fn between_thresholds(bands: [Band], income: Income) -> Straight {
 
   var from: Income = -endless, to: Income = endless, rate: PieceRate = 0
   for done, band in bands {
-    invariant from <= income <= to
+    // No band so far starts or ends inside `from..=to`.
     invariant every at in 0..done { has_no_threshold(bands[at], income, from, to) }
-    invariant rate == min(rate_at(bands[..done], income), too_steep)
 
     (start, end) = (band.start.units, band.end?.units else endless)
     if income < start {

@@ -45,10 +45,6 @@ pub fn Plan.payments(self, earnings: Earnings) -> List<Amount> {
   var paid = List<Amount>()
   paid.reserve(@entries.size)
   for at, entry in @entries {
-    invariant paid.size == at
-    invariant every done in 0..at { paid[done].units == @paid_at(earnings, done) }
-    invariant paid.sum(amount => amount.units) == @paid_before(earnings, at)
-
     proof counts_what_was_paid(self, earnings, at, paid)
     paid.push(entry.rule.payment(@counted_income(entry, earnings, paid)))
   }

@@ -65,9 +65,7 @@ pub fn rule_for(program: Program, household: Household) -> Rule fails HouseholdE
   if program.income_limit is some(limit) { rule.limit = amount_for(limit, household, program.name) }
 
   for done, withdrawal in program.withdrawals {
-    invariant has_figures_of(rule, program, household)
     invariant are_bands_of(rule.bands, program.withdrawals[..done], household)
-    invariant are_rising(program.withdrawals[..done], household)
 
     start = amount_for(withdrawal.above, household, program.name)
     if edit rule.bands.last() is some(previous) {

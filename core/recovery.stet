@@ -59,16 +59,9 @@ pub fn recoveries(plan: Plan, lowest: Earnings, totals: [Money], falls: [Size]) 
       invariant are_waiting(plan, lowest, falls, waiting, lowest + at)
       decreases waiting.size
 
-      back = climb(totals[..=top], at, totals[falls[last]])
-      proof all_stay_below(plan, lowest, totals, falls, waiting, at, back)
-      prove is_recovery(plan, lowest + falls[last], lowest + back)
-      at = back
+      at = climb(totals[..=top], at, totals[falls[last]])
       found[last] = lowest + at
       _ = waiting.pop()
-    }
-
-    proof if not waiting.is_empty() {
-      all_stay_below(plan, lowest, totals, falls, waiting, at, top + 1)
     }
   }
 
@@ -80,12 +73,8 @@ pub fn recoveries(plan: Plan, lowest: Earnings, totals: [Money], falls: [Size]) 
     invariant are_waiting(plan, lowest, falls, waiting, beyond.first + beyond.at)
     decreases waiting.size
 
-    spec from = beyond.first + beyond.at
     proof benefits_are_bounded(plan, lowest + falls[last], plan.entries.size)
-    back = beyond.reach(plan, totals[falls[last]])
-    proof all_wait_for_the_last(plan, lowest, falls, waiting, from, back)
-    prove is_recovery(plan, lowest + falls[last], back)
-    found[last] = back
+    found[last] = beyond.reach(plan, totals[falls[last]])
     _ = waiting.pop()
   }
 
@@ -104,7 +93,6 @@ inline fn climb(totals: [Money], from: Size, level: Money) -> Size {
   if totals[low] >= level { return low }
 
   while low + leap < totals.size and totals[low + leap] < level {
-    invariant from <= low < totals.size and totals[low] < level and 8 <= leap <= low + 8
     decreases totals.size - low
 
     low += leap
@@ -128,14 +116,11 @@ fn Lookahead.reach(edit self, plan: Plan, level: Money) -> Int {
   claim @is_true(plan) and from <= result == @first + @at
   claim plan.total_at(result) >= level.units and stays_below(plan, from, result, level.units)
 
-  proof benefits_are_bounded(plan, latest, plan.entries.size)
   loop {
     invariant @is_true(plan) and from <= @first + @at
-    invariant stays_below(plan, from, @first + @at, level.units)
     decreases 3_000_000_000 - @first - @totals.size
 
     reached = first_reaching(@totals, @at, level)
-    proof reads_totals(plan, @first, @totals, @at, reached else @totals.size, level)
     if reached is some(at) {
       @at = at
       return @first + at

@@ -32,10 +32,7 @@ pub fn Rule.withdrawn(self, income: Money) -> Parts {
 
   full = @amount.units * rate_scale
   var withdrawn: Parts = 0
-  for at, band in @bands {
-    invariant withdrawn == min(taken(@bands[..at], income.units), full)
-    invariant withdrawn <= full
-
+  for band in @bands {
     top = if band.end is some(end) and end < income { end } else { income }
     if top > band.start {
       withdrawn = Int(min(withdrawn + i128((top - band.start).units) * band.rate.units, full))
@@ -68,9 +65,4 @@ pub spec fn Band.cents_inside(self, income: Int) -> Int {
 pub proof fn more_income_never_pays_more(rule: Rule, low: Money, high: Money) {
   require low <= high
   claim rule.payment(high) <= rule.payment(low)
-}
-
-pub proof fn less_is_due_on_more(rule: Rule, low: Int, high: Int) {
-  require low <= high
-  claim rule.cents_due(high) <= rule.cents_due(low)
 }

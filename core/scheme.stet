@@ -3,7 +3,7 @@ part proofs/scheme
 
 import ./money { Amount, max_cents }
 import ./order { Circle, order_of }
-import ./plan { Entry, Plan, counts_earlier_ones }
+import ./plan { Entry, Plan }
 import ./program { Household, HouseholdError, Program, is_rule_for, rule_for }
 
 pub type Scheme { placed: List<Placed> }
@@ -87,7 +87,6 @@ pub fn Scheme.new(programs: [Program]) -> Scheme fails SchemeError {
     placed.push(Placed { program: programs[node], counts })
   }
 
-  prove every node, program in programs { placed[order.positions[node]].program == program }
   Scheme { placed }
 }
 
@@ -198,12 +197,10 @@ pub fn plan_for(scheme: Scheme, household: Household) -> Plan fails HouseholdErr
   for done, each in scheme.placed {
     invariant entries.size == done
     invariant every at, entry in entries { scheme.placed[at].comes_to(entry, household) }
-    invariant every at in 0..done { scheme.placed[at].program.suits(household) }
     invariant all_benefits.units == full_amounts(scheme.placed[..done], household)
     invariant all_benefits.units == entries.sum(entry => entry.rule.amount.units)
 
     rule = rule_for(each.program, household)
-    proof full_amounts_only_grow(scheme.placed, done + 1, household)
     all_benefits = Amount.of(all_benefits + rule.amount) else fail :benefits_too_large
     entries.push(Entry { name: each.program.name, counts: each.counts, rule })
   }

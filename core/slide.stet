@@ -2,13 +2,13 @@
 // one drop, and only the programs that move in the stretch are worked out.
 part proofs/slide
 
-import ./changes { Change, Changes, Way, are_moves, describes, is_listed_before, is_over_limit }
+import ./changes { Change, Changes, Way, are_moves, describes, is_listed_before }
 import ./exact { adds_exactly, converts_exactly, is_exactly, subtracts_exactly, to_float, to_money }
 import ./fill { FloatTerm, is_lost, to_floats }
 import ./money { Amount }
 import ./plan { Plan }
 import ./ranking { Keys, has_key, insert, is_inserted, is_sorted }
-import ./stretch { Stretch, Term, has_entry, lost_by, stays_fixed }
+import ./stretch { Stretch, Term, lost_by }
 import ./vector { Row, lanes }
 
 // The lanes are sorted in a time that goes with the square of the programs that move.
@@ -124,14 +124,9 @@ fn rank_by_name(edit movers: [Mover]) {
 
   order = movers.sorted_indexes((a, b) => a.name < b.name)
   for rank, at in order {
-    invariant every other, mover in movers { mover.is_like(before[other]) }
     invariant every done in 0..rank { movers[order[done]].rank == done }
 
     movers[at].rank = rank
-  }
-
-  prove every at, mover in movers { mover.rank < order.size and order[mover.rank] == at } by {
-    prove order.has(at)
   }
 }
 
@@ -157,11 +152,6 @@ pub simd fn Batch.fill(edit self, stretch: Stretch, positions: [Size], start: Si
     invariant @payments.size == at and @lost_before.size == @lost_after.size == @movers.size
     invariant have_lost(@lost_before, units, stretch, at)
       and have_lost(@lost_after, next, stretch, at)
-    invariant every done, paid in @payments {
-      every k in 0..lanes {
-        paid.are_around(stretch, @movers[done].term.source.entry, k, steps[k])
-      }
-    }
 
     before = mover.pay(stretch, proof_only(steps), proof_only(0), units, at, edit @lost_before)
     after = mover.pay(stretch, proof_only(steps), proof_only(1), next, at, edit @lost_after)
@@ -197,7 +187,6 @@ inline fn Mover.pay(
       == stretch.plan.paid_at(stretch.earnings + steps[k] + offset, @term.source.entry)
   }
 
-  proof is_a_term(stretch, at)
   loss = @term.lost_at(units, stretch, lost, proof_only(min(at, stretch.terms.size)))
   lost[at] = loss
   prove every k in 0..lanes {
@@ -230,7 +219,6 @@ inline fn list_keys(movers: [Mover], payments: [Payments], edit listed: List<Key
 
     spec before = listed
     insert(keys, edit listed)
-    prove is_inserted(listed, before, 0, keys[0])
     prove every k in 0..lanes { are_listed(listed, movers, payments, k) } by {
       lists_one_more(listed, before, movers, payments, k)
     }
@@ -243,9 +231,7 @@ inline fn count_from(listed: [Keys], least: Int) -> [Int; lanes] {
   claim every k in 0..lanes { counts_from(listed, k, least, result[k]) }
 
   var counts = [0; lanes]
-  for at, keys in listed {
-    invariant every k in 0..lanes { counts_from(listed[..at], k, least, counts[k]) }
-
+  for keys in listed {
     var more = [0; lanes]
     for k in 0..lanes { more[k] = counts[k] + Int(keys[k] >= least) }
     counts = more

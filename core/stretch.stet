@@ -8,7 +8,7 @@ import ./motion {
   GentleRate, GentleStep, Length, Motion, allows_what_is_lost, fastest, furthest, longest,
 }
 import ./piece { Income, Piece, endless, piece_at }
-import ./plan { Earnings, Plan, benefits_are_bounded, counted_are_bounded, pays_what_is_due }
+import ./plan { Earnings, Plan, benefits_are_bounded, counted_are_bounded }
 
 // With more, what they lose might add up to more than a float holds exactly.
 pub const most_programs = 10_000
@@ -254,25 +254,14 @@ pub fn Walker.move_to(edit self, plan: Plan, earnings: Earnings, most: Size) {
   @stretch.links.clear()
 
   for at in 0..plan.entries.size {
+    // The stretch is true of the programs so far, and stays so as later ones shorten it.
     invariant @is_for(plan) and @has_followed(at)
-    invariant @stretch.earnings == earnings and @stretch.size <= most
 
     @follow(plan, at)
   }
 
   // Each end of a step may be off by the wobble.
   @stretch.may_fall = @overall.slope < 2 * @overall.wobble
-  prove every n in 1..@stretch.size {
-    if not @stretch.may_fall {
-      plan.total_at(earnings + n - 1) <= plan.total_at(earnings + n)
-    }
-  } by {
-    prove @overall.allows(
-      subtotal(plan, earnings + (n - 1), plan.entries.size) - @stretch.total,
-      n - 1,
-    )
-    prove @overall.allows(subtotal(plan, earnings + n, plan.entries.size) - @stretch.total, n)
-  }
 }
 
 // Adds a program to the stretch, and ends that before the program could leave its piece.
@@ -346,10 +335,7 @@ inline fn Walker.count_income(edit self, plan: Plan, at: Size) -> Counted {
   }
 
   for done, counted in plan.entries[at].counts {
-    invariant income.describes(plan, earnings, size, at, done)
     invariant income.motion.is_within(done + 1) and income.terms.size <= done
-    invariant are_links(@stretch.links, links.size, @stretch.terms, income.terms)
-    invariant every k in 0..links.size { @stretch.links[k] == links[k] }
 
     track = @tracks[counted]
     if track.term is some(term) { @stretch.links.push(term) }

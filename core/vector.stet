@@ -6,12 +6,11 @@
 part proofs/vector
 
 import ./exact {
-  adds_exactly, compares_exactly, converts_exactly, floors_exactly, is_exactly, subtracts_exactly,
-  to_float, to_money,
+  adds_exactly, converts_exactly, floors_exactly, is_exactly, subtracts_exactly, to_float, to_money,
 }
 import ./money { Money, max_cents, most_parts, rate_scale }
-import ./plan { Earnings, Plan, benefits_are_bounded, counted_are_bounded, pays_what_is_due }
-import ./rule { Band, Rule, less_is_due_on_more, taken }
+import ./plan { Earnings, Plan, benefits_are_bounded, counted_are_bounded }
+import ./rule { Band, Rule, taken }
 
 // A program's steps each wait for the last, so it takes several vectors to keep the processor busy.
 // This was faster than 8, 16 or 128.
@@ -36,8 +35,6 @@ pub fn fill_curve(plan: Plan, lowest: Earnings, edit totals: [Money]) {
 
   rules = plan.entries.map(entry => to_floats(entry.rule))
   for start in 0..totals.size by block {
-    invariant plan.has_totals(lowest, totals[..min(start, totals.size)])
-
     end = min(start + block, totals.size)
     fill_rows(plan, rules, lowest + start, edit totals[start..end])
   }
@@ -77,9 +74,6 @@ simd fn fill_rows(plan: Plan, rules: [FloatRule], lowest: Earnings, edit totals:
   is_paying = still_paying(plan, lowest)
   var paid = List.filled(rules.size, [0.0; lanes]), at: Size = 0
   while at < totals.size {
-    invariant paid.size == rules.size
-    invariant every n in 0..min(at, totals.size) { totals[n].units == plan.total_at(lowest + n) }
-
     proof spent_for_good(is_paying, plan, lowest, lowest + at)
     row = evaluate_row(plan, rules, is_paying, lowest + at, edit paid)
     prove every k in 0..lanes { to_money(row[k]).units == plan.total_at(lowest + at + k) } by {
@@ -114,10 +108,6 @@ inline fn evaluate_row(
   own = to_float(plan.own_income(first).units)
   var total = incomes_from(own, proof_only(plan.own_at(first)))
   for at, rule in rules {
-    invariant every done in 0..at {
-      if is_paying[done] { is_paid(paid[done], plan, first, done) }
-    }
-
     invariant every k in 0..lanes {
       is_exactly(total[k], plan.own_at(first + k) + plan.paid_before(first + k, at))
     }
@@ -240,7 +230,6 @@ inline fn payments(
   prove every k in 0..lanes {
     is_exactly(rule.payment(income[k], withdrawn[k]), plan.paid_at(first + k, at))
   } by {
-    pays_what_is_due(plan, first + k, at)
     pays_exactly(rule, plain, income[k], plan.income_at(first + k, at), withdrawn[k])
   }
 

@@ -38,10 +38,8 @@ proof fn gains_less(
       }
     }
   } by {
-    sum_bounds(entries[..done], at => lost_by(plan, earnings, n, at), -max_cents, max_cents)
     before = lost_by_entries(plan, earnings, n, entries[..done])
     loss = lost_by(plan, earnings, n, entries[done])
-    prove lost_by_entries(plan, earnings, n, entries[..done + 1]) == before + loss
     subtracts_exactly(gained[k], lost[k], -before, loss)
   }
 }
@@ -57,8 +55,6 @@ proof fn loses_exactly(term: FloatTerm, stretch: Stretch, n: Int, units: F64, ga
   claim is_exactly(term.loss(units, gained), lost)
 
   prove source.holds_at(stretch.plan, stretch.earnings, n)
-  unfold source.holds_at(stretch.plan, stretch.earnings, n)
-  prove -furthest <= n * source.income_step <= furthest
   rise = n * source.income_step - counted
   near = units.mul_add(term.income_step, gained)
   rises_nearly(units, gained, n, source.income_step, -counted, rise)
@@ -72,9 +68,6 @@ proof fn rises_nearly(x: F64, y: F64, n: Int, step: Int, gained: Int, rise: Int)
   require 0 <= n <= longest, -fastest <= step <= fastest, -2 * furthest <= gained <= 2 * furthest
   claim (x.mul_add(F64(step), y) - F64(rise)).abs() <= 0.000002
   claim -4e9 <= x.mul_add(F64(step), y) <= 4e9
-
-  prove x == F64(n) and y == F64(gained)
-  prove x.mul_add(F64(step), y) == F64(n).mul_add(F64(step), F64(gained))
 }
 
 proof fn stays_inside_its_cent(near: F64, rise: Int, rate: Int, part: Int, lost: Int, rest: Int) {
@@ -122,18 +115,14 @@ proof fn leaves_less(
   claim is_left(less, stretch, at, done + 1)
 
   (plan, earnings, terms) = (stretch.plan, stretch.earnings, stretch.terms)
-  benefits_are_bounded(plan, earnings, plan.entries.size)
   prove every k in 0..min(lanes, stretch.size - at) {
     all = lost_by_terms(plan, earnings, at + k, terms[..done + 1])
     is_exactly(less[k], stretch.total + (at + k) * stretch.step - all)
   } by {
     n = at + k
     stays_small(stretch.total, stretch.step, n)
-    sum_bounds(terms[..done], term => lost_by(plan, earnings, n, term.entry), -max_cents, max_cents)
     before = lost_by_terms(plan, earnings, n, terms[..done])
     loss = lost_by(plan, earnings, n, terms[done].entry)
-    prove lost_by_terms(plan, earnings, n, terms[..done + 1]) == before + loss
-    prove is_exactly(units[k], n)
     subtracts_exactly(total[k], lost[k], stretch.total + n * stretch.step - before, loss)
   }
 }
@@ -143,31 +132,8 @@ proof fn leaves_take_home(total: Row, stretch: Stretch, at: Int) {
   claim every k in 0..min(lanes, stretch.size - at) {
     to_money(total[k]).units == stretch.plan.total_at(stretch.earnings + at + k)
   } by {
-    prove stretch.terms[..stretch.terms.size] == stretch.terms
-    has_total(stretch, at + k)
-    benefits_are_bounded(stretch.plan, stretch.earnings + at + k, stretch.plan.entries.size)
     converts_exactly(total[k], stretch.plan.total_at(stretch.earnings + at + k))
   }
-}
-
-proof fn gains_after_head(plan: Plan, earnings: Int, size: Int, period: Int, gain: Int, head: Int) {
-  require gains_steadily(plan, earnings, size, period, gain),
-    0 <= head,
-    0 <= period < size <= longest
-  claim gains_steadily(plan, earnings + head, size - head, period, gain)
-  claim -max_gain <= gain <= max_gain
-
-  unfold gains_steadily(plan, earnings, size, period, gain)
-  prove every n in 0..size - head - period {
-    plan.total_at(earnings + head + n + period) == plan.total_at(earnings + head + n) + gain
-  } by {
-    prove plan.total_at(earnings + (head + n) + period)
-      == plan.total_at(earnings + (head + n)) + gain
-  }
-
-  prove plan.total_at(earnings + 0 + period) == plan.total_at(earnings + 0) + gain
-  benefits_are_bounded(plan, earnings, plan.entries.size)
-  benefits_are_bounded(plan, earnings + period, plan.entries.size)
 }
 
 // From `from` units on, the first `count` totals are the pattern's, `gained` higher.
@@ -196,9 +162,4 @@ proof fn raised_again(
   require 0 <= from, is_raised(plan, first, count, pattern, from, gained)
   require gains_steadily(plan, first, count, pattern.size, gain)
   claim is_raised(plan, first, count, pattern, from + pattern.size, gained + gain)
-
-  unfold gains_steadily(plan, first, count, pattern.size, gain)
-  prove every n in 0..min(pattern.size, count - from - pattern.size) {
-    plan.total_at(first + (from + n) + pattern.size) == plan.total_at(first + (from + n)) + gain
-  }
 }

@@ -33,8 +33,6 @@ proof fn takes_evenly(bands: [Band], income: Int, from: Int, to: Int, at: Int) {
     takes_evenly(rest, income, from, to, at)
     prove last.cents_inside(at) * last.rate.units
       == last.cents_inside(from) * last.rate.units + rate_of(last, income) * (at - from)
-    prove bands == rest + [last]
-    prove rate_at(bands, income) == rate_at(rest, income) + rate_of(last, income)
   }
 }
 
@@ -44,10 +42,7 @@ proof fn runs_out_after(rule: Rule, straight: Straight, income: Int, left: Int, 
   require last_paid == straight.from + left / straight.rate, last_paid < straight.to
   claim rule.cents_due(last_paid + 1) == 0
 
-  cents = last_paid + 1 - straight.from
   takes_evenly(rule.bands, income, straight.from, straight.to, last_paid + 1)
-  prove straight.rate * cents > left
-  prove rate_at(rule.bands, income) * cents >= straight.rate * cents
 }
 
 proof fn follows_the_rule(rule: Rule, straight: Straight, income: Int, left: Int, piece: Piece) {
@@ -60,10 +55,6 @@ proof fn follows_the_rule(rule: Rule, straight: Straight, income: Int, left: Int
   claim piece.is_part_of(rule)
 
   prove every at in piece.from..=piece.to { piece.pays_as(rule, at) } by {
-    cents = at - piece.from
     takes_evenly(rule.bands, income, straight.from, straight.to, at)
-    prove piece.rate * cents <= left
-    prove piece.rate == rate_at(rule.bands, income) or cents == 0
-    prove taken(rule.bands, at) == taken(rule.bands, piece.from) + piece.rate * cents
   }
 }

@@ -4,8 +4,6 @@ part of plan
 pub proof fn pays_what_is_due(plan: Plan, earnings: Int, at: Int) {
   require 0 <= at < plan.entries.size
   claim plan.paid_at(earnings, at) == plan.entries[at].rule.cents_due(plan.income_at(earnings, at))
-
-  unfold plan.paid_at(earnings, at)
 }
 
 pub proof fn counts_what_was_paid(plan: Plan, earnings: Int, at: Int, paid: [Amount]) {
@@ -17,12 +15,7 @@ pub proof fn counts_what_was_paid(plan: Plan, earnings: Int, at: Int, paid: [Amo
   claim plan.paid_at(earnings, at) == entry.rule.cents_due(plan.income_at(earnings, at))
   claim plan.income_at(earnings, at) <= plan.own_at(earnings) + max_cents
 
-  pays_what_is_due(plan, earnings, at)
   counted_are_bounded(plan, earnings, at, entry.counts.size)
-  prove every count in 0..=entry.counts.size {
-    entry.counts[..count].sum(counted => paid.get(counted)?.units else 0)
-      == plan.counted_before(earnings, at, count)
-  }
 }
 
 // However many programs there are, they pay at most `max_cents` in all.
@@ -31,8 +24,6 @@ pub proof fn benefits_are_bounded(plan: Plan, earnings: Int, count: Int) {
   claim 0 <= plan.paid_before(earnings, count) <= max_cents
 
   pays_at_most_full_amounts(plan, earnings, count)
-  prove plan.entries == plan.entries[..count] + plan.entries[count..]
-  sum_join(plan.entries[..count], plan.entries[count..], entry => entry.rule.amount.units)
 }
 
 proof fn pays_at_most_full_amounts(plan: Plan, earnings: Int, count: Int) {
@@ -68,6 +59,5 @@ proof fn some_are_at_most_all(positions: [Size], values: [Int]) {
     rest = positions[..positions.size - 1]
     others = values.with_item_at(last, 0)
     some_are_at_most_all(rest, others)
-    sum_same(rest, at => values.get(at) else 0, at => others.get(at) else 0)
   }
 }

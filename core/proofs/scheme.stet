@@ -28,28 +28,10 @@ proof fn names_a_circle(programs: [Program], needs: [List<Size>], circle: Circle
 
   nodes = circle.nodes
   counts_what_it_needs(programs, needs, nodes[nodes.size - 1], nodes[0])
-  prove every at in 1..names.size { is_link(programs, names[at - 1], names[at]) } by {
-    counts_what_it_needs(programs, needs, nodes[at - 1], nodes[at])
-  }
 }
 
 // Ranks would have to fall all the way round.
 proof fn has_no_ranks(programs: [Program], needs: [List<Size>], circle: Circle, ranks: [Int]) {
   require are_dependencies(needs, programs), circle.is_in(needs)
   claim not are_ranked(programs, ranks)
-
-  nodes = circle.nodes
-  if are_ranked(programs, ranks) {
-    prove every at in 1..nodes.size { ranks[nodes[at]] < ranks[nodes[at - 1]] } by {
-      counts_what_it_needs(programs, needs, nodes[at - 1], nodes[at])
-    }
-
-    prove every at in 0..nodes.size { ranks[nodes[at]] <= ranks[nodes[0]] }
-    counts_what_it_needs(programs, needs, nodes[nodes.size - 1], nodes[0])
-  }
-}
-
-proof fn full_amounts_only_grow(placed: [Placed], count: Int, household: Household) {
-  require 0 <= count <= placed.size
-  claim full_amounts(placed[..count], household) <= full_amounts(placed, household)
 }

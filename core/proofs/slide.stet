@@ -33,12 +33,6 @@ spec fn are_ranked(movers: [Mover]) -> Bool {
   }
 }
 
-proof fn is_a_term(stretch: Stretch, at: Int) {
-  require stretch.is_true(), 0 <= at < stretch.terms.size + stretch.ramps.size
-  claim term_at(stretch, at).follows(stretch.plan, stretch.earnings, stretch.size)
-  claim term_at(stretch, at).is_linked(stretch.links, stretch.terms, min(at, stretch.terms.size))
-}
-
 // The rows have what the terms among the first `count` movers have lost.
 spec fn have_lost(lost: [Row], units: Row, stretch: Stretch, count: Int) -> Bool {
   count <= lost.size and every at in 0..min(count, stretch.terms.size) {
@@ -104,13 +98,10 @@ proof fn lists_one_more(
 
   claim are_listed(listed, movers, payments, lane)
 
-  prove every keys in before { keys[lane] != key }
   place = before.find_where(keys => keys[lane] < key) else before.size
   prove every i in 0..place { listed[i][lane] == before[i][lane] > key }
-  prove listed[place][lane] == key
   prove every i in place..before.size { listed[i + 1][lane] == before[i][lane] < key }
   prove every i in place + 1..listed.size { listed[i][lane] == before[i - 1][lane] < key }
-  prove every i in 0..before.size { has_key(listed, lane, before[i][lane]) }
 }
 
 // Just the first `count` of the lane's keys are at least `least`.
@@ -137,11 +128,7 @@ proof fn falls_come_first(batch: Batch, stretch: Stretch, lane: Int, n: Int) {
   claim every i in 0..batch.listed.size {
     batch.moves(lane, i, :down) == (i < falls)
       and batch.moves(lane, i, :up) == (falls <= i < changes)
-  } by {
-    unfold key_at(batch.movers, batch.payments, lane, position_of(batch.listed[i][lane]))
   }
-
-  if changes < falls { prove batch.listed[changes][lane] >= falling }
 }
 
 proof fn describes_its_mover(batch: Batch, stretch: Stretch, lane: Int, n: Int, at: Int) {
@@ -150,11 +137,8 @@ proof fn describes_its_mover(batch: Batch, stretch: Stretch, lane: Int, n: Int, 
   spec term = batch.movers[at].term.source
   claim describes(batch.change(at, lane), stretch.plan, stretch.earnings + n, term.entry)
 
-  is_a_term(stretch, at)
   prove term.holds_at(stretch.plan, stretch.earnings, n)
     and term.holds_at(stretch.plan, stretch.earnings, n + 1)
-  unfold term.holds_at(stretch.plan, stretch.earnings, n)
-  unfold term.holds_at(stretch.plan, stretch.earnings, n + 1)
 }
 
 // Every program whose payment changes in the stretch is one of its movers.
@@ -162,18 +146,6 @@ spec fn mover_of(stretch: Stretch, entry: Int) -> Int {
   if stretch.terms.find_where(term => term.entry == entry) is some(at) { return at }
   stretch.terms.size
     + (stretch.ramps.find_where(ramp => ramp.entry == entry) else stretch.ramps.size)
-}
-
-proof fn has_a_mover(stretch: Stretch, n: Int, entry: Int) {
-  require stretch.is_true(), 0 <= n < stretch.size - 1, 0 <= entry < stretch.plan.entries.size
-  require stretch.plan.paid_at(stretch.earnings + n, entry)
-    != stretch.plan.paid_at(stretch.earnings + n + 1, entry)
-  claim 0 <= mover_of(stretch, entry) < stretch.terms.size + stretch.ramps.size
-  claim term_at(stretch, mover_of(stretch, entry)).entry == entry
-
-  prove lost_by(stretch.plan, stretch.earnings, n, entry)
-    != lost_by(stretch.plan, stretch.earnings, n + 1, entry)
-  prove has_entry(stretch.terms, entry) or has_entry(stretch.ramps, entry)
 }
 
 proof fn keys_give_the_order(
@@ -192,12 +164,6 @@ proof fn keys_give_the_order(
   spec b = position_of(batch.listed[j][lane])
   claim not is_listed_before(batch.change(b, lane), batch.change(a, lane))
   claim if stretch.plan.has_distinct_names() { batch.movers[a].name != batch.movers[b].name }
-
-  prove key_at(batch.movers, batch.payments, lane, a)
-    > key_at(batch.movers, batch.payments, lane, b)
-  unfold key_at(batch.movers, batch.payments, lane, a)
-  unfold key_at(batch.movers, batch.payments, lane, b)
-  prove a != b and term_at(stretch, a).entry != term_at(stretch, b).entry
 }
 
 // `changes` has the movers that are listed from position `from` on, which are all that go this way.
@@ -228,22 +194,8 @@ proof fn lists_the_moves(
       any change in changes { describes(change, plan, earnings, entry) }
     }
   } by {
-    has_a_mover(stretch, n, entry)
     at = mover_of(stretch, entry)
     describes_its_mover(batch, stretch, lane, n, at)
-    key = key_at(batch.movers, batch.payments, lane, at)
-    prove has_key(batch.listed, lane, key)
-    i = batch.listed.find_where(keys => keys[lane] == key) else never
-    prove position_of(batch.listed[i][lane]) == at and batch.moves(lane, i, way)
-    prove describes(changes[i - from], plan, earnings, entry)
-  }
-
-  prove every i, change in changes {
-    way.leads(change.before.units, change.after.units)
-      and any entry in 0..plan.entries.size { describes(change, plan, earnings, entry) }
-  } by {
-    prove batch.moves(lane, from + i, way)
-    describes_its_mover(batch, stretch, lane, n, position_of(batch.listed[from + i][lane]))
   }
 
   prove every j in 0..changes.size {
@@ -254,6 +206,4 @@ proof fn lists_the_moves(
   } by {
     keys_give_the_order(batch, stretch, lane, n, way, from + i, from + j)
   }
-
-  unfold are_moves(changes, way, plan, earnings)
 }

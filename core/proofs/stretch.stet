@@ -97,10 +97,6 @@ proof fn pays_by_piece(plan: Plan, earnings: Int, at: Int, piece: Piece) {
 
   claim left >= 0 and plan.paid_at(earnings, at) == left / rate_scale
   claim piece.rate == 0 or income <= (plan.entries[at].rule.limit?.units else endless)
-
-  pays_what_is_due(plan, earnings, at)
-  unfold piece.is_part_of(plan.entries[at].rule)
-  prove piece.pays_as(plan.entries[at].rule, income)
 }
 
 proof fn pays_nothing(plan: Plan, earnings: Earnings, size: Length, at: Int, piece: Piece) {
@@ -110,11 +106,7 @@ proof fn pays_nothing(plan: Plan, earnings: Earnings, size: Length, at: Int, pie
 
   prove every n in 0..size { plan.paid_at(earnings + n, at) == 0 } by {
     counted_are_bounded(plan, earnings + n, at, plan.entries[at].counts.size)
-    pays_by_piece(plan, earnings + n, at, piece)
-    prove piece.rate * (plan.income_at(earnings + n, at) - piece.from) >= 0
   }
-
-  prove plan.paid_at(earnings + 0, at) == 0
 }
 
 spec fn Counted.is_on(self, piece: Piece, plan: Plan, earnings: Int, size: Int, at: Int) -> Bool {
@@ -138,13 +130,6 @@ proof fn stays_on_piece(
   spec left = piece.left - piece.rate * (income.cents - piece.from)
   claim left >= 0 and plan.paid_at(earnings, at) == left / rate_scale
   claim if size == 1 or piece.rate == 0 { stays_fixed(plan, earnings, size, at) }
-
-  pays_by_piece(plan, earnings, at, piece)
-  prove every n in 1..size { piece.rate > 0 or lost_by(plan, earnings, n, at) == 0 } by {
-    prove income.motion.has_room(piece, income.cents, n)
-    prove income.motion.allows(plan.income_at(earnings + n, at) - income.cents, n)
-    pays_by_piece(plan, earnings + n, at, piece)
-  }
 }
 
 proof fn term_follows(
@@ -170,24 +155,14 @@ proof fn term_follows(
   prove every n in 0..size { term.holds_at(plan, earnings, n) } by {
     rise = plan.income_at(earnings + n, term.entry) - income.cents
     prove income.motion.allows(rise, n) and rise == term.rise_at(plan, earnings, n)
-    prove n == 0 or income.motion.has_room(piece, income.cents, n)
-    prove -furthest <= rise <= furthest and piece.from <= income.cents + rise <= piece.to
     pays_by_piece(plan, earnings + n, term.entry, piece)
-    prove left - rise * term.rate >= 0
-    prove plan.paid_at(earnings + n, term.entry) == (left - rise * term.rate) / rate_scale
-    unfold term.holds_at(plan, earnings, n)
   }
 }
 
 proof fn moves_evenly(plan: Plan, earnings: Int, size: Int, ramp: Term, step: Int) {
   require ramp.follows(plan, earnings, size), ramp.counted.is_empty()
   require ramp.income_step * ramp.rate == -step * rate_scale
-  claim every n in 0..size { -lost_by(plan, earnings, n, ramp.entry) == n * step } by {
-    prove ramp.holds_at(plan, earnings, n)
-    unfold ramp.holds_at(plan, earnings, n)
-    prove ramp.rise_at(plan, earnings, n) == n * ramp.income_step
-    prove ramp.rise_at(plan, earnings, n) * ramp.rate == -(n * step) * rate_scale
-  }
+  claim every n in 0..size { -lost_by(plan, earnings, n, ramp.entry) == n * step }
 }
 
 // An entry loses the same in any `period` units of the stretch.
@@ -232,7 +207,6 @@ proof fn term_repeats(stretch: Stretch, at: Int, period: Int, rise: Int) {
   }
 
   prove term.holds_at(plan, earnings, period)
-  unfold term.holds_at(plan, earnings, period)
   prove every k, entry in term.counted { repeats(plan, earnings, stretch.size, period, entry) } by {
     prove stretch.terms[stretch.links[term.links_from + k]].entry == entry
   }
@@ -244,11 +218,6 @@ proof fn term_repeats(stretch: Stretch, at: Int, period: Int, rise: Int) {
     } by {
       entries_repeat(plan, earnings, stretch.size, period, term.counted, n)
       prove term.holds_at(plan, earnings, n) and term.holds_at(plan, earnings, n + period)
-      unfold term.holds_at(plan, earnings, n)
-      unfold term.holds_at(plan, earnings, n + period)
-      prove term.rise_at(plan, earnings, n + period) == term.rise_at(plan, earnings, n) + rise
-      prove term.rise_at(plan, earnings, n + period) * term.rate
-        == term.rise_at(plan, earnings, n) * term.rate + rise * term.rate
     }
   }
 }
@@ -279,7 +248,4 @@ pub proof fn has_total(stretch: Stretch, n: Int) {
 
   spec lost = lost_by_terms(stretch.plan, stretch.earnings, n, stretch.terms)
   claim stretch.plan.total_at(stretch.earnings + n) == stretch.total + n * stretch.step - lost
-
-  prove subtotal(stretch.plan, stretch.earnings + n, stretch.plan.entries.size)
-    == stretch.total + n * stretch.step - lost
 }

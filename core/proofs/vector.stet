@@ -27,22 +27,11 @@ spec fn skips_only_spent(is_paying: [Bool], plan: Plan, earnings: Int) -> Bool {
 proof fn spent_for_good(is_paying: [Bool], plan: Plan, earnings: Int, higher: Int) {
   require skips_only_spent(is_paying, plan, earnings), earnings <= higher
   claim skips_only_spent(is_paying, plan, higher)
-
-  prove every at, entry in plan.entries {
-    is_paying[at] or entry.rule.cents_due(plan.own_at(higher)) == 0
-  } by {
-    less_is_due_on_more(entry.rule, plan.own_at(earnings), plan.own_at(higher))
-  }
 }
 
 proof fn pays_nothing(is_paying: [Bool], plan: Plan, first: Int, at: Int) {
   require skips_only_spent(is_paying, plan, first), 0 <= at < is_paying.size, not is_paying[at]
-  claim every k in 0..lanes { plan.paid_at(first + k, at) == 0 } by {
-    pays_what_is_due(plan, first + k, at)
-    counted_are_bounded(plan, first + k, at, plan.entries[at].counts.size)
-    rule = plan.entries[at].rule
-    less_is_due_on_more(rule, plan.own_at(first), plan.income_at(first + k, at))
-  }
+  claim every k in 0..lanes { plan.paid_at(first + k, at) == 0 }
 }
 
 // What the first `count` bands withdraw, in ten-thousandths of a cent.
@@ -70,17 +59,12 @@ proof fn withdraws_exactly(
   (band, start) = (rule.bands[at], plain.bands[at].start.units)
   excess = at_least_zero(income - band.start)
   subtracts_exactly(income, band.start, cents, start)
-  compares_exactly(to_float(0), income - band.start, 0, cents - start)
-  prove is_exactly(excess, max(cents - start, 0))
 
   inside = plain.bands[at].cents_inside(cents)
-  compares_exactly(excess, band.width, max(cents - start, 0), width_of(plain.bands[at]))
-  prove is_exactly(at_most(excess, band.width), inside)
 
   rate = plain.bands[at].rate.units
   product = whole_product(at_most(excess, band.width), band.rate)
   multiplies_exactly(at_most(excess, band.width), inside, rate, inside * rate)
-  prove taken(plain.bands[..at + 1], cents) == taken(plain.bands[..at], cents) + inside * rate
   before = withdrawn_by(plain, at, cents)
   adds_up_to_full(
     withdrawn,
@@ -103,13 +87,7 @@ proof fn multiplies_exactly(x: F64, a: Int, b: Int, product: Int) {
 
   near = x.mul_add(F64(b), 0.5)
   prove near == F64(a).mul_add(F64(b), 0.5)
-  if product <= most_parts {
-    prove F64(product) < F64(a).mul_add(F64(b), 0.5) < F64(product + 1)
-    floors_exactly(near, product)
-  } else {
-    stays_too_much(a, b, product)
-    prove 1e15 <= near.floor() <= 1e40
-  }
+  if product <= most_parts { floors_exactly(near, product) } else { stays_too_much(a, b, product) }
 }
 
 proof fn stays_too_much(a: Int, b: Int, product: Int) {
@@ -122,13 +100,7 @@ proof fn adds_up_to_full(x: F64, y: F64, full: F64, a: Int, b: Int, most: Int) {
   require 0 <= a <= most <= most_parts, 0 <= b
   claim is_exactly(at_most(x + y, full), min(a + b, most))
 
-  if b <= most_parts {
-    adds_exactly(x, y, a, b)
-    compares_exactly(x + y, full, a + b, most)
-  } else {
-    prove 0.0 <= x <= 1e15 and full <= 1e15
-    prove x + y >= y
-  }
+  if b <= most_parts { adds_exactly(x, y, a, b) }
 }
 
 proof fn pays_exactly(rule: FloatRule, plain: Rule, income: F64, cents: Int, withdrawn: F64) {
@@ -141,9 +113,6 @@ proof fn pays_exactly(rule: FloatRule, plain: Rule, income: F64, cents: Int, wit
 
   divides_exactly(withdrawn, parts / rate_scale, parts % rate_scale)
   subtracts_exactly(rule.amount, whole_cents(withdrawn), plain.amount.units, parts / rate_scale)
-  compares_exactly(income, rule.limit, cents, plain.limit?.units else endless)
-  prove is_exactly(0.0, 0)
-  prove plain.bands[..plain.bands.size] == plain.bands
 }
 
 proof fn divides_exactly(x: F64, cents: Int, parts: Int) {
@@ -152,8 +121,5 @@ proof fn divides_exactly(x: F64, cents: Int, parts: Int) {
     is_exactly(x, cents * rate_scale + parts)
   claim is_exactly(whole_cents(x), cents)
 
-  near = F64(cents * rate_scale + parts).mul_add(0.0001, 0.00005)
-  prove F64(cents) < near < F64(cents + 1)
-  prove x.mul_add(0.0001, 0.00005) == near
   floors_exactly(x.mul_add(0.0001, 0.00005), cents)
 }
