@@ -37,8 +37,14 @@ pub spec fn are_moves(changes: [Change], way: Way, plan: Plan, earnings: Int) ->
     })
     and (if plan.has_distinct_names() { changes.all_distinct(change => change.program) })
     and every j in 0..changes.size {
-      every i in 0..j { not is_listed_before(changes[j], changes[i]) }
+      every i in 0..j { may_precede(changes[i], changes[j]) }
     }
+}
+
+pub spec fn may_precede(a: Change, b: Change) -> Bool {
+  first = max(a.after.units - a.before.units, a.before.units - a.after.units)
+  second = max(b.after.units - b.before.units, b.before.units - b.after.units)
+  first > second or (first == second and a.program <= b.program)
 }
 
 pub spec fn describes(change: Change, plan: Plan, earnings: Int, at: Int) -> Bool {
@@ -96,7 +102,7 @@ inline fn sort(
   changes.sort_with(is_listed_before)
 }
 
-pub fn is_listed_before(a: Change, b: Change) -> Bool {
+fn is_listed_before(a: Change, b: Change) -> Bool {
   a.size() > b.size() or (a.size() == b.size() and a.program < b.program)
 }
 

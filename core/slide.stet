@@ -2,7 +2,7 @@
 // one drop, and only the programs that move in the stretch are worked out.
 part proofs/slide
 
-import ./changes { Change, Changes, Way, are_moves, describes, is_listed_before }
+import ./changes { Change, Changes, Way, are_moves, describes, may_precede }
 import ./exact { adds_exactly, converts_exactly, is_exactly, subtracts_exactly, to_float, to_money }
 import ./fill { FloatTerm, is_lost, to_floats }
 import ./money { Amount }

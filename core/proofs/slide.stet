@@ -162,7 +162,7 @@ proof fn keys_give_the_order(
 
   spec a = position_of(batch.listed[i][lane])
   spec b = position_of(batch.listed[j][lane])
-  claim not is_listed_before(batch.change(b, lane), batch.change(a, lane))
+  claim may_precede(batch.change(a, lane), batch.change(b, lane))
   claim if stretch.plan.has_distinct_names() { batch.movers[a].name != batch.movers[b].name }
 }
 
@@ -200,7 +200,7 @@ proof fn lists_the_moves(
 
   prove every j in 0..changes.size {
     every i in 0..j {
-      not is_listed_before(changes[j], changes[i])
+      may_precede(changes[i], changes[j])
         and (not plan.has_distinct_names() or changes[i].program != changes[j].program)
     }
   } by {
