@@ -18,6 +18,8 @@
 5. A benefit that counts as income is worked out before the programs that count it, and programs that
    count each other in a circle are rejected.
 6. No program charges me, pays me more than its full amount, or pays me when I'm over its limit.
+7. A scheme, a household or a range is only refused for a reason that README.md gives, and no call
+   panics or runs forever.
 
 ## Other rules
 - A recovery is the first income that gets back to the old total. A later cliff may go below it again,

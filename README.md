@@ -67,14 +67,16 @@ income limit was crossed.
 
 Money is exact to the cent, and rates to four places. Earnings, each figure, and the sum of a
 household's full amounts can each be up to 1,000,000,000, which keeps the vector code exact. Both
-`survey` and `assess` fail for more than that, for a household of nobody, and for thresholds that
-aren't in order.
+`survey` and `assess` fail for more than that, for earnings below zero or a range that's backwards, for
+a household of nobody, and for thresholds that aren't in order.
 
 ## Speed
 A survey cuts its range into stretches, in each of which every program stays on one straight piece of
 its rule. Payments that are fixed there, or move by whole cents, add up to a line. Vector code works
 out the rest, reusing their rounding where it repeats, and writes the total at every income. It also
-explains a run of drops, 32 at a time.
+explains a run of drops, 32 at a time. Where stretches are too short to pay, as they are under a rate
+of over 1,000%, slower vector code works out every program at every income. It also takes any scheme
+of over 10,000 programs.
 
 These times are for one core of an Intel Xeon with AVX-512. With AVX2 they're up to a quarter longer.
 
@@ -92,27 +94,48 @@ since each of its causes has a copy of a program's name. The curve takes 8 bytes
 widest range takes 8 GB. Don't let a visitor choose the range freely.
 
 ## What's proved
-These hold for every call that returns.
-- Given a program's figures and bands of withdrawal, the plain calculation pays what "Programs" says,
-  using the final amounts of the benefits that it counts. It never pays below zero, above the full
-  amount or over the limit, and never pays more because the income that it counts has risen.
-- The plain explanation of a step names exactly the programs that pay less after it, with their
-  amounts. If the plain total falls, there's at least one. That a survey's drops have this explanation
-  is only tested.
-- An accepted scheme has every program, each after those that it counts, so it has no circle. The
-  proof leans on a lookup that checks that order on every call.
+These hold for every scheme, household and range. The claims are on `Scheme.new`, `assess` and
+`survey`, and proved.stet restates the main ones in terms of what those return.
 
-## What's only tested
-- **The SIMD amounts match the plain ones to the cent.** They're compared program by program, from
-  small figures to the largest, and at the edges of rounding.
-- **A survey has one drop for each step at which its curve goes down,** with the right loss, in order,
-  and has no others.
-- A drop's causes, offsets and reasons, and their order.
+**Schemes**
+- A scheme is accepted just if no two programs share a name, each counts only programs that exist and
+  none twice, and there's no circle. What a refusal says is true, so a circle that's named is real.
+- An accepted scheme has just the programs that it was given, each after those that it counts.
+
+**Households and earnings**
+- `assess` and `survey` accept a household, and earnings or a range, just if they meet the conditions
+  under "Calls".
+- `assess` pays what "Programs" says, using the household's figures and the final amounts of the
+  benefits that each program counts. No program pays below zero, above its full amount or over its
+  limit, or pays more because the income that it counts has risen.
+
+**Surveys**
+- **The curve equals `assess` at every income, to the cent.** That covers each way in which the vector
+  code gets a total, with the rounding of its floats.
+- There's one drop for each step of the range that lowers take-home, with the right loss, in order.
+  There are no others.
+- A drop's causes are exactly the programs that pay less, and there's at least one. Its offsets are
+  exactly those that pay more. Each is listed once, with the right amounts and reason, from the largest
+  change down and then by name.
 - A drop's `recovers_at` is the first income that gets back to the total before it, whether that's on
   the curve or past its end.
-- Working out a program's figures and bands for a household.
-- Which schemes are refused, and that the circle named is a real one.
 
-tests/ compares whole surveys of generated schemes with a slow, separate model. test/generated.stet
-compares longer ones with the plain calculation at every income, and test/large.stet surveys 20
-million incomes.
+**No call panics,** and `Scheme.new`, `assess` and `survey` always end. The package says
+`must not panic`, so `stet prove` in your own program proves part of this again, which takes some 20
+seconds the first time. A few guards still run, though they're proved never to fail.
+
+### Where the proofs stop
+- They say nothing about time or memory. A wide range can still use up the memory.
+- The rules of payment are written out for the proofs in `Figure.cents_for`, `Rule.cents_due` and
+  `Plan.paid_at`. That those say what this page does is only tested, against a separate model.
+- They assume the claims of Stet's standard library, and that the compiler keeps the code's meaning.
+
+## What's only tested
+- Which failure a refused household or range gets, and the wording of every failure.
+- `Scheme.order()`, `sudden_drops()`, `is_sudden()` and a change's `size()`, which only read values
+  that are proved.
+- That ordinary schemes get long stretches. With stretches of one income, every proof would still hold.
+
+tests/ compares whole surveys of generated schemes with a slow, separate model. Two scripts run the
+real vector instructions: test/generated.stet compares long surveys with the plain calculation at
+every income, and test/large.stet surveys 20 million incomes.
