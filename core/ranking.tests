@@ -1,9 +1,7 @@
-import arrays
-
-test "each lane is sorted by itself" (given: List<[i8; lanes]>) {
+test "each lane is sorted by itself" (given: List<Keys>) {
   var rows = List<Keys>()
-  for keys in given { insert(arrays.map(keys, key => Int(key)), edit rows) }
+  for keys in given { insert(keys, edit rows) }
   for k in 0..lanes {
-    expect rows.map(row => row[k]) == given.map(keys => Int(keys[k])).sorted().reversed()
+    expect rows.map(row => row[k]) == given.map(keys => keys[k]).sorted().reversed()
   }
 }
