@@ -1,0 +1,93 @@
+// Checks that a short survey is quick however large the benefits are, since a visitor sets those by
+// the size of their household. The argument is how many schemes to generate.
+import cliffs { Household, Money, Program, Rate, Scheme, Withdrawal }
+import random { Rng }
+
+// A survey of two incomes may take as long as the plain calculation of this many. A recovery can be
+// a billion incomes away.
+const allowance = 300_000
+const cliff = 50_000
+
+fn any_money(edit rng: Rng, most: Int) -> Money { Money.units(rng.below(100 * most)) }
+
+// At 100%, take-home stays level for as long as the withdrawal lasts.
+fn any_rate(edit rng: Rng) -> Rate {
+  Rate.units(match rng.below(4) {
+    0 => 10_000
+    1 => 100 * rng.below(120)
+    else => rng.below(7000)
+  })
+}
+
+// The first program ends at `cliff`, and the others run for up to hundreds of millions.
+fn any_programs(edit rng: Rng) -> List<Program> {
+  amount = 1000 + any_money(edit rng, 10.pow(2 + rng.below(7)))
+  var programs: List<Program> = [
+    Program { name: "p0", amount: :flat(amount), income_limit: :flat(Money(cliff)) },
+  ]
+  for n in 1..2 + rng.below(9) {
+    var program = Program {
+      name: "p{n}",
+      amount: :flat(any_money(edit rng, 100_000_000)),
+      counts: programs[1..].map(other => other.name).filter(_ => rng.below(3) == 0),
+    }
+
+    var above = Money(0)
+    for _ in 0..rng.below(4) {
+      above += any_money(edit rng, 10.pow(4 + rng.below(5)))
+      program.withdrawals.push(Withdrawal { above: :flat(above), rate: any_rate(edit rng) })
+    }
+
+    if rng.below(2) == 0 {
+      program.income_limit = :flat(any_money(edit rng, 1_000_000_000))
+    }
+
+    programs.push(program)
+  }
+
+  programs
+}
+
+fn take_home(scheme: Scheme, earnings: Int) -> Money {
+  cliffs.assess(scheme, Household {}, earnings).take_home
+}
+
+// The best of a few tries, so that a busy machine doesn't count.
+fn best_time<E>(work: fn() -> Int fails E) -> Duration {
+  var best = 1h
+  for _ in 0..3 {
+    start = Clock.monotonic()
+    if work() == 0 { panic("the work should have a result") }
+    best = min(best, Clock.monotonic() - start)
+  }
+
+  best
+}
+
+fn main() -> u8 {
+  var rng = random.new(1), far_ones = 0
+  for n in 0..(Env.args().first()?.to_int() else 200) {
+    scheme = Scheme.new(any_programs(edit rng))
+    [drop] = cliffs.survey(scheme, Household {}, cliff, cliff + 1).drops else {
+      panic("scheme {n} should have a drop")
+    }
+
+    (level, back) = (take_home(scheme, cliff), drop.recovers_at)
+    if not (take_home(scheme, back - 1) < level <= take_home(scheme, back)) {
+      panic("the recovery of scheme {n} is wrong")
+    }
+
+    taken = best_time(() => cliffs.survey(scheme, Household {}, cliff, cliff + 1).drops.size)
+    thousand = best_time(() => List.filled_by(1000, at => take_home(scheme, at)).size)
+    if taken > thousand * (allowance / 1000) {
+      Log.line("scheme {n} took {taken} to find a recovery at {back}")
+      return 1
+    }
+
+    far_ones += Int(back > 100_000_000)
+  }
+
+  if far_ones == 0 { panic("some recoveries should be far away") }
+  Console.print("{far_ones} recoveries were over 100,000,000 away")
+  0
+}
