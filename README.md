@@ -89,6 +89,11 @@ These times are for one core of an Intel Xeon with AVX-512. With AVX2 they're up
 The plain calculation takes 0.6 ms and 7.6 ms for the last two curves alone. bench/unusual.stet times
 tiny ranges and awkward schemes.
 
+The search for a recovery past the range skips the stretches that stay too low, so with a dozen
+programs, one that's 700 million away takes about 2 ms. It still works out every income where stretches
+are short, or where rounding keeps take-home within cents of the old total. That can take seconds, if
+it goes on for hundreds of millions of incomes.
+
 Most of the time goes on the answer's own memory. A drop takes about 0.1 µs and a few hundred bytes,
 since each of its causes has a copy of a program's name. The curve takes 8 bytes an income, so the
 widest range takes 8 GB. Don't let a visitor choose the range freely.
@@ -134,8 +139,9 @@ seconds the first time. A few guards still run, though they're proved never to f
 - Which failure a refused household or range gets, and the wording of every failure.
 - `Scheme.order()`, `sudden_drops()`, `is_sudden()` and a change's `size()`, which only read values
   that are proved.
-- That ordinary schemes get long stretches. With stretches of one income, every proof would still hold.
+- That ordinary schemes get long stretches, and so a quick search for a far recovery. With stretches of
+  one income, every proof would still hold.
 
-tests/ compares whole surveys of generated schemes with a slow, separate model. Two scripts run the
+tests/ compares whole surveys of generated schemes with a slow, separate model. Three scripts run the
 real vector instructions: test/generated.stet compares long surveys with the plain calculation at
-every income, and test/large.stet surveys 20 million incomes.
+every income, test/large.stet surveys 20 million incomes, and test/far.stet times far recoveries.

@@ -19,6 +19,7 @@ const widest_wobble = 10_000_000 * fine
 pub type Length = Int where 1 <= it <= longest
 pub type GentleRate = Int where 0 <= it <= steepest
 pub type GentleStep = Int where -fastest <= it <= fastest
+type Gap = Int where -(1 << 40) <= it <= 1 << 40
 type RampStep = Int where -10 * fastest <= it <= 10 * fastest
 
 // An amount moves by about `slope` for each unit of earnings, and rounding never takes it more than
@@ -88,6 +89,16 @@ pub fn Motion.length_inside(self, piece: Piece, income: Income, most: Length) ->
   speed = @slope.abs()
   if ahead < speed or behind + speed < 0 { return 1 }
   if speed == 0 { most } else { min(most, 1 + ahead / speed) }
+}
+
+// How many incomes in a row, up to `most`, surely leave the amount less than `gap` cents higher.
+pub fn Motion.length_below(self, gap: Gap, most: Length) -> Size {
+  proved require @is_within(20_000)
+  claim result <= most
+  claim every n in 0..result { n * @slope + @wobble < gap * fine }
+
+  room = gap * fine - @wobble
+  if room <= 0 { 0 } else if @slope <= 0 { most } else { min(most, room.ceil_div(@slope)) }
 }
 
 // Every change that it allows in `n` units leaves the income on its piece, and isn't too far.

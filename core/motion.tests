@@ -11,3 +11,12 @@ test "an income that wobbles keeps that far from both ends" {
   expect motion.length_inside(piece, 1990, 99) == 8
   expect motion.length_inside(piece, 1001, 99) == 1
 }
+
+test "an amount stays below a gap until its slope and wobble could close it" {
+  expect Motion.even(100).length_below(each(401, 500), 99) == 5
+  expect Motion.even(each(0, -100)).length_below(1, 99) == 99
+  expect Motion.even(-100).length_below(each(0, -1), 99) == 0
+
+  wobbly = Motion { slope: fine, wobble: 3 * fine }
+  expect wobbly.length_below(10, 99) == 7 and wobbly.length_below(3, 99) == 0
+}

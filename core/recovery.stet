@@ -3,10 +3,12 @@ part proofs/recovery
 
 import ./curve { are_falls }
 import ./money { Money, max_figure }
+import ./motion { longest }
 import ./plan { Earnings, Plan, benefits_are_bounded }
+import ./stretch { Total, Walker, most_programs }
 import ./vector
 
-// How many incomes are worked out at a time, past the end of the curve.
+// How many incomes are worked out at a time, where a recovery past the end of the curve may be.
 const batch_size = 1024
 
 // Every drop is recovered by these earnings, which alone make up for any benefit that was lost.
@@ -112,7 +114,7 @@ spec fn Lookahead.is_true(self, plan: Plan) -> Bool {
 // Moves on until take-home is at least `level`, and returns those earnings.
 fn Lookahead.reach(edit self, plan: Plan, level: Money) -> Int {
   spec from = old @first + old @at
-  proved require @is_true(plan), level.units <= plan.own_at(latest)
+  proved require @is_true(plan), 0 <= level.units <= plan.own_at(latest)
   claim @is_true(plan) and from <= result == @first + @at
   claim plan.total_at(result) >= level.units and stays_below(plan, from, result, level.units)
 
@@ -126,10 +128,33 @@ fn Lookahead.reach(edit self, plan: Plan, level: Money) -> Int {
       return @first + at
     }
 
-    @first += @totals.size
+    @first = skip_below(plan, @first + @totals.size, level.units)
     @at = 0
     @totals.grow_to(batch_size, 0)
     vector.fill_curve(plan, @first, edit @totals)
+  }
+}
+
+// Skips the earnings from `from` up at which the stretches show that take-home is below `level`.
+// A visitor's household sets how much is lost, so a recovery may be a billion incomes away.
+fn skip_below(plan: Plan, from: Earnings, level: Total) -> Earnings {
+  proved require from <= latest, level <= plan.own_at(latest)
+  claim from <= result <= latest and stays_below(plan, from, result, level)
+
+  if plan.entries.size > most_programs { return from }
+  var walker = Walker.new(plan), earnings = from
+  loop {
+    invariant walker.is_for(plan) and from <= earnings <= latest
+    invariant stays_below(plan, from, earnings, level)
+    decreases latest - earnings
+
+    walker.move_to(plan, earnings, longest)
+    length = walker.length_below(level)
+    proof benefits_are_bounded(plan, latest, plan.entries.size)
+    earnings += length
+
+    // Short stretches are slower than working out every income.
+    if length < batch_size { return earnings }
   }
 }
 

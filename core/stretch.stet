@@ -242,6 +242,7 @@ pub fn Walker.move_to(edit self, plan: Plan, earnings: Earnings, most: Size) {
   proved require @is_for(plan)
   claim @is_for(plan)
   claim @stretch.is_true() and @stretch.earnings == earnings and @stretch.size <= most
+  claim @has_followed(plan.entries.size)
 
   @tracks.clear()
   @overall = Motion.even(100)
@@ -262,6 +263,17 @@ pub fn Walker.move_to(edit self, plan: Plan, earnings: Earnings, most: Size) {
 
   // Each end of a step may be off by the wobble.
   @stretch.may_fall = @overall.slope < 2 * @overall.wobble
+}
+
+// How many of the stretch's incomes, from its first, surely have a take-home below `level`.
+pub fn Walker.length_below(self, level: Total) -> Size {
+  proved require @has_followed(@stretch.plan.entries.size)
+  claim result <= @stretch.size
+  claim every earnings in @stretch.earnings..@stretch.earnings + result {
+    @stretch.plan.total_at(earnings) < level
+  }
+
+  @overall.length_below(level - @stretch.total, @stretch.size)
 }
 
 // Adds a program to the stretch, and ends that before the program could leave its piece.

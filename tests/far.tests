@@ -1,4 +1,4 @@
-import cliffs { Household, PerPerson, Program, Scheme }
+import cliffs { Amount, Household, PerPerson, Program, Scheme, Withdrawal }
 import ../bench/portal_programs
 
 // A search of every income on the way to the recovery would run past the limit on a test's steps.
@@ -12,4 +12,20 @@ test "a visitor who enters 60,000 children can't tie up a survey" {
   scheme = Scheme.new(portal_programs.all() + [care])
   survey = cliffs.survey(scheme, Household { children: 60_000 }, 50_000, 50_001)
   expect survey.drops.map(drop => drop.recovers_at) == [741_098_411]
+}
+
+test "a far recovery is found even if it lasts for just one income" {
+  // At 4,000,005 the earnings have just made up for care, and for the 1,333,200 that rent has lost.
+  (limit, expected): (Amount, Int) = each((4_000_005, 4_000_005), (4_000_004.99, 4_749_968))
+  scheme = Scheme.new([
+    Program { name: "care", amount: :flat(2_666_800), income_limit: :flat(5) },
+    Program { name: "food", amount: :flat(500_000), income_limit: :flat(limit) },
+    Program {
+      name: "rent",
+      amount: :flat(9_000_000),
+      withdrawals: [Withdrawal { above: :flat(5), rate: 0.3333 }],
+    },
+  ])
+
+  expect cliffs.survey(scheme, Household {}, 5, 6).drops.map(drop => drop.recovers_at) == [expected]
 }

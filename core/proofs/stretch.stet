@@ -1,7 +1,7 @@
 part of stretch
 
 // The stretch, the tracks and the overall motion have the first `count` programs.
-spec fn Walker.has_followed(self, count: Int) -> Bool {
+pub spec fn Walker.has_followed(self, count: Int) -> Bool {
   (plan, earnings, size) = (@stretch.plan, @stretch.earnings, @stretch.size)
   @stretch.covers(count)
     and @tracks.size == count
