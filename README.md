@@ -63,7 +63,7 @@ An amount, a limit or a threshold is one of these:
 A `Drop` is a step from `earnings` to `earnings + 1`. It has its `loss`, its `causes`, any `offsets`
 (programs that pay more after it), and `recovers_at`, which may be past `highest`. Withdrawals that
 add up to over 100% make a small drop of every step. `sudden_drops()` returns just those at which an
-income limit was crossed.
+income limit started or stopped a payment.
 
 Money is exact to the cent, and rates to four places. Earnings, each figure, and the sum of a
 household's full amounts can each be up to 1,000,000,000, which keeps the vector code exact. Both
@@ -100,7 +100,7 @@ widest range takes 8 GB. Don't let a visitor choose the range freely.
 
 ## What's proved
 These hold for every scheme, household and range. The claims are on `Scheme.new`, `assess` and
-`survey`, and proved.stet restates the main ones in terms of what those return.
+`survey`, and in proved.stet, which states the main rules in terms of what the public calls return.
 
 **Schemes**
 - A scheme is accepted just if no two programs share a name, each counts only programs that exist and
@@ -122,6 +122,7 @@ These hold for every scheme, household and range. The claims are on `Scheme.new`
 - A drop's causes are exactly the programs that pay less, and there's at least one. Its offsets are
   exactly those that pay more. Each is listed once, with the right amounts and reason, from the largest
   change down and then by name.
+- `sudden_drops()` has exactly the drops in which a limit starts or stops a payment, in order.
 - A drop's `recovers_at` is the first income that gets back to the total before it, whether that's on
   the curve or past its end.
 
@@ -137,7 +138,7 @@ seconds the first time. A few guards still run, though they're proved never to f
 
 ## What's only tested
 - Which failure a refused household or range gets, and the wording of every failure.
-- `Scheme.order()`, `sudden_drops()`, `is_sudden()` and a change's `size()`, which only read values
+- `Scheme.order()` and a change's `size()`, which only read values
   that are proved.
 - That ordinary schemes get long stretches, and so a quick search for a far recovery. With stretches of
   one income, every proof would still hold.

@@ -1,6 +1,7 @@
-// The rules in NOTES.md, in terms of nothing but what `survey` and `assess` return.
+// The rules in NOTES.md, in terms of what the public calls return.
 import ./cliffs { Change, Household, Payment, Scheme, assess, max_earnings, survey }
-import ./core/changes { are_moves }
+import ./core/changes { are_moves, is_over_limit }
+import ./core/drops { Drop, is_true }
 import ./core/plan { Plan }
 import ./core/scheme as schemes
 
@@ -85,6 +86,42 @@ proof fn moves_are_named(
     plan.has_distinct_names()
   require are_payments(before, plan, earnings), are_payments(after, plan, earnings + 1)
   claim names_those_that_fall(causes, before, after)
+}
+
+// If a limit starts or stops a payment in a step that leaves me with less, that's among the sudden
+// drops, whatever else changes there. No other step is.
+pub proof fn sudden_drops_are_at_limits(
+  scheme: Scheme,
+  household: Household,
+  lowest: Int,
+  highest: Int,
+) {
+  claim if survey(scheme, household, lowest, highest) returns found {
+    plan = schemes.plan_for(scheme, household)
+    found.sudden_drops() == found.drops.filter(drop => limit_changes_a_payment(plan, drop.earnings))
+  }
+
+  if survey(scheme, household, lowest, highest) returns found {
+    plan = schemes.plan_for(scheme, household)
+    prove every drop in found.drops {
+      drop.is_sudden() == limit_changes_a_payment(plan, drop.earnings)
+    } by {
+      is_sudden_at_limits(drop, plan)
+    }
+  }
+}
+
+// `assess` doesn't say whether an income is over its limit, so this asks the plan.
+spec fn limit_changes_a_payment(plan: Plan, earnings: Int) -> Bool {
+  any at in 0..plan.entries.size {
+    is_over_limit(plan, earnings, at) != is_over_limit(plan, earnings + 1, at)
+      and plan.paid_at(earnings, at) != plan.paid_at(earnings + 1, at)
+  }
+}
+
+proof fn is_sudden_at_limits(drop: Drop, plan: Plan) {
+  require is_true(drop, plan)
+  claim drop.is_sudden() == limit_changes_a_payment(plan, drop.earnings)
 }
 
 // The earnings that I'm told will recover a drop do, and no lower ones past the drop would. This

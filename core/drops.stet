@@ -20,7 +20,8 @@ pub data Drop {
   recovers_at: Int,
 }
 
-// Whether an income limit was crossed. If not, withdrawals alone took more than the raise.
+// Whether an income limit started or stopped a payment. If not, withdrawals alone took more than
+// the raise.
 pub fn Drop.is_sudden(self) -> Bool {
   @causes.any(change => change.reason == :income_limit)
     or @offsets.any(change => change.reason == :income_limit)

@@ -43,6 +43,16 @@ test "withdrawals that add up to over 100% lower every step, but not suddenly" {
   expect survey.sudden_drops().map(drop => drop.earnings) == [150]
 }
 
+test "a limit makes a drop sudden however little it stops, but not if the payment had run out" {
+  steep = withdrawn("cash", 900, 2)
+  [small] = drops_of([steep, limited("care", 0.01, 150)], 150, 151) else panic("there's one drop")
+  expect small.is_sudden()
+
+  spent = Program { ..withdrawn("care", 5, 0.5), income_limit: :flat(150) }
+  [gradual] = drops_of([steep, spent], 150, 151) else panic("there's one drop")
+  expect not gradual.is_sudden()
+}
+
 test "a drop is sudden even if the limit that was crossed started a payment" {
   // As cash is withdrawn, the income that topup counts falls under its limit.
   programs = [
