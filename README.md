@@ -106,6 +106,7 @@ These hold for every scheme, household and range. The claims are on `Scheme.new`
 - A scheme is accepted just if no two programs share a name, each counts only programs that exist and
   none twice, and there's no circle. What a refusal says is true, so a circle that's named is real.
 - An accepted scheme has just the programs that it was given, each after those that it counts.
+  `order()` lists them that way, and `assess` lists its payments in the same order.
 
 **Households and earnings**
 - `assess` and `survey` accept a household, and earnings or a range, just if they meet the conditions
@@ -138,8 +139,7 @@ seconds the first time. A few guards still run, though they're proved never to f
 
 ## What's only tested
 - Which failure a refused household or range gets, and the wording of every failure.
-- `Scheme.order()` and a change's `size()`, which only read values
-  that are proved.
+- A change's `size()`, which only subtracts two amounts that are proved.
 - That ordinary schemes get long stretches, and so a quick search for a far recovery. With stretches of
   one income, every proof would still hold.
 

@@ -1,9 +1,32 @@
 // The rules in NOTES.md, in terms of what the public calls return.
-import ./cliffs { Change, Household, Payment, Scheme, assess, max_earnings, survey }
+import ./cliffs { Change, Household, Payment, Program, Scheme, assess, max_earnings, survey }
 import ./core/changes { are_moves, is_over_limit }
 import ./core/drops { Drop, is_true }
 import ./core/plan { Plan }
 import ./core/scheme as schemes
+
+// The order has each program once, after those that it counts.
+pub proof fn counted_ones_come_first(programs: [Program]) {
+  claim if Scheme.new(programs) returns scheme {
+    order = scheme.order()
+    order.all_distinct(name => name)
+      and (every name in order {
+        any program in programs { program.name == name }
+      })
+      and every program in programs {
+        any at in 0..order.size {
+          order[at] == program.name and every name in program.counts { order[..at].has(name) }
+        }
+      }
+  }
+}
+
+// `assess` lists its payments in that order.
+pub proof fn payments_are_in_order(scheme: Scheme, household: Household, earnings: Int) {
+  claim if assess(scheme, household, earnings) returns found {
+    found.payments.map(payment => payment.program) == scheme.order()
+  }
+}
 
 // The curve shows what I'd get if my one income were worked out by itself.
 pub proof fn curve_is_plain(scheme: Scheme, household: Household, lowest: Int, highest: Int) {
