@@ -110,7 +110,7 @@ These hold for every scheme, household and range. The claims are on `Scheme.new`
 
 **Households and earnings**
 - `assess` and `survey` accept a household, and earnings or a range, just if they meet the conditions
-  under "Calls".
+  under "Calls". What a refusal says is true, including the program that it names.
 - `assess` pays what "Programs" says, using the household's figures and the final amounts of the
   benefits that each program counts. No program pays below zero, above its full amount or over its
   limit, or pays more because the income that it counts has risen.
@@ -138,7 +138,7 @@ seconds the first time. A few guards still run, though they're proved never to f
 - They assume the claims of Stet's standard library, and that the compiler keeps the code's meaning.
 
 ## What's only tested
-- Which failure a refused household or range gets, and the wording of every failure.
+- The wording of every failure.
 - A change's `size()`, which only subtracts two amounts that are proved.
 - That ordinary schemes get long stretches, and so a quick search for a far recovery. With stretches of
   one income, every proof would still hold.

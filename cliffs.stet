@@ -60,6 +60,8 @@ pub fn assess(scheme: Scheme, household: Household, earnings: Int) -> Assessment
     fails HouseholdError | EarningsError {
   claim terminates
   claim succeeds == (0 <= earnings <= max_earnings and scheme.accepts(household))
+  claim if fails HouseholdError(problem) { schemes.is_true_refusal(problem, scheme, household) }
+  claim if fails EarningsError(problem) { is_true_of(problem, earnings, earnings) }
   claim if succeeds {
     plan = schemes.plan_for(scheme, household)
     result.take_home.units == plan.total_at(earnings)
@@ -99,6 +101,8 @@ pub fn survey(scheme: Scheme, household: Household, lowest: Int, highest: Int) -
     fails HouseholdError | EarningsError {
   claim terminates
   claim succeeds == (0 <= lowest <= highest <= max_earnings and scheme.accepts(household))
+  claim if fails HouseholdError(problem) { schemes.is_true_refusal(problem, scheme, household) }
+  claim if fails EarningsError(problem) { is_true_of(problem, lowest, highest) }
 
   // The curve and the drops are those of the plain calculation. proved.stet says so in terms of
   // `assess`.
@@ -123,4 +127,12 @@ fn check_earnings(earnings: Int) fails EarningsError {
   claim succeeds == (0 <= earnings <= max_earnings)
 
   if earnings < 0 or earnings > max_earnings { fail :out_of_range(earnings) }
+}
+
+spec fn is_true_of(problem: EarningsError, lowest: Int, highest: Int) -> Bool {
+  match problem {
+    :out_of_range(earnings) =>
+      (earnings == lowest or earnings == highest) and not (0 <= earnings <= 1_000_000_000)
+    :backwards => lowest > highest
+  }
 }

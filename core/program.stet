@@ -60,6 +60,7 @@ pub fn rule_for(program: Program, household: Household) -> Rule fails HouseholdE
   require household.size() > 0
   claim succeeds == program.suits(household)
   claim if succeeds { is_rule_for(result, program, household) }
+  claim if fails problem { is_fault_of(problem, program, household) }
 
   var rule = Rule { amount: amount_for(program.amount, household, program.name) }
   if program.income_limit is some(limit) { rule.limit = amount_for(limit, household, program.name) }
@@ -84,6 +85,7 @@ fn amount_for(figure: Figure, household: Household, program: Str) -> Amount fail
   require household.size() > 0
   claim succeeds == (figure.cents_for(household) <= max_cents)
   claim if succeeds { result.units == figure.cents_for(household) }
+  claim if fails problem { problem is :figure_too_large(name) and name == program }
 
   match figure {
     :flat(amount) => amount
@@ -129,6 +131,25 @@ spec fn are_rising(withdrawals: [Withdrawal], household: Household) -> Bool {
     start = withdrawal.above.cents_for(household)
     start <= max_cents and (at == 0 or withdrawals[at - 1].above.cents_for(household) <= start)
   }
+}
+
+// The refusal names this program, and what it says of the program is so.
+pub spec fn is_fault_of(problem: HouseholdError, program: Program, household: Household) -> Bool {
+  match problem {
+    :figure_too_large(name) => name == program.name and has_large_figure(program, household)
+    :withdrawals_out_of_order(name) => name == program.name
+      and any at in 1..program.withdrawals.size {
+        program.withdrawals[at].above.cents_for(household)
+          < program.withdrawals[at - 1].above.cents_for(household)
+      }
+    :nobody | :benefits_too_large => false
+  }
+}
+
+spec fn has_large_figure(program: Program, household: Household) -> Bool {
+  program.amount.cents_for(household) > max_cents
+    or (program.income_limit is some(limit) and limit.cents_for(household) > max_cents)
+    or any withdrawal in program.withdrawals { withdrawal.above.cents_for(household) > max_cents }
 }
 
 pub spec fn is_rule_for(rule: Rule, program: Program, household: Household) -> Bool {

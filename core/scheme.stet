@@ -4,7 +4,7 @@ part proofs/scheme
 import ./money { Amount, max_cents }
 import ./order { Circle, order_of }
 import ./plan { Entry, Plan }
-import ./program { Household, HouseholdError, Program, is_rule_for, rule_for }
+import ./program { Household, HouseholdError, Program, is_fault_of, is_rule_for, rule_for }
 
 pub type Scheme { placed: List<Placed> }
   // Each program comes after those that it counts, so none of them can be on a circle.
@@ -191,6 +191,8 @@ pub fn plan_for(scheme: Scheme, household: Household) -> Plan fails HouseholdErr
     is_plan_for(result, scheme, household) and result.has_distinct_names()
   }
 
+  claim if fails problem { is_true_refusal(problem, scheme, household) }
+
   if household.size() == 0 { fail :nobody }
 
   var entries = List<Entry>(), all_benefits: Amount = 0
@@ -212,6 +214,16 @@ pub spec fn Scheme.accepts(self, household: Household) -> Bool {
   household.adults + household.children > 0
     and (every each in @placed { each.program.suits(household) })
     and full_amounts(@placed, household) <= max_cents
+}
+
+pub spec fn is_true_refusal(problem: HouseholdError, scheme: Scheme, household: Household) -> Bool {
+  match problem {
+    :nobody => household.adults + household.children == 0
+    :benefits_too_large => full_amounts(scheme.placed, household) > max_cents
+    :figure_too_large(_) | :withdrawals_out_of_order(_) => any each in scheme.placed {
+      is_fault_of(problem, each.program, household)
+    }
+  }
 }
 
 spec fn full_amounts(placed: [Placed], household: Household) -> Int {
