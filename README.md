@@ -65,10 +65,25 @@ A `Drop` is a step from `earnings` to `earnings + 1`. It has its `loss`, its `ca
 add up to over 100% make a small drop of every step. `sudden_drops()` returns just those at which an
 income limit started or stopped a payment.
 
-Money is exact to the cent, and rates to four places. Earnings, each figure, and the sum of a
-household's full amounts can each be up to 1,000,000,000, which keeps the vector code exact. Both
+Money is exact to the cent, and rates to four places. Earnings, what each figure comes to, and the sum
+of a household's full amounts can each be up to 1,000,000,000, which keeps the vector code exact. Both
 `survey` and `assess` fail for more than that, for earnings below zero or a range that's backwards, for
 a household of nobody, and for thresholds that aren't in order.
+
+The other limits are in the types: a count of people or a `Rate` can't be negative, an `Amount` such as
+`other_income` is from 0 to 1,000,000,000, and a `Table` can't be empty. **Your own code panics if it
+builds a `Household` or a `Program` that breaks one.** So convert what a visitor or a file gives you with
+`Size.of`, `Rate.of`, `Amount.of` or `Table.of`, which return none instead:
+
+```stet
+fn household_of(adults: Int, children: Int, other_income: Money) -> Household? {
+  Household {
+    adults: try Size.of(adults),
+    children: try Size.of(children),
+    other_income: try Amount.of(other_income),
+  }
+}
+```
 
 ## Speed
 A survey cuts its range into stretches, in each of which every program stays on one straight piece of
