@@ -62,8 +62,9 @@ An amount, a limit or a threshold is one of these:
 
 A `Drop` is a step from `earnings` to `earnings + 1`. It has its `loss`, its `causes`, any `offsets`
 (programs that pay more after it), and `recovers_at`, which may be past `highest`. Withdrawals that
-add up to over 100% make a small drop of every step. `sudden_drops()` returns just those at which an
-income limit started or stopped a payment.
+add up to over 100% can make a drop of every step, and rounding can make one of a few cents at or just
+under 100%. `sudden_drops()` returns just those at which an income limit started or stopped a payment.
+It leaves out a steep withdrawal, however much that takes in one step.
 
 Money is exact to the cent, and rates to four places. Earnings, what each figure comes to, and the sum
 of a household's full amounts can each be up to 1,000,000,000, which keeps the vector code exact. Both

@@ -43,6 +43,16 @@ test "withdrawals that add up to over 100% lower every step, but not suddenly" {
   expect survey.sudden_drops().map(drop => drop.earnings) == [150]
 }
 
+test "rounding can make a drop where the withdrawals add up to under 100%" {
+  drops = drops_of(["cash", "food", "rent"].map(name => withdrawn(name, 900, 0.333)), 100, 110)
+  expect drops.map(drop => (drop.earnings, drop.loss)) == [(103, 0.02), (106, 0.02), (109, 0.02)]
+}
+
+test "a steep withdrawal isn't sudden, however much it takes" {
+  [drop] = drops_of([withdrawn("cash", 3000, 3000)]) else panic("there's one drop")
+  expect drop.loss == 2999 and not drop.is_sudden()
+}
+
 test "a limit makes a drop sudden however little it stops, but not if the payment had run out" {
   steep = withdrawn("cash", 900, 2)
   [small] = drops_of([steep, limited("care", 0.01, 150)], 150, 151) else panic("there's one drop")
