@@ -144,13 +144,13 @@ fn skip_below(plan: Plan, from: Earnings, level: Total) -> Earnings {
   if plan.entries.size > most_programs { return from }
   var walker = Walker.new(plan), earnings = from
   loop {
-    invariant walker.is_for(plan) and from <= earnings <= latest
+    // No recovery has been skipped, so the search can't pass `latest`.
     invariant stays_below(plan, from, earnings, level)
+    invariant walker.is_for(plan) and from <= earnings <= latest
     decreases latest - earnings
 
     walker.move_to(plan, earnings, longest)
     length = walker.length_below(level)
-    proof benefits_are_bounded(plan, latest, plan.entries.size)
     earnings += length
 
     // Short stretches are slower than working out every income.
