@@ -139,7 +139,8 @@ fn Lookahead.reach(edit self, plan: Plan, level: Money) -> Int {
 // A visitor's household sets how much is lost, so a recovery may be a billion incomes away.
 fn skip_below(plan: Plan, from: Earnings, level: Total) -> Earnings {
   proved require from <= latest, level <= plan.own_at(latest)
-  claim from <= result <= latest and stays_below(plan, from, result, level)
+  claim result >= from
+  claim result <= latest and stays_below(plan, from, result, level)
 
   if plan.entries.size > most_programs { return from }
   var walker = Walker.new(plan), earnings = from
@@ -147,7 +148,7 @@ fn skip_below(plan: Plan, from: Earnings, level: Total) -> Earnings {
     // No recovery has been skipped, so the search can't pass `latest`.
     invariant stays_below(plan, from, earnings, level)
     invariant walker.is_for(plan) and from <= earnings <= latest
-    decreases latest - earnings
+    decreases 3_000_000_000 - earnings
 
     walker.move_to(plan, earnings, longest)
     length = walker.length_below(level)
