@@ -1,5 +1,4 @@
 import cliffs { Amount, Household, PerPerson, Program, Scheme, Withdrawal }
-import ../bench/portal_programs
 
 // A search of every income on the way to the recovery would run past the limit on a test's steps.
 test "a visitor who enters 60,000 children can't tie up a survey" {
@@ -9,9 +8,15 @@ test "a visitor who enters 60,000 children can't tie up a survey" {
     income_limit: :flat(50_000),
   }
 
-  scheme = Scheme.new(portal_programs.all() + [care])
+  others = List.filled_by(10, n => Program {
+    name: "p{n}",
+    amount: :per_person(PerPerson { child: 500 }),
+    withdrawals: [Withdrawal { above: :flat(60_000), rate: 0.0125 }],
+  })
+
+  scheme = Scheme.new(others + [care])
   survey = cliffs.survey(scheme, Household { children: 60_000 }, 50_000, 50_001)
-  expect survey.drops.map(drop => drop.recovers_at) == [741_098_411]
+  expect survey.drops.map(drop => drop.recovers_at) == [617_191_429]
 }
 
 test "a far recovery is found even if it lasts for just one income" {
