@@ -60,6 +60,10 @@ An amount, a limit or a threshold is one of these:
 | `survey(scheme, household, lowest, highest)` | Returns the `take_home` curve, both ends included, and its `drops`. |
 | `assess(scheme, household, earnings)` | The plain calculation at one income, with each program's payment. |
 
+Take-home is earnings, other income and benefits, with no tax. A step is reported only if both of its
+ends are in the range, so **ranges that are meant to join have to share an end.** A cliff above 500 is
+in neither 0 to 500 nor 501 to 1,000, but it's in 500 to 1,000.
+
 A `Drop` is a step from `earnings` to `earnings + 1`. It has its `loss`, its `causes`, any `offsets`
 (programs that pay more after it), and `recovers_at`, which may be past `highest`. Withdrawals that
 add up to over 100% can make a drop of every step, and rounding can make one of a few cents at or just
