@@ -67,8 +67,11 @@ in neither 0 to 500 nor 501 to 1,000, but it's in 500 to 1,000.
 A `Drop` is a step from `earnings` to `earnings + 1`. It has its `loss`, its `causes`, any `offsets`
 (programs that pay more after it), and `recovers_at`, which may be past `highest`. Withdrawals that
 add up to over 100% can make a drop of every step, and rounding can make one of a few cents at or just
-under 100%. `sudden_drops()` returns just those at which an income limit started or stopped a payment.
-It leaves out a steep withdrawal, however much that takes in one step.
+under 100%.
+
+A drop `is_sudden()` if an income limit started or stopped a payment in it, or if its `loss` is 10.00
+or more. That's the household's loss, after the raise and any offsets. `sudden_drops()` returns just
+those drops.
 
 Money is exact to the cent, and rates to four places. Earnings, what each figure comes to, and the sum
 of a household's full amounts can each be up to 1,000,000,000, which keeps the vector code exact. Both
@@ -143,7 +146,8 @@ These hold for every scheme, household and range. The claims are on `Scheme.new`
 - A drop's causes are exactly the programs that pay less, and there's at least one. Its offsets are
   exactly those that pay more. Each is listed once, with the right amounts and reason, from the largest
   change down and then by name.
-- `sudden_drops()` has exactly the drops in which a limit starts or stops a payment, in order.
+- `sudden_drops()` has exactly the drops that lose 10.00 or more, or in which a limit starts or stops
+  a payment, in order.
 - A drop's `recovers_at` is the first income that gets back to the total before it, whether that's on
   the curve or past its end.
 

@@ -93,7 +93,7 @@ pub data Survey {
   drops: List<Drop>,
 }
 
-// The drops in which an income limit started or stopped a payment.
+// The drops that lose 10.00 or more, or in which an income limit started or stopped a payment.
 pub fn Survey.sudden_drops(self) -> List<Drop> { @drops.filter(drop => drop.is_sudden()) }
 
 // Works out what a household gets at every whole income from `lowest` to `highest`, inclusive.

@@ -111,9 +111,9 @@ proof fn moves_are_named(
   claim names_those_that_fall(causes, before, after)
 }
 
-// If a limit starts or stops a payment in a step that leaves me with less, that's among the sudden
-// drops, whatever else changes there. No other step is.
-pub proof fn sudden_drops_are_at_limits(
+// If a step leaves me with 10.00 less or worse, or with any less where a limit starts or stops a
+// payment, that's among the sudden drops, whatever else changes there. No other step is.
+pub proof fn sudden_drops_are_large_or_at_limits(
   scheme: Scheme,
   household: Household,
   lowest: Int,
@@ -121,17 +121,41 @@ pub proof fn sudden_drops_are_at_limits(
 ) {
   claim if survey(scheme, household, lowest, highest) returns found {
     plan = schemes.plan_for(scheme, household)
-    found.sudden_drops() == found.drops.filter(drop => limit_changes_a_payment(plan, drop.earnings))
+    found.sudden_drops() == found.drops.filter(drop => is_large_or_at_limit(plan, drop.earnings))
   }
 
   if survey(scheme, household, lowest, highest) returns found {
     plan = schemes.plan_for(scheme, household)
     prove every drop in found.drops {
-      drop.is_sudden() == limit_changes_a_payment(plan, drop.earnings)
+      drop.is_sudden() == is_large_or_at_limit(plan, drop.earnings)
     } by {
-      is_sudden_at_limits(drop, plan)
+      is_sudden_by_the_rule(drop, plan)
     }
   }
+}
+
+// If earning one more costs me 10.00 or more, it's among the sudden drops, however the agency wrote
+// the program.
+pub proof fn large_losses_are_sudden(
+  scheme: Scheme,
+  household: Household,
+  lowest: Int,
+  highest: Int,
+) {
+  claim if survey(scheme, household, lowest, highest) returns found {
+    every earnings in lowest..highest {
+      before = assess(scheme, household, earnings).take_home
+      after = assess(scheme, household, earnings + 1).take_home
+      if before.units - after.units >= 1000 {
+        any drop in found.sudden_drops() { drop.earnings == earnings }
+      }
+    }
+  }
+}
+
+spec fn is_large_or_at_limit(plan: Plan, earnings: Int) -> Bool {
+  plan.total_at(earnings) - plan.total_at(earnings + 1) >= 1000
+    or limit_changes_a_payment(plan, earnings)
 }
 
 // `assess` doesn't say whether an income is over its limit, so this asks the plan.
@@ -142,9 +166,9 @@ spec fn limit_changes_a_payment(plan: Plan, earnings: Int) -> Bool {
   }
 }
 
-proof fn is_sudden_at_limits(drop: Drop, plan: Plan) {
+proof fn is_sudden_by_the_rule(drop: Drop, plan: Plan) {
   require is_true(drop, plan)
-  claim drop.is_sudden() == limit_changes_a_payment(plan, drop.earnings)
+  claim drop.is_sudden() == is_large_or_at_limit(plan, drop.earnings)
 }
 
 // The earnings that I'm told will recover a drop do, and no lower ones past the drop would. This

@@ -20,10 +20,13 @@ pub data Drop {
   recovers_at: Int,
 }
 
-// Whether an income limit started or stopped a payment. If not, withdrawals alone took more than
-// the raise.
+// A drop that loses this much is sudden, whatever caused it.
+const large_loss: Money = 10
+
+// Whether the loss is 10.00 or more, or an income limit started or stopped a payment.
 pub fn Drop.is_sudden(self) -> Bool {
-  @causes.any(change => change.reason == :income_limit)
+  @loss >= large_loss
+    or @causes.any(change => change.reason == :income_limit)
     or @offsets.any(change => change.reason == :income_limit)
 }
 

@@ -48,9 +48,50 @@ test "rounding can make a drop where the withdrawals add up to under 100%" {
   expect drops.map(drop => (drop.earnings, drop.loss)) == [(103, 0.02), (106, 0.02), (109, 0.02)]
 }
 
-test "a steep withdrawal isn't sudden, however much it takes" {
+test "a steep withdrawal is sudden if it takes much in one step" {
   [drop] = drops_of([withdrawn("cash", 3000, 3000)]) else panic("there's one drop")
-  expect drop.loss == 2999 and not drop.is_sudden()
+  expect drop.loss == 2999 and drop.is_sudden()
+}
+
+// It pays 5,000, and is withdrawn in just the step above 20,000.
+fn tier(name: Str, rate: Rate) -> Program {
+  withdrawals = [
+    Withdrawal { above: :flat(20_000), rate },
+    Withdrawal { above: :flat(20_001), rate: 0 },
+  ]
+
+  Program { name, amount: :flat(5000), withdrawals }
+}
+
+test "a benefit that steps down is among the sudden drops, and keeps its reason" {
+  survey = cliffs.survey(Scheme.new([tier("tier", 3000)]), Household {}, 19_990, 20_010)
+  [drop] = survey.drops else panic("there's one drop")
+  expect survey.sudden_drops() == [drop]
+  expect drop.earnings == 20_000 and drop.loss == 2999 and drop.recovers_at == 23_000
+  expect drop.causes == [Change { program: "tier", before: 5000, after: 2000, reason: :withdrawal }]
+}
+
+test "a loss of 10.00 is sudden, from one program or two, and a cent less isn't" {
+  (programs, loss, is_sudden): (List<Program>, Money, Bool) = each(
+    ([tier("a", 11)], 10, true),
+    ([tier("a", 10.99)], 9.99, false),
+    ([tier("a", 5.5), tier("b", 5.5)], 10, true),
+  )
+
+  [drop] = drops_of(programs, 19_990, 20_010) else panic("there's one drop")
+  expect drop.loss == loss and drop.is_sudden() == is_sudden and drop.recovers_at == 20_011
+}
+
+test "a large change isn't sudden if an offset leaves a small loss" {
+  topup = Program { ..withdrawn("topup", 30_000, 0.998), counts: ["tier"] }
+  [drop] = drops_of([tier("tier", 3000), topup], 20_000, 20_001) else panic("there's one drop")
+  expect drop.causes[0].size() == 3000 and drop.loss == 5.99 and not drop.is_sudden()
+}
+
+test "a limit makes a drop of one cent sudden" {
+  [drop] = drops_of([limited("a", 1.01, 500)], 490, 510) else panic("there's one drop")
+  expect drop.earnings == 500 and drop.loss == 0.01 and drop.is_sudden()
+  expect drop.recovers_at == 502
 }
 
 test "a limit makes a drop sudden however little it stops, but not if the payment had run out" {
@@ -132,5 +173,7 @@ test "the drops agree with the model" (size: u8, lowest: u8, steps: u8) {
     })
   }
 
-  expect cliffs.survey(Scheme.new(model.programs), model.household, from, to).drops == expected
+  survey = cliffs.survey(Scheme.new(model.programs), model.household, from, to)
+  expect survey.drops == expected
+  expect survey.sudden_drops() == expected.filter(drop => model.is_sudden(drop.earnings))
 }

@@ -8,6 +8,13 @@ pub fn Model.take_home(self, earnings: Int) -> Int {
   earnings * 100 + @household.other_income.units + @programs.sum(p => @payment(p.name, earnings))
 }
 
+pub fn Model.is_sudden(self, earnings: Int) -> Bool {
+  @take_home(earnings) - @take_home(earnings + 1) >= 1000 or @programs.any(p => {
+    @is_over_limit(p.name, earnings) != @is_over_limit(p.name, earnings + 1)
+      and @payment(p.name, earnings) != @payment(p.name, earnings + 1)
+  })
+}
+
 pub fn Model.recovery(self, earnings: Int) -> Int {
   level = @take_home(earnings)
   var more = earnings + 1
