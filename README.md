@@ -65,9 +65,12 @@ ends are in the range, so **ranges that are meant to join have to share an end.*
 in neither 0 to 500 nor 501 to 1,000, but it's in 500 to 1,000.
 
 A `Drop` is a step from `earnings` to `earnings + 1`. It has its `loss`, its `causes`, any `offsets`
-(programs that pay more after it), and `recovers_at`, which may be past `highest`. Withdrawals that
-add up to over 100% can make a drop of every step, and rounding can make one of a few cents at or just
-under 100%.
+(programs that pay more after it), and two recoveries. Withdrawals that add up to over 100% can make a
+drop of every step, and rounding can make one of a few cents at or just under 100%.
+
+`recovers_at` is the first income that gets back to the total before the drop. A later fall may go
+below that again, so `lasting_recovery` is the lowest income from which take-home never does. Neither
+depends on the range, and either may be past `highest`.
 
 A drop `is_sudden()` if an income limit started or stopped a payment in it, or if its `loss` is 10.00
 or more. That's the household's loss, after the raise and any offsets. `sudden_drops()` returns just

@@ -1,6 +1,7 @@
 // Describes the steps at which a take-home curve falls.
 import ./changes { Change, Changes, are_moves, changes_after }
 import ./curve { Curve, curve_of }
+import ./lasting { lasting_recoveries }
 import ./money { Money, max_figure }
 import ./plan { Earnings, Plan }
 import ./recovery { is_recovery, recoveries }
@@ -18,6 +19,8 @@ pub data Drop {
   offsets: List<Change>,
   // The lowest earnings past the drop at which the total is at least what it was before.
   recovers_at: Int,
+  // The lowest earnings past the drop from which the total is never again below what it was before.
+  lasting_recovery: Int,
 }
 
 // A drop that loses this much is sudden, whatever caused it.
@@ -62,7 +65,12 @@ pub fn totals_and_drops(
   claim are_the_drops(result.1, plan, lowest, highest)
 
   curve = curve_of(plan, lowest, highest - lowest + 1)
-  var report = Report { lowest, recovered: recoveries(plan, lowest, curve.totals, curve.falls) }
+  var report = Report {
+    lowest,
+    recovered: recoveries(plan, lowest, curve.totals, curve.falls),
+    lasting: lasting_recoveries(plan, lowest, curve.totals, curve.falls),
+  }
+
   report.drops.reserve_exact(curve.falls.size)
   for slide in curve.slides {
     invariant report.is_for(plan, curve) and report.lowest == lowest
@@ -76,8 +84,8 @@ pub fn totals_and_drops(
   (curve.totals, report.drops)
 }
 
-// The drops of a curve's first falls. `recovered` has the recoveries of all of them.
-type Report { lowest: Earnings, recovered: List<Int>, drops: List<Drop> = [] }
+// The drops of a curve's first falls. `recovered` and `lasting` have the recoveries of all of them.
+type Report { lowest: Earnings, recovered: List<Int>, lasting: List<Int>, drops: List<Drop> = [] }
 
 spec fn Report.is_for(self, plan: Plan, curve: Curve) -> Bool {
   curve.is_true(plan, @lowest)
@@ -126,11 +134,13 @@ inline fn Report.add(edit self, plan: ProofOnly<Plan>, curve: Curve, take change
 
   at = curve.falls[@drops.size]
   recovers_at = @recovered[@drops.size]
+  lasting_recovery = @lasting[@drops.size]
   @drops.push(Drop {
     earnings: @lowest + at,
     loss: curve.totals[at] - curve.totals[at + 1],
     causes: changes.falls,
     offsets: changes.rises,
     recovers_at,
+    lasting_recovery,
   })
 }

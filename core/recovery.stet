@@ -9,10 +9,10 @@ import ./stretch { Total, Walker, most_programs }
 import ./vector
 
 // How many incomes are worked out at a time, where a recovery past the end of the curve may be.
-const batch_size = 1024
+pub const batch_size = 1024
 
 // Every drop is recovered by these earnings, which alone make up for any benefit that was lost.
-const latest = 2 * max_figure
+pub const latest = 2 * max_figure
 
 // `back` is the lowest earnings above `earnings` at which take-home is at least what it was there.
 pub spec fn is_recovery(plan: Plan, earnings: Int, back: Int) -> Bool {

@@ -67,7 +67,8 @@ test "a benefit that steps down is among the sudden drops, and keeps its reason"
   survey = cliffs.survey(Scheme.new([tier("tier", 3000)]), Household {}, 19_990, 20_010)
   [drop] = survey.drops else panic("there's one drop")
   expect survey.sudden_drops() == [drop]
-  expect drop.earnings == 20_000 and drop.loss == 2999 and drop.recovers_at == 23_000
+  expect drop.earnings == 20_000 and drop.loss == 2999
+  expect drop.recovers_at == 23_000 and drop.lasting_recovery == 23_000
   expect drop.causes == [Change { program: "tier", before: 5000, after: 2000, reason: :withdrawal }]
 }
 
@@ -79,7 +80,8 @@ test "a loss of 10.00 is sudden, from one program or two, and a cent less isn't"
   )
 
   [drop] = drops_of(programs, 19_990, 20_010) else panic("there's one drop")
-  expect drop.loss == loss and drop.is_sudden() == is_sudden and drop.recovers_at == 20_011
+  expect drop.loss == loss and drop.is_sudden() == is_sudden
+  expect drop.recovers_at == 20_011 and drop.lasting_recovery == 20_011
 }
 
 test "a large change isn't sudden if an offset leaves a small loss" {
@@ -91,7 +93,7 @@ test "a large change isn't sudden if an offset leaves a small loss" {
 test "a limit makes a drop of one cent sudden" {
   [drop] = drops_of([limited("a", 1.01, 500)], 490, 510) else panic("there's one drop")
   expect drop.earnings == 500 and drop.loss == 0.01 and drop.is_sudden()
-  expect drop.recovers_at == 502
+  expect drop.recovers_at == 502 and drop.lasting_recovery == 502
 }
 
 test "a limit makes a drop sudden however little it stops, but not if the payment had run out" {
@@ -138,6 +140,40 @@ test "a drop that's recovered stays so, even if a later cliff goes below it agai
 test "a recovery can be above the highest earnings that can be asked about" {
   drops = drops_of([limited("care", 5000, 999_999_999)], 999_999_990, 1_000_000_000)
   expect drops.map(drop => drop.recovers_at) == [1_000_004_999]
+  expect drops.map(drop => drop.lasting_recovery) == [1_000_004_999]
+}
+
+fn recoveries_of(programs: [Program], lowest: Int, highest: Int) -> List<(Int, Int)> {
+  drops_of(programs, lowest, highest).map(drop => (drop.recovers_at, drop.lasting_recovery))
+}
+
+test "a later cliff puts off the lasting recovery, wherever the range ends" {
+  programs = [limited("a", 50, 500), limited("b", 2000, 550)]
+  expect recoveries_of(programs, 0, each(501, 510, 549, 550)) == [(550, 2550)]
+  expect recoveries_of(programs, 0, each(551, 600, 1525, 1526, 2548, 2549, 2550, 2551))
+    == [(550, 2550), (2550, 2550)]
+}
+
+test "a later fall to just the old total doesn't count, and one to a cent under it does" {
+  (limit, lasting): (Amount, Int) = each((649, 550), (648, 650))
+  expect recoveries_of([limited("a", 50, 500), limited("b", 100, limit)], 0, 510)
+    == [(550, lasting)]
+  expect recoveries_of([limited("a", 50, 500), limited("b", 100.01, 649)], 0, 510) == [(550, 651)]
+}
+
+test "a later slide puts off the lasting recovery" {
+  slide = Withdrawal { above: :flat(600), rate: 2 }
+  programs = [
+    limited("a", 50, 500),
+    Program { name: "b", amount: :flat(1000), withdrawals: [slide] },
+  ]
+  expect recoveries_of(programs, 500, 501) == [(550, 1550)]
+}
+
+test "a later cent of rounding puts off the lasting recovery" {
+  // Take-home is 1,100.00 at 100 and at every 100 more, and 1,100.01 between, until 1,100.
+  programs = [withdrawn("third", 333.3, 0.3333), withdrawn("rest", 666.7, 0.6667)]
+  expect recoveries_of(programs, 199, 200) == [(201, 1101)]
 }
 
 // The programs whose payment moves in the direction of `sign`.
@@ -170,6 +206,7 @@ test "the drops agree with the model" (size: u8, lowest: u8, steps: u8) {
       causes: model_changes(model, earnings, -1),
       offsets: model_changes(model, earnings, 1),
       recovers_at: model.recovery(earnings),
+      lasting_recovery: model.lasting_recovery(earnings),
     })
   }
 

@@ -17,6 +17,7 @@ test "a visitor who enters 60,000 children can't tie up a survey" {
   scheme = Scheme.new(others + [care])
   survey = cliffs.survey(scheme, Household { children: 60_000 }, 50_000, 50_001)
   expect survey.drops.map(drop => drop.recovers_at) == [617_191_429]
+  expect survey.drops.map(drop => drop.lasting_recovery) == [617_191_429]
 }
 
 test "a far recovery is found even if it lasts for just one income" {
@@ -33,4 +34,25 @@ test "a far recovery is found even if it lasts for just one income" {
   ])
 
   expect cliffs.survey(scheme, Household {}, 5, 6).drops.map(drop => drop.recovers_at) == [expected]
+}
+
+fn limited(name: Str, amount: Amount, limit: Amount) -> Program {
+  Program { name, amount: :flat(amount), income_limit: :flat(limit) }
+}
+
+// Both recoveries of a loss of 50 above 500, beside these programs.
+fn recoveries_beside(programs: [Program]) -> List<(Int, Int)> {
+  scheme = Scheme.new([limited("a", 50, 500)] + programs)
+  drops = cliffs.survey(scheme, Household {}, 500, 501).drops
+  drops.map(drop => (drop.recovers_at, drop.lasting_recovery))
+}
+
+test "a cliff that's a billion away puts off the lasting recovery, if it goes below the old total" {
+  expect recoveries_beside([limited("b", 999_999_950, 1_000_000_000)]) == [(550, 1_000_000_500)]
+}
+
+test "a far fall is found even if it lasts for just one income" {
+  (limit, lasting): (Amount, Int) = each((300_000_548, 300_000_550), (300_000_549, 550))
+  programs = [limited("b", 300_000_000, limit), limited("c", 600_000_000, 1_000_000_000)]
+  expect recoveries_beside(programs) == [(550, lasting)]
 }

@@ -22,6 +22,14 @@ pub fn Model.recovery(self, earnings: Int) -> Int {
   more
 }
 
+pub fn Model.lasting_recovery(self, earnings: Int) -> Int {
+  // No program charges, so earnings of the old total or more can't be below it.
+  level = @take_home(earnings)
+  var lasting = level / 100 + 1
+  while @take_home(lasting - 1) >= level { lasting -= 1 }
+  lasting
+}
+
 pub fn Model.payment(self, name: Str, earnings: Int) -> Int {
   if @is_over_limit(name, earnings) { return 0 }
   program = @program(name)

@@ -1,0 +1,20 @@
+import ./plan { Entry }
+import ./rule { Rule }
+import ./samples
+
+test "a floor allows for a payment that's only missing in the middle of the span" {
+  // From 101 to 200, what topup counts is over its limit.
+  cash = Entry { name: "cash", counts: [], rule: Rule { amount: 900, limit: 200 } }
+  topup = Entry { name: "topup", counts: [0], rule: Rule { amount: 5000, limit: 1000 } }
+  plan = Plan.new(0, [cash, topup])
+  expect not is_floor(plan, 0, 300, 1001.01)
+  expect is_floor(plan, 201, 1001, 5201) and not is_floor(plan, 201, 1002, 5201)
+}
+
+test "no floor is above a take-home in its span, at every scale" (programs: u8, size: u8) {
+  from = samples.any_up_to(1_000_000_000)
+  plan = samples.any_plan_around(from, programs % 8)
+  totals = List.filled_by(Int(size) + 1, n => plan.take_home(from + n, plan.payments(from + n)))
+  least = totals.min() else panic("the span isn't empty")
+  expect not is_floor(plan, from, from + totals.size, least + 0.01)
+}
