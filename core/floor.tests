@@ -1,6 +1,6 @@
 import ./plan { Entry }
 import ./rule { Rule }
-import ./samples
+import ./samples { withdrawn }
 
 test "a floor allows for a payment that's only missing in the middle of the span" {
   // From 101 to 200, what topup counts is over its limit.
@@ -9,6 +9,11 @@ test "a floor allows for a payment that's only missing in the middle of the span
   plan = Plan.new(0, [cash, topup])
   expect not is_floor(plan, 0, 300, 1001.01)
   expect is_floor(plan, 201, 1001, 5201) and not is_floor(plan, 201, 1002, 5201)
+}
+
+test "a floor can be exact while a benefit is withdrawn" {
+  plan = Plan.new(0, [withdrawn(900_000, each(0.5, 1))])
+  expect is_floor(plan, 0, longest, 900_000) and not is_floor(plan, 0, longest, 900_000.01)
 }
 
 test "no floor is above a take-home in its span, at every scale" (programs: u8, size: u8) {

@@ -101,6 +101,11 @@ pub fn Motion.length_below(self, gap: Gap, most: Length) -> Size {
   if room <= 0 { 0 } else if @slope <= 0 { most } else { min(most, room.ceil_div(@slope)) }
 }
 
+// Whether `size` incomes in a row surely leave the amount at least `gap` cents higher.
+pub fn Motion.stays_at_least(self, gap: Gap, size: Length) -> Bool {
+  min(0, (size - 1) * @slope) - @wobble >= gap * fine
+}
+
 // Every change that it allows in `n` units leaves the income on its piece, and isn't too far.
 pub spec fn Motion.has_room(self, piece: Piece, income: Int, n: Int) -> Bool {
   n * @slope + @wobble <= min(piece.to - income, furthest) * fine

@@ -20,3 +20,12 @@ test "an amount stays below a gap until its slope and wobble could close it" {
   wobbly = Motion { slope: fine, wobble: 3 * fine }
   expect wobbly.length_below(10, 99) == 7 and wobbly.length_below(3, 99) == 0
 }
+
+test "an amount stays at least a gap higher only if its slope and wobble can't take it under" {
+  expect Motion.even(each(0, 100)).stays_at_least(0, 99)
+  expect not Motion.even(100).stays_at_least(1, 99)
+  expect Motion.even(-100).stays_at_least(-500, 6) and not Motion.even(-100).stays_at_least(-499, 6)
+
+  wobbly = Motion { slope: fine, wobble: 3 * fine }
+  expect wobbly.stays_at_least(-3, 99) and not wobbly.stays_at_least(-2, 99)
+}

@@ -276,6 +276,11 @@ pub fn Walker.length_below(self, level: Total) -> Size {
   @overall.length_below(level - @stretch.total, @stretch.size)
 }
 
+// Whether all of the stretch's incomes surely have a take-home of at least `level`.
+pub fn Walker.stays_at_least(self, level: Total) -> Bool {
+  @overall.stays_at_least(level - @stretch.total, @stretch.size)
+}
+
 // Adds a program to the stretch, and ends that before the program could leave its piece.
 inline fn Walker.follow(edit self, plan: Plan, at: Size) {
   proved require @is_for(plan), @has_followed(at), at < plan.entries.size

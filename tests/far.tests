@@ -1,4 +1,4 @@
-import cliffs { Amount, Household, PerPerson, Program, Scheme, Withdrawal }
+import cliffs { Amount, Household, PerPerson, Program, Rate, Scheme, Withdrawal }
 
 // A search of every income on the way to the recovery would run past the limit on a test's steps.
 test "a visitor who enters 60,000 children can't tie up a survey" {
@@ -55,4 +55,12 @@ test "a far fall is found even if it lasts for just one income" {
   (limit, lasting): (Amount, Int) = each((300_000_548, 300_000_550), (300_000_549, 550))
   programs = [limited("b", 300_000_000, limit), limited("c", 600_000_000, 1_000_000_000)]
   expect recoveries_beside(programs) == [(550, lasting)]
+}
+
+fn withdrawn(name: Str, amount: Amount, rate: Rate) -> Program {
+  Program { name, amount: :flat(amount), withdrawals: [Withdrawal { above: :flat(550), rate }] }
+}
+
+test "take-home may stay at just the old total for 900 million incomes" {
+  expect recoveries_beside([withdrawn("b", 900_000_000, 1)]) == [(550, 550)]
 }
