@@ -16,6 +16,20 @@ test "a floor can be exact while a benefit is withdrawn" {
   expect is_floor(plan, 0, longest, 900_000) and not is_floor(plan, 0, longest, 900_000.01)
 }
 
+test "a floor can be exact where rounding repeats" {
+  // Take-home is 900,000.00 at every 100, and a cent more between.
+  plan = Plan.new(0, [withdrawn(300_000, 0.3333), withdrawn(600_000, 0.6667)])
+  from = each(0, 1)
+  expect is_floor(plan, from, 800_000, 900_000) and not is_floor(plan, from, 800_000, 900_000.01)
+}
+
+test "take-home isn't taken to repeat just because it's the same at both ends" {
+  // It falls to 500 at 500, and is back at 1,000 by 1,000.
+  plan = Plan.new(0, [withdrawn(1000, 2)])
+  expect repeated_total(plan, 0, 100, 10) is none
+  expect repeated_total(Plan.new(0, [withdrawn(1000, 1)]), 0, 100, 10) == 1000
+}
+
 test "no floor is above a take-home in its span, at every scale" (programs: u8, size: u8) {
   from = samples.any_up_to(1_000_000_000)
   plan = samples.any_plan_around(from, programs % 8)

@@ -64,3 +64,16 @@ fn withdrawn(name: Str, amount: Amount, rate: Rate) -> Program {
 test "take-home may stay at just the old total for 900 million incomes" {
   expect recoveries_beside([withdrawn("b", 900_000_000, 1)]) == [(550, 550)]
 }
+
+test "so may rounding keep it within a cent of the old total, or just under" {
+  (first, second) = (withdrawn("b", 299_970_000, 0.3333), withdrawn("c", 600_030_000, 0.6667))
+  expect recoveries_beside([first, second]) == [(550, 550)]
+  expect recoveries_beside([first, second, limited("d", 0.01, 550)]) == [(550, 900_000_551)]
+}
+
+test "so may an income hover at a limit" {
+  // Edge is paid at every 100 from 550, just where rounding gives the other two a cent less.
+  (first, second) = (withdrawn("b", 299_970_000, 0.3333), withdrawn("c", 600_030_000, 0.6667))
+  edge = Program { ..limited("edge", 0.01, 900_000_550), counts: ["b", "c"] }
+  expect recoveries_beside([first, second, edge]) == [(550, 550)]
+}
