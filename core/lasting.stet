@@ -1,4 +1,5 @@
 // Finds the earnings from which a household never again has less than it had before each drop.
+import masks
 import ./floor { is_floor }
 import ./money { Money, max_figure }
 import ./plan { Earnings, Plan }
@@ -53,7 +54,6 @@ fn Lookback.descend(
   var safe = from
   while safe > bottom {
     if not (@first < safe <= @first + @totals.size) {
-      safe = skip_above(plan, bottom, safe, level)
       @first = max(safe - batch_size, bottom)
       @totals.clear()
       @totals.grow_to(safe - @first, 0)
@@ -62,6 +62,7 @@ fn Lookback.descend(
 
     safe = @first + after_last_below(@totals[..safe - @first], level)
     if safe > @first { break }
+    safe = skip_above(plan, bottom, safe, level)
   }
 
   safe
@@ -84,6 +85,8 @@ fn skip_above(plan: Plan, bottom: Earnings, from: Earnings, level: Money) -> Ear
 }
 
 // The position after the last total that's below `level`, or 0 if none is.
-fn after_last_below(totals: [Money], level: Money) -> Size {
-  if totals.find_last_where(total => total < level) is some(at) { at + 1 } else { 0 }
+simd fn after_last_below(totals: [Money], level: Money) -> Size {
+  var end = totals.size
+  while end >= 32 and masks.bitmask_x32(k => totals[end - 32 + k] < level) == 0 { end -= 32 }
+  if totals[..end].find_last_where(total => total < level) is some(at) { at + 1 } else { 0 }
 }
