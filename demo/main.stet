@@ -15,7 +15,7 @@ fn print_sudden(drop: Drop) {
     Console.print("  {cause.program} falls by {dollars(cause.size())}, as {why}.")
   }
 
-  Console.print("  You're back to where you were at ${drop.recovers_at.with_commas()}.")
+  print_recovery(drop)
 }
 
 // Steep withdrawals make a drop of every step, so a run of those is told as one.
@@ -26,7 +26,15 @@ fn print_gradual(run: [Drop]) {
     "From {span}, every extra dollar costs you, {dollars(run.sum(d => d.loss))} in all."
   )
   Console.print("  These are being withdrawn: {names(first).join(", ")}.")
-  Console.print("  You're back to where you were at ${first.recovers_at.with_commas()}.")
+  print_recovery(first)
+}
+
+fn print_recovery(drop: Drop) {
+  Console.print("  You're back to where you were at ${drop.recovers_at.with_commas()}.")
+  if drop.lasting_recovery != drop.recovers_at {
+    lasting = "${drop.lasting_recovery.with_commas()}"
+    Console.print("  You fall below that again later, and are back for good at {lasting}.")
+  }
 }
 
 fn names(drop: Drop) -> List<Text> { drop.causes.map(cause => cause.program) }

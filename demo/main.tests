@@ -15,5 +15,23 @@ test "the demo tells of three cliffs and two stretches of steep withdrawal" {
     "Earning over $42,000 costs you $7,799.00.",
   ]
 
+  expect text.lines().filter(line => line.contains(" back ")) == [
+    "  You're back to where you were at $28,308.",
+    "  You fall below that again later, and are back for good at $30,018.",
+    "  You're back to where you were at $27,527.",
+    "  You fall below that again later, and are back for good at $29,424.",
+    "  You're back to where you were at $26,671.",
+    "  You're back to where you were at $30,620.",
+    "  You're back to where you were at $49,800.",
+  ]
+
   expect text.ends_with("You're back to where you were at $49,800.\n")
+}
+
+test "a later cliff puts off the lasting recoveries of the parent's highest drops before it" {
+  survey =
+    cliffs.survey(Scheme.new(programs.all()), Household { adults: 1, children: 2 }, 0, 80_000)
+  drops = survey.drops.filter(drop => drop.earnings is 16_000 | 18_200 | 18_201 | 42_000)
+  expect drops.map(drop => (drop.recovers_at, drop.lasting_recovery))
+    == [(28_308, 30_018), (27_527, 29_424), (26_671, 26_671), (49_800, 49_800)]
 }
