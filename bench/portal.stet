@@ -22,7 +22,7 @@ fn checksum(survey: Survey) -> Int {
   var sum = 0
   for earnings in 0..=highest by 500 { sum += survey.take_home[earnings].units }
   for drop in survey.drops {
-    sum += drop.earnings + drop.loss.units + drop.recovers_at
+    sum += drop.earnings + drop.loss.units + drop.recovers_at + drop.lasting_recovery
     for rank, cause in drop.causes { sum += (rank + 1) * cause.size().units + cause.program.size }
   }
 

@@ -71,7 +71,7 @@ fn checksum(survey: Survey) -> Int {
   for total in survey.take_home { sum = sum *% 31 +% total.units }
   for drop in survey.drops {
     sum = mixed(sum *% 31 +% drop.earnings +% drop.loss.units, drop.causes)
-    sum = mixed(sum *% 31 +% drop.recovers_at, drop.offsets)
+    sum = mixed((sum *% 31 +% drop.recovers_at) *% 31 +% drop.lasting_recovery, drop.offsets)
   }
 
   sum

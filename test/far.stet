@@ -1,6 +1,6 @@
 // Checks that a short survey is quick however large the benefits are, since a visitor sets those by
 // the size of their household. The argument is how many schemes to generate.
-import cliffs { Household, Money, Program, Rate, Scheme, Withdrawal }
+import cliffs { Amount, Household, Money, Program, Rate, Scheme, Withdrawal }
 import random { Rng }
 
 // A survey of two incomes may take as long as the plain calculation of this many. A recovery can be
@@ -48,6 +48,28 @@ fn any_programs(edit rng: Rng) -> List<Program> {
   programs
 }
 
+fn limited(name: Str, amount: Amount, limit: Amount, counts: List<Text> = []) -> Program {
+  Program { name, amount: :flat(amount), income_limit: :flat(limit), counts }
+}
+
+fn withdrawn(name: Str, amount: Amount, rate: Rate) -> Program {
+  Program { name, amount: :flat(amount), withdrawals: [Withdrawal { above: :flat(50_050), rate }] }
+}
+
+// Each is back at 50,050, and then has a cliff far away, or stays at or within a cent of the old
+// total for 900 million incomes.
+fn late_schemes() -> List<List<Program>> {
+  rounded = [withdrawn("b", 299_970_000, 0.3333), withdrawn("c", 600_030_000, 0.6667)]
+  others: List<List<Program>> = [
+    [limited("b", 999_999_950, 1_000_000_000)],
+    [withdrawn("b", 900_000_000, 1)],
+    rounded,
+    rounded + [limited("edge", 0.01, 900_050_050, ["b", "c"])],
+  ]
+
+  others.map(programs => [limited("a", 50, Money(cliff))] + programs)
+}
+
 fn take_home(scheme: Scheme, earnings: Int) -> Money {
   cliffs.assess(scheme, Household {}, earnings).take_home
 }
@@ -66,8 +88,9 @@ fn best_time<E>(work: fn() -> Int fails E) -> Duration {
 
 fn main() -> u8 {
   var rng = random.new(1), far_ones = 0
-  for n in 0..(Env.args().first()?.to_int() else 200) {
-    scheme = Scheme.new(any_programs(edit rng))
+  generated = List.filled_by(Env.args().first()?.to_int() else 200, _ => any_programs(edit rng))
+  for n, programs in generated + late_schemes() {
+    scheme = Scheme.new(programs)
     [drop] = cliffs.survey(scheme, Household {}, cliff, cliff + 1).drops else {
       panic("scheme {n} should have a drop")
     }
@@ -77,10 +100,16 @@ fn main() -> u8 {
       panic("the recovery of scheme {n} is wrong")
     }
 
+    lasting = drop.lasting_recovery
+    if lasting <= cliffs.max_earnings
+        and not (take_home(scheme, lasting - 1) < level <= take_home(scheme, lasting)) {
+      panic("the lasting recovery of scheme {n} is wrong")
+    }
+
     taken = best_time(() => cliffs.survey(scheme, Household {}, cliff, cliff + 1).drops.size)
     thousand = best_time(() => List.filled_by(1000, at => take_home(scheme, at)).size)
     if taken > thousand * (allowance / 1000) {
-      Log.line("scheme {n} took {taken} to find a recovery at {back}")
+      Log.line("scheme {n} took {taken} to find recoveries at {back} and {lasting}")
       return 1
     }
 

@@ -1,7 +1,7 @@
 // Compares long surveys with the plain calculation, at every income and every drop. Only a built
 // program is fast enough for stretches of thousands of incomes. The argument is how many schemes to
 // generate.
-import cliffs { Amount, Change, Household, Money, Payment, Program, Rate, Scheme, Withdrawal }
+import cliffs { Amount, Change, Drop, Household, Money, Payment, Program, Rate, Scheme, Withdrawal }
 import random { Rng }
 import ../bench/portal_programs
 
@@ -25,6 +25,29 @@ fn amounts(changes: [Change]) -> List<(Text, Amount, Amount)> {
 fn is_crossing(scheme: Scheme, household: Household, earnings: Int, level: Money) -> Bool {
   below = cliffs.assess(scheme, household, earnings - 1).take_home
   below < level <= cliffs.assess(scheme, household, earnings).take_home
+}
+
+// How far past the range every income is looked at. A generated scheme pays less than this in all.
+const reach = 100_000
+
+// The lowest take-home at each income from `lowest` to `top`, or at any higher one up to `top`.
+fn floors_of(scheme: Scheme, household: Household, lowest: Int, top: Int) -> List<Money> {
+  var floors =
+    List.filled_by(top - lowest + 1, n => cliffs.assess(scheme, household, lowest + n).take_home)
+  for at in reverse 1..floors.size { floors[at - 1] = min(floors[at - 1], floors[at]) }
+  floors
+}
+
+fn check_lasting(scheme: Scheme, household: Household, drops: [Drop], highest: Int) {
+  first = drops.first() else return
+  floors = floors_of(scheme, household, first.earnings, highest + reach)
+  for drop in drops {
+    level = cliffs.assess(scheme, household, drop.earnings).take_home
+    is_right = drop.lasting_recovery >= drop.recovers_at
+      and is_crossing(scheme, household, drop.lasting_recovery, level)
+      and not (floors.get(drop.lasting_recovery - first.earnings) is some(floor) and floor < level)
+    check(is_right, "a lasting recovery", drop.earnings)
+  }
 }
 
 // Returns the number of drops.
@@ -64,6 +87,7 @@ fn compare(scheme: Scheme, household: Household, lowest: Int, highest: Int) -> I
   }
 
   check(seen == survey.drops.size, "the count of drops", highest)
+  check_lasting(scheme, household, survey.drops, highest)
   seen
 }
 

@@ -42,6 +42,10 @@ fn main() {
   check(falls == survey.drops.size, "the count of drops", highest)
   if falls < 100_000 { panic("the programs should make long runs of drops") }
 
+  // The lowest take-home at each income or any higher one.
+  var floors = copy totals
+  for at in reverse 0..highest { floors[at] = min(floors[at], floors[at + 1]) }
+
   for drop in survey.drops {
     lost = drop.causes.sum(cause => cause.size()) - drop.offsets.sum(offset => offset.size())
     check(drop.loss == lost - 1, "a loss", drop.earnings)
@@ -51,6 +55,9 @@ fn main() {
       "a recovery",
       drop.earnings,
     )
+
+    lasting = drop.lasting_recovery
+    check(totals[lasting - 1] < level <= floors[lasting], "a lasting recovery", drop.earnings)
   }
 
   Console.print("{survey.drops.size} drops, of which {survey.sudden_drops().size} are sudden")
