@@ -185,6 +185,26 @@ pub proof fn recoveries_are_first(scheme: Scheme, household: Household, lowest: 
   }
 }
 
+// If I earn at least a drop's lasting recovery, I never have less than I had before that drop. If I
+// earn one less than it, I do have less. This too stops at `max_earnings`.
+pub proof fn lasting_recoveries_last(
+  scheme: Scheme,
+  household: Household,
+  lowest: Int,
+  highest: Int,
+) {
+  claim if survey(scheme, household, lowest, highest) returns found {
+    every drop in found.drops {
+      level = assess(scheme, household, drop.earnings).take_home
+      drop.earnings < drop.recovers_at <= drop.lasting_recovery
+        and every earnings in drop.lasting_recovery - 1..=max_earnings {
+          (assess(scheme, household, earnings).take_home >= level)
+            == (earnings >= drop.lasting_recovery)
+        }
+    }
+  }
+}
+
 spec fn are_payments(payments: [Payment], plan: Plan, earnings: Int) -> Bool {
   payments.size == plan.entries.size and every at, payment in payments {
     payment.program == plan.entries[at].name and payment.amount.units == plan.paid_at(earnings, at)

@@ -1,7 +1,7 @@
 // Describes the steps at which a take-home curve falls.
 import ./changes { Change, Changes, are_moves, changes_after }
 import ./curve { Curve, curve_of }
-import ./lasting { lasting_recoveries }
+import ./lasting { is_lasting_recovery, lasting_recoveries }
 import ./money { Money, max_figure }
 import ./plan { Earnings, Plan }
 import ./recovery { is_recovery, recoveries }
@@ -51,6 +51,7 @@ pub spec fn is_true(drop: Drop, plan: Plan) -> Bool {
     and are_moves(drop.causes, :down, plan, drop.earnings)
     and are_moves(drop.offsets, :up, plan, drop.earnings)
     and is_recovery(plan, drop.earnings, drop.recovers_at)
+    and is_lasting_recovery(plan, drop.earnings, drop.lasting_recovery)
 }
 
 // Returns the take-home at each whole income from `lowest` to `highest`, and the drops between
@@ -91,7 +92,9 @@ spec fn Report.is_for(self, plan: Plan, curve: Curve) -> Bool {
   curve.is_true(plan, @lowest)
     and @lowest + curve.totals.size <= max_figure + 1
     and @drops.size <= @recovered.size == curve.falls.size
+    and @lasting.size == curve.falls.size
     and (every fall, at in curve.falls { is_recovery(plan, @lowest + at, @recovered[fall]) })
+    and (every fall, at in curve.falls { is_lasting_recovery(plan, @lowest + at, @lasting[fall]) })
     and every fall, drop in @drops {
       drop.earnings == @lowest + curve.falls[fall] and is_true(drop, plan)
     }

@@ -1,18 +1,32 @@
 // Shows that take-home stays at or above a level over a span of earnings, without working out each
 // income. A false answer only means that this couldn't be shown.
+part proofs/floor
+
 import ./money { Amount, Money, rate_scale }
 import ./motion { longest }
-import ./piece { piece_at }
-import ./plan { Earnings, Plan }
+import ./piece { Income, Piece, piece_at }
+import ./plan {
+  Earnings, Plan, any_counted_are_bounded, are_in_full, benefits_are_bounded, counts_what_was_paid,
+  pays_what_is_due,
+}
+import ./recovery { latest }
 import ./rule { Rule }
-import ./stretch { Walker, most_programs }
+import ./stretch { Total, Walker, most_programs }
 
 // Rates are decimals, so rounding repeats after a number of incomes that divides a power of ten.
 const periods = [100, 1000, 10_000]
 
+type Period = Int where 1 <= it <= 10_000
+type Count = Int where 1 <= it <= latest
+
+pub spec fn stays_at_least(plan: Plan, from: Int, to: Int, level: Int) -> Bool {
+  every earnings in from..to { plan.total_at(earnings) >= level }
+}
+
 // Whether take-home is surely at least `level` at all earnings in `from..to`.
 pub fn is_floor(plan: Plan, from: Earnings, to: Earnings, level: Money) -> Bool {
-  require from < to
+  proved require from < to <= latest, 0 <= level.units <= plan.own_at(latest)
+  claim if result { stays_at_least(plan, from, to, level.units) }
 
   least_total(plan, from, to - 1) >= level
     or is_stretch_at_least(plan, from, to - from, level)
@@ -25,21 +39,48 @@ pub fn is_floor(plan: Plan, from: Earnings, to: Earnings, level: Money) -> Bool 
 // most income that it could count, and most on the least. This suits any scheme and a span of any
 // length, but it's too low by about as much as the benefits move in the span.
 fn least_total(plan: Plan, lowest: Earnings, highest: Earnings) -> Money {
+  proved require lowest <= highest
+  claim stays_at_least(plan, lowest, highest + 1, result.units)
+
   var least = List<Amount>(), most = List<Amount>()
   least.reserve_exact(plan.entries.size)
   most.reserve_exact(plan.entries.size)
-  for entry in plan.entries {
+  for at, entry in plan.entries {
+    invariant least.size == at and are_bounds(least, most, plan, lowest, highest)
+
+    proof any_counted_are_bounded(plan, lowest, least)
+    proof any_counted_are_bounded(plan, highest, most)
     low = plan.counted_income(entry, lowest, least)
     high = plan.counted_income(entry, highest, most)
+    prove every earnings in lowest..=highest {
+      entry.rule.cents_due(high.units)
+        <= plan.paid_at(earnings, at)
+        <= entry.rule.cents_due(low.units)
+    } by {
+      income_is_between(least, most, plan, lowest, highest, earnings)
+      due_is_between(entry.rule, low.units, plan.income_at(earnings, at), high.units)
+      pays_what_is_due(plan, earnings, at)
+    }
+
     least.push(entry.rule.payment(high))
     most.push(entry.rule.payment(low))
   }
 
+  prove every earnings in lowest..=highest {
+    least.sum(amount => amount.units) <= plan.paid_before(earnings, least.size)
+  } by {
+    pays_at_least(least, plan, earnings, least.size)
+  }
+
+  proof benefits_are_bounded(plan, lowest, least.size)
   plan.take_home(lowest, least)
 }
 
 // Where withdrawals keep take-home close to the level, a stretch shows it to within its rounding.
 fn is_stretch_at_least(plan: Plan, from: Earnings, size: Size, level: Money) -> Bool {
+  proved require size >= 1, 0 <= level.units <= plan.own_at(latest)
+  claim if result { stays_at_least(plan, from, from + size, level.units) }
+
   if size > longest or plan.entries.size > most_programs { return false }
 
   var walker = Walker.new(plan)
@@ -49,36 +90,70 @@ fn is_stretch_at_least(plan: Plan, from: Earnings, size: Size, level: Money) -> 
 
 // Where withdrawals add up to 100%, rounding can keep take-home within a cent of the level, or an
 // income at a limit. If take-home repeats for `count` periods, the first of them settles it.
-fn repeats_at_least(plan: Plan, from: Earnings, period: Size, count: Size, level: Money) -> Bool {
+fn repeats_at_least(
+  plan: Plan,
+  from: Earnings,
+  period: Period,
+  count: Count,
+  level: Money,
+) -> Bool {
+  proved require from + count * period <= latest + period
+  claim if result {
+    stays_at_least(plan, from, from + count * period, level.units)
+  }
+
   for first in from..from + period {
+    invariant every start in from..first {
+      repeats(plan, start, period, count) and plan.total_at(start) >= level.units
+    }
+
     total = repeated_total(plan, first, period, count) else return false
     if total < level { return false }
+  }
+
+  prove every earnings in from..from + count * period {
+    plan.total_at(earnings) >= level.units
+  } by {
+    same_as_in_first_period(plan, from, period, count, earnings)
   }
 
   true
 }
 
 // The take-home at `first`, if it's surely the same after each of the next `count` periods.
-fn repeated_total(plan: Plan, first: Earnings, period: Size, count: Size) -> Money? {
+fn repeated_total(plan: Plan, first: Earnings, period: Period, count: Count) -> Money? {
+  proved require first + count * period <= 3_000_000_000
+  claim if result is some(total) {
+    total.units == plan.total_at(first) and repeats(plan, first, period, count)
+  }
+
   last = first + count * period
   (before, after) = (plan.payments(first), plan.payments(last))
   total = plan.take_home(first, before)
   if plan.take_home(last, after) != total { return none }
 
-  for entry in plan.entries {
+  for at, entry in plan.entries {
+    invariant are_even(plan, first, last, count, at)
+
+    proof counts_what_was_paid(plan, first, at, before)
+    proof counts_what_was_paid(plan, last, at, after)
     from = plan.counted_income(entry, first, before)
     to = plan.counted_income(entry, last, after)
-    if not moves_evenly(entry.rule, from, to, count) { return none }
+    if not moves_evenly(entry.rule, from.units, to.units, count) { return none }
   }
 
+  proof total_repeats(plan, first, period, count)
   total
 }
 
 // Whether the payment surely moves by equal steps, if its income takes `count` of those.
-fn moves_evenly(rule: Rule, from: Money, to: Money, count: Size) -> Bool {
-  if from == to { return true }
+fn moves_evenly(rule: Rule, from: Income, to: Income, count: Count) -> Bool {
+  claim if result { is_even(rule, from, to, count) }
 
-  piece = piece_at(rule, from.units)
-  piece.holds(to.units)
-    and (piece.left_at(from.units) - piece.left_at(to.units)) % (count * rate_scale) == 0
+  if from == to { return true }
+  piece = piece_at(rule, from)
+  if not piece.holds(to) { return false }
+
+  proof is_even_on_piece(rule, piece, from, to, count)
+  (piece.left_at(from) - piece.left_at(to)) % (count * rate_scale) == 0
 }

@@ -1,10 +1,26 @@
 // Finds the earnings from which a household never again has less than it had before each drop.
 import masks
+import ./curve { are_falls }
 import ./floor { is_floor }
 import ./money { Money, max_figure }
-import ./plan { Earnings, Plan }
+import ./plan { Earnings, Plan, benefits_are_bounded }
 import ./recovery { batch_size, latest }
 import ./vector
+
+// `back` is the lowest earnings above `earnings` from which take-home is never below what it was
+// there.
+pub spec fn is_lasting_recovery(plan: Plan, earnings: Int, back: Int) -> Bool {
+  earnings < back
+    and plan.total_at(back - 1) < plan.total_at(earnings)
+    and is_safe(plan, back, plan.total_at(earnings))
+}
+
+// Take-home is at least `level` at these earnings, and at all higher ones.
+spec fn is_safe(plan: Plan, from: Int, level: Int) -> Bool {
+  every earnings: Int {
+    if earnings >= from { plan.total_at(earnings) >= level }
+  }
+}
 
 // `totals[n]` is the take-home at earnings of `lowest + n`, and `falls` has the positions in it at
 // which drops begin. The last income that's below a drop's level may be past the end of the curve.
@@ -18,17 +34,41 @@ pub fn lasting_recoveries(
   falls: [Size],
 ) -> List<Int> {
   require lowest + totals.size <= max_figure + 1
+  proved require plan.has_totals(lowest, totals), are_falls(falls, plan, lowest, totals.size - 1)
+  claim result.size == falls.size
+  claim every drop, at in falls { is_lasting_recovery(plan, lowest + at, result[drop]) }
 
   past_curve = lowest + totals.size
   var found = List.filled(falls.size, 0), safe: Earnings = latest, beyond = Lookback {}
-  for drop in falls.sorted_indexes((a, b) => totals[a] > totals[b]) {
-    level = totals[falls[drop]]
+  levels = falls.map(at => totals[at])
+  order = levels.sorted_indexes((a, b) => a > b)
+  for done, drop in order {
+    invariant found.size == falls.size
+      and safe <= latest
+      and plan.has_totals(beyond.first, beyond.totals)
+    invariant every i in 0..done {
+      is_lasting_recovery(plan, lowest + falls[order[i]], found[order[i]])
+    }
+
+    invariant if done == 0 {
+      safe == latest
+    } else {
+      is_safe(plan, safe, levels[order[done - 1]].units)
+    }
+
+    level = levels[drop]
+    prove level.units == plan.total_at(lowest + falls[drop])
+    prove if done > 0 { level <= levels[order[done - 1]] }
+    proof benefits_are_bounded(plan, lowest + falls[drop], plan.entries.size)
     safe = min(safe, enough_alone(plan, level))
+    prove is_safe(plan, safe, level.units)
     if safe > past_curve { safe = beyond.descend(plan, past_curve, safe, level) }
+    prove is_safe(plan, safe, level.units) and safe > lowest + falls[drop] + 1
     if safe <= past_curve {
       safe = lowest + after_last_below(totals[..safe - lowest], level)
     }
 
+    prove is_lasting_recovery(plan, lowest + falls[drop], safe)
     found[drop] = safe
   }
 
@@ -37,6 +77,13 @@ pub fn lasting_recoveries(
 
 // The earnings that reach `level` with no benefits at all.
 fn enough_alone(plan: Plan, level: Money) -> Earnings {
+  proved require plan.own_at(0) <= level.units <= plan.own_at(latest)
+  claim result <= latest and is_safe(plan, result, level.units)
+
+  prove every earnings: Int { plan.total_at(earnings) >= plan.own_at(earnings) } by {
+    benefits_are_bounded(plan, earnings, plan.entries.size)
+  }
+
   (level - plan.other_income).units.ceil_div(100)
 }
 
@@ -51,8 +98,16 @@ fn Lookback.descend(
   from: Earnings,
   level: Money,
 ) -> Earnings {
+  proved require plan.has_totals(@first, @totals), is_safe(plan, from, level.units)
+  proved require from <= latest, 0 <= level.units <= plan.own_at(latest)
+  claim plan.has_totals(@first, @totals) and result <= from and is_safe(plan, result, level.units)
+  claim result <= bottom or plan.total_at(result - 1) < level.units
+
   var safe = from
   while safe > bottom {
+    invariant plan.has_totals(@first, @totals) and safe <= from and is_safe(plan, safe, level.units)
+    decreases safe
+
     if not (@first < safe <= @first + @totals.size) {
       @first = max(safe - batch_size, bottom)
       @totals.clear()
@@ -71,11 +126,18 @@ fn Lookback.descend(
 // Skips down over the earnings below `from` at which take-home is surely at least `level`. A
 // visitor's household sets the size of the benefits, so there may be a billion of those.
 fn skip_above(plan: Plan, bottom: Earnings, from: Earnings, level: Money) -> Earnings {
+  proved require is_safe(plan, from, level.units)
+  proved require from <= latest, 0 <= level.units <= plan.own_at(latest)
+  claim result <= from and is_safe(plan, result, level.units)
+
   var safe = from, span = batch_size
   while safe > bottom and span >= batch_size {
+    invariant safe <= from and is_safe(plan, safe, level.units) and 0 <= span <= 2 * latest
+    decreases (safe, span)
+
     start = max(safe - span, bottom)
     if is_floor(plan, start, safe, level) {
-      (safe, span) = (start, 2 * span)
+      (safe, span) = (start, 2 * (safe - start))
     } else {
       span = (safe - start) / 2
     }
@@ -86,7 +148,15 @@ fn skip_above(plan: Plan, bottom: Earnings, from: Earnings, level: Money) -> Ear
 
 // The position after the last total that's below `level`, or 0 if none is.
 simd fn after_last_below(totals: [Money], level: Money) -> Size {
+  claim result <= totals.size and (result == 0 or totals[result - 1] < level)
+  claim every at in result..totals.size { totals[at] >= level }
+
   var end = totals.size
-  while end >= 32 and masks.bitmask_x32(k => totals[end - 32 + k] < level) == 0 { end -= 32 }
+  while end >= 32 and masks.bitmask_x32(k => totals[end - 32 + k] < level) == 0 {
+    invariant 0 <= end <= totals.size and every at in end..totals.size { totals[at] >= level }
+
+    end -= 32
+  }
+
   if totals[..end].find_last_where(total => total < level) is some(at) { at + 1 } else { 0 }
 }

@@ -103,7 +103,12 @@ pub fn Motion.length_below(self, gap: Gap, most: Length) -> Size {
 
 // Whether `size` incomes in a row surely leave the amount at least `gap` cents higher.
 pub fn Motion.stays_at_least(self, gap: Gap, size: Length) -> Bool {
-  min(0, (size - 1) * @slope) - @wobble >= gap * fine
+  proved require @is_within(20_000)
+  claim if result {
+    every n in 0..size { n * @slope - @wobble >= gap * fine }
+  }
+
+  min(0, i128(size - 1) * @slope) - @wobble >= gap * fine
 }
 
 // Every change that it allows in `n` units leaves the income on its piece, and isn't too far.

@@ -278,6 +278,13 @@ pub fn Walker.length_below(self, level: Total) -> Size {
 
 // Whether all of the stretch's incomes surely have a take-home of at least `level`.
 pub fn Walker.stays_at_least(self, level: Total) -> Bool {
+  proved require @has_followed(@stretch.plan.entries.size)
+  claim if result {
+    every earnings in @stretch.earnings..@stretch.earnings + @stretch.size {
+      @stretch.plan.total_at(earnings) >= level
+    }
+  }
+
   @overall.stays_at_least(level - @stretch.total, @stretch.size)
 }
 

@@ -49,6 +49,23 @@ pub proof fn counted_are_bounded(plan: Plan, earnings: Int, at: Int, count: Int)
   }
 }
 
+// There's an amount for each of the first programs, and none is above that program's full amount.
+pub spec fn are_in_full(amounts: [Amount], plan: Plan) -> Bool {
+  amounts.size <= plan.entries.size
+    and every at, amount in amounts { amount <= plan.entries[at].rule.amount }
+}
+
+// The next program would count at most `max_cents` of them, even if they aren't what's paid.
+pub proof fn any_counted_are_bounded(plan: Plan, earnings: Int, paid: [Amount]) {
+  require are_in_full(paid, plan), paid.size < plan.entries.size
+
+  spec entry = plan.entries[paid.size]
+  claim plan.cents_counted(entry, earnings, paid) <= plan.own_at(earnings) + max_cents
+
+  amounts = plan.entries.map(each => each.rule.amount.units)
+  some_are_at_most_all(entry.counts, amounts)
+}
+
 proof fn some_are_at_most_all(positions: [Size], values: [Int]) {
   require positions.all_distinct(at => at), every at in positions { at < values.size }
   require every value in values { value >= 0 }
