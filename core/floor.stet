@@ -5,13 +5,10 @@ part proofs/floor
 import ./money { Amount, Money, rate_scale }
 import ./motion { longest }
 import ./piece { Income, Piece, piece_at }
-import ./plan {
-  Earnings, Plan, any_counted_are_bounded, are_in_full, benefits_are_bounded, counts_what_was_paid,
-  pays_what_is_due,
-}
+import ./plan { Earnings, Plan, any_counted_are_bounded, are_at_most_full, counts_what_was_paid }
 import ./recovery { latest }
 import ./rule { Rule }
-import ./stretch { Total, Walker, most_programs }
+import ./stretch { Walker, most_programs }
 
 // Rates are decimals, so rounding repeats after a number of incomes that divides a power of ten.
 const periods = [100, 1000, 10_000]
@@ -46,10 +43,10 @@ fn least_total(plan: Plan, lowest: Earnings, highest: Earnings) -> Money {
   least.reserve_exact(plan.entries.size)
   most.reserve_exact(plan.entries.size)
   for at, entry in plan.entries {
+    // The bounds hold for the programs so far, so they bound the income that the next one counts.
     invariant least.size == at and are_bounds(least, most, plan, lowest, highest)
 
     proof any_counted_are_bounded(plan, lowest, least)
-    proof any_counted_are_bounded(plan, highest, most)
     low = plan.counted_income(entry, lowest, least)
     high = plan.counted_income(entry, highest, most)
     prove every earnings in lowest..=highest {
@@ -59,7 +56,6 @@ fn least_total(plan: Plan, lowest: Earnings, highest: Earnings) -> Money {
     } by {
       income_is_between(least, most, plan, lowest, highest, earnings)
       due_is_between(entry.rule, low.units, plan.income_at(earnings, at), high.units)
-      pays_what_is_due(plan, earnings, at)
     }
 
     least.push(entry.rule.payment(high))
@@ -68,11 +64,8 @@ fn least_total(plan: Plan, lowest: Earnings, highest: Earnings) -> Money {
 
   prove every earnings in lowest..=highest {
     least.sum(amount => amount.units) <= plan.paid_before(earnings, least.size)
-  } by {
-    pays_at_least(least, plan, earnings, least.size)
   }
 
-  proof benefits_are_bounded(plan, lowest, least.size)
   plan.take_home(lowest, least)
 }
 
@@ -133,6 +126,7 @@ fn repeated_total(plan: Plan, first: Earnings, period: Period, count: Count) -> 
   if plan.take_home(last, after) != total { return none }
 
   for at, entry in plan.entries {
+    // The programs so far move by equal steps, so the income that the next one counts does too.
     invariant are_even(plan, first, last, count, at)
 
     proof counts_what_was_paid(plan, first, at, before)

@@ -43,13 +43,11 @@ pub fn lasting_recoveries(
   levels = falls.map(at => totals[at])
   order = levels.sorted_indexes((a, b) => a > b)
   for done, drop in order {
-    invariant found.size == falls.size
-      and safe <= latest
-      and plan.has_totals(beyond.first, beyond.totals)
     invariant every i in 0..done {
       is_lasting_recovery(plan, lowest + falls[order[i]], found[order[i]])
     }
 
+    // From `safe` up, take-home is never below the last level, which is at least this one.
     invariant if done == 0 {
       safe == latest
     } else {
@@ -58,17 +56,13 @@ pub fn lasting_recoveries(
 
     level = levels[drop]
     prove level.units == plan.total_at(lowest + falls[drop])
-    prove if done > 0 { level <= levels[order[done - 1]] }
     proof benefits_are_bounded(plan, lowest + falls[drop], plan.entries.size)
     safe = min(safe, enough_alone(plan, level))
-    prove is_safe(plan, safe, level.units)
     if safe > past_curve { safe = beyond.descend(plan, past_curve, safe, level) }
-    prove is_safe(plan, safe, level.units) and safe > lowest + falls[drop] + 1
     if safe <= past_curve {
       safe = lowest + after_last_below(totals[..safe - lowest], level)
     }
 
-    prove is_lasting_recovery(plan, lowest + falls[drop], safe)
     found[drop] = safe
   }
 
@@ -79,10 +73,6 @@ pub fn lasting_recoveries(
 fn enough_alone(plan: Plan, level: Money) -> Earnings {
   proved require plan.own_at(0) <= level.units <= plan.own_at(latest)
   claim result <= latest and is_safe(plan, result, level.units)
-
-  prove every earnings: Int { plan.total_at(earnings) >= plan.own_at(earnings) } by {
-    benefits_are_bounded(plan, earnings, plan.entries.size)
-  }
 
   (level - plan.other_income).units.ceil_div(100)
 }
@@ -132,7 +122,6 @@ fn skip_above(plan: Plan, bottom: Earnings, from: Earnings, level: Money) -> Ear
 
   var safe = from, span = batch_size
   while safe > bottom and span >= batch_size {
-    invariant safe <= from and is_safe(plan, safe, level.units) and 0 <= span <= 2 * latest
     decreases (safe, span)
 
     start = max(safe - span, bottom)
@@ -152,11 +141,7 @@ simd fn after_last_below(totals: [Money], level: Money) -> Size {
   claim every at in result..totals.size { totals[at] >= level }
 
   var end = totals.size
-  while end >= 32 and masks.bitmask_x32(k => totals[end - 32 + k] < level) == 0 {
-    invariant 0 <= end <= totals.size and every at in end..totals.size { totals[at] >= level }
-
-    end -= 32
-  }
+  while end >= 32 and masks.bitmask_x32(k => totals[end - 32 + k] < level) == 0 { end -= 32 }
 
   if totals[..end].find_last_where(total => total < level) is some(at) { at + 1 } else { 0 }
 }

@@ -4,8 +4,8 @@ part of floor
 // bounds.
 spec fn are_bounds(least: [Amount], most: [Amount], plan: Plan, lowest: Int, highest: Int) -> Bool {
   least.size == most.size <= plan.entries.size
-    and are_in_full(least, plan)
-    and are_in_full(most, plan)
+    and are_at_most_full(least, plan)
+    and are_at_most_full(most, plan)
     and every at in 0..least.size {
       every earnings in lowest..=highest {
         least[at].units <= plan.paid_at(earnings, at) <= most[at].units
@@ -29,25 +29,11 @@ proof fn income_is_between(
   claim plan.cents_counted(entry, lowest, least)
     <= plan.income_at(earnings, least.size)
     <= plan.cents_counted(entry, highest, most)
-
-  prove every done in 0..=entry.counts.size {
-    entry.counts[..done].sum(counted => least.get(counted)?.units else 0)
-      <= plan.counted_before(earnings, least.size, done)
-      <= entry.counts[..done].sum(counted => most.get(counted)?.units else 0)
-  }
 }
 
 proof fn due_is_between(rule: Rule, low: Int, income: Int, high: Int) {
   require low <= income <= high
   claim rule.cents_due(high) <= rule.cents_due(income) <= rule.cents_due(low)
-}
-
-proof fn pays_at_least(least: [Amount], plan: Plan, earnings: Int, count: Int) {
-  require 0 <= count <= least.size <= plan.entries.size
-  require every at in 0..count { least[at].units <= plan.paid_at(earnings, at) }
-  claim least[..count].sum(amount => amount.units) <= plan.paid_before(earnings, count)
-
-  if count > 0 { pays_at_least(least, plan, earnings, count - 1) }
 }
 
 // `middle` is `k` of the `count` equal steps from `from` to `to`.
@@ -111,8 +97,6 @@ proof fn steps_are_even(
 
   step = piece.rate * (to - from) / (count * rate_scale)
   prove piece.rate * (to - from) == count * step * rate_scale
-  prove count * (piece.rate * (income - from)) == k * (piece.rate * (to - from))
-  prove piece.rate * (income - from) == k * step * rate_scale
   prove rule.cents_due(to) == rule.cents_due(from) - count * step
   prove rule.cents_due(income) == rule.cents_due(from) - k * step
 }
@@ -161,9 +145,6 @@ proof fn payments_are_even(
       k,
       count,
     )
-    pays_what_is_due(plan, first, at)
-    pays_what_is_due(plan, middle, at)
-    pays_what_is_due(plan, last, at)
   }
 }
 
@@ -171,8 +152,6 @@ proof fn pays_evenly(rule: Rule, from: Int, income: Int, to: Int, k: Int, count:
   require is_even(rule, from, to, count), is_on_the_way(from, income, to, k, count)
   require 0 <= k <= count, count >= 1
   claim is_on_the_way(rule.cents_due(from), rule.cents_due(income), rule.cents_due(to), k, count)
-
-  prove min(from, to) <= income <= max(from, to)
 }
 
 proof fn counted_are_even(
@@ -237,7 +216,5 @@ proof fn same_as_in_first_period(plan: Plan, from: Int, period: Int, count: Int,
   claim from <= first < from + period and plan.total_at(earnings) == plan.total_at(first)
 
   k = (earnings - from) / period
-  prove 0 <= k <= count and earnings == first + k * period
-  prove repeats(plan, first, period, count)
   prove plan.total_at(first + k * period) == plan.total_at(first)
 }

@@ -50,14 +50,14 @@ pub proof fn counted_are_bounded(plan: Plan, earnings: Int, at: Int, count: Int)
 }
 
 // There's an amount for each of the first programs, and none is above that program's full amount.
-pub spec fn are_in_full(amounts: [Amount], plan: Plan) -> Bool {
+pub spec fn are_at_most_full(amounts: [Amount], plan: Plan) -> Bool {
   amounts.size <= plan.entries.size
     and every at, amount in amounts { amount <= plan.entries[at].rule.amount }
 }
 
 // The next program would count at most `max_cents` of them, even if they aren't what's paid.
 pub proof fn any_counted_are_bounded(plan: Plan, earnings: Int, paid: [Amount]) {
-  require are_in_full(paid, plan), paid.size < plan.entries.size
+  require are_at_most_full(paid, plan), paid.size < plan.entries.size
 
   spec entry = plan.entries[paid.size]
   claim plan.cents_counted(entry, earnings, paid) <= plan.own_at(earnings) + max_cents
