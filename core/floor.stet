@@ -25,6 +25,9 @@ pub fn is_floor(plan: Plan, from: Earnings, to: Earnings, level: Money) -> Bool 
   proved require from < to <= latest, 0 <= level.units <= plan.own_at(latest)
   claim if result { stays_at_least(plan, from, to, level.units) }
 
+  // Most spans that fail do so at their first income, which is much cheaper to look at.
+  if plan.take_home(from, plan.payments(from)) < level { return false }
+
   least_total(plan, from, to - 1) >= level
     or is_stretch_at_least(plan, from, to - from, level)
     or periods.any(
