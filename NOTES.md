@@ -28,7 +28,8 @@ None.
   after the raise and any offsets, is 10.00 or more.
 - Any later fall below the old total puts off a lasting recovery, even one of a cent or past the range.
 - Either recovery may be above the highest earnings that `assess` accepts.
-- A visitor with a huge household mustn't be able to tie up a survey.
+- A visitor with a huge household mustn't be able to tie up a survey. "Speed" in README.md has the
+  schemes that still fall short of this.
 - A rate may be over 100%, so a rate of 30 that was meant as 30% isn't refused.
 - Two withdrawals may have the same threshold, and the later one's rate applies.
 - Names are compared exactly, including their case. A program that counts another twice is rejected.

@@ -24,7 +24,7 @@ fn main() {
   survey = cliffs.survey(scheme, Household { adults: 1, children: 1 }, 0, 60_000)
   Console.print("Take-home at 12000 is {survey.take_home[12_000 - survey.lowest]}")
   for drop in survey.drops {
-    Console.print("Earning over {drop.earnings} loses {drop.loss}, until {drop.recovers_at}")
+    Console.print("Earning over {drop.earnings} loses {drop.loss}, until {drop.lasting_recovery}")
     for cause in drop.causes { Console.print("  {cause.program}: {cause.before} to {cause.after}") }
   }
 }
@@ -108,9 +108,9 @@ These times are for one core of an Intel Xeon with AVX-512. With AVX2 they're up
 
 | Load | Drops | `survey` |
 |-|-:|-:|
-| bench/portal.stet: 12 programs and varied households, 0 to 150,000 | 1,082 on average | 0.18 ms |
+| bench/portal.stet: 12 programs and varied households, 0 to 150,000 | 1,082 on average | 0.20 ms |
 | bench/main.stet: the demo's programs, 0 to 15,000 | 0 | 0.004 ms |
-| The same, 0 to 200,000 | 5,802 | 0.54 ms |
+| The same, 0 to 200,000 | 5,802 | 0.66 ms |
 
 The plain calculation takes 0.6 ms and 7.6 ms for the last two curves alone. bench/unusual.stet times
 tiny ranges and awkward schemes.
@@ -119,6 +119,13 @@ The search for a recovery past the range skips the stretches that stay too low, 
 programs, one that's 700 million away takes about 2 ms. It still works out every income where stretches
 are short, or where rounding keeps take-home within cents of the old total. That can take seconds, if
 it goes on for hundreds of millions of incomes.
+
+The search for a lasting recovery goes backward, from the earnings that alone reach the old total. It
+skips a span where take-home is well above that total, follows a stretch that stays above it, or
+repeats every 10,000 incomes or fewer. So a cliff that's a billion away takes microseconds. It too can
+take seconds if none of those holds for hundreds of millions of incomes, as when a chain of four-place
+rates keeps take-home within cents of the old total. A drop whose recoveries are past the range, and
+thousands from any other's, takes about 7 µs with a dozen programs.
 
 Most of the time goes on the answer's own memory. A drop takes about 0.1 µs and a few hundred bytes,
 since each of its causes has a copy of a program's name. The curve takes 8 bytes an income, so the
@@ -153,6 +160,8 @@ These hold for every scheme, household and range. The claims are on `Scheme.new`
   a payment, in order.
 - A drop's `recovers_at` is the first income that gets back to the total before it, whether that's on
   the curve or past its end.
+- At a drop's `lasting_recovery` and every higher income, take-home is at least the total before the
+  drop. At one less, it's below that. It's never lower than `recovers_at`.
 
 **No call panics,** and `Scheme.new`, `assess` and `survey` always end. The package says
 `must not panic`, so `stet prove` in your own program proves part of this again, which takes some 20
@@ -169,6 +178,7 @@ seconds the first time. A few guards still run, though they're proved never to f
 - A change's `size()`, which only subtracts two amounts that are proved.
 - That ordinary schemes get long stretches, and so a quick search for a far recovery. With stretches of
   one income, every proof would still hold.
+- That the search for a lasting recovery skips much. Each skip is proved right, but not that it's made.
 
 tests/ compares whole surveys of generated schemes with a slow, separate model. Three scripts run the
 real vector instructions: test/generated.stet compares long surveys with the plain calculation at
