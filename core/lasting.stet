@@ -118,7 +118,8 @@ fn Lookback.descend(
 fn skip_above(plan: Plan, bottom: Earnings, from: Earnings, level: Money) -> Earnings {
   proved require is_safe(plan, from, level.units)
   proved require from <= latest, 0 <= level.units <= plan.own_at(latest)
-  claim result <= from and is_safe(plan, result, level.units)
+  claim result <= from
+  claim is_safe(plan, result, level.units)
 
   var safe = from, span = batch_size
   while safe > bottom and span >= batch_size {
