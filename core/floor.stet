@@ -2,7 +2,7 @@
 // income. A false answer only means that this couldn't be shown.
 part proofs/floor
 
-import ./money { Amount, Money, rate_scale }
+import ./money { Money, Paid, rate_scale }
 import ./motion { longest }
 import ./piece { Income, Piece, piece_at }
 import ./plan { Earnings, Plan, any_counted_are_bounded, are_at_most_full, counts_what_was_paid }
@@ -42,7 +42,7 @@ fn least_total(plan: Plan, lowest: Earnings, highest: Earnings) -> Money {
   proved require lowest <= highest
   claim stays_at_least(plan, lowest, highest + 1, result.units)
 
-  var least = List<Amount>(), most = List<Amount>()
+  var least = List<Paid>(), most = List<Paid>()
   least.reserve_exact(plan.entries.size)
   most.reserve_exact(plan.entries.size)
   for at, entry in plan.entries {

@@ -1,37 +1,64 @@
-// The plain calculation of all of a household's benefits at one income.
+// The plain calculation of all of a household's benefits and taxes at one income.
 part proofs/plan
 
-import ./money { Amount, Money, max_cents }
+import ./money { Amount, Money, Paid, max_cents, max_tax_rate, max_taxed_benefits }
 import ./rule { Rule }
 
 // A yearly, monthly or weekly income from work, in whole units of the currency. The search for a
-// recovery can go past `max_figure`, by as much as the benefits that were lost.
+// recovery can go past `max_figure`, by as much as it takes to make up the lost benefits.
 pub type Earnings = Int where 0 <= it <= 3_000_000_000
 
-// `counts` has the positions in the plan of the benefits that this program counts as income.
-pub data Entry { name: Text, counts: List<Size>, rule: Rule }
+// A program or a tax. `counts` has the positions in the plan of the benefits that it counts as
+// income and of the taxes that it deducts. A tax pays minus its charge, so both are just added.
+pub data Entry {
+  name: Text,
+  counts: List<Size>,
+  rule: Rule,
+  counts_other_income: Bool = true,
+  // Whether `counts` has any tax.
+  deducts: Bool = false,
+}
 
-// A household's programs. The vector code and `Earnings` rely on what's claimed of them here.
+// A household's programs and taxes. The vector code and `Earnings` rely on what's claimed of them
+// here.
 pub type Plan { pub readonly other_income: Amount, pub readonly entries: List<Entry> }
   claim every at, entry in @entries { counts_earlier_ones(entry.counts, at) }
-  claim @entries.sum(entry => entry.rule.amount.units) <= max_cents
+  claim every entry in @entries { entry.is_sound(@entries) }
+  claim are_within_limits(@entries)
 
-// A program comes after those that it counts, and counts none twice.
+// Only a program deducts, and only a tax leaves out the other income.
+pub spec fn Entry.is_sound(self, entries: [Entry]) -> Bool {
+  @rule.is_sound()
+    and (if @rule.is_tax() { not @deducts } else { @counts_other_income })
+    and every at in @counts {
+      at < entries.size and (@deducts or not entries[at].rule.is_tax())
+    }
+}
+
+pub spec fn are_within_limits(entries: [Entry]) -> Bool {
+  benefits = entries.sum(entry => entry.rule.amount.units)
+  benefits <= max_cents
+    and (every entry in entries { not entry.rule.is_tax() or benefits <= max_taxed_benefits })
+    and entries.sum(entry => entry.rule.tax_rate()) <= max_tax_rate
+}
+
+// An entry comes after those that it counts, and counts none twice.
 pub spec fn counts_earlier_ones(counts: [Size], own_position: Int) -> Bool {
   (every counted in counts { counted < own_position }) and counts.all_distinct(counted => counted)
 }
 
 pub fn Plan.new(other_income: Amount, take entries: List<Entry>) -> Plan {
   proved require every at, entry in entries { counts_earlier_ones(entry.counts, at) }
-  proved require entries.sum(entry => entry.rule.amount.units) <= max_cents
+  proved require every entry in entries { entry.is_sound(entries) }
+  proved require are_within_limits(entries)
   claim result.other_income == other_income and result.entries == entries
 
   Plan { other_income, entries }
 }
 
 // What each entry pays, in the plan's order.
-pub fn Plan.payments(self, earnings: Earnings) -> List<Amount> {
-  // Every program sees the final amounts of the benefits that it counts.
+pub fn Plan.payments(self, earnings: Earnings) -> List<Paid> {
+  // Every entry sees the final amounts of those that it counts or deducts.
   claim result.size == @entries.size
   claim every at, entry in @entries {
     result[at].units == entry.rule.cents_due(@cents_counted(entry, earnings, result))
@@ -42,7 +69,7 @@ pub fn Plan.payments(self, earnings: Earnings) -> List<Amount> {
   claim result.sum(amount => amount.units) <= max_cents
 
   proof benefits_are_bounded(self, earnings, @entries.size)
-  var paid = List<Amount>()
+  var paid = List<Paid>()
   paid.reserve(@entries.size)
   for at, entry in @entries {
     proof counts_what_was_paid(self, earnings, at, paid)
@@ -59,15 +86,15 @@ pub fn Plan.payments(self, earnings: Earnings) -> List<Amount> {
 }
 
 // The income that an entry is tested on, given the payments of the entries before it.
-pub fn Plan.counted_income(self, entry: Entry, earnings: Earnings, paid: [Amount]) -> Money {
+pub fn Plan.counted_income(self, entry: Entry, earnings: Earnings, paid: [Paid]) -> Money {
   proved require every counted in entry.counts { counted < paid.size }
   proved require @cents_counted(entry, earnings, paid) <= @own_at(earnings) + max_cents
   claim result.units == @cents_counted(entry, earnings, paid)
 
-  @own_income(earnings) + entry.counts.sum(counted => Money(paid[counted]))
+  @base_income(entry, earnings) + entry.counts.sum(counted => Money(paid[counted]))
 }
 
-pub fn Plan.take_home(self, earnings: Earnings, paid: [Amount]) -> Money {
+pub fn Plan.take_home(self, earnings: Earnings, paid: [Paid]) -> Money {
   proved require paid.sum(amount => amount.units) <= max_cents
   claim result.units == earnings * 100 + @other_income.units + paid.sum(amount => amount.units)
 
@@ -78,21 +105,26 @@ pub fn Plan.own_income(self, earnings: Earnings) -> Money {
   Money.units(earnings * 100) + @other_income
 }
 
+// The part of the household's own income that an entry counts.
+pub inline fn Plan.base_income(self, entry: Entry, earnings: Earnings) -> Money {
+  if entry.counts_other_income { @own_income(earnings) } else { Money.units(earnings * 100) }
+}
+
 // The claims on the whole package are written in terms of these definitions, which count in cents.
 
-// What the program at position `at` pays.
+// What the entry at position `at` pays.
 pub spec fn Plan.paid_at(self, earnings: Int, at: Int) -> Int {
   opaque
 
   require 0 <= at < @entries.size
   decreases (at, @entries[at].counts.size + 1)
-  claim 0 <= result <= @entries[at].rule.amount.units
+  claim result <= @entries[at].rule.amount.units and (result >= 0 or @entries[at].rule.is_tax())
 
   entry = @entries[at]
-  entry.rule.cents_due(@own_at(earnings) + @counted_before(earnings, at, entry.counts.size))
+  entry.rule.cents_due(@base_at(entry, earnings) + @counted_before(earnings, at, entry.counts.size))
 }
 
-// What's paid by the first `count` of the programs that it counts.
+// What's paid by the first `count` of the entries that it counts or deducts.
 pub spec fn Plan.counted_before(self, earnings: Int, at: Int, count: Int) -> Int {
   require 0 <= at < @entries.size, 0 <= count <= @entries[at].counts.size
   decreases (at, count)
@@ -105,12 +137,16 @@ pub spec fn Plan.counted_before(self, earnings: Int, at: Int, count: Int) -> Int
 pub spec fn Plan.income_at(self, earnings: Int, at: Int) -> Int {
   require 0 <= at < @entries.size
 
-  @own_at(earnings) + @counted_before(earnings, at, @entries[at].counts.size)
+  @base_at(@entries[at], earnings) + @counted_before(earnings, at, @entries[at].counts.size)
 }
 
 pub spec fn Plan.own_at(self, earnings: Int) -> Int { earnings * 100 + @other_income.units }
 
-// What the first `count` programs pay.
+pub spec fn Plan.base_at(self, entry: Entry, earnings: Int) -> Int {
+  if entry.counts_other_income { @own_at(earnings) } else { earnings * 100 }
+}
+
+// What the first `count` entries pay.
 pub spec fn Plan.paid_before(self, earnings: Int, count: Int) -> Int {
   require count <= @entries.size
 
@@ -138,8 +174,6 @@ pub spec fn Plan.has_totals(self, lowest: Int, totals: [Money]) -> Bool {
   every n, total in totals { total.units == @total_at(lowest + n) }
 }
 
-pub spec fn Plan.cents_counted(self, entry: Entry, earnings: Int, paid: [Amount]) -> Int {
-  earnings * 100
-    + @other_income.units
-    + entry.counts.sum(counted => paid.get(counted)?.units else 0)
+pub spec fn Plan.cents_counted(self, entry: Entry, earnings: Int, paid: [Paid]) -> Int {
+  @base_at(entry, earnings) + entry.counts.sum(counted => paid.get(counted)?.units else 0)
 }

@@ -1,4 +1,5 @@
 import ./rule { Band }
+import ./samples { deducting, taxed, withdrawn }
 
 // Food support counts the cash benefit, and childcare doesn't.
 fn sample_plan(other_income: Amount) -> Plan {
@@ -21,4 +22,17 @@ test "other income counts for every program, and is part of take-home" {
   paid = plan.payments(200)
   expect paid == [0, 199.75, 0]
   expect plan.take_home(200, paid) == 500.25
+}
+
+test "a tax is charged on just what it counts, and comes off what a program counts" {
+  plan = Plan.new(50, [
+    withdrawn(300, 0),
+    taxed(0.1),
+    Entry { ..taxed(0.2, [0]), counts_other_income: true },
+    deducting(400, 0.5, [1, 2]),
+  ])
+
+  paid = plan.payments(200)
+  expect paid == [300, -20, -110, 340]
+  expect plan.take_home(200, paid) == 760
 }

@@ -1,20 +1,43 @@
-// What one program pays one household, at one income.
-import ./money { Amount, Money, Parts, Rate, rate_scale }
+// What one program or tax pays one household, at one income. A tax is a rule with no amount and no
+// limit, whose withdrawals go on below zero. So it pays minus its charge.
+import ./money { Amount, Money, Paid, Parts, Rate, TaxRate, max_taxed_income, rate_scale }
 
 // A stretch of income that's withdrawn at one rate. If `end` is none, it goes on forever.
 pub data Band { start: Amount, end: Amount?, rate: Rate } where start <= (end else start)
 
-// A program's terms, with its figures worked out for a household.
-pub data Rule { amount: Amount, limit: Amount? = none, bands: List<Band> = [] }
+// A tax holds its highest rate.
+pub type Kind = program | tax(TaxRate)
+
+// A program's or a tax's terms, with its figures worked out for a household.
+pub data Rule {
+  amount: Amount,
+  limit: Amount? = none,
+  bands: List<Band> = [],
+  kind: Kind = :program,
+}
+
+pub inline fn Rule.is_tax(self) -> Bool { @kind is :tax(_) }
+
+pub inline fn Rule.tax_rate(self) -> TaxRate {
+  if @kind is :tax(rate) { rate } else { 0 }
+}
+
+// The most that the bands can take, in cents. A tax gets there only on `max_taxed_income`.
+pub inline fn Rule.most_withdrawn(self) -> Int {
+  if @kind is :tax(rate) { max_taxed_income / rate_scale * rate } else { @amount.units }
+}
 
 pub fn Rule.is_over_limit(self, income: Money) -> Bool { @limit is some(limit) and income > limit }
 
-// `income` is all that this program counts, including other benefits.
-pub fn Rule.payment(self, income: Money) -> Amount {
+// `income` is all that this rule counts, including other benefits, less any taxes that it deducts.
+// No limit or threshold is below zero, so an income that's below zero is as good as none.
+pub fn Rule.payment(self, income: Money) -> Paid {
+  proved require @is_sound(), @can_take(income.units)
   claim result.units == @cents_due(income.units)
 
-  // Nobody is charged, overpaid, paid when over the limit, or docked before a band begins.
-  claim 0 <= result <= @amount
+  // No program charges and no tax pays. Nobody is overpaid, paid when over the limit, or docked
+  // before a band begins.
+  claim if @is_tax() { result <= 0 } else { 0 <= result <= @amount }
   claim if @limit is some(limit) and income > limit { result == 0 }
   claim if not @is_over_limit(income) and @bands.all(band => income <= band.start) {
     result == @amount
@@ -24,13 +47,13 @@ pub fn Rule.payment(self, income: Money) -> Amount {
   @amount - Money.units(@withdrawn(income) / rate_scale)
 }
 
-// How much of the amount the bands take back. This counts in ten-thousandths of a cent, so that
-// they're rounded once, together.
+// How much the bands take. This counts in ten-thousandths of a cent, so that they're rounded once,
+// together.
 pub fn Rule.withdrawn(self, income: Money) -> Parts {
-  claim result == min(taken(@bands, income.units), @amount.units * rate_scale)
-  claim result <= @amount.units * rate_scale
+  claim result == min(taken(@bands, income.units), @most_withdrawn() * rate_scale)
+  claim result <= @most_withdrawn() * rate_scale
 
-  full = @amount.units * rate_scale
+  full = @most_withdrawn() * rate_scale
   var withdrawn: Parts = 0
   for band in @bands {
     top = if band.end is some(end) and end < income { end } else { income }
@@ -45,8 +68,9 @@ pub fn Rule.withdrawn(self, income: Money) -> Parts {
 // The claims are written in terms of these definitions, which count in cents.
 
 pub spec fn Rule.cents_due(self, income: Int) -> Int {
-  claim 0 <= result <= @amount.units
+  claim if @is_tax() { result <= 0 } else { 0 <= result <= @amount.units }
 
+  if @is_tax() { return -(taken(@bands, income) / 10_000) }
   if @limit is some(limit) and income > limit.units { return 0 }
   max(@amount.units - taken(@bands, income) / 10_000, 0)
 }
@@ -61,8 +85,22 @@ pub spec fn Band.cents_inside(self, income: Int) -> Int {
   max(min(income, @end?.units else income) - @start.units, 0)
 }
 
-// A program never pays more because the income that it counts has gone up.
+// A tax has no amount and no limit, its bands don't overlap, and none is above its highest rate.
+pub spec fn Rule.is_sound(self) -> Bool {
+  if @is_tax() {
+    @amount == 0 and @limit is none and are_at_most(@bands, @tax_rate())
+  }
+}
+
+pub spec fn are_at_most(bands: [Band], rate: Int) -> Bool {
+  (every band in bands { band.rate.units <= rate })
+    and every at in 1..bands.size { bands[at - 1].end == bands[at].start }
+}
+
+pub spec fn Rule.can_take(self, income: Int) -> Bool { not @is_tax() or income <= max_taxed_income }
+
+// A program never pays more, and a tax never charges less, because its income has gone up.
 pub proof fn more_income_never_pays_more(rule: Rule, low: Money, high: Money) {
-  require low <= high
+  require low <= high, rule.is_sound(), rule.can_take(high.units)
   claim rule.payment(high) <= rule.payment(low)
 }

@@ -31,3 +31,19 @@ test "the steepest rate doesn't overflow" {
   expect rule.payment(0) == 1_000_000_000
   expect rule.payment(each(0.01, 3_000_000_000)) == 0
 }
+
+test "a tax pays minus its charge, whose parts are added and then rounded down" {
+  bands = [Band { start: 0, end: 10, rate: 0.0765 }, from(10, 0.0155)]
+  rule = Rule { amount: 0, bands, kind: :tax(765) }
+  expect rule.payment(0) == 0 and rule.payment(10) == -0.76 and rule.payment(11) == -0.78
+}
+
+test "a tax goes on past the largest amount" {
+  rule = Rule { amount: 0, bands: [from(0, 0.9)], kind: :tax(9000) }
+  expect rule.payment(4_100_000_000) == -3_690_000_000
+}
+
+test "an income below zero is paid as no income is" {
+  rule = Rule { amount: 500, limit: 0, bands: [from(0, 0.25)] }
+  expect rule.payment(each(-3_000_000_000, -0.01, 0)) == 500
+}

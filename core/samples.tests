@@ -37,3 +37,13 @@ pub fn any_plan_around(earnings: Earnings, size: Size) -> Plan {
 pub fn withdrawn(amount: Amount, rate: Rate, counts: List<Size> = []) -> Entry {
   Entry { name: "aid", counts, rule: Rule { amount, bands: [Band { start: 0, end: none, rate }] } }
 }
+
+// A tax on the earnings, and on the programs that it counts.
+pub fn taxed(rate: Rate, counts: List<Size> = []) -> Entry {
+  rule = Rule { amount: 0, bands: [Band { start: 0, end: none, rate }], kind: :tax(rate.units) }
+  Entry { name: "tax", counts, rule, counts_other_income: false }
+}
+
+pub fn deducting(amount: Amount, rate: Rate, counts: List<Size>) -> Entry {
+  Entry { ..withdrawn(amount, rate, counts), deducts: true }
+}

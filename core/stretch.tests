@@ -1,4 +1,4 @@
-import ./money { Amount }
+import ./money { Paid }
 import ./plan { Entry }
 import ./rule { Rule }
 import ./samples { withdrawn }
@@ -10,7 +10,7 @@ fn stretch_at(plan: Plan, earnings: Earnings, most: Size) -> Stretch {
 }
 
 // Each program's payment at `n` units into the stretch, by the words of its types.
-fn payments_by(stretch: Stretch, first_paid: [Amount], n: Int) -> List<Int> {
+fn payments_by(stretch: Stretch, first_paid: [Paid], n: Int) -> List<Int> {
   var paid = first_paid.map(amount => amount.units), lost = List<Int>()
   for ramp in stretch.ramps {
     paid[ramp.entry] = ramp.paid - n * (ramp.income_step * ramp.rate / 10_000)

@@ -2,7 +2,7 @@ part of floor
 
 // At all earnings from `lowest` to `highest`, each of the first programs pays between its two
 // bounds.
-spec fn are_bounds(least: [Amount], most: [Amount], plan: Plan, lowest: Int, highest: Int) -> Bool {
+spec fn are_bounds(least: [Paid], most: [Paid], plan: Plan, lowest: Int, highest: Int) -> Bool {
   least.size == most.size <= plan.entries.size
     and are_at_most_full(least, plan)
     and are_at_most_full(most, plan)
@@ -15,8 +15,8 @@ spec fn are_bounds(least: [Amount], most: [Amount], plan: Plan, lowest: Int, hig
 
 // The next program's income is between those that the bounds give it.
 proof fn income_is_between(
-  least: [Amount],
-  most: [Amount],
+  least: [Paid],
+  most: [Paid],
   plan: Plan,
   lowest: Int,
   highest: Int,

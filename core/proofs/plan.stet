@@ -6,7 +6,7 @@ pub proof fn pays_what_is_due(plan: Plan, earnings: Int, at: Int) {
   claim plan.paid_at(earnings, at) == plan.entries[at].rule.cents_due(plan.income_at(earnings, at))
 }
 
-pub proof fn counts_what_was_paid(plan: Plan, earnings: Int, at: Int, paid: [Amount]) {
+pub proof fn counts_what_was_paid(plan: Plan, earnings: Int, at: Int, paid: [Paid]) {
   require 0 <= at < plan.entries.size, at <= paid.size
   require every done in 0..at { paid[done].units == plan.paid_at(earnings, done) }
 
@@ -50,13 +50,13 @@ pub proof fn counted_are_bounded(plan: Plan, earnings: Int, at: Int, count: Int)
 }
 
 // There's an amount for each of the first programs, and none is above that program's full amount.
-pub spec fn are_at_most_full(amounts: [Amount], plan: Plan) -> Bool {
+pub spec fn are_at_most_full(amounts: [Paid], plan: Plan) -> Bool {
   amounts.size <= plan.entries.size
     and every at, amount in amounts { amount <= plan.entries[at].rule.amount }
 }
 
 // The next program would count at most `max_cents` of them, even if they aren't what's paid.
-pub proof fn any_counted_are_bounded(plan: Plan, earnings: Int, paid: [Amount]) {
+pub proof fn any_counted_are_bounded(plan: Plan, earnings: Int, paid: [Paid]) {
   require are_at_most_full(paid, plan), paid.size < plan.entries.size
 
   spec entry = plan.entries[paid.size]
