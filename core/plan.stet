@@ -19,6 +19,10 @@ pub data Entry {
   deducts: Bool = false,
 }
 
+// Whether it's a program whose income is never below the household's own. Once such a program has
+// run out at that income, it can never pay again.
+pub inline fn Entry.can_be_spent(self) -> Bool { not @deducts and not @rule.is_tax() }
+
 // A household's programs and taxes. The vector code and `Earnings` rely on what's claimed of them
 // here.
 pub type Plan { pub readonly other_income: Amount, pub readonly entries: List<Entry> }

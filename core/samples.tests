@@ -1,23 +1,30 @@
 // Draws plans at every scale, from a few cents to the largest figures.
 import sim
-import ./money { Amount, Money, Rate }
+import ./money { Amount, Money, Rate, max_tax_rate }
 import ./plan { Earnings, Entry, Plan }
 import ./rule { Band, Rule }
 
 // A number up to `most`, with each count of digits about as likely as the others.
 pub fn any_up_to(most: Int) -> Int { Sim.below(min(most, 10.pow(Sim.below(13))) + 1) }
 
-// The thresholds are put close to the income that each program sees, however large that is.
-pub fn any_plan_around(earnings: Earnings, size: Size) -> Plan {
-  var plan = Plan.new(Money.units(any_up_to(10_000_000_000)), [])
+// The thresholds are put close to the income that each entry sees, however large that is.
+pub fn any_plan_around(earnings: Earnings, size: Size, may_tax: Bool = false) -> Plan {
+  largest = if may_tax { 600_000_000 } else { 10_000_000_000 }
+  var plan = Plan.new(Money.units(any_up_to(if may_tax { 100_000_000_000 } else { largest })), [])
   for at in 0..size {
+    is_tax = may_tax and Sim.below(3) == 0
+    counts = List
+      .filled_by(at, n => Size(n))
+      .filter(n => Sim.below(2) == 0 and not (is_tax and plan.entries[n].rule.is_tax()))
     var entry = Entry {
       name: "p{at}",
-      counts: List.filled_by(at, n => Size(n)).filter(_ => Sim.below(2) == 0),
-      rule: Rule { amount: Money.units(any_up_to(10_000_000_000)) },
+      counts,
+      rule: Rule { amount: Money.units(any_up_to(largest)) },
+      counts_other_income: not is_tax or Sim.below(2) == 0,
+      deducts: counts.any(n => plan.entries[n].rule.is_tax()),
     }
 
-    income = plan.counted_income(entry, earnings, plan.payments(earnings)).units
+    income = max(plan.counted_income(entry, earnings, plan.payments(earnings)).units, 0)
     if Sim.below(2) == 0 {
       entry.rule.limit = Amount.of(Money.units(income + Sim.below(3200)))
     }
@@ -28,10 +35,26 @@ pub fn any_plan_around(earnings: Earnings, size: Size) -> Plan {
       entry.rule.bands.push(Band { start, end, rate: Rate.units(any_up_to(30_000)) })
     }
 
+    if is_tax {
+      spare_rate = max_tax_rate - plan.entries.sum(each => Int(each.rule.tax_rate()))
+      entry.rule = any_tax(entry.rule.bands.map(band => band.start).sorted(), spare_rate)
+    }
+
     plan = Plan.new(plan.other_income, plan.entries + [entry])
   }
 
   plan
+}
+
+fn any_tax(starts: [Amount], spare_rate: Int) -> Rule {
+  top = sim.one_of([spare_rate, Sim.below(spare_rate + 1)])
+  bands = List.filled_by(starts.size, at => Band {
+    start: starts[at],
+    end: if at + 1 < starts.size { some(starts[at + 1]) } else { none },
+    rate: Rate.units(sim.one_of([top, top / 100 * 100, Sim.below(top + 1)])),
+  })
+
+  Rule { amount: 0, bands, kind: :tax(top) }
 }
 
 pub fn withdrawn(amount: Amount, rate: Rate, counts: List<Size> = []) -> Entry {

@@ -1,5 +1,5 @@
-// Works out every program at 32 incomes at once, one in each lane. This needs no stretches, so it's
-// used where they're too short to pay, and for the search past the end of a curve.
+// Works out every program and tax at 32 incomes at once, one in each lane. This needs no stretches,
+// so it's used where they're too short to pay, and for the search past the end of a curve.
 //
 // The lanes are floats, since AVX2 can't multiply or divide 64-bit integers, and 32-bit ones would
 // stop at a few million. Each holds a whole number, and the claims say which.
@@ -24,7 +24,8 @@ const endless = 1_000_000_000_000
 
 pub type Row = [F64; lanes]
 
-// The rate is in ten-thousandths, and `full` is the amount in ten-thousandths of a cent.
+// The rate is in ten-thousandths, and `full` is the most that the bands take, in ten-thousandths of
+// a cent.
 type FloatBand { start: F64, width: F64, rate: F64 }
 type FloatRule { amount: F64, full: F64, limit: F64, bands: List<FloatBand> }
 
@@ -46,7 +47,7 @@ fn still_paying(plan: Plan, earnings: Earnings) -> List<Bool> {
   claim skips_only_spent(result, plan, earnings)
 
   own_income = plan.own_income(earnings)
-  plan.entries.map(entry => entry.rule.payment(own_income) > 0)
+  plan.entries.map(entry => not entry.can_be_spent() or entry.rule.payment(own_income) > 0)
 }
 
 fn to_floats(rule: Rule) -> FloatRule {
@@ -54,7 +55,7 @@ fn to_floats(rule: Rule) -> FloatRule {
 
   FloatRule {
     amount: to_float(rule.amount.units),
-    full: to_float(rule.amount.units * rate_scale),
+    full: to_float(rule.most_withdrawn() * rate_scale),
     limit: to_float(rule.limit?.units else endless),
     bands: rule.bands.map(band => FloatBand {
       start: to_float(band.start.units),
@@ -106,6 +107,7 @@ inline fn evaluate_row(
   claim every k in 0..lanes { is_exactly(result[k], plan.total_at(first + k)) }
 
   own = to_float(plan.own_income(first).units)
+  earned = to_float(first * 100)
   var total = incomes_from(own, proof_only(plan.own_at(first)))
   for at, rule in rules {
     invariant every k in 0..lanes {
@@ -117,7 +119,8 @@ inline fn evaluate_row(
       continue
     }
 
-    income = counted_incomes(plan, at, proof_only(first), own, is_paying, paid)
+    base = if plan.entries[at].counts_other_income { own } else { earned }
+    income = counted_incomes(plan, at, proof_only(first), base, is_paying, paid)
     payment = payments(rule, income, proof_only(plan), proof_only(first), proof_only(at))
     prove every k in 0..lanes {
       is_exactly(
@@ -155,22 +158,26 @@ inline fn counted_incomes(
   plan: Plan,
   at: Size,
   first: ProofOnly<Earnings>,
-  own: F64,
+  base: F64,
   is_paying: [Bool],
   paid: [Row],
 ) -> Row {
   proved require at < plan.entries.size == paid.size, skips_only_spent(is_paying, plan, first)
-  proved require is_exactly(own, plan.own_at(first))
+  proved require is_exactly(base, plan.base_at(plan.entries[at], first))
   proved require every done in 0..at {
     if is_paying[done] { is_paid(paid[done], plan, first, done) }
   }
 
   claim every k in 0..lanes { is_exactly(result[k], plan.income_at(first + k, at)) }
 
-  var income = incomes_from(own, proof_only(plan.own_at(first)))
+  spec entry = plan.entries[at]
+  var income = incomes_from(base, proof_only(plan.base_at(entry, first)))
   for done, counted in plan.entries[at].counts {
     invariant every k in 0..lanes {
-      is_exactly(income[k], plan.own_at(first + k) + plan.counted_before(first + k, at, done))
+      is_exactly(
+        income[k],
+        plan.base_at(entry, first + k) + plan.counted_before(first + k, at, done),
+      )
     }
 
     if not is_paying[counted] {
@@ -179,11 +186,11 @@ inline fn counted_incomes(
     }
 
     prove every k in 0..lanes {
-      so_far = plan.own_at(first + k) + plan.counted_before(first + k, at, done + 1)
+      so_far = plan.base_at(entry, first + k) + plan.counted_before(first + k, at, done + 1)
       is_exactly(income[k] + paid[counted][k], so_far)
     } by {
       counted_are_bounded(plan, first + k, at, done + 1)
-      so_far = plan.own_at(first + k) + plan.counted_before(first + k, at, done)
+      so_far = plan.base_at(entry, first + k) + plan.counted_before(first + k, at, done)
       adds_exactly(income[k], paid[counted][k], so_far, plan.paid_at(first + k, counted))
     }
 
@@ -252,9 +259,10 @@ inline fn FloatRule.payment(self, income: F64, withdrawn: F64) -> F64 {
 // `a * b` is already whole, but the prover only knows that it's within half of the true product.
 inline fn whole_product(a: F64, b: F64) -> F64 { a.mul_add(b, 0.5).floor() }
 
-// Divides by 10,000 and rounds down. The true quotient is a multiple of 0.0001, so with 0.00005
-// added it's further from a whole number than rounding can move it.
-inline fn whole_cents(parts: F64) -> F64 { parts.mul_add(0.0001, 0.00005).floor() }
+// Divides by 10,000 and rounds down. The true quotient is a multiple of 0.0001, so with 0.00003
+// added it's further from a whole number than rounding can move it. That's less than half way,
+// since the float for 0.0001 is a little high, which tells in the largest charges.
+inline fn whole_cents(parts: F64) -> F64 { parts.mul_add(0.0001, 0.00003).floor() }
 
 inline fn at_least_zero(x: F64) -> F64 {
   if x > 0.0 { x } else { 0.0 }

@@ -1,6 +1,6 @@
 import ./money { Amount, Rate }
 import ./plan { Entry }
-import ./samples { any_plan_around, any_up_to }
+import ./samples { any_plan_around, any_up_to, deducting, taxed, withdrawn }
 
 // Compares each program's payment, since two slips could cancel out in a total.
 fn expect_same_payments(plan: Plan, lowest: Earnings) {
@@ -21,7 +21,7 @@ fn one_program(amount: Amount, start: Amount, rate: Rate) -> Plan {
 
 test "every lane matches the plain calculation, at every scale" (size: u8) {
   earnings = any_up_to(1_000_000_000)
-  expect_same_payments(any_plan_around(earnings, size % 8), earnings)
+  expect_same_payments(any_plan_around(earnings, size % 8, each(false, true)), earnings)
 }
 
 test "the largest withdrawals are exact" (steepness: u16, cents: u8) {
@@ -31,9 +31,9 @@ test "the largest withdrawals are exact" (steepness: u16, cents: u8) {
   expect_same_payments(plan, 10_000_000_000_000 / rate.units - 16)
 }
 
-test "rounding down is exact on both sides of a whole cent, up to the largest amount" {
+test "rounding down is exact on both sides of a whole cent, up to the largest charge" {
   for step in 0..20_000 {
-    for cents in [step, 100_000_000_000 - step, step * 4_999_999] {
+    for cents in [step, 100_000_000_000 - step, step * 4_999_999, 369_000_000_000 - step] {
       expect whole_cents(F64(cents * 10_000)) == F64(cents)
       expect whole_cents(F64(cents * 10_000 + 9999)) == F64(cents)
     }
@@ -63,4 +63,17 @@ test "a program is skipped only once it can never pay again" {
   fill_curve(plan, 0, edit totals)
   expect totals == List.filled_by(totals.size, n => plan.take_home(n, plan.payments(n)))
   expect still_paying(plan, 5000) == [false, true] and still_paying(plan, 9000) == [false, false]
+}
+
+test "the largest charges are exact" (cents: u8) {
+  tax = Entry { ..taxed(each(0.9, 0.8999), [0]), counts_other_income: true }
+  entries = [withdrawn(49_000_000, 0), tax, deducting(1_000_000, 0.0013, [1])]
+  plan = Plan.new(1_000_000_000 - Money.units(cents), entries)
+  expect_same_payments(plan, each(0, 2_999_999_900))
+}
+
+test "a program that deducts a tax still pays when the earnings alone would have ended it" {
+  plan = Plan.new(0, [taxed(0.5), deducting(100, 1, [0])])
+  expect still_paying(plan, 150) == [true, true]
+  expect_same_payments(plan, 150)
 }

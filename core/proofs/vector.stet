@@ -2,7 +2,7 @@ part of vector
 
 spec fn FloatRule.is_made_from(self, rule: Rule) -> Bool {
   is_exactly(@amount, rule.amount.units)
-    and is_exactly(@full, rule.amount.units * rate_scale)
+    and is_exactly(@full, rule.most_withdrawn() * rate_scale)
     and is_exactly(@limit, rule.limit?.units else endless)
     and @bands.size == rule.bands.size
     and every at, band in @bands {
@@ -38,7 +38,7 @@ proof fn pays_nothing(is_paying: [Bool], plan: Plan, first: Int, at: Int) {
 spec fn withdrawn_by(rule: Rule, count: Int, income: Int) -> Int {
   require 0 <= count <= rule.bands.size
 
-  min(taken(rule.bands[..count], income), rule.amount.units * rate_scale)
+  min(taken(rule.bands[..count], income), rule.most_withdrawn() * rate_scale)
 }
 
 proof fn withdraws_exactly(
@@ -72,7 +72,7 @@ proof fn withdraws_exactly(
     rule.full,
     before,
     inside * rate,
-    plain.amount.units * rate_scale,
+    plain.most_withdrawn() * rate_scale,
   )
 }
 
@@ -121,5 +121,5 @@ proof fn divides_exactly(x: F64, cents: Int, parts: Int) {
     is_exactly(x, cents * rate_scale + parts)
   claim is_exactly(whole_cents(x), cents)
 
-  floors_exactly(x.mul_add(0.0001, 0.00005), cents)
+  floors_exactly(x.mul_add(0.0001, 0.00003), cents)
 }
