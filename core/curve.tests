@@ -1,7 +1,7 @@
 import ./money { Amount, Rate }
 import ./plan { Entry }
 import ./rule { Rule }
-import ./samples { withdrawn }
+import ./samples { deducting, taxed, withdrawn }
 
 fn plain_totals(plan: Plan, lowest: Earnings, size: Size) -> List<Money> {
   List.filled_by(size, n => plan.take_home(lowest + n, plan.payments(lowest + n)))
@@ -24,7 +24,8 @@ fn expect_plain_curve(plan: Plan, lowest: Earnings, size: Size) {
 
 test "the curve matches the plain calculation, at every scale" (programs: u8, size: u8) {
   earnings = samples.any_up_to(1_000_000_000)
-  expect_plain_curve(samples.any_plan_around(earnings, programs % 8), earnings, Int(size) * 3)
+  plan = samples.any_plan_around(earnings, programs % 8, each(false, true))
+  expect_plain_curve(plan, earnings, Int(size) * 3)
 }
 
 test "a stretch can have any length" {
@@ -65,4 +66,17 @@ test "rounding that repeats is reused, and rounding that doesn't is worked out t
     each((0.4, 0.24), (0.125, 0.1234), (0.1234, 0.025), (0.1234, 0.0175))
   entries = [withdrawn(9000, first), withdrawn(9000, second, [0])]
   expect_plain_curve(Plan.new(0.37, entries), 3, each(111, 112, 433, 4100))
+}
+
+test "a program that has run out pays again, if a tax that it deducts goes up" {
+  // The tax counts grant, which starts when cash ends.
+  plan = Plan.new(0, [
+    Entry { name: "cash", counts: [], rule: Rule { amount: 9000, limit: 400 } },
+    Entry { name: "grant", counts: [0], rule: Rule { amount: 5000, limit: 700 } },
+    taxed(0.5, [1]),
+    deducting(100, 1, [2]),
+  ])
+
+  expect [100, 300, 500].map(earnings => plan.payments(earnings)[3]) == [50, 0, 100]
+  expect_plain_curve(plan, 0, 900)
 }

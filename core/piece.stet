@@ -1,7 +1,7 @@
-// Cuts a program's rule into pieces, in each of which it follows one straight line before rounding.
+// Cuts a rule into pieces, in each of which it follows one straight line before rounding.
 part proofs/piece
 
-import ./money { Money, most_parts, rate_scale }
+import ./money { Money, max_taxed_income, most_parts, rate_scale }
 import ./rule { Band, Rule, taken }
 
 // Further from zero than any income, in cents.
@@ -12,17 +12,17 @@ const too_steep = most_parts + 1
 
 pub type Income = Int where -endless <= it <= endless
 type PieceRate = Int where 0 <= it <= too_steep
-type Left = Int where 0 <= it < most_parts + rate_scale
+type Left = Int where -most_parts <= it < most_parts + rate_scale
 
 // The incomes from `from` to `to`, in cents and with both ends included. `left` is the payment at
-// `from` in ten-thousandths of a cent, with 9,999 added so that a division gives part cents to the
-// household. Each further cent of income takes `rate` off it.
+// `from` in ten-thousandths of a cent, with 9,999 added so that rounding down gives part cents to
+// the household. Each further cent of income takes `rate` off it.
 pub data Piece { from: Income, to: Income, rate: PieceRate = 0, left: Left = 0 }
 
 pub fn Piece.holds(self, income: Int) -> Bool { @from <= income <= @to }
 
 pub fn Piece.left_at(self, income: Income) -> Left {
-  proved require 0 <= @rate * (income - @from) <= @left
+  proved require 0 <= @rate * (income - @from) <= @left + most_parts
 
   @left - @rate * (income - @from)
 }
@@ -41,12 +41,14 @@ pub spec fn Piece.is_part_of(self, rule: Rule) -> Bool {
 
 pub spec fn Piece.pays_as(self, rule: Rule, income: Int) -> Bool {
   left = @left - @rate * (income - @from)
-  left >= 0 and left / rate_scale == rule.cents_due(income)
+  left >= -most_parts and left.floor_div(rate_scale) == rule.cents_due(income)
 }
 
 pub fn piece_at(rule: Rule, income: Income) -> Piece {
+  proved require rule.is_sound(), rule.can_take(income)
   claim result.holds(income) and result.is_part_of(rule)
 
+  if rule.is_tax() { return tax_piece_at(rule, income) }
   if rule.amount == 0 { return run_out(proof_only(rule), -endless) }
   limit = rule.limit?.units else endless
   if income > limit { return run_out(proof_only(rule), limit + 1) }
@@ -67,8 +69,22 @@ pub fn piece_at(rule: Rule, income: Income) -> Piece {
   piece
 }
 
+// A tax never runs out.
+fn tax_piece_at(rule: Rule, income: Income) -> Piece {
+  proved require rule.is_tax(), rule.is_sound(), rule.can_take(income)
+  claim result.holds(income) and result.is_part_of(rule)
+
+  straight = between_thresholds(rule.bands, income)
+  Piece {
+    from: straight.from,
+    to: min(straight.to, max_taxed_income),
+    rate: straight.rate,
+    left: rate_scale - 1 - rule.withdrawn(Money.units(straight.from)),
+  }
+}
+
 inline fn run_out(rule: ProofOnly<Rule>, from: Income) -> Piece {
-  proved require rule.cents_due(from) == 0
+  proved require not rule.is_tax(), rule.cents_due(from) == 0
   claim result.from == from and result.to == endless and result.is_part_of(rule)
 
   Piece { from, to: endless }

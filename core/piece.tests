@@ -23,11 +23,19 @@ test "the steepest rate leaves a piece of one income" {
 
 test "a piece pays what its rule does, from one end to the other" (_run: u8) {
   earnings = samples.any_up_to(1_000_000_000)
-  plan = samples.any_plan_around(earnings, 1)
+  plan = samples.any_plan_around(earnings, 1, each(false, true))
   rule = plan.entries[0].rule
-  piece = piece_at(rule, plan.own_income(earnings).units)
+  piece = piece_at(rule, plan.base_income(plan.entries[0], earnings).units)
   (from, to) = (max(piece.from, 0), min(piece.to, 500_000_000_000))
   for income in [from, from + samples.any_up_to(to - from), to] {
-    expect piece.left_at(income) / rate_scale == rule.payment(Money.units(income)).units
+    expect piece.left_at(income).floor_div(rate_scale) == rule.payment(Money.units(income)).units
   }
+}
+
+test "a tax's piece goes below zero, and never runs out" {
+  rule = Rule { amount: 0, bands: [Band { start: 100, end: none, rate: 0.5 }], kind: :tax(5000) }
+  expect piece_at(rule, 0) == Piece { from: -endless, to: 10_000, left: 9999 }
+  piece = piece_at(rule, 10_000)
+  expect piece == Piece { from: 10_000, to: max_taxed_income, rate: 5000, left: 9999 }
+  expect [10_001, 10_002].map(income => piece.left_at(income).floor_div(rate_scale)) == [0, -1]
 }

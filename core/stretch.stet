@@ -1,9 +1,11 @@
 // Cuts a range of earnings into stretches, in each of which every program stays on one piece of its
 // rule. There most programs pay a fixed amount, or one that moves by whole cents, so they add up to
 // a straight line. Only the rest have to be worked out again at each income. All money is in cents.
+//
+// A tax is followed just as a program is. What it pays is below zero, and it loses what it charges.
 part proofs/stretch
 
-import ./money { max_cents, rate_scale }
+import ./money { max_cents, max_charge, rate_scale }
 import ./motion {
   GentleRate, GentleStep, Length, Motion, allows_what_is_lost, fastest, furthest, longest,
 }
@@ -13,7 +15,7 @@ import ./plan { Earnings, Plan, benefits_are_bounded, counted_are_bounded }
 // With more, what they lose might add up to more than a float holds exactly.
 pub const most_programs = 10_000
 
-type Cents = Int where 0 <= it <= max_cents
+type Cents = Int where -max_charge <= it <= max_cents
 pub type Total = Int where 0 <= it <= 1 << 40
 pub type TotalStep = Int where -(1 << 31) <= it <= 1 << 31
 
@@ -295,7 +297,7 @@ inline fn Walker.follow(edit self, plan: Plan, at: Size) {
   claim @stretch.earnings == old @stretch.earnings and @stretch.size <= old @stretch.size
 
   earnings = @stretch.earnings
-  if is_spent(@pieces[at], plan, earnings) {
+  if is_spent(@pieces[at], plan, earnings) and plan.entries[at].can_be_spent() {
     proof pays_nothing(plan, earnings, @stretch.size, at, @pieces[at])
     @add_fixed(proof_only(at), 0)
     return
@@ -312,16 +314,16 @@ inline fn Walker.follow(edit self, plan: Plan, at: Size) {
   proof stays_on_piece(plan, earnings, @stretch.size, at, piece, income)
   left = piece.left_at(income.cents)
   if @stretch.size == 1 or piece.rate == 0 {
-    @add_fixed(proof_only(at), left / rate_scale)
+    @add_fixed(proof_only(at), left.floor_div(rate_scale))
     return
   }
 
   term = Term {
     entry: at,
-    paid: left / rate_scale,
+    paid: left.floor_div(rate_scale),
     income_step: income.motion.step,
     rate: piece.rate,
-    part: rate_scale - 1 - left % rate_scale,
+    part: rate_scale - 1 - left.floor_mod(rate_scale),
     links_from,
     links_to: @stretch.links.size,
     counted: income.terms,
@@ -336,7 +338,7 @@ inline fn Walker.follow(edit self, plan: Plan, at: Size) {
 }
 
 // Counted benefits only add to the household's own income, so a program that has run out at that
-// can never pay again.
+// can never pay again, unless it deducts a tax.
 inline fn is_spent(piece: Piece, plan: Plan, earnings: Earnings) -> Bool {
   piece.has_run_out() and plan.own_income(earnings).units >= piece.from
 }
@@ -353,7 +355,7 @@ inline fn Walker.count_income(edit self, plan: Plan, at: Size) -> Counted {
   spec (earnings, size, links) = (@stretch.earnings, @stretch.size, @stretch.links)
   proof pigeonhole_in_range(plan.entries[at].counts, counted => counted, 0, at)
   var income = Counted {
-    cents: plan.own_income(@stretch.earnings).units,
+    cents: plan.base_income(plan.entries[at], @stretch.earnings).units,
     motion: Motion.even(100),
     terms: proof_only([]),
   }

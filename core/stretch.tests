@@ -1,7 +1,7 @@
 import ./money { Paid }
 import ./plan { Entry }
 import ./rule { Rule }
-import ./samples { withdrawn }
+import ./samples { deducting, taxed, withdrawn }
 
 fn stretch_at(plan: Plan, earnings: Earnings, most: Size) -> Stretch {
   var walker = Walker.new(plan)
@@ -61,7 +61,7 @@ test "a program is dropped only once it can never pay again" {
 
 test "every program follows its stretch to the end, at every scale" (size: u8) {
   var earnings = samples.any_up_to(1_000_000_000)
-  plan = samples.any_plan_around(earnings, size % 8)
+  plan = samples.any_plan_around(earnings, size % 8, each(false, true))
   var walker = Walker.new(plan)
   for _ in 0..20 {
     walker.move_to(plan, earnings, 100_000_000)
@@ -89,4 +89,12 @@ test "a stretch has a steady gain only over a period in which every term loses w
   var losses = List<Int>()
   expect stretch.gain_over(16, edit losses) == 1600 - 200 - 231
   expect stretch.gain_over(each(1, 2, 8, 24), edit losses) is none
+}
+
+test "a tax is a ramp or a term too, and slows the income of a program that deducts it" {
+  plan = Plan.new(0, [taxed(0.2), taxed(0.0765), deducting(90_000, 0.5, [0, 1])])
+  stretch = stretch_at(plan, 10, 5000)
+  expect stretch.size == 5000 and stretch.step == 80 and not stretch.may_fall
+  expect stretch.ramps.map(ramp => (ramp.entry, ramp.paid)) == [(0, -200)]
+  expect stretch.terms.map(term => (term.entry, term.income_step)) == [(1, 100), (2, 80)]
 }

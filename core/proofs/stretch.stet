@@ -32,9 +32,12 @@ spec fn Track.follows(self, plan: Plan, earnings: Int, size: Int, at: Int) -> Bo
 spec fn Counted.describes(self, plan: Plan, earnings: Int, size: Int, at: Int, count: Int) -> Bool {
   0 <= at < plan.entries.size
     and 0 <= count <= plan.entries[at].counts.size
-    and @cents == plan.own_at(earnings) + plan.counted_before(earnings, at, count)
+    and @cents
+      == plan.base_at(plan.entries[at], earnings) + plan.counted_before(earnings, at, count)
     and every n in 0..size {
-      rise = plan.own_at(earnings + n) + plan.counted_before(earnings + n, at, count) - @cents
+      rise = plan.base_at(plan.entries[at], earnings + n)
+        + plan.counted_before(earnings + n, at, count)
+        - @cents
       @motion.allows(rise, n)
         and rise == n * @motion.step - lost_by_entries(plan, earnings, n, @terms)
     }
