@@ -1,15 +1,27 @@
-// Explains one step of the curve: which programs pay differently after it, and why.
-import ./money { Amount, Money }
+// Explains one step of the curve: which programs and taxes are different after it, and why.
+import ./money { Money, Paid }
 import ./plan { Earnings, Plan, counts_what_was_paid }
+import ./rule { Rule }
 
-// Either the income that a program counts crossed its limit, or more or less of it was withdrawn.
-pub type Reason = income_limit | withdrawal
+// Either the income that a program counts crossed its limit, or more or less of it was withdrawn,
+// or it isn't a program but a tax.
+pub type Reason = income_limit | withdrawal | tax
 
-pub data Change { program: Text, before: Amount, after: Amount, reason: Reason }
+// For a tax, `program` is its name, and `before` and `after` are what it charges.
+pub data Change { program: Text, before: Money, after: Money, reason: Reason }
 
 pub fn Change.size(self) -> Money { (@after - @before).abs() }
 
-// Each list has its largest change first, and equal ones by name.
+pub inline fn change_of(name: Str, before: Paid, after: Paid, reason: Reason) -> Change {
+  if reason is :tax {
+    Change { program: name, before: -before, after: -after, reason }
+  } else {
+    Change { program: name, before, after, reason }
+  }
+}
+
+// Falls lower take-home, and rises raise it. Each list has its largest change first, and equal ones
+// by name.
 pub data Changes { falls: List<Change>, rises: List<Change> }
 
 pub spec fn Changes.explains(self, plan: Plan, earnings: Int) -> Bool {
@@ -22,7 +34,7 @@ pub spec fn Way.leads(self, before: Int, after: Int) -> Bool {
   if self is :down { after < before } else { after > before }
 }
 
-// Every program whose payment moves this way after `earnings` is listed, once, and no other.
+// Every entry whose payment moves this way after `earnings` is listed, once, and no other.
 pub spec fn are_moves(changes: [Change], way: Way, plan: Plan, earnings: Int) -> Bool {
   opaque
 
@@ -32,7 +44,7 @@ pub spec fn are_moves(changes: [Change], way: Way, plan: Plan, earnings: Int) ->
     }
   })
     and (every change in changes {
-      way.leads(change.before.units, change.after.units)
+      way.leads(paid_by(change, change.before), paid_by(change, change.after))
         and any at in 0..plan.entries.size { describes(change, plan, earnings, at) }
     })
     and (if plan.has_distinct_names() { changes.all_distinct(change => change.program) })
@@ -50,10 +62,16 @@ pub spec fn may_precede(a: Change, b: Change) -> Bool {
 pub spec fn describes(change: Change, plan: Plan, earnings: Int, at: Int) -> Bool {
   0 <= at < plan.entries.size
     and change.program == plan.entries[at].name
-    and change.before.units == plan.paid_at(earnings, at)
-    and change.after.units == plan.paid_at(earnings + 1, at)
+    and (change.reason is :tax) == plan.entries[at].rule.is_tax()
+    and paid_by(change, change.before) == plan.paid_at(earnings, at)
+    and paid_by(change, change.after) == plan.paid_at(earnings + 1, at)
     and (change.reason is :income_limit)
       == (is_over_limit(plan, earnings, at) != is_over_limit(plan, earnings + 1, at))
+}
+
+// What one of a change's two amounts adds to take-home.
+pub spec fn paid_by(change: Change, amount: Money) -> Int {
+  if change.reason is :tax { -amount.units } else { amount.units }
 }
 
 pub spec fn is_over_limit(plan: Plan, earnings: Int, at: Int) -> Bool {
@@ -79,8 +97,8 @@ pub fn changes_after(plan: Plan, earnings: Earnings) -> Changes {
     proof counts_what_was_paid(plan, earnings + 1, at, after)
     was_over = entry.rule.is_over_limit(plan.counted_income(entry, earnings, before))
     is_over = entry.rule.is_over_limit(plan.counted_income(entry, earnings + 1, after))
-    reason: Reason = if was_over == is_over { :withdrawal } else { :income_limit }
-    change = Change { program: entry.name, before: before[at], after: after[at], reason }
+    reason: Reason = if was_over == is_over { gradual_reason(entry.rule) } else { :income_limit }
+    change = change_of(entry.name, before[at], after[at], reason)
     prove describes(change, plan, earnings, at)
     if after[at] < before[at] { falls.push(change) } else { rises.push(change) }
   }
@@ -88,6 +106,11 @@ pub fn changes_after(plan: Plan, earnings: Earnings) -> Changes {
   sort(edit falls, proof_only(:down), proof_only(plan), proof_only(earnings))
   sort(edit rises, proof_only(:up), proof_only(plan), proof_only(earnings))
   Changes { falls, rises }
+}
+
+// Why a payment changes, if no limit is crossed.
+pub inline fn gradual_reason(rule: Rule) -> Reason {
+  if rule.is_tax() { :tax } else { :withdrawal }
 }
 
 inline fn sort(
@@ -106,7 +129,7 @@ fn is_listed_before(a: Change, b: Change) -> Bool {
   a.size() > b.size() or (a.size() == b.size() and a.program < b.program)
 }
 
-// As `are_moves`, but in any order, and of just the first `count` programs.
+// As `are_moves`, but in any order, and of just the first `count` entries.
 spec fn are_moves_among(
   changes: [Change],
   way: Way,
@@ -121,13 +144,13 @@ spec fn are_moves_among(
       }
     })
     and (every change in changes {
-      way.leads(change.before.units, change.after.units)
+      way.leads(paid_by(change, change.before), paid_by(change, change.after))
         and any at in 0..count { describes(change, plan, earnings, at) }
     })
     and if plan.has_distinct_names() { changes.all_distinct(change => change.program) }
 }
 
-// Nobody is left worse off with no program to blame.
+// Nobody is left worse off with no program or tax to blame.
 pub proof fn has_a_cause(falls: [Change], plan: Plan, earnings: Int) {
   require are_moves(falls, :down, plan, earnings), plan.falls_after(earnings)
   claim not falls.is_empty()

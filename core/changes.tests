@@ -1,6 +1,7 @@
 import ./money { Rate }
 import ./plan { Entry }
-import ./rule { Band, Rule }
+import ./rule { Band }
+import ./samples { taxed }
 
 fn entry(name: Str, counts: List<Size>, rule: Rule) -> Entry { Entry { name, counts, rule } }
 
@@ -31,4 +32,20 @@ test "equal changes are listed by name" {
   entries = [entry("b", [], withdrawn_at(0.6)), entry("a", [], withdrawn_at(0.6))]
   falls = changes_after(Plan.new(0, entries), 0).falls
   expect falls.map(fall => fall.program) == ["a", "b"]
+}
+
+test "a tax that charges more is a fall and one that charges less is a rise, with its charges" {
+  plan = Plan.new(0, [
+    entry("cash", [], Rule { amount: 400, limit: 200 }),
+    Entry { ..taxed(0.2, [0]), name: "income" },
+    Entry { ..taxed(0.1), name: "payroll" },
+  ])
+
+  expect changes_after(plan, 200) == Changes {
+    falls: [
+      Change { program: "cash", before: 400, after: 0, reason: :income_limit },
+      Change { program: "payroll", before: 20, after: 20.1, reason: :tax },
+    ],
+    rises: [Change { program: "income", before: 120, after: 40.2, reason: :tax }],
+  }
 }

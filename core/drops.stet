@@ -13,9 +13,9 @@ pub data Drop {
   earnings: Int,
   // How much lower the total is, even with the extra unit of earnings.
   loss: Money,
-  // The programs that pay less, with the largest loss first.
+  // The programs that pay less and the taxes that charge more, with the largest loss first.
   causes: List<Change>,
-  // The programs that pay more, since a benefit that they count has fallen.
+  // The programs that pay more and the taxes that charge less, since their income has fallen.
   offsets: List<Change>,
   // The lowest earnings past the drop at which the total is at least what it was before.
   recovers_at: Int,

@@ -1,5 +1,5 @@
 // Whole numbers that are kept in floats, as the vector code keeps them, and why they stay exact.
-import ./money { Money }
+import ./money { Money, max_charge }
 
 // From here to twice as much, the floats are just the whole numbers.
 const two_52 = 1 << 52
@@ -18,6 +18,11 @@ pub inline fn to_float(n: Int) -> F64 {
 
 pub inline fn to_money(cents: F64) -> Money { Money.units(to_whole(cents)) }
 
+// The same, for what a tax pays too.
+pub inline fn to_signed_money(cents: F64) -> Money {
+  Money.units(to_whole(cents + to_float(max_charge)) - max_charge)
+}
+
 // AVX2 can't convert to 64-bit integers. Adding 2^52 leaves a whole number in the low 52 bits.
 pub inline fn to_whole(x: F64) -> Int { Int((x + F64(two_52)).bits() & 0xf_ffff_ffff_ffff) }
 
@@ -30,6 +35,14 @@ pub proof fn converts_exactly(x: F64, n: Int) {
   // There are as many bit patterns from 2^52 to 2^53 as whole numbers, and both go in order.
   bits_are_at_least(n)
   bits_are_at_most(two_52 - n)
+}
+
+pub proof fn converts_with_sign(x: F64, n: Int) {
+  require is_exactly(x, n), -max_charge <= n <= max_charge
+  claim to_signed_money(x).units == n
+
+  adds_exactly(x, to_float(max_charge), n, max_charge)
+  converts_exactly(x + to_float(max_charge), n + max_charge)
 }
 
 proof fn bits_go_in_order(x: F64, y: F64) {

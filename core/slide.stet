@@ -1,11 +1,15 @@
 // Explains the drops inside a stretch, where withdrawals can make thousands in a row. Each lane has
-// one drop, and only the programs that move in the stretch are worked out.
+// one drop, and only the programs and taxes that move in the stretch are worked out.
 part proofs/slide
 
-import ./changes { Change, Changes, Way, are_moves, describes, may_precede }
-import ./exact { adds_exactly, converts_exactly, is_exactly, subtracts_exactly, to_float, to_money }
+import ./changes {
+  Change, Changes, Reason, Way, are_moves, change_of, describes, gradual_reason, may_precede,
+}
+import ./exact {
+  adds_exactly, converts_with_sign, is_exactly, subtracts_exactly, to_float, to_signed_money,
+}
 import ./fill { FloatTerm, is_lost, to_floats }
-import ./money { Amount }
+import ./money { Paid }
 import ./plan { Plan }
 import ./ranking { Keys, has_key, insert, is_inserted, is_sorted }
 import ./stretch { Stretch, Term, lost_by }
@@ -32,12 +36,12 @@ pub fn is_worth_a_slide(stretch: Stretch, fall_count: Size) -> Bool {
   fall_count >= 8 and stretch.terms.size + stretch.ramps.size <= most_movers
 }
 
-// A program that moves in the stretch. `rank` is its position among the movers by name.
-type Mover { name: Str, paid: F64, term: FloatTerm, rank: Position = 0 }
+// A program or tax that moves in the stretch. `rank` is its position among the movers by name.
+type Mover { name: Str, reason: Reason, paid: F64, term: FloatTerm, rank: Position = 0 }
 type Position = Int where 0 <= it < most_movers
 
 // A mover's payments around each of a row of drops.
-type Payments { before: [Amount; lanes], after: [Amount; lanes] }
+type Payments { before: [Paid; lanes], after: [Paid; lanes] }
 
 // A row of drops. Going down a lane, `listed` has the keys of the movers that fall, then of those
 // that rise, in the order that the drop lists them, and then of the rest.
@@ -54,10 +58,10 @@ pub type Batch {
 
 // From its top, a key has whether the payment falls, by how much it changes, how early the mover's
 // name is, and its position.
-const falling = 1 << 50
+const falling = 1 << 52
 const one_cent = most_movers * most_movers
 
-inline fn key_of(before: Amount, after: Amount, rank: Position, at: Position) -> Int {
+inline fn key_of(before: Paid, after: Paid, rank: Position, at: Position) -> Int {
   change = (after - before).units
   size = if change < 0 { falling - change * one_cent } else { change * one_cent }
   size + (most_movers - 1 - rank) * most_movers + at
@@ -100,6 +104,7 @@ pub fn Batch.new(plan: Plan, stretch: Stretch) -> Batch {
 
     movers.push(Mover {
       name: plan.entries[term.entry].name,
+      reason: gradual_reason(plan.entries[term.entry].rule),
       paid: to_float(term.paid),
       term: to_floats(term),
     })
@@ -172,7 +177,7 @@ inline fn Mover.pay(
   units: Row,
   at: Size,
   edit lost: [Row],
-) -> [Amount; lanes] {
+) -> [Paid; lanes] {
   proved require stretch.is_true(),
     @is_at(stretch, at),
     at < lost.size,
@@ -190,16 +195,16 @@ inline fn Mover.pay(
   loss = @term.lost_at(units, stretch, lost, proof_only(min(at, stretch.terms.size)))
   lost[at] = loss
   prove every k in 0..lanes {
-    to_money(@paid - loss[k]).units
+    to_signed_money(@paid - loss[k]).units
       == stretch.plan.paid_at(stretch.earnings + steps[k] + offset, @term.source.entry)
   } by {
     cents = lost_by(stretch.plan, stretch.earnings, steps[k] + offset, @term.source.entry)
     subtracts_exactly(@paid, loss[k], @term.source.paid, cents)
-    converts_exactly(@paid - loss[k], @term.source.paid - cents)
+    converts_with_sign(@paid - loss[k], @term.source.paid - cents)
   }
 
-  var row: [Amount; lanes] = [0; lanes]
-  for k in 0..lanes { row[k] = to_money(@paid - loss[k]) }
+  var row: [Paid; lanes] = [0; lanes]
+  for k in 0..lanes { row[k] = to_signed_money(@paid - loss[k]) }
   row
 }
 
@@ -262,10 +267,10 @@ pub inline fn Batch.changes(
 
 // No program crosses its limit inside a stretch.
 inline fn Batch.change(self, at: Position, lane: Size) -> Change {
-  Change {
-    program: @movers[at].name,
-    before: @payments[at].before[lane],
-    after: @payments[at].after[lane],
-    reason: :withdrawal,
-  }
+  change_of(
+    @movers[at].name,
+    @payments[at].before[lane],
+    @payments[at].after[lane],
+    @movers[at].reason,
+  )
 }

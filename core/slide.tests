@@ -1,7 +1,7 @@
 import ./changes { changes_after }
 import ./money { Rate }
 import ./plan { Earnings, Entry }
-import ./samples { withdrawn }
+import ./samples { taxed, withdrawn }
 import ./stretch { Walker }
 
 fn stretch_at(plan: Plan, earnings: Earnings) -> Stretch {
@@ -37,7 +37,7 @@ fn similar_programs(count: Size) -> Plan {
 
 test "a slide explains steps as the plain calculation does, at every scale" (size: u8, count: u8) {
   earnings = samples.any_up_to(1_000_000_000)
-  plan = samples.any_plan_around(earnings, size % 8)
+  plan = samples.any_plan_around(earnings, size % 8, each(false, true))
   incomes = stretch_at(plan, earnings).size
   if incomes < 2 { return }
   steps = List.filled_by(count % 70, _ => Size(samples.any_up_to(incomes - 2)))
@@ -57,4 +57,14 @@ test "a slide has room for 64 programs, and more are left to the plain calculati
   expect_plain_changes(similar_programs(64), 0, first_steps(3))
   expect is_worth_a_slide(stretch_at(similar_programs(64), 0), 1000)
   expect not is_worth_a_slide(stretch_at(similar_programs(65), 0), 1000)
+}
+
+test "taxes are ranked among the programs, up to the largest charge" {
+  plan = Plan.new(1_000_000_000, [
+    Entry { ..taxed(0.3), name: "b" },
+    Entry { ..taxed(0.6), name: "c", counts_other_income: true },
+    Entry { ..withdrawn(50_000_000, 0.0113), name: "a" },
+  ])
+
+  expect_plain_changes(plan, each(0, 2_999_000_000), first_steps(40))
 }

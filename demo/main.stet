@@ -7,12 +7,14 @@ fn dollars(money: Money) -> Text { "${money.text().with_commas()}" }
 fn print_sudden(drop: Drop) {
   Console.print("Earning over ${drop.earnings.with_commas()} costs you {dollars(drop.loss)}.")
   for cause in drop.causes {
-    why = match cause.reason {
-      :income_limit => "you pass its limit"
-      :withdrawal => "it's being withdrawn"
+    size = dollars(cause.size())
+    what = match cause.reason {
+      :income_limit => "falls by {size}, as you pass its limit"
+      :withdrawal => "falls by {size}, as it's being withdrawn"
+      :tax => "takes {size} more"
     }
 
-    Console.print("  {cause.program} falls by {dollars(cause.size())}, as {why}.")
+    Console.print("  {cause.program} {what}.")
   }
 
   print_recovery(drop)

@@ -10,14 +10,17 @@ fn check(holds: Bool, what: Str, earnings: Int) {
 }
 
 // The programs whose payment moves in the direction of `sign`, as a drop lists them.
-fn moves(before: [Payment], after: [Payment], sign: Int) -> List<(Text, Amount, Amount)> {
+fn moves(before: [Payment], after: [Payment], sign: Int) -> List<(Text, Money, Money)> {
   List
-    .filled_by(before.size, at => (before[at].program, before[at].amount, after[at].amount))
+    .filled_by(
+      before.size,
+      at => (before[at].program, Money(before[at].amount), Money(after[at].amount)),
+    )
     .filter(((_, was, now)) => (now - was).units * sign > 0)
     .sorted_by(((name, was, now)) => ((was - now).units * sign, copy name))
 }
 
-fn amounts(changes: [Change]) -> List<(Text, Amount, Amount)> {
+fn amounts(changes: [Change]) -> List<(Text, Money, Money)> {
   changes.map(change => (change.program, change.before, change.after))
 }
 

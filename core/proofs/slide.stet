@@ -18,11 +18,15 @@ spec fn Mover.is_at(self, stretch: Stretch, at: Int) -> Bool {
     and @term.source == term_at(stretch, at)
     and @term.source.entry < stretch.plan.entries.size
     and @name == stretch.plan.entries[@term.source.entry].name
+    and @reason == gradual_reason(stretch.plan.entries[@term.source.entry].rule)
     and is_exactly(@paid, @term.source.paid)
 }
 
 spec fn Mover.is_like(self, other: Mover) -> Bool {
-  @name == other.name and identical(@paid, other.paid) and identical(@term, other.term)
+  @name == other.name
+    and @reason == other.reason
+    and identical(@paid, other.paid)
+    and identical(@term, other.term)
 }
 
 spec fn are_ranked(movers: [Mover]) -> Bool {
