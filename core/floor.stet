@@ -35,9 +35,9 @@ pub fn is_floor(plan: Plan, from: Earnings, to: Earnings, level: Money) -> Bool 
     )
 }
 
-// A take-home that no earnings from `lowest` to `highest` go below. A program pays least on the
-// most income that it could count, and most on the least. This suits any scheme and a span of any
-// length, but it's too low by about as much as the benefits move in the span.
+// A take-home that no earnings from `lowest` to `highest` go below. A program or a tax pays least
+// on the most income that it could count, and most on the least. This suits any scheme and a span
+// of any length, but it's too low by about as much as the benefits and taxes move in the span.
 fn least_total(plan: Plan, lowest: Earnings, highest: Earnings) -> Money {
   proved require lowest <= highest
   claim stays_at_least(plan, lowest, highest + 1, result.units)

@@ -1,6 +1,6 @@
 import ./plan { Entry }
 import ./rule { Rule }
-import ./samples { withdrawn }
+import ./samples { deducting, taxed, withdrawn }
 
 test "a floor allows for a payment that's only missing in the middle of the span" {
   // From 101 to 200, what topup counts is over its limit.
@@ -32,8 +32,17 @@ test "take-home isn't taken to repeat just because it's the same at both ends" {
 
 test "no floor is above a take-home in its span, at every scale" (programs: u8, size: u8) {
   from = samples.any_up_to(1_000_000_000)
-  plan = samples.any_plan_around(from, programs % 8)
+  plan = samples.any_plan_around(from, programs % 8, each(false, true))
   totals = List.filled_by(Int(size) + 1, n => plan.take_home(from + n, plan.payments(from + n)))
   least = totals.min() else panic("the span isn't empty")
   expect not is_floor(plan, from, from + totals.size, least + 0.01)
+}
+
+test "a floor allows for taxes, and can be exact where one is deducted" {
+  expect is_floor(Plan.new(0, [taxed(0.9)]), 1000, 2000, 100)
+  expect not is_floor(Plan.new(0, [taxed(0.9)]), 1000, 2000, 100.01)
+
+  // Aid takes all that the tax leaves of each raise.
+  plan = Plan.new(0, [taxed(0.0765), deducting(900_000, 1, [0])])
+  expect is_floor(plan, 0, 800_000, 900_000) and not is_floor(plan, 0, 800_000, 900_000.01)
 }

@@ -2,7 +2,7 @@
 import masks
 import ./curve { are_falls }
 import ./floor { is_floor }
-import ./money { Money, max_figure }
+import ./money { Money, TaxRate, max_figure, rate_scale }
 import ./plan { Earnings, Plan, benefits_are_bounded }
 import ./recovery { batch_size, latest }
 import ./vector
@@ -39,6 +39,7 @@ pub fn lasting_recoveries(
   claim every drop, at in falls { is_lasting_recovery(plan, lowest + at, result[drop]) }
 
   past_curve = lowest + totals.size
+  tax_rate = plan.tax_rate()
   var found = List.filled(falls.size, 0), safe: Earnings = latest, beyond = Lookback {}
   levels = falls.map(at => totals[at])
   order = levels.sorted_indexes((a, b) => a > b)
@@ -57,7 +58,7 @@ pub fn lasting_recoveries(
     level = levels[drop]
     prove level.units == plan.total_at(lowest + falls[drop])
     proof benefits_are_bounded(plan, lowest + falls[drop], plan.entries.size)
-    safe = min(safe, enough_alone(plan, level))
+    safe = min(safe, enough_alone(plan, tax_rate, level))
     if safe > past_curve { safe = beyond.descend(plan, past_curve, safe, level) }
     if safe <= past_curve {
       safe = lowest + after_last_below(totals[..safe - lowest], level)
@@ -69,12 +70,15 @@ pub fn lasting_recoveries(
   found
 }
 
-// The earnings that reach `level` with no benefits at all.
-fn enough_alone(plan: Plan, level: Money) -> Earnings {
-  proved require plan.own_at(0) <= level.units <= plan.own_at(latest)
-  claim result <= latest and is_safe(plan, result, level.units)
+// The earnings that reach `level` with no benefits at all, even if all of the household's income is
+// taxed at the highest rates.
+fn enough_alone(plan: Plan, tax_rate: TaxRate, level: Money) -> Size {
+  proved require tax_rate == plan.tax_rate(), level.units <= plan.own_at(latest)
+  proved require (rate_scale - tax_rate) * plan.own_at(0) <= level.units * rate_scale
+  claim is_safe(plan, result, level.units)
 
-  (level - plan.other_income).units.ceil_div(100)
+  before_tax = (level.units * rate_scale).ceil_div(rate_scale - tax_rate)
+  (before_tax - plan.other_income.units).ceil_div(100)
 }
 
 // A window on the curve that begins at earnings of `first`.

@@ -1,7 +1,7 @@
 // The plain calculation of all of a household's benefits and taxes at one income.
 part proofs/plan
 
-import ./money { Amount, Money, Paid, max_cents, max_tax_rate, max_taxed_benefits }
+import ./money { Amount, Money, Paid, TaxRate, max_cents, max_tax_rate, max_taxed_benefits }
 import ./rule { Rule }
 
 // A yearly, monthly or weekly income from work, in whole units of the currency. The search for a
@@ -103,6 +103,13 @@ pub fn Plan.take_home(self, earnings: Earnings, paid: [Paid]) -> Money {
   claim result.units == earnings * 100 + @other_income.units + paid.sum(amount => amount.units)
 
   @own_income(earnings) + paid.sum(amount => Money(amount))
+}
+
+// The highest rates of all the taxes, added up.
+pub fn Plan.tax_rate(self) -> TaxRate {
+  claim result == @entries.sum(entry => entry.rule.tax_rate())
+
+  @entries.sum(entry => Int(entry.rule.tax_rate()))
 }
 
 pub fn Plan.own_income(self, earnings: Earnings) -> Money {

@@ -12,6 +12,8 @@ import ./vector
 pub const batch_size = 1024
 
 // Every drop is recovered by these earnings, which alone make up for any benefit that was lost.
+// With taxes, a tenth of each raise is left at the least, and the benefits are a twentieth the
+// size.
 pub const latest = 2 * max_figure
 
 // `back` is the lowest earnings above `earnings` at which take-home is at least what it was there.
