@@ -1,5 +1,5 @@
 // Programs as the agency states them, and what their terms come to for one household.
-import ./money { Amount, Money, Rate, max_cents, max_figure }
+import ./money { Amount, Money, Rate, max_cents, max_figure, max_taxed_benefits }
 import ./rule { Band, Rule }
 
 // `other_income` is whatever doesn't change with the earnings, such as a partner's wage or a
@@ -40,6 +40,8 @@ pub type HouseholdError =
   | figure_too_large(Text)
   | benefits_too_large
   | withdrawals_out_of_order(Text)
+  | benefits_too_large_with_tax
+  | thresholds_out_of_order(Text)
 
 HouseholdError is Shown {
   fn text(self) -> Text {
@@ -51,6 +53,13 @@ HouseholdError is Shown {
       :benefits_too_large => "the full amounts add up to over {max_figure.with_commas()}"
       :withdrawals_out_of_order(name) => {
         "the withdrawals of {name} aren't in rising order for this household"
+      }
+      :benefits_too_large_with_tax => {
+        most = max_taxed_benefits / 100
+        "the full amounts add up to over {most.with_commas()}, in a scheme with a tax"
+      }
+      :thresholds_out_of_order(name) => {
+        "the thresholds of {name} aren't in rising order for this household"
       }
     }
   }
@@ -64,21 +73,38 @@ pub fn rule_for(program: Program, household: Household) -> Rule fails HouseholdE
 
   var rule = Rule { amount: amount_for(program.amount, household, program.name) }
   if program.income_limit is some(limit) { rule.limit = amount_for(limit, household, program.name) }
+  rule.bands = bands_for(program.withdrawals, household, program.name)
+  rule
+}
 
-  for done, withdrawal in program.withdrawals {
-    invariant are_bands_of(rule.bands, program.withdrawals[..done], household)
+pub fn bands_for(withdrawals: [Withdrawal], household: Household, name: Str) -> List<Band>
+    fails HouseholdError {
+  require household.size() > 0
+  claim succeeds == are_rising(withdrawals, household)
+  claim if succeeds { are_bands_of(result, withdrawals, household) }
+  claim if fails problem {
+    match problem {
+      :figure_too_large(named) => named == name and has_large_threshold(withdrawals, household)
+      :withdrawals_out_of_order(named) => named == name and is_out_of_order(withdrawals, household)
+      else => false
+    }
+  }
 
-    start = amount_for(withdrawal.above, household, program.name)
-    if edit rule.bands.last() is some(previous) {
+  var bands = List<Band>()
+  for done, withdrawal in withdrawals {
+    invariant are_bands_of(bands, withdrawals[..done], household)
+
+    start = amount_for(withdrawal.above, household, name)
+    if edit bands.last() is some(previous) {
       // Sorting them would hide a slip in the agency's tables.
-      if start < previous.start { fail :withdrawals_out_of_order(program.name) }
+      if start < previous.start { fail :withdrawals_out_of_order(name) }
       previous.end = start
     }
 
-    rule.bands.push(Band { start, end: none, rate: withdrawal.rate })
+    bands.push(Band { start, end: none, rate: withdrawal.rate })
   }
 
-  rule
+  bands
 }
 
 fn amount_for(figure: Figure, household: Household, program: Str) -> Amount fails HouseholdError {
@@ -126,7 +152,7 @@ pub spec fn Program.suits(self, household: Household) -> Bool {
     and are_rising(@withdrawals, household)
 }
 
-spec fn are_rising(withdrawals: [Withdrawal], household: Household) -> Bool {
+pub spec fn are_rising(withdrawals: [Withdrawal], household: Household) -> Bool {
   every at, withdrawal in withdrawals {
     start = withdrawal.above.cents_for(household)
     start <= max_cents and (at == 0 or withdrawals[at - 1].above.cents_for(household) <= start)
@@ -137,23 +163,32 @@ spec fn are_rising(withdrawals: [Withdrawal], household: Household) -> Bool {
 pub spec fn is_fault_of(problem: HouseholdError, program: Program, household: Household) -> Bool {
   match problem {
     :figure_too_large(name) => name == program.name and has_large_figure(program, household)
-    :withdrawals_out_of_order(name) => name == program.name
-      and any at in 1..program.withdrawals.size {
-        program.withdrawals[at].above.cents_for(household)
-          < program.withdrawals[at - 1].above.cents_for(household)
-      }
-    :nobody | :benefits_too_large => false
+    :withdrawals_out_of_order(name) =>
+      name == program.name and is_out_of_order(program.withdrawals, household)
+    :nobody | :benefits_too_large | :benefits_too_large_with_tax | :thresholds_out_of_order(_) =>
+      false
   }
+}
+
+pub spec fn is_out_of_order(withdrawals: [Withdrawal], household: Household) -> Bool {
+  any at in 1..withdrawals.size {
+    withdrawals[at].above.cents_for(household) < withdrawals[at - 1].above.cents_for(household)
+  }
+}
+
+pub spec fn has_large_threshold(withdrawals: [Withdrawal], household: Household) -> Bool {
+  any withdrawal in withdrawals { withdrawal.above.cents_for(household) > max_cents }
 }
 
 spec fn has_large_figure(program: Program, household: Household) -> Bool {
   program.amount.cents_for(household) > max_cents
     or (program.income_limit is some(limit) and limit.cents_for(household) > max_cents)
-    or any withdrawal in program.withdrawals { withdrawal.above.cents_for(household) > max_cents }
+    or has_large_threshold(program.withdrawals, household)
 }
 
 pub spec fn is_rule_for(rule: Rule, program: Program, household: Household) -> Bool {
-  has_figures_of(rule, program, household)
+  not rule.is_tax()
+    and has_figures_of(rule, program, household)
     and are_bands_of(rule.bands, program.withdrawals, household)
 }
 
@@ -167,7 +202,7 @@ spec fn has_figures_of(rule: Rule, program: Program, household: Household) -> Bo
 }
 
 // Each withdrawal has a band, which ends where the next one starts.
-spec fn are_bands_of(bands: [Band], withdrawals: [Withdrawal], household: Household) -> Bool {
+pub spec fn are_bands_of(bands: [Band], withdrawals: [Withdrawal], household: Household) -> Bool {
   bands.size == withdrawals.size and every at, band in bands {
     band.start.units == withdrawals[at].above.cents_for(household)
       and band.rate == withdrawals[at].rate

@@ -220,9 +220,12 @@ pub spec fn is_true_refusal(problem: HouseholdError, scheme: Scheme, household: 
   match problem {
     :nobody => household.adults + household.children == 0
     :benefits_too_large => full_amounts(scheme.placed, household) > max_cents
-    :figure_too_large(_) | :withdrawals_out_of_order(_) => any each in scheme.placed {
-      is_fault_of(problem, each.program, household)
-    }
+    :benefits_too_large_with_tax => false
+    :figure_too_large(_)
+      | :withdrawals_out_of_order(_)
+      | :thresholds_out_of_order(_) => any each in scheme.placed {
+        is_fault_of(problem, each.program, household)
+      }
   }
 }
 

@@ -14,6 +14,10 @@ test "a refusal says what's wrong, and with which program" {
     == "a figure of food is over 1,000,000,000 for this household"
   expect "{HouseholdError.withdrawals_out_of_order("food")}"
     == "the withdrawals of food aren't in rising order for this household"
+  expect "{HouseholdError.benefits_too_large_with_tax}"
+    == "the full amounts add up to over 50,000,000, in a scheme with a tax"
+  expect "{HouseholdError.thresholds_out_of_order("payroll")}"
+    == "the thresholds of payroll aren't in rising order for this household"
 
   expect "{EarningsError.out_of_range(-1)}" == "earnings of -1 aren't from 0 to 1,000,000,000"
   expect "{EarningsError.backwards}" == "the lowest earnings are above the highest"
