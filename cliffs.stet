@@ -1,8 +1,8 @@
-// Works out a household's combined benefits at every income, and finds the places where a raise
+// Works out a household's benefits and taxes at every income, and finds the places where a raise
 // would leave it worse off.
 //
-// Make a Scheme once from the agency's programs, and then ask about any number of households. All
-// figures have to be for the same period, such as a year.
+// Make a Scheme once from the agency's programs and taxes, and then ask about any number of
+// households. All figures have to be for the same period, such as a year.
 
 pub module
 
@@ -11,8 +11,10 @@ must not panic
 import ./core/changes
 import ./core/drops { are_the_drops, totals_and_drops }
 import ./core/money
+import ./core/plan { Plan }
 import ./core/program as programs
 import ./core/scheme as schemes
+import ./core/tax as taxes
 
 pub type Table = programs.Table
 
@@ -27,9 +29,13 @@ pub type PerPerson = programs.PerPerson
 pub type Household = programs.Household
 pub type HouseholdError = programs.HouseholdError
 
+pub type Tax = taxes.Tax
+pub type Threshold = taxes.Threshold
+
 pub type Scheme = schemes.Scheme
 pub type SchemeError = schemes.SchemeError
 pub type Link = schemes.Link
+pub type Deduction = schemes.Deduction
 
 pub type Drop = drops.Drop
 pub type Change = changes.Change
@@ -52,8 +58,12 @@ EarningsError is Shown {
 
 pub data Payment { program: Text, amount: Amount }
 
-// `payments` has every program, in the scheme's order, including those that pay nothing.
-pub data Assessment { take_home: Money, payments: List<Payment> }
+// A charge can be more than an Amount holds.
+pub data Charge { tax: Text, amount: Money }
+
+// `payments` has every program and `charges` has every tax, in the scheme's order, including those
+// that come to nothing.
+pub data Assessment { take_home: Money, payments: List<Payment>, charges: List<Charge> = [] }
 
 // Works out what a household gets at one income, with no vector code.
 pub fn assess(scheme: Scheme, household: Household, earnings: Int) -> Assessment
@@ -65,24 +75,49 @@ pub fn assess(scheme: Scheme, household: Household, earnings: Int) -> Assessment
   claim if succeeds {
     plan = schemes.plan_for(scheme, household)
     result.take_home.units == plan.total_at(earnings)
-      and result.payments.size == plan.entries.size
-      and every at, payment in result.payments {
-        payment.program == plan.entries[at].name
-          and payment.amount.units == plan.paid_at(earnings, at)
-      }
+      and are_listed(result.payments, result.charges, plan, earnings, plan.entries.size)
   }
 
   check_earnings(earnings)
   plan = schemes.plan_for(scheme, household)
   paid = plan.payments(earnings)
 
-  Assessment {
-    take_home: plan.take_home(earnings, paid),
-    payments: List.filled_by(paid.size, at => Payment {
-      program: plan.entries[at].name,
-      amount: paid[at],
-    }),
+  var payments = List<Payment>(), charges = List<Charge>()
+  payments.reserve_exact(paid.size)
+  for at, entry in plan.entries {
+    invariant are_listed(payments, charges, plan, earnings, at)
+
+    if entry.rule.is_tax() {
+      charges.push(Charge { tax: entry.name, amount: -paid[at] })
+    } else {
+      payments.push(Payment { program: entry.name, amount: paid[at] })
+    }
   }
+
+  Assessment { take_home: plan.take_home(earnings, paid), payments, charges }
+}
+
+// The lists have the programs and the taxes among the plan's first `count` entries.
+internal spec fn are_listed(
+  payments: [Payment],
+  charges: [Charge],
+  plan: Plan,
+  earnings: Int,
+  count: Int,
+) -> Bool {
+  require 0 <= count <= plan.entries.size
+
+  (paying, charging) = (plan.positions(false, count), plan.positions(true, count))
+  payments.size == paying.size
+    and charges.size == charging.size
+    and (every k, at in paying {
+      payments[k].program == plan.entries[at].name
+        and payments[k].amount.units == plan.paid_at(earnings, at)
+    })
+    and every k, at in charging {
+      charges[k].tax == plan.entries[at].name
+        and charges[k].amount.units == -plan.paid_at(earnings, at)
+    }
 }
 
 pub data Survey {

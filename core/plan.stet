@@ -173,6 +173,17 @@ pub spec fn Plan.total_at(self, earnings: Int) -> Int {
   @own_at(earnings) + @paid_before(earnings, @entries.size)
 }
 
+// Where the taxes are among the first `count` entries, or where the programs are.
+pub spec fn Plan.positions(self, are_taxes: Bool, count: Int) -> [Int] {
+  require 0 <= count <= @entries.size
+  claim every at in result { 0 <= at < count and @entries[at].rule.is_tax() == are_taxes }
+  claim every at in 0..count { @entries[at].rule.is_tax() != are_taxes or result.has(at) }
+
+  if count == 0 { return [] }
+  earlier = @positions(are_taxes, count - 1)
+  if @entries[count - 1].rule.is_tax() == are_taxes { earlier + [count - 1] } else { earlier }
+}
+
 pub spec fn Plan.has_distinct_names(self) -> Bool { @entries.all_distinct(entry => entry.name) }
 
 // Whether earning one more lowers take-home.

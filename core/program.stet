@@ -33,6 +33,8 @@ pub data Program {
   withdrawals: List<Withdrawal> = [],
   // The names of the programs whose payments it counts as income.
   counts: List<Text> = [],
+  // The names of the taxes whose charges come off that income.
+  deducts: List<Text> = [],
 }
 
 pub type HouseholdError =

@@ -1,39 +1,67 @@
-// An agency's programs, checked and put in order once, for use with any household.
+// An agency's programs and taxes, checked and put in order once, for use with any household.
 part proofs/scheme
 
-import ./money { Amount, max_cents }
+import ./member { Member, Role, members_of }
+import ./money { Amount, max_cents, max_tax_rate, max_taxed_benefits }
 import ./order { Circle, order_of }
 import ./plan { Entry, Plan }
-import ./program { Household, HouseholdError, Program, is_fault_of, is_rule_for, rule_for }
+import ./program { Household, HouseholdError, Program }
+import ./tax { Tax }
 
 pub type Scheme { placed: List<Placed> }
-  // Each program comes after those that it counts, so none of them can be on a circle.
+  // Each member comes after those that it counts or deducts, so none of them can be on a circle.
   claim every at, each in @placed { each.is_linked_to(@placed, at) }
-  claim every each in @placed { counts_none_twice(each.program) }
-  claim @placed.all_distinct(each => each.program.name)
+  claim every each in @placed { needs_none_twice(each.member) }
+  claim @placed.all_distinct(each => each.member.name())
+  claim @placed.sum(each => each.member.tax_rate().units) <= max_tax_rate
 
-// `counts` has the position in the scheme of each name in the program's `counts`.
-type Placed { program: Program, counts: List<Size> }
+// `counts` has the position in the scheme of each program that the member counts, and then of each
+// tax that it deducts.
+type Placed { member: Member, counts: List<Size> }
 
 spec fn Placed.is_linked_to(self, placed: [Placed], own_position: Int) -> Bool {
-  @counts.size == @program.counts.size and every k, at in @counts {
-    at < own_position
-      and placed.get(at) is some(counted)
-      and counted.program.name == @program.counts[k]
+  @counts.size == need_count(@member) and every k, at in @counts {
+    at < own_position and placed.get(at) is some(needed) and is_need(needed.member, @member, k)
   }
 }
 
-spec fn counts_none_twice(program: Program) -> Bool { program.counts.all_distinct(name => name) }
+spec fn need_count(member: Member) -> Int { member.needs(:program).size + member.needs(:tax).size }
 
+// `other` is at position `k` of the programs that the member counts and the taxes that it deducts.
+spec fn is_need(other: Member, member: Member, k: Int) -> Bool {
+  (counts, deducts) = (member.needs(:program), member.needs(:tax))
+  0 <= k < need_count(member)
+    and if k < counts.size {
+      other is :program(_) and other.name() == counts[k]
+    } else {
+      other is :tax(_) and other.name() == deducts[k - counts.size]
+    }
+}
+
+spec fn needs_none_twice(member: Member) -> Bool {
+  member.needs(:program).all_distinct(name => name)
+    and member.needs(:tax).all_distinct(name => name)
+}
+
+// `program` may be a tax's name too.
 pub data Link { program: Text, counts: Text }
+pub data Deduction { program: Text, deducts: Text }
 
 pub type SchemeError =
   | duplicate_name(Text)
+  // What's counted may be a tax, or nothing at all.
   | unknown_program(Link)
   // This could mean once or twice, or be a slip for another program's name.
   | counted_twice(Link)
   // Each program counts the next, and the last counts the first.
   | circle(List<Text>)
+  | tax_name_taken(Text)
+  | unknown_tax(Deduction)
+  | deducted_twice(Deduction)
+  // Each counts or deducts the next, and at least one is a tax.
+  | circle_with_tax(List<Text>)
+  // These are the taxes that have a rate above zero.
+  | tax_rates_too_high(List<Text>)
 
 SchemeError is Shown {
   fn text(self) -> Text {
@@ -42,148 +70,239 @@ SchemeError is Shown {
       :unknown_program(link) => "{link.program} counts {link.counts}, which isn't a program"
       :counted_twice(link) => "{link.program} counts {link.counts} twice"
       :circle(names) => "these programs count each other in a circle: {names.join(", ")}"
+      :tax_name_taken(name) => "a tax is named {name}, and so is a program or another tax"
+      :unknown_tax(link) => "{link.program} deducts {link.deducts}, which isn't a tax"
+      :deducted_twice(link) => "{link.program} deducts {link.deducts} twice"
+      :circle_with_tax(names) => {
+        "these programs and taxes count or deduct each other in a circle: {names.join(", ")}"
+      }
+      :tax_rates_too_high(names) => {
+        "the highest rates of these taxes add up to over 90%: {names.join(", ")}"
+      }
     }
   }
 }
 
-pub fn Scheme.new(programs: [Program]) -> Scheme fails SchemeError {
+pub fn Scheme.new(programs: [Program], taxes: [Tax] = []) -> Scheme fails SchemeError {
+  spec all = members_of(programs, taxes)
   claim terminates
 
-  // The scheme has just these programs.
+  // The scheme has just these programs and taxes.
   claim if succeeds {
-    (every program in programs { result.has(program) })
-      and every each in result.placed { programs.has(each.program) }
+    (every member in all { result.has(member) })
+      and every each in result.placed { all.has(each.member) }
   }
 
-  // Programs with clear names are accepted if there's any order that they could be worked out in.
-  claim if succeeds { have_clear_names(programs) }
+  // With clear names and low enough rates, they're accepted if there's any order that they could be
+  // worked out in.
+  claim if succeeds { have_clear_names(all) and highest_rates(all) <= 9000 }
   claim every ranks: List<Int> {
-    if have_clear_names(programs) and are_ranked(programs, ranks) { succeeds }
+    if have_clear_names(all) and highest_rates(all) <= 9000 and are_ranked(all, ranks) { succeeds }
   }
 
   // What a refusal says is so.
-  claim if fails problem { is_true_of(problem, programs) }
+  claim if fails problem { is_true_of(problem, all) }
 
-  needs = dependencies(programs)
+  members = members_of(programs, taxes)
+  needs = dependencies(members)
+  check_rates(members)
   order = order_of(needs) catch circle {
-    names = circle.nodes.map(node => programs[node].name)
-    proof names_a_circle(programs, needs, circle, names)
-    prove every ranks: List<Int> { not are_ranked(programs, ranks) } by {
-      has_no_ranks(programs, needs, circle, ranks)
+    names = circle.nodes.map(node => copy members[node].name())
+    proof names_a_circle(members, needs, circle, names)
+    prove every ranks: List<Int> { not are_ranked(members, ranks) } by {
+      has_no_ranks(members, needs, circle, ranks)
     }
 
-    fail :circle(names)
+    has_tax = circle.nodes.any(node => members[node] is :tax(_))
+    fail if has_tax { :circle_with_tax(names) } else { :circle(names) }
   }
 
   var placed = List<Placed>()
   for done, node in order.nodes {
     invariant placed.size == done
     invariant every at, each in placed {
-      each.program == programs[order.nodes[at]]
+      each.member == members[order.nodes[at]]
         and each.counts == needs[order.nodes[at]].map(target => order.positions[target])
     }
 
     counts = needs[node].map(target => order.positions[target])
-    placed.push(Placed { program: programs[node], counts })
+    placed.push(Placed { member: members[node], counts })
   }
 
   Scheme { placed }
 }
 
-spec fn Scheme.has(self, program: Program) -> Bool {
-  any each in @placed { each.program == program }
-}
+// At 100% or more, a drop might never be recovered.
+fn check_rates(members: [Member]) fails SchemeError {
+  claim succeeds == (highest_rates(members) <= 9000)
+  claim if fails problem { is_true_of(problem, members) }
 
-// No two programs share a name, and each counts only programs that exist, and none twice.
-spec fn have_clear_names(programs: [Program]) -> Bool {
-  programs.all_distinct(program => program.name) and every program in programs {
-    counts_none_twice(program) and every name in program.counts { has_name(programs, name) }
+  if members.sum(member => i128(member.tax_rate().units)) > max_tax_rate {
+    charging = members.filter(member => member.tax_rate() > 0)
+    fail :tax_rates_too_high(charging.map(member => copy member.name()))
   }
 }
 
-spec fn has_name(programs: [Program], name: Str) -> Bool {
-  any program in programs { program.name == name }
+spec fn highest_rates(members: [Member]) -> Int { members.sum(member => member.tax_rate().units) }
+
+spec fn Scheme.has(self, member: Member) -> Bool {
+  any each in @placed { each.member == member }
 }
 
-// Each program has a higher rank than those that it counts.
-spec fn are_ranked(programs: [Program], ranks: [Int]) -> Bool {
-  ranks.size == programs.size and every a, program in programs {
-    every b, other in programs {
-      if program.counts.has(other.name) { ranks[b] < ranks[a] }
+// No two share a name, and each counts only programs and deducts only taxes, and none twice.
+spec fn have_clear_names(members: [Member]) -> Bool {
+  members.all_distinct(member => member.name())
+    and every member in members { has_clear_needs(member, members) }
+}
+
+spec fn has_clear_needs(member: Member, members: [Member]) -> Bool {
+  are_clear(member.needs(:program), :program, members)
+    and are_clear(member.needs(:tax), :tax, members)
+}
+
+spec fn are_clear(names: [Text], role: Role, members: [Member]) -> Bool {
+  names.all_distinct(name => name) and every name in names { has_name(members, role, name) }
+}
+
+spec fn has_name(members: [Member], role: Role, name: Str) -> Bool {
+  any member in members { member.role() == role and member.name() == name }
+}
+
+// Each has a higher rank than those that it counts or deducts.
+spec fn are_ranked(members: [Member], ranks: [Int]) -> Bool {
+  ranks.size == members.size and every a, member in members {
+    every b, other in members {
+      if comes_after(member, other.name()) { ranks[b] < ranks[a] }
     }
   }
 }
 
-spec fn is_true_of(problem: SchemeError, programs: [Program]) -> Bool {
+spec fn comes_after(member: Member, name: Str) -> Bool {
+  member.needs(:program).has(name) or member.needs(:tax).has(name)
+}
+
+spec fn is_true_of(problem: SchemeError, members: [Member]) -> Bool {
   match problem {
-    :duplicate_name(name) => any j in 0..programs.size {
-      programs[j].name == name and has_name(programs[..j], name)
-    }
-    :unknown_program(link) =>
-      is_link(programs, link.program, link.counts) and not has_name(programs, link.counts)
-    :counted_twice(link) => any program in programs {
-      program.name == link.program and any j in 0..program.counts.size {
-        program.counts[j] == link.counts and program.counts[..j].has(link.counts)
-      }
-    }
-    :circle(names) => is_circle(names, programs)
+    :duplicate_name(name) => is_named_again(members, :program, name)
+    :tax_name_taken(name) => is_named_again(members, :tax, name)
+    :unknown_program(link) => is_unknown(members, link.program, :program, link.counts)
+    :unknown_tax(link) => is_unknown(members, link.program, :tax, link.deducts)
+    :counted_twice(link) => is_needed_twice(members, link.program, :program, link.counts)
+    :deducted_twice(link) => is_needed_twice(members, link.program, :tax, link.deducts)
+    :circle(names) => is_circle(names, members)
+      and every name in names { has_name(members, :program, name) }
+    :circle_with_tax(names) => is_circle(names, members)
+      and any name in names { has_name(members, :tax, name) }
+    :tax_rates_too_high(names) => highest_rates(members) > 9000
+      and names == members.filter(member => member.tax_rate() > 0).map(member => copy member.name())
   }
 }
 
-spec fn is_circle(names: [Text], programs: [Program]) -> Bool {
+// The programs come first, so a program can only have the name of an earlier program.
+spec fn is_named_again(members: [Member], role: Role, name: Str) -> Bool {
+  any j, member in members {
+    member.role() == role
+      and member.name() == name
+      and any earlier in members[..j] { earlier.name() == name }
+  }
+}
+
+spec fn is_unknown(members: [Member], name: Str, role: Role, needed: Str) -> Bool {
+  not has_name(members, role, needed)
+    and any member in members { member.name() == name and member.needs(role).has(needed) }
+}
+
+spec fn is_needed_twice(members: [Member], name: Str, role: Role, needed: Str) -> Bool {
+  any member in members {
+    member.name() == name and any j, each in member.needs(role) {
+      each == needed and member.needs(role)[..j].has(needed)
+    }
+  }
+}
+
+spec fn is_circle(names: [Text], members: [Member]) -> Bool {
   names.size > 0
-    and is_link(programs, names[names.size - 1], names[0])
-    and every at in 1..names.size { is_link(programs, names[at - 1], names[at]) }
+    and is_link(members, names[names.size - 1], names[0])
+    and every at in 1..names.size { is_link(members, names[at - 1], names[at]) }
 }
 
-spec fn is_link(programs: [Program], name: Str, counted: Str) -> Bool {
-  any program in programs { program.name == name and program.counts.has(counted) }
+spec fn is_link(members: [Member], name: Str, needed: Str) -> Bool {
+  any member in members { member.name() == name and comes_after(member, needed) }
 }
 
-// For each program, the positions of those that it counts.
-fn dependencies(programs: [Program]) -> List<List<Size>> fails SchemeError {
-  claim succeeds == have_clear_names(programs)
-  claim if succeeds { are_dependencies(result, programs) }
-  claim if fails problem { is_true_of(problem, programs) }
+// For each member, the positions of those that it counts, and then of those that it deducts.
+fn dependencies(members: [Member]) -> List<List<Size>> fails SchemeError {
+  claim succeeds == have_clear_names(members)
+  claim if succeeds { are_dependencies(result, members) }
+  claim if fails problem { is_true_of(problem, members) }
 
   var nodes = Map<Str, Size>()
-  for node, program in programs {
-    invariant are_nodes(nodes, programs[..node])
+  for node, member in members {
+    invariant are_nodes(nodes, members[..node])
 
-    if nodes.has(program.name) { fail :duplicate_name(program.name) }
-    nodes[program.name] = node
+    name = member.name()
+    if nodes.has(name) {
+      fail if member is :tax(_) { :tax_name_taken(name) } else { :duplicate_name(name) }
+    }
+
+    nodes[name] = node
   }
 
   var needs = List<List<Size>>()
-  for done, program in programs {
+  for done, member in members {
     invariant needs.size == done
-    invariant every at, targets in needs { are_targets(targets, programs[at].counts, programs) }
-    invariant every at in 0..done { counts_none_twice(programs[at]) }
+    invariant every at, targets in needs { are_needs(targets, members[at], members) }
+    invariant every at in 0..done { has_clear_needs(members[at], members) }
 
-    var targets = List<Size>(), seen = Set<Str>()
-    for k, name in program.counts {
-      invariant are_targets(targets, program.counts[..k], programs)
-      invariant program.counts[..k].all_distinct(each => each)
-      invariant every each: Text { seen.has(each) == program.counts[..k].has(each) }
-
-      target =
-        nodes.get(name) else fail :unknown_program(Link { program: program.name, counts: name })
-      if seen.has(name) {
-        fail :counted_twice(Link { program: program.name, counts: name })
-      }
-
-      seen.add(name)
-      targets.push(target)
-    }
-
-    needs.push(targets)
+    counted = targets_of(member, :program, nodes, members)
+    needs.push(counted + targets_of(member, :tax, nodes, members))
   }
 
   needs
 }
 
-// The programs' names in the order that they're worked out.
-pub fn Scheme.order(self) -> List<Text> { @placed.map(each => each.program.name) }
+// The positions of the programs that the member counts, or of the taxes that it deducts.
+fn targets_of(member: Member, role: Role, nodes: Map<Str, Size>, members: [Member]) -> List<Size>
+    fails SchemeError {
+  spec names = member.needs(role)
+  proved require are_nodes(nodes, members), members.has(member)
+  claim succeeds == are_clear(names, role, members)
+  claim if succeeds { are_targets(result, names, role, members) }
+  claim if fails problem { is_true_of(problem, members) }
+
+  var targets = List<Size>(), seen = Set<Str>()
+  for k, name in member.needs(role) {
+    invariant are_targets(targets, names[..k], role, members)
+    invariant names[..k].all_distinct(each => each)
+    invariant every each: Text { seen.has(each) == names[..k].has(each) }
+
+    target = nodes.get(name) else fail unknown(member.name(), role, name)
+    if members[target].role() != role { fail unknown(member.name(), role, name) }
+    if seen.has(name) { fail repeated(member.name(), role, name) }
+
+    seen.add(name)
+    targets.push(target)
+  }
+
+  targets
+}
+
+fn unknown(program: Str, role: Role, name: Str) -> SchemeError {
+  match role {
+    :program => :unknown_program(Link { program, counts: name })
+    :tax => :unknown_tax(Deduction { program, deducts: name })
+  }
+}
+
+fn repeated(program: Str, role: Role, name: Str) -> SchemeError {
+  match role {
+    :program => :counted_twice(Link { program, counts: name })
+    :tax => :deducted_twice(Deduction { program, deducts: name })
+  }
+}
+
+// The names of the programs and taxes, in the order that they're worked out.
+pub fn Scheme.order(self) -> List<Text> { @placed.map(each => copy each.member.name()) }
 
 pub fn plan_for(scheme: Scheme, household: Household) -> Plan fails HouseholdError {
   claim succeeds == scheme.accepts(household)
@@ -195,6 +314,7 @@ pub fn plan_for(scheme: Scheme, household: Household) -> Plan fails HouseholdErr
 
   if household.size() == 0 { fail :nobody }
 
+  has_tax = scheme.placed.any(each => each.member is :tax(_))
   var entries = List<Entry>(), all_benefits: Amount = 0
   for done, each in scheme.placed {
     invariant entries.size == done
@@ -202,9 +322,19 @@ pub fn plan_for(scheme: Scheme, household: Household) -> Plan fails HouseholdErr
     invariant all_benefits.units == full_amounts(scheme.placed[..done], household)
     invariant all_benefits.units == entries.sum(entry => entry.rule.amount.units)
 
-    rule = rule_for(each.program, household)
+    rule = each.member.rule_for(household)
+    if has_tax and (all_benefits + rule.amount).units > max_taxed_benefits {
+      fail :benefits_too_large_with_tax
+    }
+
     all_benefits = Amount.of(all_benefits + rule.amount) else fail :benefits_too_large
-    entries.push(Entry { name: each.program.name, counts: each.counts, rule })
+    entries.push(Entry {
+      name: each.member.name(),
+      counts: each.counts,
+      rule,
+      counts_other_income: each.member.counts_other_income(),
+      deducts: not each.member.needs(:tax).is_empty(),
+    })
   }
 
   Plan.new(household.other_income, entries)
@@ -212,28 +342,34 @@ pub fn plan_for(scheme: Scheme, household: Household) -> Plan fails HouseholdErr
 
 pub spec fn Scheme.accepts(self, household: Household) -> Bool {
   household.adults + household.children > 0
-    and (every each in @placed { each.program.suits(household) })
-    and full_amounts(@placed, household) <= max_cents
+    and (every each in @placed { each.member.suits(household) })
+    and full_amounts(@placed, household) <= if @has_tax() { max_taxed_benefits } else { max_cents }
+}
+
+spec fn Scheme.has_tax(self) -> Bool {
+  any each in @placed { each.member is :tax(_) }
 }
 
 pub spec fn is_true_refusal(problem: HouseholdError, scheme: Scheme, household: Household) -> Bool {
   match problem {
     :nobody => household.adults + household.children == 0
     :benefits_too_large => full_amounts(scheme.placed, household) > max_cents
-    :benefits_too_large_with_tax => false
+    :benefits_too_large_with_tax =>
+      scheme.has_tax() and full_amounts(scheme.placed, household) > max_taxed_benefits
     :figure_too_large(_)
       | :withdrawals_out_of_order(_)
       | :thresholds_out_of_order(_) => any each in scheme.placed {
-        is_fault_of(problem, each.program, household)
+        each.member.has_fault(problem, household)
       }
   }
 }
 
 spec fn full_amounts(placed: [Placed], household: Household) -> Int {
-  placed.sum(each => each.program.amount.cents_for(household))
+  placed.sum(each => each.member.full_amount(household))
 }
 
-// The plan has the scheme's programs, in its order, with their figures for this household.
+// The plan has the scheme's programs and taxes, in its order, with their figures for this
+// household.
 pub spec fn is_plan_for(plan: Plan, scheme: Scheme, household: Household) -> Bool {
   plan.other_income == household.other_income
     and plan.entries.size == scheme.placed.size
@@ -241,7 +377,10 @@ pub spec fn is_plan_for(plan: Plan, scheme: Scheme, household: Household) -> Boo
 }
 
 spec fn Placed.comes_to(self, entry: Entry, household: Household) -> Bool {
-  entry.name == @program.name
+  entry.name == @member.name()
     and entry.counts == @counts
-    and is_rule_for(entry.rule, @program, household)
+    and entry.counts_other_income == @member.counts_other_income()
+    and entry.deducts == (@member.needs(:tax).size > 0)
+    and entry.rule.is_sound()
+    and @member.has_rule(entry.rule, household)
 }

@@ -1,4 +1,4 @@
-import cliffs { EarningsError, HouseholdError, Link, SchemeError }
+import cliffs { Deduction, EarningsError, HouseholdError, Link, SchemeError }
 
 test "a refusal says what's wrong, and with which program" {
   link = Link { program: "food", counts: "cash" }
@@ -7,6 +7,16 @@ test "a refusal says what's wrong, and with which program" {
   expect "{SchemeError.counted_twice(link)}" == "food counts cash twice"
   expect "{SchemeError.circle(["food", "cash"])}"
     == "these programs count each other in a circle: food, cash"
+
+  deduction = Deduction { program: "food", deducts: "payroll" }
+  expect "{SchemeError.tax_name_taken("food")}"
+    == "a tax is named food, and so is a program or another tax"
+  expect "{SchemeError.unknown_tax(deduction)}" == "food deducts payroll, which isn't a tax"
+  expect "{SchemeError.deducted_twice(deduction)}" == "food deducts payroll twice"
+  expect "{SchemeError.circle_with_tax(["food", "payroll"])}"
+    == "these programs and taxes count or deduct each other in a circle: food, payroll"
+  expect "{SchemeError.tax_rates_too_high(["income", "payroll"])}"
+    == "the highest rates of these taxes add up to over 90%: income, payroll"
 
   expect "{HouseholdError.nobody}" == "the household has nobody in it"
   expect "{HouseholdError.benefits_too_large}" == "the full amounts add up to over 1,000,000,000"

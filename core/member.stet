@@ -1,0 +1,85 @@
+// A program or a tax, for the code that treats them alike.
+import ./money { Rate, max_tax_rate }
+import ./program as programs { Household, HouseholdError, Program, are_rising }
+import ./rule { Rule }
+import ./tax as taxes { Tax, highest_rate }
+
+pub type Member = program(Program) | tax(Tax)
+pub type Role = program | tax
+
+pub fn members_of(all_programs: [Program], all_taxes: [Tax]) -> List<Member> {
+  all_programs.map(program => Member.program(program)) + all_taxes.map(tax => Member.tax(tax))
+}
+
+pub fn Member.role(self) -> Role {
+  if self is :tax(_) { :tax } else { :program }
+}
+
+pub fn Member.name(self) -> Str {
+  match self {
+    :program(program) => program.name
+    :tax(tax) => tax.name
+  }
+}
+
+// The names of the programs that it counts, or of the taxes that it deducts.
+pub fn Member.needs(self, role: Role) -> [Text] {
+  match self {
+    :program(program) => if role is :tax { program.deducts } else { program.counts }
+    :tax(tax) => if role is :tax { [] } else { tax.counts }
+  }
+}
+
+pub fn Member.counts_other_income(self) -> Bool {
+  if self is :tax(tax) { tax.counts_other_income } else { true }
+}
+
+pub fn Member.tax_rate(self) -> Rate {
+  if self is :tax(tax) { highest_rate(tax) } else { 0 }
+}
+
+pub inline fn Member.rule_for(self, household: Household) -> Rule fails HouseholdError {
+  require household.size() > 0
+  proved require @tax_rate().units <= max_tax_rate
+  claim succeeds == @suits(household)
+  claim if succeeds { @has_rule(result, household) and result.is_sound() }
+  claim if succeeds {
+    result.is_tax() == (self is :tax(_))
+      and result.tax_rate() == @tax_rate().units
+      and result.amount.units == @full_amount(household)
+  }
+
+  claim if fails problem { @has_fault(problem, household) }
+
+  match self {
+    :program(program) => programs.rule_for(program, household)
+    :tax(tax) => taxes.rule_for(tax, household)
+  }
+}
+
+pub spec fn Member.suits(self, household: Household) -> Bool {
+  match self {
+    :program(program) => program.suits(household)
+    :tax(tax) => are_rising(tax.thresholds, household)
+  }
+}
+
+pub spec fn Member.has_rule(self, rule: Rule, household: Household) -> Bool {
+  match self {
+    :program(program) => programs.is_rule_for(rule, program, household)
+    :tax(tax) => taxes.is_rule_for(rule, tax, household)
+  }
+}
+
+pub spec fn Member.has_fault(self, problem: HouseholdError, household: Household) -> Bool {
+  match self {
+    :program(program) => programs.is_fault_of(problem, program, household)
+    :tax(tax) => taxes.is_fault_of(problem, tax, household)
+  }
+}
+
+pub spec fn Member.full_amount(self, household: Household) -> Int {
+  claim result >= 0
+
+  if self is :program(program) { program.amount.cents_for(household) } else { 0 }
+}
