@@ -176,7 +176,7 @@ test "a later cent of rounding puts off the lasting recovery" {
   expect recoveries_of(programs, 199, 200) == [(201, 1101)]
 }
 
-// The programs whose payment moves in the direction of `sign`.
+// The programs and taxes that move take-home in the direction of `sign`.
 fn model_changes(model: Model, earnings: Int, sign: Int) -> List<Change> {
   changes = model.programs.map(p => {
     is_crossed = model.is_over_limit(p.name, earnings) != model.is_over_limit(p.name, earnings + 1)
@@ -188,13 +188,28 @@ fn model_changes(model: Model, earnings: Int, sign: Int) -> List<Change> {
     }
   })
 
-  changes
-    .filter(c => (c.after - c.before).units * sign > 0)
-    .sorted_by(c => ((c.before - c.after).units * sign, c.program[..]))
+  taxes = model.taxes.map(tax => Change {
+    program: tax.name,
+    before: Money.units(model.charge(tax.name, earnings)),
+    after: Money.units(model.charge(tax.name, earnings + 1)),
+    reason: :tax,
+  })
+
+  moved = changes.filter(c => (c.after - c.before).units * sign > 0)
+    + taxes.filter(c => (c.before - c.after).units * sign > 0)
+  moved.sorted_by(c => (-(c.before - c.after).units.abs(), c.program[..]))
 }
 
 test "the drops agree with the model" (size: u8, lowest: u8, steps: u8) {
-  model = samples.any_model(size % 7)
+  expect_drops_of(samples.any_model(size % 7, 0), lowest, steps)
+}
+
+test "the drops agree with the model, with taxes" (size: u8, lowest: u8, steps: u8) {
+  set_time_limit(120s)  // The model looks at ten times as many incomes for a lasting recovery.
+  expect_drops_of(samples.any_model(size % 5, each(1, 3)), lowest, steps)
+}
+
+fn expect_drops_of(model: Model, lowest: u8, steps: u8) {
   (from, to) = (Int(lowest / 4), Int(lowest / 4) + steps)
   var expected = List<Drop>()
   for earnings in from..to {
@@ -210,7 +225,7 @@ test "the drops agree with the model" (size: u8, lowest: u8, steps: u8) {
     })
   }
 
-  survey = cliffs.survey(Scheme.new(model.programs), model.household, from, to)
+  survey = cliffs.survey(Scheme.new(model.programs, model.taxes), model.household, from, to)
   expect survey.drops == expected
   expect survey.sudden_drops() == expected.filter(drop => model.is_sudden(drop.earnings))
 }

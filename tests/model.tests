@@ -1,11 +1,13 @@
 // A slow version of the rules, written from their wording. It calls nothing of the package's, and
 // needs no order, since it works a counted benefit out again wherever it's counted. It's in cents.
-import cliffs { Figure, Household, Program }
+import cliffs { Figure, Household, Program, Tax }
 
-pub data Model { programs: List<Program>, household: Household }
+pub data Model { programs: List<Program>, taxes: List<Tax>, household: Household }
 
 pub fn Model.take_home(self, earnings: Int) -> Int {
-  earnings * 100 + @household.other_income.units + @programs.sum(p => @payment(p.name, earnings))
+  benefits = @programs.sum(p => @payment(p.name, earnings))
+  charges = @taxes.sum(tax => @charge(tax.name, earnings))
+  earnings * 100 + @household.other_income.units + benefits - charges
 }
 
 pub fn Model.is_sudden(self, earnings: Int) -> Bool {
@@ -23,9 +25,10 @@ pub fn Model.recovery(self, earnings: Int) -> Int {
 }
 
 pub fn Model.lasting_recovery(self, earnings: Int) -> Int {
-  // No program charges, so earnings of the old total or more can't be below it.
+  // No program charges and taxes leave a tenth, so earnings of ten times the old total or more
+  // can't be below it. With no tax, the old total itself is enough.
   level = @take_home(earnings)
-  var lasting = level / 100 + 1
+  var lasting = level / (if @taxes.is_empty() { 100 } else { 10 }) + 1
   while @take_home(lasting - 1) >= level { lasting -= 1 }
   lasting
 }
@@ -47,13 +50,29 @@ pub fn Model.payment(self, name: Str, earnings: Int) -> Int {
   max(0, (@cents(program.amount) * 10_000 - withdrawn).ceil_div(10_000))
 }
 
+pub fn Model.charge(self, name: Str, earnings: Int) -> Int {
+  tax = @taxes.first_where(each => each.name == name) else panic("the tax exists")
+  var income = earnings * 100 + tax.counts.sum(program => @payment(program, earnings)), charged = 0
+  if tax.counts_other_income { income += @household.other_income.units }
+  for threshold in reverse tax.thresholds {
+    above = @cents(threshold.above)
+    if income > above {
+      charged += (income - above) * threshold.rate.units
+      income = above
+    }
+  }
+
+  charged / 10_000
+}
+
 pub fn Model.is_over_limit(self, name: Str, earnings: Int) -> Bool {
   @program(name).income_limit is some(limit) and @income(name, earnings) > @cents(limit)
 }
 
 fn Model.income(self, name: Str, earnings: Int) -> Int {
   benefits = @program(name).counts.sum(other => @payment(other, earnings))
-  earnings * 100 + @household.other_income.units + benefits
+  charges = @program(name).deducts.sum(tax => @charge(tax, earnings))
+  max(0, earnings * 100 + @household.other_income.units + benefits - charges)
 }
 
 fn Model.program(self, name: Str) -> read Program {

@@ -1,13 +1,23 @@
 // Draws small schemes in which much happens between the earnings of 0 and a few hundred.
-import cliffs { Amount, Figure, Household, Money, PerPerson, Program, Rate, Withdrawal }
+import cliffs {
+  Amount, Figure, Household, Money, PerPerson, Program, Rate, Tax, Threshold, Withdrawal,
+}
 import sim
 import ./model { Model }
 
-pub fn any_model(program_count: Size) -> Model {
-  var programs = List<Program>()
-  for n in 0..program_count {
-    program = any_program("p{n}", programs.map(p => p.name).filter(_ => Sim.below(3) == 0))
-    programs.insert(Sim.below(n + 1), program)
+pub fn any_model(program_count: Size, tax_count: Size) -> Model {
+  var programs = List<Program>(), taxes = List<Tax>()
+  for n in 0..program_count + tax_count {
+    counts = programs.map(p => p.name).filter(_ => Sim.below(3) == 0)
+    if Sim.below(program_count + tax_count - n) < tax_count - taxes.size {
+      taxes.insert(Sim.below(taxes.size + 1), any_tax("p{n}", counts, 9000 / tax_count))
+    } else {
+      deducts = taxes.map(tax => tax.name).filter(_ => Sim.below(2) == 0)
+      programs.insert(Sim.below(programs.size + 1), Program {
+        ..any_program("p{n}", counts),
+        deducts,
+      })
+    }
   }
 
   household = Household {
@@ -16,7 +26,7 @@ pub fn any_model(program_count: Size) -> Model {
     other_income: if Sim.below(2) == 0 { 0 } else { any_amount(20) },
   }
 
-  Model { programs, household }
+  Model { programs, taxes, household }
 }
 
 fn any_program(name: Str, counts: List<Text>) -> Program {
@@ -28,6 +38,17 @@ fn any_program(name: Str, counts: List<Text>) -> Program {
 
   income_limit = if Sim.below(3) == 0 { none } else { some(any_figure(150)) }
   Program { name, amount: any_figure(80), income_limit, withdrawals, counts }
+}
+
+fn any_tax(name: Str, counts: List<Text>, most_rate: Int) -> Tax {
+  var thresholds = List<Threshold>(), above: Amount = 0
+  for _ in 0..Sim.below(4) {
+    if Sim.below(4) > 0 { above += any_amount(60) }
+    rate = Rate.units(sim.one_of([0, 765, 2000, most_rate, Sim.below(most_rate)]))
+    thresholds.push(Threshold { above: :flat(above), rate })
+  }
+
+  Tax { name, thresholds, counts_other_income: Sim.below(2) == 0, counts }
 }
 
 fn any_figure(most: Int) -> Figure {

@@ -24,8 +24,9 @@ test "the benefits can add up to the largest amount, and no more" {
 }
 
 test "the curve agrees with the model" (size: u8, lowest: u8, steps: u8) {
-  model = samples.any_model(size % 7)
-  survey = cliffs.survey(Scheme.new(model.programs), model.household, lowest, Int(lowest) + steps)
+  model = samples.any_model(size % 7, each(0, 1, 3))
+  scheme = Scheme.new(model.programs, model.taxes)
+  survey = cliffs.survey(scheme, model.household, lowest, Int(lowest) + steps)
   expect survey.take_home.size == Int(steps) + 1
   for n, total in survey.take_home { expect total.units == model.take_home(lowest + n) }
 }
