@@ -1,6 +1,6 @@
 // Times a portal's stream of visitors: a survey from 0 to 150,000 for each of 10,000 households.
-// The argument is how many times to go through them. Standard output has a checksum of all that was
-// read, so that two builds can be compared.
+// The first argument is how many times to go through them, and a second one of "taxed" adds two
+// taxes. Standard output has a checksum of all that was read, so that two builds can be compared.
 import cliffs { Household, Money, Scheme, Survey }
 import random
 import ./portal_programs
@@ -31,7 +31,8 @@ fn checksum(survey: Survey) -> Int {
 
 fn main() {
   rounds = Env.args().first()?.to_int() else 5
-  scheme = Scheme.new(portal_programs.all())
+  is_taxed = Env.args().get(1) is some(word) and word == "taxed"
+  scheme = if is_taxed { portal_programs.taxed_scheme() } else { Scheme.new(portal_programs.all()) }
   households = visitors()
 
   var sum = 0, drops = 0, steep = 0

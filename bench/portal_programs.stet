@@ -1,5 +1,5 @@
 // A dozen yearly programs. Half of them count other benefits, up to three deep.
-import cliffs { Amount, Figure, PerPerson, Program, Rate, Withdrawal }
+import cliffs { Amount, Figure, PerPerson, Program, Rate, Scheme, Tax, Threshold, Withdrawal }
 
 fn per_person(base: Amount, adult: Amount, child: Amount) -> Figure {
   :per_person(PerPerson { base, adult, child })
@@ -88,4 +88,31 @@ pub fn all() -> List<Program> {
       counts: ["Cash support", "Child benefit"],
     },
   ]
+}
+
+// The same programs with two taxes. One counts other income and a benefit, and four programs deduct
+// both.
+pub fn taxed_scheme() -> Scheme {
+  payroll = Tax { name: "Payroll tax", thresholds: [above(0, 0.0765), above(140_000, 0.0145)] }
+  income = Tax {
+    name: "Income tax",
+    thresholds: [
+      Threshold { above: per_person(0, 13_000, 0), rate: 0.1 },
+      Threshold { above: per_person(0, 24_000, 0), rate: 0.12 },
+      Threshold { above: per_person(0, 58_000, 0), rate: 0.22 },
+      Threshold { above: per_person(0, 110_000, 0), rate: 0.24 },
+      Threshold { above: per_person(0, 550_000, 0), rate: 0.37 },
+    ],
+    counts_other_income: true,
+    counts: ["Cash support"],
+  }
+
+  var programs = all()
+  for edit program in programs {
+    if program.name is "Food support" | "Housing aid" | "Childcare" | "Local tax relief" {
+      program.deducts = [payroll.name, income.name]
+    }
+  }
+
+  Scheme.new(programs, [payroll, income])
 }

@@ -1,6 +1,7 @@
 // Checks that a short survey is quick however large the benefits are, since a visitor sets those by
-// the size of their household. The argument is how many schemes to generate.
-import cliffs { Amount, Household, Money, Program, Rate, Scheme, Withdrawal }
+// the size of their household. The argument is how many schemes to generate, with taxes and
+// without.
+import cliffs { Amount, Household, Money, Program, Rate, Scheme, Tax, Threshold, Withdrawal }
 import random { Rng }
 
 // A survey of two incomes may take as long as the plain calculation of this many. A recovery can be
@@ -19,16 +20,17 @@ fn any_rate(edit rng: Rng) -> Rate {
   })
 }
 
-// The first program ends at `cliff`, and the others run for up to hundreds of millions.
-fn any_programs(edit rng: Rng) -> List<Program> {
-  amount = 1000 + any_money(edit rng, 10.pow(2 + rng.below(7)))
+// The first program ends at `cliff`, and the others run for up to hundreds of millions. Each pays
+// less than `most`, or 1,000 more for the first.
+fn any_programs(edit rng: Rng, most: Int) -> List<Program> {
+  amount = 1000 + any_money(edit rng, min(10.pow(2 + rng.below(7)), most))
   var programs: List<Program> = [
     Program { name: "p0", amount: :flat(amount), income_limit: :flat(Money(cliff)) },
   ]
   for n in 1..2 + rng.below(9) {
     var program = Program {
       name: "p{n}",
-      amount: :flat(any_money(edit rng, 100_000_000)),
+      amount: :flat(any_money(edit rng, most)),
       counts: programs[1..].map(other => other.name).filter(_ => rng.below(3) == 0),
     }
 
@@ -46,6 +48,26 @@ fn any_programs(edit rng: Rng) -> List<Program> {
   }
 
   programs
+}
+
+// Neither tax counts the first program, so its cliff is still a drop.
+fn any_taxed_scheme(edit rng: Rng) -> Scheme {
+  var programs = any_programs(edit rng, 4_999_000)
+  point = 1 + rng.below(programs.size)
+  taxes = List.filled_by(2, n => Tax {
+    name: "t{n}",
+    thresholds: List.filled_by(1 + rng.below(3), k => Threshold {
+      above: :flat(Money(k * 10.pow(4 + 2 * k))),
+      rate: Rate.units(if rng.below(2) == 0 { 4500 } else { rng.below(4500) }),
+    }),
+    counts: programs[1..point].map(program => program.name).filter(_ => rng.below(2) == 0),
+  })
+
+  for edit program in programs[point..] {
+    program.deducts = taxes.map(tax => tax.name).filter(_ => rng.below(2) == 0)
+  }
+
+  Scheme.new(programs, taxes)
 }
 
 fn limited(name: Str, amount: Amount, limit: Amount, counts: List<Text> = []) -> Program {
@@ -70,6 +92,28 @@ fn late_schemes() -> List<List<Program>> {
   others.map(programs => [limited("a", 50, Money(cliff))] + programs)
 }
 
+fn flat_tax(rate: Rate) -> List<Tax> {
+  [Tax { name: "tax", thresholds: [Threshold { above: :flat(0), rate }] }]
+}
+
+// The farthest recovery that a tax can make, and two schemes in which take-home then stays at the
+// old total for as long as a tax allows.
+fn late_taxed_schemes() -> List<Scheme> {
+  first = limited("a", 5, Money(cliff))
+  after_tax = Program {
+    name: "b",
+    amount: :flat(49_000_000),
+    withdrawals: [Withdrawal { above: :flat(5085), rate: 1 }],
+    deducts: ["tax"],
+  }
+
+  [
+    Scheme.new([limited("a", 50_000_000, Money(cliff))], flat_tax(0.9)),
+    Scheme.new([first, withdrawn("b", 49_000_000, 0.1)], flat_tax(0.9)),
+    Scheme.new([first, after_tax], flat_tax(0.8984)),
+  ]
+}
+
 fn take_home(scheme: Scheme, earnings: Int) -> Money {
   cliffs.assess(scheme, Household {}, earnings).take_home
 }
@@ -88,9 +132,10 @@ fn best_time<E>(work: fn() -> Int fails E) -> Duration {
 
 fn main() -> u8 {
   var rng = random.new(1), far_ones = 0
-  generated = List.filled_by(Env.args().first()?.to_int() else 200, _ => any_programs(edit rng))
-  for n, programs in generated + late_schemes() {
-    scheme = Scheme.new(programs)
+  count = Env.args().first()?.to_int() else 200
+  untaxed = List.filled_by(count, _ => any_programs(edit rng, 100_000_000)) + late_schemes()
+  taxed = List.filled_by(count, _ => any_taxed_scheme(edit rng)) + late_taxed_schemes()
+  for n, scheme in untaxed.map(programs => Scheme.new(programs)) + taxed {
     [drop] = cliffs.survey(scheme, Household {}, cliff, cliff + 1).drops else {
       panic("scheme {n} should have a drop")
     }

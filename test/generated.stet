@@ -1,7 +1,10 @@
 // Compares long surveys with the plain calculation, at every income and every drop. Only a built
 // program is fast enough for stretches of thousands of incomes. The argument is how many schemes to
-// generate.
-import cliffs { Amount, Change, Drop, Household, Money, Payment, Program, Rate, Scheme, Withdrawal }
+// generate. Half as many again have taxes.
+import cliffs {
+  Amount, Assessment, Change, Drop, Household, Money, Program, Rate, Scheme, Tax, Threshold,
+  Withdrawal,
+}
 import random { Rng }
 import ../bench/portal_programs
 
@@ -9,19 +12,27 @@ fn check(holds: Bool, what: Str, earnings: Int) {
   if not holds { panic("{what} is wrong at {earnings}") }
 }
 
-// The programs whose payment moves in the direction of `sign`, as a drop lists them.
-fn moves(before: [Payment], after: [Payment], sign: Int) -> List<(Text, Money, Money)> {
+// What each program and tax adds to take-home.
+fn parts_of(assessment: Assessment) -> List<(Text, Money)> {
+  assessment.payments.map(payment => (payment.program, Money(payment.amount)))
+    + assessment.charges.map(charge => (charge.tax, -charge.amount))
+}
+
+// Those that move take-home in the direction of `sign`, as a drop lists them.
+fn moves(earlier: Assessment, later: Assessment, sign: Int) -> List<(Text, Money, Money)> {
+  (before, after) = (parts_of(earlier), parts_of(later))
   List
-    .filled_by(
-      before.size,
-      at => (before[at].program, Money(before[at].amount), Money(after[at].amount)),
-    )
+    .filled_by(before.size, at => (before[at].0, before[at].1, after[at].1))
     .filter(((_, was, now)) => (now - was).units * sign > 0)
     .sorted_by(((name, was, now)) => ((was - now).units * sign, copy name))
 }
 
 fn amounts(changes: [Change]) -> List<(Text, Money, Money)> {
-  changes.map(change => (change.program, change.before, change.after))
+  changes.map(change => if change.reason is :tax {
+    (change.program, -change.before, -change.after)
+  } else {
+    (change.program, change.before, change.after)
+  })
 }
 
 // Whether take-home gets up to `level` in the step that ends at these earnings.
@@ -68,12 +79,8 @@ fn compare(scheme: Scheme, household: Household, lowest: Int, highest: Int) -> I
       drop = survey.drops[seen]
       check(drop.earnings == earnings, "the list of drops", earnings)
       check(drop.loss == before.take_home - after.take_home, "a loss", earnings)
-      check(amounts(drop.causes) == moves(before.payments, after.payments, -1), "a cause", earnings)
-      check(
-        amounts(drop.offsets) == moves(before.payments, after.payments, 1),
-        "an offset",
-        earnings,
-      )
+      check(amounts(drop.causes) == moves(before, after, -1), "a cause", earnings)
+      check(amounts(drop.offsets) == moves(before, after, 1), "an offset", earnings)
       back = totals[earnings + 1 - lowest..].find_where(total => total >= before.take_home)
       is_right = if back is some(steps) {
         drop.recovers_at == earnings + 1 + steps
@@ -131,6 +138,35 @@ fn any_programs(edit rng: Rng, lowest: Int) -> List<Program> {
   programs
 }
 
+// Each tax counts some of the programs before a point, and some of the rest deduct it.
+fn any_taxed_scheme(edit rng: Rng, lowest: Int) -> Scheme {
+  var programs = any_programs(edit rng, lowest), taxes = List<Tax>()
+  count = 1 + rng.below(3)
+  for n in 0..count {
+    point = rng.below(programs.size + 1)
+    var tax = Tax {
+      name: "{Char(u8(97 + rng.below(26)))} tax {n}",
+      counts_other_income: rng.below(2) == 0,
+      counts: programs[..point].map(program => program.name).filter(_ => rng.below(3) == 0),
+    }
+
+    var above = Money(rng.below(2) * lowest)
+    for _ in 0..rng.below(4) {
+      above += Money.units(rng.below(10.pow(1 + rng.below(6))))
+      rate = Rate.units(any_rate(edit rng).units % (9000 / count + 1))
+      tax.thresholds.push(Threshold { above: :flat(above), rate })
+    }
+
+    for edit program in programs[point..] {
+      if rng.below(3) == 0 { program.deducts.push(tax.name) }
+    }
+
+    taxes.push(tax)
+  }
+
+  Scheme.new(programs, taxes)
+}
+
 fn withdrawn(name: Str, amount: Amount, rate: Rate, counts: List<Text> = []) -> Program {
   withdrawals = [Withdrawal { above: :flat(0), rate }]
   Program { name, amount: :flat(amount), withdrawals, counts }
@@ -147,15 +183,27 @@ fn main() {
   steep = compare(portal, Household { adults: 2, children: 4, other_income: 1234.56 }, 0, 150_000)
   if steep < 1000 { panic("this household should meet a long run of drops") }
 
+  taxed = portal_programs.taxed_scheme()
+  if compare(taxed, Household { adults: 2, children: 3, other_income: 1234.56 }, 0, 150_000)
+      < 1000 {
+    panic("this household should meet a long run of drops, with taxes")
+  }
+
   // One is just inside the limits of a stretch, and the other is just past them.
   for count in [10, 11] {
     _ = compare(Scheme.new(steep_programs(count)), Household { other_income: 0.37 }, 0, 210_000)
   }
 
   var rng = random.new(1), drops = 0
-  for _ in 0..(Env.args().first()?.to_int() else 200) {
+  count = Env.args().first()?.to_int() else 200
+  for n in 0..count + count / 2 {
     lowest = rng.below(9 * 10.pow(rng.below(9)))
-    scheme = Scheme.new(any_programs(edit rng, lowest))
+    scheme = if n < count {
+      Scheme.new(any_programs(edit rng, lowest))
+    } else {
+      any_taxed_scheme(edit rng, lowest)
+    }
+
     household = Household { other_income: Money.units(rng.below(10.pow(rng.below(6)))) }
     drops += compare(scheme, household, lowest, lowest + rng.below(12_000))
   }
