@@ -20,6 +20,7 @@ pub type Table = programs.Table
 
 pub type Money = money.Money
 pub type Amount = money.Amount
+pub type LargeAmount = money.LargeAmount
 pub type Rate = money.Rate
 
 pub type Program = programs.Program
@@ -58,8 +59,7 @@ EarningsError is Shown {
 
 pub data Payment { program: Text, amount: Amount }
 
-// A charge can be more than an Amount holds.
-pub data Charge { tax: Text, amount: Money }
+pub data Charge { tax: Text, amount: LargeAmount }
 
 // `payments` has every program and `charges` has every tax, in the scheme's order, including those
 // that come to nothing.

@@ -1,5 +1,5 @@
 // Explains one step of the curve: which programs and taxes are different after it, and why.
-import ./money { Money, Paid }
+import ./money { LargeAmount, Money, Paid }
 import ./plan { Earnings, Plan, counts_what_was_paid }
 import ./rule { Rule }
 
@@ -8,16 +8,12 @@ import ./rule { Rule }
 pub type Reason = income_limit | withdrawal | tax
 
 // For a tax, `program` is its name, and `before` and `after` are what it charges.
-pub data Change { program: Text, before: Money, after: Money, reason: Reason }
+pub data Change { program: Text, before: LargeAmount, after: LargeAmount, reason: Reason }
 
 pub fn Change.size(self) -> Money { (@after - @before).abs() }
 
 pub inline fn change_of(name: Str, before: Paid, after: Paid, reason: Reason) -> Change {
-  if reason is :tax {
-    Change { program: name, before: -before, after: -after, reason }
-  } else {
-    Change { program: name, before, after, reason }
-  }
+  Change { program: name, before: before.abs(), after: after.abs(), reason }
 }
 
 // Falls lower take-home, and rises raise it. Each list has its largest change first, and equal ones

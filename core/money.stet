@@ -28,6 +28,9 @@ pub const max_taxed_benefits = 100 * 50_000_000
 pub const max_taxed_income = 100 * 4_100_000_000
 pub const max_charge = max_taxed_income / rate_scale * max_tax_rate
 
+// A tax can charge more than an Amount holds.
+pub type LargeAmount = Money where 0 <= it <= 3_690_000_000
+
 // What a program or a tax adds to take-home. For a tax, that's minus its charge.
 pub type Paid = Money where -3_690_000_000 <= it <= 1_000_000_000
 

@@ -31,7 +31,7 @@ fn amounts(changes: [Change]) -> List<(Text, Money, Money)> {
   changes.map(change => if change.reason is :tax {
     (change.program, -change.before, -change.after)
   } else {
-    (change.program, change.before, change.after)
+    (change.program, Money(change.before), Money(change.after))
   })
 }
 

@@ -8,7 +8,8 @@ fn above(threshold: Amount, rate: Rate) -> Threshold { Threshold { above: :flat(
 fn tax(name: Str, thresholds: List<Threshold>) -> Tax { Tax { name, thresholds } }
 
 fn charges_at(taxes: [Tax], earnings: Int, household: Household = Household {}) -> List<Money> {
-  cliffs.assess(Scheme.new([], taxes), household, earnings).charges.map(charge => charge.amount)
+  cliffs.assess(Scheme.new([], taxes), household, earnings).charges
+    .map(charge => Money(charge.amount))
 }
 
 test "each of a tax's rates applies up to its next threshold" {
