@@ -7,6 +7,10 @@ import ./plan { Earnings, Plan, benefits_are_bounded }
 import ./recovery { batch_size, latest }
 import ./vector
 
+// If a level is this close to the last one, as in a run of drops, the search just goes on from
+// there.
+const close: Money = 10
+
 // `back` is the lowest earnings above `earnings` from which take-home is never below what it was
 // there.
 pub spec fn is_lasting_recovery(plan: Plan, earnings: Int, back: Int) -> Bool {
@@ -58,7 +62,10 @@ pub fn lasting_recoveries(
     level = levels[drop]
     prove level.units == plan.total_at(lowest + falls[drop])
     proof benefits_are_bounded(plan, lowest + falls[drop], plan.entries.size)
-    safe = min(safe, enough_alone(plan, tax_rate, level))
+    if done == 0 or levels[order[done - 1]] - level > close {
+      safe = min(safe, enough_alone(plan, tax_rate, level))
+    }
+
     if safe > past_curve { safe = beyond.descend(plan, past_curve, safe, level) }
     if safe <= past_curve {
       safe = lowest + after_last_below(totals[..safe - lowest], level)
@@ -70,15 +77,25 @@ pub fn lasting_recoveries(
   found
 }
 
-// The earnings that reach `level` with no benefits at all, even if all of the household's income is
-// taxed at the highest rates.
-fn enough_alone(plan: Plan, tax_rate: TaxRate, level: Money) -> Size {
-  proved require tax_rate == plan.tax_rate(), level.units <= plan.own_at(latest)
-  proved require (rate_scale - tax_rate) * plan.own_at(0) <= level.units * rate_scale
-  claim is_safe(plan, result, level.units)
+// Earnings that reach `level` with no benefits at all, and aren't far above the lowest that do.
+fn enough_alone(plan: Plan, tax_rate: TaxRate, level: Money) -> Int {
+  proved require tax_rate == plan.tax_rate(), 0 <= level.units <= plan.own_at(latest)
+  claim result >= 0 and is_safe(plan, result, level.units)
 
-  before_tax = (level.units * rate_scale).ceil_div(rate_scale - tax_rate)
-  (before_tax - plan.other_income.units).ceil_div(100)
+  var earnings: Earnings = max(level - plan.other_income, 0).units.ceil_div(100)
+  if tax_rate == 0 { return earnings }
+
+  // Earning what the taxes took gets closer each time. The rest allows for their highest rates.
+  for _ in 0..3 {
+    earnings = min(earnings + shortfall(plan, earnings, level) / 100, latest)
+  }
+
+  earnings + (shortfall(plan, earnings, level) * 100).ceil_div(rate_scale - tax_rate)
+}
+
+// How many cents these earnings may be short of `level`, with no benefits.
+inline fn shortfall(plan: Plan, earnings: Earnings, level: Money) -> Int {
+  max(level - plan.unaided(earnings), 0).units
 }
 
 // A window on the curve that begins at earnings of `first`.

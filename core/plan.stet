@@ -1,8 +1,10 @@
 // The plain calculation of all of a household's benefits and taxes at one income.
 part proofs/plan
 
-import ./money { Amount, Money, Paid, TaxRate, max_cents, max_tax_rate, max_taxed_benefits }
-import ./rule { Rule }
+import ./money {
+  Amount, Money, Paid, TaxRate, max_cents, max_charge, max_tax_rate, max_taxed_benefits, rate_scale,
+}
+import ./rule { Rule, taken }
 
 // A yearly, monthly or weekly income from work, in whole units of the currency. The search for a
 // recovery can go past `max_figure`, by as much as it takes to make up the lost benefits.
@@ -112,6 +114,20 @@ pub fn Plan.tax_rate(self) -> TaxRate {
   @entries.sum(entry => Int(entry.rule.tax_rate()))
 }
 
+// Take-home with no benefits, and with each tax rounded up. No higher earnings have less.
+pub fn Plan.unaided(self, earnings: Earnings) -> Money {
+  claim result.units * rate_scale <= @unaided_parts(earnings)
+  claim -max_charge <= result.units <= @own_at(earnings)
+
+  var charged = 0
+  for entry in @entries {
+    if not entry.rule.is_tax() { continue }
+    charged += entry.rule.withdrawn(@base_income(entry, earnings)).ceil_div(rate_scale)
+  }
+
+  @own_income(earnings) - Money.units(charged)
+}
+
 pub fn Plan.own_income(self, earnings: Earnings) -> Money {
   Money.units(earnings * 100) + @other_income
 }
@@ -171,6 +187,21 @@ pub spec fn Plan.paid_before(self, earnings: Int, count: Int) -> Int {
 // Take-home.
 pub spec fn Plan.total_at(self, earnings: Int) -> Int {
   @own_at(earnings) + @paid_before(earnings, @entries.size)
+}
+
+// Take-home with no benefits and no rounding, in ten-thousandths of a cent.
+pub spec fn Plan.unaided_parts(self, earnings: Int) -> Int {
+  @own_at(earnings) * rate_scale - @unaided_charges(earnings, @entries.size)
+}
+
+// What the taxes among the first `count` entries take of that.
+pub spec fn Plan.unaided_charges(self, earnings: Int, count: Int) -> Int {
+  require 0 <= count <= @entries.size
+
+  if count == 0 { return 0 }
+  entry = @entries[count - 1]
+  charge = if entry.rule.is_tax() { taken(entry.rule.bands, @base_at(entry, earnings)) } else { 0 }
+  @unaided_charges(earnings, count - 1) + charge
 }
 
 // Where the taxes are among the first `count` entries, or where the programs are.
