@@ -27,7 +27,14 @@ fn print_gradual(run: [Drop]) {
   Console.print(
     "From {span}, every extra dollar costs you, {dollars(run.sum(d => d.loss))} in all."
   )
-  Console.print("  These are being withdrawn: {names(first).join(", ")}.")
+  withdrawn = first.causes.filter(cause => cause.reason is not :tax).map(cause => cause.program)
+  Console.print("  These are being withdrawn: {withdrawn.join(", ")}.")
+  for cause in first.causes {
+    if cause.reason is :tax {
+      Console.print("  {cause.program} also takes more of each dollar.")
+    }
+  }
+
   print_recovery(first)
 }
 
@@ -46,7 +53,7 @@ fn is_same_run(a: Drop, b: Drop) -> Bool {
 }
 
 fn main() {
-  scheme = Scheme.new(programs.all())
+  scheme = Scheme.new(programs.all(), programs.taxes())
   survey = cliffs.survey(scheme, Household { adults: 1, children: 2 }, 0, 80_000)
 
   Console.print("Earnings   Take-home")

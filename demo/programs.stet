@@ -1,5 +1,5 @@
-// The yearly programs of a made-up agency.
-import cliffs { PerPerson, Program, Withdrawal }
+// The yearly programs and tax of a made-up agency.
+import cliffs { PerPerson, Program, Tax, Threshold, Withdrawal }
 
 pub fn all() -> List<Program> {
   [
@@ -38,6 +38,19 @@ pub fn all() -> List<Program> {
       amount: :flat(650),
       income_limit: :flat(20_000),
       counts: ["Cash support"],
+    },
+  ]
+}
+
+pub fn taxes() -> List<Tax> {
+  [
+    Tax {
+      name: "Income tax",
+      thresholds: [
+        Threshold { above: :per_person(PerPerson { adult: 12_000 }), rate: 0.1 },
+        Threshold { above: :per_person(PerPerson { adult: 45_000 }), rate: 0.2 },
+      ],
+      counts_other_income: true,
     },
   ]
 }
