@@ -11,7 +11,7 @@ must not panic
 import ./core/changes
 import ./core/drops { are_the_drops, totals_and_drops }
 import ./core/money
-import ./core/plan { Plan }
+import ./core/plan { Earnings, Plan }
 import ./core/program as programs
 import ./core/scheme as schemes
 import ./core/tax as taxes
@@ -79,9 +79,14 @@ pub fn assess(scheme: Scheme, household: Household, earnings: Int) -> Assessment
   }
 
   check_earnings(earnings)
-  plan = schemes.plan_for(scheme, household)
-  paid = plan.payments(earnings)
+  assessment_of(schemes.plan_for(scheme, household), earnings)
+}
 
+fn assessment_of(plan: Plan, earnings: Earnings) -> Assessment {
+  claim result.take_home.units == plan.total_at(earnings)
+  claim are_listed(result.payments, result.charges, plan, earnings, plan.entries.size)
+
+  paid = plan.payments(earnings)
   var payments = List<Payment>(), charges = List<Charge>()
   payments.reserve_exact(paid.size)
   for at, entry in plan.entries {

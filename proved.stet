@@ -1,30 +1,50 @@
 // The rules in NOTES.md, in terms of what the public calls return.
-import ./cliffs { Change, Household, Payment, Program, Scheme, assess, max_earnings, survey }
+import ./cliffs {
+  Assessment, Change, Household, Program, Scheme, Tax, are_listed, assess, max_earnings, survey,
+}
 import ./core/changes { are_moves, is_over_limit }
 import ./core/drops { Drop, is_true }
+import ./core/member { all_members }
 import ./core/plan { Plan }
-import ./core/scheme as schemes
+import ./core/scheme as schemes { is_after }
 
-// The order has each program once, after those that it counts.
-pub proof fn counted_ones_come_first(programs: [Program]) {
-  claim if Scheme.new(programs) returns scheme {
+// The order has each program and tax once, after all that it counts or deducts.
+pub proof fn counted_ones_come_first(programs: [Program], taxes: [Tax]) {
+  claim if Scheme.new(programs, taxes) returns scheme {
     order = scheme.order()
     order.all_distinct(name => name)
       and (every name in order {
-        any program in programs { program.name == name }
+        (any program in programs { program.name == name }) or any tax in taxes { tax.name == name }
       })
-      and every program in programs {
-        any at in 0..order.size {
-          order[at] == program.name and every name in program.counts { order[..at].has(name) }
-        }
-      }
+      and (every program in programs { is_after(order, program.name, program.counts) })
+      and (every program in programs { is_after(order, program.name, program.deducts) })
+      and every tax in taxes { is_after(order, tax.name, tax.counts) }
+  }
+
+  if Scheme.new(programs, taxes) returns scheme {
+    members = all_members(programs, taxes)
+    prove every at, program in programs {
+      is_after(scheme.order(), program.name, program.counts)
+        and is_after(scheme.order(), program.name, program.deducts)
+    } by {
+      schemes.follows_its_needs(scheme, members[at])
+    }
+
+    prove every at, tax in taxes { is_after(scheme.order(), tax.name, tax.counts) } by {
+      schemes.follows_its_needs(scheme, members[programs.size + at])
+    }
   }
 }
 
-// `assess` lists its payments in that order.
+// `assess` lists its payments and its charges in that order.
 pub proof fn payments_are_in_order(scheme: Scheme, household: Household, earnings: Int) {
   claim if assess(scheme, household, earnings) returns found {
-    found.payments.map(payment => payment.program) == scheme.order()
+    programs = schemes.order_of_role(scheme, :program)
+    taxes = schemes.order_of_role(scheme, :tax)
+    found.payments.size == programs.size
+      and found.charges.size == taxes.size
+      and (every at, payment in found.payments { payment.program == programs[at] })
+      and every at, charge in found.charges { charge.tax == taxes[at] }
   }
 }
 
@@ -58,12 +78,13 @@ pub proof fn drops_are_the_falls(scheme: Scheme, household: Household, lowest: I
   }
 }
 
-// A drop names every program that pays me less after it, and no other. There's always one.
+// A drop names every program that pays me less after it and every tax that charges me more, and no
+// other. There's always one.
 pub proof fn causes_pay_less(scheme: Scheme, household: Household, lowest: Int, highest: Int) {
   claim if survey(scheme, household, lowest, highest) returns found {
     every drop in found.drops {
-      before = assess(scheme, household, drop.earnings).payments
-      after = assess(scheme, household, drop.earnings + 1).payments
+      before = assess(scheme, household, drop.earnings)
+      after = assess(scheme, household, drop.earnings + 1)
       names_those_that_fall(drop.causes, before, after)
     }
   }
@@ -71,44 +92,59 @@ pub proof fn causes_pay_less(scheme: Scheme, household: Household, lowest: Int, 
   if survey(scheme, household, lowest, highest) returns found {
     plan = schemes.plan_for(scheme, household)
     prove every drop in found.drops {
-      before = assess(scheme, household, drop.earnings).payments
-      after = assess(scheme, household, drop.earnings + 1).payments
+      before = assess(scheme, household, drop.earnings)
+      after = assess(scheme, household, drop.earnings + 1)
       names_those_that_fall(drop.causes, before, after)
     } by {
-      before = assess(scheme, household, drop.earnings).payments
-      after = assess(scheme, household, drop.earnings + 1).payments
+      before = assess(scheme, household, drop.earnings)
+      after = assess(scheme, household, drop.earnings + 1)
       moves_are_named(drop.causes, plan, drop.earnings, before, after)
     }
   }
 }
 
-spec fn names_those_that_fall(causes: [Change], before: [Payment], after: [Payment]) -> Bool {
+spec fn names_those_that_fall(causes: [Change], before: Assessment, after: Assessment) -> Bool {
   opaque
 
   not causes.is_empty()
     and causes.all_distinct(cause => cause.program)
     and (every cause in causes {
-      any payment in before { payment.program == cause.program }
+      if cause.reason is :tax {
+        any charge in before.charges { charge.tax == cause.program }
+      } else {
+        any payment in before.payments { payment.program == cause.program }
+      }
     })
-    and after.size == before.size
-    and every at, payment in before {
-      (after[at].amount < payment.amount)
-        == any cause in causes { cause.program == payment.program }
+    and after.payments.size == before.payments.size
+    and after.charges.size == before.charges.size
+    and (every at, payment in before.payments {
+      (after.payments[at].amount < payment.amount) == names(causes, payment.program)
+    })
+    and every at, charge in before.charges {
+      (after.charges[at].amount > charge.amount) == names(causes, charge.tax)
     }
+}
+
+spec fn names(causes: [Change], name: Str) -> Bool {
+  any cause in causes { cause.program == name }
 }
 
 proof fn moves_are_named(
   causes: [Change],
   plan: Plan,
   earnings: Int,
-  before: [Payment],
-  after: [Payment],
+  before: Assessment,
+  after: Assessment,
 ) {
   require are_moves(causes, :down, plan, earnings),
     plan.falls_after(earnings),
     plan.has_distinct_names()
-  require are_payments(before, plan, earnings), are_payments(after, plan, earnings + 1)
+  require is_assessed(before, plan, earnings), is_assessed(after, plan, earnings + 1)
   claim names_those_that_fall(causes, before, after)
+
+  prove every at, entry in plan.entries {
+    (plan.paid_at(earnings + 1, at) < plan.paid_at(earnings, at)) == names(causes, entry.name)
+  }
 }
 
 // If a step leaves me with 10.00 less or worse, or with any less where a limit starts or stops a
@@ -205,8 +241,6 @@ pub proof fn lasting_recoveries_last(
   }
 }
 
-spec fn are_payments(payments: [Payment], plan: Plan, earnings: Int) -> Bool {
-  payments.size == plan.entries.size and every at, payment in payments {
-    payment.program == plan.entries[at].name and payment.amount.units == plan.paid_at(earnings, at)
-  }
+spec fn is_assessed(found: Assessment, plan: Plan, earnings: Int) -> Bool {
+  are_listed(found.payments, found.charges, plan, earnings, plan.entries.size)
 }

@@ -1,6 +1,6 @@
 // Explains one step of the curve: which programs and taxes are different after it, and why.
 import ./money { LargeAmount, Money, Paid }
-import ./plan { Earnings, Plan, counts_what_was_paid }
+import ./plan { Earnings, Plan, any_counted_are_bounded, counts_what_was_paid }
 import ./rule { Rule }
 
 // Either the income that a program counts crossed its limit, or more or less of it was withdrawn,
@@ -91,6 +91,8 @@ pub fn changes_after(plan: Plan, earnings: Earnings) -> Changes {
     if before[at] == after[at] { continue }
     proof counts_what_was_paid(plan, earnings, at, before)
     proof counts_what_was_paid(plan, earnings + 1, at, after)
+    proof any_counted_are_bounded(plan, earnings, before, at)
+    proof any_counted_are_bounded(plan, earnings + 1, after, at)
     was_over = entry.rule.is_over_limit(plan.counted_income(entry, earnings, before))
     is_over = entry.rule.is_over_limit(plan.counted_income(entry, earnings + 1, after))
     reason: Reason = if was_over == is_over { gradual_reason(entry.rule) } else { :income_limit }

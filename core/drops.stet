@@ -3,7 +3,7 @@ import ./changes { Change, Changes, are_moves, changes_after }
 import ./curve { Curve, curve_of }
 import ./lasting { is_lasting_recovery, lasting_recoveries }
 import ./money { Money, max_figure }
-import ./plan { Earnings, Plan }
+import ./plan { Earnings, Plan, totals_are_bounded }
 import ./recovery { is_recovery, recoveries }
 import ./slide { Batch, Slide }
 import ./vector { lanes }
@@ -136,6 +136,8 @@ inline fn Report.add(edit self, plan: ProofOnly<Plan>, curve: Curve, take change
   claim @is_for(plan, curve) and @drops.size == old @drops.size + 1
 
   at = curve.falls[@drops.size]
+  proof totals_are_bounded(plan, @lowest + at)
+  proof totals_are_bounded(plan, @lowest + at + 1)
   recovers_at = @recovered[@drops.size]
   lasting_recovery = @lasting[@drops.size]
   @drops.push(Drop {

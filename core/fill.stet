@@ -7,7 +7,7 @@ import ./exact {
 }
 import ./money { Money, rate_scale }
 import ./motion { fastest, furthest, longest, steepest }
-import ./plan { Plan }
+import ./plan { Plan, benefits_are_bounded }
 import ./stretch {
   Stretch, Term, Total, TotalStep, gains_steadily, lost_by, lost_by_entries, lost_by_terms,
   most_programs,
@@ -215,7 +215,11 @@ inline fn push_raised(
 
   claim totals.size == start + part.size and plan.has_totals(lowest, totals)
 
-  for total in part {
+  for n, total in part {
+    invariant totals.size == start + n and plan.has_totals(lowest, totals)
+
+    proof benefits_are_bounded(plan, lowest + start + n, plan.entries.size)
+
     // The claim shows that this never wraps, and a guard here is slow.
     totals.push(Money.units(total.units +% gained.units))
   }

@@ -5,7 +5,7 @@ part proofs/floor
 import ./money { Money, Paid, rate_scale }
 import ./motion { longest }
 import ./piece { Income, Piece, piece_at }
-import ./plan { Earnings, Plan, any_counted_are_bounded, are_at_most_full, counts_what_was_paid }
+import ./plan { Earnings, Plan, any_counted_are_bounded, are_in_bounds, counts_what_was_paid }
 import ./recovery { latest }
 import ./rule { Rule }
 import ./stretch { Walker, most_programs }
@@ -49,7 +49,8 @@ fn least_total(plan: Plan, lowest: Earnings, highest: Earnings) -> Money {
     // The bounds hold for the programs so far, so they bound the income that the next one counts.
     invariant least.size == at and are_bounds(least, most, plan, lowest, highest)
 
-    proof any_counted_are_bounded(plan, lowest, least)
+    proof any_counted_are_bounded(plan, lowest, least, at)
+    proof any_counted_are_bounded(plan, highest, most, at)
     low = plan.counted_income(entry, lowest, least)
     high = plan.counted_income(entry, highest, most)
     prove every earnings in lowest..=highest {
@@ -134,6 +135,8 @@ fn repeated_total(plan: Plan, first: Earnings, period: Period, count: Count) -> 
 
     proof counts_what_was_paid(plan, first, at, before)
     proof counts_what_was_paid(plan, last, at, after)
+    proof any_counted_are_bounded(plan, first, before, at)
+    proof any_counted_are_bounded(plan, last, after, at)
     from = plan.counted_income(entry, first, before)
     to = plan.counted_income(entry, last, after)
     if not moves_evenly(entry.rule, from.units, to.units, count) { return none }
@@ -145,6 +148,7 @@ fn repeated_total(plan: Plan, first: Earnings, period: Period, count: Count) -> 
 
 // Whether the payment surely moves by equal steps, if its income takes `count` of those.
 fn moves_evenly(rule: Rule, from: Income, to: Income, count: Count) -> Bool {
+  proved require rule.is_sound(), rule.can_take(from)
   claim if result { is_even(rule, from, to, count) }
 
   if from == to { return true }

@@ -3,7 +3,10 @@ import masks
 import ./curve { are_falls }
 import ./floor { is_floor }
 import ./money { Money, TaxRate, max_figure, rate_scale }
-import ./plan { Earnings, Plan, benefits_are_bounded }
+import ./plan {
+  Earnings, Plan, benefits_are_bounded, large_raises_pay, raises_are_kept, rates_are_bounded,
+  rates_before, unaided_charges_are_bounded,
+}
 import ./recovery { batch_size, latest }
 import ./vector
 
@@ -62,6 +65,7 @@ pub fn lasting_recoveries(
     level = levels[drop]
     prove level.units == plan.total_at(lowest + falls[drop])
     proof benefits_are_bounded(plan, lowest + falls[drop], plan.entries.size)
+    proof is_safe_by_the_latest(plan, lowest + falls[drop])
     if done == 0 or levels[order[done - 1]] - level > close {
       safe = min(safe, enough_alone(plan, tax_rate, level))
     }
@@ -77,20 +81,53 @@ pub fn lasting_recoveries(
   found
 }
 
+proof fn is_safe_by_the_latest(plan: Plan, earnings: Int) {
+  require 0 <= earnings <= max_figure
+  claim is_safe(plan, latest, plan.total_at(earnings))
+
+  prove every higher: Int {
+    if higher >= latest { plan.total_at(higher) >= plan.total_at(earnings) }
+  } by {
+    large_raises_pay(plan, earnings, higher)
+  }
+}
+
 // Earnings that reach `level` with no benefits at all, and aren't far above the lowest that do.
 fn enough_alone(plan: Plan, tax_rate: TaxRate, level: Money) -> Int {
   proved require tax_rate == plan.tax_rate(), 0 <= level.units <= plan.own_at(latest)
   claim result >= 0 and is_safe(plan, result, level.units)
 
   var earnings: Earnings = max(level - plan.other_income, 0).units.ceil_div(100)
-  if tax_rate == 0 { return earnings }
+  if tax_rate == 0 {
+    proof unaided_charges_are_bounded(plan, earnings, plan.entries.size)
+    proof is_enough(plan, earnings, 0, level.units)
+    return earnings
+  }
 
   // Earning what the taxes took gets closer each time. The rest allows for their highest rates.
   for _ in 0..3 {
     earnings = min(earnings + shortfall(plan, earnings, level) / 100, latest)
   }
 
-  earnings + (shortfall(plan, earnings, level) * 100).ceil_div(rate_scale - tax_rate)
+  more = (shortfall(plan, earnings, level) * 100).ceil_div(rate_scale - tax_rate)
+  proof is_enough(plan, earnings, more, level.units)
+  earnings + more
+}
+
+proof fn is_enough(plan: Plan, earnings: Int, more: Int, level: Int) {
+  spec kept = rate_scale - rates_before(plan, plan.entries.size)
+
+  require more >= 0, plan.unaided_parts(earnings) + kept * 100 * more >= level * rate_scale
+
+  claim is_safe(plan, earnings + more, level)
+
+  rates_are_bounded(plan, plan.entries.size)
+  prove every higher: Int {
+    if higher >= earnings + more { plan.total_at(higher) >= level }
+  } by {
+    raises_are_kept(plan, earnings, higher)
+    prove kept * (higher - earnings) >= kept * more
+  }
 }
 
 // How many cents these earnings may be short of `level`, with no benefits.

@@ -8,6 +8,17 @@ pub type Member = program(Program) | tax(Tax)
 pub type Role = program | tax
 
 pub fn members_of(all_programs: [Program], all_taxes: [Tax]) -> List<Member> {
+  claim result == all_members(all_programs, all_taxes)
+
+  all_programs.map(program => Member.program(program)) + all_taxes.map(tax => Member.tax(tax))
+}
+
+// The programs, and then the taxes.
+pub spec fn all_members(all_programs: [Program], all_taxes: [Tax]) -> [Member] {
+  claim result.size == all_programs.size + all_taxes.size
+  claim every at, program in all_programs { result[at] is :program(same) and same == program }
+  claim every at, tax in all_taxes { result[all_programs.size + at] is :tax(same) and same == tax }
+
   all_programs.map(program => Member.program(program)) + all_taxes.map(tax => Member.tax(tax))
 }
 

@@ -2,7 +2,7 @@
 part proofs/piece
 
 import ./money { Money, max_taxed_income, most_parts, rate_scale }
-import ./rule { Band, Rule, taken }
+import ./rule { Band, Rule, taken, takes_no_more_than_most }
 
 // Further from zero than any income, in cents.
 pub const endless = 1 << 52
@@ -75,12 +75,15 @@ fn tax_piece_at(rule: Rule, income: Income) -> Piece {
   claim result.holds(income) and result.is_part_of(rule)
 
   straight = between_thresholds(rule.bands, income)
-  Piece {
+  piece = Piece {
     from: straight.from,
     to: min(straight.to, max_taxed_income),
     rate: straight.rate,
     left: rate_scale - 1 - rule.withdrawn(Money.units(straight.from)),
   }
+
+  proof follows_the_tax(rule, straight, income, piece)
+  piece
 }
 
 inline fn run_out(rule: ProofOnly<Rule>, from: Income) -> Piece {

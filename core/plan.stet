@@ -1,14 +1,19 @@
 // The plain calculation of all of a household's benefits and taxes at one income.
-part proofs/plan
+part proofs/plan, proofs/taxes
 
 import ./money {
-  Amount, Money, Paid, TaxRate, max_cents, max_charge, max_tax_rate, max_taxed_benefits, rate_scale,
+  Amount, Money, Paid, TaxRate, max_cents, max_charge, max_tax_rate, max_taxed_benefits,
+  max_taxed_income, rate_scale,
 }
-import ./rule { Rule, taken }
+import ./rule { Rule, taken, takes_at_most, takes_at_most_its_rate, takes_no_more_than_most }
 
 // A yearly, monthly or weekly income from work, in whole units of the currency. The search for a
 // recovery can go past `max_figure`, by as much as it takes to make up the lost benefits.
 pub type Earnings = Int where 0 <= it <= 3_000_000_000
+
+// The claims that bound a charge hold up to these earnings. That leaves room for a row or a stretch
+// that begins at the highest `Earnings`.
+pub const farthest = 3_050_000_000
 
 // A program or a tax. `counts` has the positions in the plan of the benefits that it counts as
 // income and of the taxes that it deducts. A tax pays minus its charge, so both are just added.
@@ -72,13 +77,16 @@ pub fn Plan.payments(self, earnings: Earnings) -> List<Paid> {
 
   claim every at in 0..@entries.size { result[at].units == @paid_at(earnings, at) }
   claim result.sum(amount => amount.units) == @paid_before(earnings, @entries.size)
-  claim result.sum(amount => amount.units) <= max_cents
+  claim are_in_bounds(result, self)
 
-  proof benefits_are_bounded(self, earnings, @entries.size)
   var paid = List<Paid>()
   paid.reserve(@entries.size)
   for at, entry in @entries {
+    invariant paid.size == at and are_in_bounds(paid, self)
+    invariant every done in 0..at { paid[done].units == @paid_at(earnings, done) }
+
     proof counts_what_was_paid(self, earnings, at, paid)
+    proof any_counted_are_bounded(self, earnings, paid, at)
     paid.push(entry.rule.payment(@counted_income(entry, earnings, paid)))
   }
 
@@ -94,17 +102,43 @@ pub fn Plan.payments(self, earnings: Earnings) -> List<Paid> {
 // The income that an entry is tested on, given the payments of the entries before it.
 pub fn Plan.counted_income(self, entry: Entry, earnings: Earnings, paid: [Paid]) -> Money {
   proved require every counted in entry.counts { counted < paid.size }
-  proved require @cents_counted(entry, earnings, paid) <= @own_at(earnings) + max_cents
+  proved require is_countable(entry.counts, paid)
   claim result.units == @cents_counted(entry, earnings, paid)
 
-  @base_income(entry, earnings) + entry.counts.sum(counted => Money(paid[counted]))
+  var income = @base_income(entry, earnings)
+  for done, counted in entry.counts {
+    invariant income.units
+      == @base_at(entry, earnings) + entry.counts[..done].sum(at => paid.get(at)?.units else 0)
+
+    prove is_small_sum(entry.counts[..done + 1], paid)
+    income += paid[counted]
+  }
+
+  income
+}
+
+// Adding these payments up, in order, can't overflow.
+pub spec fn is_countable(counts: [Size], paid: [Paid]) -> Bool {
+  every count in 0..=counts.size { is_small_sum(counts[..count], paid) }
+}
+
+spec fn is_small_sum(counts: [Size], paid: [Paid]) -> Bool {
+  -max_charge <= counts.sum(counted => paid.get(counted)?.units else 0) <= max_cents
 }
 
 pub fn Plan.take_home(self, earnings: Earnings, paid: [Paid]) -> Money {
-  proved require paid.sum(amount => amount.units) <= max_cents
+  proved require are_in_bounds(paid, self)
   claim result.units == earnings * 100 + @other_income.units + paid.sum(amount => amount.units)
 
-  @own_income(earnings) + paid.sum(amount => Money(amount))
+  var total = @own_income(earnings)
+  for done, amount in paid {
+    invariant total.units == @own_at(earnings) + paid[..done].sum(each => each.units)
+
+    proof any_sum_is_bounded(self, paid, done + 1)
+    total += amount
+  }
+
+  total
 }
 
 // The highest rates of all the taxes, added up.
@@ -120,8 +154,13 @@ pub fn Plan.unaided(self, earnings: Earnings) -> Money {
   claim -max_charge <= result.units <= @own_at(earnings)
 
   var charged = 0
-  for entry in @entries {
+  for at, entry in @entries {
+    invariant charged * rate_scale >= @unaided_charges(earnings, at)
+    invariant 0 <= charged <= max_taxed_income / rate_scale * rates_before(self, at)
+
+    proof rates_are_bounded(self, at + 1)
     if not entry.rule.is_tax() { continue }
+    proof takes_no_more_than_most(entry.rule, @base_at(entry, earnings))
     charged += entry.rule.withdrawn(@base_income(entry, earnings)).ceil_div(rate_scale)
   }
 
@@ -145,7 +184,11 @@ pub spec fn Plan.paid_at(self, earnings: Int, at: Int) -> Int {
 
   require 0 <= at < @entries.size
   decreases (at, @entries[at].counts.size + 1)
-  claim result <= @entries[at].rule.amount.units and (result >= 0 or @entries[at].rule.is_tax())
+  claim if @entries[at].rule.is_tax() {
+    result <= 0
+  } else {
+    0 <= result <= @entries[at].rule.amount.units
+  }
 
   entry = @entries[at]
   entry.rule.cents_due(@base_at(entry, earnings) + @counted_before(earnings, at, entry.counts.size))

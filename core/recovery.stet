@@ -4,7 +4,7 @@ part proofs/recovery
 import ./curve { are_falls }
 import ./money { Money, max_figure }
 import ./motion { longest }
-import ./plan { Earnings, Plan, benefits_are_bounded }
+import ./plan { Earnings, Plan, benefits_are_bounded, large_raises_pay }
 import ./stretch { Total, Walker, most_programs }
 import ./vector
 
@@ -78,6 +78,7 @@ pub fn recoveries(plan: Plan, lowest: Earnings, totals: [Money], falls: [Size]) 
     decreases waiting.size
 
     proof benefits_are_bounded(plan, lowest + falls[last], plan.entries.size)
+    proof large_raises_pay(plan, lowest + falls[last], latest)
     found[last] = beyond.reach(plan, totals[falls[last]])
     _ = waiting.pop()
   }
@@ -117,6 +118,7 @@ spec fn Lookahead.is_true(self, plan: Plan) -> Bool {
 fn Lookahead.reach(edit self, plan: Plan, level: Money) -> Int {
   spec from = old @first + old @at
   proved require @is_true(plan), 0 <= level.units <= plan.own_at(latest)
+  proved require level.units <= plan.total_at(latest)
   claim @is_true(plan) and from <= result == @first + @at
   claim plan.total_at(result) >= level.units and stays_below(plan, from, result, level.units)
 
@@ -140,7 +142,7 @@ fn Lookahead.reach(edit self, plan: Plan, level: Money) -> Int {
 // Skips the earnings from `from` up at which the stretches show that take-home is below `level`.
 // A visitor's household sets how much is lost, so a recovery may be a billion incomes away.
 fn skip_below(plan: Plan, from: Earnings, level: Total) -> Earnings {
-  proved require from <= latest, level <= plan.own_at(latest)
+  proved require from <= latest, level <= plan.total_at(latest)
   claim result >= from
   claim result <= latest and stays_below(plan, from, result, level)
 

@@ -1,5 +1,7 @@
 // What one program or tax pays one household, at one income. A tax is a rule with no amount and no
 // limit, whose withdrawals go on below zero. So it pays minus its charge.
+part proofs/rule
+
 import ./money { Amount, Money, Paid, Parts, Rate, TaxRate, max_taxed_income, rate_scale }
 
 // A stretch of income that's withdrawn at one rate. If `end` is none, it goes on forever.
@@ -38,11 +40,13 @@ pub fn Rule.payment(self, income: Money) -> Paid {
   // No program charges and no tax pays. Nobody is overpaid, paid when over the limit, or docked
   // before a band begins.
   claim if @is_tax() { result <= 0 } else { 0 <= result <= @amount }
+  claim result.units >= @least_paid()
   claim if @limit is some(limit) and income > limit { result == 0 }
   claim if not @is_over_limit(income) and @bands.all(band => income <= band.start) {
     result == @amount
   }
 
+  proof takes_no_more_than_most(self, income.units)
   if @is_over_limit(income) { return 0 }
   @amount - Money.units(@withdrawn(income) / rate_scale)
 }
@@ -97,10 +101,17 @@ pub spec fn are_at_most(bands: [Band], rate: Int) -> Bool {
     and every at in 1..bands.size { bands[at - 1].end == bands[at].start }
 }
 
+pub spec fn Rule.least_paid(self) -> Int { -(max_taxed_income / rate_scale) * @tax_rate() }
+
 pub spec fn Rule.can_take(self, income: Int) -> Bool { not @is_tax() or income <= max_taxed_income }
 
 // A program never pays more, and a tax never charges less, because its income has gone up.
 pub proof fn more_income_never_pays_more(rule: Rule, low: Money, high: Money) {
   require low <= high, rule.is_sound(), rule.can_take(high.units)
   claim rule.payment(high) <= rule.payment(low)
+}
+
+// An income after tax is zero at the least. The code needn't see to that, since it changes nothing.
+pub proof fn no_income_is_below_zero(rule: Rule, income: Int) {
+  claim rule.cents_due(income) == rule.cents_due(max(income, 0))
 }

@@ -1,10 +1,10 @@
 // An agency's programs and taxes, checked and put in order once, for use with any household.
 part proofs/scheme
 
-import ./member { Member, Role, members_of }
+import ./member { Member, Role, all_members, members_of }
 import ./money { Amount, max_cents, max_tax_rate, max_taxed_benefits }
 import ./order { Circle, order_of }
-import ./plan { Entry, Plan }
+import ./plan { Entry, Plan, some_are_at_most_all }
 import ./program { Household, HouseholdError, Program }
 import ./tax { Tax }
 
@@ -84,12 +84,12 @@ SchemeError is Shown {
 }
 
 pub fn Scheme.new(programs: [Program], taxes: [Tax] = []) -> Scheme fails SchemeError {
-  spec all = members_of(programs, taxes)
+  spec all = all_members(programs, taxes)
   claim terminates
 
   // The scheme has just these programs and taxes.
   claim if succeeds {
-    (every member in all { result.has(member) })
+    (every member in all { has_member(result, member) })
       and every each in result.placed { all.has(each.member) }
   }
 
@@ -129,6 +129,7 @@ pub fn Scheme.new(programs: [Program], taxes: [Tax] = []) -> Scheme fails Scheme
     placed.push(Placed { member: members[node], counts })
   }
 
+  proof has_the_same_rates(placed, members, order.nodes)
   Scheme { placed }
 }
 
@@ -145,8 +146,8 @@ fn check_rates(members: [Member]) fails SchemeError {
 
 spec fn highest_rates(members: [Member]) -> Int { members.sum(member => member.tax_rate().units) }
 
-spec fn Scheme.has(self, member: Member) -> Bool {
-  any each in @placed { each.member == member }
+pub spec fn has_member(scheme: Scheme, member: Member) -> Bool {
+  any each in scheme.placed { each.member == member }
 }
 
 // No two share a name, and each counts only programs and deducts only taxes, and none twice.
@@ -304,10 +305,26 @@ fn repeated(program: Str, role: Role, name: Str) -> SchemeError {
 // The names of the programs and taxes, in the order that they're worked out.
 pub fn Scheme.order(self) -> List<Text> { @placed.map(each => copy each.member.name()) }
 
+// The order has this name, and all of the others before it.
+pub spec fn is_after(order: [Text], name: Str, others: [Text]) -> Bool {
+  any at in 0..order.size {
+    order[at] == name and every other in others { order[..at].has(other) }
+  }
+}
+
+// The scheme's order, with just the programs or just the taxes.
+pub spec fn order_of_role(scheme: Scheme, role: Role) -> [Text] {
+  scheme.placed.filter(each => each.member.role() == role).map(each => copy each.member.name())
+}
+
 pub fn plan_for(scheme: Scheme, household: Household) -> Plan fails HouseholdError {
   claim succeeds == scheme.accepts(household)
   claim if succeeds {
     is_plan_for(result, scheme, household) and result.has_distinct_names()
+  }
+
+  claim if succeeds {
+    is_in_order(result, scheme, :program) and is_in_order(result, scheme, :tax)
   }
 
   claim if fails problem { is_true_refusal(problem, scheme, household) }
@@ -337,7 +354,19 @@ pub fn plan_for(scheme: Scheme, household: Household) -> Plan fails HouseholdErr
     })
   }
 
-  Plan.new(household.other_income, entries)
+  plan = Plan.new(household.other_income, entries)
+  proof keeps_the_order(plan, scheme, household, :program)
+  proof keeps_the_order(plan, scheme, household, :tax)
+  plan
+}
+
+// The plan's programs, or its taxes, are in the scheme's order.
+pub spec fn is_in_order(plan: Plan, scheme: Scheme, role: Role) -> Bool {
+  opaque
+
+  positions = plan.positions(role is :tax, plan.entries.size)
+  order_of_role(scheme, role).size == positions.size
+    and every k, at in positions { order_of_role(scheme, role)[k] == plan.entries[at].name }
 }
 
 pub spec fn Scheme.accepts(self, household: Household) -> Bool {

@@ -10,7 +10,7 @@ import ./exact {
 }
 import ./fill { FloatTerm, is_lost, to_floats }
 import ./money { Paid }
-import ./plan { Plan }
+import ./plan { Plan, paid_is_bounded }
 import ./ranking { Keys, has_key, insert, is_inserted, is_sorted }
 import ./stretch { Stretch, Term, lost_by }
 import ./vector { Row, lanes }
@@ -199,6 +199,7 @@ inline fn Mover.pay(
       == stretch.plan.paid_at(stretch.earnings + steps[k] + offset, @term.source.entry)
   } by {
     cents = lost_by(stretch.plan, stretch.earnings, steps[k] + offset, @term.source.entry)
+    paid_is_bounded(stretch.plan, stretch.earnings + steps[k] + offset, @term.source.entry)
     subtracts_exactly(@paid, loss[k], @term.source.paid, cents)
     converts_with_sign(@paid - loss[k], @term.source.paid - cents)
   }

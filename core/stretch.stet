@@ -5,12 +5,15 @@
 // A tax is followed just as a program is. What it pays is below zero, and it loses what it charges.
 part proofs/stretch
 
-import ./money { max_cents, max_charge, rate_scale }
+import ./money { max_cents, max_charge, most_parts, rate_scale }
 import ./motion {
   GentleRate, GentleStep, Length, Motion, allows_what_is_lost, fastest, furthest, longest,
 }
 import ./piece { Income, Piece, endless, piece_at }
-import ./plan { Earnings, Plan, benefits_are_bounded, counted_are_bounded }
+import ./plan {
+  Earnings, Plan, benefits_are_bounded, counted_are_bounded, farthest, paid_is_bounded,
+  totals_are_bounded,
+}
 
 // With more, what they lose might add up to more than a float holds exactly.
 pub const most_programs = 10_000
@@ -90,7 +93,14 @@ pub spec fn subtotal(plan: Plan, earnings: Int, count: Int) -> Int {
 
 // How much less an entry pays at `n` units above `earnings`.
 pub spec fn lost_by(plan: Plan, earnings: Int, n: Int, at: Int) -> Int {
-  claim -max_cents <= result <= max_cents
+  claim if earnings <= farthest and earnings + n <= farthest {
+    -max_charge <= result <= max_charge
+  } by {
+    if 0 <= at < plan.entries.size {
+      paid_is_bounded(plan, earnings, at)
+      paid_is_bounded(plan, earnings + n, at)
+    }
+  }
 
   if at < 0 or at >= plan.entries.size { return 0 }
   plan.paid_at(earnings, at) - plan.paid_at(earnings + n, at)
@@ -159,6 +169,7 @@ pub fn Stretch.gain_over(self, period: Size, edit losses: List<Int>) -> Int? {
   require period < @size
   proved require @is_true()
   claim if result is some(gain) { gains_steadily(@plan, @earnings, @size, period, gain) }
+  claim if result is some(gain) { -(1 << 40) <= gain <= 1 << 40 }
 
   spec (plan, earnings) = (@plan, @earnings)
   var gain = period * @step
@@ -171,12 +182,12 @@ pub fn Stretch.gain_over(self, period: Size, edit losses: List<Int>) -> Int? {
 
     invariant every at in 0..done { repeats(plan, earnings, @size, period, @terms[at].entry) }
     invariant gain == period * @step - lost_by_terms(plan, earnings, period, @terms[..done])
-    invariant -(1 << 50) - done * max_cents <= gain <= (1 << 50) + done * max_cents
+    invariant -(1 << 50) - done * max_charge <= gain <= (1 << 50) + done * max_charge
 
     var counted = 0
     for k, link in @links[term.links_from..term.links_to] {
       invariant counted == lost_by_entries(plan, earnings, period, term.counted[..k])
-      invariant -k * max_cents <= counted <= k * max_cents
+      invariant -k * max_charge <= counted <= k * max_charge
 
       prove link < done and @terms[link].entry == term.counted[k]
       counted += losses[link]
@@ -191,6 +202,8 @@ pub fn Stretch.gain_over(self, period: Size, edit losses: List<Int>) -> Int? {
   }
 
   proof totals_repeat(self, period, gain)
+  proof has_total(self, period)
+  proof totals_are_bounded(plan, earnings + period)
   gain
 }
 
@@ -305,6 +318,7 @@ inline fn Walker.follow(edit self, plan: Plan, at: Size) {
 
   links_from = @stretch.links.size
   income = @count_income(plan, at)
+  proof paid_is_bounded(plan, earnings, at)
   if not @pieces[at].holds(income.cents) {
     @pieces[at] = piece_at(plan.entries[at].rule, income.cents)
   }

@@ -5,12 +5,13 @@
 // stop at a few million. Each holds a whole number, and the claims say which.
 part proofs/vector
 
+import masks
 import ./exact {
   adds_exactly, converts_exactly, floors_exactly, is_exactly, subtracts_exactly, to_float, to_money,
 }
-import ./money { Money, max_cents, most_parts, rate_scale }
-import ./plan { Earnings, Plan, benefits_are_bounded, counted_are_bounded }
-import ./rule { Band, Rule, taken }
+import ./money { Money, max_cents, max_taxed_income, rate_scale }
+import ./plan { Earnings, Plan, benefits_are_bounded, counted_are_at_most, counted_are_bounded }
+import ./rule { Band, Rule, covered, taken }
 
 // A program's steps each wait for the last, so it takes several vectors to keep the processor busy.
 // This was faster than 8, 16 or 128.
@@ -24,8 +25,7 @@ const endless = 1_000_000_000_000
 
 pub type Row = [F64; lanes]
 
-// The rate is in ten-thousandths, and `full` is the most that the bands take, in ten-thousandths of
-// a cent.
+// The rate is in ten-thousandths, and `full` is the amount in ten-thousandths of a cent.
 type FloatBand { start: F64, width: F64, rate: F64 }
 type FloatRule { amount: F64, full: F64, limit: F64, bands: List<FloatBand> }
 
@@ -55,7 +55,7 @@ fn to_floats(rule: Rule) -> FloatRule {
 
   FloatRule {
     amount: to_float(rule.amount.units),
-    full: to_float(rule.most_withdrawn() * rate_scale),
+    full: to_float(rule.amount.units * rate_scale),
     limit: to_float(rule.limit?.units else endless),
     bands: rule.bands.map(band => FloatBand {
       start: to_float(band.start.units),
@@ -121,7 +121,12 @@ inline fn evaluate_row(
 
     base = if plan.entries[at].counts_other_income { own } else { earned }
     income = counted_incomes(plan, at, proof_only(first), base, is_paying, paid)
-    payment = payments(rule, income, proof_only(plan), proof_only(first), proof_only(at))
+    payment = if plan.entries[at].rule.is_tax() {
+      minus_charges(rule, income, plan, proof_only(first), at)
+    } else {
+      payments(rule, income, proof_only(plan), proof_only(first), proof_only(at))
+    }
+
     prove every k in 0..lanes {
       is_exactly(
         total[k] + payment[k],
@@ -208,11 +213,12 @@ inline fn payments(
   at: ProofOnly<Size>,
 ) -> Row {
   proved require at < plan.entries.size, rule.is_made_from(plan.entries[at].rule)
+  proved require not plan.entries[at].rule.is_tax()
   proved require every k in 0..lanes { is_exactly(income[k], plan.income_at(first + k, at)) }
   claim is_paid(result, plan, first, at)
 
   spec plain = plan.entries[at].rule
-  prove every k in 0..lanes { 0 <= plan.income_at(first + k, at) <= endless } by {
+  prove every k in 0..lanes { -endless <= plan.income_at(first + k, at) <= endless } by {
     counted_are_bounded(plan, first + k, at, plan.entries[at].counts.size)
   }
 
@@ -245,10 +251,82 @@ inline fn payments(
   payment
 }
 
+// As `payments`, for a tax. A charge can be too large for a float to be proved to hold its
+// ten-thousandths of a cent, so the rates' whole percents and the rest are added up separately.
+inline fn minus_charges(
+  rule: FloatRule,
+  income: Row,
+  plan: Plan,
+  first: ProofOnly<Earnings>,
+  at: Size,
+) -> Row {
+  proved require at < plan.entries.size, rule.is_made_from(plan.entries[at].rule)
+  proved require plan.entries[at].rule.is_tax()
+  proved require every k in 0..lanes { is_exactly(income[k], plan.income_at(first + k, at)) }
+  claim is_paid(result, plan, first, at)
+
+  plain = plan.entries[at].rule
+  prove every k in 0..lanes { is_taxable(plain, plan.income_at(first + k, at)) } by {
+    counted_are_bounded(plan, first + k, at, plan.entries[at].counts.size)
+  }
+
+  var percents = [to_float(0); lanes], rest = [to_float(0); lanes]
+  for done, band in rule.bands {
+    invariant every k in 0..lanes {
+      is_charged(percents[k], rest[k], plain, done, plan.income_at(first + k, at))
+    }
+
+    rate = plain.bands[done].rate.units
+    prove every k in 0..lanes {
+      cents = plan.income_at(first + k, at)
+      more_percents = band.charge(income[k], rate / 100, percents[k])
+      is_charged(more_percents, band.charge(income[k], rate % 100, rest[k]), plain, done + 1, cents)
+        and (income[k] > band.start or is_charged(percents[k], rest[k], plain, done + 1, cents))
+    } by {
+      cents = plan.income_at(first + k, at)
+      charges_exactly(rule, plain, done, income[k], cents, percents[k], rest[k])
+    }
+
+    // Most households are below most of a tax's thresholds.
+    if masks.bitmask_x32(k => income[k] > band.start) == 0 { continue }
+    percents = band.charges(income, rate / 100, percents)
+    rest = band.charges(income, rate % 100, rest)
+  }
+
+  prove every k in 0..lanes {
+    is_exactly(minus_charge(percents[k], rest[k]), plan.paid_at(first + k, at))
+  } by {
+    pays_minus_charge(plain, plan.income_at(first + k, at), percents[k], rest[k])
+  }
+
+  var payment = [0.0; lanes]
+  for k in 0..lanes { payment[k] = minus_charge(percents[k], rest[k]) }
+  payment
+}
+
+inline fn FloatBand.charges(self, income: Row, rate: Int, charged: Row) -> Row {
+  claim every k in 0..lanes { identical(result[k], @charge(income[k], rate, charged[k])) }
+
+  var more = [0.0; lanes]
+  for k in 0..lanes { more[k] = @charge(income[k], rate, charged[k]) }
+  more
+}
+
+inline fn FloatBand.charge(self, income: F64, rate: Int, charged: F64) -> F64 {
+  charged + whole_product(@inside(income), F64(rate))
+}
+
+inline fn minus_charge(percents: F64, rest: F64) -> F64 {
+  to_float(0) - hundredth(percents + hundredth(rest))
+}
+
 // Adds the band's share of the income to what's withdrawn, which stops at `full`.
 inline fn FloatBand.withdraw(self, income: F64, withdrawn: F64, full: F64) -> F64 {
-  inside = at_most(at_least_zero(income - @start), @width)
-  at_most(withdrawn + whole_product(inside, @rate), full)
+  at_most(withdrawn + whole_product(@inside(income), @rate), full)
+}
+
+inline fn FloatBand.inside(self, income: F64) -> F64 {
+  at_most(at_least_zero(income - @start), @width)
 }
 
 inline fn FloatRule.payment(self, income: F64, withdrawn: F64) -> F64 {
@@ -259,10 +337,12 @@ inline fn FloatRule.payment(self, income: F64, withdrawn: F64) -> F64 {
 // `a * b` is already whole, but the prover only knows that it's within half of the true product.
 inline fn whole_product(a: F64, b: F64) -> F64 { a.mul_add(b, 0.5).floor() }
 
-// Divides by 10,000 and rounds down. The true quotient is a multiple of 0.0001, so with 0.00003
-// added it's further from a whole number than rounding can move it. That's less than half way,
-// since the float for 0.0001 is a little high, which tells in the largest charges.
-inline fn whole_cents(parts: F64) -> F64 { parts.mul_add(0.0001, 0.00003).floor() }
+// Divides by 10,000 and rounds down. The true quotient is a multiple of 0.0001, so with 0.00005
+// added it's further from a whole number than rounding can move it.
+inline fn whole_cents(parts: F64) -> F64 { parts.mul_add(0.0001, 0.00005).floor() }
+
+// The same, for a division by 100.
+inline fn hundredth(x: F64) -> F64 { x.mul_add(0.01, 0.005).floor() }
 
 inline fn at_least_zero(x: F64) -> F64 {
   if x > 0.0 { x } else { 0.0 }

@@ -31,11 +31,20 @@ test "the largest withdrawals are exact" (steepness: u16, cents: u8) {
   expect_same_payments(plan, 10_000_000_000_000 / rate.units - 16)
 }
 
-test "rounding down is exact on both sides of a whole cent, up to the largest charge" {
+test "rounding down is exact on both sides of a whole cent, up to the largest amount" {
   for step in 0..20_000 {
-    for cents in [step, 100_000_000_000 - step, step * 4_999_999, 369_000_000_000 - step] {
+    for cents in [step, 100_000_000_000 - step, step * 4_999_999] {
       expect whole_cents(F64(cents * 10_000)) == F64(cents)
       expect whole_cents(F64(cents * 10_000 + 9999)) == F64(cents)
+    }
+  }
+}
+
+test "so it is for a tax, up to the largest charge" {
+  for step in 0..20_000 {
+    for cents in [step, 369_000_000_000 - step, step * 18_449_999] {
+      expect minus_charge(F64(cents * 99), F64(cents * 100)) == F64(-cents)
+      expect minus_charge(F64(cents * 99), F64(cents * 100 + 9999)) == F64(-cents)
     }
   }
 }

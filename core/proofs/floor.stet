@@ -4,8 +4,8 @@ part of floor
 // bounds.
 spec fn are_bounds(least: [Paid], most: [Paid], plan: Plan, lowest: Int, highest: Int) -> Bool {
   least.size == most.size <= plan.entries.size
-    and are_at_most_full(least, plan)
-    and are_at_most_full(most, plan)
+    and are_in_bounds(least, plan)
+    and are_in_bounds(most, plan)
     and every at in 0..least.size {
       every earnings in lowest..=highest {
         least[at].units <= plan.paid_at(earnings, at) <= most[at].units

@@ -37,7 +37,7 @@ proof fn takes_evenly(bands: [Band], income: Int, from: Int, to: Int, at: Int) {
 }
 
 proof fn runs_out_after(rule: Rule, straight: Straight, income: Int, left: Int, last_paid: Int) {
-  require straight.is_part_of(rule.bands, income), straight.rate > 0
+  require not rule.is_tax(), straight.is_part_of(rule.bands, income), straight.rate > 0
   require 0 < left == rule.amount.units * rate_scale - taken(rule.bands, straight.from)
   require last_paid == straight.from + left / straight.rate, last_paid < straight.to
   claim rule.cents_due(last_paid + 1) == 0
@@ -46,7 +46,7 @@ proof fn runs_out_after(rule: Rule, straight: Straight, income: Int, left: Int, 
 }
 
 proof fn follows_the_rule(rule: Rule, straight: Straight, income: Int, left: Int, piece: Piece) {
-  require straight.is_part_of(rule.bands, income)
+  require not rule.is_tax(), straight.is_part_of(rule.bands, income)
   require 0 < left == rule.amount.units * rate_scale - taken(rule.bands, straight.from)
   require piece.from == straight.from, piece.rate == straight.rate
   require piece.left == left + rate_scale - 1
@@ -56,5 +56,20 @@ proof fn follows_the_rule(rule: Rule, straight: Straight, income: Int, left: Int
 
   prove every at in piece.from..=piece.to { piece.pays_as(rule, at) } by {
     takes_evenly(rule.bands, income, straight.from, straight.to, at)
+  }
+}
+
+proof fn follows_the_tax(rule: Rule, straight: Straight, income: Int, piece: Piece) {
+  require rule.is_tax(), rule.is_sound(), straight.is_part_of(rule.bands, income)
+  require piece.from == straight.from <= piece.to <= min(straight.to, max_taxed_income)
+  require piece.rate == straight.rate
+  require piece.left
+    == rate_scale - 1 - min(taken(rule.bands, piece.from), rule.most_withdrawn() * rate_scale)
+  claim piece.is_part_of(rule)
+
+  takes_no_more_than_most(rule, piece.from)
+  prove every at in piece.from..=piece.to { piece.pays_as(rule, at) } by {
+    takes_evenly(rule.bands, income, straight.from, straight.to, at)
+    takes_no_more_than_most(rule, at)
   }
 }

@@ -1,6 +1,6 @@
 part of plan
 
-// A program pays what's due on the income that it's tested on.
+// An entry pays what's due on the income that it's tested on.
 pub proof fn pays_what_is_due(plan: Plan, earnings: Int, at: Int) {
   require 0 <= at < plan.entries.size
   claim plan.paid_at(earnings, at) == plan.entries[at].rule.cents_due(plan.income_at(earnings, at))
@@ -13,60 +13,171 @@ pub proof fn counts_what_was_paid(plan: Plan, earnings: Int, at: Int, paid: [Pai
   spec entry = plan.entries[at]
   claim plan.cents_counted(entry, earnings, paid) == plan.income_at(earnings, at)
   claim plan.paid_at(earnings, at) == entry.rule.cents_due(plan.income_at(earnings, at))
-  claim plan.income_at(earnings, at) <= plan.own_at(earnings) + max_cents
-
-  counted_are_bounded(plan, earnings, at, entry.counts.size)
 }
 
-// However many programs there are, they pay at most `max_cents` in all.
-pub proof fn benefits_are_bounded(plan: Plan, earnings: Int, count: Int) {
+// There's an amount for each of the first entries, and it's one that the entry could pay.
+pub spec fn are_in_bounds(amounts: [Paid], plan: Plan) -> Bool {
+  amounts.size <= plan.entries.size
+    and every at, amount in amounts { could_pay(plan.entries[at].rule, amount.units) }
+}
+
+pub spec fn could_pay(rule: Rule, cents: Int) -> Bool {
+  rule.least_paid() <= cents <= rule.amount.units
+}
+
+pub spec fn rates_before(plan: Plan, count: Int) -> Int {
   require 0 <= count <= plan.entries.size
-  claim 0 <= plan.paid_before(earnings, count) <= max_cents
 
-  pays_at_most_full_amounts(plan, earnings, count)
+  plan.entries[..count].sum(entry => entry.rule.tax_rate())
 }
 
-proof fn pays_at_most_full_amounts(plan: Plan, earnings: Int, count: Int) {
+pub proof fn rates_are_bounded(plan: Plan, count: Int) {
   require 0 <= count <= plan.entries.size
-  claim 0
-    <= plan.paid_before(earnings, count)
-    <= plan.entries[..count].sum(entry => entry.rule.amount.units)
-
-  if count > 0 { pays_at_most_full_amounts(plan, earnings, count - 1) }
-}
-
-// So do the first `count` that a program counts, since it counts none twice.
-pub proof fn counted_are_bounded(plan: Plan, earnings: Int, at: Int, count: Int) {
-  require 0 <= at < plan.entries.size, 0 <= count <= plan.entries[at].counts.size
-
-  claim 0 <= plan.counted_before(earnings, at, count) <= max_cents
-
-  counts = plan.entries[at].counts
-  amounts = plan.entries.map(entry => entry.rule.amount.units)
-  some_are_at_most_all(counts[..count], amounts)
-  prove every done in 0..=count {
-    0 <= plan.counted_before(earnings, at, done) <= counts[..done].sum(c => amounts.get(c) else 0)
+  claim 0 <= rates_before(plan, count) <= max_tax_rate
+  claim if count > 0 {
+    rates_before(plan, count)
+      == rates_before(plan, count - 1) + plan.entries[count - 1].rule.tax_rate()
   }
 }
 
-// There's an amount for each of the first programs, and none is above that program's full amount.
-pub spec fn are_at_most_full(amounts: [Paid], plan: Plan) -> Bool {
-  amounts.size <= plan.entries.size
-    and every at, amount in amounts { amount <= plan.entries[at].rule.amount }
+spec fn amounts_before(plan: Plan, count: Int) -> Int {
+  require 0 <= count <= plan.entries.size
+
+  plan.entries[..count].sum(entry => entry.rule.amount.units)
 }
 
-// The next program would count at most `max_cents` of them, even if they aren't what's paid.
-pub proof fn any_counted_are_bounded(plan: Plan, earnings: Int, paid: [Paid]) {
-  require are_at_most_full(paid, plan), paid.size < plan.entries.size
+// However many entries there are, such amounts add up to little.
+pub proof fn any_sum_is_bounded(plan: Plan, amounts: [Paid], count: Int) {
+  require are_in_bounds(amounts, plan), 0 <= count <= amounts.size
 
-  spec entry = plan.entries[paid.size]
-  claim plan.cents_counted(entry, earnings, paid) <= plan.own_at(earnings) + max_cents
+  spec sum = amounts[..count].sum(amount => amount.units)
+  claim -(max_taxed_income / rate_scale) * rates_before(plan, count)
+    <= sum
+    <= amounts_before(plan, count)
+  claim -max_charge <= sum <= max_cents
 
-  amounts = plan.entries.map(each => each.rule.amount.units)
-  some_are_at_most_all(entry.counts, amounts)
+  rates_are_bounded(plan, count)
+  if count > 0 { any_sum_is_bounded(plan, amounts, count - 1) }
 }
 
-proof fn some_are_at_most_all(positions: [Size], values: [Int]) {
+// So do the full amounts and the rates of the first `count` that an entry counts, since it counts
+// none twice.
+proof fn counted_limits_are_bounded(plan: Plan, at: Int, count: Int) {
+  require 0 <= at < plan.entries.size, 0 <= count <= plan.entries[at].counts.size
+
+  spec counts = plan.entries[at].counts[..count]
+  claim counts.sum(counted => amount_of(plan, counted)) <= most_counted(plan.entries[at])
+  claim counts.sum(counted => rate_of(plan, counted)) <= max_tax_rate
+
+  amounts = plan.entries.map(entry => entry.rule.amount.units)
+  some_are_at_most_all(counts, amounts)
+  prove counts.sum(counted => amount_of(plan, counted))
+    == counts.sum(counted => amounts.get(counted) else 0)
+  rates = plan.entries.map(entry => Int(entry.rule.tax_rate()))
+  some_are_at_most_all(counts, rates)
+  prove counts.sum(counted => rate_of(plan, counted))
+    == counts.sum(counted => rates.get(counted) else 0)
+}
+
+spec fn amount_of(plan: Plan, at: Int) -> Int {
+  if 0 <= at < plan.entries.size { plan.entries[at].rule.amount.units } else { 0 }
+}
+
+spec fn rate_of(plan: Plan, at: Int) -> Int {
+  if 0 <= at < plan.entries.size { plan.entries[at].rule.tax_rate() } else { 0 }
+}
+
+pub spec fn most_counted(entry: Entry) -> Int {
+  if entry.rule.is_tax() { max_taxed_benefits } else { max_cents }
+}
+
+// The entry at `at` would count and deduct little of such amounts, even if they aren't what's paid.
+pub proof fn any_counted_are_bounded(plan: Plan, earnings: Int, paid: [Paid], at: Int) {
+  require are_in_bounds(paid, plan), 0 <= at < plan.entries.size, at <= paid.size
+
+  spec entry = plan.entries[at]
+  claim is_countable(entry.counts, paid)
+  claim -max_charge
+    <= plan.cents_counted(entry, earnings, paid) - plan.base_at(entry, earnings)
+    <= most_counted(entry)
+
+  first_counted_are_bounded(plan, paid, at, entry.counts.size)
+  prove every count in 0..=entry.counts.size {
+    -max_charge
+      <= entry.counts[..count].sum(counted => paid.get(counted)?.units else 0)
+      <= max_cents
+  } by {
+    first_counted_are_bounded(plan, paid, at, count)
+  }
+}
+
+proof fn first_counted_are_bounded(plan: Plan, paid: [Paid], at: Int, count: Int) {
+  require are_in_bounds(paid, plan), 0 <= at < plan.entries.size, at <= paid.size
+  require 0 <= count <= plan.entries[at].counts.size
+
+  spec counts = plan.entries[at].counts[..count]
+  spec sum = counts.sum(counted => paid.get(counted)?.units else 0)
+  claim -max_charge <= sum <= most_counted(plan.entries[at])
+
+  counted_limits_are_bounded(plan, at, count)
+  prove sum <= counts.sum(counted => amount_of(plan, counted))
+  prove every done in 0..=count {
+    -(max_taxed_income / rate_scale) * counts[..done].sum(counted => rate_of(plan, counted))
+      <= counts[..done].sum(counted => paid.get(counted)?.units else 0)
+  }
+}
+
+// What's really paid is within those bounds.
+pub proof fn paid_is_bounded(plan: Plan, earnings: Int, at: Int) {
+  require 0 <= at < plan.entries.size, earnings <= farthest
+  claim could_pay(plan.entries[at].rule, plan.paid_at(earnings, at))
+  claim -max_charge <= plan.paid_at(earnings, at) <= max_cents
+  claim plan.entries[at].rule.can_take(plan.income_at(earnings, at))
+
+  counted_are_at_most(plan, earnings, at, plan.entries[at].counts.size)
+  takes_no_more_than_most(plan.entries[at].rule, plan.income_at(earnings, at))
+  pays_what_is_due(plan, earnings, at)
+}
+
+pub proof fn counted_are_at_most(plan: Plan, earnings: Int, at: Int, count: Int) {
+  require 0 <= at < plan.entries.size, 0 <= count <= plan.entries[at].counts.size
+  claim plan.counted_before(earnings, at, count) <= most_counted(plan.entries[at])
+  claim plan.entries[at].deducts or plan.counted_before(earnings, at, count) >= 0
+
+  counts = plan.entries[at].counts
+  counted_limits_are_bounded(plan, at, count)
+  prove every done in 0..=count {
+    plan.counted_before(earnings, at, done)
+      <= counts[..done].sum(counted => amount_of(plan, counted))
+  }
+
+  prove every done in 0..=count {
+    plan.entries[at].deducts or plan.counted_before(earnings, at, done) >= 0
+  }
+}
+
+pub proof fn counted_are_bounded(plan: Plan, earnings: Int, at: Int, count: Int) {
+  require 0 <= at < plan.entries.size, 0 <= count <= plan.entries[at].counts.size
+  require earnings <= farthest
+  claim -max_charge <= plan.counted_before(earnings, at, count) <= most_counted(plan.entries[at])
+  claim plan.entries[at].deducts or plan.counted_before(earnings, at, count) >= 0
+
+  counts = plan.entries[at].counts
+  counted_are_at_most(plan, earnings, at, count)
+  counted_limits_are_bounded(plan, at, count)
+  prove every other in 0..at {
+    plan.paid_at(earnings, other) >= -(max_taxed_income / rate_scale) * rate_of(plan, other)
+  } by {
+    paid_is_bounded(plan, earnings, other)
+  }
+
+  prove every done in 0..=count {
+    -(max_taxed_income / rate_scale) * counts[..done].sum(counted => rate_of(plan, counted))
+      <= plan.counted_before(earnings, at, done)
+  }
+}
+
+pub proof fn some_are_at_most_all(positions: [Size], values: [Int]) {
   require positions.all_distinct(at => at), every at in positions { at < values.size }
   require every value in values { value >= 0 }
   claim positions.sum(at => values.get(at) else 0) <= values.sum()

@@ -42,3 +42,60 @@ proof fn has_no_ranks(members: [Member], needs: [List<Size>], circle: Circle, ra
   require are_dependencies(needs, members), circle.is_in(needs)
   claim not are_ranked(members, ranks)
 }
+
+proof fn has_the_same_rates(placed: [Placed], members: [Member], nodes: [Size]) {
+  require nodes.all_distinct(node => node), placed.size == nodes.size
+  require every at, node in nodes { node < members.size and placed[at].member == members[node] }
+  claim placed.sum(each => each.member.tax_rate().units) <= highest_rates(members)
+
+  rates = members.map(member => member.tax_rate().units)
+  some_are_at_most_all(nodes, rates)
+  prove every done in 0..=nodes.size {
+    placed[..done].sum(each => each.member.tax_rate().units)
+      == nodes[..done].sum(node => rates.get(node) else 0)
+  }
+}
+
+proof fn keeps_the_order(plan: Plan, scheme: Scheme, household: Household, role: Role) {
+  require is_plan_for(plan, scheme, household)
+  claim is_in_order(plan, scheme, role)
+
+  keeps_the_first_in_order(plan, scheme, household, role, plan.entries.size)
+}
+
+proof fn keeps_the_first_in_order(
+  plan: Plan,
+  scheme: Scheme,
+  household: Household,
+  role: Role,
+  count: Int,
+) {
+  require is_plan_for(plan, scheme, household), 0 <= count <= plan.entries.size
+
+  spec positions = plan.positions(role is :tax, count)
+  spec kept = scheme.placed[..count].filter(each => each.member.role() == role)
+  claim kept.size == positions.size and every k, at in positions { kept[k] == scheme.placed[at] }
+
+  if count > 0 {
+    keeps_the_first_in_order(plan, scheme, household, role, count - 1)
+  }
+}
+
+pub proof fn follows_its_needs(scheme: Scheme, member: Member) {
+  require has_member(scheme, member)
+  claim is_after(scheme.order(), member.name(), member.needs(:program))
+  claim is_after(scheme.order(), member.name(), member.needs(:tax))
+
+  order = scheme.order()
+  at = scheme.placed.find_where(each => each.member == member) else 0
+  counts = scheme.placed[at].counts
+  prove order[at] == member.name()
+  prove every k, name in member.needs(:program) {
+    counts[k] < at and order[..at][counts[k]] == name
+  }
+
+  prove every k, name in member.needs(:tax) {
+    needed = counts[member.needs(:program).size + k]
+    needed < at and order[..at][needed] == name
+  }
+}

@@ -74,11 +74,11 @@ proof fn counts_one_more(
   claim more.describes(plan, earnings, size, at, done + 1)
 }
 
-proof fn subtotals_grow(plan: Plan, earnings: Int, size: Int, at: Int) {
+proof fn subtotals_grow(plan: Plan, earnings: Earnings, size: Int, at: Int) {
   require 0 <= at < plan.entries.size
   claim subtotal(plan, earnings, at + 1)
     == subtotal(plan, earnings, at) + plan.paid_at(earnings, at)
-  claim 0 <= plan.paid_before(earnings, at + 1) <= max_cents
+  claim -plan.own_at(earnings) <= plan.paid_before(earnings, at + 1) <= max_cents
   claim every n in 0..size {
     subtotal(plan, earnings + n, at + 1)
       == subtotal(plan, earnings + n, at)
@@ -98,13 +98,13 @@ proof fn pays_by_piece(plan: Plan, earnings: Int, at: Int, piece: Piece) {
 
   require piece.from <= income <= piece.to
 
-  claim left >= 0 and plan.paid_at(earnings, at) == left / rate_scale
+  claim left >= -most_parts and plan.paid_at(earnings, at) == left.floor_div(rate_scale)
   claim piece.rate == 0 or income <= (plan.entries[at].rule.limit?.units else endless)
 }
 
 proof fn pays_nothing(plan: Plan, earnings: Earnings, size: Length, at: Int, piece: Piece) {
   require 0 <= at < plan.entries.size, piece.is_part_of(plan.entries[at].rule)
-  require is_spent(piece, plan, earnings)
+  require is_spent(piece, plan, earnings), plan.entries[at].can_be_spent()
   claim plan.paid_at(earnings, at) == 0 and stays_fixed(plan, earnings, size, at)
 
   prove every n in 0..size { plan.paid_at(earnings + n, at) == 0 } by {
@@ -131,7 +131,7 @@ proof fn stays_on_piece(
   require income.is_on(piece, plan, earnings, size, at)
 
   spec left = piece.left - piece.rate * (income.cents - piece.from)
-  claim left >= 0 and plan.paid_at(earnings, at) == left / rate_scale
+  claim left >= -most_parts and plan.paid_at(earnings, at) == left.floor_div(rate_scale)
   claim if size == 1 or piece.rate == 0 { stays_fixed(plan, earnings, size, at) }
 }
 
@@ -147,7 +147,8 @@ proof fn term_follows(
 
   spec left = piece.left - piece.rate * (income.cents - piece.from)
 
-  require term.paid == left / rate_scale, term.part == rate_scale - 1 - left % rate_scale
+  require term.paid == left.floor_div(rate_scale),
+    term.part == rate_scale - 1 - left.floor_mod(rate_scale)
   require term.rate == piece.rate > 0, term.income_step == income.motion.step
   require term.counted == income.terms
 

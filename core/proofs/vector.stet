@@ -2,7 +2,7 @@ part of vector
 
 spec fn FloatRule.is_made_from(self, rule: Rule) -> Bool {
   is_exactly(@amount, rule.amount.units)
-    and is_exactly(@full, rule.most_withdrawn() * rate_scale)
+    and is_exactly(@full, rule.amount.units * rate_scale)
     and is_exactly(@limit, rule.limit?.units else endless)
     and @bands.size == rule.bands.size
     and every at, band in @bands {
@@ -20,7 +20,7 @@ spec fn is_paid(row: Row, plan: Plan, first: Int, at: Int) -> Bool {
 
 spec fn skips_only_spent(is_paying: [Bool], plan: Plan, earnings: Int) -> Bool {
   is_paying.size == plan.entries.size and every at, entry in plan.entries {
-    is_paying[at] or entry.rule.cents_due(plan.own_at(earnings)) == 0
+    is_paying[at] or (entry.can_be_spent() and entry.rule.cents_due(plan.own_at(earnings)) == 0)
   }
 }
 
@@ -31,14 +31,16 @@ proof fn spent_for_good(is_paying: [Bool], plan: Plan, earnings: Int, higher: In
 
 proof fn pays_nothing(is_paying: [Bool], plan: Plan, first: Int, at: Int) {
   require skips_only_spent(is_paying, plan, first), 0 <= at < is_paying.size, not is_paying[at]
-  claim every k in 0..lanes { plan.paid_at(first + k, at) == 0 }
+  claim every k in 0..lanes { plan.paid_at(first + k, at) == 0 } by {
+    counted_are_at_most(plan, first + k, at, plan.entries[at].counts.size)
+  }
 }
 
 // What the first `count` bands withdraw, in ten-thousandths of a cent.
 spec fn withdrawn_by(rule: Rule, count: Int, income: Int) -> Int {
   require 0 <= count <= rule.bands.size
 
-  min(taken(rule.bands[..count], income), rule.most_withdrawn() * rate_scale)
+  min(taken(rule.bands[..count], income), rule.amount.units * rate_scale)
 }
 
 proof fn withdraws_exactly(
@@ -49,7 +51,7 @@ proof fn withdraws_exactly(
   cents: Int,
   withdrawn: F64,
 ) {
-  require rule.is_made_from(plain), 0 <= at < plain.bands.size, 0 <= cents <= endless
+  require rule.is_made_from(plain), 0 <= at < plain.bands.size, -endless <= cents <= endless
   require is_exactly(income, cents), is_exactly(withdrawn, withdrawn_by(plain, at, cents))
   claim is_exactly(
     rule.bands[at].withdraw(income, withdrawn, rule.full),
@@ -72,13 +74,15 @@ proof fn withdraws_exactly(
     rule.full,
     before,
     inside * rate,
-    plain.most_withdrawn() * rate_scale,
+    plain.amount.units * rate_scale,
   )
 }
 
+const largest_full = max_cents * rate_scale
+
 // A larger product may be inexact, but then the whole amount is withdrawn anyway.
 spec fn is_exact_or_too_much(x: F64, parts: Int) -> Bool {
-  if parts <= most_parts { is_exactly(x, parts) } else { 1e15 <= x <= 1e40 }
+  if parts <= largest_full { is_exactly(x, parts) } else { 1e15 <= x <= 1e40 }
 }
 
 proof fn multiplies_exactly(x: F64, a: Int, b: Int, product: Int) {
@@ -87,26 +91,30 @@ proof fn multiplies_exactly(x: F64, a: Int, b: Int, product: Int) {
 
   near = x.mul_add(F64(b), 0.5)
   prove near == F64(a).mul_add(F64(b), 0.5)
-  if product <= most_parts { floors_exactly(near, product) } else { stays_too_much(a, b, product) }
+  if product <= largest_full {
+    floors_exactly(near, product)
+  } else {
+    stays_too_much(a, b, product)
+  }
 }
 
 proof fn stays_too_much(a: Int, b: Int, product: Int) {
-  require 0 <= a <= 1 << 40, 0 <= b < 1 << 63, product == a * b, product > most_parts
+  require 0 <= a <= 1 << 40, 0 <= b < 1 << 63, product == a * b, product > largest_full
   claim 1e15 < F64(a).mul_add(F64(b), 0.5) < 1e40
 }
 
 proof fn adds_up_to_full(x: F64, y: F64, full: F64, a: Int, b: Int, most: Int) {
   require is_exactly(x, a), is_exact_or_too_much(y, b), is_exactly(full, most)
-  require 0 <= a <= most <= most_parts, 0 <= b
+  require 0 <= a <= most <= largest_full, 0 <= b
   claim is_exactly(at_most(x + y, full), min(a + b, most))
 
-  if b <= most_parts { adds_exactly(x, y, a, b) }
+  if b <= largest_full { adds_exactly(x, y, a, b) }
 }
 
 proof fn pays_exactly(rule: FloatRule, plain: Rule, income: F64, cents: Int, withdrawn: F64) {
   spec parts = withdrawn_by(plain, plain.bands.size, cents)
 
-  require rule.is_made_from(plain), 0 <= cents <= endless
+  require rule.is_made_from(plain), not plain.is_tax(), -endless <= cents <= endless
   require is_exactly(income, cents), is_exactly(withdrawn, parts)
 
   claim is_exactly(rule.payment(income, withdrawn), plain.cents_due(cents))
@@ -121,5 +129,111 @@ proof fn divides_exactly(x: F64, cents: Int, parts: Int) {
     is_exactly(x, cents * rate_scale + parts)
   claim is_exactly(whole_cents(x), cents)
 
-  floors_exactly(x.mul_add(0.0001, 0.00003), cents)
+  floors_exactly(x.mul_add(0.0001, 0.00005), cents)
+}
+
+spec fn is_taxable(rule: Rule, cents: Int) -> Bool {
+  rule.is_tax() and rule.is_sound() and -endless <= cents <= max_taxed_income
+}
+
+// What the whole percents of the first `count` bands' rates take, and what the rest of them do.
+spec fn percents_of(rule: Rule, count: Int, cents: Int) -> Int {
+  require 0 <= count <= rule.bands.size
+
+  rule.bands[..count].sum(band => band.cents_inside(cents) * (band.rate.units / 100))
+}
+
+spec fn rest_of(rule: Rule, count: Int, cents: Int) -> Int {
+  require 0 <= count <= rule.bands.size
+
+  rule.bands[..count].sum(band => band.cents_inside(cents) * (band.rate.units % 100))
+}
+
+spec fn is_charged(percents: F64, rest: F64, rule: Rule, count: Int, cents: Int) -> Bool {
+  opaque
+
+  0 <= count <= rule.bands.size
+    and is_exactly(percents, percents_of(rule, count, cents))
+    and is_exactly(rest, rest_of(rule, count, cents))
+}
+
+proof fn splits_the_charge(rule: Rule, count: Int, cents: Int) {
+  require is_taxable(rule, cents), 0 <= count <= rule.bands.size
+
+  spec most = 99 * max(covered(rule.bands, count, cents), 0)
+  claim 100 * percents_of(rule, count, cents) + rest_of(rule, count, cents)
+    == taken(rule.bands[..count], cents)
+  claim 0 <= percents_of(rule, count, cents) <= most and 0 <= rest_of(rule, count, cents) <= most
+
+  if count > 0 {
+    splits_the_charge(rule, count - 1, cents)
+    (inside, rate) = (rule.bands[count - 1].cents_inside(cents), rule.bands[count - 1].rate.units)
+    prove 99 * (max(covered(rule.bands, count - 1, cents), 0) + inside) <= most
+    prove 0 <= inside * (rate / 100) <= 99 * inside and 0 <= inside * (rate % 100) <= 99 * inside
+    prove 100 * (inside * (rate / 100)) + inside * (rate % 100) == inside * rate
+  }
+}
+
+proof fn charges_exactly(
+  rule: FloatRule,
+  plain: Rule,
+  at: Int,
+  income: F64,
+  cents: Int,
+  percents: F64,
+  rest: F64,
+) {
+  require rule.is_made_from(plain), 0 <= at < plain.bands.size, is_taxable(plain, cents)
+  require is_exactly(income, cents), is_charged(percents, rest, plain, at, cents)
+
+  spec band = rule.bands[at]
+  spec rate = plain.bands[at].rate.units
+  claim is_charged(
+    band.charge(income, rate / 100, percents),
+    band.charge(income, rate % 100, rest),
+    plain,
+    at + 1,
+    cents,
+  )
+  claim income > band.start or is_charged(percents, rest, plain, at + 1, cents)
+
+  inside = plain.bands[at].cents_inside(cents)
+  splits_the_charge(plain, at, cents)
+  subtracts_exactly(income, band.start, cents, plain.bands[at].start.units)
+  prove is_exactly(band.inside(income), inside)
+  adds_a_product(band.inside(income), inside, rate / 100, percents, percents_of(plain, at, cents))
+  adds_a_product(band.inside(income), inside, rate % 100, rest, rest_of(plain, at, cents))
+  prove income > band.start or inside == 0
+}
+
+proof fn adds_a_product(x: F64, a: Int, b: Int, sum: F64, before: Int) {
+  require is_exactly(x, a), is_exactly(sum, before), 0 <= a <= endless, 0 <= b < 100
+  require 0 <= before <= 100 * endless
+  claim is_exactly(sum + whole_product(x, F64(b)), before + a * b)
+
+  prove 0 <= a * b <= 100 * endless
+
+  multiplies_exactly(x, a, b, a * b)
+  adds_exactly(sum, whole_product(x, F64(b)), before, a * b)
+}
+
+proof fn pays_minus_charge(plain: Rule, cents: Int, percents: F64, rest: F64) {
+  require is_taxable(plain, cents), is_charged(percents, rest, plain, plain.bands.size, cents)
+  claim is_exactly(minus_charge(percents, rest), plain.cents_due(cents))
+
+  splits_the_charge(plain, plain.bands.size, cents)
+  (high, low) =
+    (percents_of(plain, plain.bands.size, cents), rest_of(plain, plain.bands.size, cents))
+  divides_by_100(rest, low / 100, low % 100)
+  adds_exactly(percents, hundredth(rest), high, low / 100)
+  sum = high + low / 100
+  divides_by_100(percents + hundredth(rest), sum / 100, sum % 100)
+  subtracts_exactly(to_float(0), hundredth(percents + hundredth(rest)), 0, sum / 100)
+}
+
+proof fn divides_by_100(x: F64, whole: Int, rest: Int) {
+  require 0 <= whole <= endless, 0 <= rest < 100, is_exactly(x, whole * 100 + rest)
+  claim is_exactly(hundredth(x), whole)
+
+  floors_exactly(x.mul_add(0.01, 0.005), whole)
 }

@@ -1,0 +1,175 @@
+part of plan
+
+// What the programs among the first `count` entries pay, and what the taxes among them charge.
+pub spec fn benefits_before(plan: Plan, earnings: Int, count: Int) -> Int {
+  require 0 <= count <= plan.entries.size
+  claim result >= 0
+
+  if count == 0 { return 0 }
+  benefits_before(plan, earnings, count - 1) + max(plan.paid_at(earnings, count - 1), 0)
+}
+
+pub spec fn charges_before(plan: Plan, earnings: Int, count: Int) -> Int {
+  require 0 <= count <= plan.entries.size
+  claim result >= 0
+
+  if count == 0 { return 0 }
+  charges_before(plan, earnings, count - 1) + max(-plan.paid_at(earnings, count - 1), 0)
+}
+
+proof fn paid_is_benefits_less_charges(plan: Plan, earnings: Int, count: Int) {
+  require 0 <= count <= plan.entries.size
+  claim plan.paid_before(earnings, count)
+    == benefits_before(plan, earnings, count) - charges_before(plan, earnings, count)
+  claim benefits_before(plan, earnings, count) <= amounts_before(plan, count)
+
+  if count > 0 { paid_is_benefits_less_charges(plan, earnings, count - 1) }
+}
+
+proof fn counts_at_most_the_benefits(plan: Plan, earnings: Int, at: Int) {
+  require 0 <= at < plan.entries.size
+
+  spec counts = plan.entries[at].counts
+  claim plan.counted_before(earnings, at, counts.size) <= benefits_before(plan, earnings, at)
+
+  benefits = benefit_list(plan, earnings, at)
+  some_are_at_most_all(counts, benefits)
+  prove every done in 0..=counts.size {
+    plan.counted_before(earnings, at, done)
+      <= counts[..done].sum(counted => benefits.get(counted) else 0)
+  }
+}
+
+spec fn benefit_list(plan: Plan, earnings: Int, count: Int) -> [Int] {
+  require 0 <= count <= plan.entries.size
+  claim result.size == count and result.sum() == benefits_before(plan, earnings, count)
+  claim every at, benefit in result { benefit == max(plan.paid_at(earnings, at), 0) }
+
+  if count == 0 { return [] }
+  benefit_list(plan, earnings, count - 1) + [max(plan.paid_at(earnings, count - 1), 0)]
+}
+
+// Beyond what they would take with no benefits at `low`, the taxes take at most their highest rates
+// of the raise to `high` and of the benefits there.
+proof fn charges_rise_slowly(plan: Plan, low: Int, high: Int, count: Int) {
+  require 0 <= count <= plan.entries.size, low <= high
+  claim charges_before(plan, high, count) * rate_scale
+    <= plan.unaided_charges(low, count)
+      + rates_before(plan, count) * (100 * (high - low) + benefits_before(plan, high, count))
+
+  if count > 0 {
+    at = count - 1
+    charges_rise_slowly(plan, low, high, at)
+    rates_are_bounded(plan, at)
+    rates_are_bounded(plan, count)
+    if plan.entries[at].rule.is_tax() { charge_rises_slowly(plan, low, high, at) }
+  }
+}
+
+proof fn charge_rises_slowly(plan: Plan, low: Int, high: Int, at: Int) {
+  require 0 <= at < plan.entries.size, low <= high, plan.entries[at].rule.is_tax()
+
+  spec entry = plan.entries[at]
+  spec rise = 100 * (high - low) + benefits_before(plan, high, at)
+  claim -plan.paid_at(high, at) * rate_scale
+    <= taken(entry.rule.bands, plan.base_at(entry, low)) + entry.rule.tax_rate() * rise
+
+  (base, income) = (plan.base_at(entry, low), plan.income_at(high, at))
+  counts_at_most_the_benefits(plan, high, at)
+  counted_are_at_most(plan, high, at, entry.counts.size)
+  pays_what_is_due(plan, high, at)
+  takes_at_most(entry.rule.bands, entry.rule.tax_rate(), base, income)
+  prove entry.rule.tax_rate() * (income - base) <= entry.rule.tax_rate() * rise
+}
+
+pub proof fn unaided_charges_are_bounded(plan: Plan, earnings: Int, count: Int) {
+  require 0 <= count <= plan.entries.size, earnings >= 0
+  claim plan.unaided_charges(earnings, count) <= rates_before(plan, count) * plan.own_at(earnings)
+
+  // Rounding takes a cent off each tax at the most, and a tax with no rate needs none.
+  claim plan.unaided_charges(earnings, count)
+    <= (charges_before(plan, earnings, count) + rates_before(plan, count)) * rate_scale
+
+  if count > 0 {
+    (at, entry) = (count - 1, plan.entries[count - 1])
+    unaided_charges_are_bounded(plan, earnings, at)
+    rates_are_bounded(plan, count)
+    if entry.rule.is_tax() { unaided_charge_is_bounded(plan, earnings, at) }
+  }
+}
+
+proof fn unaided_charge_is_bounded(plan: Plan, earnings: Int, at: Int) {
+  require 0 <= at < plan.entries.size, earnings >= 0, plan.entries[at].rule.is_tax()
+
+  spec entry = plan.entries[at]
+  spec unaided = taken(entry.rule.bands, plan.base_at(entry, earnings))
+  claim unaided <= entry.rule.tax_rate() * plan.own_at(earnings)
+  claim unaided <= (entry.rule.tax_rate() - plan.paid_at(earnings, at)) * rate_scale
+
+  takes_at_most_its_rate(entry.rule, plan.base_at(entry, earnings))
+  counted_are_at_most(plan, earnings, at, entry.counts.size)
+  pays_what_is_due(plan, earnings, at)
+  prove unaided <= taken(entry.rule.bands, plan.income_at(earnings, at))
+}
+
+// The taxes take 90% at the most of all that's coming in.
+pub proof fn taxes_leave_a_tenth(plan: Plan, earnings: Int, count: Int) {
+  require 0 <= count <= plan.entries.size, earnings >= 0
+
+  spec coming_in = plan.own_at(earnings) + benefits_before(plan, earnings, count)
+  claim 10 * charges_before(plan, earnings, count) <= 9 * coming_in
+
+  charges_rise_slowly(plan, earnings, earnings, count)
+  unaided_charges_are_bounded(plan, earnings, count)
+  rates_are_bounded(plan, count)
+  prove rates_before(plan, count) * coming_in <= max_tax_rate * coming_in
+}
+
+// However many entries there are, they pay at most `max_cents` in all, and never leave less than
+// nothing.
+pub proof fn benefits_are_bounded(plan: Plan, earnings: Int, count: Int) {
+  require 0 <= count <= plan.entries.size, earnings >= 0
+  claim -plan.own_at(earnings) <= plan.paid_before(earnings, count) <= max_cents
+
+  taxes_leave_a_tenth(plan, earnings, count)
+  paid_is_benefits_less_charges(plan, earnings, count)
+}
+
+pub proof fn totals_are_bounded(plan: Plan, earnings: Int) {
+  require earnings >= 0
+  claim 0 <= plan.total_at(earnings) <= plan.own_at(earnings) + max_cents
+
+  benefits_are_bounded(plan, earnings, plan.entries.size)
+}
+
+// Whatever the benefits, the household keeps what the highest rates would leave of a raise.
+pub proof fn raises_are_kept(plan: Plan, low: Int, high: Int) {
+  require low <= high
+
+  spec kept = rate_scale - rates_before(plan, plan.entries.size)
+  claim plan.total_at(high) * rate_scale >= plan.unaided_parts(low) + kept * 100 * (high - low)
+
+  count = plan.entries.size
+  charges_rise_slowly(plan, low, high, count)
+  paid_is_benefits_less_charges(plan, high, count)
+  rates_are_bounded(plan, count)
+  prove kept * benefits_before(plan, high, count) >= 0
+}
+
+// So a raise of a billion makes up for any benefits that are lost on the way.
+pub proof fn large_raises_pay(plan: Plan, low: Int, high: Int) {
+  require 0 <= low, low + 1_000_000_000 <= high
+  claim plan.total_at(high) >= plan.total_at(low)
+
+  count = plan.entries.size
+  raises_are_kept(plan, low, high)
+  unaided_charges_are_bounded(plan, low, count)
+  paid_is_benefits_less_charges(plan, low, count)
+  rates_are_bounded(plan, count)
+  if plan.entries.any(entry => entry.rule.is_tax()) {
+    prove benefits_before(plan, low, count) <= max_taxed_benefits
+    prove (rate_scale - rates_before(plan, count)) * 100 * (high - low) >= 100_000 * (high - low)
+  } else {
+    prove rates_before(plan, count) == 0
+  }
+}
