@@ -11,7 +11,7 @@ must not panic
 import ./core/changes
 import ./core/drops { are_the_drops, totals_and_drops }
 import ./core/money
-import ./core/plan { Earnings, Plan }
+import ./core/plan { Earnings, Plan, benefits_before, charges_before }
 import ./core/program as programs
 import ./core/scheme as schemes
 import ./core/tax as taxes
@@ -115,6 +115,8 @@ internal spec fn are_listed(
   (paying, charging) = (plan.positions(false, count), plan.positions(true, count))
   payments.size == paying.size
     and charges.size == charging.size
+    and payments.sum(payment => payment.amount.units) == benefits_before(plan, earnings, count)
+    and charges.sum(charge => charge.amount.units) == charges_before(plan, earnings, count)
     and (every k, at in paying {
       payments[k].program == plan.entries[at].name
         and payments[k].amount.units == plan.paid_at(earnings, at)

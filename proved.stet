@@ -2,10 +2,10 @@
 import ./cliffs {
   Assessment, Change, Household, Program, Scheme, Tax, are_listed, assess, max_earnings, survey,
 }
-import ./core/changes { are_moves, is_over_limit }
+import ./core/changes { are_moves, is_over_limit, moves_add_up, total_size }
 import ./core/drops { Drop, is_true }
 import ./core/member { all_members }
-import ./core/plan { Plan }
+import ./core/plan { Plan, paid_is_benefits_less_charges, taxes_leave_a_tenth }
 import ./core/scheme as schemes { is_after }
 
 // The order has each program and tax once, after all that it counts or deducts.
@@ -45,6 +45,25 @@ pub proof fn payments_are_in_order(scheme: Scheme, household: Household, earning
       and found.charges.size == taxes.size
       and (every at, payment in found.payments { payment.program == programs[at] })
       and every at, charge in found.charges { charge.tax == taxes[at] }
+  }
+}
+
+// My take-home is what's left after every tax, to the cent. No tax pays me, and together they never
+// take over 90% of what I have coming in.
+pub proof fn taxes_come_off_and_leave_a_tenth(scheme: Scheme, household: Household, earnings: Int) {
+  claim if assess(scheme, household, earnings) returns found {
+    benefits = found.payments.sum(payment => payment.amount.units)
+    coming_in = earnings * 100 + household.other_income.units + benefits
+    charged = found.charges.sum(charge => charge.amount.units)
+    found.take_home.units == coming_in - charged
+      and (every charge in found.charges { charge.amount >= 0 })
+      and 10 * charged <= 9 * coming_in
+  }
+
+  if assess(scheme, household, earnings) returns _ {
+    plan = schemes.plan_for(scheme, household)
+    paid_is_benefits_less_charges(plan, earnings, plan.entries.size)
+    taxes_leave_a_tenth(plan, earnings, plan.entries.size)
   }
 }
 
@@ -144,6 +163,24 @@ proof fn moves_are_named(
 
   prove every at, entry in plan.entries {
     (plan.paid_at(earnings + 1, at) < plan.paid_at(earnings, at)) == names(causes, entry.name)
+  }
+}
+
+// A drop's causes, less its offsets, come to exactly its loss plus the raise.
+pub proof fn changes_add_up(scheme: Scheme, household: Household, lowest: Int, highest: Int) {
+  claim if survey(scheme, household, lowest, highest) returns found {
+    every drop in found.drops {
+      total_size(drop.causes) - total_size(drop.offsets) == drop.loss.units + 100
+    }
+  }
+
+  if survey(scheme, household, lowest, highest) returns found {
+    plan = schemes.plan_for(scheme, household)
+    prove every drop in found.drops {
+      total_size(drop.causes) - total_size(drop.offsets) == drop.loss.units + 100
+    } by {
+      moves_add_up(drop.causes, drop.offsets, plan, drop.earnings)
+    }
   }
 }
 

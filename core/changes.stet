@@ -1,4 +1,6 @@
 // Explains one step of the curve: which programs and taxes are different after it, and why.
+part proofs/changes
+
 import ./money { LargeAmount, Money, Paid }
 import ./plan { Earnings, Plan, any_counted_are_bounded, counts_what_was_paid }
 import ./rule { Rule }
@@ -11,6 +13,9 @@ pub type Reason = income_limit | withdrawal | tax
 pub data Change { program: Text, before: LargeAmount, after: LargeAmount, reason: Reason }
 
 pub fn Change.size(self) -> Money { (@after - @before).abs() }
+
+// In cents.
+pub spec fn total_size(changes: [Change]) -> Int { changes.sum(change => change.size().units) }
 
 pub inline fn change_of(name: Str, before: Paid, after: Paid, reason: Reason) -> Change {
   Change { program: name, before: before.abs(), after: after.abs(), reason }

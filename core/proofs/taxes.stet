@@ -17,7 +17,7 @@ pub spec fn charges_before(plan: Plan, earnings: Int, count: Int) -> Int {
   charges_before(plan, earnings, count - 1) + max(-plan.paid_at(earnings, count - 1), 0)
 }
 
-proof fn paid_is_benefits_less_charges(plan: Plan, earnings: Int, count: Int) {
+pub proof fn paid_is_benefits_less_charges(plan: Plan, earnings: Int, count: Int) {
   require 0 <= count <= plan.entries.size
   claim plan.paid_before(earnings, count)
     == benefits_before(plan, earnings, count) - charges_before(plan, earnings, count)
