@@ -216,8 +216,6 @@ inline fn push_raised(
   claim totals.size == start + part.size and plan.has_totals(lowest, totals)
 
   for n, total in part {
-    invariant totals.size == start + n and plan.has_totals(lowest, totals)
-
     proof benefits_are_bounded(plan, lowest + start + n, plan.entries.size)
 
     // The claim shows that this never wraps, and a guard here is slow.

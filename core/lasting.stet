@@ -4,8 +4,7 @@ import ./curve { are_falls }
 import ./floor { is_floor }
 import ./money { Money, TaxRate, max_figure, rate_scale }
 import ./plan {
-  Earnings, Plan, benefits_are_bounded, large_raises_pay, raises_are_kept, rates_are_bounded,
-  rates_before, unaided_charges_are_bounded,
+  Earnings, Plan, benefits_are_bounded, large_raises_pay, raises_are_kept, rates_before,
 }
 import ./recovery { batch_size, latest }
 import ./vector
@@ -99,7 +98,6 @@ fn enough_alone(plan: Plan, tax_rate: TaxRate, level: Money) -> Int {
 
   var earnings: Earnings = max(level - plan.other_income, 0).units.ceil_div(100)
   if tax_rate == 0 {
-    proof unaided_charges_are_bounded(plan, earnings, plan.entries.size)
     proof is_enough(plan, earnings, 0, level.units)
     return earnings
   }
@@ -121,12 +119,10 @@ proof fn is_enough(plan: Plan, earnings: Int, more: Int, level: Int) {
 
   claim is_safe(plan, earnings + more, level)
 
-  rates_are_bounded(plan, plan.entries.size)
   prove every higher: Int {
     if higher >= earnings + more { plan.total_at(higher) >= level }
   } by {
     raises_are_kept(plan, earnings, higher)
-    prove kept * (higher - earnings) >= kept * more
   }
 }
 

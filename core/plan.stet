@@ -83,7 +83,6 @@ pub fn Plan.payments(self, earnings: Earnings) -> List<Paid> {
   paid.reserve(@entries.size)
   for at, entry in @entries {
     invariant paid.size == at and are_in_bounds(paid, self)
-    invariant every done in 0..at { paid[done].units == @paid_at(earnings, done) }
 
     proof counts_what_was_paid(self, earnings, at, paid)
     proof any_counted_are_bounded(self, earnings, paid, at)
@@ -106,13 +105,7 @@ pub fn Plan.counted_income(self, entry: Entry, earnings: Earnings, paid: [Paid])
   claim result.units == @cents_counted(entry, earnings, paid)
 
   var income = @base_income(entry, earnings)
-  for done, counted in entry.counts {
-    invariant income.units
-      == @base_at(entry, earnings) + entry.counts[..done].sum(at => paid.get(at)?.units else 0)
-
-    prove is_small_sum(entry.counts[..done + 1], paid)
-    income += paid[counted]
-  }
+  for counted in entry.counts { income += paid[counted] }
 
   income
 }
@@ -155,10 +148,8 @@ pub fn Plan.unaided(self, earnings: Earnings) -> Money {
 
   var charged = 0
   for at, entry in @entries {
-    invariant charged * rate_scale >= @unaided_charges(earnings, at)
     invariant 0 <= charged <= max_taxed_income / rate_scale * rates_before(self, at)
 
-    proof rates_are_bounded(self, at + 1)
     if not entry.rule.is_tax() { continue }
     proof takes_no_more_than_most(entry.rule, @base_at(entry, earnings))
     charged += entry.rule.withdrawn(@base_income(entry, earnings)).ceil_div(rate_scale)

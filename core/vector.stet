@@ -10,7 +10,7 @@ import ./exact {
   adds_exactly, converts_exactly, floors_exactly, is_exactly, subtracts_exactly, to_float, to_money,
 }
 import ./money { Money, max_cents, max_taxed_income, rate_scale }
-import ./plan { Earnings, Plan, benefits_are_bounded, counted_are_at_most, counted_are_bounded }
+import ./plan { Earnings, Plan, benefits_are_bounded, counted_are_bounded }
 import ./rule { Band, Rule, covered, taken }
 
 // A program's steps each wait for the last, so it takes several vectors to keep the processor busy.

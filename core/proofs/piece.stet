@@ -67,7 +67,6 @@ proof fn follows_the_tax(rule: Rule, straight: Straight, income: Int, piece: Pie
     == rate_scale - 1 - min(taken(rule.bands, piece.from), rule.most_withdrawn() * rate_scale)
   claim piece.is_part_of(rule)
 
-  takes_no_more_than_most(rule, piece.from)
   prove every at in piece.from..=piece.to { piece.pays_as(rule, at) } by {
     takes_evenly(rule.bands, income, straight.from, straight.to, at)
     takes_no_more_than_most(rule, at)

@@ -31,7 +31,7 @@ pub spec fn rates_before(plan: Plan, count: Int) -> Int {
   plan.entries[..count].sum(entry => entry.rule.tax_rate())
 }
 
-pub proof fn rates_are_bounded(plan: Plan, count: Int) {
+proof fn rates_are_bounded(plan: Plan, count: Int) {
   require 0 <= count <= plan.entries.size
   claim 0 <= rates_before(plan, count) <= max_tax_rate
   claim if count > 0 {
@@ -56,7 +56,6 @@ pub proof fn any_sum_is_bounded(plan: Plan, amounts: [Paid], count: Int) {
     <= amounts_before(plan, count)
   claim -max_charge <= sum <= max_cents
 
-  rates_are_bounded(plan, count)
   if count > 0 { any_sum_is_bounded(plan, amounts, count - 1) }
 }
 
@@ -71,12 +70,8 @@ proof fn counted_limits_are_bounded(plan: Plan, at: Int, count: Int) {
 
   amounts = plan.entries.map(entry => entry.rule.amount.units)
   some_are_at_most_all(counts, amounts)
-  prove counts.sum(counted => amount_of(plan, counted))
-    == counts.sum(counted => amounts.get(counted) else 0)
   rates = plan.entries.map(entry => Int(entry.rule.tax_rate()))
   some_are_at_most_all(counts, rates)
-  prove counts.sum(counted => rate_of(plan, counted))
-    == counts.sum(counted => rates.get(counted) else 0)
 }
 
 spec fn amount_of(plan: Plan, at: Int) -> Int {
@@ -102,13 +97,6 @@ pub proof fn any_counted_are_bounded(plan: Plan, earnings: Int, paid: [Paid], at
     <= most_counted(entry)
 
   first_counted_are_bounded(plan, paid, at, entry.counts.size)
-  prove every count in 0..=entry.counts.size {
-    -max_charge
-      <= entry.counts[..count].sum(counted => paid.get(counted)?.units else 0)
-      <= max_cents
-  } by {
-    first_counted_are_bounded(plan, paid, at, count)
-  }
 }
 
 proof fn first_counted_are_bounded(plan: Plan, paid: [Paid], at: Int, count: Int) {
@@ -120,7 +108,6 @@ proof fn first_counted_are_bounded(plan: Plan, paid: [Paid], at: Int, count: Int
   claim -max_charge <= sum <= most_counted(plan.entries[at])
 
   counted_limits_are_bounded(plan, at, count)
-  prove sum <= counts.sum(counted => amount_of(plan, counted))
   prove every done in 0..=count {
     -(max_taxed_income / rate_scale) * counts[..done].sum(counted => rate_of(plan, counted))
       <= counts[..done].sum(counted => paid.get(counted)?.units else 0)
@@ -136,10 +123,9 @@ pub proof fn paid_is_bounded(plan: Plan, earnings: Int, at: Int) {
 
   counted_are_at_most(plan, earnings, at, plan.entries[at].counts.size)
   takes_no_more_than_most(plan.entries[at].rule, plan.income_at(earnings, at))
-  pays_what_is_due(plan, earnings, at)
 }
 
-pub proof fn counted_are_at_most(plan: Plan, earnings: Int, at: Int, count: Int) {
+proof fn counted_are_at_most(plan: Plan, earnings: Int, at: Int, count: Int) {
   require 0 <= at < plan.entries.size, 0 <= count <= plan.entries[at].counts.size
   claim plan.counted_before(earnings, at, count) <= most_counted(plan.entries[at])
   claim plan.entries[at].deducts or plan.counted_before(earnings, at, count) >= 0
@@ -149,10 +135,6 @@ pub proof fn counted_are_at_most(plan: Plan, earnings: Int, at: Int, count: Int)
   prove every done in 0..=count {
     plan.counted_before(earnings, at, done)
       <= counts[..done].sum(counted => amount_of(plan, counted))
-  }
-
-  prove every done in 0..=count {
-    plan.entries[at].deducts or plan.counted_before(earnings, at, done) >= 0
   }
 }
 

@@ -26,7 +26,6 @@ proof fn first_take_at_most(bands: [Band], rate: Int, low: Int, high: Int, count
     inside = band.cents_inside(high) - band.cents_inside(low)
     before = covered(bands, count - 1, high) - covered(bands, count - 1, low)
     after = covered(bands, count, high) - covered(bands, count, low)
-    prove 0 <= inside <= after - before
     prove inside * band.rate.units <= rate * (after - before)
   }
 }
@@ -34,8 +33,6 @@ proof fn first_take_at_most(bands: [Band], rate: Int, low: Int, high: Int, count
 pub proof fn takes_at_most_its_rate(rule: Rule, income: Int) {
   require rule.is_tax(), rule.is_sound()
   claim taken(rule.bands, income) <= rule.tax_rate() * max(income, 0)
-
-  prove taken(rule.bands, min(income, 0)) == 0
 
   if income > 0 { takes_at_most(rule.bands, rule.tax_rate(), 0, income) }
 }

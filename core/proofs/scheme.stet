@@ -50,10 +50,6 @@ proof fn has_the_same_rates(placed: [Placed], members: [Member], nodes: [Size]) 
 
   rates = members.map(member => member.tax_rate().units)
   some_are_at_most_all(nodes, rates)
-  prove every done in 0..=nodes.size {
-    placed[..done].sum(each => each.member.tax_rate().units)
-      == nodes[..done].sum(node => rates.get(node) else 0)
-  }
 }
 
 proof fn keeps_the_order(plan: Plan, scheme: Scheme, household: Household, role: Role) {
@@ -85,17 +81,4 @@ pub proof fn follows_its_needs(scheme: Scheme, member: Member) {
   require has_member(scheme, member)
   claim is_after(scheme.order(), member.name(), member.needs(:program))
   claim is_after(scheme.order(), member.name(), member.needs(:tax))
-
-  order = scheme.order()
-  at = scheme.placed.find_where(each => each.member == member) else 0
-  counts = scheme.placed[at].counts
-  prove order[at] == member.name()
-  prove every k, name in member.needs(:program) {
-    counts[k] < at and order[..at][counts[k]] == name
-  }
-
-  prove every k, name in member.needs(:tax) {
-    needed = counts[member.needs(:program).size + k]
-    needed < at and order[..at][needed] == name
-  }
 }

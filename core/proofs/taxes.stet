@@ -61,7 +61,6 @@ proof fn charges_rise_slowly(plan: Plan, low: Int, high: Int, count: Int) {
     at = count - 1
     charges_rise_slowly(plan, low, high, at)
     rates_are_bounded(plan, at)
-    rates_are_bounded(plan, count)
     if plan.entries[at].rule.is_tax() { charge_rises_slowly(plan, low, high, at) }
   }
 }
@@ -76,13 +75,10 @@ proof fn charge_rises_slowly(plan: Plan, low: Int, high: Int, at: Int) {
 
   (base, income) = (plan.base_at(entry, low), plan.income_at(high, at))
   counts_at_most_the_benefits(plan, high, at)
-  counted_are_at_most(plan, high, at, entry.counts.size)
-  pays_what_is_due(plan, high, at)
   takes_at_most(entry.rule.bands, entry.rule.tax_rate(), base, income)
-  prove entry.rule.tax_rate() * (income - base) <= entry.rule.tax_rate() * rise
 }
 
-pub proof fn unaided_charges_are_bounded(plan: Plan, earnings: Int, count: Int) {
+proof fn unaided_charges_are_bounded(plan: Plan, earnings: Int, count: Int) {
   require 0 <= count <= plan.entries.size, earnings >= 0
   claim plan.unaided_charges(earnings, count) <= rates_before(plan, count) * plan.own_at(earnings)
 
@@ -93,7 +89,6 @@ pub proof fn unaided_charges_are_bounded(plan: Plan, earnings: Int, count: Int) 
   if count > 0 {
     (at, entry) = (count - 1, plan.entries[count - 1])
     unaided_charges_are_bounded(plan, earnings, at)
-    rates_are_bounded(plan, count)
     if entry.rule.is_tax() { unaided_charge_is_bounded(plan, earnings, at) }
   }
 }
@@ -108,7 +103,6 @@ proof fn unaided_charge_is_bounded(plan: Plan, earnings: Int, at: Int) {
 
   takes_at_most_its_rate(entry.rule, plan.base_at(entry, earnings))
   counted_are_at_most(plan, earnings, at, entry.counts.size)
-  pays_what_is_due(plan, earnings, at)
   prove unaided <= taken(entry.rule.bands, plan.income_at(earnings, at))
 }
 
@@ -122,7 +116,6 @@ pub proof fn taxes_leave_a_tenth(plan: Plan, earnings: Int, count: Int) {
   charges_rise_slowly(plan, earnings, earnings, count)
   unaided_charges_are_bounded(plan, earnings, count)
   rates_are_bounded(plan, count)
-  prove rates_before(plan, count) * coming_in <= max_tax_rate * coming_in
 }
 
 // However many entries there are, they pay at most `max_cents` in all, and never leave less than
@@ -152,8 +145,6 @@ pub proof fn raises_are_kept(plan: Plan, low: Int, high: Int) {
   count = plan.entries.size
   charges_rise_slowly(plan, low, high, count)
   paid_is_benefits_less_charges(plan, high, count)
-  rates_are_bounded(plan, count)
-  prove kept * benefits_before(plan, high, count) >= 0
 }
 
 // So a raise of a billion makes up for any benefits that are lost on the way.
@@ -166,10 +157,4 @@ pub proof fn large_raises_pay(plan: Plan, low: Int, high: Int) {
   unaided_charges_are_bounded(plan, low, count)
   paid_is_benefits_less_charges(plan, low, count)
   rates_are_bounded(plan, count)
-  if plan.entries.any(entry => entry.rule.is_tax()) {
-    prove benefits_before(plan, low, count) <= max_taxed_benefits
-    prove (rate_scale - rates_before(plan, count)) * 100 * (high - low) >= 100_000 * (high - low)
-  } else {
-    prove rates_before(plan, count) == 0
-  }
 }

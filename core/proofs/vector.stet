@@ -31,9 +31,7 @@ proof fn spent_for_good(is_paying: [Bool], plan: Plan, earnings: Int, higher: In
 
 proof fn pays_nothing(is_paying: [Bool], plan: Plan, first: Int, at: Int) {
   require skips_only_spent(is_paying, plan, first), 0 <= at < is_paying.size, not is_paying[at]
-  claim every k in 0..lanes { plan.paid_at(first + k, at) == 0 } by {
-    counted_are_at_most(plan, first + k, at, plan.entries[at].counts.size)
-  }
+  claim every k in 0..lanes { plan.paid_at(first + k, at) == 0 }
 }
 
 // What the first `count` bands withdraw, in ten-thousandths of a cent.
@@ -168,9 +166,7 @@ proof fn splits_the_charge(rule: Rule, count: Int, cents: Int) {
   if count > 0 {
     splits_the_charge(rule, count - 1, cents)
     (inside, rate) = (rule.bands[count - 1].cents_inside(cents), rule.bands[count - 1].rate.units)
-    prove 99 * (max(covered(rule.bands, count - 1, cents), 0) + inside) <= most
     prove 0 <= inside * (rate / 100) <= 99 * inside and 0 <= inside * (rate % 100) <= 99 * inside
-    prove 100 * (inside * (rate / 100)) + inside * (rate % 100) == inside * rate
   }
 }
 
@@ -200,18 +196,14 @@ proof fn charges_exactly(
   inside = plain.bands[at].cents_inside(cents)
   splits_the_charge(plain, at, cents)
   subtracts_exactly(income, band.start, cents, plain.bands[at].start.units)
-  prove is_exactly(band.inside(income), inside)
   adds_a_product(band.inside(income), inside, rate / 100, percents, percents_of(plain, at, cents))
   adds_a_product(band.inside(income), inside, rate % 100, rest, rest_of(plain, at, cents))
-  prove income > band.start or inside == 0
 }
 
 proof fn adds_a_product(x: F64, a: Int, b: Int, sum: F64, before: Int) {
   require is_exactly(x, a), is_exactly(sum, before), 0 <= a <= endless, 0 <= b < 100
   require 0 <= before <= 100 * endless
   claim is_exactly(sum + whole_product(x, F64(b)), before + a * b)
-
-  prove 0 <= a * b <= 100 * endless
 
   multiplies_exactly(x, a, b, a * b)
   adds_exactly(sum, whole_product(x, F64(b)), before, a * b)
