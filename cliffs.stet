@@ -68,6 +68,7 @@ pub data Assessment { take_home: Money, payments: List<Payment>, charges: List<C
 // Works out what a household gets at one income, with no vector code.
 pub fn assess(scheme: Scheme, household: Household, earnings: Int) -> Assessment
     fails HouseholdError | EarningsError {
+  claim never panics
   claim terminates
   claim succeeds == (0 <= earnings <= max_earnings and scheme.accepts(household))
   claim if fails HouseholdError(problem) { schemes.is_true_refusal(problem, scheme, household) }
@@ -141,6 +142,7 @@ pub fn Survey.sudden_drops(self) -> List<Drop> { @drops.filter(drop => drop.is_s
 // Works out what a household gets at every whole income from `lowest` to `highest`, inclusive.
 pub fn survey(scheme: Scheme, household: Household, lowest: Int, highest: Int) -> Survey
     fails HouseholdError | EarningsError {
+  claim never panics
   claim terminates
   claim succeeds == (0 <= lowest <= highest <= max_earnings and scheme.accepts(household))
   claim if fails HouseholdError(problem) { schemes.is_true_refusal(problem, scheme, household) }
