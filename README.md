@@ -1,48 +1,65 @@
 # cliffs: will earning more help?
 
-A Stet package that works out a household's combined benefits at every whole income in a range, and
-finds each step where a raise would leave it worse off: how much is lost, which programs caused it,
-and the earnings needed to recover.
+A Stet package that works out a household's benefits and taxes at every whole income in a range, and
+finds each step where a raise would leave it worse off: how much is lost, which programs and taxes
+caused it, and the earnings needed to recover.
 
 Add it to a program with `stet add DIR portal/cliffs`, where DIR is this folder.
 
 ```stet
-import portal/cliffs { Household, Program, Scheme, Withdrawal }
+import portal/cliffs { Household, Program, Scheme, Tax, Threshold, Withdrawal }
 
 fn main() {
-  // Make the scheme once, and use it for every visitor.
-  scheme = Scheme.new([
-    Program {
-      name: "food",
-      amount: :by_size([3000, 5000, 7000]),
-      withdrawals: [Withdrawal { above: :flat(10_000), rate: 0.3 }],  // 0.3 is 30%.
-      counts: ["cash"],
-    },
-    Program { name: "cash", amount: :flat(4000), income_limit: :flat(15_000) },
-  ])
+  food = Program {
+    name: "food",
+    amount: :by_size([3000, 5000, 7000]),
+    withdrawals: [Withdrawal { above: :flat(10_000), rate: 0.3 }],  // 0.3 is 30%.
+    counts: ["cash"],
+    deducts: ["income tax"],
+  }
+
+  cash = Program { name: "cash", amount: :flat(4000), income_limit: :flat(15_000) }
+  tax = Tax {
+    name: "income tax",
+    thresholds: [
+      Threshold { above: :flat(10_000), rate: 0.2 },
+      Threshold { above: :flat(50_000), rate: 0.4 },
+    ],
+    counts_other_income: true,
+    counts: ["cash"],
+  }
+
+  // Make the scheme once, and use it for every visitor. With no taxes, leave out the second list.
+  scheme = Scheme.new([food, cash], [tax])
 
   survey = cliffs.survey(scheme, Household { adults: 1, children: 1 }, 0, 60_000)
   Console.print("Take-home at 12000 is {survey.take_home[12_000 - survey.lowest]}")
   for drop in survey.drops {
     Console.print("Earning over {drop.earnings} loses {drop.loss}, until {drop.lasting_recovery}")
-    for cause in drop.causes { Console.print("  {cause.program}: {cause.before} to {cause.after}") }
+    for change in drop.causes + drop.offsets {
+      verb = if change.reason is :tax { "charges" } else { "pays" }
+      Console.print("  {change.program} {verb} {change.before}, and then {change.after}")
+    }
   }
 }
 ```
 ```text
-Take-home at 12000 is 19200.00
-Earning over 15000 loses 2799.30, until 19000
-  cash: 4000.00 to 0.00
+Take-home at 12000 is 18360.00
+Earning over 15000 loses 2239.44, until 19000
+  cash pays 4000.00, and then 0.00
+  food pays 2840.00, and then 3799.76
+  income tax charges 1800.00, and then 1000.20
 ```
 
-demo/ is a fuller program, with six benefits. Build it with `stet build demo/main.stet -o tmp/demo`,
-and run `tmp/demo`.
+demo/ is a fuller program, with six benefits and a tax. Build it with
+`stet build demo/main.stet -o tmp/demo`, and run `tmp/demo`.
 
 ## Programs
 A program pays its `amount`, less its `withdrawals`, and nothing if its income is above its
 `income_limit`. A program's income is the earnings, the household's `other_income`, and the payments
-of the programs that it `counts`. Each withdrawal's rate applies from its threshold up to the next
-one's. All figures have to be for the same period, such as a year.
+of the programs that it `counts`, less the charges of the taxes that it `deducts`, down to zero at the
+least. Each withdrawal's rate applies from its threshold up to the next one's. All figures have to be
+for the same period, such as a year.
 
 An amount, a limit or a threshold is one of these:
 
@@ -53,20 +70,33 @@ An amount, a limit or a threshold is one of these:
 | `:by_size([4200, 5400, 6500])` | For one person, for two, and for three or more |
 | `:by_children([0, 4500, 7800])` | For no children, for one, and for two or more |
 
+## Taxes
+A tax has any number of `thresholds`, each a figure and a rate. A rate applies up to the next
+threshold, the later of two equal thresholds wins, and nothing is charged below the first. A tax's
+parts are added and then rounded down to the cent.
+
+It's charged on the earnings, on the household's `other_income` if `counts_other_income` is true, and
+on the payments of the programs that it `counts`. A tax can't count or deduct a tax.
+
 ## Calls
 | Call | What it does |
 |-|-|
-| `Scheme.new(programs)` | Puts the programs in order, which `order()` shows. It fails on a circle, or a name that's repeated or unknown. |
+| `Scheme.new(programs, taxes)` | Puts each program and tax after all that it counts or deducts, as `order()` shows. The taxes can be left out. |
 | `survey(scheme, household, lowest, highest)` | Returns the `take_home` curve, both ends included, and its `drops`. |
-| `assess(scheme, household, earnings)` | The plain calculation at one income, with each program's payment. |
+| `assess(scheme, household, earnings)` | The plain calculation at one income, with each program in `payments` and each tax in `charges`. |
 
-Take-home is earnings, other income and benefits, with no tax. A step is reported only if both of its
-ends are in the range, so **ranges that are meant to join have to share an end.** A cliff above 500 is
-in neither 0 to 500 nor 501 to 1,000, but it's in 500 to 1,000.
+Take-home is earnings, other income and benefits, less all taxes. A step is reported only if both of
+its ends are in the range, so **ranges that are meant to join have to share an end.** A cliff above 500
+is in neither 0 to 500 nor 501 to 1,000, but it's in 500 to 1,000.
 
-A `Drop` is a step from `earnings` to `earnings + 1`. It has its `loss`, its `causes`, any `offsets`
-(programs that pay more after it), and two recoveries. Withdrawals that add up to over 100% can make a
-drop of every step, and rounding can make one of a few cents at or just under 100%.
+A `Drop` is a step from `earnings` to `earnings + 1`. It has its `loss`, its `causes` (programs that
+pay less after it, and taxes that charge more), any `offsets` (the other way round), and two
+recoveries. Withdrawals and taxes that add up to over 100% can make a drop of every step, and rounding
+can make one of a few cents at or just under 100%.
+
+Each cause or offset is a `Change`, whose `reason` is `:income_limit`, `:withdrawal` or `:tax`. For a
+tax, `program` is its name, and `before` and `after` are its charges. Those and a `Charge`'s `amount`
+are each a `LargeAmount`, since a charge can be more than an `Amount` holds.
 
 `recovers_at` is the first income that gets back to the total before the drop. A later fall may go
 below that again, so `lasting_recovery` is the lowest income from which take-home never does. Neither
@@ -76,10 +106,33 @@ A drop `is_sudden()` if an income limit started or stopped a payment in it, or i
 or more. That's the household's loss, after the raise and any offsets. `sudden_drops()` returns just
 those drops.
 
-Money is exact to the cent, and rates to four places. Earnings, what each figure comes to, and the sum
-of a household's full amounts can each be up to 1,000,000,000, which keeps the vector code exact. Both
-`survey` and `assess` fail for more than that, for earnings below zero or a range that's backwards, for
-a household of nobody, and for thresholds that aren't in order.
+## Refusals
+`Scheme.new` fails with a `SchemeError`:
+
+| Case | When |
+|-|-|
+| `:duplicate_name` | Two programs share a name. |
+| `:tax_name_taken` | A tax has the name of a program or of another tax. |
+| `:unknown_program` | A program or a tax counts something that isn't a program, such as a tax. |
+| `:unknown_tax` | A program deducts something that isn't a tax, such as a program. |
+| `:counted_twice`, `:deducted_twice` | A list has the same name twice. |
+| `:circle` | Programs count each other in a circle. |
+| `:circle_with_tax` | Programs and taxes count or deduct each other in a circle. |
+| `:tax_rates_too_high` | The taxes' highest rates add up to over 90%, wherever they apply. The limit gives every drop a recovery. |
+
+`survey` and `assess` fail with a `HouseholdError` or an `EarningsError`:
+
+| Case | When |
+|-|-|
+| `:nobody` | The household has nobody in it. |
+| `:figure_too_large` | A program's or a tax's figure comes to over 1,000,000,000 for the household. |
+| `:withdrawals_out_of_order`, `:thresholds_out_of_order` | A program's thresholds, or a tax's, aren't in order for the household. |
+| `:benefits_too_large` | The household's full amounts add up to over 1,000,000,000. |
+| `:benefits_too_large_with_tax` | They add up to over 50,000,000, and the scheme has any tax. |
+| `:out_of_range`, `:backwards` | Earnings aren't from 0 to 1,000,000,000, or the range is backwards. |
+
+Money is exact to the cent, and rates to four places. The limits of 1,000,000,000 keep the vector code
+exact.
 
 The other limits are in the types: a count of people or a `Rate` can't be negative, an `Amount` such as
 `other_income` is from 0 to 1,000,000,000, and a `Table` can't be empty. **Your own code panics if it
@@ -97,12 +150,12 @@ fn household_of(adults: Int, children: Int, other_income: Money) -> Household? {
 ```
 
 ## Speed
-A survey cuts its range into stretches, in each of which every program stays on one straight piece of
-its rule. Payments that are fixed there, or move by whole cents, add up to a line. Vector code works
-out the rest, reusing their rounding where it repeats, and writes the total at every income. It also
-explains a run of drops, 32 at a time. Where stretches are too short to pay, as they are under a rate
-of over 1,000%, slower vector code works out every program at every income. It also takes any scheme
-of over 10,000 programs.
+A survey cuts its range into stretches, in each of which every program and tax stays on one straight
+piece of its rule. Payments that are fixed there, or move by whole cents, add up to a line. Vector code
+works out the rest, reusing their rounding where it repeats, and writes the total at every income. It
+also explains a run of drops, 32 at a time. Where stretches are too short to pay, as they are under a
+rate of over 1,000%, slower vector code works out every program at every income. It also takes any
+scheme of over 10,000 programs and taxes.
 
 These times are for one core of an Intel Xeon with AVX-512. With AVX2 they're up to a quarter longer.
 
@@ -115,10 +168,15 @@ These times are for one core of an Intel Xeon with AVX-512. With AVX2 they're up
 The plain calculation takes 0.6 ms and 7.6 ms for the last two curves alone. bench/unusual.stet times
 tiny ranges and awkward schemes.
 
+Give bench/portal.stet the arguments `5 taxed` to add two taxes, which four of its programs deduct. A
+survey with few drops then takes about 1.6 times as long, or up to 2.6 times for a range that ends at
+30,000. A drop takes about 1.4 times as long, since it has more causes. That scheme has twice as many
+drops, so the whole benchmark takes nearly three times as long.
+
 The search for a recovery past the range skips the stretches that stay too low, so with a dozen
-programs, one that's 700 million away takes about 2 ms. It still works out every income where stretches
-are short, or where rounding keeps take-home within cents of the old total. That can take seconds, if
-it goes on for hundreds of millions of incomes.
+programs, one that's 700 million away takes about 2 ms. The farthest that one tax can make takes 0.2
+ms. It still works out every income where stretches are short, or where rounding keeps take-home within
+cents of the old total. That can take seconds, if it goes on for hundreds of millions of incomes.
 
 The search for a lasting recovery goes backward, from the earnings that alone reach the old total. It
 skips a span where take-home is well above that total, follows a stretch that stays above it, or
@@ -136,26 +194,32 @@ These hold for every scheme, household and range. The claims are on `Scheme.new`
 `survey`, and in proved.stet, which states the main rules in terms of what the public calls return.
 
 **Schemes**
-- A scheme is accepted just if no two programs share a name, each counts only programs that exist and
-  none twice, and there's no circle. What a refusal says is true, so a circle that's named is real.
-- An accepted scheme has just the programs that it was given, each after those that it counts.
-  `order()` lists them that way, and `assess` lists its payments in the same order.
+- A scheme is accepted just if no two programs or taxes share a name, only programs are counted and
+  only taxes deducted, no list has a name twice, there's no circle, and the highest rates add up to
+  90% at most. What a refusal says is true, so a circle that's named is real.
+- An accepted scheme has just the programs and taxes that it was given, each after all that it counts
+  or deducts. `order()` lists them that way, and `assess` lists its payments and its charges in the
+  same order.
 
 **Households and earnings**
 - `assess` and `survey` accept a household, and earnings or a range, just if they meet the conditions
-  under "Calls". What a refusal says is true, including the program that it names.
-- `assess` pays what "Programs" says, using the household's figures and the final amounts of the
-  benefits that each program counts. No program pays below zero, above its full amount or over its
-  limit, or pays more because the income that it counts has risen.
+  under "Refusals". What a refusal says is true, including the program or tax that it names.
+- `assess` pays and charges what "Programs" and "Taxes" say, using the household's figures and the
+  final amounts of all that each counts or deducts. No program pays below zero, above its full amount
+  or over its limit, or pays more because the income that it counts has risen.
+- Take-home is the earnings, the other income and the payments, less the charges, to the cent.
+- No tax pays the household, and together they take at most 90% of its earnings, other income and
+  benefits.
 
 **Surveys**
 - **The curve equals `assess` at every income, to the cent.** That covers each way in which the vector
   code gets a total, with the rounding of its floats.
 - There's one drop for each step of the range that lowers take-home, with the right loss, in order.
   There are no others.
-- A drop's causes are exactly the programs that pay less, and there's at least one. Its offsets are
-  exactly those that pay more. Each is listed once, with the right amounts and reason, from the largest
-  change down and then by name.
+- A drop's causes are exactly the programs that pay less and the taxes that charge more, and there's at
+  least one. Its offsets are exactly those that go the other way. Each is listed once, with the right
+  amounts and reason, from the largest change down and then by name.
+- The sizes of a drop's causes, less those of its offsets, come to exactly its loss plus the raise.
 - `sudden_drops()` has exactly the drops that lose 10.00 or more, or in which a limit starts or stops
   a payment, in order.
 - A drop's `recovers_at` is the first income that gets back to the total before it, whether that's on
@@ -169,17 +233,17 @@ seconds the first time. A few guards still run, though they're proved never to f
 
 ### Where the proofs stop
 - They say nothing about time or memory. A wide range can still use up the memory.
-- The rules of payment are written out for the proofs in `Figure.cents_for`, `Rule.cents_due` and
+- The rules of payment and tax are written out for the proofs in `Figure.cents_for`, `Rule.cents_due` and
   `Plan.paid_at`. That those say what this page does is only tested, against a separate model.
 - They assume the claims of Stet's standard library, and that the compiler keeps the code's meaning.
 
 ## What's only tested
 - The wording of every failure.
-- A change's `size()`, which only subtracts two amounts that are proved.
 - That ordinary schemes get long stretches, and so a quick search for a far recovery. With stretches of
   one income, every proof would still hold.
 - That the search for a lasting recovery skips much. Each skip is proved right, but not that it's made.
 
-tests/ compares whole surveys of generated schemes with a slow, separate model. Three scripts run the
-real vector instructions: test/generated.stet compares long surveys with the plain calculation at
-every income, test/large.stet surveys 20 million incomes, and test/far.stet times far recoveries.
+tests/ compares whole surveys of generated schemes, with taxes and without, against a slow, separate
+model. Three scripts run the real vector instructions: test/generated.stet compares long surveys with
+the plain calculation at every income, test/large.stet surveys 20 million incomes, and test/far.stet
+times far recoveries.
