@@ -94,3 +94,21 @@ pub spec fn Member.full_amount(self, household: Household) -> Int {
 
   if self is :program(program) { program.amount.cents_for(household) } else { 0 }
 }
+
+// The claims on a scheme use the same methods as its code, so this says what those have to return.
+pub proof fn is_as_written(member: Member) {
+  claim match member {
+    :program(program) => member.role() is :program
+      and member.name() == program.name
+      and member.needs(:program) == program.counts
+      and member.needs(:tax) == program.deducts
+      and member.counts_other_income()
+      and member.tax_rate() == 0
+    :tax(tax) => member.role() is :tax
+      and member.name() == tax.name
+      and member.needs(:program) == tax.counts
+      and member.needs(:tax).is_empty()
+      and member.counts_other_income() == tax.counts_other_income
+      and member.tax_rate() == highest_rate(tax)
+  }
+}
