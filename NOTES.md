@@ -1,7 +1,10 @@
 # Notes
 
 ## Open questions about the spec
-None.
+- What should a program pay if its minimum is above its full amount for a household? The ticket for
+  minimums would have it pay the minimum, but rule 6 says never more than the full amount, and the
+  ticket doesn't lift that. So it pays the full amount, with nothing withdrawn, and the household
+  isn't refused. An amount of 0, as for a household with no children, pays 0 whatever the minimum.
 
 ## Rules that must always hold
 1. If earning one more would leave me with less, I'm told, and I'm never warned of a drop that isn't there.
@@ -22,6 +25,8 @@ None.
     it.
 11. A drop's causes, less its offsets, come to exactly its loss plus the raise.
 12. No tax pays me, and together they never take over 90% of what I have coming in.
+13. Withdrawals never take my payment below the program's minimum.
+14. If losing a minimum payment leaves me worse off, I'm told, and the program is named.
 
 ## Other rules
 - Take-home is earnings, other income and benefits, less all taxes.
@@ -36,6 +41,7 @@ None.
 - Either recovery may be above the highest earnings that `assess` accepts.
 - A visitor with a huge household mustn't be able to tie up a survey. "Speed" in README.md has the
   schemes that still fall short of this.
+- A minimum that's over 1,000,000,000 for a household is refused, even if the full amount is less.
 - A rate may be over 100%, so a rate of 30 that was meant as 30% isn't refused.
 - Two withdrawals, or two of a tax's rates, may have the same threshold, and the later one applies.
 - A tax's highest rate is the highest that it lists, even if an equal threshold overrides it for some
