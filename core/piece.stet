@@ -55,17 +55,18 @@ pub fn piece_at(rule: Rule, income: Income) -> Piece {
 
   straight = between_thresholds(rule.bands, income)
   (from, to, rate) = (straight.from, min(straight.to, limit), straight.rate)
-  left = rule.amount.units * rate_scale - rule.withdrawn(Money.units(from))
-  if left == 0 { return run_out(proof_only(rule), from) }
+  spare = rule.most_withdrawn() * rate_scale - rule.withdrawn(Money.units(from))
+  if spare == 0 { return at_minimum(rule, from) }
 
-  last_paid = if rate > 0 { from + left / rate } else { endless }
-  if income > last_paid {
-    proof runs_out_after(rule, straight, income, left, last_paid)
-    return run_out(proof_only(rule), last_paid + 1)
+  last_sloped = if rate > 0 { from + spare / rate } else { endless }
+  if income > last_sloped {
+    proof is_at_minimum_after(rule, straight, income, spare, last_sloped)
+    return at_minimum(rule, last_sloped + 1)
   }
 
-  piece = Piece { from, to: min(to, last_paid), rate, left: left + rate_scale - 1 }
-  proof follows_the_rule(rule, straight, income, left, piece)
+  left = rule.kept().units * rate_scale + spare + rate_scale - 1
+  piece = Piece { from, to: min(to, last_sloped), rate, left }
+  proof follows_the_rule(rule, straight, income, spare, piece)
   piece
 }
 
@@ -91,6 +92,16 @@ inline fn run_out(rule: ProofOnly<Rule>, from: Income) -> Piece {
   claim result.from == from and result.to == endless and result.is_part_of(rule)
 
   Piece { from, to: endless }
+}
+
+// The withdrawals have taken all that they can by `from`, so only the limit can change the payment.
+inline fn at_minimum(rule: Rule, from: Income) -> Piece {
+  proved require not rule.is_tax(), taken(rule.bands, from) >= rule.most_withdrawn() * rate_scale
+  claim result.from == from and result.to >= (rule.limit?.units else endless)
+  claim result.is_part_of(rule)
+
+  if rule.kept() == 0 { return run_out(proof_only(rule), from) }
+  Piece { from, to: rule.limit?.units else endless, left: rule.kept().units * rate_scale }
 }
 
 // Incomes with no threshold between them. Each cent of them is withdrawn at `rate`.

@@ -14,6 +14,17 @@ test "a piece ends at each threshold, at the limit, and where nothing is left" {
   expect piece_at(limited, 15_001) == Piece { from: 15_001, to: endless }
 }
 
+test "a minimum is one piece, past any later thresholds and up to the limit" {
+  bands = [Band { start: 100, end: 200, rate: 0.5 }, Band { start: 200, end: none, rate: 0.3 }]
+  rule = Rule { amount: 80, minimum: 60, bands }
+  expect piece_at(rule, 14_000) == Piece { from: 10_000, to: 14_000, rate: 5000, left: 80_009_999 }
+  expect piece_at(rule, 14_001) == Piece { from: 14_001, to: endless, left: 60_000_000 }
+
+  limited = Rule { ..rule, limit: 900 }
+  expect piece_at(limited, 14_001) == Piece { from: 14_001, to: 90_000, left: 60_000_000 }
+  expect piece_at(limited, 90_001) == Piece { from: 90_001, to: endless }
+}
+
 test "the steepest rate leaves a piece of one income" {
   band = Band { start: 7, end: none, rate: Rate.units(Int.max_value()) }
   rule = Rule { amount: 1_000_000_000, bands: [band] }

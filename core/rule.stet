@@ -13,6 +13,7 @@ pub type Kind = program | tax(TaxRate)
 // A program's or a tax's terms, with its figures worked out for a household.
 pub data Rule {
   amount: Amount,
+  minimum: Amount = 0,
   limit: Amount? = none,
   bands: List<Band> = [],
   kind: Kind = :program,
@@ -24,9 +25,12 @@ pub inline fn Rule.tax_rate(self) -> TaxRate {
   if @kind is :tax(rate) { rate } else { 0 }
 }
 
+// What a program's withdrawals always leave. Even a minimum doesn't raise the full amount.
+pub inline fn Rule.kept(self) -> Amount { min(@minimum, @amount) }
+
 // The most that the bands can take, in cents. A tax gets there only on `max_taxed_income`.
 pub inline fn Rule.most_withdrawn(self) -> Int {
-  if @kind is :tax(rate) { max_taxed_income / rate_scale * rate } else { @amount.units }
+  if @kind is :tax(rate) { max_taxed_income / rate_scale * rate } else { (@amount - @kept()).units }
 }
 
 pub fn Rule.is_over_limit(self, income: Money) -> Bool { @limit is some(limit) and income > limit }
@@ -45,6 +49,9 @@ pub fn Rule.payment(self, income: Money) -> Paid {
   claim if not @is_over_limit(income) and @bands.all(band => income <= band.start) {
     result == @amount
   }
+
+  // Within the limit, a payment is only below the minimum if nothing was withdrawn from it.
+  claim if not @is_tax() and not @is_over_limit(income) { result >= @minimum or result == @amount }
 
   proof takes_no_more_than_most(self, income.units)
   if @is_over_limit(income) { return 0 }
@@ -76,7 +83,7 @@ pub spec fn Rule.cents_due(self, income: Int) -> Int {
 
   if @is_tax() { return -(taken(@bands, income) / 10_000) }
   if @limit is some(limit) and income > limit.units { return 0 }
-  max(@amount.units - taken(@bands, income) / 10_000, 0)
+  max(@amount.units - taken(@bands, income) / 10_000, min(@minimum.units, @amount.units))
 }
 
 pub spec fn taken(bands: [Band], income: Int) -> Int {

@@ -47,3 +47,16 @@ test "an income below zero is paid as no income is" {
   rule = Rule { amount: 500, limit: 0, bands: [from(0, 0.25)] }
   expect rule.payment(each(-3_000_000_000, -0.01, 0)) == 500
 }
+
+test "withdrawals stop at the minimum, which is paid up to the limit" {
+  rule = Rule { amount: 500, minimum: 100.01, limit: 9000, bands: [from(1000, 0.25)] }
+  expect rule.payment(1000) == 500 and rule.payment(2599.95) == 100.02
+  expect rule.payment(each(2599.96, 2600, 9000)) == 100.01
+  expect rule.payment(9000.01) == 0
+}
+
+test "a minimum doesn't raise the full amount" {
+  amount: Amount = each(0, 499.99, 500)
+  rule = Rule { amount, minimum: 500, bands: [from(1000, 0.25)] }
+  expect rule.payment(each(0, 1001, 1_000_000_000)) == amount
+}

@@ -29,6 +29,12 @@ pub fn any_plan_around(earnings: Earnings, size: Size, may_tax: Bool = false) ->
       entry.rule.limit = Amount.of(Money.units(income + Sim.below(3200)))
     }
 
+    // A minimum may be just under the amount, so that it's reached, or above it.
+    if Sim.below(3) == 0 {
+      below = entry.rule.amount - Money.units(any_up_to(entry.rule.amount.units))
+      entry.rule.minimum = sim.one_of([below, Money.units(any_up_to(largest))])
+    }
+
     for _ in 0..Sim.below(4) {
       start = Amount.of(Money.units(income + 1600 - any_up_to(income))) else continue
       end = Amount.of(start + Money.units(any_up_to(100_000_000_000)))

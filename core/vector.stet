@@ -25,7 +25,8 @@ const endless = 1_000_000_000_000
 
 pub type Row = [F64; lanes]
 
-// The rate is in ten-thousandths, and `full` is the amount in ten-thousandths of a cent.
+// The rate is in ten-thousandths, and `full` is the most that can be withdrawn, in ten-thousandths
+// of a cent.
 type FloatBand { start: F64, width: F64, rate: F64 }
 type FloatRule { amount: F64, full: F64, limit: F64, bands: List<FloatBand> }
 
@@ -55,7 +56,7 @@ fn to_floats(rule: Rule) -> FloatRule {
 
   FloatRule {
     amount: to_float(rule.amount.units),
-    full: to_float(rule.amount.units * rate_scale),
+    full: to_float((rule.amount - rule.kept()).units * rate_scale),
     limit: to_float(rule.limit?.units else endless),
     bands: rule.bands.map(band => FloatBand {
       start: to_float(band.start.units),

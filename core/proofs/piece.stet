@@ -36,22 +36,22 @@ proof fn takes_evenly(bands: [Band], income: Int, from: Int, to: Int, at: Int) {
   }
 }
 
-proof fn runs_out_after(rule: Rule, straight: Straight, income: Int, left: Int, last_paid: Int) {
+proof fn is_at_minimum_after(rule: Rule, straight: Straight, income: Int, spare: Int, last: Int) {
   require not rule.is_tax(), straight.is_part_of(rule.bands, income), straight.rate > 0
-  require 0 < left == rule.amount.units * rate_scale - taken(rule.bands, straight.from)
-  require last_paid == straight.from + left / straight.rate, last_paid < straight.to
-  claim rule.cents_due(last_paid + 1) == 0
+  require 0 < spare == rule.most_withdrawn() * rate_scale - taken(rule.bands, straight.from)
+  require last == straight.from + spare / straight.rate, last < straight.to
+  claim taken(rule.bands, last + 1) >= rule.most_withdrawn() * rate_scale
 
-  takes_evenly(rule.bands, income, straight.from, straight.to, last_paid + 1)
+  takes_evenly(rule.bands, income, straight.from, straight.to, last + 1)
 }
 
-proof fn follows_the_rule(rule: Rule, straight: Straight, income: Int, left: Int, piece: Piece) {
+proof fn follows_the_rule(rule: Rule, straight: Straight, income: Int, spare: Int, piece: Piece) {
   require not rule.is_tax(), straight.is_part_of(rule.bands, income)
-  require 0 < left == rule.amount.units * rate_scale - taken(rule.bands, straight.from)
+  require 0 < spare == rule.most_withdrawn() * rate_scale - taken(rule.bands, straight.from)
   require piece.from == straight.from, piece.rate == straight.rate
-  require piece.left == left + rate_scale - 1
+  require piece.left == rule.kept().units * rate_scale + spare + rate_scale - 1
   require piece.to <= straight.to, piece.to <= (rule.limit?.units else endless)
-  require piece.rate == 0 or piece.to <= piece.from + left / piece.rate
+  require piece.rate == 0 or piece.to <= piece.from + spare / piece.rate
   claim piece.is_part_of(rule)
 
   prove every at in piece.from..=piece.to { piece.pays_as(rule, at) } by {

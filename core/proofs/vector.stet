@@ -2,7 +2,7 @@ part of vector
 
 spec fn FloatRule.is_made_from(self, rule: Rule) -> Bool {
   is_exactly(@amount, rule.amount.units)
-    and is_exactly(@full, rule.amount.units * rate_scale)
+    and is_exactly(@full, (rule.amount - rule.kept()).units * rate_scale)
     and is_exactly(@limit, rule.limit?.units else endless)
     and @bands.size == rule.bands.size
     and every at, band in @bands {
@@ -38,7 +38,7 @@ proof fn pays_nothing(is_paying: [Bool], plan: Plan, first: Int, at: Int) {
 spec fn withdrawn_by(rule: Rule, count: Int, income: Int) -> Int {
   require 0 <= count <= rule.bands.size
 
-  min(taken(rule.bands[..count], income), rule.amount.units * rate_scale)
+  min(taken(rule.bands[..count], income), (rule.amount - rule.kept()).units * rate_scale)
 }
 
 proof fn withdraws_exactly(
@@ -72,13 +72,13 @@ proof fn withdraws_exactly(
     rule.full,
     before,
     inside * rate,
-    plain.amount.units * rate_scale,
+    (plain.amount - plain.kept()).units * rate_scale,
   )
 }
 
 const largest_full = max_cents * rate_scale
 
-// A larger product may be inexact, but then the whole amount is withdrawn anyway.
+// A larger product may be inexact, but then all that can be is withdrawn anyway.
 spec fn is_exact_or_too_much(x: F64, parts: Int) -> Bool {
   if parts <= largest_full { is_exactly(x, parts) } else { 1e15 <= x <= 1e40 }
 }
