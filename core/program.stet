@@ -8,7 +8,7 @@ pub data Household { adults: Size = 1, children: Size = 0, other_income: Amount 
 
 pub fn Household.size(self) -> Int { @adults + @children }
 
-// An amount, a limit or a threshold, which may depend on who is in the household.
+// An amount, a minimum, a limit or a threshold, which may depend on who is in the household.
 pub type Figure =
   | flat(Amount)
   | per_person(PerPerson)
@@ -27,6 +27,8 @@ pub data Program {
   name: Text,
   // What it pays before any withdrawal.
   amount: Figure,
+  // Withdrawals stop here. If it's above `amount`, that's paid, with nothing withdrawn.
+  minimum: Figure? = none,
   // The highest income at which it pays anything.
   income_limit: Figure? = none,
   // These go from the lowest threshold to the highest.
@@ -75,6 +77,7 @@ pub fn rule_for(program: Program, household: Household) -> Rule fails HouseholdE
 
   var rule = Rule { amount: amount_for(program.amount, household, program.name) }
   if program.income_limit is some(limit) { rule.limit = amount_for(limit, household, program.name) }
+  if program.minimum is some(least) { rule.minimum = amount_for(least, household, program.name) }
   rule.bands = bands_for(program.withdrawals, household, program.name)
   rule
 }
@@ -147,9 +150,14 @@ spec fn cents_or_last(table: [Amount], at: Int) -> Int {
   table.get(at)?.units else table.last()?.units else 0
 }
 
+pub spec fn Program.minimum_for(self, household: Household) -> Int {
+  if @minimum is some(minimum) { minimum.cents_for(household) } else { 0 }
+}
+
 // Whether the program's figures are within the limit for this household, and its thresholds rise.
 pub spec fn Program.suits(self, household: Household) -> Bool {
   @amount.cents_for(household) <= max_cents
+    and @minimum_for(household) <= max_cents
     and (if @income_limit is some(limit) { limit.cents_for(household) <= max_cents })
     and are_rising(@withdrawals, household)
 }
@@ -184,6 +192,7 @@ pub spec fn has_large_threshold(withdrawals: [Withdrawal], household: Household)
 
 spec fn has_large_figure(program: Program, household: Household) -> Bool {
   program.amount.cents_for(household) > max_cents
+    or program.minimum_for(household) > max_cents
     or (program.income_limit is some(limit) and limit.cents_for(household) > max_cents)
     or has_large_threshold(program.withdrawals, household)
 }
@@ -196,6 +205,7 @@ pub spec fn is_rule_for(rule: Rule, program: Program, household: Household) -> B
 
 spec fn has_figures_of(rule: Rule, program: Program, household: Household) -> Bool {
   rule.amount.units == program.amount.cents_for(household)
+    and rule.minimum.units == program.minimum_for(household)
     and if program.income_limit is some(limit) {
       rule.limit is some(amount) and amount.units == limit.cents_for(household)
     } else {

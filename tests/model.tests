@@ -47,7 +47,15 @@ pub fn Model.payment(self, name: Str, earnings: Int) -> Int {
     }
   }
 
-  max(0, (@cents(program.amount) * 10_000 - withdrawn).ceil_div(10_000))
+  full = @cents(program.amount)
+  left = max(0, (full * 10_000 - withdrawn).ceil_div(10_000))
+
+  // The minimum is paid instead of anything less, but nobody gets more than the full amount.
+  if program.minimum is some(minimum) and left < @cents(minimum) {
+    return min(@cents(minimum), full)
+  }
+
+  left
 }
 
 pub fn Model.charge(self, name: Str, earnings: Int) -> Int {

@@ -37,7 +37,8 @@ fn any_program(name: Str, counts: List<Text>) -> Program {
   }
 
   income_limit = if Sim.below(3) == 0 { none } else { some(any_figure(150)) }
-  Program { name, amount: any_figure(80), income_limit, withdrawals, counts }
+  minimum = if Sim.below(3) == 0 { some(any_figure(40)) } else { none }
+  Program { name, amount: any_figure(80), minimum, income_limit, withdrawals, counts }
 }
 
 fn any_tax(name: Str, counts: List<Text>, most_rate: Int) -> Tax {
