@@ -1,6 +1,7 @@
 // Times a portal's stream of visitors: a survey from 0 to 150,000 for each of 10,000 households.
-// The first argument is how many times to go through them, and a second one of "taxed" adds two
-// taxes. Standard output has a checksum of all that was read, so that two builds can be compared.
+// The first argument is how many times to go through them. After it, "taxed" adds two taxes, and
+// "minimums" gives nine programs a minimum. Standard output has a checksum of all that was read, so
+// that two builds can be compared.
 import cliffs { Household, Money, Scheme, Survey }
 import random
 import ./portal_programs
@@ -29,10 +30,22 @@ fn checksum(survey: Survey) -> Int {
   sum
 }
 
+fn has_word(word: Str) -> Bool { Env.args().any(arg => arg == word) }
+
 fn main() {
   rounds = Env.args().first()?.to_int() else 5
-  is_taxed = Env.args().get(1) is some(word) and word == "taxed"
-  scheme = if is_taxed { portal_programs.taxed_scheme() } else { Scheme.new(portal_programs.all()) }
+  programs = if has_word("minimums") {
+    portal_programs.with_minimums()
+  } else {
+    portal_programs.all()
+  }
+
+  scheme = if has_word("taxed") {
+    portal_programs.taxed_scheme(programs)
+  } else {
+    Scheme.new(programs)
+  }
+
   households = visitors()
 
   var sum = 0, drops = 0, steep = 0

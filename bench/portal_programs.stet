@@ -90,9 +90,19 @@ pub fn all() -> List<Program> {
   ]
 }
 
-// The same programs with two taxes. One counts other income and a benefit, and four programs deduct
+// The same programs, with a minimum on each that's withdrawn. Two of those have no limit.
+pub fn with_minimums() -> List<Program> {
+  var programs = all()
+  for edit program in programs {
+    if not program.withdrawals.is_empty() { program.minimum = :by_size([276, 276, 120.5]) }
+  }
+
+  programs
+}
+
+// Adds two taxes to either list. One counts other income and a benefit, and four programs deduct
 // both.
-pub fn taxed_scheme() -> Scheme {
+pub fn taxed_scheme(take programs: List<Program>) -> Scheme {
   payroll = Tax { name: "Payroll tax", thresholds: [above(0, 0.0765), above(140_000, 0.0145)] }
   income = Tax {
     name: "Income tax",
@@ -107,7 +117,6 @@ pub fn taxed_scheme() -> Scheme {
     counts: ["Cash support"],
   }
 
-  var programs = all()
   for edit program in programs {
     if program.name is "Food support" | "Housing aid" | "Childcare" | "Local tax relief" {
       program.deducts = [payroll.name, income.name]

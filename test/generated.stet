@@ -132,6 +132,10 @@ fn any_programs(edit rng: Rng, lowest: Int) -> List<Program> {
       program.income_limit = :flat(Money(lowest) + Money.units(rng.below(3_000_000)))
     }
 
+    if rng.below(3) == 0 {
+      program.minimum = :flat(Money.units(rng.below(10.pow(2 + rng.below(5)))))
+    }
+
     programs.push(program)
   }
 
@@ -183,10 +187,15 @@ fn main() {
   steep = compare(portal, Household { adults: 2, children: 4, other_income: 1234.56 }, 0, 150_000)
   if steep < 1000 { panic("this household should meet a long run of drops") }
 
-  taxed = portal_programs.taxed_scheme()
+  taxed = portal_programs.taxed_scheme(portal_programs.all())
   if compare(taxed, Household { adults: 2, children: 3, other_income: 1234.56 }, 0, 150_000)
       < 1000 {
     panic("this household should meet a long run of drops, with taxes")
+  }
+
+  minimums = portal_programs.with_minimums()
+  for scheme in [Scheme.new(minimums), portal_programs.taxed_scheme(minimums)] {
+    _ = compare(scheme, Household { children: 1, other_income: 1234.56 }, 0, 150_000)
   }
 
   // One is just inside the limits of a stretch, and the other is just past them.
