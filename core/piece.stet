@@ -27,9 +27,6 @@ pub fn Piece.left_at(self, income: Income) -> Left {
   @left - @rate * (income - @from)
 }
 
-// Whether nothing is paid here or at any higher income.
-pub fn Piece.has_run_out(self) -> Bool { @left == 0 and @to == endless }
-
 // The piece pays what the rule does, at every income that it holds. If it slopes, none of them is
 // over the limit.
 pub spec fn Piece.is_part_of(self, rule: Rule) -> Bool {

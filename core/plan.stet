@@ -26,9 +26,9 @@ pub data Entry {
   deducts: Bool = false,
 }
 
-// Whether it's a program whose income is never below the household's own. Once such a program has
-// run out at that income, it can never pay again.
-pub inline fn Entry.can_be_spent(self) -> Bool { not @deducts and not @rule.is_tax() }
+// Whether it's a program whose income is never below the household's own. If such a program pays
+// the same on that income as on the most that it could count, it needn't be worked out.
+pub inline fn Entry.can_settle(self) -> Bool { not @deducts and not @rule.is_tax() }
 
 // A household's programs and taxes. The vector code and `Earnings` rely on what's claimed of them
 // here.
@@ -108,6 +108,23 @@ pub fn Plan.counted_income(self, entry: Entry, earnings: Earnings, paid: [Paid])
   for counted in entry.counts { income += paid[counted] }
 
   income
+}
+
+// The full amounts of the programs that the entry at `at` counts, in cents.
+pub inline fn Plan.most_benefits_counted(self, at: Size) -> Int {
+  proved require at < @entries.size
+  claim result == amounts_counted(self, at, @entries[at].counts.size)
+  claim 0 <= result <= max_cents
+
+  var most = 0
+  for done, counted in @entries[at].counts {
+    invariant 0 <= most <= max_cents and most == amounts_counted(self, at, done)
+
+    proof counted_limits_are_bounded(self, at, done + 1)
+    most += @entries[counted].rule.amount.units
+  }
+
+  most
 }
 
 // Adding these payments up, in order, can't overflow.

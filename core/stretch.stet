@@ -11,8 +11,8 @@ import ./motion {
 }
 import ./piece { Income, Piece, endless, piece_at }
 import ./plan {
-  Earnings, Plan, benefits_are_bounded, counted_are_bounded, farthest, paid_is_bounded,
-  totals_are_bounded,
+  Earnings, Plan, amounts_counted, benefits_are_bounded, counted_are_at_most, counted_are_bounded,
+  farthest, paid_is_bounded, totals_are_bounded,
 }
 
 // With more, what they lose might add up to more than a float holds exactly.
@@ -310,9 +310,9 @@ inline fn Walker.follow(edit self, plan: Plan, at: Size) {
   claim @stretch.earnings == old @stretch.earnings and @stretch.size <= old @stretch.size
 
   earnings = @stretch.earnings
-  if is_spent(@pieces[at], plan, earnings) and plan.entries[at].can_be_spent() {
-    proof pays_nothing(plan, earnings, @stretch.size, at, @pieces[at])
-    @add_fixed(proof_only(at), 0)
+  if is_settled(@pieces[at], plan, earnings, @stretch.size, at) {
+    proof pays_the_same(plan, earnings, @stretch.size, at, @pieces[at])
+    @add_fixed(proof_only(at), @pieces[at].left.floor_div(rate_scale))
     return
   }
 
@@ -351,10 +351,14 @@ inline fn Walker.follow(edit self, plan: Plan, at: Size) {
   }
 }
 
-// Counted benefits only add to the household's own income, so a program that has run out at that
-// can never pay again, unless it deducts a tax.
-inline fn is_spent(piece: Piece, plan: Plan, earnings: Earnings) -> Bool {
-  piece.has_run_out() and plan.own_income(earnings).units >= piece.from
+// Whether a program stays on a flat piece for `size` incomes, whatever those that it counts pay.
+// That's usually so once it has run out, or is down to its minimum.
+inline fn is_settled(piece: Piece, plan: Plan, earnings: Earnings, size: Length, at: Size) -> Bool {
+  proved require at < plan.entries.size
+
+  own = plan.own_income(earnings).units
+  if piece.rate > 0 or own < piece.from or not plan.entries[at].can_settle() { return false }
+  piece.to == endless or own + 100 * (size - 1) + plan.most_benefits_counted(at) <= piece.to
 }
 
 // Also pushes a link to each term that the program counts.

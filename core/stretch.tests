@@ -1,4 +1,4 @@
-import ./money { Paid }
+import ./money { Amount, Paid }
 import ./plan { Entry }
 import ./rule { Rule }
 import ./samples { deducting, taxed, withdrawn }
@@ -45,7 +45,7 @@ test "a stretch has a longest length, and is one income where a withdrawal is to
   expect stretch_at(Plan.new(0, [withdrawn(1_000_000_000, 10.0001)]), 1, 1_000_000).size == 1
 }
 
-test "a program is dropped only once it can never pay again" {
+test "a program is settled only once what it counts can't change its payment" {
   // Until cash ends, it keeps topup, which counts it, at nothing.
   cash = Entry { name: "cash", counts: [], rule: Rule { amount: 9000, limit: 4000 } }
   topup = Entry { name: "topup", counts: [0], rule: Rule { amount: 70, limit: 8000 } }
@@ -53,10 +53,25 @@ test "a program is dropped only once it can never pay again" {
   var walker = Walker.new(plan), live = List<List<Int>>()
   for earnings in [0, 4001, 8001] {
     walker.move_to(plan, earnings, 5000)
-    live.push([0, 1].filter(at => not is_spent(walker.pieces[at], plan, earnings)))
+    live.push([0, 1].filter(at => not is_settled(walker.pieces[at], plan, earnings, 5000, at)))
   }
 
   expect live == [[0, 1], [1], []]
+}
+
+test "a program at its minimum is settled, unless what it counts could take it over its limit" {
+  var food = withdrawn(900, 0.5, [0])
+  food.rule.minimum = 276
+  (limit, settles): (Amount?, Bool) = each((none, true), (7399, true), (7398.99, false))
+  food.rule.limit = limit
+  plan = Plan.new(0, [withdrawn(400, 0), food])
+  var walker = Walker.new(plan)
+  walker.move_to(plan, 2000, 5000)
+  expect is_settled(walker.pieces[1], plan, 2000, 5000, 1) == settles
+
+  walker.move_to(plan, 2000, 5000)
+  expect walker.stretch.total == 267_600
+    and walker.stretch.size == if settles { 5000 } else { 4999 }
 }
 
 test "every program follows its stretch to the end, at every scale" (size: u8) {

@@ -48,7 +48,7 @@ fn still_paying(plan: Plan, earnings: Earnings) -> List<Bool> {
   claim skips_only_spent(result, plan, earnings)
 
   own_income = plan.own_income(earnings)
-  plan.entries.map(entry => not entry.can_be_spent() or entry.rule.payment(own_income) > 0)
+  plan.entries.map(entry => not entry.can_settle() or entry.rule.payment(own_income) > 0)
 }
 
 fn to_floats(rule: Rule) -> FloatRule {

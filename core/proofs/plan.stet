@@ -74,6 +74,12 @@ proof fn counted_limits_are_bounded(plan: Plan, at: Int, count: Int) {
   some_are_at_most_all(counts, rates)
 }
 
+pub spec fn amounts_counted(plan: Plan, at: Int, count: Int) -> Int {
+  require 0 <= at < plan.entries.size, 0 <= count <= plan.entries[at].counts.size
+
+  plan.entries[at].counts[..count].sum(counted => amount_of(plan, counted))
+}
+
 spec fn amount_of(plan: Plan, at: Int) -> Int {
   if 0 <= at < plan.entries.size { plan.entries[at].rule.amount.units } else { 0 }
 }
@@ -125,8 +131,9 @@ pub proof fn paid_is_bounded(plan: Plan, earnings: Int, at: Int) {
   takes_no_more_than_most(plan.entries[at].rule, plan.income_at(earnings, at))
 }
 
-proof fn counted_are_at_most(plan: Plan, earnings: Int, at: Int, count: Int) {
+pub proof fn counted_are_at_most(plan: Plan, earnings: Int, at: Int, count: Int) {
   require 0 <= at < plan.entries.size, 0 <= count <= plan.entries[at].counts.size
+  claim plan.counted_before(earnings, at, count) <= amounts_counted(plan, at, count)
   claim plan.counted_before(earnings, at, count) <= most_counted(plan.entries[at])
   claim plan.entries[at].deducts or plan.counted_before(earnings, at, count) >= 0
 

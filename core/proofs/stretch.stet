@@ -102,13 +102,16 @@ proof fn pays_by_piece(plan: Plan, earnings: Int, at: Int, piece: Piece) {
   claim piece.rate == 0 or income <= (plan.entries[at].rule.limit?.units else endless)
 }
 
-proof fn pays_nothing(plan: Plan, earnings: Earnings, size: Length, at: Int, piece: Piece) {
+proof fn pays_the_same(plan: Plan, earnings: Earnings, size: Length, at: Size, piece: Piece) {
   require 0 <= at < plan.entries.size, piece.is_part_of(plan.entries[at].rule)
-  require is_spent(piece, plan, earnings), plan.entries[at].can_be_spent()
-  claim plan.paid_at(earnings, at) == 0 and stays_fixed(plan, earnings, size, at)
+  require is_settled(piece, plan, earnings, size, at)
 
-  prove every n in 0..size { plan.paid_at(earnings + n, at) == 0 } by {
-    counted_are_bounded(plan, earnings + n, at, plan.entries[at].counts.size)
+  spec paid = piece.left.floor_div(rate_scale)
+  claim plan.paid_at(earnings, at) == paid and stays_fixed(plan, earnings, size, at)
+
+  prove every n in 0..size { plan.paid_at(earnings + n, at) == paid } by {
+    counted_are_at_most(plan, earnings + n, at, plan.entries[at].counts.size)
+    pays_by_piece(plan, earnings + n, at, piece)
   }
 }
 

@@ -20,7 +20,7 @@ spec fn is_paid(row: Row, plan: Plan, first: Int, at: Int) -> Bool {
 
 spec fn skips_only_spent(is_paying: [Bool], plan: Plan, earnings: Int) -> Bool {
   is_paying.size == plan.entries.size and every at, entry in plan.entries {
-    is_paying[at] or (entry.can_be_spent() and entry.rule.cents_due(plan.own_at(earnings)) == 0)
+    is_paying[at] or (entry.can_settle() and entry.rule.cents_due(plan.own_at(earnings)) == 0)
   }
 }
 
