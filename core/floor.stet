@@ -7,7 +7,7 @@ import ./motion { longest }
 import ./piece { Income, Piece, piece_at }
 import ./plan { Earnings, Plan, any_counted_are_bounded, are_in_bounds, counts_what_was_paid }
 import ./recovery { latest }
-import ./rule { Rule }
+import ./rule { Rule, due_is_between }
 import ./stretch { Walker, most_programs }
 
 // Rates are decimals, so rounding repeats after a number of incomes that divides a power of ten.

@@ -9,15 +9,18 @@ import masks
 import ./exact {
   adds_exactly, converts_exactly, floors_exactly, is_exactly, subtracts_exactly, to_float, to_money,
 }
-import ./money { Money, max_cents, max_taxed_income, rate_scale }
-import ./plan { Earnings, Plan, benefits_are_bounded, counted_are_bounded }
-import ./rule { Band, Rule, covered, taken }
+import ./money { Amount, Money, max_cents, max_taxed_income, rate_scale }
+import ./plan {
+  Earnings, Plan, amounts_counted, benefits_are_bounded, counted_are_at_most, counted_are_bounded,
+  pays_what_is_due,
+}
+import ./rule { Band, Rule, covered, due_is_between, taken }
 
 // A program's steps each wait for the last, so it takes several vectors to keep the processor busy.
 // This was faster than 8, 16 or 128.
 pub const lanes = 32
 
-// How many incomes are worked out between looks for programs that have run out.
+// How many incomes are worked out between looks for programs whose payments have settled.
 const block = 4096
 
 // Above any income, in cents. It stands for a missing end or limit.
@@ -42,13 +45,28 @@ pub fn fill_curve(plan: Plan, lowest: Earnings, edit totals: [Money]) {
   }
 }
 
-// Whether each entry may pay something at these earnings or higher ones. The rest can be skipped,
-// since counted benefits only add to income, and more income never pays more.
-fn still_paying(plan: Plan, earnings: Earnings) -> List<Bool> {
-  claim skips_only_spent(result, plan, earnings)
+// What each entry pays at `size` incomes from `lowest` up, if that's surely the same at them all.
+fn settled_payments(plan: Plan, lowest: Earnings, size: Size) -> List<Amount?> {
+  require size <= block + lanes
+  claim are_settled(result, plan, lowest, lowest + size)
 
-  own_income = plan.own_income(earnings)
-  plan.entries.map(entry => not entry.can_settle() or entry.rule.payment(own_income) > 0)
+  List.filled_by(plan.entries.size, at => settled_payment(plan, lowest, size, at))
+}
+
+// Counted benefits only add to income, and more income never pays more.
+inline fn settled_payment(plan: Plan, lowest: Earnings, size: Size, at: Size) -> Amount? {
+  proved require size <= block + lanes, at < plan.entries.size
+  claim if result is some(amount) { is_settled(amount, plan, lowest, lowest + size, at) }
+
+  entry = plan.entries[at]
+  if not entry.can_settle() { return none }
+  least = plan.own_income(lowest)
+  paid: Amount = entry.rule.payment(least)
+  proof pays_between(plan, lowest, size, at)
+  if paid == 0 { return paid }
+
+  most = least + Money.units(100 * size + plan.most_benefits_counted(at))
+  if entry.rule.payment(most) == paid { paid } else { none }
 }
 
 fn to_floats(rule: Rule) -> FloatRule {
@@ -70,14 +88,15 @@ fn width_of(band: Band) -> Int { (band.end?.units else endless) - band.start.uni
 
 simd fn fill_rows(plan: Plan, rules: [FloatRule], lowest: Earnings, edit totals: [Money]) {
   require rules.size == plan.entries.size, lowest + totals.size <= 3_000_000_000
+  require totals.size <= block
   proved require every at, rule in rules { rule.is_made_from(plan.entries[at].rule) }
   claim plan.has_totals(lowest, totals)
 
-  is_paying = still_paying(plan, lowest)
+  settled = settled_payments(plan, lowest, totals.size + lanes)  // The last row may overhang.
   var paid = List.filled(rules.size, [0.0; lanes]), at: Size = 0
   while at < totals.size {
-    proof spent_for_good(is_paying, plan, lowest, lowest + at)
-    row = evaluate_row(plan, rules, is_paying, lowest + at, edit paid)
+    proof row_is_settled(settled, plan, lowest, lowest + totals.size + lanes, lowest + at)
+    row = evaluate_row(plan, rules, settled, lowest + at, edit paid)
     prove every k in 0..lanes { to_money(row[k]).units == plan.total_at(lowest + at + k) } by {
       benefits_are_bounded(plan, lowest + at + k, rules.size)
       converts_exactly(row[k], plan.total_at(lowest + at + k))
@@ -94,17 +113,17 @@ simd fn fill_rows(plan: Plan, rules: [FloatRule], lowest: Earnings, edit totals:
 }
 
 // Returns take-home at earnings of `first` and the 31 after it, and leaves the payments of each
-// entry that's paying in `paid`.
+// entry that hasn't run out in `paid`.
 inline fn evaluate_row(
   plan: Plan,
   rules: [FloatRule],
-  is_paying: [Bool],
+  settled: [Amount?],
   first: Earnings,
   edit paid: [Row],
 ) -> Row {
-  require rules.size == plan.entries.size, is_paying.size == rules.size, paid.size == rules.size
+  require rules.size == plan.entries.size, settled.size == rules.size, paid.size == rules.size
   proved require every at, rule in rules { rule.is_made_from(plan.entries[at].rule) }
-  proved require skips_only_spent(is_paying, plan, first)
+  proved require are_settled(settled, plan, first, first + lanes)
   claim every k in 0..lanes { is_exactly(result[k], plan.total_at(first + k)) }
 
   own = to_float(plan.own_income(first).units)
@@ -115,17 +134,19 @@ inline fn evaluate_row(
       is_exactly(total[k], plan.own_at(first + k) + plan.paid_before(first + k, at))
     }
 
-    if not is_paying[at] {
-      proof pays_nothing(is_paying, plan, first, at)
-      continue
-    }
+    proof pays_as_settled(settled, plan, first, at)
+    if has_run_out(settled[at]) { continue }
 
-    base = if plan.entries[at].counts_other_income { own } else { earned }
-    income = counted_incomes(plan, at, proof_only(first), base, is_paying, paid)
-    payment = if plan.entries[at].rule.is_tax() {
-      minus_charges(rule, income, plan, proof_only(first), at)
+    payment = if settled[at] is some(amount) {
+      [to_float(amount.units); lanes]
     } else {
-      payments(rule, income, proof_only(plan), proof_only(first), proof_only(at))
+      base = if plan.entries[at].counts_other_income { own } else { earned }
+      income = counted_incomes(plan, at, proof_only(first), base, settled, paid)
+      if plan.entries[at].rule.is_tax() {
+        minus_charges(rule, income, plan, proof_only(first), at)
+      } else {
+        payments(rule, income, proof_only(plan), proof_only(first), proof_only(at))
+      }
     }
 
     prove every k in 0..lanes {
@@ -146,6 +167,8 @@ inline fn evaluate_row(
   total
 }
 
+inline fn has_run_out(settled: Amount?) -> Bool { settled is some(amount) and amount == 0 }
+
 inline fn incomes_from(start: F64, first: ProofOnly<Int>) -> Row {
   proved require is_exactly(start, first), 0 <= first <= endless
   claim every k in 0..lanes { is_exactly(result[k], first + 100 * k) }
@@ -165,13 +188,14 @@ inline fn counted_incomes(
   at: Size,
   first: ProofOnly<Earnings>,
   base: F64,
-  is_paying: [Bool],
+  settled: [Amount?],
   paid: [Row],
 ) -> Row {
-  proved require at < plan.entries.size == paid.size, skips_only_spent(is_paying, plan, first)
+  proved require at < plan.entries.size == paid.size,
+    are_settled(settled, plan, first, first + lanes)
   proved require is_exactly(base, plan.base_at(plan.entries[at], first))
   proved require every done in 0..at {
-    if is_paying[done] { is_paid(paid[done], plan, first, done) }
+    if not has_run_out(settled[done]) { is_paid(paid[done], plan, first, done) }
   }
 
   claim every k in 0..lanes { is_exactly(result[k], plan.income_at(first + k, at)) }
@@ -186,10 +210,8 @@ inline fn counted_incomes(
       )
     }
 
-    if not is_paying[counted] {
-      proof pays_nothing(is_paying, plan, first, counted)
-      continue
-    }
+    proof pays_as_settled(settled, plan, first, counted)
+    if has_run_out(settled[counted]) { continue }
 
     prove every k in 0..lanes {
       so_far = plan.base_at(entry, first + k) + plan.counted_before(first + k, at, done + 1)

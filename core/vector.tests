@@ -6,7 +6,7 @@ import ./samples { any_plan_around, any_up_to, deducting, taxed, withdrawn }
 fn expect_same_payments(plan: Plan, lowest: Earnings) {
   var paid = List.filled(plan.entries.size, [0.0; lanes])
   rules = plan.entries.map(entry => to_floats(entry.rule))
-  totals = evaluate_row(plan, rules, still_paying(plan, lowest), lowest, edit paid)
+  totals = evaluate_row(plan, rules, settled_payments(plan, lowest, lanes), lowest, edit paid)
   for k in 0..lanes {
     plain = plan.payments(lowest + k)
     expect paid.map(row => row[k]) == plain.map(amount => F64(amount.units))
@@ -60,7 +60,7 @@ test "a curve can have any length" {
   for n, total in totals { expect total == Money.units(10_000 + 50 * (7 + n)) }
 }
 
-test "a program is skipped only once it can never pay again" {
+test "a program is skipped only while what it counts can't change its payment" {
   // Cash ends near the edge of a block. Until then it keeps topup, which counts it, at nothing.
   limit = Amount(Money.units(100 * (block + each(-1, 0, 1))))
   plan = Plan.new(0, [
@@ -71,7 +71,18 @@ test "a program is skipped only once it can never pay again" {
   var totals = List.filled(3 * block + 5, Money(0))
   fill_curve(plan, 0, edit totals)
   expect totals == List.filled_by(totals.size, n => plan.take_home(n, plan.payments(n)))
-  expect still_paying(plan, 5000) == [false, true] and still_paying(plan, 9000) == [false, false]
+  expect settled_payments(plan, 5000, block) == [some(0), none]
+  expect settled_payments(plan, 9000, block) == [some(0), some(0)]
+}
+
+test "a minimum isn't worked out again, unless what it counts could take it over its limit" {
+  var food = withdrawn(900, 0.5, [0])
+  food.rule.minimum = 276
+  (limit, paid): (Amount?, Amount?) = each((none, 276), (2432, 276), (2430.99, none))
+  food.rule.limit = limit
+  plan = Plan.new(0, [withdrawn(400, 0), food])
+  expect settled_payments(plan, 2000, lanes) == [some(400), paid]
+  expect_same_payments(plan, 2000)
 }
 
 test "the largest charges are exact" (cents: u8) {
@@ -83,6 +94,6 @@ test "the largest charges are exact" (cents: u8) {
 
 test "a program that deducts a tax still pays when the earnings alone would have ended it" {
   plan = Plan.new(0, [taxed(0.5), deducting(100, 1, [0])])
-  expect still_paying(plan, 150) == [true, true]
+  expect settled_payments(plan, 150, lanes) == [none, none]
   expect_same_payments(plan, 150)
 }

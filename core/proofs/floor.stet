@@ -31,11 +31,6 @@ proof fn income_is_between(
     <= plan.cents_counted(entry, highest, most)
 }
 
-proof fn due_is_between(rule: Rule, low: Int, income: Int, high: Int) {
-  require low <= income <= high
-  claim rule.cents_due(high) <= rule.cents_due(income) <= rule.cents_due(low)
-}
-
 // `middle` is `k` of the `count` equal steps from `from` to `to`.
 spec fn is_on_the_way(from: Int, middle: Int, to: Int, k: Int, count: Int) -> Bool {
   count * (middle - from) == k * (to - from)

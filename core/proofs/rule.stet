@@ -47,3 +47,8 @@ pub proof fn takes_no_more_than_most(rule: Rule, income: Int) {
 
   if rule.is_tax() { takes_at_most_its_rate(rule, income) }
 }
+
+pub proof fn due_is_between(rule: Rule, low: Int, income: Int, high: Int) {
+  require low <= income <= high
+  claim rule.cents_due(high) <= rule.cents_due(income) <= rule.cents_due(low)
+}

@@ -18,20 +18,43 @@ spec fn is_paid(row: Row, plan: Plan, first: Int, at: Int) -> Bool {
     and every k in 0..lanes { is_exactly(row[k], plan.paid_at(first + k, at)) }
 }
 
-spec fn skips_only_spent(is_paying: [Bool], plan: Plan, earnings: Int) -> Bool {
-  is_paying.size == plan.entries.size and every at, entry in plan.entries {
-    is_paying[at] or (entry.can_settle() and entry.rule.cents_due(plan.own_at(earnings)) == 0)
+// The entry at `at` pays this amount at all earnings in `from..to`.
+spec fn is_settled(amount: Amount, plan: Plan, from: Int, to: Int, at: Int) -> Bool {
+  0 <= at < plan.entries.size
+    and every earnings in from..to { plan.paid_at(earnings, at) == amount.units }
+}
+
+spec fn are_settled(settled: [Amount?], plan: Plan, from: Int, to: Int) -> Bool {
+  settled.size == plan.entries.size and every at, known in settled {
+    if known is some(amount) { is_settled(amount, plan, from, to, at) }
   }
 }
 
-proof fn spent_for_good(is_paying: [Bool], plan: Plan, earnings: Int, higher: Int) {
-  require skips_only_spent(is_paying, plan, earnings), earnings <= higher
-  claim skips_only_spent(is_paying, plan, higher)
+proof fn pays_between(plan: Plan, lowest: Int, size: Int, at: Int) {
+  require 0 <= at < plan.entries.size, plan.entries[at].can_settle()
+
+  spec entry = plan.entries[at]
+  spec least = plan.own_at(lowest)
+  spec most = least + 100 * size + amounts_counted(plan, at, entry.counts.size)
+  claim every earnings in lowest..lowest + size {
+    entry.rule.cents_due(most) <= plan.paid_at(earnings, at) <= entry.rule.cents_due(least)
+  } by {
+    counted_are_at_most(plan, earnings, at, entry.counts.size)
+    pays_what_is_due(plan, earnings, at)
+    due_is_between(entry.rule, least, plan.income_at(earnings, at), most)
+  }
 }
 
-proof fn pays_nothing(is_paying: [Bool], plan: Plan, first: Int, at: Int) {
-  require skips_only_spent(is_paying, plan, first), 0 <= at < is_paying.size, not is_paying[at]
-  claim every k in 0..lanes { plan.paid_at(first + k, at) == 0 }
+proof fn row_is_settled(settled: [Amount?], plan: Plan, from: Int, to: Int, first: Int) {
+  require are_settled(settled, plan, from, to), from <= first, first + lanes <= to
+  claim are_settled(settled, plan, first, first + lanes)
+}
+
+proof fn pays_as_settled(settled: [Amount?], plan: Plan, first: Int, at: Int) {
+  require are_settled(settled, plan, first, first + lanes), 0 <= at < settled.size
+  claim if settled[at] is some(amount) {
+    every k in 0..lanes { plan.paid_at(first + k, at) == amount.units }
+  }
 }
 
 // What the first `count` bands withdraw, in ten-thousandths of a cent.
