@@ -1,6 +1,6 @@
 // Checks that a short survey is quick however large the benefits are, since a visitor sets those by
-// the size of their household. The argument is how many schemes to generate, with taxes and
-// without.
+// the size of their household. The argument is how many schemes to generate of each kind:
+// plain, with taxes and with minimums.
 import cliffs { Amount, Household, Money, Program, Rate, Scheme, Tax, Threshold, Withdrawal }
 import random { Rng }
 
@@ -48,6 +48,18 @@ fn any_programs(edit rng: Rng, most: Int) -> List<Program> {
   }
 
   programs
+}
+
+// Some minimums are a few hundred, and some are above the full amount.
+fn any_scheme_with_minimums(edit rng: Rng) -> Scheme {
+  var programs = any_programs(edit rng, 100_000_000)
+  for edit program in programs {
+    if rng.below(3) > 0 {
+      program.minimum = :flat(any_money(edit rng, 10.pow(3 + rng.below(6))))
+    }
+  }
+
+  Scheme.new(programs)
 }
 
 // Neither tax counts the first program, so its cliff is still a drop.
@@ -135,7 +147,8 @@ fn main() -> u8 {
   count = Env.args().first()?.to_int() else 200
   untaxed = List.filled_by(count, _ => any_programs(edit rng, 100_000_000)) + late_schemes()
   taxed = List.filled_by(count, _ => any_taxed_scheme(edit rng)) + late_taxed_schemes()
-  for n, scheme in untaxed.map(programs => Scheme.new(programs)) + taxed {
+  with_minimums = List.filled_by(count, _ => any_scheme_with_minimums(edit rng))
+  for n, scheme in untaxed.map(programs => Scheme.new(programs)) + taxed + with_minimums {
     [drop] = cliffs.survey(scheme, Household {}, cliff, cliff + 1).drops else {
       panic("scheme {n} should have a drop")
     }

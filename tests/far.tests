@@ -77,3 +77,20 @@ test "so may an income hover at a limit" {
   edge = Program { ..limited("edge", 0.01, 900_000_550), counts: ["b", "c"] }
   expect recoveries_beside([first, second, edge]) == [(550, 550)]
 }
+
+test "a minimum that's lost a billion away puts off the lasting recovery, and one that's kept doesn't" {
+  kept = Program { ..withdrawn("b", 999_999_950, 0.5), minimum: :flat(999_999_000) }
+  expect recoveries_beside([kept]) == [(550, 550)]
+
+  lost = Program { ..kept, income_limit: :flat(999_999_000) }
+  expect recoveries_beside([lost]) == [(550, 1_000_000_500)]
+}
+
+test "a far recovery allows for a minimum that's lost on the way" {
+  food = Program { ..withdrawn("food", 3000, 0.3), minimum: :flat(276) }
+  (limit, back): (Amount, Int) = each((700_050_000, 700_050_000), (700_049_999, 700_050_276))
+  care = limited("care", 700_000_000, 50_000)
+  scheme = Scheme.new([care, Program { ..food, income_limit: :flat(limit) }])
+  drops = cliffs.survey(scheme, Household {}, 50_000, 50_001).drops
+  expect drops.map(drop => (drop.recovers_at, drop.lasting_recovery)) == [(back, 700_050_276)]
+}
