@@ -1,11 +1,13 @@
 // The rules in NOTES.md, in terms of what the public calls return.
 import ./cliffs {
-  Assessment, Change, Household, Program, Scheme, Tax, are_listed, assess, max_earnings, survey,
+  Assessment, Change, Household, Program, Scheme, Survey, Tax, are_listed, assess, max_earnings,
+  survey,
 }
 import ./core/changes { are_moves, is_over_limit, moves_add_up, total_size }
 import ./core/drops { Drop, is_true }
 import ./core/member { all_members }
-import ./core/plan { Plan, paid_is_benefits_less_charges, taxes_leave_a_tenth }
+import ./core/plan { Plan, paid_is_benefits_less_charges, pays_what_is_due, taxes_leave_a_tenth }
+import ./core/program as core_program { is_rule_for }
 import ./core/scheme as schemes { is_after }
 
 // The order has each program and tax once, after all that it counts or deducts.
@@ -275,6 +277,171 @@ pub proof fn lasting_recoveries_last(
             == (earnings >= drop.lasting_recovery)
         }
     }
+  }
+}
+
+// Withdrawals never take my payment below the program's minimum. Over its limit I get nothing, and
+// no minimum gets me more than the full amount.
+pub proof fn minimums_are_paid(
+  programs: [Program],
+  taxes: [Tax],
+  household: Household,
+  earnings: Int,
+) {
+  claim if Scheme.new(programs, taxes) returns scheme {
+    if assess(scheme, household, earnings) returns found {
+      plan = schemes.plan_for(scheme, household)
+      every program in programs { pays_its_minimum(found, plan, program, household, earnings) }
+    }
+  }
+
+  if Scheme.new(programs, taxes) returns scheme {
+    if assess(scheme, household, earnings) returns found {
+      plan = schemes.plan_for(scheme, household)
+      prove every program in programs {
+        pays_its_minimum(found, plan, program, household, earnings)
+      } by {
+        schemes.has_its_entry(plan, scheme, household, program)
+        minimum_is_listed(found, plan, program, household, earnings)
+      }
+    }
+  }
+}
+
+// The minimum, or the full amount if that's less.
+spec fn least_due(program: Program, household: Household) -> Int {
+  minimum = program.minimum else return 0
+  min(minimum.cents_for(household), program.amount.cents_for(household))
+}
+
+spec fn pays_its_minimum(
+  found: Assessment,
+  plan: Plan,
+  program: Program,
+  household: Household,
+  earnings: Int,
+) -> Bool {
+  opaque
+
+  any payment in found.payments {
+    payment.program == program.name
+      and if is_past_limit(plan, earnings, program.name) {
+        payment.amount == 0
+      } else {
+        least_due(program, household) <= payment.amount.units <= program.amount.cents_for(household)
+      }
+  }
+}
+
+spec fn is_past_limit(plan: Plan, earnings: Int, name: Str) -> Bool {
+  any at, entry in plan.entries { entry.name == name and is_over_limit(plan, earnings, at) }
+}
+
+spec fn is_in_plan(program: Program, plan: Plan, household: Household) -> Bool {
+  plan.has_distinct_names() and any entry in plan.entries {
+    entry.name == program.name and is_rule_for(entry.rule, program, household)
+  }
+}
+
+proof fn minimum_is_listed(
+  found: Assessment,
+  plan: Plan,
+  program: Program,
+  household: Household,
+  earnings: Int,
+) {
+  require is_assessed(found, plan, earnings), is_in_plan(program, plan, household)
+  claim pays_its_minimum(found, plan, program, household, earnings)
+
+  if plan.entries.find_where(entry => entry.name == program.name) is some(at) {
+    pays_what_is_due(plan, earnings, at)
+  }
+}
+
+// If losing a minimum payment leaves me worse off, that's among the sudden drops, and the program
+// is named as stopped by its limit.
+pub proof fn lost_minimums_are_named(
+  programs: [Program],
+  taxes: [Tax],
+  household: Household,
+  lowest: Int,
+  highest: Int,
+  earnings: Int,
+) {
+  require lowest <= earnings < highest
+  claim if Scheme.new(programs, taxes) returns scheme {
+    if survey(scheme, household, lowest, highest) returns found {
+      before = assess(scheme, household, earnings)
+      after = assess(scheme, household, earnings + 1)
+      every program in programs {
+        if after.take_home < before.take_home and loses_minimum(before, after, program, household) {
+          tells_of_stop(found, earnings, program.name)
+        }
+      }
+    }
+  }
+
+  if Scheme.new(programs, taxes) returns scheme {
+    if survey(scheme, household, lowest, highest) returns found {
+      plan = schemes.plan_for(scheme, household)
+      before = assess(scheme, household, earnings)
+      after = assess(scheme, household, earnings + 1)
+      prove every program in programs {
+        if after.take_home < before.take_home and loses_minimum(before, after, program, household) {
+          tells_of_stop(found, earnings, program.name)
+        }
+      } by {
+        schemes.has_its_entry(plan, scheme, household, program)
+        stop_is_told(found, before, after, plan, program, household, earnings)
+      }
+    }
+  }
+}
+
+spec fn loses_minimum(
+  before: Assessment,
+  after: Assessment,
+  program: Program,
+  household: Household,
+) -> Bool {
+  opaque
+
+  least = least_due(program, household)
+  (any paid in before.payments { paid.program == program.name and paid.amount.units >= least })
+    and any paid in after.payments { paid.program == program.name and paid.amount.units < least }
+}
+
+spec fn tells_of_stop(found: Survey, earnings: Int, name: Str) -> Bool {
+  opaque
+
+  any drop in found.sudden_drops() {
+    drop.earnings == earnings and any cause in drop.causes {
+      cause.program == name and cause.after == 0 and cause.reason is :income_limit
+    }
+  }
+}
+
+proof fn stop_is_told(
+  found: Survey,
+  before: Assessment,
+  after: Assessment,
+  plan: Plan,
+  program: Program,
+  household: Household,
+  earnings: Int,
+) {
+  require is_assessed(before, plan, earnings), is_assessed(after, plan, earnings + 1)
+  require is_in_plan(program, plan, household), loses_minimum(before, after, program, household)
+  require any drop in found.drops { drop.earnings == earnings and is_true(drop, plan) }
+  claim tells_of_stop(found, earnings, program.name)
+
+  if plan.entries.find_where(entry => entry.name == program.name) is some(at) {
+    pays_what_is_due(plan, earnings, at)
+    pays_what_is_due(plan, earnings + 1, at)
+    prove plan.paid_at(earnings + 1, at)
+      < least_due(program, household)
+      <= plan.paid_at(earnings, at)
+    prove is_over_limit(plan, earnings + 1, at) and not is_over_limit(plan, earnings, at)
   }
 }
 

@@ -5,7 +5,7 @@ import ./member { Member, Role, all_members, members_of }
 import ./money { Amount, max_cents, max_tax_rate, max_taxed_benefits }
 import ./order { Circle, order_of }
 import ./plan { Entry, Plan, some_are_at_most_all }
-import ./program { Household, HouseholdError, Program }
+import ./program { Household, HouseholdError, Program, is_rule_for }
 import ./tax { Tax }
 
 pub type Scheme { placed: List<Placed> }

@@ -82,3 +82,11 @@ pub proof fn follows_its_needs(scheme: Scheme, member: Member) {
   claim is_after(scheme.order(), member.name(), member.needs(:program))
   claim is_after(scheme.order(), member.name(), member.needs(:tax))
 }
+
+// Each of a scheme's programs is in its plan, with its figures for the household.
+pub proof fn has_its_entry(plan: Plan, scheme: Scheme, household: Household, program: Program) {
+  require is_plan_for(plan, scheme, household), has_member(scheme, :program(program))
+  claim any entry in plan.entries {
+    entry.name == program.name and is_rule_for(entry.rule, program, household)
+  }
+}
