@@ -12,7 +12,6 @@ import ./exact {
 import ./money { Amount, Money, max_cents, max_taxed_income, rate_scale }
 import ./plan {
   Earnings, Plan, amounts_counted, benefits_are_bounded, counted_are_at_most, counted_are_bounded,
-  pays_what_is_due,
 }
 import ./rule { Band, Rule, covered, due_is_between, taken }
 
@@ -134,7 +133,6 @@ inline fn evaluate_row(
       is_exactly(total[k], plan.own_at(first + k) + plan.paid_before(first + k, at))
     }
 
-    proof pays_as_settled(settled, plan, first, at)
     if has_run_out(settled[at]) { continue }
 
     payment = if settled[at] is some(amount) {
@@ -210,7 +208,6 @@ inline fn counted_incomes(
       )
     }
 
-    proof pays_as_settled(settled, plan, first, counted)
     if has_run_out(settled[counted]) { continue }
 
     prove every k in 0..lanes {

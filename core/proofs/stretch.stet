@@ -109,6 +109,7 @@ proof fn pays_the_same(plan: Plan, earnings: Earnings, size: Length, at: Size, p
   spec paid = piece.left.floor_div(rate_scale)
   claim plan.paid_at(earnings, at) == paid and stays_fixed(plan, earnings, size, at)
 
+  // It counts at least nothing, and at most the full amounts, so its income stays on the piece.
   prove every n in 0..size { plan.paid_at(earnings + n, at) == paid } by {
     counted_are_at_most(plan, earnings + n, at, plan.entries[at].counts.size)
     pays_by_piece(plan, earnings + n, at, piece)

@@ -39,8 +39,8 @@ proof fn pays_between(plan: Plan, lowest: Int, size: Int, at: Int) {
   claim every earnings in lowest..lowest + size {
     entry.rule.cents_due(most) <= plan.paid_at(earnings, at) <= entry.rule.cents_due(least)
   } by {
+    // It counts at least nothing, and at most the full amounts.
     counted_are_at_most(plan, earnings, at, entry.counts.size)
-    pays_what_is_due(plan, earnings, at)
     due_is_between(entry.rule, least, plan.income_at(earnings, at), most)
   }
 }
@@ -48,13 +48,6 @@ proof fn pays_between(plan: Plan, lowest: Int, size: Int, at: Int) {
 proof fn row_is_settled(settled: [Amount?], plan: Plan, from: Int, to: Int, first: Int) {
   require are_settled(settled, plan, from, to), from <= first, first + lanes <= to
   claim are_settled(settled, plan, first, first + lanes)
-}
-
-proof fn pays_as_settled(settled: [Amount?], plan: Plan, first: Int, at: Int) {
-  require are_settled(settled, plan, first, first + lanes), 0 <= at < settled.size
-  claim if settled[at] is some(amount) {
-    every k in 0..lanes { plan.paid_at(first + k, at) == amount.units }
-  }
 }
 
 // What the first `count` bands withdraw, in ten-thousandths of a cent.
