@@ -61,7 +61,24 @@ of the programs that it `counts`, less the charges of the taxes that it `deducts
 least. Each withdrawal's rate applies from its threshold up to the next one's. All figures have to be
 for the same period, such as a year.
 
-An amount, a limit or a threshold is one of these:
+If a program has a `minimum`, its withdrawals stop there. This one pays 276 from an income of 19,080 up
+to 25,000, and then nothing. With no limit, it would pay 276 at every higher income.
+
+```stet
+food = Program {
+  name: "food",
+  amount: :flat(3000),
+  minimum: :flat(276),
+  income_limit: :flat(25_000),
+  withdrawals: [Withdrawal { above: :flat(10_000), rate: 0.3 }],
+}
+```
+
+**A minimum never raises a payment above the `amount`.** Where it's the larger of the two for a
+household, the program pays its amount, with nothing withdrawn. A payment falls to its minimum by
+`:withdrawal`, and stops by `:income_limit`. Whatever counts the program counts what it really pays.
+
+An amount, a minimum, a limit or a threshold is one of these:
 
 | Figure | What it comes to |
 |-|-|
@@ -173,6 +190,12 @@ survey with few drops then takes about 1.6 times as long, or up to 2.6 times for
 30,000. A drop takes about 1.4 times as long, since it has more causes. That scheme has twice as many
 drops, so the whole benchmark takes nearly three times as long.
 
+The argument `minimums` gives nine of those programs a minimum, and the benchmark takes no longer. A
+program that's down to its minimum isn't worked out again while its limit is out of reach, unless it
+deducts a tax. It does still have to be added. With eleven of those, in place of eleven that have run
+out, a recovery that's 700 million away takes 0.3 to 0.5 ms instead of 0.2, and a search of every income
+takes nearly twice as long.
+
 The search for a recovery past the range skips the stretches that stay too low, so with a dozen
 programs, one that's 700 million away takes about 2 ms. The farthest that one tax can make takes 0.2
 ms. It still works out every income where stretches are short, or where rounding keeps take-home within
@@ -207,6 +230,7 @@ These hold for every scheme, household and range. The claims are on `Scheme.new`
 - `assess` pays and charges what "Programs" and "Taxes" say, using the household's figures and the
   final amounts of all that each counts or deducts. No program pays below zero, above its full amount
   or over its limit, or pays more because the income that it counts has risen.
+- Within its limit, a program pays at least its minimum, or its full amount if that's less.
 - Take-home is the earnings, the other income and the payments, less the charges, to the cent.
 - No tax pays the household, and together they take at most 90% of its earnings, other income and
   benefits.
@@ -222,6 +246,8 @@ These hold for every scheme, household and range. The claims are on `Scheme.new`
 - The sizes of a drop's causes, less those of its offsets, come to exactly its loss plus the raise.
 - `sudden_drops()` has exactly the drops that lose 10.00 or more, or in which a limit starts or stops
   a payment, in order.
+- If a step takes a payment from its minimum or more to less, and lowers take-home, it's among the sudden
+  drops, and the program is a cause that its limit stopped.
 - A drop's `recovers_at` is the first income that gets back to the total before it, whether that's on
   the curve or past its end.
 - At a drop's `lasting_recovery` and every higher income, take-home is at least the total before the
@@ -242,8 +268,9 @@ seconds the first time. A few guards still run, though they're proved never to f
 - That ordinary schemes get long stretches, and so a quick search for a far recovery. With stretches of
   one income, every proof would still hold.
 - That the search for a lasting recovery skips much. Each skip is proved right, but not that it's made.
+  The same goes for skipping a program that's at its minimum.
 
-tests/ compares whole surveys of generated schemes, with taxes and without, against a slow, separate
-model. Three scripts run the real vector instructions: test/generated.stet compares long surveys with
-the plain calculation at every income, test/large.stet surveys 20 million incomes, and test/far.stet
-times far recoveries.
+tests/ compares whole surveys of generated schemes, with and without taxes and minimums, against a slow,
+separate model. Three scripts run the real vector instructions: test/generated.stet compares long
+surveys with the plain calculation at every income, test/large.stet surveys 20 million incomes, and
+test/far.stet times far recoveries.
