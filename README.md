@@ -217,16 +217,16 @@ These hold for every scheme, household and range. The claims are on `Scheme.new`
 `survey`, and in proved.stet, which states the main rules in terms of what the public calls return.
 
 **Schemes**
-- A scheme is accepted just if no two programs or taxes share a name, only programs are counted and
-  only taxes deducted, no list has a name twice, there's no circle, and the highest rates add up to
-  90% at most. What a refusal says is true, so a circle that's named is real.
+- A scheme is accepted if, and only if, no two programs or taxes share a name, only programs are
+  counted and only taxes deducted, no list has a name twice, there's no circle, and the taxes' highest
+  rates add up to 90% at most. What a refusal says is true, so a circle that's named is real.
 - An accepted scheme has just the programs and taxes that it was given, each after all that it counts
   or deducts. `order()` lists them that way, and `assess` lists its payments and its charges in the
   same order.
 
 **Households and earnings**
-- `assess` and `survey` accept a household, and earnings or a range, just if they meet the conditions
-  under "Refusals". What a refusal says is true, including the program or tax that it names.
+- `assess` and `survey` refuse all that "Refusals" lists, and nothing else. What a refusal says is true,
+  including the program or tax that it names.
 - `assess` pays and charges what "Programs" and "Taxes" say, using the household's figures and the
   final amounts of all that each counts or deducts. No program pays below zero, above its full amount
   or over its limit, or pays more because the income that it counts has risen.
@@ -246,12 +246,12 @@ These hold for every scheme, household and range. The claims are on `Scheme.new`
 - The sizes of a drop's causes, less those of its offsets, come to exactly its loss plus the raise.
 - `sudden_drops()` has exactly the drops that lose 10.00 or more, or in which a limit starts or stops
   a payment, in order.
-- If a step takes a payment from its minimum or more to less, and lowers take-home, it's among the sudden
-  drops, and the program is a cause that its limit stopped.
+- If losing a minimum payment lowers take-home, that's a sudden drop. The program is among its causes,
+  with the reason `:income_limit`.
 - A drop's `recovers_at` is the first income that gets back to the total before it, whether that's on
   the curve or past its end.
-- At a drop's `lasting_recovery` and every higher income, take-home is at least the total before the
-  drop. At one less, it's below that. It's never lower than `recovers_at`.
+- From a drop's `lasting_recovery` up, take-home is never below the total before the drop. At one income
+  lower, it is below that total. A `lasting_recovery` never comes before `recovers_at`.
 
 **No call panics,** and `Scheme.new`, `assess` and `survey` always end. The package says
 `must not panic`, so `stet prove` in your own program proves part of this again, which takes some 20
@@ -259,8 +259,11 @@ seconds the first time. A few guards still run, though they're proved never to f
 
 ### Where the proofs stop
 - They say nothing about time or memory. A wide range can still use up the memory.
-- The rules of payment and tax are written out for the proofs in `Figure.cents_for`, `Rule.cents_due` and
-  `Plan.paid_at`. That those say what this page does is only tested, against a separate model.
+- They compare the code with formulas for each figure, payment and tax: `Figure.cents_for`,
+  `Rule.cents_due` and `Plan.paid_at`. That those formulas match this page is only tested, against a
+  separate model.
+- They show that a scheme with a tax is held to a limit on its full amounts. That the limit is 50,000,000
+  is only tested.
 - They assume the claims of Stet's standard library, and that the compiler keeps the code's meaning.
 
 ## What's only tested
