@@ -38,3 +38,44 @@ README.md or NOTES.md names each of these gaps, so none is counted as a bug.
 The claims take the limit of 50,000,000 from the code's own constant. In a copy with that changed to
 5,000,000, `stet prove` still passed. Tests do pin it, and README.md should say that it's only tested.
 The rest of "What's proved" matches its claims.
+
+## 2027-01-07, at cdfd8b7 (a second review of the same code)
+**No bug found.**
+
+### What was tried
+- 4,410 surveys, with 299,000 drops, matched another new model in every field. They had up to 90
+  programs, with many near the 64 that the lanes can sort, up to 40 thresholds each, many tied causes,
+  and names that were empty, very long or nearly alike. A release and the plain, `--dev`, `--min` and
+  `--no-avx512` builds all agreed. Shuffling the programs or splitting the range changed nothing, and
+  nor did padding 443 of the schemes to 10,000 and 10,001 programs.
+- The tests pass as Wasm and as JavaScript. `stet release` passes, as do `stet prove` and
+  `stet prove deps` in a program that adds the package. A caller builds for arm64, but wasn't run there.
+- Eight Python threads shared one scheme for 430,000 surveys, and got the same answers as one thread.
+  Memory stayed at 35 MB with one, and leveled off near 300 MB with eight.
+- 170,000 surveys of 0 to 150,000 were timed, with everyday rates and with figures that programs share.
+  None took over 22 ms with up to 12 children, or over 0.5 s with up to 600,000.
+- A chain, a circle and a star of 200,000 programs, 1,000 programs that each count all before them,
+  bad figures read from JSON, the benchmarks and the demo.
+
+### For the owner to decide
+README.md or NOTES.md names each of these gaps, so none is counted as a bug.
+1. **A visitor can tie up a survey with no rate over 100%, and for a minute if there's a long table.**
+   This adds to item 1 above, and a limit on a household's size would settle both. Say that:
+   - "grant" pays 50, with a limit of 20,000.
+   - "child" pays 300 a child, and is withdrawn at 12.5% above 0.
+   - "topup" pays 5,000 plus 1,000 a child, counts "child", and is withdrawn at 100% above 0.
+   - "housing" pays 6,000, counts "child" and "topup", and is withdrawn at 65% above that same 5,000
+     plus 1,000 a child. That's a natural way to pay it in full to everyone who gets the top-up.
+
+   With 760,000 children, a survey of 0 to 60,000 takes 0.9 s, against 0.4 ms if the threshold of
+   "housing" is 1.00 higher. If the 12.5% is written as a table with a row every 50, it takes 14 s for
+   200 rows and **68 s** for 1,000. With 99 children, none takes over 10 ms. README.md says that short
+   stretches can take "seconds", and its only example of them is a rate of over 1,000%.
+2. **A range that ends on a limit doesn't show its cliff.** If "food" pays 3,000 with a limit of 25,000,
+   a survey of 0 to 25,000 has no drops, and nor has one of 25,001 to 50,000. Ranges and limits both
+   tend to be round numbers.
+3. **A threshold that's typed twice silently loses a rate.** "food" pays 3,000, and is withdrawn at 30%
+   above 10,000 and at 200% above 10,000. Only the 200% applies, which gives 1,500 drops.
+4. **Drops can take far more memory than the curve.** With 12 causes, one takes about 900 bytes, where
+   README.md says a few hundred. Twelve programs that each pay 5,000 a child and are withdrawn at 30%
+   above 0 take 137 MB for 99 children and 0 to 150,000. The curve is 1.2 MB of that.
