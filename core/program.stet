@@ -8,6 +8,10 @@ pub data Household { adults: Size = 1, children: Size = 0, other_income: Amount 
 
 pub fn Household.size(self) -> Int { @adults + @children }
 
+// A visitor chooses the household, whose size multiplies the figures, and so the length of a
+// search.
+pub const most_people = 100
+
 // An amount, a minimum, a limit or a threshold, which may depend on who is in the household.
 pub type Figure =
   | flat(Amount)
@@ -46,6 +50,7 @@ pub type HouseholdError =
   | withdrawals_out_of_order(Text)
   | benefits_too_large_with_tax
   | thresholds_out_of_order(Text)
+  | too_many_people
 
 HouseholdError is Shown {
   fn text(self) -> Text {
@@ -65,6 +70,7 @@ HouseholdError is Shown {
       :thresholds_out_of_order(name) => {
         "the thresholds of {name} aren't in rising order for this household"
       }
+      :too_many_people => "the household has over {most_people} people in it"
     }
   }
 }
@@ -175,8 +181,11 @@ pub spec fn is_fault_of(problem: HouseholdError, program: Program, household: Ho
     :figure_too_large(name) => name == program.name and has_large_figure(program, household)
     :withdrawals_out_of_order(name) =>
       name == program.name and is_out_of_order(program.withdrawals, household)
-    :nobody | :benefits_too_large | :benefits_too_large_with_tax | :thresholds_out_of_order(_) =>
-      false
+    :nobody
+      | :too_many_people
+      | :benefits_too_large
+      | :benefits_too_large_with_tax
+      | :thresholds_out_of_order(_) => false
   }
 }
 

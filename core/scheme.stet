@@ -382,6 +382,7 @@ spec fn Scheme.has_tax(self) -> Bool {
 pub spec fn is_true_refusal(problem: HouseholdError, scheme: Scheme, household: Household) -> Bool {
   match problem {
     :nobody => household.adults + household.children == 0
+    :too_many_people => household.adults + household.children > 100
     :benefits_too_large => full_amounts(scheme.placed, household) > max_cents
     :benefits_too_large_with_tax =>
       scheme.has_tax() and full_amounts(scheme.placed, household) > max_taxed_benefits

@@ -54,7 +54,10 @@ pub spec fn is_fault_of(problem: HouseholdError, tax: Tax, household: Household)
     :figure_too_large(name) => name == tax.name and has_large_threshold(tax.thresholds, household)
     :thresholds_out_of_order(name) =>
       name == tax.name and is_out_of_order(tax.thresholds, household)
-    :nobody | :benefits_too_large | :benefits_too_large_with_tax | :withdrawals_out_of_order(_) =>
-      false
+    :nobody
+      | :too_many_people
+      | :benefits_too_large
+      | :benefits_too_large_with_tax
+      | :withdrawals_out_of_order(_) => false
   }
 }

@@ -19,6 +19,7 @@ test "a refusal says what's wrong, and with which program" {
     == "the highest rates of these taxes add up to over 90%: income, payroll"
 
   expect "{HouseholdError.nobody}" == "the household has nobody in it"
+  expect "{HouseholdError.too_many_people}" == "the household has over 100 people in it"
   expect "{HouseholdError.benefits_too_large}" == "the full amounts add up to over 1,000,000,000"
   expect "{HouseholdError.figure_too_large("food")}"
     == "a figure of food is over 1,000,000,000 for this household"
