@@ -71,6 +71,7 @@ pub fn assess(scheme: Scheme, household: Household, earnings: Int) -> Assessment
   claim never panics
   claim terminates
   claim succeeds == (0 <= earnings <= max_earnings and scheme.accepts(household))
+  claim if household.adults + household.children > 100 { fails HouseholdError(:too_many_people) }
   claim if fails HouseholdError(problem) { schemes.is_true_refusal(problem, scheme, household) }
   claim if fails EarningsError(problem) { is_true_of(problem, earnings, earnings) }
   claim if succeeds {
@@ -145,6 +146,7 @@ pub fn survey(scheme: Scheme, household: Household, lowest: Int, highest: Int) -
   claim never panics
   claim terminates
   claim succeeds == (0 <= lowest <= highest <= max_earnings and scheme.accepts(household))
+  claim if household.adults + household.children > 100 { fails HouseholdError(:too_many_people) }
   claim if fails HouseholdError(problem) { schemes.is_true_refusal(problem, scheme, household) }
   claim if fails EarningsError(problem) { is_true_of(problem, lowest, highest) }
 

@@ -5,7 +5,7 @@ import ./member { Member, Role, all_members, members_of }
 import ./money { Amount, max_cents, max_tax_rate, max_taxed_benefits }
 import ./order { Circle, order_of }
 import ./plan { Entry, Plan, some_are_at_most_all }
-import ./program { Household, HouseholdError, Program, is_rule_for }
+import ./program { Household, HouseholdError, Program, is_rule_for, most_people }
 import ./tax { Tax }
 
 pub type Scheme { placed: List<Placed> }
@@ -318,6 +318,8 @@ pub spec fn order_of_role(scheme: Scheme, role: Role) -> [Text] {
 }
 
 pub fn plan_for(scheme: Scheme, household: Household) -> Plan fails HouseholdError {
+  // Every calculation needs a plan, so none can be started for a household that's too large.
+  proved require household.size() <= most_people
   claim succeeds == scheme.accepts(household)
   claim if succeeds {
     is_plan_for(result, scheme, household) and result.has_distinct_names()
@@ -370,7 +372,7 @@ pub spec fn is_in_order(plan: Plan, scheme: Scheme, role: Role) -> Bool {
 }
 
 pub spec fn Scheme.accepts(self, household: Household) -> Bool {
-  household.adults + household.children > 0
+  0 < household.adults + household.children <= 100
     and (every each in @placed { each.member.suits(household) })
     and full_amounts(@placed, household) <= if @has_tax() { max_taxed_benefits } else { max_cents }
 }
