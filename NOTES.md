@@ -27,6 +27,8 @@
 12. No tax pays me, and together they never take over 90% of what I have coming in.
 13. Withdrawals never take my payment below the program's minimum.
 14. If losing a minimum payment leaves me worse off, I'm told, and the program is named.
+15. A household of over 100 people is refused at once, and I'm told why.
+16. No household within that limit is refused for having too many.
 
 ## Other rules
 - Take-home is earnings, other income and benefits, less all taxes.
@@ -39,8 +41,6 @@
   after the raise and any offsets, is 10.00 or more.
 - Any later fall below the old total puts off a lasting recovery, even one of a cent or past the range.
 - Either recovery may be above the highest earnings that `assess` accepts.
-- A visitor with a huge household mustn't be able to tie up a survey. "Speed" in README.md has the
-  schemes that still fall short of this.
 - A minimum that's over 1,000,000,000 for a household is refused, even if the full amount is less.
 - A rate may be over 100%, so a rate of 30 that was meant as 30% isn't refused.
 - Two withdrawals, or two of a tax's rates, may have the same threshold, and the later one applies.

@@ -141,6 +141,7 @@ those drops.
 
 | Case | When |
 |-|-|
+| `:too_many_people` | The household has over 100 people, adults and children together. This comes before any other refusal, even of the earnings. |
 | `:nobody` | The household has nobody in it. |
 | `:figure_too_large` | A program's or a tax's figure comes to over 1,000,000,000 for the household. |
 | `:withdrawals_out_of_order`, `:thresholds_out_of_order` | A program's thresholds, or a tax's, aren't in order for the household. |

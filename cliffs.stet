@@ -80,6 +80,7 @@ pub fn assess(scheme: Scheme, household: Household, earnings: Int) -> Assessment
       and are_listed(result.payments, result.charges, plan, earnings, plan.entries.size)
   }
 
+  check_size(household)
   check_earnings(earnings)
   assessment_of(schemes.plan_for(scheme, household), earnings)
 }
@@ -160,6 +161,7 @@ pub fn survey(scheme: Scheme, household: Household, lowest: Int, highest: Int) -
       and are_the_drops(result.drops, plan, lowest, highest)
   }
 
+  check_size(household)
   check_earnings(lowest)
   check_earnings(highest)
   if lowest > highest { fail EarningsError.backwards }
@@ -167,6 +169,10 @@ pub fn survey(scheme: Scheme, household: Household, lowest: Int, highest: Int) -
 
   (take_home, found) = totals_and_drops(plan, lowest, highest)
   Survey { lowest, take_home, drops: found }
+}
+
+fn check_size(household: Household) fails HouseholdError {
+  if household.size() > programs.most_people { fail :too_many_people }
 }
 
 fn check_earnings(earnings: Int) fails EarningsError {

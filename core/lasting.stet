@@ -167,8 +167,8 @@ fn Lookback.descend(
   safe
 }
 
-// Skips down over the earnings below `from` at which take-home is surely at least `level`. A
-// visitor's household sets the size of the benefits, so there may be a billion of those.
+// Skips down over the earnings below `from` at which take-home is surely at least `level`. With
+// the largest benefits, there may be a billion of those.
 fn skip_above(plan: Plan, bottom: Earnings, from: Earnings, level: Money) -> Earnings {
   proved require is_safe(plan, from, level.units)
   proved require from <= latest, 0 <= level.units <= plan.own_at(latest)

@@ -8,8 +8,7 @@ pub data Household { adults: Size = 1, children: Size = 0, other_income: Amount 
 
 pub fn Household.size(self) -> Int { @adults + @children }
 
-// A visitor chooses the household, whose size multiplies the figures, and so the length of a
-// search.
+// With no limit, a visitor could multiply a scheme's figures until a search took minutes.
 pub const most_people = 100
 
 // An amount, a minimum, a limit or a threshold, which may depend on who is in the household.

@@ -16,9 +16,9 @@ test "a table's last figure stands for larger households" {
 }
 
 test "a figure that grows past the largest amount is refused" {
-  figure = Figure.per_person(PerPerson { child: 1000 })
-  expect paid_to(figure, 1, 1_000_000) == 1_000_000_000
-  expect paid_to(figure, 1, each(1_000_001, 1 << 50)) fails :figure_too_large("aid")
+  figure = Figure.per_person(PerPerson { base: 999_950_000, child: 1000 })
+  expect paid_to(figure, 1, 50) == 1_000_000_000
+  expect paid_to(figure, 1, each(51, 1 << 50)) fails :figure_too_large("aid")
 }
 
 test "each withdrawal ends where the next begins, so they have to rise" {

@@ -140,7 +140,7 @@ fn Lookahead.reach(edit self, plan: Plan, level: Money) -> Int {
 }
 
 // Skips the earnings from `from` up at which the stretches show that take-home is below `level`.
-// A visitor's household sets how much is lost, so a recovery may be a billion incomes away.
+// A drop may lose a billion, so its recovery may be a billion incomes away.
 fn skip_below(plan: Plan, from: Earnings, level: Total) -> Earnings {
   proved require from <= latest, level <= plan.total_at(latest)
   claim result >= from

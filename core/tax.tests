@@ -25,7 +25,10 @@ test "the later of two equal thresholds wins" {
 
 test "its thresholds have to be in order and within the limit" {
   expect rule_for(income_tax(), Household { adults: 3 }) fails :thresholds_out_of_order("income")
-  expect rule_for(income_tax(), Household { adults: 10_000_001 }) fails :figure_too_large("income")
+
+  var high = income_tax()
+  high.thresholds[0].above = :per_person(PerPerson { adult: 10_000_001 })
+  expect rule_for(high, Household { adults: 100 }) fails :figure_too_large("income")
 }
 
 test "a tax with no thresholds charges nothing" {

@@ -1,6 +1,5 @@
-// Checks that a short survey is quick however large the benefits are, since a visitor sets those by
-// the size of their household. The argument is how many schemes to generate of each kind:
-// plain, with taxes and with minimums.
+// Checks that a short survey is quick however large the benefits are. The argument is how many
+// schemes to generate of each kind: plain, with taxes and with minimums.
 import cliffs { Amount, Household, Money, Program, Rate, Scheme, Tax, Threshold, Withdrawal }
 import random { Rng }
 

@@ -1,21 +1,21 @@
 import cliffs { Amount, Household, PerPerson, Program, Rate, Scheme, Withdrawal }
 
 // A search of every income on the way to the recovery would run past the limit on a test's steps.
-test "a visitor who enters 60,000 children can't tie up a survey" {
+test "a household whose benefits run to hundreds of millions doesn't tie up a survey" {
   care = Program {
     name: "Nursery",
-    amount: :per_person(PerPerson { child: 9000 }),
+    amount: :per_person(PerPerson { child: 9_000_000 }),
     income_limit: :flat(50_000),
   }
 
   others = List.filled_by(10, n => Program {
     name: "p{n}",
-    amount: :per_person(PerPerson { child: 500 }),
+    amount: :per_person(PerPerson { child: 500_000 }),
     withdrawals: [Withdrawal { above: :flat(60_000), rate: 0.0125 }],
   })
 
   scheme = Scheme.new(others + [care])
-  survey = cliffs.survey(scheme, Household { children: 60_000 }, 50_000, 50_001)
+  survey = cliffs.survey(scheme, Household { children: 60 }, 50_000, 50_001)
   expect survey.drops.map(drop => drop.recovers_at) == [617_191_429]
   expect survey.drops.map(drop => drop.lasting_recovery) == [617_191_429]
 }

@@ -1,7 +1,11 @@
 // The limits on the size of a household and of a scheme.
-import cliffs { Amount, Figure, Household, Money, PerPerson, Program, Scheme, Withdrawal }
+import cliffs { Amount, Drop, Figure, Household, Money, PerPerson, Program, Scheme, Withdrawal }
 
 fn per_child(child: Amount, base: Amount = 0) -> Figure { :per_person(PerPerson { base, child }) }
+
+fn outlines(drops: [Drop]) -> List<(Int, Money, Int, Int)> {
+  drops.map(drop => (drop.earnings, drop.loss, drop.recovers_at, drop.lasting_recovery))
+}
 
 // The income that housing counts hovers at its threshold for as long as topup lasts, so a search
 // can't skip any of that.
@@ -34,4 +38,71 @@ fn hovering_scheme() -> Scheme {
 test "a visitor who enters 760,000 children can't tie up a survey" {
   visitor = Household { children: 760_000 }
   expect cliffs.survey(hovering_scheme(), visitor, 0, 60_000) fails :too_many_people
+}
+
+test "with 99 children, that survey is answered" {
+  drops = cliffs.survey(hovering_scheme(), Household { children: 99 }, 0, 60_000).drops
+  expect outlines(drops) == [(20_000, 50, 85_078, 85_078)]
+}
+
+test "a visitor can't tie up a survey by withdrawals that are too steep for a stretch" {
+  cliff = Program { name: "cliff", amount: :flat(50), income_limit: :flat(50_000) }
+  cash = Program {
+    name: "cash",
+    amount: per_child(1000),
+    withdrawals: [Withdrawal { above: :flat(0), rate: 1 }],
+  }
+
+  steep = List.filled_by(98, n => Program {
+    name: "p{n}",
+    amount: :flat(1000),
+    withdrawals: [Withdrawal { above: per_child(1000), rate: 20 }],
+    counts: ["cash"],
+  })
+
+  scheme = Scheme.new([cliff, cash] + steep)
+  expect cliffs.survey(scheme, Household { children: 990_000 }, 0, 60_000) fails :too_many_people
+
+  drops = cliffs.survey(scheme, Household { children: 99 }, 0, 60_000).drops
+  expect drops.map(drop => (drop.earnings, drop.recovers_at)) == [(50_000, 197_050)]
+}
+
+fn per_person_scheme() -> Scheme {
+  Scheme.new([Program { name: "a", amount: :per_person(PerPerson { adult: 100, child: 10 }) }])
+}
+
+test "a household may have 100 people, whoever they are" {
+  (adults, children, paid): (Size, Size, Money) =
+    each((1, 99, 1090), (100, 0, 10_000), (0, 100, 1000))
+  household = Household { adults, children }
+  expect cliffs.assess(per_person_scheme(), household, 0).take_home == paid
+  expect cliffs.survey(per_person_scheme(), household, 0, 0).take_home == [paid]
+}
+
+test "a larger one is refused, whatever the scheme" {
+  (adults, children): (Size, Size) = each((2, 99), (101, 0), (0, 101), (1 << 56, 1 << 56))
+  household = Household { adults, children }
+  scheme = each(per_person_scheme(), Scheme.new([]))
+  expect cliffs.assess(scheme, household, 0) fails :too_many_people
+  expect cliffs.survey(scheme, household, 0, 1) fails :too_many_people
+}
+
+test "too many people comes before any other refusal" {
+  scheme = Scheme.new([Program { name: "b", amount: per_child(20_000_000) }])
+  expect cliffs.assess(scheme, Household { children: 50 }, 0).take_home == 1_000_000_000
+  expect cliffs.assess(scheme, Household { children: 51 }, 0) fails :figure_too_large("b")
+  expect cliffs.assess(scheme, Household { children: 100 }, each(0, -1)) fails :too_many_people
+  expect cliffs.survey(
+    scheme,
+    Household { children: 100 },
+    5,
+    each(5, 4, -1),
+  ) fails :too_many_people
+}
+
+test "a household within the limit may still lose nearly a billion" {
+  scheme =
+    Scheme.new([Program { name: "c", amount: per_child(10_000_000), income_limit: :flat(500) }])
+  drops = cliffs.survey(scheme, Household { children: 99 }, 0, 1000).drops
+  expect outlines(drops) == [(500, 989_999_999, 990_000_500, 990_000_500)]
 }

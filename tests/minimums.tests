@@ -116,7 +116,7 @@ test "a minimum that's above the full amount pays the full amount, and loses jus
 }
 
 test "a minimum is held to the largest figure" {
-  large = Program { ..food(), minimum: :per_person(PerPerson { child: 1000 }) }
-  expect paid_by(large, 20_000, Household { children: 1_000_000 }) == 3000
-  expect paid_by(large, 20_000, Household { children: 1_000_001 }) fails :figure_too_large("food")
+  large = Program { ..food(), minimum: :per_person(PerPerson { base: 999_950_000, child: 1000 }) }
+  expect paid_by(large, 20_000, Household { children: 50 }) == 3000
+  expect paid_by(large, 20_000, Household { children: 51 }) fails :figure_too_large("food")
 }
