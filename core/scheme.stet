@@ -6,6 +6,7 @@ import ./money { Amount, max_cents, max_tax_rate, max_taxed_benefits }
 import ./order { Circle, order_of }
 import ./plan { Entry, Plan, some_are_at_most_all }
 import ./program { Household, HouseholdError, Program, is_rule_for, most_people }
+import ./stretch { most_programs }
 import ./tax { Tax }
 
 pub type Scheme { placed: List<Placed> }
@@ -62,6 +63,8 @@ pub type SchemeError =
   | circle_with_tax(List<Text>)
   // These are the taxes that have a rate above zero.
   | tax_rates_too_high(List<Text>)
+  // Taxes count too.
+  | too_many_programs
 
 SchemeError is Shown {
   fn text(self) -> Text {
@@ -79,6 +82,7 @@ SchemeError is Shown {
       :tax_rates_too_high(names) => {
         "the highest rates of these taxes add up to over 90%: {names.join(", ")}"
       }
+      :too_many_programs => "the scheme has over {most_programs.with_commas()} programs and taxes"
     }
   }
 }
@@ -196,6 +200,7 @@ spec fn is_true_of(problem: SchemeError, members: [Member]) -> Bool {
       and any name in names { has_name(members, :tax, name) }
     :tax_rates_too_high(names) => highest_rates(members) > 9000
       and names == members.filter(member => member.tax_rate() > 0).map(member => copy member.name())
+    :too_many_programs => members.size > 10_000
   }
 }
 

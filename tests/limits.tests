@@ -1,5 +1,7 @@
 // The limits on the size of a household and of a scheme.
-import cliffs { Amount, Drop, Figure, Household, Money, PerPerson, Program, Scheme, Withdrawal }
+import cliffs {
+  Amount, Drop, Figure, Household, Money, PerPerson, Program, Scheme, Tax, Withdrawal,
+}
 
 fn per_child(child: Amount, base: Amount = 0) -> Figure { :per_person(PerPerson { base, child }) }
 
@@ -105,4 +107,21 @@ test "a household within the limit may still lose nearly a billion" {
     Scheme.new([Program { name: "c", amount: per_child(10_000_000), income_limit: :flat(500) }])
   drops = cliffs.survey(scheme, Household { children: 99 }, 0, 1000).drops
   expect outlines(drops) == [(500, 989_999_999, 990_000_500, 990_000_500)]
+}
+
+// The first ends above 0. The rest each pay 1, and count the one before, unless that's the first.
+fn chain(size: Size) -> List<Program> {
+  List.filled_by(size, n => match n {
+    0 => Program { name: "big", amount: :flat(5_000_000), income_limit: :flat(0) }
+    1 => Program { name: "p1", amount: :flat(1) }
+    else => Program { name: "p{n}", amount: :flat(1), counts: ["p{n - 1}"] }
+  })
+}
+
+fn first_drops(programs: [Program], taxes: [Tax] = []) -> List<(Int, Money, Int, Int)> {
+  outlines(cliffs.survey(Scheme.new(programs, taxes), Household {}, 0, 1).drops)
+}
+
+test "a scheme of 10,001 programs can't tie up a survey" {
+  expect first_drops(chain(10_001)) fails :too_many_programs
 }

@@ -17,6 +17,7 @@ test "a refusal says what's wrong, and with which program" {
     == "these programs and taxes count or deduct each other in a circle: food, payroll"
   expect "{SchemeError.tax_rates_too_high(["income", "payroll"])}"
     == "the highest rates of these taxes add up to over 90%: income, payroll"
+  expect "{SchemeError.too_many_programs}" == "the scheme has over 10,000 programs and taxes"
 
   expect "{HouseholdError.nobody}" == "the household has nobody in it"
   expect "{HouseholdError.too_many_people}" == "the household has over 100 people in it"
