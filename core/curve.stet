@@ -2,9 +2,9 @@
 import masks
 import ./fill { Scratch }
 import ./money { Money }
-import ./plan { Earnings, Plan }
+import ./plan { Earnings, Plan, most_programs }
 import ./slide { Slide, is_worth_a_slide }
-import ./stretch { Stretch, Walker, most_programs }
+import ./stretch { Stretch, Walker }
 import ./vector
 
 // Finding a stretch takes about as long as working out all of the programs at this many incomes.

@@ -7,10 +7,9 @@ import ./exact {
 }
 import ./money { Money, rate_scale }
 import ./motion { fastest, furthest, longest, steepest }
-import ./plan { Plan, benefits_are_bounded }
+import ./plan { Plan, benefits_are_bounded, most_programs }
 import ./stretch {
   Stretch, Term, Total, TotalStep, gains_steadily, lost_by, lost_by_entries, lost_by_terms,
-  most_programs,
 }
 import ./vector { Row, difference_of, lanes }
 

@@ -5,10 +5,12 @@ part proofs/floor
 import ./money { Money, Paid, rate_scale }
 import ./motion { longest }
 import ./piece { Income, Piece, piece_at }
-import ./plan { Earnings, Plan, any_counted_are_bounded, are_in_bounds, counts_what_was_paid }
+import ./plan {
+  Earnings, Plan, any_counted_are_bounded, are_in_bounds, counts_what_was_paid, most_programs,
+}
 import ./recovery { latest }
 import ./rule { Rule, due_is_between }
-import ./stretch { Walker, most_programs }
+import ./stretch { Walker }
 
 // Rates are decimals, so rounding repeats after a number of incomes that divides a power of ten.
 const periods = [100, 1000, 10_000]

@@ -4,8 +4,8 @@ part proofs/recovery
 import ./curve { are_falls }
 import ./money { Money, max_figure }
 import ./motion { longest }
-import ./plan { Earnings, Plan, benefits_are_bounded, large_raises_pay }
-import ./stretch { Total, Walker, most_programs }
+import ./plan { Earnings, Plan, benefits_are_bounded, large_raises_pay, most_programs }
+import ./stretch { Total, Walker }
 import ./vector
 
 // How many incomes are worked out at a time, where a recovery past the end of the curve may be.

@@ -4,12 +4,12 @@ part proofs/scheme
 import ./member { Member, Role, all_members, members_of }
 import ./money { Amount, max_cents, max_tax_rate, max_taxed_benefits }
 import ./order { Circle, order_of }
-import ./plan { Entry, Plan, some_are_at_most_all }
+import ./plan { Entry, Plan, most_programs, some_are_at_most_all }
 import ./program { Household, HouseholdError, Program, is_rule_for, most_people }
-import ./stretch { most_programs }
 import ./tax { Tax }
 
 pub type Scheme { placed: List<Placed> }
+  claim @placed.size <= most_programs
   // Each member comes after those that it counts or deducts, so none of them can be on a circle.
   claim every at, each in @placed { each.is_linked_to(@placed, at) }
   claim every each in @placed { needs_none_twice(each.member) }
@@ -97,11 +97,19 @@ pub fn Scheme.new(programs: [Program], taxes: [Tax] = []) -> Scheme fails Scheme
       and every each in result.placed { all.has(each.member) }
   }
 
-  // With clear names and low enough rates, they're accepted if there's any order that they could be
-  // worked out in.
+  // Having too many comes before any other refusal.
+  claim if programs.size + taxes.size > 10_000 { fails :too_many_programs }
+
+  // Otherwise, with clear names and low enough rates, they're accepted if there's any order that
+  // they could be worked out in.
   claim if succeeds { have_clear_names(all) and highest_rates(all) <= 9000 }
   claim every ranks: List<Int> {
-    if have_clear_names(all) and highest_rates(all) <= 9000 and are_ranked(all, ranks) { succeeds }
+    if all.size <= 10_000
+        and have_clear_names(all)
+        and highest_rates(all) <= 9000
+        and are_ranked(all, ranks) {
+      succeeds
+    }
   }
 
   // What a refusal says is so.

@@ -12,11 +12,8 @@ import ./motion {
 import ./piece { Income, Piece, endless, piece_at }
 import ./plan {
   Earnings, Plan, amounts_counted, benefits_are_bounded, counted_are_at_most, counted_are_bounded,
-  farthest, paid_is_bounded, totals_are_bounded,
+  farthest, most_programs, paid_is_bounded, totals_are_bounded,
 }
-
-// With more, what they lose might add up to more than a float holds exactly.
-pub const most_programs = 10_000
 
 type Cents = Int where -max_charge <= it <= max_cents
 pub type Total = Int where 0 <= it <= 1 << 40
