@@ -27,8 +27,9 @@
 12. No tax pays me, and together they never take over 90% of what I have coming in.
 13. Withdrawals never take my payment below the program's minimum.
 14. If losing a minimum payment leaves me worse off, I'm told, and the program is named.
-15. A household of over 100 people is refused at once, and I'm told why.
-16. No household within that limit is refused for having too many.
+15. A household of over 100 people, or a scheme of over 10,000 programs and taxes, is refused at once,
+    and I'm told why.
+16. No household or scheme within those limits is refused for having too many.
 
 ## Other rules
 - Take-home is earnings, other income and benefits, less all taxes.

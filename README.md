@@ -128,6 +128,7 @@ those drops.
 
 | Case | When |
 |-|-|
+| `:too_many_programs` | There are over 10,000 programs and taxes together. This comes before any other refusal. |
 | `:duplicate_name` | Two programs share a name. |
 | `:tax_name_taken` | A tax has the name of a program or of another tax. |
 | `:unknown_program` | A program or a tax counts something that isn't a program, such as a tax. |
@@ -172,8 +173,7 @@ A survey cuts its range into stretches, in each of which every program and tax s
 piece of its rule. Payments that are fixed there, or move by whole cents, add up to a line. Vector code
 works out the rest, reusing their rounding where it repeats, and writes the total at every income. It
 also explains a run of drops, 32 at a time. Where stretches are too short to pay, as they are under a
-rate of over 1,000%, slower vector code works out every program at every income. It also takes any
-scheme of over 10,000 programs and taxes.
+rate of over 1,000%, slower vector code works out every program at every income.
 
 These times are for one core of an Intel Xeon with AVX-512. With AVX2 they're up to a quarter longer.
 

@@ -115,6 +115,8 @@ pub fn Scheme.new(programs: [Program], taxes: [Tax] = []) -> Scheme fails Scheme
   // What a refusal says is so.
   claim if fails problem { is_true_of(problem, all) }
 
+  if programs.size + taxes.size > most_programs { fail :too_many_programs }
+
   members = members_of(programs, taxes)
   needs = dependencies(members)
   check_rates(members)
@@ -141,6 +143,7 @@ pub fn Scheme.new(programs: [Program], taxes: [Tax] = []) -> Scheme fails Scheme
     placed.push(Placed { member: members[node], counts })
   }
 
+  proof pigeonhole_in_range(order.nodes, node => node, 0, members.size)
   proof has_the_same_rates(placed, members, order.nodes)
   Scheme { placed }
 }

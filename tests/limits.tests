@@ -1,6 +1,7 @@
 // The limits on the size of a household and of a scheme.
 import cliffs {
-  Amount, Drop, Figure, Household, Money, PerPerson, Program, Scheme, Tax, Withdrawal,
+  Amount, Drop, Figure, Household, Money, PerPerson, Program, Rate, Scheme, Tax, Threshold,
+  Withdrawal,
 }
 
 fn per_child(child: Amount, base: Amount = 0) -> Figure { :per_person(PerPerson { base, child }) }
@@ -124,4 +125,29 @@ fn first_drops(programs: [Program], taxes: [Tax] = []) -> List<(Int, Money, Int,
 
 test "a scheme of 10,001 programs can't tie up a survey" {
   expect first_drops(chain(10_001)) fails :too_many_programs
+}
+
+test "a scheme may have 10,000 programs, listed in either order" {
+  programs = each(chain(10_000), chain(10_000).reversed())
+  expect first_drops(programs) == [(0, 4_999_999, 5_000_000, 5_000_000)]
+}
+
+fn flat_tax(rate: Rate) -> Tax {
+  Tax { name: "tax", thresholds: [Threshold { above: :flat(0), rate }] }
+}
+
+test "taxes count toward the 10,000" {
+  expect Scheme.new(chain(10_000), [flat_tax(0.1)]) fails :too_many_programs
+  expect first_drops(chain(9999), [flat_tax(0.1)]) == [(0, 4_999_999.1, 5_555_556, 5_555_556)]
+
+  taxes = List.filled_by(10_001, n => Tax { name: "t{n}" })
+  expect Scheme.new([], taxes) fails :too_many_programs
+  expect first_drops([], taxes[1..]) == []
+}
+
+test "too many programs comes before any other refusal" {
+  repeated = Program { name: "big", amount: :flat(1) }
+  circular = Program { name: "extra", amount: :flat(1), counts: ["extra"] }
+  expect Scheme.new(chain(10_000) + [each(repeated, circular)]) fails :too_many_programs
+  expect Scheme.new(chain(10_000), [flat_tax(0.95)]) fails :too_many_programs
 }
