@@ -2,7 +2,7 @@
 import masks
 import ./fill { Scratch }
 import ./money { Money }
-import ./plan { Earnings, Plan, most_programs }
+import ./plan { Earnings, Plan }
 import ./slide { Slide, is_worth_a_slide }
 import ./stretch { Stretch, Walker }
 import ./vector
@@ -44,11 +44,6 @@ pub fn curve_of(plan: Plan, lowest: Earnings, size: Size) -> Curve {
   claim result.totals.size == size and result.is_true(plan, lowest)
 
   var curve = Curve { totals: [], falls: [], slides: [] }
-  if plan.entries.size > most_programs {
-    curve.push_block(plan, lowest, size)
-    return curve
-  }
-
   var walker = Walker.new(plan), scratch = Scratch {}
   var start: Size = 0, short_ones: Size = 0, block: Size = smallest_block
   curve.totals.reserve_exact(size + vector.lanes)  // A last row may be pushed whole, and then cut.

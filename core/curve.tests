@@ -1,5 +1,5 @@
 import ./money { Amount, Rate }
-import ./plan { Entry }
+import ./plan { Entry, most_programs }
 import ./rule { Rule }
 import ./samples { deducting, taxed, withdrawn }
 
@@ -48,9 +48,12 @@ test "the steepest and fastest payments of a stretch are exact to its end" {
   for n in [0, 99_900, 100_000] { expect totals[n..n + 100] == plain_totals(plan, 1 + n, 100) }
 }
 
-test "a plan may have too many programs for a stretch" {
-  entries = List.filled(most_programs + each(0, 1), withdrawn(9, 0.0013))
+test "the largest plan is exact, whether or not it has a rate that's too steep for a stretch" {
+  var entries = List.filled(most_programs, withdrawn(9, 0.0013))
   expect_plain_curve(Plan.new(0, entries), 5, 3)
+
+  entries[0] = withdrawn(900, 10.0001)
+  expect_plain_curve(Plan.new(0, entries), 5, patience + 3)
 }
 
 test "an income may hover at a limit for thousands of steps" {

@@ -5,9 +5,7 @@ part proofs/floor
 import ./money { Money, Paid, rate_scale }
 import ./motion { longest }
 import ./piece { Income, Piece, piece_at }
-import ./plan {
-  Earnings, Plan, any_counted_are_bounded, are_in_bounds, counts_what_was_paid, most_programs,
-}
+import ./plan { Earnings, Plan, any_counted_are_bounded, are_in_bounds, counts_what_was_paid }
 import ./recovery { latest }
 import ./rule { Rule, due_is_between }
 import ./stretch { Walker }
@@ -80,7 +78,7 @@ fn is_stretch_at_least(plan: Plan, from: Earnings, size: Size, level: Money) -> 
   proved require size >= 1, 0 <= level.units <= plan.own_at(latest)
   claim if result { stays_at_least(plan, from, from + size, level.units) }
 
-  if size > longest or plan.entries.size > most_programs { return false }
+  if size > longest { return false }
 
   var walker = Walker.new(plan)
   walker.move_to(plan, from, size)

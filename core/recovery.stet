@@ -4,7 +4,7 @@ part proofs/recovery
 import ./curve { are_falls }
 import ./money { Money, max_figure }
 import ./motion { longest }
-import ./plan { Earnings, Plan, benefits_are_bounded, large_raises_pay, most_programs }
+import ./plan { Earnings, Plan, benefits_are_bounded, large_raises_pay }
 import ./stretch { Total, Walker }
 import ./vector
 
@@ -146,7 +146,6 @@ fn skip_below(plan: Plan, from: Earnings, level: Total) -> Earnings {
   claim result >= from
   claim result <= latest and stays_below(plan, from, result, level)
 
-  if plan.entries.size > most_programs { return from }
   var walker = Walker.new(plan), earnings = from
   loop {
     // No recovery has been skipped, so the search can't pass `latest`.

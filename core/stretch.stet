@@ -235,7 +235,6 @@ pub spec fn Walker.is_for(self, plan: Plan) -> Bool {
 }
 
 pub fn Walker.new(plan: Plan) -> Walker {
-  proved require plan.entries.size <= most_programs
   claim result.is_for(plan)
 
   var tracks = List<Track>()
