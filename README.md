@@ -275,6 +275,6 @@ seconds the first time. A few guards still run, though they're proved never to f
   The same goes for skipping a program that's at its minimum.
 
 tests/ compares whole surveys of generated schemes, with and without taxes and minimums, against a slow,
-separate model. Three scripts run the real vector instructions: test/generated.stet compares long
-surveys with the plain calculation at every income, test/large.stet surveys 20 million incomes, and
-test/far.stet times far recoveries.
+separate model. Four scripts run the real vector instructions: test/generated.stet compares long
+surveys with the plain calculation at every income, test/large.stet surveys 20 million incomes,
+test/far.stet times far recoveries, and test/largest.stet times the largest scheme and household.
