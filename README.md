@@ -200,27 +200,61 @@ takes nearly twice as long.
 The search for a recovery past the range skips the stretches that stay too low, so with a dozen
 programs, one that's 700 million away takes about 2 ms. The farthest that one tax can make takes 0.2
 ms. It still works out every income where stretches are short, or where rounding keeps take-home within
-cents of the old total. That can take seconds, if it goes on for hundreds of millions of incomes.
+cents of the old total.
 
 The search for a lasting recovery goes backward, from the earnings that alone reach the old total. It
 skips a span where take-home is well above that total, follows a stretch that stays above it, or
-repeats every 10,000 incomes or fewer. So a cliff that's a billion away takes microseconds. It too can
-take seconds if none of those holds for hundreds of millions of incomes, as when a chain of four-place
-rates keeps take-home within cents of the old total. A drop whose recoveries are past the range, and
-thousands from any other's, takes about 7 µs with a dozen programs.
+repeats every 10,000 incomes or fewer. So a cliff that's a billion away takes microseconds. It too works
+out every income where none of those holds, as when a chain of four-place rates keeps take-home within
+cents of the old total. A drop whose recoveries are past the range, and thousands from any other's,
+takes about 7 µs with a dozen programs.
 
-Most of the time goes on the answer's own memory. A drop takes about 0.1 µs and a few hundred bytes,
-since each of its causes has a copy of a program's name. The curve takes 8 bytes an income, so the
-widest range takes 8 GB. Don't let a visitor choose the range freely.
+### The slowest searches
+**If an agency's own figures run to hundreds of millions, a survey can still take over a minute, or an
+hour with thousands of programs,** however short its range is. The limits of 100 people and of 10,000
+programs and taxes don't prevent that. Where a search can't skip, its time grows with the incomes that
+it crosses, times the size of the scheme: its programs and taxes, their thresholds and all that they
+count.
+
+| What keeps the stretches short | For this many incomes | The scheme | `survey` |
+|-|-:|-|-:|
+| An income that hovers at a threshold, as where a 100% top-up holds it there | 600 million | 4 programs | 1 s |
+| | 600 million | The same, and one has 1,000 thresholds | 80 s |
+| Rates of over 1,000% | 990 million | 12 programs | 4 s |
+| | 990 million | 100 programs | 35 s |
+| | 99,000 | 10,000 programs | 0.3 s |
+| | 9.9 million | 10,000 programs | 35 s |
+| | 990 million | 10,000 programs | An hour, at that rate |
+
+These times are for one core of an AMD EPYC, and more thresholds would make them longer still. A visitor
+can multiply a `:per_person` share by up to 100, so time your own scheme with a household of that size.
+
+### Memory
+Most of an ordinary survey's time goes on the answer's own memory, at about 0.1 µs a drop.
+- The curve takes 8 bytes an income, so the widest range takes 8 GB.
+- A drop takes about 130 bytes, and **64 more for each of its causes and offsets.**
+- Each of those has a copy of a name. The 64 covers a name of up to 16 bytes, and each further 16 bytes
+  of it, or part of 16, adds 16.
+
+Every step of a range can be a drop, and every program and tax can be in each. Twelve programs that each
+pay 5,000 a child, and are withdrawn at 30% above 0, give an adult with 12 children 150,000 drops from 0
+to 150,000. At about 900 bytes each, they take over 130 MB, where the curve takes 1.2 MB.
+
+To size a server, work that out for your own range and scheme, and double it, since a drop's lists may
+have spare room. Allow that much for each survey that's held at once. Don't let a visitor choose the
+range freely.
 
 ## What's proved
 These hold for every scheme, household and range. The claims are on `Scheme.new`, `assess` and
 `survey`, and in proved.stet, which states the main rules in terms of what the public calls return.
 
 **Schemes**
-- A scheme is accepted if, and only if, no two programs or taxes share a name, only programs are
-  counted and only taxes deducted, no list has a name twice, there's no circle, and the taxes' highest
-  rates add up to 90% at most. What a refusal says is true, so a circle that's named is real.
+- A scheme is accepted if, and only if, it has at most 10,000 programs and taxes, no two share a name,
+  only programs are counted and only taxes deducted, no list has a name twice, there's no circle, and
+  the taxes' highest rates add up to 90% at most. What a refusal says is true, so a circle that's named
+  is real.
+- A scheme of over 10,000 programs and taxes is refused for having too many, whatever else is wrong
+  with it, and no other scheme is.
 - An accepted scheme has just the programs and taxes that it was given, each after all that it counts
   or deducts. `order()` lists them that way, and `assess` lists its payments and its charges in the
   same order.
@@ -228,6 +262,8 @@ These hold for every scheme, household and range. The claims are on `Scheme.new`
 **Households and earnings**
 - `assess` and `survey` refuse all that "Refusals" lists, and nothing else. What a refusal says is true,
   including the program or tax that it names.
+- A household of over 100 people is refused for having too many, whatever the scheme and the earnings,
+  and no other household is.
 - `assess` pays and charges what "Programs" and "Taxes" say, using the household's figures and the
   final amounts of all that each counts or deducts. No program pays below zero, above its full amount
   or over its limit, or pays more because the income that it counts has risen.
@@ -269,6 +305,7 @@ seconds the first time. A few guards still run, though they're proved never to f
 
 ## What's only tested
 - The wording of every failure.
+- That a household or a scheme that's too large is refused quickly.
 - That ordinary schemes get long stretches, and so a quick search for a far recovery. With stretches of
   one income, every proof would still hold.
 - That the search for a lasting recovery skips much. Each skip is proved right, but not that it's made.
