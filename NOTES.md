@@ -1,10 +1,7 @@
 # Notes
 
 ## Open questions about the spec
-- What should a program pay if its minimum is above its full amount for a household? The ticket for
-  minimums would have it pay the minimum, but rule 6 says never more than the full amount, and the
-  ticket doesn't lift that. So it pays the full amount, with nothing withdrawn, and the household
-  isn't refused. An amount of 0, as for a household with no children, pays 0 whatever the minimum.
+None.
 
 ## Rules that must always hold
 1. If earning one more would leave me with less, I'm told, and I'm never warned of a drop that isn't there.
@@ -25,7 +22,7 @@
     it.
 11. A drop's causes, less its offsets, come to exactly its loss plus the raise.
 12. No tax pays me, and together they never take over 90% of what I have coming in.
-13. Withdrawals never take my payment below the program's minimum.
+13. Withdrawals never take my payment below the program's minimum, or its full amount, if that's less.
 14. If losing a minimum payment leaves me worse off, I'm told, and the program is named.
 15. A household of over 100 people, or a scheme of over 10,000 programs and taxes, is refused at once,
     and I'm told why.
@@ -45,6 +42,7 @@
 - A minimum that's over 1,000,000,000 for a household is refused, even if the full amount is less.
 - A rate may be over 100%, so a rate of 30 that was meant as 30% isn't refused.
 - Two withdrawals, or two of a tax's rates, may have the same threshold, and the later one applies.
+  An agency may mean a band to be empty.
 - A tax's highest rate is the highest that it lists, even if an equal threshold overrides it for some
   household. A scheme whose highest rates are over 90% in all names every tax that has a rate above 0.
 - A tax with no thresholds charges nothing. It still holds the full amounts to 50,000,000.

@@ -61,6 +61,9 @@ of the programs that it `counts`, less the charges of the taxes that it `deducts
 least. Each withdrawal's rate applies from its threshold up to the next one's. All figures have to be
 for the same period, such as a year.
 
+**Write 30% as 0.3. A rate of 30 is 3,000%, and a withdrawal at that rate is accepted.** It takes a
+benefit of 3,000 away in 100 steps, and visitors are told of a sudden drop at each.
+
 If a program has a `minimum`, its withdrawals stop there. This one pays 276 from an income of 19,080 up
 to 25,000, and then nothing. With no limit, it would pay 276 at every higher income.
 
@@ -122,6 +125,10 @@ depends on the range, and either may be past `highest`.
 A drop `is_sudden()` if an income limit started or stopped a payment in it, or if its `loss` is 10.00
 or more. That's the household's loss, after the raise and any offsets. `sudden_drops()` returns just
 those drops.
+
+**A whole benefit can go with no sudden drop,** in steps that each lose under 10.00. One of 3,000 that's
+withdrawn at 1,000% costs the household 2,700, in 300 drops of 9.00. A portal that shows only
+`sudden_drops()` shows none of that.
 
 ## Refusals
 `Scheme.new` fails with a `SchemeError`:

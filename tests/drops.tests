@@ -53,6 +53,13 @@ test "a steep withdrawal is sudden if it takes much in one step" {
   expect drop.loss == 2999 and drop.is_sudden()
 }
 
+test "a rate of 30 is 3,000%, and at 1,000% a whole benefit goes with no sudden drop" {
+  (rate, steps, loss, is_sudden): (Rate, Size, Money, Bool) =
+    each((30, 100, 29, true), (10, 300, 9, false))
+  drops = drops_of([withdrawn("cash", 3000, rate)])
+  expect drops.map(drop => (drop.loss, drop.is_sudden())) == List.filled(steps, (loss, is_sudden))
+}
+
 // It pays 5,000, and is withdrawn in just the step above 20,000.
 fn tier(name: Str, rate: Rate) -> Program {
   withdrawals = [
