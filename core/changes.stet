@@ -97,7 +97,6 @@ pub fn changes_after(plan: Plan, earnings: Earnings) -> Changes {
     proof counts_what_was_paid(plan, earnings, at, before)
     proof counts_what_was_paid(plan, earnings + 1, at, after)
     proof any_counted_are_bounded(plan, earnings, before, at)
-    proof any_counted_are_bounded(plan, earnings + 1, after, at)
     was_over = entry.rule.is_over_limit(plan.counted_income(entry, earnings, before))
     is_over = entry.rule.is_over_limit(plan.counted_income(entry, earnings + 1, after))
     reason: Reason = if was_over == is_over { gradual_reason(entry.rule) } else { :income_limit }

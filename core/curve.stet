@@ -145,7 +145,6 @@ simd fn push_falls(
       spec seen = next + 1
     }
 
-    proof skips_none(falls, plan, lowest, at, seen, 32)
     at += 32
   }
 
@@ -171,10 +170,4 @@ spec fn has_grown(falls: [Size], before: [Size], from: Int) -> Bool {
   falls.size >= before.size and every i, at in falls {
     if i < before.size { at == before[i] } else { at >= from }
   }
-}
-
-proof fn skips_none(falls: [Size], plan: Plan, lowest: Int, at: Int, from: Int, to: Int) {
-  require from <= to, are_falls(falls, plan, lowest, at + from)
-  require every k in from..to { not plan.falls_after(lowest + at + k) }
-  claim are_falls(falls, plan, lowest, at + to)
 }

@@ -74,8 +74,6 @@ pub fn totals_and_drops(
 
   report.drops.reserve_exact(curve.falls.size)
   for slide in curve.slides {
-    invariant report.is_for(plan, curve) and report.lowest == lowest
-
     report.add_plainly(plan, curve, slide.from)
     report.add_slide(plan, curve, slide)
   }
@@ -137,7 +135,6 @@ inline fn Report.add(edit self, plan: ProofOnly<Plan>, curve: Curve, take change
 
   at = curve.falls[@drops.size]
   proof totals_are_bounded(plan, @lowest + at)
-  proof totals_are_bounded(plan, @lowest + at + 1)
   recovers_at = @recovered[@drops.size]
   lasting_recovery = @lasting[@drops.size]
   @drops.push(Drop {

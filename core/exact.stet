@@ -91,6 +91,5 @@ pub proof fn floors_exactly(x: F64, n: Int) {
   whole = Int(x.floor())
   prove x.floor() == F64(whole)
   prove x.floor() <= x
-  prove F64(whole + 1) >= x
   prove whole == n
 }

@@ -179,18 +179,7 @@ simd fn push_repeats(
     for line in 0..block / cache_line { totals.prefetch(totals.size + lead + line * cache_line) }
     push_raised(plan, proof_only(first - start), pattern[at..at + block], gained, edit totals)
     at += block
-    if at == pattern.size {
-      proof raised_again(
-        plan,
-        first,
-        count,
-        pattern,
-        (done + 1) * block - at,
-        gained.units,
-        gain.units,
-      )
-      (at, gained) = (0, gained + gain)
-    }
+    if at == pattern.size { (at, gained) = (0, gained + gain) }
   }
 
   push_raised(plan, proof_only(first - start), pattern[at..at + count % block], gained, edit totals)

@@ -66,10 +66,6 @@ fn least_total(plan: Plan, lowest: Earnings, highest: Earnings) -> Money {
     most.push(entry.rule.payment(low))
   }
 
-  prove every earnings in lowest..=highest {
-    least.sum(amount => amount.units) <= plan.paid_before(earnings, least.size)
-  }
-
   plan.take_home(lowest, least)
 }
 

@@ -41,6 +41,7 @@ pub fn recoveries(plan: Plan, lowest: Earnings, totals: [Money], falls: [Size]) 
   var found = List.filled(falls.size, 0), waiting = List<Size>()
   waiting.reserve_exact(falls.size)
   for drop, start in falls {
+    // Each earlier drop has its recovery, or is still waiting, in order.
     invariant found.size == falls.size and are_in_order(waiting, drop)
     invariant are_found(plan, lowest, falls, found, waiting, drop)
     invariant are_waiting(
@@ -58,6 +59,7 @@ pub fn recoveries(plan: Plan, lowest: Earnings, totals: [Money], falls: [Size]) 
     proof never_falls_between(plan, lowest, totals, falls, drop, top)
     var at: Size = start + 1
     while waiting.last() is some(last) and totals[falls[last]] <= totals[top] {
+      // A drop only stops waiting once its recovery is found.
       invariant found.size == falls.size and are_in_order(waiting, drop + 1) and start < at <= top
       invariant are_found(plan, lowest, falls, found, waiting, drop + 1)
       invariant are_waiting(plan, lowest, falls, waiting, lowest + at)
@@ -71,6 +73,7 @@ pub fn recoveries(plan: Plan, lowest: Earnings, totals: [Money], falls: [Size]) 
 
   var beyond = Lookahead { first: lowest + totals.size }
   while waiting.last() is some(last) {
+    // Those that still wait recover past the end of the curve.
     invariant found.size == falls.size and are_in_order(waiting, falls.size)
     invariant are_found(plan, lowest, falls, found, waiting, falls.size)
     invariant beyond.is_true(plan) and beyond.first + beyond.at >= lowest + totals.size
@@ -123,6 +126,7 @@ fn Lookahead.reach(edit self, plan: Plan, level: Money) -> Int {
   claim plan.total_at(result) >= level.units and stays_below(plan, from, result, level.units)
 
   loop {
+    // The window only moves forward.
     invariant @is_true(plan) and from <= @first + @at
     decreases 3_000_000_000 - @first - @totals.size
 

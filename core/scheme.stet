@@ -133,6 +133,7 @@ pub fn Scheme.new(programs: [Program], taxes: [Tax] = []) -> Scheme fails Scheme
 
   var placed = List<Placed>()
   for done, node in order.nodes {
+    // Those placed so far refer to each other by their new positions.
     invariant placed.size == done
     invariant every at, each in placed {
       each.member == members[order.nodes[at]]
@@ -255,6 +256,7 @@ fn dependencies(members: [Member]) -> List<List<Size>> fails SchemeError {
 
   var nodes = Map<Str, Size>()
   for node, member in members {
+    // The map has just the names so far, each with its position.
     invariant are_nodes(nodes, members[..node])
 
     name = member.name()
@@ -267,6 +269,7 @@ fn dependencies(members: [Member]) -> List<List<Size>> fails SchemeError {
 
   var needs = List<List<Size>>()
   for done, member in members {
+    // All that the members so far need has been found, and nothing twice.
     invariant needs.size == done
     invariant every at, targets in needs { are_needs(targets, members[at], members) }
     invariant every at in 0..done { has_clear_needs(members[at], members) }

@@ -177,6 +177,7 @@ pub fn Stretch.gain_over(self, period: Size, edit losses: List<Int>) -> Int? {
       losses[at] == lost_by(plan, earnings, period, @terms[at].entry)
     }
 
+    // The terms so far lose the same in every period.
     invariant every at in 0..done { repeats(plan, earnings, @size, period, @terms[at].entry) }
     invariant gain == period * @step - lost_by_terms(plan, earnings, period, @terms[..done])
     invariant -(1 << 50) - done * max_charge <= gain <= (1 << 50) + done * max_charge
@@ -199,7 +200,6 @@ pub fn Stretch.gain_over(self, period: Size, edit losses: List<Int>) -> Int? {
   }
 
   proof totals_repeat(self, period, gain)
-  proof has_total(self, period)
   proof totals_are_bounded(plan, earnings + period)
   gain
 }
@@ -393,7 +393,6 @@ inline fn Walker.count_income(edit self, plan: Plan, at: Size) -> Counted {
 
     track = @tracks[counted]
     if track.term is some(term) { @stretch.links.push(term) }
-    proof counted_are_bounded(plan, earnings, at, done + 1)
     more = Counted {
       cents: income.cents + track.paid,
       motion: income.motion.plus(track.motion),
@@ -460,7 +459,6 @@ inline fn Walker.add_term(edit self, take term: Term, income: Motion) {
   proof subtotals_grow(plan, earnings, size, term.entry)
   prove every n in 0..size { motion.allows(-lost_by(plan, earnings, n, term.entry), n) } by {
     prove term.holds_at(plan, earnings, n)
-    unfold term.holds_at(plan, earnings, n)
     lost = lost_by(plan, earnings, n, term.entry)
     allows_what_is_lost(income, term.rate, n, term.rise_at(plan, earnings, n), lost)
   }

@@ -57,17 +57,9 @@ proof fn loses_exactly(term: FloatTerm, stretch: Stretch, n: Int, units: F64, ga
   prove source.holds_at(stretch.plan, stretch.earnings, n)
   rise = n * source.income_step - counted
   near = units.mul_add(term.income_step, gained)
-  rises_nearly(units, gained, n, source.income_step, -counted, rise)
   rest = rise * source.rate + source.part - lost * rate_scale
   stays_inside_its_cent(near, rise, source.rate, source.part, lost, rest)
   floors_exactly(near.mul_add(term.share, term.part), lost)
-}
-
-proof fn rises_nearly(x: F64, y: F64, n: Int, step: Int, gained: Int, rise: Int) {
-  require is_exactly(x, n), is_exactly(y, gained), rise == n * step + gained
-  require 0 <= n <= longest, -fastest <= step <= fastest, -2 * furthest <= gained <= 2 * furthest
-  claim (x.mul_add(F64(step), y) - F64(rise)).abs() <= 0.000002
-  claim -4e9 <= x.mul_add(F64(step), y) <= 4e9
 }
 
 proof fn stays_inside_its_cent(near: F64, rise: Int, rate: Int, part: Int, lost: Int, rest: Int) {
@@ -149,18 +141,4 @@ spec fn is_raised(
   every n, total in pattern {
     if from + n < count { total.units + gained == plan.total_at(first + from + n) }
   }
-}
-
-proof fn raised_again(
-  plan: Plan,
-  first: Int,
-  count: Int,
-  pattern: [Money],
-  from: Int,
-  gained: Int,
-  gain: Int,
-) {
-  require 0 <= from, is_raised(plan, first, count, pattern, from, gained)
-  require gains_steadily(plan, first, count, pattern.size, gain)
-  claim is_raised(plan, first, count, pattern, from + pattern.size, gained + gain)
 }

@@ -137,12 +137,7 @@ pub proof fn counted_are_at_most(plan: Plan, earnings: Int, at: Int, count: Int)
   claim plan.counted_before(earnings, at, count) <= most_counted(plan.entries[at])
   claim plan.entries[at].deducts or plan.counted_before(earnings, at, count) >= 0
 
-  counts = plan.entries[at].counts
   counted_limits_are_bounded(plan, at, count)
-  prove every done in 0..=count {
-    plan.counted_before(earnings, at, done)
-      <= counts[..done].sum(counted => amount_of(plan, counted))
-  }
 }
 
 pub proof fn counted_are_bounded(plan: Plan, earnings: Int, at: Int, count: Int) {

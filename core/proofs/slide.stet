@@ -103,9 +103,7 @@ proof fn lists_one_more(
   claim are_listed(listed, movers, payments, lane)
 
   place = before.find_where(keys => keys[lane] < key) else before.size
-  prove every i in 0..place { listed[i][lane] == before[i][lane] > key }
   prove every i in place..before.size { listed[i + 1][lane] == before[i][lane] < key }
-  prove every i in place + 1..listed.size { listed[i][lane] == before[i - 1][lane] < key }
 }
 
 // Just the first `count` of the lane's keys are at least `least`.

@@ -110,10 +110,7 @@ proof fn pays_the_same(plan: Plan, earnings: Earnings, size: Length, at: Size, p
   claim plan.paid_at(earnings, at) == paid and stays_fixed(plan, earnings, size, at)
 
   // It counts at least nothing, and at most the full amounts, so its income stays on the piece.
-  prove every n in 0..size { plan.paid_at(earnings + n, at) == paid } by {
-    counted_are_at_most(plan, earnings + n, at, plan.entries[at].counts.size)
-    pays_by_piece(plan, earnings + n, at, piece)
-  }
+  prove every n in 0..size { plan.paid_at(earnings + n, at) == paid }
 }
 
 spec fn Counted.is_on(self, piece: Piece, plan: Plan, earnings: Int, size: Int, at: Int) -> Bool {
@@ -159,7 +156,6 @@ proof fn term_follows(
   claim term.follows(plan, earnings, size)
   claim every n in 0..size { income.motion.allows(term.rise_at(plan, earnings, n), n) }
 
-  pays_by_piece(plan, earnings, term.entry, piece)
   prove every n in 0..size { term.holds_at(plan, earnings, n) } by {
     rise = plan.income_at(earnings + n, term.entry) - income.cents
     prove income.motion.allows(rise, n) and rise == term.rise_at(plan, earnings, n)

@@ -60,7 +60,6 @@ proof fn charges_rise_slowly(plan: Plan, low: Int, high: Int, count: Int) {
   if count > 0 {
     at = count - 1
     charges_rise_slowly(plan, low, high, at)
-    rates_are_bounded(plan, at)
     if plan.entries[at].rule.is_tax() { charge_rises_slowly(plan, low, high, at) }
   }
 }

@@ -41,7 +41,6 @@ proof fn pays_between(plan: Plan, lowest: Int, size: Int, at: Int) {
   } by {
     // It counts at least nothing, and at most the full amounts.
     counted_are_at_most(plan, earnings, at, entry.counts.size)
-    due_is_between(entry.rule, least, plan.income_at(earnings, at), most)
   }
 }
 
