@@ -10,26 +10,28 @@ must not panic
 
 import ./core/changes
 import ./core/drops { are_the_drops, totals_and_drops }
+import ./core/figure as figures
+import ./core/household as households
 import ./core/money
 import ./core/plan { Earnings, Plan, benefits_before, charges_before }
 import ./core/program as programs
 import ./core/scheme as schemes
 import ./core/tax as taxes
 
-pub type Table = programs.Table
-
 pub type Money = money.Money
 pub type Amount = money.Amount
 pub type LargeAmount = money.LargeAmount
 pub type Rate = money.Rate
 
+pub type Household = households.Household
+pub type HouseholdError = households.HouseholdError
+
+pub type Figure = figures.Figure
+pub type PerPerson = figures.PerPerson
+pub type Table = figures.Table
+
 pub type Program = programs.Program
 pub type Withdrawal = programs.Withdrawal
-pub type Figure = programs.Figure
-pub type PerPerson = programs.PerPerson
-pub type Household = programs.Household
-pub type HouseholdError = programs.HouseholdError
-
 pub type Tax = taxes.Tax
 pub type Threshold = taxes.Threshold
 
@@ -172,7 +174,7 @@ pub fn survey(scheme: Scheme, household: Household, lowest: Int, highest: Int) -
 }
 
 fn check_size(household: Household) fails HouseholdError {
-  if household.size() > programs.most_people { fail :too_many_people }
+  if household.size() > households.most_people { fail :too_many_people }
 }
 
 fn check_earnings(earnings: Int) fails EarningsError {

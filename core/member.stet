@@ -1,6 +1,7 @@
 // A program or a tax, for the code that treats them alike.
+import ./household { Household, HouseholdError }
 import ./money { Rate, max_tax_rate }
-import ./program as programs { Household, HouseholdError, Program, are_rising }
+import ./program as programs { Program, are_rising }
 import ./rule { Rule }
 import ./tax as taxes { Tax, highest_rate }
 

@@ -1,27 +1,8 @@
 // Programs as the agency states them, and what their terms come to for one household.
-import ./money { Amount, Money, Rate, max_cents, max_figure, max_taxed_benefits }
+import ./figure { Figure, amount_for }
+import ./household { Household, HouseholdError }
+import ./money { Rate, max_cents }
 import ./rule { Band, Rule }
-
-// `other_income` is whatever doesn't change with the earnings, such as a partner's wage or a
-// pension.
-pub data Household { adults: Size = 1, children: Size = 0, other_income: Amount = 0 }
-
-pub fn Household.size(self) -> Int { @adults + @children }
-
-// With no limit, a visitor could multiply a scheme's figures until a search took minutes.
-pub const most_people = 100
-
-// An amount, a minimum, a limit or a threshold, which may depend on who is in the household.
-pub type Figure =
-  | flat(Amount)
-  | per_person(PerPerson)
-  | by_size(Table)      // The first figure is for one person.
-  | by_children(Table)  // The first figure is for no children.
-
-pub data PerPerson { base: Amount = 0, adult: Amount = 0, child: Amount = 0 }
-
-// The last figure also stands for every larger household.
-pub type Table = List<Amount> where it.size >= 1
 
 // The rate applies to the income between `above` and the next withdrawal's `above`.
 pub data Withdrawal { above: Figure, rate: Rate }
@@ -40,38 +21,6 @@ pub data Program {
   counts: List<Text> = [],
   // The names of the taxes whose charges come off that income.
   deducts: List<Text> = [],
-}
-
-pub type HouseholdError =
-  | nobody
-  | figure_too_large(Text)
-  | benefits_too_large
-  | withdrawals_out_of_order(Text)
-  | benefits_too_large_with_tax
-  | thresholds_out_of_order(Text)
-  | too_many_people
-
-HouseholdError is Shown {
-  fn text(self) -> Text {
-    match self {
-      :nobody => "the household has nobody in it"
-      :figure_too_large(name) => {
-        "a figure of {name} is over {max_figure.with_commas()} for this household"
-      }
-      :benefits_too_large => "the full amounts add up to over {max_figure.with_commas()}"
-      :withdrawals_out_of_order(name) => {
-        "the withdrawals of {name} aren't in rising order for this household"
-      }
-      :benefits_too_large_with_tax => {
-        most = max_taxed_benefits / 100
-        "the full amounts add up to over {most.with_commas()}, in a scheme with a tax"
-      }
-      :thresholds_out_of_order(name) => {
-        "the thresholds of {name} aren't in rising order for this household"
-      }
-      :too_many_people => "the household has over {most_people} people in it"
-    }
-  }
 }
 
 pub fn rule_for(program: Program, household: Household) -> Rule fails HouseholdError {
@@ -115,44 +64,6 @@ pub fn bands_for(withdrawals: [Withdrawal], household: Household, name: Str) -> 
   }
 
   bands
-}
-
-fn amount_for(figure: Figure, household: Household, program: Str) -> Amount fails HouseholdError {
-  require household.size() > 0
-  claim succeeds == (figure.cents_for(household) <= max_cents)
-  claim if succeeds { result.units == figure.cents_for(household) }
-  claim if fails problem { problem is :figure_too_large(name) and name == program }
-
-  match figure {
-    :flat(amount) => amount
-    :by_size(table) => table[min(household.size(), table.size) - 1]
-    :by_children(table) => table[min(household.children, table.size - 1)]
-    :per_person(shares) => shares.total(household) else fail :figure_too_large(program)
-  }
-}
-
-fn PerPerson.total(self, household: Household) -> Amount? {
-  cents =
-    i128(@adult.units) * household.adults + i128(@child.units) * household.children + @base.units
-  Amount.of(Money.units(try Int.of(cents)))
-}
-
-// What a figure comes to, in cents. These follow the table in README.md.
-pub spec fn Figure.cents_for(self, household: Household) -> Int {
-  claim result >= 0
-
-  match self {
-    :flat(amount) => amount.units
-    :per_person(shares) => shares.base.units
-      + household.adults * shares.adult.units
-      + household.children * shares.child.units
-    :by_size(table) => cents_or_last(table, household.adults + household.children - 1)
-    :by_children(table) => cents_or_last(table, household.children)
-  }
-}
-
-spec fn cents_or_last(table: [Amount], at: Int) -> Int {
-  table.get(at)?.units else table.last()?.units else 0
 }
 
 pub spec fn Program.minimum_for(self, household: Household) -> Int {

@@ -1,11 +1,12 @@
 // An agency's programs and taxes, checked and put in order once, for use with any household.
 part proofs/scheme
 
+import ./household { Household, HouseholdError, most_people }
 import ./member { Member, Role, all_members, members_of }
 import ./money { Amount, max_cents, max_tax_rate, max_taxed_benefits }
 import ./order { Circle, order_of }
 import ./plan { Entry, Plan, most_programs, some_are_at_most_all }
-import ./program { Household, HouseholdError, Program, is_rule_for, most_people }
+import ./program { Program, is_rule_for }
 import ./tax { Tax }
 
 pub type Scheme { placed: List<Placed> }

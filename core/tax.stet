@@ -1,8 +1,8 @@
 // Taxes as the agency states them, and what their terms come to for one household.
+import ./household { Household, HouseholdError }
 import ./money { Rate, max_tax_rate }
 import ./program {
-  Household, HouseholdError, Withdrawal, are_bands_of, are_rising, bands_for, has_large_threshold,
-  is_out_of_order,
+  Withdrawal, are_bands_of, are_rising, bands_for, has_large_threshold, is_out_of_order,
 }
 import ./rule { Rule }
 

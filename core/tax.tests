@@ -1,4 +1,4 @@
-import ./program { PerPerson }
+import ./figure { PerPerson }
 import ./rule { Band }
 
 fn income_tax() -> Tax {
