@@ -17,6 +17,7 @@ import ./core/plan { Earnings, Plan, benefits_before, charges_before }
 import ./core/program as programs
 import ./core/scheme as schemes
 import ./core/tax as taxes
+import ./core/threshold as thresholds
 
 pub type Money = money.Money
 pub type Amount = money.Amount
@@ -31,9 +32,9 @@ pub type PerPerson = figures.PerPerson
 pub type Table = figures.Table
 
 pub type Program = programs.Program
-pub type Withdrawal = programs.Withdrawal
+pub type Withdrawal = thresholds.Withdrawal
 pub type Tax = taxes.Tax
-pub type Threshold = taxes.Threshold
+pub type Threshold = thresholds.Threshold
 
 pub type Scheme = schemes.Scheme
 pub type SchemeError = schemes.SchemeError
@@ -117,7 +118,7 @@ internal spec fn are_listed(
 ) -> Bool {
   require 0 <= count <= plan.entries.size
 
-  (paying, charging) = (plan.positions(false, count), plan.positions(true, count))
+  (paying, charging) = (plan.positions(:program, count), plan.positions(:tax, count))
   payments.size == paying.size
     and charges.size == charging.size
     and payments.sum(payment => payment.amount.units) == benefits_before(plan, earnings, count)

@@ -1,12 +1,12 @@
 // A program or a tax, for the code that treats them alike.
 import ./household { Household, HouseholdError }
 import ./money { Rate, max_tax_rate }
-import ./program as programs { Program, are_rising }
-import ./rule { Rule }
+import ./program as programs { Program }
+import ./rule { Role, Rule }
 import ./tax as taxes { Tax, highest_rate }
+import ./threshold { are_rising }
 
 pub type Member = program(Program) | tax(Tax)
-pub type Role = program | tax
 
 pub fn members_of(all_programs: [Program], all_taxes: [Tax]) -> List<Member> {
   claim result == all_members(all_programs, all_taxes)

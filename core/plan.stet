@@ -5,7 +5,7 @@ import ./money {
   Amount, Money, Paid, TaxRate, max_cents, max_charge, max_tax_rate, max_taxed_benefits,
   max_taxed_income, rate_scale,
 }
-import ./rule { Rule, taken, takes_at_most, takes_at_most_its_rate, takes_no_more_than_most }
+import ./rule { Role, Rule, taken, takes_at_most, takes_at_most_its_rate, takes_no_more_than_most }
 
 // A yearly, monthly or weekly income from work, in whole units of the currency. The search for a
 // recovery can go past `max_figure`, by as much as it takes to make up the lost benefits.
@@ -256,15 +256,15 @@ pub spec fn Plan.unaided_charges(self, earnings: Int, count: Int) -> Int {
   @unaided_charges(earnings, count - 1) + charge
 }
 
-// Where the taxes are among the first `count` entries, or where the programs are.
-pub spec fn Plan.positions(self, are_taxes: Bool, count: Int) -> [Int] {
+// The positions of those of the first `count` entries that have this role.
+pub spec fn Plan.positions(self, role: Role, count: Int) -> [Int] {
   require 0 <= count <= @entries.size
-  claim every at in result { 0 <= at < count and @entries[at].rule.is_tax() == are_taxes }
-  claim every at in 0..count { @entries[at].rule.is_tax() != are_taxes or result.has(at) }
+  claim every at in result { 0 <= at < count and @entries[at].rule.role() == role }
+  claim every at in 0..count { @entries[at].rule.role() != role or result.has(at) }
 
   if count == 0 { return [] }
-  earlier = @positions(are_taxes, count - 1)
-  if @entries[count - 1].rule.is_tax() == are_taxes { earlier + [count - 1] } else { earlier }
+  earlier = @positions(role, count - 1)
+  if @entries[count - 1].rule.role() == role { earlier + [count - 1] } else { earlier }
 }
 
 pub spec fn Plan.has_distinct_names(self) -> Bool { @entries.all_distinct(entry => entry.name) }

@@ -1,11 +1,11 @@
 // Programs as the agency states them, and what their terms come to for one household.
 import ./figure { Figure, amount_for }
 import ./household { Household, HouseholdError }
-import ./money { Rate, max_cents }
-import ./rule { Band, Rule }
-
-// The rate applies to the income between `above` and the next withdrawal's `above`.
-pub data Withdrawal { above: Figure, rate: Rate }
+import ./money { max_cents }
+import ./rule { Rule }
+import ./threshold {
+  Withdrawal, are_bands_of, are_rising, bands_for, has_large_threshold, is_out_of_order,
+}
 
 pub data Program {
   name: Text,
@@ -32,38 +32,8 @@ pub fn rule_for(program: Program, household: Household) -> Rule fails HouseholdE
   var rule = Rule { amount: amount_for(program.amount, household, program.name) }
   if program.income_limit is some(limit) { rule.limit = amount_for(limit, household, program.name) }
   if program.minimum is some(least) { rule.minimum = amount_for(least, household, program.name) }
-  rule.bands = bands_for(program.withdrawals, household, program.name)
+  rule.bands = bands_for(program.withdrawals, household, :program, program.name)
   rule
-}
-
-pub fn bands_for(withdrawals: [Withdrawal], household: Household, name: Str) -> List<Band>
-    fails HouseholdError {
-  require household.size() > 0
-  claim succeeds == are_rising(withdrawals, household)
-  claim if succeeds { are_bands_of(result, withdrawals, household) }
-  claim if fails problem {
-    match problem {
-      :figure_too_large(named) => named == name and has_large_threshold(withdrawals, household)
-      :withdrawals_out_of_order(named) => named == name and is_out_of_order(withdrawals, household)
-      else => false
-    }
-  }
-
-  var bands = List<Band>()
-  for done, withdrawal in withdrawals {
-    invariant are_bands_of(bands, withdrawals[..done], household)
-
-    start = amount_for(withdrawal.above, household, name)
-    if edit bands.last() is some(previous) {
-      // Sorting them would hide a slip in the agency's tables.
-      if start < previous.start { fail :withdrawals_out_of_order(name) }
-      previous.end = start
-    }
-
-    bands.push(Band { start, end: none, rate: withdrawal.rate })
-  }
-
-  bands
 }
 
 pub spec fn Program.minimum_for(self, household: Household) -> Int {
@@ -78,13 +48,6 @@ pub spec fn Program.suits(self, household: Household) -> Bool {
     and are_rising(@withdrawals, household)
 }
 
-pub spec fn are_rising(withdrawals: [Withdrawal], household: Household) -> Bool {
-  every at, withdrawal in withdrawals {
-    start = withdrawal.above.cents_for(household)
-    start <= max_cents and (at == 0 or withdrawals[at - 1].above.cents_for(household) <= start)
-  }
-}
-
 // The refusal names this program, and what it says of the program is so.
 pub spec fn is_fault_of(problem: HouseholdError, program: Program, household: Household) -> Bool {
   match problem {
@@ -97,16 +60,6 @@ pub spec fn is_fault_of(problem: HouseholdError, program: Program, household: Ho
       | :benefits_too_large_with_tax
       | :thresholds_out_of_order(_) => false
   }
-}
-
-pub spec fn is_out_of_order(withdrawals: [Withdrawal], household: Household) -> Bool {
-  any at in 1..withdrawals.size {
-    withdrawals[at].above.cents_for(household) < withdrawals[at - 1].above.cents_for(household)
-  }
-}
-
-pub spec fn has_large_threshold(withdrawals: [Withdrawal], household: Household) -> Bool {
-  any withdrawal in withdrawals { withdrawal.above.cents_for(household) > max_cents }
 }
 
 spec fn has_large_figure(program: Program, household: Household) -> Bool {
@@ -130,13 +83,4 @@ spec fn has_figures_of(rule: Rule, program: Program, household: Household) -> Bo
     } else {
       rule.limit is none
     }
-}
-
-// Each withdrawal has a band, which ends where the next one starts.
-pub spec fn are_bands_of(bands: [Band], withdrawals: [Withdrawal], household: Household) -> Bool {
-  bands.size == withdrawals.size and every at, band in bands {
-    band.start.units == withdrawals[at].above.cents_for(household)
-      and band.rate == withdrawals[at].rate
-      and band.end == bands.get(at + 1)?.start
-  }
 }

@@ -12,7 +12,10 @@ test "each withdrawal ends where the next begins, so they have to rise" {
   expect rule_for(program, Household {}) == Rule {
     amount: 700,
     limit: 900,
-    bands: [Band { start: 150, end: 256, rate: 0.5 }, Band { start: 256, end: none, rate: 0.6 }],
+    bands: [
+      rule.Band { start: 150, end: 256, rate: 0.5 },
+      rule.Band { start: 256, end: none, rate: 0.6 },
+    ],
   }
 
   expect rule_for(program, Household { children: 1 }).payment(257) == 699.4

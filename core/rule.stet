@@ -7,7 +7,9 @@ import ./money { Amount, Money, Paid, Parts, Rate, TaxRate, max_taxed_income, ra
 // A stretch of income that's withdrawn at one rate. If `end` is none, it goes on forever.
 pub data Band { start: Amount, end: Amount?, rate: Rate } where start <= (end else start)
 
-// A tax holds its highest rate.
+pub type Role = program | tax
+
+// A rule's role, and for a tax, its highest rate.
 pub type Kind = program | tax(TaxRate)
 
 // A program's or a tax's terms, with its figures worked out for a household.
@@ -77,6 +79,10 @@ pub fn Rule.withdrawn(self, income: Money) -> Parts {
 }
 
 // The claims are written in terms of these definitions, which count in cents.
+
+pub spec fn Rule.role(self) -> Role {
+  if @is_tax() { :tax } else { :program }
+}
 
 pub spec fn Rule.cents_due(self, income: Int) -> Int {
   claim if @is_tax() { result <= 0 } else { 0 <= result <= @amount.units }

@@ -2,11 +2,12 @@
 part proofs/scheme
 
 import ./household { Household, HouseholdError, most_people }
-import ./member { Member, Role, all_members, members_of }
+import ./member { Member, all_members, members_of }
 import ./money { Amount, max_cents, max_tax_rate, max_taxed_benefits }
 import ./order { Circle, order_of }
 import ./plan { Entry, Plan, most_programs, some_are_at_most_all }
 import ./program { Program, is_rule_for }
+import ./rule { Role }
 import ./tax { Tax }
 
 pub type Scheme { placed: List<Placed> }
@@ -386,7 +387,7 @@ pub fn plan_for(scheme: Scheme, household: Household) -> Plan fails HouseholdErr
 pub spec fn is_in_order(plan: Plan, scheme: Scheme, role: Role) -> Bool {
   opaque
 
-  positions = plan.positions(role is :tax, plan.entries.size)
+  positions = plan.positions(role, plan.entries.size)
   order_of_role(scheme, role).size == positions.size
     and every k, at in positions { order_of_role(scheme, role)[k] == plan.entries[at].name }
 }

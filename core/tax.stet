@@ -1,13 +1,10 @@
 // Taxes as the agency states them, and what their terms come to for one household.
 import ./household { Household, HouseholdError }
 import ./money { Rate, max_tax_rate }
-import ./program {
-  Withdrawal, are_bands_of, are_rising, bands_for, has_large_threshold, is_out_of_order,
-}
 import ./rule { Rule }
-
-// As with a withdrawal, the rate applies from `above` up to the next threshold.
-pub type Threshold = Withdrawal
+import ./threshold {
+  Threshold, are_bands_of, are_rising, bands_for, has_large_threshold, is_out_of_order,
+}
 
 // A tax is charged on the earnings, and on whatever else it counts.
 pub data Tax {
@@ -35,10 +32,7 @@ pub fn rule_for(tax: Tax, household: Household) -> Rule fails HouseholdError {
   claim if succeeds { is_rule_for(result, tax, household) and result.is_sound() }
   claim if fails problem { is_fault_of(problem, tax, household) }
 
-  bands = bands_for(tax.thresholds, household, tax.name) catch :withdrawals_out_of_order(name) {
-    fail :thresholds_out_of_order(name)
-  }
-
+  bands = bands_for(tax.thresholds, household, :tax, tax.name)
   Rule { amount: 0, bands, kind: :tax(highest_rate(tax).units) }
 }
 

@@ -68,7 +68,7 @@ proof fn keeps_the_first_in_order(
 ) {
   require is_plan_for(plan, scheme, household), 0 <= count <= plan.entries.size
 
-  spec positions = plan.positions(role is :tax, count)
+  spec positions = plan.positions(role, count)
   spec kept = scheme.placed[..count].filter(each => each.member.role() == role)
   claim kept.size == positions.size and every k, at in positions { kept[k] == scheme.placed[at] }
 
