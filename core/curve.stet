@@ -7,11 +7,11 @@ import ./slide { Slide, is_worth_a_slide }
 import ./stretch { Stretch, Walker }
 import ./vector
 
-// Finding a stretch takes about as long as working out all of the programs at this many incomes.
+// Finding a stretch takes about as long as working out all of the entries at this many incomes.
 const short_stretch = 64
 
 // Stretches stay short where an income hovers at a limit, or rounding is magnified by a long chain.
-// After this many in a row, all of the programs are worked out for a block of incomes.
+// After this many in a row, all of the entries are worked out for a block of incomes.
 const patience = 8
 const smallest_block = 512
 const largest_block = 16_384
@@ -73,7 +73,7 @@ pub fn curve_of(plan: Plan, lowest: Earnings, size: Size) -> Curve {
   curve
 }
 
-// Works out every program at the next `count` incomes, with no stretches.
+// Works out every entry at the next `count` incomes, with no stretches.
 fn Curve.push_block(edit self, plan: Plan, lowest: Earnings, count: Size) {
   require lowest + @totals.size + count <= 3_000_000_000
   proved require @is_true(plan, lowest)

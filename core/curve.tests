@@ -1,5 +1,5 @@
 import ./money { Amount, Rate }
-import ./plan { Entry, most_programs }
+import ./plan { Entry, most_entries }
 import ./rule { Rule }
 import ./samples { deducting, taxed, withdrawn }
 
@@ -49,7 +49,7 @@ test "the steepest and fastest payments of a stretch are exact to its end" {
 }
 
 test "the largest plan is exact, whether or not it has a rate that's too steep for a stretch" {
-  var entries = List.filled(most_programs, withdrawn(9, 0.0013))
+  var entries = List.filled(most_entries, withdrawn(9, 0.0013))
   expect_plain_curve(Plan.new(0, entries), 5, 3)
 
   entries[0] = withdrawn(900, 10.0001)

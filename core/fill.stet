@@ -6,8 +6,8 @@ import ./exact {
   adds_exactly, converts_exactly, floors_exactly, is_exactly, subtracts_exactly, to_float, to_money,
 }
 import ./money { Money, rate_scale }
-import ./motion { fastest, furthest, longest, steepest }
-import ./plan { Plan, benefits_are_bounded, most_programs }
+import ./motion { furthest, longest, steepest }
+import ./plan { Plan, benefits_are_bounded, most_entries }
 import ./stretch {
   Stretch, Term, Total, TotalStep, gains_steadily, lost_by, lost_by_entries, lost_by_terms,
 }

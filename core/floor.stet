@@ -46,7 +46,7 @@ fn least_total(plan: Plan, lowest: Earnings, highest: Earnings) -> Money {
   least.reserve_exact(plan.entries.size)
   most.reserve_exact(plan.entries.size)
   for at, entry in plan.entries {
-    // The bounds hold for the programs so far, so they bound the income that the next one counts.
+    // The bounds hold for the entries so far, so they bound the income that the next one counts.
     invariant least.size == at and are_bounds(least, most, plan, lowest, highest)
 
     proof any_counted_are_bounded(plan, lowest, least, at)
@@ -126,7 +126,7 @@ fn repeated_total(plan: Plan, first: Earnings, period: Period, count: Count) -> 
   if plan.take_home(last, after) != total { return none }
 
   for at, entry in plan.entries {
-    // The programs so far move by equal steps, so the income that the next one counts does too.
+    // The entries so far move by equal steps, so the income that the next one counts does too.
     invariant are_even(plan, first, last, count, at)
 
     proof counts_what_was_paid(plan, first, at, before)

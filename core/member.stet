@@ -1,4 +1,11 @@
-// A program or a tax, for the code that treats them alike.
+// A program or a tax, for the code that treats them alike. Each takes three forms in turn:
+// - A `Member` is as the agency wrote it. It has figures, and names what it counts or deducts.
+// - A `Placed` is a member in a `Scheme`, where those names have been turned into positions.
+// - An `Entry` is one of those in a household's `Plan`. It keeps the name and the positions, and
+//   its `Rule` has the figures as amounts. A rule alone says what's paid on a given income.
+//
+// In any form, its `Role` is whether it's a program or a tax. In core/, "program" never means a
+// tax.
 import ./household { Household, HouseholdError }
 import ./money { Rate, max_tax_rate }
 import ./program as programs { Program }

@@ -15,9 +15,9 @@ pub type Earnings = Int where 0 <= it <= 3_000_000_000
 // that begins at the highest `Earnings`.
 pub const farthest = 3_050_000_000
 
-// The most programs and taxes in a scheme. With more, what they lose in a stretch might add up to
-// more than a float holds exactly.
-pub const most_programs = 10_000
+// The most programs and taxes, together, in a scheme or a plan. With more, what they lose in a
+// stretch might add up to more than a float holds exactly.
+pub const most_entries = 10_000
 
 // A program or a tax. `counts` has the positions in the plan of the benefits that it counts as
 // income and of the taxes that it deducts. A tax pays minus its charge, so both are just added.
@@ -37,7 +37,7 @@ pub inline fn Entry.can_settle(self) -> Bool { not @deducts and not @rule.is_tax
 // A household's programs and taxes. The vector code and `Earnings` rely on what's claimed of them
 // here.
 pub type Plan { pub readonly other_income: Amount, pub readonly entries: List<Entry> }
-  claim @entries.size <= most_programs
+  claim @entries.size <= most_entries
   claim every at, entry in @entries { counts_earlier_ones(entry.counts, at) }
   claim every entry in @entries { entry.is_sound(@entries) }
   claim are_within_limits(@entries)
@@ -64,7 +64,7 @@ pub spec fn counts_earlier_ones(counts: [Size], own_position: Int) -> Bool {
 }
 
 pub fn Plan.new(other_income: Amount, take entries: List<Entry>) -> Plan {
-  proved require entries.size <= most_programs
+  proved require entries.size <= most_entries
   proved require every at, entry in entries { counts_earlier_ones(entry.counts, at) }
   proved require every entry in entries { entry.is_sound(entries) }
   proved require are_within_limits(entries)

@@ -5,13 +5,13 @@ import ./household { Household, HouseholdError, most_people }
 import ./member { Member, all_members, members_of }
 import ./money { Amount, max_cents, max_tax_rate, max_taxed_benefits }
 import ./order { Circle, order_of }
-import ./plan { Entry, Plan, most_programs, some_are_at_most_all }
+import ./plan { Entry, Plan, most_entries, some_are_at_most_all }
 import ./program { Program, is_rule_for }
 import ./rule { Role }
 import ./tax { Tax }
 
 pub type Scheme { placed: List<Placed> }
-  claim @placed.size <= most_programs
+  claim @placed.size <= most_entries
   // Each member comes after those that it counts or deducts, so none of them can be on a circle.
   claim every at, each in @placed { each.is_linked_to(@placed, at) }
   claim every each in @placed { needs_none_twice(each.member) }
@@ -84,7 +84,7 @@ SchemeError is Shown {
       :tax_rates_too_high(names) => {
         "the highest rates of these taxes add up to over 90%: {names.join(", ")}"
       }
-      :too_many_programs => "the scheme has over {most_programs.with_commas()} programs and taxes"
+      :too_many_programs => "the scheme has over {most_entries.with_commas()} programs and taxes"
     }
   }
 }
@@ -117,7 +117,7 @@ pub fn Scheme.new(programs: [Program], taxes: [Tax] = []) -> Scheme fails Scheme
   // What a refusal says is so.
   claim if fails problem { is_true_of(problem, all) }
 
-  if programs.size + taxes.size > most_programs { fail :too_many_programs }
+  if programs.size + taxes.size > most_entries { fail :too_many_programs }
 
   members = members_of(programs, taxes)
   needs = dependencies(members)

@@ -15,7 +15,7 @@ import ./ranking { Keys, has_key, insert, is_inserted, is_sorted }
 import ./stretch { Stretch, Term, lost_by }
 import ./vector { Row, lanes }
 
-// The lanes are sorted in a time that goes with the square of the programs that move.
+// The lanes are sorted in a time that goes with the square of the entries that move.
 const most_movers = 64
 
 // A stretch that begins at position `start` of a curve, and has the curve's falls `from..to`

@@ -1,8 +1,8 @@
-// Cuts a range of earnings into stretches, in each of which every program stays on one piece of its
-// rule. There most programs pay a fixed amount, or one that moves by whole cents, so they add up to
+// Cuts a range of earnings into stretches, in each of which every entry stays on one piece of its
+// rule. There most entries pay a fixed amount, or one that moves by whole cents, so they add up to
 // a straight line. Only the rest have to be worked out again at each income. All money is in cents.
 //
-// A tax is followed just as a program is. What it pays is below zero, and it loses what it charges.
+// An entry is a program or a tax. What a tax pays is below zero, and it loses what it charges.
 part proofs/stretch
 
 import ./money { max_cents, max_charge, most_parts, rate_scale }
@@ -11,8 +11,7 @@ import ./motion {
 }
 import ./piece { Income, Piece, endless, piece_at }
 import ./plan {
-  Earnings, Plan, amounts_counted, benefits_are_bounded, counted_are_at_most, counted_are_bounded,
-  farthest, most_programs, paid_is_bounded, totals_are_bounded,
+  Earnings, Plan, benefits_are_bounded, farthest, most_entries, paid_is_bounded, totals_are_bounded,
 }
 
 type Cents = Int where -max_charge <= it <= max_cents
@@ -61,10 +60,10 @@ pub spec fn Stretch.is_true(self) -> Bool {
     }
 }
 
-// The same, of just the first `count` programs.
+// The same, of just the first `count` entries.
 pub spec fn Stretch.covers(self, count: Int) -> Bool {
   (plan, earnings) = (@plan, @earnings)
-  0 <= count <= plan.entries.size <= most_programs
+  0 <= count <= plan.entries.size <= most_entries
     and @terms.size <= count
     and -(count + 1) * 10 * fastest <= @step <= (count + 1) * 10 * fastest
     and @total == subtotal(plan, earnings, count)
@@ -136,7 +135,7 @@ pub spec fn Term.rise_at(self, plan: Plan, earnings: Int, n: Int) -> Int {
 pub spec fn Term.is_linked(self, links: [Size], terms: [Term], count: Int) -> Bool {
   @links_to <= links.size
     and @counted.size == @links_to - @links_from
-    and @counted.size <= most_programs
+    and @counted.size <= most_entries
     and every k, entry in @counted {
       link = links[@links_from + k]
       link < count and link < terms.size and terms[link].entry == entry
@@ -213,13 +212,13 @@ pub spec fn gains_steadily(plan: Plan, earnings: Int, size: Int, period: Int, ga
   }
 }
 
-// A program at the start of the latest stretch. If it's one of the terms, `term` is its position.
+// An entry at the start of the latest stretch. If it's one of the terms, `term` is its position.
 type Track { paid: Cents = 0, motion: Motion = Motion {}, term: Size? = none }
 
-// The income that a program counts. `terms` has the entries of the terms that are part of it.
+// The income that an entry counts. `terms` has the entries of the terms that are part of it.
 type Counted { cents: Income, motion: Motion, terms: ProofOnly<List<Size>> }
 
-// Finds one plan's stretches. It keeps each program's latest piece, since the next stretch is
+// Finds one plan's stretches. It keeps each entry's latest piece, since the next stretch is
 // usually on the same one. `overall` is the motion of take-home.
 pub type Walker {
   pieces: List<Piece>,
@@ -230,7 +229,7 @@ pub type Walker {
 
 pub spec fn Walker.is_for(self, plan: Plan) -> Bool {
   identical(@stretch.plan, plan)
-    and @pieces.size == plan.entries.size <= most_programs
+    and @pieces.size == plan.entries.size <= most_entries
     and every at, piece in @pieces { piece.is_part_of(plan.entries[at].rule) }
 }
 
@@ -266,7 +265,7 @@ pub fn Walker.move_to(edit self, plan: Plan, earnings: Earnings, most: Size) {
   @stretch.links.clear()
 
   for at in 0..plan.entries.size {
-    // The stretch is true of the programs so far, and stays so as later ones shorten it.
+    // The stretch is true of the entries so far, and stays so as later ones shorten it.
     invariant @is_for(plan) and @has_followed(at)
 
     @follow(plan, at)
@@ -299,7 +298,7 @@ pub fn Walker.stays_at_least(self, level: Total) -> Bool {
   @overall.stays_at_least(level - @stretch.total, @stretch.size)
 }
 
-// Adds a program to the stretch, and ends that before the program could leave its piece.
+// Adds an entry to the stretch, and ends that before the entry could leave its piece.
 inline fn Walker.follow(edit self, plan: Plan, at: Size) {
   proved require @is_for(plan), @has_followed(at), at < plan.entries.size
   claim @is_for(plan) and @has_followed(at + 1)
@@ -371,13 +370,13 @@ inline fn is_settled(piece: Piece, plan: Plan, earnings: Earnings, size: Length,
   piece.to == endless or own + 100 * (size - 1) + plan.most_benefits_counted(at) <= piece.to
 }
 
-// Also pushes a link to each term that the program counts.
+// Also pushes a link to each term that the entry counts.
 inline fn Walker.count_income(edit self, plan: Plan, at: Size) -> Counted {
   proved require @is_for(plan), @has_followed(at), at < plan.entries.size
   claim @is_for(plan) and @has_followed(at)
   claim @stretch.earnings == old @stretch.earnings and @stretch.size == old @stretch.size
   claim result.describes(plan, @stretch.earnings, @stretch.size, at, plan.entries[at].counts.size)
-  claim result.motion.is_within(most_programs + 1) and result.terms.size <= most_programs
+  claim result.motion.is_within(most_entries + 1) and result.terms.size <= most_entries
   claim are_links(@stretch.links, old @stretch.links.size, @stretch.terms, result.terms)
 
   spec (earnings, size, links) = (@stretch.earnings, @stretch.size, @stretch.links)

@@ -9,7 +9,7 @@ fn stretch_at(plan: Plan, earnings: Earnings, most: Size) -> Stretch {
   walker.stretch
 }
 
-// Each program's payment at `n` units into the stretch, by the words of its types.
+// Each entry's payment at `n` units into the stretch, by the words of its types.
 fn payments_by(stretch: Stretch, first_paid: [Paid], n: Int) -> List<Int> {
   var paid = first_paid.map(amount => amount.units), lost = List<Int>()
   for ramp in stretch.ramps {

@@ -15,7 +15,7 @@ import ./plan {
 }
 import ./rule { Band, Rule, covered, due_is_between, taken }
 
-// A program's steps each wait for the last, so it takes several vectors to keep the processor busy.
+// An entry's steps each wait for the last, so it takes several vectors to keep the processor busy.
 // This was faster than 8, 16 or 128.
 pub const lanes = 32
 

@@ -2,7 +2,7 @@ import ./money { Amount, Rate }
 import ./plan { Entry }
 import ./samples { any_plan_around, any_up_to, deducting, taxed, withdrawn }
 
-// Compares each program's payment, since two slips could cancel out in a total.
+// Compares each entry's payment, since two slips could cancel out in a total.
 fn expect_same_payments(plan: Plan, lowest: Earnings) {
   var paid = List.filled(plan.entries.size, [0.0; lanes])
   rules = plan.entries.map(entry => to_floats(entry.rule))

@@ -24,7 +24,7 @@ proof fn gains_less(
   entries: [Size],
   done: Int,
 ) {
-  require 0 <= done < entries.size <= most_programs
+  require 0 <= done < entries.size <= most_entries
   require is_gained(gained, units, stretch, entries[..done]),
     is_lost(lost, units, stretch, entries[done])
   require every k in 0..lanes { identical(less[k], gained[k] - lost[k]) }

@@ -1,6 +1,6 @@
 part of floor
 
-// At all earnings from `lowest` to `highest`, each of the first programs pays between its two
+// At all earnings from `lowest` to `highest`, each of the first entries pays between its two
 // bounds.
 spec fn are_bounds(least: [Paid], most: [Paid], plan: Plan, lowest: Int, highest: Int) -> Bool {
   least.size == most.size <= plan.entries.size
@@ -13,7 +13,7 @@ spec fn are_bounds(least: [Paid], most: [Paid], plan: Plan, lowest: Int, highest
     }
 }
 
-// The next program's income is between those that the bounds give it.
+// The next entry's income is between those that the bounds give it.
 proof fn income_is_between(
   least: [Paid],
   most: [Paid],
@@ -96,7 +96,7 @@ proof fn steps_are_even(
   prove rule.cents_due(income) == rule.cents_due(from) - k * step
 }
 
-// If each of the first `done` programs moves evenly with its income, they all do with the earnings.
+// If each of the first `done` entries moves evenly with its income, they all do with the earnings.
 proof fn payments_are_even(
   plan: Plan,
   first: Int,

@@ -143,7 +143,7 @@ proof fn describes_its_mover(batch: Batch, stretch: Stretch, lane: Int, n: Int, 
     and term.holds_at(stretch.plan, stretch.earnings, n + 1)
 }
 
-// Every program whose payment changes in the stretch is one of its movers.
+// Every entry whose payment changes in the stretch is one of its movers.
 spec fn mover_of(stretch: Stretch, entry: Int) -> Int {
   if stretch.terms.find_where(term => term.entry == entry) is some(at) { return at }
   stretch.terms.size

@@ -1,6 +1,6 @@
 part of stretch
 
-// The stretch, the tracks and the overall motion have the first `count` programs.
+// The stretch, the tracks and the overall motion have the first `count` entries.
 pub spec fn Walker.has_followed(self, count: Int) -> Bool {
   (plan, earnings, size) = (@stretch.plan, @stretch.earnings, @stretch.size)
   @stretch.covers(count)
@@ -28,7 +28,7 @@ spec fn Track.follows(self, plan: Plan, earnings: Int, size: Int, at: Int) -> Bo
     }
 }
 
-// It's the household's own income, and the first `count` benefits that the entry at `at` counts.
+// It's the base income of the entry at `at`, and the first `count` that it counts or deducts.
 spec fn Counted.describes(self, plan: Plan, earnings: Int, size: Int, at: Int, count: Int) -> Bool {
   0 <= at < plan.entries.size
     and 0 <= count <= plan.entries[at].counts.size
