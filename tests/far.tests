@@ -1,4 +1,5 @@
-import cliffs { Amount, Household, PerPerson, Program, Rate, Scheme, Withdrawal }
+import cliffs { Amount, Household, PerPerson, Program, Scheme, Withdrawal }
+import ./helpers { drops_of, limited, withdrawn }
 
 // A search of every income on the way to the recovery would run past the limit on a test's steps.
 test "a household whose benefits run to hundreds of millions doesn't tie up a survey" {
@@ -33,17 +34,13 @@ test "a far recovery is found even if it lasts for just one income" {
     },
   ])
 
-  expect cliffs.survey(scheme, Household {}, 5, 6).drops.map(drop => drop.recovers_at) == [expected]
-}
-
-fn limited(name: Str, amount: Amount, limit: Amount) -> Program {
-  Program { name, amount: :flat(amount), income_limit: :flat(limit) }
+  expect drops_of(scheme, 5, 6).map(drop => drop.recovers_at) == [expected]
 }
 
 // Both recoveries of a loss of 50 above 500, beside these programs.
 fn recoveries_beside(programs: [Program]) -> List<(Int, Int)> {
   scheme = Scheme.new([limited("a", 50, 500)] + programs)
-  drops = cliffs.survey(scheme, Household {}, 500, 501).drops
+  drops = drops_of(scheme, 500, 501)
   drops.map(drop => (drop.recovers_at, drop.lasting_recovery))
 }
 
@@ -57,29 +54,31 @@ test "a far fall is found even if it lasts for just one income" {
   expect recoveries_beside(programs) == [(550, lasting)]
 }
 
-fn withdrawn(name: Str, amount: Amount, rate: Rate) -> Program {
-  Program { name, amount: :flat(amount), withdrawals: [Withdrawal { above: :flat(550), rate }] }
-}
-
 test "take-home may stay at just the old total for 900 million incomes" {
-  expect recoveries_beside([withdrawn("b", 900_000_000, 1)]) == [(550, 550)]
+  expect recoveries_beside([withdrawn("b", 900_000_000, 1, above: 550)]) == [(550, 550)]
 }
 
 test "so may rounding keep it within a cent of the old total, or just under" {
-  (first, second) = (withdrawn("b", 299_970_000, 0.3333), withdrawn("c", 600_030_000, 0.6667))
+  (first, second) = (
+    withdrawn("b", 299_970_000, 0.3333, above: 550),
+    withdrawn("c", 600_030_000, 0.6667, above: 550),
+  )
   expect recoveries_beside([first, second]) == [(550, 550)]
   expect recoveries_beside([first, second, limited("d", 0.01, 550)]) == [(550, 900_000_551)]
 }
 
 test "so may an income hover at a limit" {
   // Edge is paid at every 100 from 550, just where rounding gives the other two a cent less.
-  (first, second) = (withdrawn("b", 299_970_000, 0.3333), withdrawn("c", 600_030_000, 0.6667))
+  (first, second) = (
+    withdrawn("b", 299_970_000, 0.3333, above: 550),
+    withdrawn("c", 600_030_000, 0.6667, above: 550),
+  )
   edge = Program { ..limited("edge", 0.01, 900_000_550), counts: ["b", "c"] }
   expect recoveries_beside([first, second, edge]) == [(550, 550)]
 }
 
 test "a minimum that's lost a billion away puts off the lasting recovery, and one that's kept doesn't" {
-  kept = Program { ..withdrawn("b", 999_999_950, 0.5), minimum: :flat(999_999_000) }
+  kept = Program { ..withdrawn("b", 999_999_950, 0.5, above: 550), minimum: :flat(999_999_000) }
   expect recoveries_beside([kept]) == [(550, 550)]
 
   lost = Program { ..kept, income_limit: :flat(999_999_000) }
@@ -87,10 +86,10 @@ test "a minimum that's lost a billion away puts off the lasting recovery, and on
 }
 
 test "a far recovery allows for a minimum that's lost on the way" {
-  food = Program { ..withdrawn("food", 3000, 0.3), minimum: :flat(276) }
+  food = Program { ..withdrawn("food", 3000, 0.3, above: 550), minimum: :flat(276) }
   (limit, back): (Amount, Int) = each((700_050_000, 700_050_000), (700_049_999, 700_050_276))
   care = limited("care", 700_000_000, 50_000)
   scheme = Scheme.new([care, Program { ..food, income_limit: :flat(limit) }])
-  drops = cliffs.survey(scheme, Household {}, 50_000, 50_001).drops
+  drops = drops_of(scheme, 50_000, 50_001)
   expect drops.map(drop => (drop.recovers_at, drop.lasting_recovery)) == [(back, 700_050_276)]
 }

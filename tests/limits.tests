@@ -1,14 +1,8 @@
 // The limits on the size of a household and of a scheme.
-import cliffs {
-  Amount, Drop, Figure, Household, Money, PerPerson, Program, Rate, Scheme, Tax, Threshold,
-  Withdrawal,
-}
+import cliffs { Amount, Figure, Household, Money, PerPerson, Program, Scheme, Tax, Withdrawal }
+import ./helpers { drops_of, one_rate_tax, outlines }
 
 fn per_child(child: Amount, base: Amount = 0) -> Figure { :per_person(PerPerson { base, child }) }
-
-fn outlines(drops: [Drop]) -> List<(Int, Money, Int, Int)> {
-  drops.map(drop => (drop.earnings, drop.loss, drop.recovers_at, drop.lasting_recovery))
-}
 
 // The income that housing counts hovers at its threshold for as long as topup lasts, so a search
 // can't skip any of that.
@@ -120,7 +114,7 @@ fn chain(size: Size) -> List<Program> {
 }
 
 fn first_drops(programs: [Program], taxes: [Tax] = []) -> List<(Int, Money, Int, Int)> {
-  outlines(cliffs.survey(Scheme.new(programs, taxes), Household {}, 0, 1).drops)
+  outlines(drops_of(Scheme.new(programs, taxes), 0, 1))
 }
 
 test "a scheme of 10,001 programs can't tie up a survey" {
@@ -132,13 +126,10 @@ test "a scheme may have 10,000 programs, listed in either order" {
   expect first_drops(programs) == [(0, 4_999_999, 5_000_000, 5_000_000)]
 }
 
-fn flat_tax(rate: Rate) -> Tax {
-  Tax { name: "tax", thresholds: [Threshold { above: :flat(0), rate }] }
-}
-
 test "taxes count toward the 10,000" {
-  expect Scheme.new(chain(10_000), [flat_tax(0.1)]) fails :too_many_programs
-  expect first_drops(chain(9999), [flat_tax(0.1)]) == [(0, 4_999_999.1, 5_555_556, 5_555_556)]
+  expect Scheme.new(chain(10_000), [one_rate_tax("tax", 0.1, above: 0)]) fails :too_many_programs
+  expect first_drops(chain(9999), [one_rate_tax("tax", 0.1, above: 0)])
+    == [(0, 4_999_999.1, 5_555_556, 5_555_556)]
 
   taxes = List.filled_by(10_001, n => Tax { name: "t{n}" })
   expect Scheme.new([], taxes) fails :too_many_programs
@@ -149,5 +140,5 @@ test "too many programs comes before any other refusal" {
   repeated = Program { name: "big", amount: :flat(1) }
   circular = Program { name: "extra", amount: :flat(1), counts: ["extra"] }
   expect Scheme.new(chain(10_000) + [each(repeated, circular)]) fails :too_many_programs
-  expect Scheme.new(chain(10_000), [flat_tax(0.95)]) fails :too_many_programs
+  expect Scheme.new(chain(10_000), [one_rate_tax("tax", 0.95, above: 0)]) fails :too_many_programs
 }

@@ -1,31 +1,20 @@
-import cliffs {
-  Amount, Change, Drop, Household, Money, PerPerson, Program, Rate, Scheme, Tax, Threshold,
-  Withdrawal,
-}
-
-fn tapered(name: Str, amount: Amount, rate: Rate, above: Amount, minimum: Amount) -> Program {
-  withdrawals = [Withdrawal { above: :flat(above), rate }]
-  Program { name, amount: :flat(amount), minimum: :flat(minimum), withdrawals }
-}
+import cliffs { Amount, Change, Household, Money, PerPerson, Program, Scheme }
+import ./helpers { drops_of, one_rate_tax, withdrawn }
 
 fn food() -> Program {
-  Program { ..tapered("food", 3000, 0.3, 10_000, 276), income_limit: :flat(25_000) }
+  Program {
+    ..withdrawn("food", 3000, 0.3, above: 10_000),
+    minimum: :flat(276),
+    income_limit: :flat(25_000),
+  }
 }
 
 fn lost_food() -> Change {
   Change { program: "food", before: 276, after: 0, reason: :income_limit }
 }
 
-fn tax(rate: Rate, above: Amount) -> Tax {
-  Tax { name: "tax", thresholds: [Threshold { above: :flat(above), rate }] }
-}
-
 fn paid_by(program: Program, earnings: Int, household: Household = Household {}) -> Amount {
   cliffs.assess(Scheme.new([program]), household, earnings).payments[0].amount
-}
-
-fn drops_of(scheme: Scheme, highest: Int) -> List<Drop> {
-  cliffs.survey(scheme, Household {}, 0, highest).drops
 }
 
 test "a minimum is paid up to the limit" {
@@ -35,17 +24,17 @@ test "a minimum is paid up to the limit" {
 }
 
 test "losing a minimum at the limit is a sudden drop" {
-  [drop] = drops_of(Scheme.new([food()]), 30_000) else panic("there's one drop")
+  [drop] = drops_of(Scheme.new([food()]), 0, 30_000) else panic("there's one drop")
   expect drop.earnings == 25_000 and drop.loss == 275 and drop.is_sudden()
   expect drop.causes == [lost_food()] and drop.offsets.is_empty()
   expect drop.recovers_at == 25_276 and drop.lasting_recovery == 25_276
-  expect drops_of(Scheme.new([Program { ..food(), minimum: none }]), 30_000).is_empty()
+  expect drops_of(Scheme.new([Program { ..food(), minimum: none }]), 0, 30_000).is_empty()
 }
 
 test "with no limit, a minimum goes on at every higher income" {
   endless = Program { ..food(), income_limit: none }
   expect paid_by(endless, 1_000_000_000) == 276
-  expect drops_of(Scheme.new([endless]), 30_000).is_empty()
+  expect drops_of(Scheme.new([endless]), 0, 30_000).is_empty()
 
   top = cliffs.survey(Scheme.new([endless]), Household {}, 999_999_000, 1_000_000_000)
   expect top.take_home == List.filled_by(1001, n => Money(999_999_000 + n + 276))
@@ -58,7 +47,8 @@ test "a minimum may depend on the household" {
 }
 
 test "a payment falls to its minimum by withdrawal" {
-  drops = drops_of(Scheme.new([tapered("aid", 1000, 1.5, 2000, 100.25)]), 5000)
+  aid = Program { ..withdrawn("aid", 1000, 1.5, above: 2000), minimum: :flat(100.25) }
+  drops = drops_of(Scheme.new([aid]), 0, 5000)
   expect drops.map(drop => drop.earnings) == List.filled_by(600, n => 2000 + n)
   expect not drops.any(drop => drop.is_sudden())
   expect drops[..599].all(drop => drop.loss == 0.5) and drops[599].loss == 0.25
@@ -75,18 +65,19 @@ test "a program or a tax counts the minimum that's paid" {
     counts: ["food"],
   }
 
-  [drop] = drops_of(Scheme.new([food(), heating]), 24_000) else panic("there's one drop")
+  [drop] = drops_of(Scheme.new([food(), heating]), 0, 24_000) else panic("there's one drop")
   expect drop.earnings == 21_724 and drop.loss == 499
   expect drop.causes.map(cause => cause.program) == ["heating"]
   expect drop.recovers_at == 22_224 and drop.lasting_recovery == 22_224
 
-  taxed = Scheme.new([food()], [Tax { ..tax(0.1, 0), counts: ["food"] }])
+  taxed = Scheme.new([food()], [one_rate_tax("tax", 0.1, above: 0, counts: ["food"])])
   expect cliffs.assess(taxed, Household {}, 20_000).charges[0].amount == 2027.6
 }
 
 test "a minimum lasts until the income after tax is over the limit" {
-  scheme = Scheme.new([Program { ..food(), deducts: ["tax"] }], [tax(0.2, 10_000)])
-  [drop] = drops_of(scheme, 30_000) else panic("there's one drop")
+  scheme =
+    Scheme.new([Program { ..food(), deducts: ["tax"] }], [one_rate_tax("tax", 0.2, above: 10_000)])
+  [drop] = drops_of(scheme, 0, 30_000) else panic("there's one drop")
   expect drop.earnings == 28_750 and drop.loss == 275.2
   expect drop.causes
     == [lost_food(), Change { program: "tax", before: 3750, after: 3750.2, reason: :tax }]
@@ -95,12 +86,12 @@ test "a minimum lasts until the income after tax is over the limit" {
 
 test "a minimum past the range brings the lasting recovery closer" {
   a = Program { name: "a", amount: :flat(50), income_limit: :flat(500) }
-  b = tapered("b", 2000, 2, 600, 1500)
-  [drop] = drops_of(Scheme.new([a, b]), 510) else panic("there's one drop")
+  b = Program { ..withdrawn("b", 2000, 2, above: 600), minimum: :flat(1500) }
+  [drop] = drops_of(Scheme.new([a, b]), 0, 510) else panic("there's one drop")
   expect drop.earnings == 500 and drop.loss == 49
   expect drop.recovers_at == 550 and drop.lasting_recovery == 1050
 
-  without = drops_of(Scheme.new([a, Program { ..b, minimum: none }]), 510)
+  without = drops_of(Scheme.new([a, Program { ..b, minimum: none }]), 0, 510)
   expect without.map(each => each.lasting_recovery) == [2550]
 }
 

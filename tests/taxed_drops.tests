@@ -1,23 +1,12 @@
-import cliffs { Amount, Change, Drop, Household, Program, Rate, Scheme, Tax, Threshold, Withdrawal }
-
-fn limited(name: Str, amount: Amount, limit: Amount) -> Program {
-  Program { name, amount: :flat(amount), income_limit: :flat(limit) }
-}
-
-fn tax(rate: Rate, above: Amount) -> Tax {
-  Tax { name: "tax", thresholds: [Threshold { above: :flat(above), rate }] }
-}
-
-fn drops_of(scheme: Scheme, lowest: Int, highest: Int) -> List<Drop> {
-  cliffs.survey(scheme, Household {}, lowest, highest).drops
-}
+import cliffs { Change, Household, Program, Scheme, Tax }
+import ./helpers { drops_of, limited, one_rate_tax, withdrawn }
 
 fn lost_aid() -> Change {
   Change { program: "aid", before: 1000, after: 0, reason: :income_limit }
 }
 
 test "a tax that charges more is a cause, and puts off the recovery" {
-  scheme = Scheme.new([limited("aid", 1000, 20_000)], [tax(0.2, 10_000)])
+  scheme = Scheme.new([limited("aid", 1000, 20_000)], [one_rate_tax("tax", 0.2, above: 10_000)])
   [drop] = drops_of(scheme, 0, 30_000) else panic("there's one drop")
   expect drop.earnings == 20_000 and drop.loss == 999.2 and drop.is_sudden()
   expect drop.causes
@@ -27,7 +16,10 @@ test "a tax that charges more is a cause, and puts off the recovery" {
 }
 
 test "a tax on a benefit that stops is an offset" {
-  scheme = Scheme.new([limited("aid", 1000, 20_000)], [Tax { ..tax(0.2, 10_000), counts: ["aid"] }])
+  scheme = Scheme.new(
+    [limited("aid", 1000, 20_000)],
+    [one_rate_tax("tax", 0.2, above: 10_000, counts: ["aid"])],
+  )
   [drop] = drops_of(scheme, 0, 30_000) else panic("there's one drop")
   expect drop.earnings == 20_000 and drop.loss == 799.2 and drop.is_sudden()
   expect drop.causes == [lost_aid()]
@@ -38,7 +30,7 @@ test "a tax on a benefit that stops is an offset" {
 
 test "a limit on income after tax is passed later" {
   aid = Program { ..limited("aid", 1000, 20_000), deducts: ["tax"] }
-  scheme = Scheme.new([aid], [tax(0.2, 10_000)])
+  scheme = Scheme.new([aid], [one_rate_tax("tax", 0.2, above: 10_000)])
   [drop] = drops_of(scheme, 0, 30_000) else panic("there's one drop")
   expect drop.earnings == 22_500 and drop.loss == 999.2 and drop.is_sudden()
   expect drop.causes[0] == lost_aid()
@@ -46,13 +38,10 @@ test "a limit on income after tax is passed later" {
   expect scheme.order() == ["tax", "aid"]
 }
 
-fn steep_aid() -> Program {
-  withdrawals = [Withdrawal { above: :flat(10_000), rate: 0.9 }]
-  Program { name: "aid", amount: :flat(1800), withdrawals }
-}
+fn steep_aid() -> Program { withdrawn("aid", 1800, 0.9, above: 10_000) }
 
 test "a withdrawal and a tax that add up to over 100% lower every step" {
-  drops = drops_of(Scheme.new([steep_aid()], [tax(0.2, 10_000)]), 0, 20_000)
+  drops = drops_of(Scheme.new([steep_aid()], [one_rate_tax("tax", 0.2, above: 10_000)]), 0, 20_000)
   expect drops.map(drop => drop.earnings) == List.filled_by(2000, n => 10_000 + n)
   expect drops.all(drop => drop.loss == 0.1 and not drop.is_sudden())
   expect drops.all(drop => drop.causes.map(cause => cause.program) == ["aid", "tax"])
@@ -60,20 +49,26 @@ test "a withdrawal and a tax that add up to over 100% lower every step" {
 }
 
 test "they lower none if the program deducts the tax" {
-  scheme = Scheme.new([Program { ..steep_aid(), deducts: ["tax"] }], [tax(0.2, 10_000)])
+  scheme = Scheme.new(
+    [Program { ..steep_aid(), deducts: ["tax"] }],
+    [one_rate_tax("tax", 0.2, above: 10_000)],
+  )
   expect drops_of(scheme, 0, 20_000).is_empty()
   expect cliffs.assess(scheme, Household {}, 11_000).payments[0].amount == 1080
 }
 
 test "a later cliff takes longer to make up after tax" {
-  scheme = Scheme.new([limited("a", 50, 500), limited("b", 2000, 600)], [tax(0.5, 0)])
+  scheme = Scheme.new(
+    [limited("a", 50, 500), limited("b", 2000, 600)],
+    [one_rate_tax("tax", 0.5, above: 0)],
+  )
   [drop] = drops_of(scheme, 0, 510) else panic("there's one drop")
   expect drop.earnings == 500 and drop.loss == 49.5
   expect drop.recovers_at == 600 and drop.lasting_recovery == 4600
 }
 
 test "the largest benefit is recovered under the highest tax, and a cent more is refused" {
-  taxes = [tax(0.9, 0)]
+  taxes = [one_rate_tax("tax", 0.9, above: 0)]
   [drop] = drops_of(Scheme.new([limited("aid", 50_000_000, 500)], taxes), 500, 501) else {
     panic("there's one drop")
   }
@@ -87,7 +82,7 @@ test "the largest benefit is recovered under the highest tax, and a cent more is
 }
 
 test "a charge may be more than any amount can" {
-  taxes = [Tax { ..tax(0.9, 0), counts_other_income: true }]
+  taxes = [Tax { ..one_rate_tax("tax", 0.9, above: 0), counts_other_income: true }]
   scheme = Scheme.new([Program { ..limited("aid", 5, 199_999_999.9), deducts: ["tax"] }], taxes)
   richest = Household { other_income: 1_000_000_000 }
   expect cliffs.assess(scheme, richest, 1_000_000_000).charges[0].amount == 1_800_000_000
@@ -102,7 +97,7 @@ test "a charge may be more than any amount can" {
 }
 
 test "taxes that all round up in the same step can make a drop by themselves" {
-  taxes = List.filled_by(101, n => Tax { ..tax(0.005, 0), name: "t{100 + n}" })
+  taxes = List.filled_by(101, n => one_rate_tax("t{100 + n}", 0.005, above: 0))
   [drop] = drops_of(Scheme.new([], taxes), 0, 2) else panic("there's one drop")
   expect drop.earnings == 1 and drop.loss == 0.01 and not drop.is_sudden()
   expect drop.causes.map(cause => cause.program) == taxes.map(each => each.name)

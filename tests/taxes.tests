@@ -1,9 +1,8 @@
 import cliffs {
-  Amount, Charge, Deduction, Household, Link, Money, PerPerson, Payment, Program, Rate, Scheme, Tax,
+  Charge, Deduction, Household, Link, Money, Payment, PerPerson, Program, Rate, Scheme, Tax,
   Threshold, Withdrawal,
 }
-
-fn above(threshold: Amount, rate: Rate) -> Threshold { Threshold { above: :flat(threshold), rate } }
+import ./helpers { one_rate_tax, rate_above }
 
 fn tax(name: Str, thresholds: List<Threshold>) -> Tax { Tax { name, thresholds } }
 
@@ -13,7 +12,7 @@ fn charges_at(taxes: [Tax], earnings: Int, household: Household = Household {}) 
 }
 
 test "each of a tax's rates applies up to its next threshold" {
-  taxes = [tax("tax", [above(10_000, 0.2), above(50_000, 0.4)])]
+  taxes = [tax("tax", [rate_above(0.2, 10_000), rate_above(0.4, 50_000)])]
   scheme = Scheme.new([], taxes)
   expect cliffs.assess(scheme, Household {}, 10_000).charges == [Charge { tax: "tax", amount: 0 }]
   expect charges_at(taxes, 10_001) == [0.2] and charges_at(taxes, 60_000) == [12_000]
@@ -29,17 +28,17 @@ test "a tax's threshold may depend on the household" {
 }
 
 test "a charge is rounded down once for each tax" {
-  expect charges_at([tax("tax", [above(0, 0.0765), above(10, 0.0155)])], 11) == [0.78]
+  expect charges_at([tax("tax", [rate_above(0.0765, 0), rate_above(0.0155, 10)])], 11) == [0.78]
 
-  taxes = [tax("a", [above(0, 0.0765)]), tax("b", [above(0, 0.0765)])]
+  taxes = [one_rate_tax("a", 0.0765, above: 0), one_rate_tax("b", 0.0765, above: 0)]
   expect charges_at(taxes, 10) == [0.76, 0.76]
   expect cliffs.assess(Scheme.new([], taxes), Household {}, 10).take_home == 8.48
 }
 
 test "a tax may count the other income, and a program may deduct taxes" {
   household = Household { other_income: 5000 }
-  income = Tax { ..tax("income", [above(10_000, 0.2)]), counts_other_income: true }
-  taxes = [tax("payroll", [above(0, 0.1)]), income]
+  income = Tax { ..one_rate_tax("income", 0.2, above: 10_000), counts_other_income: true }
+  taxes = [one_rate_tax("payroll", 0.1, above: 0), income]
   charges = [Charge { tax: "payroll", amount: 2000 }, Charge { tax: "income", amount: 3000 }]
   alone = cliffs.assess(Scheme.new([], taxes), household, 20_000)
   expect alone.take_home == 20_000 and alone.charges == charges and alone.payments.is_empty()
@@ -61,10 +60,10 @@ fn aid(counts: List<Text> = [], deducts: List<Text> = []) -> Program {
 }
 
 test "the highest rates may add up to 90%, wherever they apply, and no more" {
-  x = tax("x", [above(0, 0.5), above(100, 0)])
-  expect Scheme.new([], [x, tax("y", [above(200, 0.4)])]).order() == ["x", "y"]
+  x = tax("x", [rate_above(0.5, 0), rate_above(0, 100)])
+  expect Scheme.new([], [x, one_rate_tax("y", 0.4, above: 200)]).order() == ["x", "y"]
 
-  y = tax("y", [above(200, each(0.4001, Rate.units(Int.max_value())))])
+  y = one_rate_tax("y", each(0.4001, Rate.units(Int.max_value())), above: 200)
   expect Scheme.new([aid()], [x, tax("none", []), y]) fails :tax_rates_too_high(["x", "y"])
 }
 
@@ -113,7 +112,7 @@ test "only taxes can be deducted, and none twice" {
 }
 
 test "a tax whose thresholds fall is refused for the household" {
-  scheme = Scheme.new([], [tax("tax", [above(200, 0.1), above(100, 0.2)])])
+  scheme = Scheme.new([], [tax("tax", [rate_above(0.1, 200), rate_above(0.2, 100)])])
   expect cliffs.assess(scheme, Household {}, 0) fails :thresholds_out_of_order("tax")
   expect cliffs.survey(scheme, Household {}, 0, 1) fails :thresholds_out_of_order("tax")
 }
