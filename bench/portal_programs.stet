@@ -1,12 +1,9 @@
 // A dozen yearly programs. Half of them count other benefits, up to three deep.
-import cliffs { Amount, Figure, PerPerson, Program, Rate, Scheme, Tax, Threshold, Withdrawal }
+import cliffs { Amount, Figure, PerPerson, Program, Scheme, Tax, Threshold, Withdrawal }
+import ../tests/helpers { rate_above }
 
 fn per_person(base: Amount, adult: Amount, child: Amount) -> Figure {
   :per_person(PerPerson { base, adult, child })
-}
-
-fn above(threshold: Amount, rate: Rate) -> Withdrawal {
-  Withdrawal { above: :flat(threshold), rate }
 }
 
 pub fn all() -> List<Program> {
@@ -15,12 +12,12 @@ pub fn all() -> List<Program> {
       name: "Cash support",
       amount: per_person(2400, 1500, 900),
       income_limit: per_person(11_000, 3000, 2500),
-      withdrawals: [above(2400, 0.25), above(8000, 0.4)],
+      withdrawals: [rate_above(0.25, 2400), rate_above(0.4, 8000)],
     },
     Program {
       name: "Child benefit",
       amount: per_person(0, 0, 1450.8),
-      withdrawals: [above(60_000, 0.05), above(90_000, 0.125)],
+      withdrawals: [rate_above(0.05, 60_000), rate_above(0.125, 90_000)],
     },
     Program {
       name: "Work credit",
@@ -28,7 +25,7 @@ pub fn all() -> List<Program> {
       income_limit: :by_children([17_640, 46_560, 52_918, 56_838]),
       withdrawals: [
         Withdrawal { above: :by_children([9800, 21_560]), rate: 0.1598 },
-        above(32_000, 0.2106),
+        rate_above(0.2106, 32_000),
       ],
     },
     Program {
@@ -45,27 +42,27 @@ pub fn all() -> List<Program> {
       name: "Premium credit",
       amount: :by_size([3600, 6200, 7400, 8600]),
       income_limit: per_person(38_000, 20_500, 15_000),
-      withdrawals: [above(25_000, 0.04), above(45_000, 0.06), above(70_000, 0.085)],
+      withdrawals: [rate_above(0.04, 25_000), rate_above(0.06, 45_000), rate_above(0.085, 70_000)],
     },
     Program {
       name: "Food support",
       amount: :by_size([3490, 6420, 9190, 11_670, 13_860, 16_630]),
       income_limit: per_person(12_300, 6700, 6700),
-      withdrawals: [above(7000, 0.24)],
+      withdrawals: [rate_above(0.24, 7000)],
       counts: ["Cash support"],
     },
     Program {
       name: "Housing aid",
       amount: :by_size([5200, 6400, 7900, 9200, 10_400]),
       income_limit: :by_size([33_000, 38_000, 43_000, 47_500, 51_000]),
-      withdrawals: [above(9000, 0.2), above(18_000, 0.3)],
+      withdrawals: [rate_above(0.2, 9000), rate_above(0.3, 18_000)],
       counts: ["Cash support", "Food support"],
     },
     Program {
       name: "Childcare",
       amount: :by_children([0, 4800, 8100, 9900]),
       income_limit: per_person(30_000, 9000, 9000),
-      withdrawals: [above(24_000, 0.07), above(41_000, 0.25), above(45_000, 0.12)],
+      withdrawals: [rate_above(0.07, 24_000), rate_above(0.25, 41_000), rate_above(0.12, 45_000)],
       counts: ["Child benefit"],
     },
     Program {
@@ -103,7 +100,11 @@ pub fn with_minimums() -> List<Program> {
 // Adds two taxes to either list. One counts other income and a benefit, and four programs deduct
 // both.
 pub fn taxed_scheme(take programs: List<Program>) -> Scheme {
-  payroll = Tax { name: "Payroll tax", thresholds: [above(0, 0.0765), above(140_000, 0.0145)] }
+  payroll = Tax {
+    name: "Payroll tax",
+    thresholds: [rate_above(0.0765, 0), rate_above(0.0145, 140_000)],
+  }
+
   income = Tax {
     name: "Income tax",
     thresholds: [

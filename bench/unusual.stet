@@ -1,16 +1,8 @@
 // Times surveys that are unlike the portal's, so that tuning for it doesn't slow them unnoticed.
 // Standard output has a checksum of each whole survey, and standard error has its best time.
-import cliffs { Amount, Change, Household, Money, Program, Rate, Scheme, Survey, Withdrawal }
+import cliffs { Change, Household, Money, Program, Rate, Scheme, Survey }
+import ../tests/helpers { withdrawn }
 import ./portal_programs
-
-fn withdrawn(name: Str, amount: Amount, rate: Rate, counts: List<Text> = []) -> Program {
-  Program {
-    name,
-    amount: :flat(amount),
-    withdrawals: [Withdrawal { above: :flat(0), rate }],
-    counts,
-  }
-}
 
 // The portal's programs, with rates that use all four places.
 fn odd_rates() -> List<Program> {
@@ -26,8 +18,8 @@ fn odd_rates() -> List<Program> {
 // limit.
 fn hovering() -> List<Program> {
   [
-    withdrawn("third", 50_000, 0.3333),
-    withdrawn("rest", 100_000, 0.6667),
+    withdrawn("third", 50_000, 0.3333, above: 0),
+    withdrawn("rest", 100_000, 0.6667, above: 0),
     Program {
       name: "edge",
       amount: :flat(0.01),
@@ -41,13 +33,19 @@ fn hovering() -> List<Program> {
 fn tangled() -> List<Program> {
   List.filled_by(40, n => {
     amount = Money.units(3_000_000 + 170_000 * n)
-    withdrawn("p{n}", amount, Rate.units(3001 + 7 * n), List.filled_by(n, other => "p{other}"))
+    withdrawn(
+      "p{n}",
+      amount,
+      Rate.units(3001 + 7 * n),
+      above: 0,
+      counts: List.filled_by(n, other => "p{other}"),
+    )
   })
 }
 
 fn many() -> List<Program> {
   List.filled_by(500, n => Program {
-    ..withdrawn("p{n}", 400, Rate.units(1 + n % 13)),
+    ..withdrawn("p{n}", 400, Rate.units(1 + n % 13), above: 0),
     income_limit: :flat(Money.units(30_000 * n + 17)),
   })
 }

@@ -1,6 +1,6 @@
 import ./plan { Entry }
 import ./rule { Rule }
-import ./samples { deducting, taxed, withdrawn }
+import ./samples { deducting, taxed, withdrawn_from_zero }
 
 test "a floor allows for a payment that's only missing in the middle of the span" {
   // From 101 to 200, what topup counts is over its limit.
@@ -12,22 +12,22 @@ test "a floor allows for a payment that's only missing in the middle of the span
 }
 
 test "a floor can be exact while a benefit is withdrawn" {
-  plan = Plan.new(0, [withdrawn(900_000, each(0.5, 1))])
+  plan = Plan.new(0, [withdrawn_from_zero(900_000, each(0.5, 1))])
   expect is_floor(plan, 0, longest, 900_000) and not is_floor(plan, 0, longest, 900_000.01)
 }
 
 test "a floor can be exact where rounding repeats" {
   // Take-home is 900,000.00 at every 100, and a cent more between.
-  plan = Plan.new(0, [withdrawn(300_000, 0.3333), withdrawn(600_000, 0.6667)])
+  plan = Plan.new(0, [withdrawn_from_zero(300_000, 0.3333), withdrawn_from_zero(600_000, 0.6667)])
   from = each(0, 1)
   expect is_floor(plan, from, 800_000, 900_000) and not is_floor(plan, from, 800_000, 900_000.01)
 }
 
 test "take-home isn't taken to repeat just because it's the same at both ends" {
   // It falls to 500 at 500, and is back at 1,000 by 1,000.
-  plan = Plan.new(0, [withdrawn(1000, 2)])
+  plan = Plan.new(0, [withdrawn_from_zero(1000, 2)])
   expect repeated_total(plan, 0, 100, 10) is none
-  expect repeated_total(Plan.new(0, [withdrawn(1000, 1)]), 0, 100, 10) == 1000
+  expect repeated_total(Plan.new(0, [withdrawn_from_zero(1000, 1)]), 0, 100, 10) == 1000
 }
 
 test "no floor is above a take-home in its span, at every scale" (programs: u8, size: u8) {

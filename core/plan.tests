@@ -1,5 +1,5 @@
 import ./rule { Band }
-import ./samples { deducting, taxed, withdrawn }
+import ./samples { deducting, taxed, withdrawn_from_zero }
 
 // Food support counts the cash benefit, and childcare doesn't.
 fn sample_plan(other_income: Amount) -> Plan {
@@ -26,7 +26,7 @@ test "other income counts for every program, and is part of take-home" {
 
 test "a tax is charged on just what it counts, and comes off what a program counts" {
   plan = Plan.new(50, [
-    withdrawn(300, 0),
+    withdrawn_from_zero(300, 0),
     taxed(0.1),
     Entry { ..taxed(0.2, [0]), counts_other_income: true },
     deducting(400, 0.5, [1, 2]),

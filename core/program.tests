@@ -1,3 +1,5 @@
+import ./rule { Band }
+
 test "each withdrawal ends where the next begins, so they have to rise" {
   program = Program {
     name: "aid",
@@ -12,10 +14,7 @@ test "each withdrawal ends where the next begins, so they have to rise" {
   expect rule_for(program, Household {}) == Rule {
     amount: 700,
     limit: 900,
-    bands: [
-      rule.Band { start: 150, end: 256, rate: 0.5 },
-      rule.Band { start: 256, end: none, rate: 0.6 },
-    ],
+    bands: [Band { start: 150, end: 256, rate: 0.5 }, Band { start: 256, end: none, rate: 0.6 }],
   }
 
   expect rule_for(program, Household { children: 1 }).payment(257) == 699.4

@@ -1,13 +1,15 @@
-// Draws plans at every scale, from a few cents to the largest figures.
+// Helpers for core's tests, which work on plans. Those for schemes are in tests/helpers.stet.
 import sim
 import ./money { Amount, Money, Rate, max_tax_rate }
 import ./plan { Earnings, Entry, Plan }
 import ./rule { Band, Rule }
+import ./stretch { Stretch, Walker }
 
 // A number up to `most`, with each count of digits about as likely as the others.
 pub fn any_up_to(most: Int) -> Int { Sim.below(min(most, 10.pow(Sim.below(13))) + 1) }
 
-// The thresholds are put close to the income that each entry sees, however large that is.
+// Draws a plan at any scale, from a few cents to the largest figures. The thresholds are put close
+// to the income that each entry sees, however large that is.
 pub fn any_plan_around(earnings: Earnings, size: Size, may_tax: Bool = false) -> Plan {
   largest = if may_tax { 600_000_000 } else { 10_000_000_000 }
   var plan = Plan.new(Money.units(any_up_to(if may_tax { 100_000_000_000 } else { largest })), [])
@@ -63,7 +65,7 @@ fn any_tax(starts: [Amount], spare_rate: Int) -> Rule {
   Rule { amount: 0, bands, kind: :tax(top) }
 }
 
-pub fn withdrawn(amount: Amount, rate: Rate, counts: List<Size> = []) -> Entry {
+pub fn withdrawn_from_zero(amount: Amount, rate: Rate, counts: List<Size> = []) -> Entry {
   Entry { name: "aid", counts, rule: Rule { amount, bands: [Band { start: 0, end: none, rate }] } }
 }
 
@@ -74,5 +76,12 @@ pub fn taxed(rate: Rate, counts: List<Size> = []) -> Entry {
 }
 
 pub fn deducting(amount: Amount, rate: Rate, counts: List<Size>) -> Entry {
-  Entry { ..withdrawn(amount, rate, counts), deducts: true }
+  Entry { ..withdrawn_from_zero(amount, rate, counts), deducts: true }
+}
+
+// The stretch of at most `most` incomes that begins at these earnings.
+pub fn stretch_at(plan: Plan, earnings: Earnings, most: Size) -> Stretch {
+  var walker = Walker.new(plan)
+  walker.move_to(plan, earnings, most)
+  walker.stretch
 }

@@ -1,13 +1,7 @@
 import ./money { Amount, Paid }
 import ./plan { Entry }
 import ./rule { Rule }
-import ./samples { deducting, taxed, withdrawn }
-
-fn stretch_at(plan: Plan, earnings: Earnings, most: Size) -> Stretch {
-  var walker = Walker.new(plan)
-  walker.move_to(plan, earnings, most)
-  walker.stretch
-}
+import ./samples { deducting, stretch_at, taxed, withdrawn_from_zero }
 
 // Each entry's payment at `n` units into the stretch, by the words of its types.
 fn payments_by(stretch: Stretch, first_paid: [Paid], n: Int) -> List<Int> {
@@ -26,7 +20,7 @@ fn payments_by(stretch: Stretch, first_paid: [Paid], n: Int) -> List<Int> {
 }
 
 test "a withdrawal of whole cents is a ramp, and one of part cents is a term" {
-  plan = Plan.new(0, [withdrawn(400, 0.4), withdrawn(900, 0.24, [0])])
+  plan = Plan.new(0, [withdrawn_from_zero(400, 0.4), withdrawn_from_zero(900, 0.24, [0])])
   stretch = stretch_at(plan, 1, 5000)
   expect stretch.size == 1000 and stretch.step == 60 and not stretch.may_fall
   expect stretch.ramps.map(ramp => (ramp.entry, ramp.paid, ramp.rate)) == [(0, 39_960, 4000)]
@@ -41,8 +35,10 @@ test "a stretch ends at the last income that's under a limit" {
 }
 
 test "a stretch has a longest length, and is one income where a withdrawal is too steep" {
-  expect stretch_at(Plan.new(0, [withdrawn(1_000_000_000, 10)]), 1, 1_000_000).size == longest
-  expect stretch_at(Plan.new(0, [withdrawn(1_000_000_000, 10.0001)]), 1, 1_000_000).size == 1
+  expect stretch_at(Plan.new(0, [withdrawn_from_zero(1_000_000_000, 10)]), 1, 1_000_000).size
+    == longest
+  expect stretch_at(Plan.new(0, [withdrawn_from_zero(1_000_000_000, 10.0001)]), 1, 1_000_000).size
+    == 1
 }
 
 test "a program is settled only once what it counts can't change its payment" {
@@ -60,11 +56,11 @@ test "a program is settled only once what it counts can't change its payment" {
 }
 
 test "a program at its minimum is settled, unless what it counts could take it over its limit" {
-  var food = withdrawn(900, 0.5, [0])
+  var food = withdrawn_from_zero(900, 0.5, [0])
   food.rule.minimum = 276
   (limit, settles): (Amount?, Bool) = each((none, true), (7399, true), (7398.99, false))
   food.rule.limit = limit
-  plan = Plan.new(0, [withdrawn(400, 0), food])
+  plan = Plan.new(0, [withdrawn_from_zero(400, 0), food])
   var walker = Walker.new(plan)
   walker.move_to(plan, 2000, 5000)
   expect is_settled(walker.pieces[1], plan, 2000, 5000, 1) == settles
@@ -99,7 +95,7 @@ test "every program follows its stretch to the end, at every scale" (size: u8) {
 }
 
 test "a stretch has a steady gain only over a period in which every term loses whole cents" {
-  plan = Plan.new(0, [withdrawn(9000, 0.125), withdrawn(9000, 0.165, [0])])
+  plan = Plan.new(0, [withdrawn_from_zero(9000, 0.125), withdrawn_from_zero(9000, 0.165, [0])])
   stretch = stretch_at(plan, 1, 5000)
   var losses = List<Int>()
   expect stretch.gain_over(16, edit losses) == 1600 - 200 - 231

@@ -1,6 +1,6 @@
 import ./money { Amount, Rate }
 import ./plan { Entry }
-import ./samples { any_plan_around, any_up_to, deducting, taxed, withdrawn }
+import ./samples { any_plan_around, any_up_to, deducting, taxed, withdrawn_from_zero }
 
 // Compares each entry's payment, since two slips could cancel out in a total.
 fn expect_same_payments(plan: Plan, lowest: Earnings) {
@@ -76,18 +76,18 @@ test "a program is skipped only while what it counts can't change its payment" {
 }
 
 test "a minimum isn't worked out again, unless what it counts could take it over its limit" {
-  var food = withdrawn(900, 0.5, [0])
+  var food = withdrawn_from_zero(900, 0.5, [0])
   food.rule.minimum = 276
   (limit, paid): (Amount?, Amount?) = each((none, 276), (2432, 276), (2430.99, none))
   food.rule.limit = limit
-  plan = Plan.new(0, [withdrawn(400, 0), food])
+  plan = Plan.new(0, [withdrawn_from_zero(400, 0), food])
   expect settled_payments(plan, 2000, lanes) == [some(400), paid]
   expect_same_payments(plan, 2000)
 }
 
 test "the largest charges are exact" (cents: u8) {
   tax = Entry { ..taxed(each(0.9, 0.8999), [0]), counts_other_income: true }
-  entries = [withdrawn(49_000_000, 0), tax, deducting(1_000_000, 0.0013, [1])]
+  entries = [withdrawn_from_zero(49_000_000, 0), tax, deducting(1_000_000, 0.0013, [1])]
   plan = Plan.new(1_000_000_000 - Money.units(cents), entries)
   expect_same_payments(plan, each(0, 2_999_999_900))
 }

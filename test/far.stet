@@ -1,7 +1,8 @@
 // Checks that a short survey is quick however large the benefits are. The argument is how many
 // schemes to generate of each kind: plain, with taxes and with minimums.
-import cliffs { Amount, Household, Money, Program, Rate, Scheme, Tax, Threshold, Withdrawal }
+import cliffs { Household, Money, Program, Rate, Scheme, Tax, Threshold, Withdrawal }
 import random { Rng }
+import ../tests/helpers { limited, one_rate_tax, withdrawn }
 
 // A survey of two incomes may take as long as the plain calculation of this many. A recovery can be
 // a billion incomes away.
@@ -81,47 +82,35 @@ fn any_taxed_scheme(edit rng: Rng) -> Scheme {
   Scheme.new(programs, taxes)
 }
 
-fn limited(name: Str, amount: Amount, limit: Amount, counts: List<Text> = []) -> Program {
-  Program { name, amount: :flat(amount), income_limit: :flat(limit), counts }
-}
-
-fn withdrawn(name: Str, amount: Amount, rate: Rate) -> Program {
-  Program { name, amount: :flat(amount), withdrawals: [Withdrawal { above: :flat(50_050), rate }] }
-}
-
 // Each is back at 50,050, and then has a cliff far away, or stays at or within a cent of the old
 // total for 900 million incomes.
 fn late_schemes() -> List<List<Program>> {
-  rounded = [withdrawn("b", 299_970_000, 0.3333), withdrawn("c", 600_030_000, 0.6667)]
+  rounded = [
+    withdrawn("b", 299_970_000, 0.3333, above: 50_050),
+    withdrawn("c", 600_030_000, 0.6667, above: 50_050),
+  ]
   others: List<List<Program>> = [
     [limited("b", 999_999_950, 1_000_000_000)],
-    [withdrawn("b", 900_000_000, 1)],
+    [withdrawn("b", 900_000_000, 1, above: 50_050)],
     rounded,
-    rounded + [limited("edge", 0.01, 900_050_050, ["b", "c"])],
+    rounded + [limited("edge", 0.01, 900_050_050, counts: ["b", "c"])],
   ]
 
   others.map(programs => [limited("a", 50, Money(cliff))] + programs)
-}
-
-fn flat_tax(rate: Rate) -> List<Tax> {
-  [Tax { name: "tax", thresholds: [Threshold { above: :flat(0), rate }] }]
 }
 
 // The farthest recovery that a tax can make, and two schemes in which take-home then stays at the
 // old total for as long as a tax allows.
 fn late_taxed_schemes() -> List<Scheme> {
   first = limited("a", 5, Money(cliff))
-  after_tax = Program {
-    name: "b",
-    amount: :flat(49_000_000),
-    withdrawals: [Withdrawal { above: :flat(5085), rate: 1 }],
-    deducts: ["tax"],
-  }
-
+  after_tax = Program { ..withdrawn("b", 49_000_000, 1, above: 5085), deducts: ["tax"] }
   [
-    Scheme.new([limited("a", 50_000_000, Money(cliff))], flat_tax(0.9)),
-    Scheme.new([first, withdrawn("b", 49_000_000, 0.1)], flat_tax(0.9)),
-    Scheme.new([first, after_tax], flat_tax(0.8984)),
+    Scheme.new([limited("a", 50_000_000, Money(cliff))], [one_rate_tax("tax", 0.9, above: 0)]),
+    Scheme.new(
+      [first, withdrawn("b", 49_000_000, 0.1, above: 50_050)],
+      [one_rate_tax("tax", 0.9, above: 0)],
+    ),
+    Scheme.new([first, after_tax], [one_rate_tax("tax", 0.8984, above: 0)]),
   ]
 }
 

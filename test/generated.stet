@@ -2,11 +2,11 @@
 // program is fast enough for stretches of thousands of incomes. The argument is how many schemes to
 // generate. Half as many again have taxes.
 import cliffs {
-  Amount, Assessment, Change, Drop, Household, Money, Program, Rate, Scheme, Tax, Threshold,
-  Withdrawal,
+  Assessment, Change, Drop, Household, Money, Program, Rate, Scheme, Tax, Threshold, Withdrawal,
 }
 import random { Rng }
 import ../bench/portal_programs
+import ../tests/helpers { withdrawn }
 
 fn check(holds: Bool, what: Str, earnings: Int) {
   if not holds { panic("{what} is wrong at {earnings}") }
@@ -171,15 +171,11 @@ fn any_taxed_scheme(edit rng: Rng, lowest: Int) -> Scheme {
   Scheme.new(programs, taxes)
 }
 
-fn withdrawn(name: Str, amount: Amount, rate: Rate, counts: List<Text> = []) -> Program {
-  withdrawals = [Withdrawal { above: :flat(0), rate }]
-  Program { name, amount: :flat(amount), withdrawals, counts }
-}
-
 // The income that the last one counts falls 10 times as fast as the earnings rise, for each other.
 fn steep_programs(count: Size) -> List<Program> {
-  others = List.filled_by(count, n => withdrawn("p{n}", 2_000_000, 9.9999))
-  others + [withdrawn("last", 900_000_000, 9.9997, others.map(other => other.name))]
+  others = List.filled_by(count, n => withdrawn("p{n}", 2_000_000, 9.9999, above: 0))
+  others
+    + [withdrawn("last", 900_000_000, 9.9997, above: 0, counts: others.map(other => other.name))]
 }
 
 fn main() {
