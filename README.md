@@ -320,5 +320,5 @@ seconds the first time. A few guards still run, though they're proved never to f
 
 tests/ compares whole surveys of generated schemes, with and without taxes and minimums, against a slow,
 separate model. Four scripts run the real vector instructions: test/generated.stet compares long
-surveys with the plain calculation at every income, test/large.stet surveys 20 million incomes,
-test/far.stet times far recoveries, and test/largest.stet times the largest scheme and household.
+surveys with the plain calculation at every income, test/wide_range.stet surveys 20 million incomes,
+test/far.stet times far recoveries, and test/size_limits.stet times the largest scheme and household.

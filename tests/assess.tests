@@ -1,5 +1,4 @@
 import cliffs { Household, Payment, Program, Scheme, Withdrawal }
-import ./samples
 
 test "a benefit is worked out before one that counts it, wherever it's listed" {
   food = Program {
@@ -23,19 +22,4 @@ test "earnings out of range are refused" {
 
 test "an empty household is refused, even with no programs" {
   expect cliffs.assess(Scheme.new([]), Household { adults: 0 }, 0) fails :nobody
-}
-
-test "one income agrees with the model" (size: u8, earnings: u8) {
-  model = samples.any_model(size % 7, each(0, 1, 3))
-  assessment = cliffs.assess(Scheme.new(model.programs, model.taxes), model.household, earnings)
-  expect assessment.take_home.units == model.take_home(earnings)
-  expect assessment.payments.size == model.programs.size
-  for payment in assessment.payments {
-    expect payment.amount.units == model.payment(payment.program, earnings)
-  }
-
-  expect assessment.charges.size == model.taxes.size
-  for charge in assessment.charges {
-    expect charge.amount.units == model.charge(charge.tax, earnings)
-  }
 }

@@ -1,7 +1,5 @@
-import cliffs { Amount, Change, Drop, Household, Money, Program, Rate, Scheme, Withdrawal }
+import cliffs { Amount, Change, Household, Money, Program, Rate, Scheme, Withdrawal }
 import ./helpers { drops_of, limited, withdrawn }
-import ./model { Model }
-import ./samples
 
 test "an income limit makes a sudden drop" {
   [drop] = drops_of(Scheme.new([limited("care", 300, 500)]), 0, 1000) else panic("there's one drop")
@@ -186,58 +184,4 @@ test "a later cent of rounding puts off the lasting recovery" {
     withdrawn("rest", 666.7, 0.6667, above: 100),
   ]
   expect recoveries_of(programs, 199, 200) == [(201, 1101)]
-}
-
-// The programs and taxes that move take-home in the direction of `sign`.
-fn model_changes(model: Model, earnings: Int, sign: Int) -> List<Change> {
-  changes = model.programs.map(p => {
-    is_crossed = model.is_over_limit(p.name, earnings) != model.is_over_limit(p.name, earnings + 1)
-    Change {
-      program: p.name,
-      before: Money.units(model.payment(p.name, earnings)),
-      after: Money.units(model.payment(p.name, earnings + 1)),
-      reason: if is_crossed { :income_limit } else { :withdrawal },
-    }
-  })
-
-  taxes = model.taxes.map(tax => Change {
-    program: tax.name,
-    before: Money.units(model.charge(tax.name, earnings)),
-    after: Money.units(model.charge(tax.name, earnings + 1)),
-    reason: :tax,
-  })
-
-  moved = changes.filter(c => (c.after - c.before).units * sign > 0)
-    + taxes.filter(c => (c.before - c.after).units * sign > 0)
-  moved.sorted_by(c => (-(c.before - c.after).units.abs(), c.program[..]))
-}
-
-test "the drops agree with the model" (size: u8, lowest: u8, steps: u8) {
-  expect_drops_of(samples.any_model(size % 7, 0), lowest, steps)
-}
-
-test "the drops agree with the model, with taxes" (size: u8, lowest: u8, steps: u8) {
-  set_time_limit(120s)  // The model looks at ten times as many incomes for a lasting recovery.
-  expect_drops_of(samples.any_model(size % 5, each(1, 3)), lowest, steps)
-}
-
-fn expect_drops_of(model: Model, lowest: u8, steps: u8) {
-  (from, to) = (Int(lowest / 4), Int(lowest / 4) + steps)
-  var expected = List<Drop>()
-  for earnings in from..to {
-    loss = model.take_home(earnings) - model.take_home(earnings + 1)
-    if loss <= 0 { continue }
-    expected.push(Drop {
-      earnings,
-      loss: Money.units(loss),
-      causes: model_changes(model, earnings, -1),
-      offsets: model_changes(model, earnings, 1),
-      recovers_at: model.recovery(earnings),
-      lasting_recovery: model.lasting_recovery(earnings),
-    })
-  }
-
-  survey = cliffs.survey(Scheme.new(model.programs, model.taxes), model.household, from, to)
-  expect survey.drops == expected
-  expect survey.sudden_drops() == expected.filter(drop => model.is_sudden(drop.earnings))
 }

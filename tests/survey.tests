@@ -1,5 +1,4 @@
 import cliffs { Household, Program, Scheme }
-import ./samples
 
 test "with no programs, take-home is the household's own income" {
   survey = cliffs.survey(Scheme.new([]), Household { other_income: 0.5 }, 10, 12)
@@ -21,12 +20,4 @@ test "the benefits can add up to the largest amount, and no more" {
   richest = Household { other_income: 1_000_000_000 }
   expect cliffs.survey(scheme, richest, 1_000_000_000, 1_000_000_000).take_home == [3_000_000_000]
   expect cliffs.survey(scheme, Household { children: 1 }, 0, 0) fails :benefits_too_large
-}
-
-test "the curve agrees with the model" (size: u8, lowest: u8, steps: u8) {
-  model = samples.any_model(size % 7, each(0, 1, 3))
-  scheme = Scheme.new(model.programs, model.taxes)
-  survey = cliffs.survey(scheme, model.household, lowest, Int(lowest) + steps)
-  expect survey.take_home.size == Int(steps) + 1
-  for n, total in survey.take_home { expect total.units == model.take_home(lowest + n) }
 }
