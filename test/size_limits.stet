@@ -1,6 +1,7 @@
 // Checks that the largest scheme and household get a quick survey, and far larger ones a quick
 // refusal.
-import cliffs { Household, PerPerson, Program, Scheme, Tax, Threshold }
+import cliffs { Household, PerPerson, Program, Scheme }
+import ../tests/helpers { one_rate_tax }
 
 // With a tax of 10%, it has `size` programs and taxes. One program pays 50,000 a person, and ends
 // above 0. The rest each pay 1, and are a chain in which each counts the one before.
@@ -17,8 +18,7 @@ fn scheme_of(size: Size) -> Scheme {
     counts: if n == 0 { [] } else { ["p{n - 1}"] },
   })
 
-  tax = Tax { name: "tax", thresholds: [Threshold { above: :flat(0), rate: 0.1 }] }
-  Scheme.new([big] + chain, [tax])
+  Scheme.new([big] + chain, [one_rate_tax("tax", 0.1, above: 0)])
 }
 
 // The recoveries of the drop above 0, or the reason for a refusal.

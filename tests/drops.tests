@@ -36,17 +36,14 @@ test "withdrawals that add up to over 100% lower every step, but not suddenly" {
 }
 
 test "rounding can make a drop where the withdrawals add up to under 100%" {
-  drops = drops_of(
-    Scheme.new(["cash", "food", "rent"].map(name => withdrawn(name, 900, 0.333, above: 100))),
-    100,
-    110,
-  )
+  programs = ["cash", "food", "rent"].map(name => withdrawn(name, 900, 0.333, above: 100))
+  drops = drops_of(Scheme.new(programs), 100, 110)
   expect drops.map(drop => (drop.earnings, drop.loss)) == [(103, 0.02), (106, 0.02), (109, 0.02)]
 }
 
 test "a steep withdrawal is sudden if it takes much in one step" {
-  [drop] = drops_of(Scheme.new([withdrawn("cash", 3000, 3000, above: 100)]), 0, 1000)
-    else panic("there's one drop")
+  scheme = Scheme.new([withdrawn("cash", 3000, 3000, above: 100)])
+  [drop] = drops_of(scheme, 0, 1000) else panic("there's one drop")
   expect drop.loss == 2999 and drop.is_sudden()
 }
 
@@ -89,9 +86,9 @@ test "a loss of 10.00 is sudden, from one program or two, and a cent less isn't"
 }
 
 test "a large change isn't sudden if an offset leaves a small loss" {
-  topup = Program { ..withdrawn("topup", 30_000, 0.998, above: 100), counts: ["tier"] }
-  [drop] =
-    drops_of(Scheme.new([tier("tier", 3000), topup]), 20_000, 20_001) else panic("there's one drop")
+  topup = withdrawn("topup", 30_000, 0.998, above: 100, counts: ["tier"])
+  scheme = Scheme.new([tier("tier", 3000), topup])
+  [drop] = drops_of(scheme, 20_000, 20_001) else panic("there's one drop")
   expect drop.causes[0].size() == 3000 and drop.loss == 5.99 and not drop.is_sudden()
 }
 
@@ -116,9 +113,9 @@ test "a drop is sudden even if the limit that was crossed started a payment" {
   // As cash is withdrawn, the income that topup counts falls under its limit.
   programs = [
     withdrawn("cash", 500, 2, above: 100),
-    Program { ..limited("topup", 100, 550), counts: ["cash"] },
-    Program { ..withdrawn("food", 300, 0.7, above: 100), counts: ["topup"] },
-    Program { ..withdrawn("rent", 300, 0.7, above: 100), counts: ["topup"] },
+    limited("topup", 100, 550, counts: ["cash"]),
+    withdrawn("food", 300, 0.7, above: 100, counts: ["topup"]),
+    withdrawn("rent", 300, 0.7, above: 100, counts: ["topup"]),
   ]
 
   [drop] = drops_of(Scheme.new(programs), 149, 150) else panic("there's one drop")

@@ -73,7 +73,7 @@ test "so may an income hover at a limit" {
     withdrawn("b", 299_970_000, 0.3333, above: 550),
     withdrawn("c", 600_030_000, 0.6667, above: 550),
   )
-  edge = Program { ..limited("edge", 0.01, 900_000_550), counts: ["b", "c"] }
+  edge = limited("edge", 0.01, 900_000_550, counts: ["b", "c"])
   expect recoveries_beside([first, second, edge]) == [(550, 550)]
 }
 
