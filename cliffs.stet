@@ -14,6 +14,7 @@ import ./core/figure as figures
 import ./core/household as households
 import ./core/money
 import ./core/plan { Earnings, Plan, benefits_before, charges_before }
+import ./core/planner { is_true_refusal, plan_for }
 import ./core/program as programs
 import ./core/scheme as schemes
 import ./core/tax as taxes
@@ -75,17 +76,17 @@ pub fn assess(scheme: Scheme, household: Household, earnings: Int) -> Assessment
   claim terminates
   claim succeeds == (0 <= earnings <= max_earnings and scheme.accepts(household))
   claim if household.adults + household.children > 100 { fails HouseholdError(:too_many_people) }
-  claim if fails HouseholdError(problem) { schemes.is_true_refusal(problem, scheme, household) }
+  claim if fails HouseholdError(problem) { is_true_refusal(problem, scheme, household) }
   claim if fails EarningsError(problem) { is_true_of(problem, earnings, earnings) }
   claim if succeeds {
-    plan = schemes.plan_for(scheme, household)
+    plan = plan_for(scheme, household)
     result.take_home.units == plan.total_at(earnings)
       and are_listed(result.payments, result.charges, plan, earnings, plan.entries.size)
   }
 
   check_size(household)
   check_earnings(earnings)
-  assessment_of(schemes.plan_for(scheme, household), earnings)
+  assessment_of(plan_for(scheme, household), earnings)
 }
 
 fn assessment_of(plan: Plan, earnings: Earnings) -> Assessment {
@@ -151,13 +152,13 @@ pub fn survey(scheme: Scheme, household: Household, lowest: Int, highest: Int) -
   claim terminates
   claim succeeds == (0 <= lowest <= highest <= max_earnings and scheme.accepts(household))
   claim if household.adults + household.children > 100 { fails HouseholdError(:too_many_people) }
-  claim if fails HouseholdError(problem) { schemes.is_true_refusal(problem, scheme, household) }
+  claim if fails HouseholdError(problem) { is_true_refusal(problem, scheme, household) }
   claim if fails EarningsError(problem) { is_true_of(problem, lowest, highest) }
 
   // The curve and the drops are those of the plain calculation. proved.stet says so in terms of
   // `assess`.
   claim if succeeds {
-    plan = schemes.plan_for(scheme, household)
+    plan = plan_for(scheme, household)
     result.lowest == lowest
       and result.take_home.size == highest - lowest + 1
       and plan.has_totals(lowest, result.take_home)
@@ -168,7 +169,7 @@ pub fn survey(scheme: Scheme, household: Household, lowest: Int, highest: Int) -
   check_earnings(lowest)
   check_earnings(highest)
   if lowest > highest { fail EarningsError.backwards }
-  plan = schemes.plan_for(scheme, household)
+  plan = plan_for(scheme, household)
 
   (take_home, found) = totals_and_drops(plan, lowest, highest)
   Survey { lowest, take_home, drops: found }

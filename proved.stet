@@ -7,6 +7,7 @@ import ./core/changes { are_moves, is_over_limit, moves_add_up, total_size }
 import ./core/drops { Drop, is_true }
 import ./core/member { all_members }
 import ./core/plan { Plan, paid_is_benefits_less_charges, pays_what_is_due, taxes_leave_a_tenth }
+import ./core/planner { has_its_entry, plan_for }
 import ./core/program as core_program { is_rule_for }
 import ./core/scheme as schemes { is_after }
 
@@ -63,7 +64,7 @@ pub proof fn taxes_come_off_and_leave_a_tenth(scheme: Scheme, household: Househo
   }
 
   if assess(scheme, household, earnings) returns _ {
-    plan = schemes.plan_for(scheme, household)
+    plan = plan_for(scheme, household)
     paid_is_benefits_less_charges(plan, earnings, plan.entries.size)
     taxes_leave_a_tenth(plan, earnings, plan.entries.size)
   }
@@ -111,7 +112,7 @@ pub proof fn causes_pay_less(scheme: Scheme, household: Household, lowest: Int, 
   }
 
   if survey(scheme, household, lowest, highest) returns found {
-    plan = schemes.plan_for(scheme, household)
+    plan = plan_for(scheme, household)
     prove every drop in found.drops {
       before = assess(scheme, household, drop.earnings)
       after = assess(scheme, household, drop.earnings + 1)
@@ -177,7 +178,7 @@ pub proof fn changes_add_up(scheme: Scheme, household: Household, lowest: Int, h
   }
 
   if survey(scheme, household, lowest, highest) returns found {
-    plan = schemes.plan_for(scheme, household)
+    plan = plan_for(scheme, household)
     prove every drop in found.drops {
       total_size(drop.causes) - total_size(drop.offsets) == drop.loss.units + 100
     } by {
@@ -195,12 +196,12 @@ pub proof fn sudden_drops_are_large_or_at_limits(
   highest: Int,
 ) {
   claim if survey(scheme, household, lowest, highest) returns found {
-    plan = schemes.plan_for(scheme, household)
+    plan = plan_for(scheme, household)
     found.sudden_drops() == found.drops.filter(drop => is_large_or_at_limit(plan, drop.earnings))
   }
 
   if survey(scheme, household, lowest, highest) returns found {
-    plan = schemes.plan_for(scheme, household)
+    plan = plan_for(scheme, household)
     prove every drop in found.drops {
       drop.is_sudden() == is_large_or_at_limit(plan, drop.earnings)
     } by {
@@ -290,18 +291,18 @@ pub proof fn minimums_are_paid(
 ) {
   claim if Scheme.new(programs, taxes) returns scheme {
     if assess(scheme, household, earnings) returns found {
-      plan = schemes.plan_for(scheme, household)
+      plan = plan_for(scheme, household)
       every program in programs { pays_its_minimum(found, plan, program, household, earnings) }
     }
   }
 
   if Scheme.new(programs, taxes) returns scheme {
     if assess(scheme, household, earnings) returns found {
-      plan = schemes.plan_for(scheme, household)
+      plan = plan_for(scheme, household)
       prove every program in programs {
         pays_its_minimum(found, plan, program, household, earnings)
       } by {
-        schemes.has_its_entry(plan, scheme, household, program)
+        has_its_entry(plan, scheme, household, program)
         minimum_is_listed(found, plan, program, household, earnings)
       }
     }
@@ -383,7 +384,7 @@ pub proof fn lost_minimums_are_named(
 
   if Scheme.new(programs, taxes) returns scheme {
     if survey(scheme, household, lowest, highest) returns found {
-      plan = schemes.plan_for(scheme, household)
+      plan = plan_for(scheme, household)
       before = assess(scheme, household, earnings)
       after = assess(scheme, household, earnings + 1)
       prove every program in programs {
@@ -391,7 +392,7 @@ pub proof fn lost_minimums_are_named(
           tells_of_stop(found, earnings, program.name)
         }
       } by {
-        schemes.has_its_entry(plan, scheme, household, program)
+        has_its_entry(plan, scheme, household, program)
         stop_is_told(found, before, after, plan, program, household, earnings)
       }
     }

@@ -1,7 +1,7 @@
 // Times surveys of the demo's programs, beside the plain calculation of the same curve.
 import cliffs { Household, Scheme }
 import extra/timing
-import ../core/scheme { plan_for }
+import ../core/planner { plan_for }
 import ../demo/programs
 
 fn main() {

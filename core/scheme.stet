@@ -1,16 +1,16 @@
 // An agency's programs and taxes, checked and put in order once, for use with any household.
 part proofs/scheme
 
-import ./household { Household, HouseholdError, most_people }
+import ./household { Household }
 import ./member { Member, all_members, members_of }
-import ./money { Amount, max_cents, max_tax_rate, max_taxed_benefits }
+import ./money { max_cents, max_tax_rate, max_taxed_benefits }
 import ./order { Circle, order_of }
-import ./plan { Entry, Plan, most_entries, some_are_at_most_all }
-import ./program { Program, is_rule_for }
+import ./plan { most_entries, some_are_at_most_all }
+import ./program { Program }
 import ./rule { Role }
 import ./tax { Tax }
 
-pub type Scheme { placed: List<Placed> }
+pub type Scheme { internal readonly placed: List<Placed> }
   claim @placed.size <= most_entries
   // Each member comes after those that it counts or deducts, so none of them can be on a circle.
   claim every at, each in @placed { each.is_linked_to(@placed, at) }
@@ -20,7 +20,7 @@ pub type Scheme { placed: List<Placed> }
 
 // `counts` has the position in the scheme of each program that the member counts, and then of each
 // tax that it deducts.
-type Placed { member: Member, counts: List<Size> }
+internal data Placed { member: Member, counts: List<Size> }
 
 spec fn Placed.is_linked_to(self, placed: [Placed], own_position: Int) -> Bool {
   @counts.size == need_count(@member) and every k, at in @counts {
@@ -338,102 +338,17 @@ pub spec fn order_of_role(scheme: Scheme, role: Role) -> [Text] {
   scheme.placed.filter(each => each.member.role() == role).map(each => copy each.member.name())
 }
 
-pub fn plan_for(scheme: Scheme, household: Household) -> Plan fails HouseholdError {
-  // Every calculation needs a plan, so none can be started for a household that's too large.
-  proved require household.size() <= most_people
-  claim succeeds == scheme.accepts(household)
-  claim if succeeds {
-    is_plan_for(result, scheme, household) and result.has_distinct_names()
-  }
-
-  claim if succeeds {
-    is_in_order(result, scheme, :program) and is_in_order(result, scheme, :tax)
-  }
-
-  claim if fails problem { is_true_refusal(problem, scheme, household) }
-
-  if household.size() == 0 { fail :nobody }
-
-  has_tax = scheme.placed.any(each => each.member is :tax(_))
-  var entries = List<Entry>(), all_benefits: Amount = 0
-  for done, each in scheme.placed {
-    invariant entries.size == done
-    invariant every at, entry in entries { scheme.placed[at].comes_to(entry, household) }
-    invariant all_benefits.units == full_amounts(scheme.placed[..done], household)
-    invariant all_benefits.units == entries.sum(entry => entry.rule.amount.units)
-
-    rule = each.member.rule_for(household)
-    if has_tax and (all_benefits + rule.amount).units > max_taxed_benefits {
-      fail :benefits_too_large_with_tax
-    }
-
-    all_benefits = Amount.of(all_benefits + rule.amount) else fail :benefits_too_large
-    entries.push(Entry {
-      name: each.member.name(),
-      counts: each.counts,
-      rule,
-      counts_other_income: each.member.counts_other_income(),
-      deducts: not each.member.needs(:tax).is_empty(),
-    })
-  }
-
-  plan = Plan.new(household.other_income, entries)
-  proof keeps_the_order(plan, scheme, household, :program)
-  proof keeps_the_order(plan, scheme, household, :tax)
-  plan
-}
-
-// The plan's programs, or its taxes, are in the scheme's order.
-pub spec fn is_in_order(plan: Plan, scheme: Scheme, role: Role) -> Bool {
-  opaque
-
-  positions = plan.positions(role, plan.entries.size)
-  order_of_role(scheme, role).size == positions.size
-    and every k, at in positions { order_of_role(scheme, role)[k] == plan.entries[at].name }
-}
-
 pub spec fn Scheme.accepts(self, household: Household) -> Bool {
   0 < household.adults + household.children <= 100
     and (every each in @placed { each.member.suits(household) })
-    and full_amounts(@placed, household) <= if @has_tax() { max_taxed_benefits } else { max_cents }
+    and full_amounts(@placed, household)
+      <= if has_tax(self) { max_taxed_benefits } else { max_cents }
 }
 
-spec fn Scheme.has_tax(self) -> Bool {
-  any each in @placed { each.member is :tax(_) }
+pub spec fn has_tax(scheme: Scheme) -> Bool {
+  any each in scheme.placed { each.member is :tax(_) }
 }
 
-pub spec fn is_true_refusal(problem: HouseholdError, scheme: Scheme, household: Household) -> Bool {
-  match problem {
-    :nobody => household.adults + household.children == 0
-    :too_many_people => household.adults + household.children > 100
-    :benefits_too_large => full_amounts(scheme.placed, household) > max_cents
-    :benefits_too_large_with_tax =>
-      scheme.has_tax() and full_amounts(scheme.placed, household) > max_taxed_benefits
-    :figure_too_large(_)
-      | :withdrawals_out_of_order(_)
-      | :thresholds_out_of_order(_) => any each in scheme.placed {
-        each.member.has_fault(problem, household)
-      }
-  }
-}
-
-spec fn full_amounts(placed: [Placed], household: Household) -> Int {
+pub spec fn full_amounts(placed: [Placed], household: Household) -> Int {
   placed.sum(each => each.member.full_amount(household))
-}
-
-// The plan has the scheme's programs and taxes, in its order, with their figures for this
-// household.
-pub spec fn is_plan_for(plan: Plan, scheme: Scheme, household: Household) -> Bool {
-  plan.other_income == household.other_income
-    and plan.entries.size == scheme.placed.size
-    and every at, entry in plan.entries { scheme.placed[at].comes_to(entry, household) }
-}
-
-spec fn Placed.comes_to(self, entry: Entry, household: Household) -> Bool {
-  entry.name == @member.name()
-    and entry.counts == @counts
-    and entry.counts_other_income == @member.counts_other_income()
-    and entry.deducts == (@member.needs(:tax).size > 0)
-    and entry.rule.is_sound()
-    and @member.has_rule(entry.rule, household)
 }

@@ -1,3 +1,5 @@
+import ./planner { plan_for }
+
 fn counting(name: Str, counts: List<Text>) -> Program {
   Program { name, amount: :flat(100), counts }
 }
