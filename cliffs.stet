@@ -17,6 +17,7 @@ import ./core/plan { Earnings, Plan, benefits_before, charges_before }
 import ./core/planner { is_true_refusal, plan_for }
 import ./core/program as programs
 import ./core/scheme as schemes
+import ./core/scheme_error
 import ./core/tax as taxes
 import ./core/threshold as thresholds
 
@@ -38,9 +39,9 @@ pub type Tax = taxes.Tax
 pub type Threshold = thresholds.Threshold
 
 pub type Scheme = schemes.Scheme
-pub type SchemeError = schemes.SchemeError
-pub type Link = schemes.Link
-pub type Deduction = schemes.Deduction
+pub type SchemeError = scheme_error.SchemeError
+pub type Link = scheme_error.Link
+pub type Deduction = scheme_error.Deduction
 
 pub type Drop = drops.Drop
 pub type Change = changes.Change

@@ -103,6 +103,19 @@ pub spec fn Member.full_amount(self, household: Household) -> Int {
   if self is :program(program) { program.amount.cents_for(household) } else { 0 }
 }
 
+pub spec fn highest_rates(members: [Member]) -> Int {
+  members.sum(member => member.tax_rate().units)
+}
+
+pub spec fn has_name(members: [Member], role: Role, name: Str) -> Bool {
+  any member in members { member.role() == role and member.name() == name }
+}
+
+// The member counts or deducts the one that has this name.
+pub spec fn comes_after(member: Member, name: Str) -> Bool {
+  member.needs(:program).has(name) or member.needs(:tax).has(name)
+}
+
 // The claims on a scheme use the same methods as its code, so this says what those have to return.
 pub proof fn is_as_written(member: Member) {
   claim match member {
