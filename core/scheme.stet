@@ -2,13 +2,14 @@
 part proofs/scheme
 
 import ./household { Household }
-import ./member { Member, all_members, comes_after, has_name, highest_rates, members_of }
+import ./member { Member, all_members, comes_after, highest_rates, members_of }
 import ./money { max_cents, max_tax_rate, max_taxed_benefits }
+import ./names { are_dependencies, dependencies, have_clear_names, is_need, need_count }
 import ./order { Circle, order_of }
 import ./plan { most_entries, some_are_at_most_all }
 import ./program { Program }
 import ./rule { Role }
-import ./scheme_error { Deduction, Link, SchemeError, is_circle, is_true_of }
+import ./scheme_error { SchemeError, is_circle, is_true_of }
 import ./tax { Tax }
 
 pub type Scheme { internal readonly placed: List<Placed> }
@@ -22,30 +23,6 @@ pub type Scheme { internal readonly placed: List<Placed> }
 // `counts` has the position in the scheme of each program that the member counts, and then of each
 // tax that it deducts.
 internal data Placed { member: Member, counts: List<Size> }
-
-spec fn Placed.is_linked_to(self, placed: [Placed], own_position: Int) -> Bool {
-  @counts.size == need_count(@member) and every k, at in @counts {
-    at < own_position and placed.get(at) is some(needed) and is_need(needed.member, @member, k)
-  }
-}
-
-spec fn need_count(member: Member) -> Int { member.needs(:program).size + member.needs(:tax).size }
-
-// `other` is at position `k` of the programs that the member counts and the taxes that it deducts.
-spec fn is_need(other: Member, member: Member, k: Int) -> Bool {
-  (counts, deducts) = (member.needs(:program), member.needs(:tax))
-  0 <= k < need_count(member)
-    and if k < counts.size {
-      other is :program(_) and other.name() == counts[k]
-    } else {
-      other is :tax(_) and other.name() == deducts[k - counts.size]
-    }
-}
-
-spec fn needs_none_twice(member: Member) -> Bool {
-  member.needs(:program).all_distinct(name => name)
-    and member.needs(:tax).all_distinct(name => name)
-}
 
 pub fn Scheme.new(programs: [Program], taxes: [Tax] = []) -> Scheme fails SchemeError {
   spec all = all_members(programs, taxes)
@@ -87,8 +64,8 @@ pub fn Scheme.new(programs: [Program], taxes: [Tax] = []) -> Scheme fails Scheme
       has_no_ranks(members, needs, circle, ranks)
     }
 
-    has_tax = circle.nodes.any(node => members[node] is :tax(_))
-    fail if has_tax { :circle_with_tax(names) } else { :circle(names) }
+    is_taxed = circle.nodes.any(node => members[node] is :tax(_))
+    fail if is_taxed { :circle_with_tax(names) } else { :circle(names) }
   }
 
   var placed = List<Placed>()
@@ -120,23 +97,24 @@ fn check_rates(members: [Member]) fails SchemeError {
   }
 }
 
+// The names of the programs and taxes, in the order that they're worked out.
+pub fn Scheme.order(self) -> List<Text> { @placed.map(each => copy each.member.name()) }
+
+// The claims are written in terms of these definitions.
+
+spec fn Placed.is_linked_to(self, placed: [Placed], own_position: Int) -> Bool {
+  @counts.size == need_count(@member) and every k, at in @counts {
+    at < own_position and placed.get(at) is some(needed) and is_need(needed.member, @member, k)
+  }
+}
+
+spec fn needs_none_twice(member: Member) -> Bool {
+  member.needs(:program).all_distinct(name => name)
+    and member.needs(:tax).all_distinct(name => name)
+}
+
 pub spec fn has_member(scheme: Scheme, member: Member) -> Bool {
   any each in scheme.placed { each.member == member }
-}
-
-// No two share a name, and each counts only programs and deducts only taxes, and none twice.
-spec fn have_clear_names(members: [Member]) -> Bool {
-  members.all_distinct(member => member.name())
-    and every member in members { has_clear_needs(member, members) }
-}
-
-spec fn has_clear_needs(member: Member, members: [Member]) -> Bool {
-  are_clear(member.needs(:program), :program, members)
-    and are_clear(member.needs(:tax), :tax, members)
-}
-
-spec fn are_clear(names: [Text], role: Role, members: [Member]) -> Bool {
-  names.all_distinct(name => name) and every name in names { has_name(members, role, name) }
 }
 
 // Each has a higher rank than those that it counts or deducts.
@@ -147,82 +125,6 @@ spec fn are_ranked(members: [Member], ranks: [Int]) -> Bool {
     }
   }
 }
-
-// For each member, the positions of those that it counts, and then of those that it deducts.
-fn dependencies(members: [Member]) -> List<List<Size>> fails SchemeError {
-  claim succeeds == have_clear_names(members)
-  claim if succeeds { are_dependencies(result, members) }
-  claim if fails problem { is_true_of(problem, members) }
-
-  var nodes = Map<Str, Size>()
-  for node, member in members {
-    // The map has just the names so far, each with its position.
-    invariant are_nodes(nodes, members[..node])
-
-    name = member.name()
-    if nodes.has(name) {
-      fail if member is :tax(_) { :tax_name_taken(name) } else { :duplicate_name(name) }
-    }
-
-    nodes[name] = node
-  }
-
-  var needs = List<List<Size>>()
-  for done, member in members {
-    // All that the members so far need has been found, and nothing twice.
-    invariant needs.size == done
-    invariant every at, targets in needs { are_needs(targets, members[at], members) }
-    invariant every at in 0..done { has_clear_needs(members[at], members) }
-
-    counted = targets_of(member, :program, nodes, members)
-    needs.push(counted + targets_of(member, :tax, nodes, members))
-  }
-
-  needs
-}
-
-// The positions of the programs that the member counts, or of the taxes that it deducts.
-fn targets_of(member: Member, role: Role, nodes: Map<Str, Size>, members: [Member]) -> List<Size>
-    fails SchemeError {
-  spec names = member.needs(role)
-  proved require are_nodes(nodes, members), members.has(member)
-  claim succeeds == are_clear(names, role, members)
-  claim if succeeds { are_targets(result, names, role, members) }
-  claim if fails problem { is_true_of(problem, members) }
-
-  var targets = List<Size>(), seen = Set<Str>()
-  for k, name in member.needs(role) {
-    invariant are_targets(targets, names[..k], role, members)
-    invariant names[..k].all_distinct(each => each)
-    invariant every each: Text { seen.has(each) == names[..k].has(each) }
-
-    target = nodes.get(name) else fail unknown(member.name(), role, name)
-    if members[target].role() != role { fail unknown(member.name(), role, name) }
-    if seen.has(name) { fail repeated(member.name(), role, name) }
-
-    seen.add(name)
-    targets.push(target)
-  }
-
-  targets
-}
-
-fn unknown(program: Str, role: Role, name: Str) -> SchemeError {
-  match role {
-    :program => :unknown_program(Link { program, counts: name })
-    :tax => :unknown_tax(Deduction { program, deducts: name })
-  }
-}
-
-fn repeated(program: Str, role: Role, name: Str) -> SchemeError {
-  match role {
-    :program => :counted_twice(Link { program, counts: name })
-    :tax => :deducted_twice(Deduction { program, deducts: name })
-  }
-}
-
-// The names of the programs and taxes, in the order that they're worked out.
-pub fn Scheme.order(self) -> List<Text> { @placed.map(each => copy each.member.name()) }
 
 // The order has this name, and all of the others before it.
 pub spec fn is_after(order: [Text], name: Str, others: [Text]) -> Bool {

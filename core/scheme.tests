@@ -1,4 +1,5 @@
 import ./planner { plan_for }
+import ./scheme_error { Link }
 
 fn counting(name: Str, counts: List<Text>) -> Program {
   Program { name, amount: :flat(100), counts }

@@ -1,28 +1,5 @@
 part of scheme
 
-spec fn are_nodes(nodes: Map<Str, Size>, members: [Member]) -> Bool {
-  (every name, node in nodes { node < members.size and members[node].name() == name })
-    and every node, member in members { nodes.get(member.name()) == node }
-}
-
-// `targets` has the position of each of these names, and they all have this role.
-spec fn are_targets(targets: [Size], names: [Text], role: Role, members: [Member]) -> Bool {
-  targets.size == names.size and every k, target in targets {
-    target < members.size and members[target].name() == names[k] and members[target].role() == role
-  }
-}
-
-spec fn are_needs(targets: [Size], member: Member, members: [Member]) -> Bool {
-  targets.size == need_count(member) and every k, target in targets {
-    target < members.size and is_need(members[target], member, k)
-  }
-}
-
-spec fn are_dependencies(needs: [List<Size>], members: [Member]) -> Bool {
-  needs.size == members.size
-    and every node, targets in needs { are_needs(targets, members[node], members) }
-}
-
 proof fn comes_after_its_needs(members: [Member], needs: [List<Size>], node: Int, target: Int) {
   require are_dependencies(needs, members), 0 <= node < needs.size, needs[node].has(target)
   claim 0 <= target < members.size and comes_after(members[node], members[target].name())
