@@ -85,8 +85,7 @@ pub fn assess(scheme: Scheme, household: Household, earnings: Int) -> Assessment
       and are_listed(result.payments, result.charges, plan, earnings, plan.entries.size)
   }
 
-  check_size(household)
-  check_earnings(earnings)
+  check_request(household, earnings, earnings)
   assessment_of(plan_for(scheme, household), earnings)
 }
 
@@ -166,18 +165,20 @@ pub fn survey(scheme: Scheme, household: Household, lowest: Int, highest: Int) -
       and are_the_drops(result.drops, plan, lowest, highest)
   }
 
-  check_size(household)
-  check_earnings(lowest)
-  check_earnings(highest)
-  if lowest > highest { fail EarningsError.backwards }
-  plan = plan_for(scheme, household)
-
-  (take_home, found) = totals_and_drops(plan, lowest, highest)
+  check_request(household, lowest, highest)
+  (take_home, found) = totals_and_drops(plan_for(scheme, household), lowest, highest)
   Survey { lowest, take_home, drops: found }
 }
 
-fn check_size(household: Household) fails HouseholdError {
-  if household.size() > households.most_people { fail :too_many_people }
+// Makes the refusals that don't depend on the scheme. Callers see their order: a household that's
+// too large is told so whatever its earnings, but an empty one hears of bad earnings first.
+fn check_request(household: Household, lowest: Int, highest: Int)
+    fails HouseholdError | EarningsError {
+  if household.size() > households.most_people { fail HouseholdError.too_many_people }
+  check_earnings(lowest)
+  check_earnings(highest)
+  if lowest > highest { fail EarningsError.backwards }
+  if household.size() == 0 { fail HouseholdError.nobody }
 }
 
 fn check_earnings(earnings: Int) fails EarningsError {

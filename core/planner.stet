@@ -9,8 +9,8 @@ import ./rule { Role }
 import ./scheme { Placed, Scheme, full_amounts, has_member, has_tax, order_of_role }
 
 pub fn plan_for(scheme: Scheme, household: Household) -> Plan fails HouseholdError {
-  // Every calculation needs a plan, so none can be started for a household that's too large.
-  proved require household.size() <= most_people
+  // Every calculation needs a plan, so none can be started before the head count is checked.
+  proved require 0 < household.size() <= most_people
   claim succeeds == scheme.accepts(household)
   claim if succeeds {
     is_plan_for(result, scheme, household) and result.has_distinct_names()
@@ -21,8 +21,6 @@ pub fn plan_for(scheme: Scheme, household: Household) -> Plan fails HouseholdErr
   }
 
   claim if fails problem { is_true_refusal(problem, scheme, household) }
-
-  if household.size() == 0 { fail :nobody }
 
   is_taxed = scheme.placed.any(each => each.member is :tax(_))
   var entries = List<Entry>(), all_benefits: Amount = 0
