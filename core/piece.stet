@@ -84,6 +84,7 @@ fn tax_piece_at(rule: Rule, income: Income) -> Piece {
   piece
 }
 
+// The program pays nothing at `from`, and so nothing at any higher income.
 inline fn run_out(rule: ProofOnly<Rule>, from: Income) -> Piece {
   proved require not rule.is_tax(), rule.cents_due(from) == 0
   claim result.from == from and result.to == endless and result.is_part_of(rule)

@@ -30,8 +30,11 @@ pub data Entry {
   deducts: Bool = false,
 }
 
-// Whether it's a program whose income is never below the household's own. If such a program pays
-// the same on that income as on the most that it could count, it needn't be worked out.
+// A payment has "settled" over a span of earnings if it can't change there, whatever the entries
+// that it counts pay, so it needn't be worked out. One that has settled at zero has "run out".
+//
+// That's so if it's the same on the household's own income as on the most that it could count. The
+// test only suits a program whose income is never below the household's own.
 pub inline fn Entry.can_settle(self) -> Bool { not @deducts and not @rule.is_tax() }
 
 // A household's programs and taxes. The vector code and `Earnings` rely on what's claimed of them

@@ -305,15 +305,17 @@ inline fn Walker.follow(edit self, plan: Plan, at: Size) {
   claim @stretch.earnings == old @stretch.earnings and @stretch.size <= old @stretch.size
 
   earnings = @stretch.earnings
-  if is_spent(@pieces[at], plan, earnings) and plan.entries[at].can_settle() {
-    proof pays_the_same(plan, earnings, @stretch.size, at, @pieces[at])
-    @add_fixed(proof_only(at), 0)
-    return
-  }
-
   if is_settled(@pieces[at], plan, earnings, @stretch.size, at) {
     proof pays_the_same(plan, earnings, @stretch.size, at, @pieces[at])
-    @add_fixed(proof_only(at), @pieces[at].left.floor_div(rate_scale))
+
+    // The first branch is only for speed. Most have run out, and a constant zero needs no sums.
+    left = @pieces[at].left
+    if left == 0 {
+      @add_fixed(proof_only(at), 0)
+    } else {
+      @add_fixed(proof_only(at), left.floor_div(rate_scale))
+    }
+
     return
   }
 
@@ -350,14 +352,6 @@ inline fn Walker.follow(edit self, plan: Plan, at: Size) {
   } else {
     @add_term(term, income.motion)
   }
-}
-
-// The commonest way to be settled, which takes half as long to test for and to add.
-inline fn is_spent(piece: Piece, plan: Plan, earnings: Earnings) -> Bool {
-  piece.left == 0
-    and piece.rate == 0
-    and piece.to == endless
-    and plan.own_income(earnings).units >= piece.from
 }
 
 // Whether a program stays on a flat piece for `size` incomes, whatever those that it counts pay.

@@ -55,7 +55,7 @@ fn settled_payments(plan: Plan, lowest: Earnings, size: Size) -> List<Amount?> {
 // Counted benefits only add to income, and more income never pays more.
 inline fn settled_payment(plan: Plan, lowest: Earnings, size: Size, at: Size) -> Amount? {
   proved require size <= block + lanes, at < plan.entries.size
-  claim if result is some(amount) { is_settled(amount, plan, lowest, lowest + size, at) }
+  claim if result is some(amount) { pays_throughout(amount, plan, lowest, lowest + size, at) }
 
   entry = plan.entries[at]
   if not entry.can_settle() { return none }

@@ -104,8 +104,8 @@ test "a limit makes a drop sudden however little it stops, but not if the paymen
     else panic("there's one drop")
   expect small.is_sudden()
 
-  spent = Program { ..withdrawn("care", 5, 0.5, above: 100), income_limit: :flat(150) }
-  [gradual] = drops_of(Scheme.new([steep, spent]), 150, 151) else panic("there's one drop")
+  run_out = Program { ..withdrawn("care", 5, 0.5, above: 100), income_limit: :flat(150) }
+  [gradual] = drops_of(Scheme.new([steep, run_out]), 150, 151) else panic("there's one drop")
   expect not gradual.is_sudden()
 }
 

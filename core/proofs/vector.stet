@@ -19,14 +19,14 @@ spec fn is_paid(row: Row, plan: Plan, first: Int, at: Int) -> Bool {
 }
 
 // The entry at `at` pays this amount at all earnings in `from..to`.
-spec fn is_settled(amount: Amount, plan: Plan, from: Int, to: Int, at: Int) -> Bool {
+spec fn pays_throughout(amount: Amount, plan: Plan, from: Int, to: Int, at: Int) -> Bool {
   0 <= at < plan.entries.size
     and every earnings in from..to { plan.paid_at(earnings, at) == amount.units }
 }
 
 spec fn are_settled(settled: [Amount?], plan: Plan, from: Int, to: Int) -> Bool {
   settled.size == plan.entries.size and every at, known in settled {
-    if known is some(amount) { is_settled(amount, plan, from, to, at) }
+    if known is some(amount) { pays_throughout(amount, plan, from, to, at) }
   }
 }
 
