@@ -27,10 +27,20 @@ const endless = 1_000_000_000_000
 
 pub type Row = [F64; lanes]
 
-// The rate is in ten-thousandths, and `full` is the most that can be withdrawn, in ten-thousandths
-// of a cent.
-type FloatBand { start: F64, width: F64, rate: F64 }
-type FloatRule { amount: F64, full: F64, limit: F64, bands: List<FloatBand> }
+// A rule's figures as floats, in cents. Each role has just the fields that it uses.
+type FloatRule = program(FloatProgram) | tax(FloatTax)
+
+// `most_withdrawn` is in ten-thousandths of a cent, since each rate is in ten-thousandths.
+type FloatProgram { amount: F64, most_withdrawn: F64, limit: F64, bands: List<ProgramBand> }
+type ProgramBand { span: Span, rate: F64 }
+
+// A charge can be too large for a float to be proved to hold its ten-thousandths of a cent. So each
+// rate is split into its whole percents and the rest, and what those take is added up separately.
+type FloatTax { bands: List<TaxBand> }
+type TaxBand { span: Span, percents: F64, rest: F64 }
+
+// The incomes that a band covers.
+type Span { start: F64, width: F64 }
 
 // Sets `totals[n]` to the take-home at earnings of `lowest + n`.
 pub fn fill_curve(plan: Plan, lowest: Earnings, edit totals: [Money]) {
@@ -71,16 +81,36 @@ inline fn settled_payment(plan: Plan, lowest: Earnings, size: Size, at: Size) ->
 fn to_floats(rule: Rule) -> FloatRule {
   claim result.is_made_from(rule)
 
-  FloatRule {
+  if rule.is_tax() { :tax(tax_floats(rule)) } else { :program(program_floats(rule)) }
+}
+
+inline fn program_floats(rule: Rule) -> FloatProgram {
+  proved require not rule.is_tax()
+  claim result.is_made_from(rule)
+
+  FloatProgram {
     amount: to_float(rule.amount.units),
-    full: to_float((rule.amount - rule.kept()).units * rate_scale),
+    most_withdrawn: to_float(rule.most_withdrawn() * rate_scale),
     limit: to_float(rule.limit?.units else endless),
-    bands: rule.bands.map(band => FloatBand {
-      start: to_float(band.start.units),
-      width: to_float(width_of(band)),
-      rate: F64(band.rate.units),
+    bands: rule.bands.map(band => ProgramBand { span: span_of(band), rate: F64(band.rate.units) }),
+  }
+}
+
+inline fn tax_floats(rule: Rule) -> FloatTax {
+  proved require rule.is_tax()
+  claim result.is_made_from(rule)
+
+  FloatTax {
+    bands: rule.bands.map(band => TaxBand {
+      span: span_of(band),
+      percents: F64(band.rate.units / 100),
+      rest: F64(band.rate.units % 100),
     }),
   }
+}
+
+inline fn span_of(band: Band) -> Span {
+  Span { start: to_float(band.start.units), width: to_float(width_of(band)) }
 }
 
 fn width_of(band: Band) -> Int { (band.end?.units else endless) - band.start.units }
@@ -140,10 +170,10 @@ inline fn evaluate_row(
     } else {
       base = if plan.entries[at].counts_other_income { own } else { earned }
       income = counted_incomes(plan, at, proof_only(first), base, settled, paid)
-      if plan.entries[at].rule.is_tax() {
-        minus_charges(rule, income, plan, proof_only(first), at)
-      } else {
-        payments(rule, income, proof_only(plan), proof_only(first), proof_only(at))
+      match rule {
+        :program(program) =>
+          payments(program, income, proof_only(plan), proof_only(first), proof_only(at))
+        :tax(tax) => minus_charges(tax, income, proof_only(plan), proof_only(first), proof_only(at))
       }
     }
 
@@ -226,14 +256,13 @@ inline fn counted_incomes(
 }
 
 inline fn payments(
-  rule: FloatRule,
+  rule: FloatProgram,
   income: Row,
   plan: ProofOnly<Plan>,
   first: ProofOnly<Earnings>,
   at: ProofOnly<Size>,
 ) -> Row {
   proved require at < plan.entries.size, rule.is_made_from(plan.entries[at].rule)
-  proved require not plan.entries[at].rule.is_tax()
   proved require every k in 0..lanes { is_exactly(income[k], plan.income_at(first + k, at)) }
   claim is_paid(result, plan, first, at)
 
@@ -250,13 +279,16 @@ inline fn payments(
 
     prove every k in 0..lanes {
       parts = withdrawn_by(plain, done + 1, plan.income_at(first + k, at))
-      is_exactly(band.withdraw(income[k], withdrawn[k], rule.full), parts)
+      is_exactly(band.withdraw(income[k], withdrawn[k], rule.most_withdrawn), parts)
     } by {
       withdraws_exactly(rule, plain, done, income[k], plan.income_at(first + k, at), withdrawn[k])
     }
 
     var more = [0.0; lanes]
-    for k in 0..lanes { more[k] = band.withdraw(income[k], withdrawn[k], rule.full) }
+    for k in 0..lanes {
+      more[k] = band.withdraw(income[k], withdrawn[k], rule.most_withdrawn)
+    }
+
     withdrawn = more
   }
 
@@ -271,21 +303,19 @@ inline fn payments(
   payment
 }
 
-// As `payments`, for a tax. A charge can be too large for a float to be proved to hold its
-// ten-thousandths of a cent, so the rates' whole percents and the rest are added up separately.
+// As `payments`, for a tax.
 inline fn minus_charges(
-  rule: FloatRule,
+  rule: FloatTax,
   income: Row,
-  plan: Plan,
+  plan: ProofOnly<Plan>,
   first: ProofOnly<Earnings>,
-  at: Size,
+  at: ProofOnly<Size>,
 ) -> Row {
   proved require at < plan.entries.size, rule.is_made_from(plan.entries[at].rule)
-  proved require plan.entries[at].rule.is_tax()
   proved require every k in 0..lanes { is_exactly(income[k], plan.income_at(first + k, at)) }
   claim is_paid(result, plan, first, at)
 
-  plain = plan.entries[at].rule
+  spec plain = plan.entries[at].rule
   prove every k in 0..lanes { is_taxable(plain, plan.income_at(first + k, at)) } by {
     counted_are_bounded(plan, first + k, at, plan.entries[at].counts.size)
   }
@@ -296,21 +326,22 @@ inline fn minus_charges(
       is_charged(percents[k], rest[k], plain, done, plan.income_at(first + k, at))
     }
 
-    rate = plain.bands[done].rate.units
     prove every k in 0..lanes {
       cents = plan.income_at(first + k, at)
-      more_percents = band.charge(income[k], rate / 100, percents[k])
-      is_charged(more_percents, band.charge(income[k], rate % 100, rest[k]), plain, done + 1, cents)
-        and (income[k] > band.start or is_charged(percents[k], rest[k], plain, done + 1, cents))
+      more_percents = band.span.charge(income[k], band.percents, percents[k])
+      more_rest = band.span.charge(income[k], band.rest, rest[k])
+      is_charged(more_percents, more_rest, plain, done + 1, cents)
+        and (income[k] > band.span.start
+          or is_charged(percents[k], rest[k], plain, done + 1, cents))
     } by {
       cents = plan.income_at(first + k, at)
       charges_exactly(rule, plain, done, income[k], cents, percents[k], rest[k])
     }
 
     // Most households are below most of a tax's thresholds.
-    if masks.bitmask_x32(k => income[k] > band.start) == 0 { continue }
-    percents = band.charges(income, rate / 100, percents)
-    rest = band.charges(income, rate % 100, rest)
+    if masks.bitmask_x32(k => income[k] > band.span.start) == 0 { continue }
+    percents = band.span.charges(income, band.percents, percents)
+    rest = band.span.charges(income, band.rest, rest)
   }
 
   prove every k in 0..lanes {
@@ -324,7 +355,7 @@ inline fn minus_charges(
   payment
 }
 
-inline fn FloatBand.charges(self, income: Row, rate: Int, charged: Row) -> Row {
+inline fn Span.charges(self, income: Row, rate: F64, charged: Row) -> Row {
   claim every k in 0..lanes { identical(result[k], @charge(income[k], rate, charged[k])) }
 
   var more = [0.0; lanes]
@@ -332,24 +363,22 @@ inline fn FloatBand.charges(self, income: Row, rate: Int, charged: Row) -> Row {
   more
 }
 
-inline fn FloatBand.charge(self, income: F64, rate: Int, charged: F64) -> F64 {
-  charged + whole_product(@inside(income), F64(rate))
+inline fn Span.charge(self, income: F64, rate: F64, charged: F64) -> F64 {
+  charged + whole_product(@inside(income), rate)
 }
 
 inline fn minus_charge(percents: F64, rest: F64) -> F64 {
   to_float(0) - hundredth(percents + hundredth(rest))
 }
 
-// Adds the band's share of the income to what's withdrawn, which stops at `full`.
-inline fn FloatBand.withdraw(self, income: F64, withdrawn: F64, full: F64) -> F64 {
-  at_most(withdrawn + whole_product(@inside(income), @rate), full)
+// Adds the band's share of the income to what's withdrawn, which stops at `most`.
+inline fn ProgramBand.withdraw(self, income: F64, withdrawn: F64, most: F64) -> F64 {
+  at_most(withdrawn + whole_product(@span.inside(income), @rate), most)
 }
 
-inline fn FloatBand.inside(self, income: F64) -> F64 {
-  at_most(at_least_zero(income - @start), @width)
-}
+inline fn Span.inside(self, income: F64) -> F64 { at_most(at_least_zero(income - @start), @width) }
 
-inline fn FloatRule.payment(self, income: F64, withdrawn: F64) -> F64 {
+inline fn FloatProgram.payment(self, income: F64, withdrawn: F64) -> F64 {
   left = @amount - whole_cents(withdrawn)
   if income <= @limit { left } else { 0.0 }
 }

@@ -1,15 +1,34 @@
 part of vector
 
 spec fn FloatRule.is_made_from(self, rule: Rule) -> Bool {
-  is_exactly(@amount, rule.amount.units)
-    and is_exactly(@full, (rule.amount - rule.kept()).units * rate_scale)
+  match self {
+    :program(program) => program.is_made_from(rule)
+    :tax(tax) => tax.is_made_from(rule)
+  }
+}
+
+spec fn FloatProgram.is_made_from(self, rule: Rule) -> Bool {
+  not rule.is_tax()
+    and is_exactly(@amount, rule.amount.units)
+    and is_exactly(@most_withdrawn, rule.most_withdrawn() * rate_scale)
     and is_exactly(@limit, rule.limit?.units else endless)
     and @bands.size == rule.bands.size
     and every at, band in @bands {
-      is_exactly(band.start, rule.bands[at].start.units)
-        and is_exactly(band.width, width_of(rule.bands[at]))
+      band.span.is_made_from(rule.bands[at])
         and identical(band.rate, F64(rule.bands[at].rate.units))
     }
+}
+
+spec fn FloatTax.is_made_from(self, rule: Rule) -> Bool {
+  rule.is_tax() and @bands.size == rule.bands.size and every at, band in @bands {
+    band.span.is_made_from(rule.bands[at])
+      and identical(band.percents, F64(rule.bands[at].rate.units / 100))
+      and identical(band.rest, F64(rule.bands[at].rate.units % 100))
+  }
+}
+
+spec fn Span.is_made_from(self, band: Band) -> Bool {
+  is_exactly(@start, band.start.units) and is_exactly(@width, width_of(band))
 }
 
 // The row has what the entry at `at` pays, at earnings from `first` up.
@@ -53,11 +72,11 @@ proof fn row_is_settled(settled: [Amount?], plan: Plan, from: Int, to: Int, firs
 spec fn withdrawn_by(rule: Rule, count: Int, income: Int) -> Int {
   require 0 <= count <= rule.bands.size
 
-  min(taken(rule.bands[..count], income), (rule.amount - rule.kept()).units * rate_scale)
+  min(taken(rule.bands[..count], income), rule.most_withdrawn() * rate_scale)
 }
 
 proof fn withdraws_exactly(
-  rule: FloatRule,
+  rule: FloatProgram,
   plain: Rule,
   at: Int,
   income: F64,
@@ -67,27 +86,27 @@ proof fn withdraws_exactly(
   require rule.is_made_from(plain), 0 <= at < plain.bands.size, -endless <= cents <= endless
   require is_exactly(income, cents), is_exactly(withdrawn, withdrawn_by(plain, at, cents))
   claim is_exactly(
-    rule.bands[at].withdraw(income, withdrawn, rule.full),
+    rule.bands[at].withdraw(income, withdrawn, rule.most_withdrawn),
     withdrawn_by(plain, at + 1, cents),
   )
 
   (band, start) = (rule.bands[at], plain.bands[at].start.units)
-  excess = at_least_zero(income - band.start)
-  subtracts_exactly(income, band.start, cents, start)
+  excess = at_least_zero(income - band.span.start)
+  subtracts_exactly(income, band.span.start, cents, start)
 
   inside = plain.bands[at].cents_inside(cents)
 
   rate = plain.bands[at].rate.units
-  product = whole_product(at_most(excess, band.width), band.rate)
-  multiplies_exactly(at_most(excess, band.width), inside, rate, inside * rate)
+  product = whole_product(at_most(excess, band.span.width), band.rate)
+  multiplies_exactly(at_most(excess, band.span.width), inside, rate, inside * rate)
   before = withdrawn_by(plain, at, cents)
   adds_up_to_full(
     withdrawn,
     product,
-    rule.full,
+    rule.most_withdrawn,
     before,
     inside * rate,
-    (plain.amount - plain.kept()).units * rate_scale,
+    plain.most_withdrawn() * rate_scale,
   )
 }
 
@@ -124,10 +143,10 @@ proof fn adds_up_to_full(x: F64, y: F64, full: F64, a: Int, b: Int, most: Int) {
   if b <= largest_full { adds_exactly(x, y, a, b) }
 }
 
-proof fn pays_exactly(rule: FloatRule, plain: Rule, income: F64, cents: Int, withdrawn: F64) {
+proof fn pays_exactly(rule: FloatProgram, plain: Rule, income: F64, cents: Int, withdrawn: F64) {
   spec parts = withdrawn_by(plain, plain.bands.size, cents)
 
-  require rule.is_made_from(plain), not plain.is_tax(), -endless <= cents <= endless
+  require rule.is_made_from(plain), -endless <= cents <= endless
   require is_exactly(income, cents), is_exactly(withdrawn, parts)
 
   claim is_exactly(rule.payment(income, withdrawn), plain.cents_due(cents))
@@ -186,7 +205,7 @@ proof fn splits_the_charge(rule: Rule, count: Int, cents: Int) {
 }
 
 proof fn charges_exactly(
-  rule: FloatRule,
+  rule: FloatTax,
   plain: Rule,
   at: Int,
   income: F64,
@@ -200,19 +219,25 @@ proof fn charges_exactly(
   spec band = rule.bands[at]
   spec rate = plain.bands[at].rate.units
   claim is_charged(
-    band.charge(income, rate / 100, percents),
-    band.charge(income, rate % 100, rest),
+    band.span.charge(income, band.percents, percents),
+    band.span.charge(income, band.rest, rest),
     plain,
     at + 1,
     cents,
   )
-  claim income > band.start or is_charged(percents, rest, plain, at + 1, cents)
+  claim income > band.span.start or is_charged(percents, rest, plain, at + 1, cents)
 
   inside = plain.bands[at].cents_inside(cents)
   splits_the_charge(plain, at, cents)
-  subtracts_exactly(income, band.start, cents, plain.bands[at].start.units)
-  adds_a_product(band.inside(income), inside, rate / 100, percents, percents_of(plain, at, cents))
-  adds_a_product(band.inside(income), inside, rate % 100, rest, rest_of(plain, at, cents))
+  subtracts_exactly(income, band.span.start, cents, plain.bands[at].start.units)
+  adds_a_product(
+    band.span.inside(income),
+    inside,
+    rate / 100,
+    percents,
+    percents_of(plain, at, cents),
+  )
+  adds_a_product(band.span.inside(income), inside, rate % 100, rest, rest_of(plain, at, cents))
 }
 
 proof fn adds_a_product(x: F64, a: Int, b: Int, sum: F64, before: Int) {
