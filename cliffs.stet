@@ -70,6 +70,9 @@ pub data Charge { tax: Text, amount: LargeAmount }
 // that come to nothing.
 pub data Assessment { take_home: Money, payments: List<Payment>, charges: List<Charge> = [] }
 
+// The claims on `assess` and `survey` say 100, and not `most_people`, so that they check that
+// constant against the rule.
+
 // Works out what a household gets at one income, with no vector code.
 pub fn assess(scheme: Scheme, household: Household, earnings: Int) -> Assessment
     fails HouseholdError | EarningsError {
@@ -187,6 +190,7 @@ fn check_earnings(earnings: Int) fails EarningsError {
   if earnings < 0 or earnings > max_earnings { fail :out_of_range(earnings) }
 }
 
+// The limit is written out, so that this checks `max_earnings`.
 spec fn is_true_of(problem: EarningsError, lowest: Int, highest: Int) -> Bool {
   match problem {
     :out_of_range(earnings) =>

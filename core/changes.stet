@@ -2,7 +2,7 @@
 part proofs/changes
 
 import ./money { LargeAmount, Money, Paid }
-import ./plan { Earnings, Plan, any_counted_are_bounded, counts_what_was_paid }
+import ./plan { Earnings, Plan, any_counted_are_bounded, counts_what_was_paid, top_earnings }
 import ./rule { Rule }
 
 // Either the income that a program counts crossed its limit, or more or less of it was withdrawn,
@@ -54,6 +54,7 @@ pub spec fn are_moves(changes: [Change], way: Way, plan: Plan, earnings: Int) ->
     }
 }
 
+// This is kept apart from `is_listed_before` and `Change.size` so that it can check them.
 pub spec fn may_precede(a: Change, b: Change) -> Bool {
   first = max(a.after.units - a.before.units, a.before.units - a.after.units)
   second = max(b.after.units - b.before.units, b.before.units - b.after.units)
@@ -83,7 +84,7 @@ pub spec fn is_over_limit(plan: Plan, earnings: Int, at: Int) -> Bool {
 
 // What changes when earnings go from `earnings` to `earnings + 1`.
 pub fn changes_after(plan: Plan, earnings: Earnings) -> Changes {
-  require earnings < 3_000_000_000
+  require earnings < top_earnings
   claim result.explains(plan, earnings)
 
   before = plan.payments(earnings)

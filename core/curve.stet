@@ -2,7 +2,7 @@
 import masks
 import ./fill { Scratch }
 import ./money { Money }
-import ./plan { Earnings, Plan }
+import ./plan { Earnings, Plan, top_earnings }
 import ./slide { Slide, is_worth_a_slide }
 import ./stretch { Stretch, Walker }
 import ./vector
@@ -40,7 +40,7 @@ pub spec fn are_falls(falls: [Size], plan: Plan, lowest: Int, steps: Int) -> Boo
 
 // Works out the take-home at `size` whole incomes, from `lowest` up.
 pub fn curve_of(plan: Plan, lowest: Earnings, size: Size) -> Curve {
-  require lowest + size <= 3_000_000_000
+  require lowest + size <= top_earnings
   claim result.totals.size == size and result.is_true(plan, lowest)
 
   var curve = Curve { totals: [], falls: [], slides: [] }
@@ -75,7 +75,7 @@ pub fn curve_of(plan: Plan, lowest: Earnings, size: Size) -> Curve {
 
 // Works out every entry at the next `count` incomes, with no stretches.
 fn Curve.push_block(edit self, plan: Plan, lowest: Earnings, count: Size) {
-  require lowest + @totals.size + count <= 3_000_000_000
+  require lowest + @totals.size + count <= top_earnings
   proved require @is_true(plan, lowest)
   claim @totals.size == old @totals.size + count and @is_true(plan, lowest)
 

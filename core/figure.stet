@@ -35,7 +35,8 @@ fn PerPerson.total(self, household: Household) -> Amount? {
   Amount.of(Money.units(try Int.of(cents)))
 }
 
-// What a figure comes to, in cents. These follow the table in README.md.
+// What a figure comes to, in cents. These follow the table in README.md, and are kept apart from
+// `amount_for` so that they can check it.
 pub spec fn Figure.cents_for(self, household: Household) -> Int {
   claim result >= 0
 

@@ -5,11 +5,12 @@ import cpu/simd512
 import ./exact {
   adds_exactly, converts_exactly, floors_exactly, is_exactly, subtracts_exactly, to_float, to_money,
 }
-import ./money { Money, rate_scale }
-import ./motion { furthest, longest, steepest }
-import ./plan { Plan, benefits_are_bounded, most_entries }
+import ./money { Money, max_figure, rate_scale }
+import ./motion { longest, max_rise_cents, max_total, steepest }
+import ./plan { Plan, benefits_are_bounded, most_entries, top_earnings }
 import ./stretch {
   Stretch, Term, Total, TotalStep, gains_steadily, lost_by, lost_by_entries, lost_by_terms,
+  max_total_step,
 }
 import ./vector { Row, difference_of, lanes }
 
@@ -100,8 +101,14 @@ inline fn FloatTerm.loss(self, units: F64, gained: F64) -> F64 {
 
 // Rates are decimals, so rounding repeats after a number of incomes that divides a power of ten.
 // For rates in whole or half percents, it's nearly always a factor of one of these.
-const periods = [block, 5 * block, 25 * block]
-const block = 80
+const pattern_periods = [shortest_period, 5 * shortest_period, 25 * shortest_period]
+const shortest_period = 80
+
+// Repeats begin at most a cache line of incomes past `top_earnings`, and go on for at most
+// `longest` more. These only serve to show that nothing overflows, so each is just the next round
+// number.
+const max_repeat_start = top_earnings + max_figure
+const max_repeat_end = max_repeat_start + max_figure
 
 // How many totals a cache line holds, and how far ahead of the last one the next lines are asked
 // for.
@@ -119,7 +126,7 @@ pub data Scratch {
 // Adds the stretch to a curve that ends just before it.
 pub fn push_stretch(stretch: Stretch, edit scratch: Scratch, edit totals: List<Money>) {
   spec lowest = stretch.earnings - old totals.size
-  require totals.size <= 3_000_000_000
+  require totals.size <= top_earnings
   proved require stretch.is_true(), stretch.plan.has_totals(lowest, totals)
   claim totals.size == old totals.size + stretch.size and stretch.plan.has_totals(lowest, totals)
 
@@ -127,7 +134,7 @@ pub fn push_stretch(stretch: Stretch, edit scratch: Scratch, edit totals: List<M
   scratch.lost.grow_to(stretch.terms.size, [0.0; lanes])
   for term in stretch.terms { scratch.terms.push(to_floats(term)) }
 
-  for period in periods {
+  for period in pattern_periods {
     if period + lanes > stretch.size { break }
     gain = stretch.gain_over(period, edit scratch.losses) else continue
     scratch.pattern.clear()
@@ -161,32 +168,47 @@ simd fn push_repeats(
   edit totals: List<Money>,
 ) {
   spec start = old totals.size
-  require pattern.size >= block, pattern.size % block == 0
-  require count <= longest, totals.size <= 4_000_000_000, -max_gain <= gain.units <= max_gain
-  proved require 0 <= first <= 4_000_000_000
+  require pattern.size >= shortest_period, pattern.size % shortest_period == 0
+  require count <= longest, totals.size <= max_repeat_start, -max_total <= gain.units <= max_total
+  proved require 0 <= first <= max_repeat_start
   proved require plan.has_totals(first - start, totals), plan.has_totals(first, pattern)
   proved require gains_steadily(plan, first, count, pattern.size, gain.units)
   claim totals.size == start + count and plan.has_totals(first - start, totals)
 
   simd512.enable()
   var gained = Money(0), at: Size = 0
-  for done in 0..count / block {
-    invariant at % block == 0 and at + block <= pattern.size and at <= done * block
-    invariant -done * max_gain <= gained.units <= done * max_gain
-    invariant totals.size == start + done * block and plan.has_totals(first - start, totals)
-    invariant is_raised(plan, first, count, pattern, done * block - at, gained.units)
+  for done in 0..count / shortest_period {
+    invariant at % shortest_period == 0
+      and at + shortest_period <= pattern.size
+      and at <= done * shortest_period
+    invariant -done * max_total <= gained.units <= done * max_total
+    invariant totals.size == start + done * shortest_period
+      and plan.has_totals(first - start, totals)
+    invariant is_raised(plan, first, count, pattern, done * shortest_period - at, gained.units)
 
-    for line in 0..block / cache_line { totals.prefetch(totals.size + lead + line * cache_line) }
-    push_raised(plan, proof_only(first - start), pattern[at..at + block], gained, edit totals)
-    at += block
+    for line in 0..shortest_period / cache_line {
+      totals.prefetch(totals.size + lead + line * cache_line)
+    }
+
+    push_raised(
+      plan,
+      proof_only(first - start),
+      pattern[at..at + shortest_period],
+      gained,
+      edit totals,
+    )
+    at += shortest_period
     if at == pattern.size { (at, gained) = (0, gained + gain) }
   }
 
-  push_raised(plan, proof_only(first - start), pattern[at..at + count % block], gained, edit totals)
+  push_raised(
+    plan,
+    proof_only(first - start),
+    pattern[at..at + count % shortest_period],
+    gained,
+    edit totals,
+  )
 }
-
-// More than take-home can change by in a period, in cents.
-const max_gain = 1 << 40
 
 inline fn push_raised(
   plan: ProofOnly<Plan>,
@@ -196,7 +218,7 @@ inline fn push_raised(
   edit totals: List<Money>,
 ) {
   spec start = old totals.size
-  proved require plan.has_totals(lowest, totals), 0 <= lowest + start <= 5_000_000_000 - part.size
+  proved require plan.has_totals(lowest, totals), 0 <= lowest + start <= max_repeat_end - part.size
   proved require every n, total in part {
     total.units + gained.units == plan.total_at(lowest + start + n)
   }
@@ -221,7 +243,7 @@ simd fn push_rounded(
 ) {
   spec start = old totals.size
   spec lowest = stretch.earnings - start
-  require terms.size <= lost.size, count <= stretch.size, totals.size <= 3_000_000_000
+  require terms.size <= lost.size, count <= stretch.size, totals.size <= top_earnings
   proved require stretch.is_true(), are_floats_of(terms, stretch.terms)
   proved require stretch.plan.has_totals(lowest, totals)
   claim totals.size == start + count and stretch.plan.has_totals(lowest, totals)

@@ -5,13 +5,17 @@ part proofs/floor
 import ./money { Money, Paid, rate_scale }
 import ./motion { longest }
 import ./piece { Income, Piece, piece_at }
-import ./plan { Earnings, Plan, any_counted_are_bounded, are_in_bounds, counts_what_was_paid }
+import ./plan {
+  Earnings, Plan, any_counted_are_bounded, are_in_bounds, counts_what_was_paid, top_earnings,
+}
 import ./recovery { latest }
 import ./rule { Rule, due_is_between }
 import ./stretch { Walker }
 
 // Rates are decimals, so rounding repeats after a number of incomes that divides a power of ten.
-const periods = [100, 1000, 10_000]
+// Unlike a pattern in fill.stet, these needn't fill whole vectors, so they're the powers
+// themselves.
+const floor_periods = [100, 1000, 10_000]
 
 type Period = Int where 1 <= it <= 10_000
 type Count = Int where 1 <= it <= latest
@@ -30,7 +34,7 @@ pub fn is_floor(plan: Plan, from: Earnings, to: Earnings, level: Money) -> Bool 
 
   least_total(plan, from, to - 1) >= level
     or is_stretch_at_least(plan, from, to - from, level)
-    or periods.any(
+    or floor_periods.any(
       period => repeats_at_least(plan, from, period, (to - from).ceil_div(period), level)
     )
 }
@@ -115,7 +119,7 @@ fn repeats_at_least(
 
 // The take-home at `first`, if it's surely the same after each of the next `count` periods.
 fn repeated_total(plan: Plan, first: Earnings, period: Period, count: Count) -> Money? {
-  proved require first + count * period <= 3_000_000_000
+  proved require first + count * period <= top_earnings
   claim if result is some(total) {
     total.units == plan.total_at(first) and repeats(plan, first, period, count)
   }

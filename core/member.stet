@@ -21,7 +21,7 @@ pub fn members_of(all_programs: [Program], all_taxes: [Tax]) -> List<Member> {
   all_programs.map(program => Member.program(program)) + all_taxes.map(tax => Member.tax(tax))
 }
 
-// The programs, and then the taxes.
+// The programs, and then the taxes. This is kept apart from `members_of` so that it can check it.
 pub spec fn all_members(all_programs: [Program], all_taxes: [Tax]) -> [Member] {
   claim result.size == all_programs.size + all_taxes.size
   claim every at, program in all_programs { result[at] is :program(same) and same == program }

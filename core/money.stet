@@ -28,7 +28,7 @@ pub const max_taxed_benefits = 100 * 50_000_000
 pub const max_taxed_income = 100 * 4_100_000_000
 pub const max_charge = max_taxed_income / rate_scale * max_tax_rate
 
-// A tax can charge more than an Amount holds.
+// A tax can charge more than an Amount holds. The bound is `max_charge`, in whole units.
 pub type LargeAmount = Money where 0 <= it <= 3_690_000_000
 
 // What a program or a tax adds to take-home. For a tax, that's minus its charge.

@@ -1,11 +1,12 @@
 // How an amount moves with the earnings, and how long an income that moves so stays on its piece.
 import ./money { rate_scale }
 import ./piece { Income, Piece }
+import ./plan { most_entries }
 
 // The limits of a stretch, which keep its sums inside an Int and its floats exact. It has at most
-// `longest` incomes, and no income moves by more than `furthest` cents in it.
+// `longest` incomes, and no income moves by more than `max_rise_cents` in it, up or down.
 pub const longest = 100_000
-pub const furthest = 1_000_000_000
+pub const max_rise_cents = 1_000_000_000
 
 // It has only one income if a payment is withdrawn at over 1,000%, or from an income that moves
 // over 100 times as fast as the earnings. Such a payment soon runs out.
@@ -16,10 +17,17 @@ pub const fastest = 100 * 100
 pub const fine = 1_000_000
 const widest_wobble = 10_000_000 * fine
 
+// No motion is the sum of more than this many. An income or a take-home has one for the earnings
+// and at most one for each entry, so this has room to spare, and such a sum still fits in an Int.
+const most_added = 2 * most_entries
+
+// More than any take-home, in cents, and so more than the gap between any two.
+pub const max_total = 1 << 40
+
 pub type Length = Int where 1 <= it <= longest
 pub type GentleRate = Int where 0 <= it <= steepest
 pub type GentleStep = Int where -fastest <= it <= fastest
-type Gap = Int where -(1 << 40) <= it <= 1 << 40
+type Gap = Int where -max_total <= it <= max_total
 type RampStep = Int where -10 * fastest <= it <= 10 * fastest
 
 // An amount moves by about `slope` for each unit of earnings, and rounding never takes it more than
@@ -41,7 +49,7 @@ pub spec fn Motion.is_within(self, count: Int) -> Bool {
 pub inline fn Motion.even(step: RampStep) -> Motion { Motion { step, slope: step * fine } }
 
 pub inline fn Motion.plus(self, other: Motion) -> Motion {
-  proved require @is_within(20_000), other.is_within(1)
+  proved require @is_within(most_added), other.is_within(1)
 
   Motion { step: @step + other.step, slope: @slope + other.slope, wobble: @wobble + other.wobble }
 }
@@ -77,14 +85,14 @@ pub proof fn allows_what_is_lost(income: Motion, rate: GentleRate, n: Int, rise:
 // wobble, the answer is exact.
 pub fn Motion.length_inside(self, piece: Piece, income: Income, most: Length) -> Length {
   require piece.holds(income)
-  proved require @is_within(20_000)
+  proved require @is_within(most_added)
   claim result <= most
   claim if result > 1 and piece.rate > 0 { piece.rate <= steepest and @is_gentle() }
   claim every n in 1..result { @has_room(piece, income, n) }
 
   if piece.rate > steepest or (piece.rate > 0 and not @is_gentle()) { return 1 }
-  above = min(piece.to - income, furthest) * fine - @wobble
-  below = min(income - piece.from, furthest) * fine - @wobble
+  above = min(piece.to - income, max_rise_cents) * fine - @wobble
+  below = min(income - piece.from, max_rise_cents) * fine - @wobble
   (ahead, behind) = if @slope >= 0 { (above, below) } else { (below, above) }
   speed = @slope.abs()
   if ahead < speed or behind + speed < 0 { return 1 }
@@ -93,7 +101,7 @@ pub fn Motion.length_inside(self, piece: Piece, income: Income, most: Length) ->
 
 // How many incomes in a row, up to `most`, surely leave the amount less than `gap` cents higher.
 pub fn Motion.length_below(self, gap: Gap, most: Length) -> Size {
-  proved require @is_within(20_000)
+  proved require @is_within(most_added)
   claim result <= most
   claim every n in 0..result { n * @slope + @wobble < gap * fine }
 
@@ -103,7 +111,7 @@ pub fn Motion.length_below(self, gap: Gap, most: Length) -> Size {
 
 // Whether `size` incomes in a row surely leave the amount at least `gap` cents higher.
 pub fn Motion.stays_at_least(self, gap: Gap, size: Length) -> Bool {
-  proved require @is_within(20_000)
+  proved require @is_within(most_added)
   claim if result {
     every n in 0..size { n * @slope - @wobble >= gap * fine }
   }
@@ -113,6 +121,6 @@ pub fn Motion.stays_at_least(self, gap: Gap, size: Length) -> Bool {
 
 // Every change that it allows in `n` units leaves the income on its piece, and isn't too far.
 pub spec fn Motion.has_room(self, piece: Piece, income: Int, n: Int) -> Bool {
-  n * @slope + @wobble <= min(piece.to - income, furthest) * fine
-    and -n * @slope + @wobble <= min(income - piece.from, furthest) * fine
+  n * @slope + @wobble <= min(piece.to - income, max_rise_cents) * fine
+    and -n * @slope + @wobble <= min(income - piece.from, max_rise_cents) * fine
 }

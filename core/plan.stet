@@ -2,18 +2,22 @@
 part proofs/plan, proofs/taxes
 
 import ./money {
-  Amount, Money, Paid, TaxRate, max_cents, max_charge, max_tax_rate, max_taxed_benefits,
+  Amount, Money, Paid, TaxRate, max_cents, max_charge, max_figure, max_tax_rate, max_taxed_benefits,
   max_taxed_income, rate_scale,
 }
 import ./rule { Role, Rule, taken, takes_at_most, takes_at_most_its_rate, takes_no_more_than_most }
 
-// A yearly, monthly or weekly income from work, in whole units of the currency. The search for a
-// recovery can go past `max_figure`, by as much as it takes to make up the lost benefits.
-pub type Earnings = Int where 0 <= it <= 3_000_000_000
+// A yearly, monthly or weekly income from work, in whole units of the currency.
+pub type Earnings = Int where 0 <= it <= top_earnings
 
-// The claims that bound a charge hold up to these earnings. That leaves room for a row or a stretch
-// that begins at the highest `Earnings`.
-pub const farthest = 3_050_000_000
+// A caller can only ask about earnings up to `max_figure`. The search for a recovery may go to
+// twice that, and works out some incomes ahead of itself, so this is the next round number.
+pub const top_earnings = 3 * max_figure
+
+// The claims that bound a charge hold up to these earnings, which with the largest other income and
+// benefits come to `max_taxed_income`. That leaves room for a row or a stretch that begins at
+// `top_earnings`.
+pub const max_taxed_earnings = (max_taxed_income - max_cents - max_taxed_benefits) / 100
 
 // The most programs and taxes, together, in a scheme or a plan. With more, what they lose in a
 // stretch might add up to more than a float holds exactly.

@@ -79,6 +79,7 @@ pub spec fn is_in_order(plan: Plan, scheme: Scheme, role: Role) -> Bool {
     and every k, at in positions { order_of_role(scheme, role)[k] == plan.entries[at].name }
 }
 
+// What the refusal says is so. The 100 is written out, so that this checks `most_people`.
 pub spec fn is_true_refusal(problem: HouseholdError, scheme: Scheme, household: Household) -> Bool {
   match problem {
     :nobody => household.adults + household.children == 0

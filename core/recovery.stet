@@ -4,7 +4,7 @@ part proofs/recovery
 import ./curve { are_falls }
 import ./money { Money, max_figure }
 import ./motion { longest }
-import ./plan { Earnings, Plan, benefits_are_bounded, large_raises_pay }
+import ./plan { Earnings, Plan, benefits_are_bounded, large_raises_pay, top_earnings }
 import ./stretch { Total, Walker }
 import ./vector
 
@@ -128,7 +128,7 @@ fn Lookahead.reach(edit self, plan: Plan, level: Money) -> Int {
   loop {
     // The window only moves forward.
     invariant @is_true(plan) and from <= @first + @at
-    decreases 3_000_000_000 - @first - @totals.size
+    decreases top_earnings - @first - @totals.size
 
     reached = first_reaching(@totals, @at, level)
     if reached is some(at) {
@@ -155,7 +155,7 @@ fn skip_below(plan: Plan, from: Earnings, level: Total) -> Earnings {
     // No recovery has been skipped, so the search can't pass `latest`.
     invariant stays_below(plan, from, earnings, level)
     invariant walker.is_for(plan) and from <= earnings <= latest
-    decreases 3_000_000_000 - earnings
+    decreases top_earnings - earnings
 
     walker.move_to(plan, earnings, longest)
     length = walker.length_below(level)

@@ -78,7 +78,8 @@ pub fn Rule.withdrawn(self, income: Money) -> Parts {
   withdrawn
 }
 
-// The claims are written in terms of these definitions, which count in cents.
+// The claims are written in terms of these definitions, which count in cents. They're what the code
+// is checked against, so they write out 10_000 for `rate_scale`, and don't call `kept`.
 
 pub spec fn Rule.role(self) -> Role {
   if @is_tax() { :tax } else { :program }

@@ -34,7 +34,8 @@ pub fn Scheme.new(programs: [Program], taxes: [Tax] = []) -> Scheme fails Scheme
       and every each in result.placed { all.has(each.member) }
   }
 
-  // Having too many comes before any other refusal.
+  // Having too many comes before any other refusal. These claims write out 10_000 and 9000, so that
+  // they check `most_entries` and `max_tax_rate` against the rules.
   claim if programs.size + taxes.size > 10_000 { fails :too_many_programs }
 
   // Otherwise, with clear names and low enough rates, they're accepted if there's any order that
@@ -138,6 +139,7 @@ pub spec fn order_of_role(scheme: Scheme, role: Role) -> [Text] {
   scheme.placed.filter(each => each.member.role() == role).map(each => copy each.member.name())
 }
 
+// The 100 is written out, so that this checks `most_people`.
 pub spec fn Scheme.accepts(self, household: Household) -> Bool {
   0 < household.adults + household.children <= 100
     and (every each in @placed { each.member.suits(household) })

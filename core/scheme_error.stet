@@ -47,7 +47,8 @@ SchemeError is Shown {
   }
 }
 
-// What the refusal says of these members is so.
+// What the refusal says of these members is so. The limits are written out, so that this checks
+// `max_tax_rate` and `most_entries`.
 pub spec fn is_true_of(problem: SchemeError, members: [Member]) -> Bool {
   match problem {
     :duplicate_name(name) => is_named_again(members, :program, name)

@@ -7,16 +7,22 @@ part proofs/stretch
 
 import ./money { max_cents, max_charge, most_parts, rate_scale }
 import ./motion {
-  GentleRate, GentleStep, Length, Motion, allows_what_is_lost, fastest, furthest, longest,
+  GentleRate, GentleStep, Length, Motion, allows_what_is_lost, fastest, longest, max_rise_cents,
+  max_total,
 }
 import ./piece { Income, Piece, endless, piece_at }
 import ./plan {
-  Earnings, Plan, benefits_are_bounded, farthest, most_entries, paid_is_bounded, totals_are_bounded,
+  Earnings, Plan, benefits_are_bounded, max_taxed_earnings, most_entries, paid_is_bounded,
+  totals_are_bounded,
 }
 
 type Cents = Int where -max_charge <= it <= max_cents
-pub type Total = Int where 0 <= it <= 1 << 40
-pub type TotalStep = Int where -(1 << 31) <= it <= 1 << 31
+pub type Total = Int where 0 <= it <= max_total
+pub type TotalStep = Int where -max_total_step <= it <= max_total_step
+
+// More than take-home can move by in one step of a stretch, in cents. The earnings and each of up
+// to `most_entries` payments move by `10 * fastest` at the most.
+pub const max_total_step = 1 << 31
 
 // A payment that moves. At `n` units into the stretch, the income that it counts has risen by
 // `n * income_step`, less whatever the terms that it counts have lost. It has then lost
@@ -89,7 +95,7 @@ pub spec fn subtotal(plan: Plan, earnings: Int, count: Int) -> Int {
 
 // How much less an entry pays at `n` units above `earnings`.
 pub spec fn lost_by(plan: Plan, earnings: Int, n: Int, at: Int) -> Int {
-  claim if earnings <= farthest and earnings + n <= farthest {
+  claim if earnings <= max_taxed_earnings and earnings + n <= max_taxed_earnings {
     -max_charge <= result <= max_charge
   } by {
     if 0 <= at < plan.entries.size {
@@ -121,7 +127,7 @@ pub spec fn Term.holds_at(self, plan: Plan, earnings: Int, n: Int) -> Bool {
 
   rise = @rise_at(plan, earnings, n)
   @entry < plan.entries.size
-    and -furthest <= rise <= furthest
+    and -max_rise_cents <= rise <= max_rise_cents
     and 0 <= rise * @rate + @part - lost_by(plan, earnings, n, @entry) * rate_scale < rate_scale
     and plan.income_at(earnings + n, @entry)
       <= (plan.entries[@entry].rule.limit?.units else endless)
@@ -165,7 +171,7 @@ pub fn Stretch.gain_over(self, period: Size, edit losses: List<Int>) -> Int? {
   require period < @size
   proved require @is_true()
   claim if result is some(gain) { gains_steadily(@plan, @earnings, @size, period, gain) }
-  claim if result is some(gain) { -(1 << 40) <= gain <= 1 << 40 }
+  claim if result is some(gain) { -max_total <= gain <= max_total }
 
   spec (plan, earnings) = (@plan, @earnings)
   var gain = period * @step

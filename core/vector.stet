@@ -12,18 +12,20 @@ import ./exact {
 import ./money { Amount, Money, max_cents, max_taxed_income, rate_scale }
 import ./plan {
   Earnings, Plan, amounts_counted, benefits_are_bounded, counted_are_at_most, counted_are_bounded,
+  top_earnings,
 }
-import ./rule { Band, Rule, covered, due_is_between, taken }
+import ./rule { Band, Rule, covered, taken }
 
 // An entry's steps each wait for the last, so it takes several vectors to keep the processor busy.
 // This was faster than 8, 16 or 128.
 pub const lanes = 32
 
 // How many incomes are worked out between looks for programs whose payments have settled.
-const block = 4096
+const settle_interval = 4096
 
-// Above any income, in cents. It stands for a missing end or limit.
-const endless = 1_000_000_000_000
+// Above any income, in cents. It stands for a missing end or limit. A piece's `endless` is too
+// large for that here, since a float has to hold this one's differences and products exactly.
+const float_endless = 1_000_000_000_000
 
 pub type Row = [F64; lanes]
 
@@ -44,19 +46,19 @@ type Span { start: F64, width: F64 }
 
 // Sets `totals[n]` to the take-home at earnings of `lowest + n`.
 pub fn fill_curve(plan: Plan, lowest: Earnings, edit totals: [Money]) {
-  require lowest + totals.size <= 3_000_000_000
+  require lowest + totals.size <= top_earnings
   claim plan.has_totals(lowest, totals)
 
   rules = plan.entries.map(entry => to_floats(entry.rule))
-  for start in 0..totals.size by block {
-    end = min(start + block, totals.size)
+  for start in 0..totals.size by settle_interval {
+    end = min(start + settle_interval, totals.size)
     fill_rows(plan, rules, lowest + start, edit totals[start..end])
   }
 }
 
 // What each entry pays at `size` incomes from `lowest` up, if that's surely the same at them all.
 fn settled_payments(plan: Plan, lowest: Earnings, size: Size) -> List<Amount?> {
-  require size <= block + lanes
+  require size <= settle_interval + lanes
   claim are_settled(result, plan, lowest, lowest + size)
 
   List.filled_by(plan.entries.size, at => settled_payment(plan, lowest, size, at))
@@ -64,7 +66,7 @@ fn settled_payments(plan: Plan, lowest: Earnings, size: Size) -> List<Amount?> {
 
 // Counted benefits only add to income, and more income never pays more.
 inline fn settled_payment(plan: Plan, lowest: Earnings, size: Size, at: Size) -> Amount? {
-  proved require size <= block + lanes, at < plan.entries.size
+  proved require size <= settle_interval + lanes, at < plan.entries.size
   claim if result is some(amount) { pays_throughout(amount, plan, lowest, lowest + size, at) }
 
   entry = plan.entries[at]
@@ -91,7 +93,7 @@ inline fn program_floats(rule: Rule) -> FloatProgram {
   FloatProgram {
     amount: to_float(rule.amount.units),
     most_withdrawn: to_float(rule.most_withdrawn() * rate_scale),
-    limit: to_float(rule.limit?.units else endless),
+    limit: to_float(rule.limit?.units else float_endless),
     bands: rule.bands.map(band => ProgramBand { span: span_of(band), rate: F64(band.rate.units) }),
   }
 }
@@ -113,11 +115,11 @@ inline fn span_of(band: Band) -> Span {
   Span { start: to_float(band.start.units), width: to_float(width_of(band)) }
 }
 
-fn width_of(band: Band) -> Int { (band.end?.units else endless) - band.start.units }
+fn width_of(band: Band) -> Int { (band.end?.units else float_endless) - band.start.units }
 
 simd fn fill_rows(plan: Plan, rules: [FloatRule], lowest: Earnings, edit totals: [Money]) {
-  require rules.size == plan.entries.size, lowest + totals.size <= 3_000_000_000
-  require totals.size <= block
+  require rules.size == plan.entries.size, lowest + totals.size <= top_earnings
+  require totals.size <= settle_interval
   proved require every at, rule in rules { rule.is_made_from(plan.entries[at].rule) }
   claim plan.has_totals(lowest, totals)
 
@@ -198,7 +200,7 @@ inline fn evaluate_row(
 inline fn has_run_out(settled: Amount?) -> Bool { settled is some(amount) and amount == 0 }
 
 inline fn incomes_from(start: F64, first: ProofOnly<Int>) -> Row {
-  proved require is_exactly(start, first), 0 <= first <= endless
+  proved require is_exactly(start, first), 0 <= first <= float_endless
   claim every k in 0..lanes { is_exactly(result[k], first + 100 * k) }
 
   prove every k in 0..lanes { is_exactly(start + to_float(k * 100), first + 100 * k) } by {
@@ -267,7 +269,9 @@ inline fn payments(
   claim is_paid(result, plan, first, at)
 
   spec plain = plan.entries[at].rule
-  prove every k in 0..lanes { -endless <= plan.income_at(first + k, at) <= endless } by {
+  prove every k in 0..lanes {
+    -float_endless <= plan.income_at(first + k, at) <= float_endless
+  } by {
     counted_are_bounded(plan, first + k, at, plan.entries[at].counts.size)
   }
 

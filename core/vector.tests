@@ -61,18 +61,18 @@ test "a curve can have any length" {
 }
 
 test "a program is skipped only while what it counts can't change its payment" {
-  // Cash ends near the edge of a block. Until then it keeps topup, which counts it, at nothing.
-  limit = Amount(Money.units(100 * (block + each(-1, 0, 1))))
+  // Cash ends near the end of an interval. Until then it keeps topup, which counts it, at nothing.
+  limit = Amount(Money.units(100 * (settle_interval + each(-1, 0, 1))))
   plan = Plan.new(0, [
     Entry { name: "cash", counts: [], rule: Rule { amount: 9000, limit } },
     Entry { name: "topup", counts: [0], rule: Rule { amount: 70, limit: 8192 } },
   ])
 
-  var totals = List.filled(3 * block + 5, Money(0))
+  var totals = List.filled(3 * settle_interval + 5, Money(0))
   fill_curve(plan, 0, edit totals)
   expect totals == List.filled_by(totals.size, n => plan.take_home(n, plan.payments(n)))
-  expect settled_payments(plan, 5000, block) == [some(0), none]
-  expect settled_payments(plan, 9000, block) == [some(0), some(0)]
+  expect settled_payments(plan, 5000, settle_interval) == [some(0), none]
+  expect settled_payments(plan, 9000, settle_interval) == [some(0), some(0)]
 }
 
 test "a minimum isn't worked out again, unless what it counts could take it over its limit" {

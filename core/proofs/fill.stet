@@ -63,7 +63,9 @@ proof fn loses_exactly(term: FloatTerm, stretch: Stretch, n: Int, units: F64, ga
 }
 
 proof fn stays_inside_its_cent(near: F64, rise: Int, rate: Int, part: Int, lost: Int, rest: Int) {
-  require -furthest <= rise <= furthest, -4e9 <= near <= 4e9, (near - F64(rise)).abs() <= 0.000002
+  require -max_rise_cents <= rise <= max_rise_cents,
+    -4e9 <= near <= 4e9,
+    (near - F64(rise)).abs() <= 0.000002
   require 0 <= rate <= steepest, 0 <= part < rate_scale, 0 <= rest < rate_scale
   require rise * rate + part == lost * rate_scale + rest
   claim F64(lost) < near.mul_add(share_of(rate), part_of(part)) < F64(lost + 1)
@@ -75,7 +77,7 @@ spec fn is_line(row: Row, first: Int, step: Int, at: Int) -> Bool {
 }
 
 spec fn is_small_line(first: Int, step: Int) -> Bool {
-  0 <= first <= 1 << 40 and -(1 << 31) <= step <= 1 << 31
+  0 <= first <= max_total and -max_total_step <= step <= max_total_step
 }
 
 proof fn stays_small(first: Int, step: Int, n: Int) {

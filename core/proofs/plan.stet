@@ -122,7 +122,7 @@ proof fn first_counted_are_bounded(plan: Plan, paid: [Paid], at: Int, count: Int
 
 // What's really paid is within those bounds.
 pub proof fn paid_is_bounded(plan: Plan, earnings: Int, at: Int) {
-  require 0 <= at < plan.entries.size, earnings <= farthest
+  require 0 <= at < plan.entries.size, earnings <= max_taxed_earnings
   claim could_pay(plan.entries[at].rule, plan.paid_at(earnings, at))
   claim -max_charge <= plan.paid_at(earnings, at) <= max_cents
   claim plan.entries[at].rule.can_take(plan.income_at(earnings, at))
@@ -142,7 +142,7 @@ pub proof fn counted_are_at_most(plan: Plan, earnings: Int, at: Int, count: Int)
 
 pub proof fn counted_are_bounded(plan: Plan, earnings: Int, at: Int, count: Int) {
   require 0 <= at < plan.entries.size, 0 <= count <= plan.entries[at].counts.size
-  require earnings <= farthest
+  require earnings <= max_taxed_earnings
   claim -max_charge <= plan.counted_before(earnings, at, count) <= most_counted(plan.entries[at])
   claim plan.entries[at].deducts or plan.counted_before(earnings, at, count) >= 0
 

@@ -204,7 +204,7 @@ proof fn term_repeats(stretch: Stretch, at: Int, period: Int, rise: Int) {
     repeats(plan, earnings, stretch.size, period, stretch.terms[done].entry)
   }
 
-  claim -furthest <= rise <= furthest
+  claim -max_rise_cents <= rise <= max_rise_cents
   claim if rise * term.rate % rate_scale == 0 {
     lost_by(plan, earnings, period, term.entry) == rise * term.rate / rate_scale
       and repeats(plan, earnings, stretch.size, period, term.entry)

@@ -11,7 +11,7 @@ spec fn FloatProgram.is_made_from(self, rule: Rule) -> Bool {
   not rule.is_tax()
     and is_exactly(@amount, rule.amount.units)
     and is_exactly(@most_withdrawn, rule.most_withdrawn() * rate_scale)
-    and is_exactly(@limit, rule.limit?.units else endless)
+    and is_exactly(@limit, rule.limit?.units else float_endless)
     and @bands.size == rule.bands.size
     and every at, band in @bands {
       band.span.is_made_from(rule.bands[at])
@@ -83,7 +83,9 @@ proof fn withdraws_exactly(
   cents: Int,
   withdrawn: F64,
 ) {
-  require rule.is_made_from(plain), 0 <= at < plain.bands.size, -endless <= cents <= endless
+  require rule.is_made_from(plain),
+    0 <= at < plain.bands.size,
+    -float_endless <= cents <= float_endless
   require is_exactly(income, cents), is_exactly(withdrawn, withdrawn_by(plain, at, cents))
   claim is_exactly(
     rule.bands[at].withdraw(income, withdrawn, rule.most_withdrawn),
@@ -118,7 +120,7 @@ spec fn is_exact_or_too_much(x: F64, parts: Int) -> Bool {
 }
 
 proof fn multiplies_exactly(x: F64, a: Int, b: Int, product: Int) {
-  require is_exactly(x, a), 0 <= a <= endless, 0 <= b < 1 << 63, product == a * b
+  require is_exactly(x, a), 0 <= a <= float_endless, 0 <= b < 1 << 63, product == a * b
   claim is_exact_or_too_much(whole_product(x, F64(b)), product)
 
   near = x.mul_add(F64(b), 0.5)
@@ -146,7 +148,7 @@ proof fn adds_up_to_full(x: F64, y: F64, full: F64, a: Int, b: Int, most: Int) {
 proof fn pays_exactly(rule: FloatProgram, plain: Rule, income: F64, cents: Int, withdrawn: F64) {
   spec parts = withdrawn_by(plain, plain.bands.size, cents)
 
-  require rule.is_made_from(plain), -endless <= cents <= endless
+  require rule.is_made_from(plain), -float_endless <= cents <= float_endless
   require is_exactly(income, cents), is_exactly(withdrawn, parts)
 
   claim is_exactly(rule.payment(income, withdrawn), plain.cents_due(cents))
@@ -165,7 +167,7 @@ proof fn divides_exactly(x: F64, cents: Int, parts: Int) {
 }
 
 spec fn is_taxable(rule: Rule, cents: Int) -> Bool {
-  rule.is_tax() and rule.is_sound() and -endless <= cents <= max_taxed_income
+  rule.is_tax() and rule.is_sound() and -float_endless <= cents <= max_taxed_income
 }
 
 // What the whole percents of the first `count` bands' rates take, and what the rest of them do.
@@ -241,8 +243,8 @@ proof fn charges_exactly(
 }
 
 proof fn adds_a_product(x: F64, a: Int, b: Int, sum: F64, before: Int) {
-  require is_exactly(x, a), is_exactly(sum, before), 0 <= a <= endless, 0 <= b < 100
-  require 0 <= before <= 100 * endless
+  require is_exactly(x, a), is_exactly(sum, before), 0 <= a <= float_endless, 0 <= b < 100
+  require 0 <= before <= 100 * float_endless
   claim is_exactly(sum + whole_product(x, F64(b)), before + a * b)
 
   multiplies_exactly(x, a, b, a * b)
@@ -264,7 +266,7 @@ proof fn pays_minus_charge(plain: Rule, cents: Int, percents: F64, rest: F64) {
 }
 
 proof fn divides_by_100(x: F64, whole: Int, rest: Int) {
-  require 0 <= whole <= endless, 0 <= rest < 100, is_exactly(x, whole * 100 + rest)
+  require 0 <= whole <= float_endless, 0 <= rest < 100, is_exactly(x, whole * 100 + rest)
   claim is_exactly(hundredth(x), whole)
 
   floors_exactly(x.mul_add(0.01, 0.005), whole)
