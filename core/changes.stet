@@ -152,9 +152,3 @@ spec fn are_moves_among(
     })
     and if plan.has_distinct_names() { changes.all_distinct(change => change.program) }
 }
-
-// Nobody is left worse off with no program or tax to blame.
-pub proof fn has_a_cause(falls: [Change], plan: Plan, earnings: Int) {
-  require are_moves(falls, :down, plan, earnings), plan.falls_after(earnings)
-  claim not falls.is_empty()
-}

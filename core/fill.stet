@@ -7,7 +7,7 @@ import ./exact {
 }
 import ./money { Money, max_figure, rate_scale }
 import ./motion { longest, max_rise_cents, max_total, steepest }
-import ./plan { Plan, benefits_are_bounded, most_entries, top_earnings }
+import ./plan { Plan, most_entries, net_benefits_are_bounded, top_earnings }
 import ./stretch {
   Stretch, Term, Total, TotalStep, gains_steadily, lost_by, lost_by_entries, lost_by_terms,
   max_total_step,
@@ -226,7 +226,7 @@ inline fn push_raised(
   claim totals.size == start + part.size and plan.has_totals(lowest, totals)
 
   for n, total in part {
-    proof benefits_are_bounded(plan, lowest + start + n, plan.entries.size)
+    proof net_benefits_are_bounded(plan, lowest + start + n, plan.entries.size)
 
     // The claim shows that this never wraps, and a guard here is slow.
     totals.push(Money.units(total.units +% gained.units))

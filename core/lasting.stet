@@ -4,7 +4,7 @@ import ./curve { are_falls }
 import ./floor { is_floor }
 import ./money { Money, TaxRate, max_figure, rate_scale }
 import ./plan {
-  Earnings, Plan, benefits_are_bounded, large_raises_pay, raises_are_kept, rates_before,
+  Earnings, Plan, large_raises_pay, net_benefits_are_bounded, raises_are_kept, rates_before,
 }
 import ./recovery { batch_size, latest }
 import ./vector
@@ -63,7 +63,7 @@ pub fn lasting_recoveries(
 
     level = levels[drop]
     prove level.units == plan.total_at(lowest + falls[drop])
-    proof benefits_are_bounded(plan, lowest + falls[drop], plan.entries.size)
+    proof net_benefits_are_bounded(plan, lowest + falls[drop], plan.entries.size)
     proof is_safe_by_the_latest(plan, lowest + falls[drop])
     if done == 0 or levels[order[done - 1]] - level > close {
       safe = min(safe, enough_alone(plan, tax_rate, level))

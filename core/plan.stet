@@ -1,5 +1,5 @@
 // The plain calculation of all of a household's benefits and taxes at one income.
-part proofs/plan, proofs/taxes
+part proofs/bounds, proofs/plan, proofs/taxes
 
 import ./money {
   Amount, Money, Paid, TaxRate, max_cents, max_charge, max_figure, max_tax_rate, max_taxed_benefits,

@@ -4,7 +4,7 @@ part proofs/recovery
 import ./curve { are_falls }
 import ./money { Money, max_figure }
 import ./motion { longest }
-import ./plan { Earnings, Plan, benefits_are_bounded, large_raises_pay, top_earnings }
+import ./plan { Earnings, Plan, large_raises_pay, net_benefits_are_bounded, top_earnings }
 import ./stretch { Total, Walker }
 import ./vector
 
@@ -80,7 +80,7 @@ pub fn recoveries(plan: Plan, lowest: Earnings, totals: [Money], falls: [Size]) 
     invariant are_waiting(plan, lowest, falls, waiting, beyond.first + beyond.at)
     decreases waiting.size
 
-    proof benefits_are_bounded(plan, lowest + falls[last], plan.entries.size)
+    proof net_benefits_are_bounded(plan, lowest + falls[last], plan.entries.size)
     proof large_raises_pay(plan, lowest + falls[last], latest)
     found[last] = beyond.reach(plan, totals[falls[last]])
     _ = waiting.pop()

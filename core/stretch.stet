@@ -12,7 +12,7 @@ import ./motion {
 }
 import ./piece { Income, Piece, endless, piece_at }
 import ./plan {
-  Earnings, Plan, benefits_are_bounded, max_taxed_earnings, most_entries, paid_is_bounded,
+  Earnings, Plan, max_taxed_earnings, most_entries, net_benefits_are_bounded, paid_is_bounded,
   totals_are_bounded,
 }
 

@@ -11,8 +11,8 @@ import ./exact {
 }
 import ./money { Amount, Money, max_cents, max_taxed_income, rate_scale }
 import ./plan {
-  Earnings, Plan, amounts_counted, benefits_are_bounded, counted_are_at_most, counted_are_bounded,
-  top_earnings,
+  Earnings, Plan, amounts_counted, counted_are_at_most, counted_are_bounded,
+  net_benefits_are_bounded, top_earnings,
 }
 import ./rule { Band, Rule, covered, taken }
 
@@ -129,7 +129,7 @@ simd fn fill_rows(plan: Plan, rules: [FloatRule], lowest: Earnings, edit totals:
     proof row_is_settled(settled, plan, lowest, lowest + totals.size + lanes, lowest + at)
     row = evaluate_row(plan, rules, settled, lowest + at, edit paid)
     prove every k in 0..lanes { to_money(row[k]).units == plan.total_at(lowest + at + k) } by {
-      benefits_are_bounded(plan, lowest + at + k, rules.size)
+      net_benefits_are_bounded(plan, lowest + at + k, rules.size)
       converts_exactly(row[k], plan.total_at(lowest + at + k))
     }
 
@@ -185,7 +185,7 @@ inline fn evaluate_row(
         plan.own_at(first + k) + plan.paid_before(first + k, at + 1),
       )
     } by {
-      benefits_are_bounded(plan, first + k, at + 1)
+      net_benefits_are_bounded(plan, first + k, at + 1)
       so_far = plan.own_at(first + k) + plan.paid_before(first + k, at)
       adds_exactly(total[k], payment[k], so_far, plan.paid_at(first + k, at))
     }

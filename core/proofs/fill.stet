@@ -126,7 +126,7 @@ proof fn leaves_take_home(total: Row, stretch: Stretch, at: Int) {
   claim every k in 0..min(lanes, stretch.size - at) {
     to_money(total[k]).units == stretch.plan.total_at(stretch.earnings + at + k)
   } by {
-    benefits_are_bounded(stretch.plan, stretch.earnings + at + k, stretch.plan.entries.size)
+    net_benefits_are_bounded(stretch.plan, stretch.earnings + at + k, stretch.plan.entries.size)
     converts_exactly(total[k], stretch.plan.total_at(stretch.earnings + at + k))
   }
 }

@@ -86,7 +86,7 @@ proof fn subtotals_grow(plan: Plan, earnings: Earnings, size: Int, at: Int) {
         - lost_by(plan, earnings, n, at)
   }
 
-  benefits_are_bounded(plan, earnings, at + 1)
+  net_benefits_are_bounded(plan, earnings, at + 1)
 }
 
 // What's paid at an income that's on a piece.

@@ -1,30 +1,5 @@
+// How much the taxes can take, of a raise and of all that's coming in.
 part of plan
-
-// What the programs among the first `count` entries pay, and what the taxes among them charge.
-pub spec fn benefits_before(plan: Plan, earnings: Int, count: Int) -> Int {
-  require 0 <= count <= plan.entries.size
-  claim result >= 0
-
-  if count == 0 { return 0 }
-  benefits_before(plan, earnings, count - 1) + max(plan.paid_at(earnings, count - 1), 0)
-}
-
-pub spec fn charges_before(plan: Plan, earnings: Int, count: Int) -> Int {
-  require 0 <= count <= plan.entries.size
-  claim result >= 0
-
-  if count == 0 { return 0 }
-  charges_before(plan, earnings, count - 1) + max(-plan.paid_at(earnings, count - 1), 0)
-}
-
-pub proof fn paid_is_benefits_less_charges(plan: Plan, earnings: Int, count: Int) {
-  require 0 <= count <= plan.entries.size
-  claim plan.paid_before(earnings, count)
-    == benefits_before(plan, earnings, count) - charges_before(plan, earnings, count)
-  claim benefits_before(plan, earnings, count) <= amounts_before(plan, count)
-
-  if count > 0 { paid_is_benefits_less_charges(plan, earnings, count - 1) }
-}
 
 proof fn counts_at_most_the_benefits(plan: Plan, earnings: Int, at: Int) {
   require 0 <= at < plan.entries.size
@@ -114,46 +89,5 @@ pub proof fn taxes_leave_a_tenth(plan: Plan, earnings: Int, count: Int) {
 
   charges_rise_slowly(plan, earnings, earnings, count)
   unaided_charges_are_bounded(plan, earnings, count)
-  rates_are_bounded(plan, count)
-}
-
-// However many entries there are, they pay at most `max_cents` in all, and never leave less than
-// nothing.
-pub proof fn benefits_are_bounded(plan: Plan, earnings: Int, count: Int) {
-  require 0 <= count <= plan.entries.size, earnings >= 0
-  claim -plan.own_at(earnings) <= plan.paid_before(earnings, count) <= max_cents
-
-  taxes_leave_a_tenth(plan, earnings, count)
-  paid_is_benefits_less_charges(plan, earnings, count)
-}
-
-pub proof fn totals_are_bounded(plan: Plan, earnings: Int) {
-  require earnings >= 0
-  claim 0 <= plan.total_at(earnings) <= plan.own_at(earnings) + max_cents
-
-  benefits_are_bounded(plan, earnings, plan.entries.size)
-}
-
-// Whatever the benefits, the household keeps what the highest rates would leave of a raise.
-pub proof fn raises_are_kept(plan: Plan, low: Int, high: Int) {
-  require low <= high
-
-  spec kept = rate_scale - rates_before(plan, plan.entries.size)
-  claim plan.total_at(high) * rate_scale >= plan.unaided_parts(low) + kept * 100 * (high - low)
-
-  count = plan.entries.size
-  charges_rise_slowly(plan, low, high, count)
-  paid_is_benefits_less_charges(plan, high, count)
-}
-
-// So a raise of a billion makes up for any benefits that are lost on the way.
-pub proof fn large_raises_pay(plan: Plan, low: Int, high: Int) {
-  require 0 <= low, low + 1_000_000_000 <= high
-  claim plan.total_at(high) >= plan.total_at(low)
-
-  count = plan.entries.size
-  raises_are_kept(plan, low, high)
-  unaided_charges_are_bounded(plan, low, count)
-  paid_is_benefits_less_charges(plan, low, count)
   rates_are_bounded(plan, count)
 }
