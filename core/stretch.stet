@@ -304,27 +304,57 @@ pub fn Walker.stays_at_least(self, level: Total) -> Bool {
   @overall.stays_at_least(level - @stretch.total, @stretch.size)
 }
 
-// Adds an entry to the stretch, and ends that before the entry could leave its piece.
+// Adds the entry at `at` to the stretch, which that may shorten.
 inline fn Walker.follow(edit self, plan: Plan, at: Size) {
   proved require @is_for(plan), @has_followed(at), at < plan.entries.size
   claim @is_for(plan) and @has_followed(at + 1)
   claim @stretch.earnings == old @stretch.earnings and @stretch.size <= old @stretch.size
 
   earnings = @stretch.earnings
-  if is_settled(@pieces[at], plan, earnings, @stretch.size, at) {
-    proof pays_the_same(plan, earnings, @stretch.size, at, @pieces[at])
-
-    // The first branch is only for speed. Most have run out, and a constant zero needs no sums.
-    left = @pieces[at].left
-    if left == 0 {
+  match settling(@pieces[at], plan, earnings, @stretch.size, at) {
+    :run_out => {
+      proof pays_the_same(plan, earnings, @stretch.size, at, @pieces[at])
       @add_fixed(proof_only(at), 0)
-    } else {
-      @add_fixed(proof_only(at), left.floor_div(rate_scale))
     }
-
-    return
+    :settled => {
+      proof pays_the_same(plan, earnings, @stretch.size, at, @pieces[at])
+      @add_fixed(proof_only(at), Size(@pieces[at].left) / rate_scale)
+    }
+    :unsettled => @work_out(plan, at)
   }
+}
 
+// `:run_out` is only told apart for speed. It's the commonest way to settle, and adding it like any
+// other payment makes a far search take up to 40% longer.
+type Settling = run_out | settled | unsettled
+
+// A program has settled if it stays on a flat piece for `size` incomes, whatever those that it
+// counts pay. That's usually so once it has run out, or is down to its minimum.
+inline fn settling(
+  piece: Piece,
+  plan: Plan,
+  earnings: Earnings,
+  size: Length,
+  at: Size,
+) -> Settling {
+  proved require at < plan.entries.size
+
+  own = plan.own_income(earnings).units
+  if piece.rate > 0 or own < piece.from or not plan.entries[at].can_settle() { return :unsettled }
+  if piece.left == 0 and piece.to == endless { return :run_out }
+  if piece.to == endless { return :settled }
+
+  most_income = own + 100 * (size - 1) + plan.most_benefits_counted(at)
+  if most_income <= piece.to { :settled } else { :unsettled }
+}
+
+// Adds an entry that hasn't settled, and ends the stretch before that entry could leave its piece.
+inline fn Walker.work_out(edit self, plan: Plan, at: Size) {
+  proved require @is_for(plan), @has_followed(at), at < plan.entries.size
+  claim @is_for(plan) and @has_followed(at + 1)
+  claim @stretch.earnings == old @stretch.earnings and @stretch.size <= old @stretch.size
+
+  earnings = @stretch.earnings
   links_from = @stretch.links.size
   income = @count_income(plan, at)
   proof paid_is_bounded(plan, earnings, at)
@@ -358,16 +388,6 @@ inline fn Walker.follow(edit self, plan: Plan, at: Size) {
   } else {
     @add_term(term, income.motion)
   }
-}
-
-// Whether a program stays on a flat piece for `size` incomes, whatever those that it counts pay.
-// That's usually so once it has run out, or is down to its minimum.
-inline fn is_settled(piece: Piece, plan: Plan, earnings: Earnings, size: Length, at: Size) -> Bool {
-  proved require at < plan.entries.size
-
-  own = plan.own_income(earnings).units
-  if piece.rate > 0 or own < piece.from or not plan.entries[at].can_settle() { return false }
-  piece.to == endless or own + 100 * (size - 1) + plan.most_benefits_counted(at) <= piece.to
 }
 
 // Also pushes a link to each term that the entry counts.

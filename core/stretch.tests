@@ -49,7 +49,9 @@ test "a program is settled only once what it counts can't change its payment" {
   var walker = Walker.new(plan), live = List<List<Int>>()
   for earnings in [0, 4001, 8001] {
     walker.move_to(plan, earnings, 5000)
-    live.push([0, 1].filter(at => not is_settled(walker.pieces[at], plan, earnings, 5000, at)))
+    live.push(
+      [0, 1].filter(at => settling(walker.pieces[at], plan, earnings, 5000, at) is :unsettled)
+    )
   }
 
   expect live == [[0, 1], [1], []]
@@ -63,7 +65,8 @@ test "a program at its minimum is settled, unless what it counts could take it o
   plan = Plan.new(0, [withdrawn_from_zero(400, 0), food])
   var walker = Walker.new(plan)
   walker.move_to(plan, 2000, 5000)
-  expect is_settled(walker.pieces[1], plan, 2000, 5000, 1) == settles
+  expect settling(walker.pieces[1], plan, 2000, 5000, 1)
+    == if settles { :settled } else { :unsettled }
 
   walker.move_to(plan, 2000, 5000)
   expect walker.stretch.total == 267_600

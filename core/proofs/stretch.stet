@@ -104,7 +104,7 @@ proof fn pays_by_piece(plan: Plan, earnings: Int, at: Int, piece: Piece) {
 
 proof fn pays_the_same(plan: Plan, earnings: Earnings, size: Length, at: Size, piece: Piece) {
   require 0 <= at < plan.entries.size, piece.is_part_of(plan.entries[at].rule)
-  require is_settled(piece, plan, earnings, size, at)
+  require settling(piece, plan, earnings, size, at) is not :unsettled
 
   spec paid = piece.left.floor_div(rate_scale)
   claim plan.paid_at(earnings, at) == paid and stays_fixed(plan, earnings, size, at)
