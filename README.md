@@ -1,10 +1,22 @@
 # cliffs: will earning more help?
 
-A Stet package that works out a household's benefits and taxes at every whole income in a range, and
-finds each step where a raise would leave it worse off: how much is lost, which programs and taxes
-caused it, and the earnings needed to recover.
+This is a Stet package for a government portal whose visitors want to know what extra work would do to
+their support payments. The agency supplies its benefit programs and taxes, which together make a
+*scheme*. Given a household, the package works out its take-home at every whole income in a range, and
+finds each *drop*, where a raise would leave it worse off. It says how much is lost, which programs and
+taxes caused that, and the earnings needed to recover.
 
-Add it to a program with `stet add DIR portal/cliffs`, where DIR is this folder.
+## A first program
+These commands make a program and add the package to it. In place of DIR, write the full path of this
+folder.
+
+```sh
+stet new example tool empty
+cd example
+stet add DIR portal/cliffs
+```
+
+Replace its src/main.stet with this code, which surveys a parent of one from 0 to 60,000 a year.
 
 ```stet
 import portal/cliffs { Household, Program, Scheme, Tax, Threshold, Withdrawal }
@@ -43,6 +55,12 @@ fn main() {
   }
 }
 ```
+
+Then run it, and it prints the one drop in that range.
+
+```sh
+stet run src/main.stet
+```
 ```text
 Take-home at 12000 is 18360.00
 Earning over 15000 loses 2239.44, until 19000
@@ -51,7 +69,7 @@ Earning over 15000 loses 2239.44, until 19000
   income tax charges 1800.00, and then 1000.20
 ```
 
-demo/ is a fuller program, with six benefits and a tax. Build it with
+demo/ is a fuller program, with six benefits and a tax. In this folder, build it with
 `stet build demo/main.stet -o tmp/demo`, and run `tmp/demo`.
 
 ## Programs
@@ -101,9 +119,9 @@ on the payments of the programs that it `counts`. A tax can't count or deduct a 
 ## Calls
 | Call | What it does |
 |-|-|
-| `Scheme.new(programs, taxes)` | Puts each program and tax after all that it counts or deducts, as `order()` shows. The taxes can be left out. |
-| `survey(scheme, household, lowest, highest)` | Returns the `take_home` curve, both ends included, and its `drops`. |
-| `assess(scheme, household, earnings)` | The plain calculation at one income, with each program in `payments` and each tax in `charges`. |
+| `Scheme.new(programs, taxes)` | It puts each program and tax after all that it counts or deducts, as `order()` shows. The taxes can be left out. |
+| `survey(scheme, household, lowest, highest)` | It returns the `take_home` curve, both ends included, and its `drops`. |
+| `assess(scheme, household, earnings)` | It does the plain calculation at one income, with each program in `payments` and each tax in `charges`. |
 
 Take-home is earnings, other income and benefits, less all taxes. A step is reported only if both of
 its ends are in the range, so **ranges that are meant to join have to share an end.** A cliff above 500
@@ -157,8 +175,8 @@ withdrawn at 1,000% costs the household 2,700, in 300 drops of 9.00. A portal th
 | `:benefits_too_large_with_tax` | They add up to over 50,000,000, and the scheme has any tax. |
 | `:out_of_range`, `:backwards` | Earnings aren't from 0 to 1,000,000,000, or the range is backwards. |
 
-Money is exact to the cent, and rates to four places. The limits of 1,000,000,000 keep the vector code
-exact.
+Money is exact to the cent, and rates to four places. The limits of 1,000,000,000 keep a survey exact,
+though it uses vector instructions (SIMD) to work out many incomes at once.
 
 The other limits are in the types: a count of people or a `Rate` can't be negative, an `Amount` such as
 `other_income` is from 0 to 1,000,000,000, and a `Table` can't be empty. **Your own code panics if it
@@ -175,66 +193,51 @@ fn household_of(adults: Int, children: Int, other_income: Money) -> Household? {
 }
 ```
 
-## Speed
-A survey cuts its range into stretches, in each of which every program and tax stays on one straight
-piece of its rule. Payments that are fixed there, or move by whole cents, add up to a line. Vector code
-works out the rest, reusing their rounding where it repeats, and writes the total at every income. It
-also explains a run of drops, 32 at a time. Where stretches are too short to pay, as they are under a
-rate of over 1,000%, slower vector code works out every program at every income.
+## Speed and memory
+All of these times are for one core of an Intel Xeon with AVX-512. With AVX2, an ordinary survey takes
+about a quarter longer.
 
-These times are for one core of an Intel Xeon with AVX-512. With AVX2 they're up to a quarter longer.
+### Ordinary surveys
+An ordinary survey takes under a millisecond, and its time depends mostly on how many drops it finds.
+Taxes tend to make more drops, each with more causes. Minimums make little difference.
 
-| Load | Drops | `survey` |
-|-|-:|-:|
-| bench/portal.stet: 12 programs and varied households, 0 to 150,000 | 1,082 on average | 0.20 ms |
-| bench/main.stet: the demo's programs, 0 to 15,000 | 0 | 0.004 ms |
-| The same, 0 to 200,000 | 5,802 | 0.66 ms |
+| The scheme | The range | Drops | `survey` |
+|-|-|-:|-:|
+| The demo's 6 programs | 0 to 15,000 | 0 | 0.004 ms |
+| The same | 0 to 200,000 | 5,802 | 0.9 ms |
+| 12 programs, for varied households | 0 to 150,000 | 1,082 on average | 0.23 ms |
+| The same, with minimums on nine | 0 to 150,000 | 928 on average | 0.22 ms |
+| The same 12, with two taxes | 0 to 150,000 | 2,089 on average | 0.6 ms |
 
-The plain calculation takes 0.6 ms and 7.6 ms for the last two curves alone. bench/unusual.stet times
-tiny ranges and awkward schemes.
+A recovery that's far past the range is usually quick too. With a dozen programs, one that's 700 million
+away takes up to about 2 ms.
 
-Give bench/portal.stet the arguments `5 taxed` to add two taxes, which four of its programs deduct. A
-survey with few drops then takes about 1.6 times as long, or up to 2.6 times for a range that ends at
-30,000. A drop takes about 1.4 times as long, since it has more causes. That scheme has twice as many
-drops, so the whole benchmark takes nearly three times as long.
+### The slowest surveys
+**If an agency's own figures run to hundreds of millions, a survey can take minutes, or hours with
+thousands of programs,** however short its range is. The limits of 100 people and of 10,000 programs
+and taxes don't prevent that. It happens when the search for a recovery has to work out every income on
+the way, as it does wherever one of these holds:
+- A program is being withdrawn at a rate of over 1,000%.
+- The income that a program counts hovers at a threshold or a limit, as where a 100% top-up holds it
+  there.
+- Rounding keeps take-home within cents of the old total, as a chain of four-place rates can.
 
-The argument `minimums` gives nine of those programs a minimum, and the benchmark takes no longer. A
-program that's down to its minimum isn't worked out again while its limit is out of reach, unless it
-deducts a tax. It does still have to be added. With eleven of those, in place of eleven that have run
-out, a recovery that's 700 million away takes 0.3 to 0.5 ms instead of 0.2, and a search of every income
-takes nearly twice as long.
+The time then grows with the number of those incomes, times the size of the scheme: its programs and
+taxes, their thresholds and all that they count.
 
-The search for a recovery past the range skips the stretches that stay too low, so with a dozen
-programs, one that's 700 million away takes about 2 ms. The farthest that one tax can make takes 0.2
-ms. It still works out every income where stretches are short, or where rounding keeps take-home within
-cents of the old total.
-
-The search for a lasting recovery goes backward, from the earnings that alone reach the old total. It
-skips a span where take-home is well above that total, follows a stretch that stays above it, or
-repeats every 10,000 incomes or fewer. So a cliff that's a billion away takes microseconds. It too works
-out every income where none of those holds, as when a chain of four-place rates keeps take-home within
-cents of the old total. A drop whose recoveries are past the range, and thousands from any other's,
-takes about 7 µs with a dozen programs.
-
-### The slowest searches
-**If an agency's own figures run to hundreds of millions, a survey can still take over a minute, or an
-hour with thousands of programs,** however short its range is. The limits of 100 people and of 10,000
-programs and taxes don't prevent that. Where a search can't skip, its time grows with the incomes that
-it crosses, times the size of the scheme: its programs and taxes, their thresholds and all that they
-count.
-
-| What keeps the stretches short | For this many incomes | The scheme | `survey` |
+| The cause | For this many incomes | The scheme | `survey` |
 |-|-:|-|-:|
-| An income that hovers at a threshold, as where a 100% top-up holds it there | 600 million | 4 programs | 1 s |
-| | 600 million | The same, and one has 1,000 thresholds | 80 s |
-| Rates of over 1,000% | 990 million | 12 programs | 4 s |
-| | 990 million | 100 programs | 35 s |
-| | 99,000 | 10,000 programs | 0.3 s |
-| | 9.9 million | 10,000 programs | 35 s |
-| | 990 million | 10,000 programs | An hour, at that rate |
+| An income that hovers | 600 million | 4 programs | 2 s |
+| | 600 million | The same, and one has 1,000 thresholds | 160 s |
+| Rates of over 1,000% | 990 million | 12 programs | 9 s |
+| | 990 million | 100 programs | 80 s |
+| | 50,000 | 10,000 programs | 0.6 s |
+| | 9.9 million | 10,000 programs | 140 s |
+| | 990 million | 10,000 programs | Four hours, at that rate |
 
-These times are for one core of an AMD EPYC, and more thresholds would make them longer still. A visitor
-can multiply a `:per_person` share by up to 100, so time your own scheme with a household of that size.
+More thresholds would make these longer still, and programs that stay at a minimum instead of running
+out can nearly double them. A visitor can multiply a `:per_person` share by up to 100, so time your own
+scheme with a household of that size.
 
 ### Memory
 Most of an ordinary survey's time goes on the answer's own memory, at about 0.1 µs a drop.
@@ -248,8 +251,8 @@ pay 5,000 a child, and are withdrawn at 30% above 0, give an adult with 12 child
 to 150,000. At about 900 bytes each, they take over 130 MB, where the curve takes 1.2 MB.
 
 To size a server, work that out for your own range and scheme, and double it, since a drop's lists may
-have spare room. Allow that much for each survey that's held at once. Don't let a visitor choose the
-range freely.
+have spare room. Allow that much for each survey that's held at once. A range has no limit of its
+own, so don't let a visitor choose it freely.
 
 ## What's proved
 These hold for every scheme, household and range. The claims are on `Scheme.new`, `assess` and
@@ -311,14 +314,15 @@ seconds the first time. A few guards still run, though they're proved never to f
 - They assume the claims of Stet's standard library, and that the compiler keeps the code's meaning.
 
 ## What's only tested
-- The wording of every failure.
-- That a household or a scheme that's too large is refused quickly.
-- That ordinary schemes get long stretches, and so a quick search for a far recovery. With stretches of
-  one income, every proof would still hold.
-- That the search for a lasting recovery skips much. Each skip is proved right, but not that it's made.
-  The same goes for skipping a program that's at its minimum.
+- The wording of every refusal is only tested.
+- So is the speed with which a household or a scheme that's too large is refused.
+- So is the speed with which an ordinary scheme's far recoveries are found. Each shortcut is proved to
+  give the right answer, but not to be taken.
 
-tests/ compares whole surveys of generated schemes, with and without taxes and minimums, against a slow,
-separate model. Four scripts run the real vector instructions: test/generated.stet compares long
-surveys with the plain calculation at every income, test/wide_range.stet surveys 20 million incomes,
-test/far.stet times far recoveries, and test/size_limits.stet times the largest scheme and household.
+Tests also compare whole surveys of generated schemes, with and without taxes and minimums, against a
+slow, separate model. Four scripts check long surveys, far recoveries and the largest inputs in a built
+program, with the real vector instructions.
+
+## Changing the package
+[core/README.md](core/README.md) explains how it works, and where its code, proofs, tests and benchmarks
+are. To check a change, run `stet prove --thorough` and then `stet test --thorough --scripts`.
