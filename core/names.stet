@@ -24,9 +24,11 @@ pub fn dependencies(members: [Member]) -> List<List<Size>> fails SchemeError {
 
   var needs = List<List<Size>>()
   for done, member in members {
-    // All that the members so far need has been found, and nothing twice.
+    // All that the members so far need has been found.
     invariant needs.size == done
     invariant every at, targets in needs { are_needs(targets, members[at], members) }
+
+    // None of them needs anything twice.
     invariant every at in 0..done { has_clear_needs(members[at], members) }
 
     counted = targets_of(member, :program, nodes, members)

@@ -59,8 +59,10 @@ pub fn recoveries(plan: Plan, lowest: Earnings, totals: [Money], falls: [Size]) 
     proof never_falls_between(plan, lowest, totals, falls, drop, top)
     var at: Size = start + 1
     while waiting.last() is some(last) and totals[falls[last]] <= totals[top] {
-      // A drop only stops waiting once its recovery is found.
+      // Those that still wait stay in order.
       invariant found.size == falls.size and are_in_order(waiting, drop + 1) and start < at <= top
+
+      // A drop only stops waiting once its recovery is found.
       invariant are_found(plan, lowest, falls, found, waiting, drop + 1)
       invariant are_waiting(plan, lowest, falls, waiting, lowest + at)
       decreases waiting.size
@@ -76,6 +78,8 @@ pub fn recoveries(plan: Plan, lowest: Earnings, totals: [Money], falls: [Size]) 
     // Those that still wait recover past the end of the curve.
     invariant found.size == falls.size and are_in_order(waiting, falls.size)
     invariant are_found(plan, lowest, falls, found, waiting, falls.size)
+
+    // The window has true totals, and never goes back into the curve.
     invariant beyond.is_true(plan) and beyond.first + beyond.at >= lowest + totals.size
     invariant are_waiting(plan, lowest, falls, waiting, beyond.first + beyond.at)
     decreases waiting.size

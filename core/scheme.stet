@@ -71,8 +71,9 @@ pub fn Scheme.new(programs: [Program], taxes: [Tax] = []) -> Scheme fails Scheme
 
   var placed = List<Placed>()
   for done, node in order.nodes {
-    // Those placed so far refer to each other by their new positions.
     invariant placed.size == done
+
+    // Those placed so far refer to each other by their new positions.
     invariant every at, each in placed {
       each.member == members[order.nodes[at]]
         and each.counts == needs[order.nodes[at]].map(target => order.positions[target])
