@@ -235,9 +235,9 @@ taxes, their thresholds and all that they count.
 | | 9.9 million | 10,000 programs | 140 s |
 | | 990 million | 10,000 programs | Four hours, at that rate |
 
-More thresholds would make these longer still, and programs that stay at a minimum instead of running
-out can nearly double them. A visitor can multiply a `:per_person` share by up to 100, so time your own
-scheme with a household of that size.
+More thresholds would make these longer still. Programs that stay at a minimum can make such a search
+take nearly twice as long as ones that run out. A visitor can multiply a `:per_person` share by up to
+100, so time your own scheme with a household of that size.
 
 ### Memory
 Most of an ordinary survey's time goes on the answer's own memory, at about 0.1 µs a drop.
